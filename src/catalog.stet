@@ -1,0 +1,83 @@
+// What the translation service holds, and which of its translations may be shown to a customer.
+import json { Json }
+import ./placeholders
+
+pub table Language | title: Str {
+  ha               | "Hausa"
+  ig               | "Igbo"
+  yo               | "Yoruba"
+}
+
+// The text for each key, in one language.
+pub type Texts = Map<Text, Text>
+
+pub data Catalog {
+  revision: Int,  // The service raises this at every change.
+  phrases: Map<Text, Phrase>,
+}
+
+pub Catalog is Json
+
+// `translations` is the phrase's whole history, with drafts and translations of earlier wordings.
+pub data Phrase { english: Text, translations: List<Translation> }
+
+pub Phrase is Json
+
+pub data Translation {
+  language: Text,  // This isn't a Language, since the service may have others.
+  english: Text,   // This is the wording that was translated.
+  text: Text,
+  approved: Bool,
+  revision: Int,  // This is the catalog's revision when the translation was recorded.
+}
+
+pub Translation is Json
+
+fn Translation.is_approved_for(self, language: Language, english: Str) -> Bool {
+  @approved and @language == language.name and @english == english
+}
+
+// Whether the text is fit to stand in for the English, whoever wrote it.
+pub fn fits(english: Str, text: Str) -> Bool {
+  claim if result { placeholders.are_the_same(english, text) }
+
+  placeholders.agree(english, text) and text.is_blank() == english.is_blank()
+}
+
+// Returns the latest approved translation of this wording that fits it.
+pub fn Phrase.accepted(self, language: Language, english: Str) -> Text? {
+  claim if result is some(text) { placeholders.are_the_same(english, text) }
+  claim if result is some(text) { @has_approved(language, english, text) }
+  claim (result is not none) == @translations.any(
+    each => each.is_approved_for(language, english) and fits(english, each.text)
+  )
+
+  usable = @translations.filter(each => {
+    each.is_approved_for(language, english) and fits(english, each.text)
+  })
+
+  (try usable.max_by(each => each.revision)).text
+}
+
+// Whether this text was approved as a translation of just this wording, into this language.
+pub spec fn Phrase.has_approved(self, language: Language, english: Str, text: Str) -> Bool {
+  any each in @translations {
+    each.approved
+      and each.language == language.name
+      and each.english == english
+      and each.text == text
+  }
+}
+
+// Returns the latest approved translation of this wording if it doesn't fit.
+pub fn Phrase.refused(self, language: Language, english: Str) -> Text? {
+  approved = @translations.filter(each => each.is_approved_for(language, english))
+  latest = try approved.max_by(each => each.revision)
+  if fits(english, latest.text) { none } else { latest.text }
+}
+
+// Whether the phrase has an approved translation, but only of some other wording.
+pub fn Phrase.is_stale(self, language: Language, english: Str) -> Bool {
+  approved = @translations.filter(each => each.approved and each.language == language.name)
+  not approved.is_empty() and approved.all(each => each.english != english)
+}

@@ -1,0 +1,42 @@
+import ./samples { hausa, phrase }
+
+const send = `Send {amount}`
+
+test "the latest approved translation is accepted, wherever it's listed" {
+  history = phrase(send, [
+    hausa(send, `B {amount}`, 2),
+    hausa(send, `C {amount}`, 9),
+    hausa(send, `A {amount}`, 1),
+  ])
+  expect history.accepted(:ha, send) == `C {amount}`
+  expect history.accepted(:ig, send) is none
+}
+
+test "a draft doesn't replace an approved translation" {
+  draft = Translation { ..hausa(send, `Tura {amount}`, 2), approved: false }
+  expect phrase(send, [draft]).accepted(:ha, send) is none
+  expect phrase(send, [hausa(send, `Aika {amount}`), draft]).accepted(:ha, send) == `Aika {amount}`
+}
+
+test "a translation that loses the amount is refused, until a later one mends it" {
+  var history = phrase(send, [hausa(send, `Aika {amount}`, 1), hausa(send, "Aika kuɗi", 2)])
+  expect history.refused(:ha, send) == "Aika kuɗi"
+  expect history.accepted(:ha, send) == `Aika {amount}`
+
+  history.translations.push(hausa(send, `Tura {amount}`, 3))
+  expect history.refused(:ha, send) is none
+  expect history.accepted(:ha, send) == `Tura {amount}`
+}
+
+test "a blank translation is refused" {
+  history = phrase("Pay", [hausa("Pay", " ")])
+  expect history.accepted(:ha, "Pay") is none and history.refused(:ha, "Pay") == " "
+}
+
+test "a translation of other wording is stale, though its placeholders match" {
+  request = `Request {amount}`
+  history = phrase(request, [hausa(send, `Aika {amount}`)])
+  expect history.accepted(:ha, request) is none
+  expect history.is_stale(:ha, request)
+  expect not history.is_stale(:ha, send) and not history.is_stale(:yo, request)
+}

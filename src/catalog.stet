@@ -81,3 +81,7 @@ pub fn Phrase.is_stale(self, language: Language, english: Str) -> Bool {
   approved = @translations.filter(each => each.approved and each.language == language.name)
   not approved.is_empty() and approved.all(each => each.english != english)
 }
+
+pub fn Catalog.accepted(self, key: Str, language: Language, english: Str) -> Text? {
+  (try @phrases.get(key)).accepted(language, english)
+}

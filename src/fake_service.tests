@@ -1,0 +1,39 @@
+// A translation service for the tests. It has its own types, written from README.md, so that a
+// mistake in the program's doesn't go unnoticed.
+import json { Json }
+import server/scenarios { FakeResponse, PeerRequest, Peers }
+
+pub data Entry is Json { language: Text, english: Text, text: Text, approved: Bool, revision: Int }
+pub data Row is Json { english: Text, translations: List<Entry> }
+pub data Stored is Json { revision: Int, phrases: Map<Text, Row> }
+
+pub shared type FakeService { stored: Stored = Stored { revision: 0, phrases: Map() } }
+
+pub fn FakeService.new() -> FakeService { FakeService {} }
+
+pub FakeService is Peers {
+  fn respond(edit self, request: PeerRequest) -> FakeResponse {
+    if request.header("authorization") != "Bearer test-token" {
+      return FakeResponse { status: 401 }
+    }
+
+    match request.route {
+      ["GET", "catalog"] => FakeResponse { body: json.encode(@stored) }
+      else => FakeResponse { status: 404 }
+    }
+  }
+}
+
+// A translator sets a phrase's English.
+pub fn FakeService.reword(edit self, key: Str, english: Str) {
+  @stored.revision += 1
+  @stored.phrases.get_or_insert(key, Row { english, translations: [] }).english = english
+}
+
+// A translator translates a phrase's English as it now stands.
+pub fn FakeService.translate(edit self, key: Str, language: Str, text: Str, approved: Bool = true) {
+  @stored.revision += 1
+  revision = @stored.revision
+  edit row = @stored.phrases[key]
+  row.translations.push(Entry { language, english: row.english, text, approved, revision })
+}

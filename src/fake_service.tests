@@ -7,7 +7,14 @@ pub data Entry is Json { language: Text, english: Text, text: Text, approved: Bo
 pub data Row is Json { english: Text, translations: List<Entry> }
 pub data Stored is Json { revision: Int, phrases: Map<Text, Row> }
 
-pub shared type FakeService { stored: Stored = Stored { revision: 0, phrases: Map() } }
+data RowChange is Json { english: Text, new_translations: List<Entry> }
+data Posted is Json { revision: Int, phrases: Map<Text, RowChange> }
+
+pub shared type FakeService {
+  pub stored: Stored = Stored { revision: 0, phrases: Map() },
+  // Each of the next posts arrives just after a translator has changed one of these phrases.
+  rewordings: List<(Text, Text)> = [],
+}
 
 pub fn FakeService.new() -> FakeService { FakeService {} }
 
@@ -19,9 +26,29 @@ pub FakeService is Peers {
 
     match request.route {
       ["GET", "catalog"] => FakeResponse { body: json.encode(@stored) }
+      ["POST", "changes"] => @receive(request.body)
       else => FakeResponse { status: 404 }
     }
   }
+}
+
+fn FakeService.receive(edit self, body: Str) -> FakeResponse {
+  posted = json.decode_strict<Posted>(body) catch e { panic("the command sent bad JSON: {e}") }
+  if @rewordings.pop() is some((key, english)) { @reword(key, english) }
+  if posted.revision != @stored.revision { return FakeResponse { status: 409 } }
+
+  @stored.revision += 1
+  for key, change in posted.phrases {
+    edit row = @stored.phrases.get_or_insert(key, Row { english: "", translations: [] })
+    row.english = change.english
+    row.translations.extend(change.new_translations)
+  }
+
+  FakeResponse { status: 204 }
+}
+
+pub fn FakeService.interrupt_next_post(edit self, key: Str, english: Str) {
+  @rewordings.push((key, english))
 }
 
 // A translator sets a phrase's English.

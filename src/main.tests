@@ -52,6 +52,18 @@ fn failure_of(exit_code: Int, arguments: Str) -> Text {
   ran.stderr
 }
 
+// Like with_app, but the phrase has been synced, and its Hausa has been approved and pulled.
+fn with_translated_app(story: fn()) {
+  with_app(() => {
+    _ = sync()
+    Peers.translate("send", "ha", aika)
+    _ = sync()
+    story()
+  })
+}
+
+fn english_on_service(key: Str) -> Text { Peers.stored.phrases[key].english }
+
 // ## Pulling translations
 
 test "approved translations are written in order of key, and drafts aren't" {
@@ -65,8 +77,9 @@ test "approved translations are written in order of key, and drafts aren't" {
     Peers.translate("send", "ig", `Zipu {amount}`, approved: false)
     Peers.translate("send", "fr", `Envoyer {amount}`)
 
+    added = "added     send\nadded     done\n"
     totals = "Hausa: 1 of 2 translated\nIgbo: 0 of 2 translated\nYoruba: 2 of 2 translated\n"
-    expect run_command("sync") == CommandResult { stdout: totals }
+    expect run_command("sync") == CommandResult { stdout: added + totals }
     expect read_file("phrases/yo.json")
       == "\{\n  \"done\": \"Ó ti parí\",\n  \"send\": \"Fi \{amount} ránṣẹ́\"\n}\n"
     expect line("ha", "send") == aika and line("ig", "send") is none
@@ -78,8 +91,10 @@ test "a translation with the wrong placeholders is refused, and the others are s
     Peers.reword("send", send)
     Peers.translate("send", "ha", aika)
     Peers.translate("send", "ig", `Zipu {ego}`)
-    expect run_expecting(1, "sync")
-      == [`refused   send (ig): "Zipu {ego}" doesn't have the same placeholders as "Send {amount}"`]
+    expect run_expecting(1, "sync") == [
+      "added     send",
+      `refused   send (ig): "Zipu {ego}" doesn't have the same placeholders as "Send {amount}"`,
+    ]
     expect line("ha", "send") == aika and line("ig", "send") is none
   })
 }
@@ -106,5 +121,94 @@ test "nothing is written if the service fails or makes no sense" {
     set_peer_behavior("service", behavior)
     expect failure_of(3, "sync").contains("can't get the catalog")
     expect read_file("phrases/ha.json") is none
+  })
+}
+
+// ## Pushing English
+
+test "a new phrase is pushed once" {
+  with_app(() => {
+    expect sync() == ["added     send"]
+    expect english_on_service("send") == send
+    expect sync().is_empty() and Peers.stored.revision == 1
+  })
+}
+
+test "rewording a phrase makes its translation stale until there's a new one" {
+  with_translated_app(() => {
+    set_english([("send", `Request {amount}`)])
+    stale = "stale     send (ha): only other wording has been translated"
+    expect sync() == ["reworded  send", stale]
+    expect english_on_service("send") == `Request {amount}` and line("ha", "send") is none
+    expect sync() == [stale]
+
+    Peers.translate("send", "ha", `Nemi {amount}`)
+    expect sync().is_empty() and line("ha", "send") == `Nemi {amount}`
+  })
+}
+
+test "English that only the service changed is listed, and neither side is overwritten" {
+  with_translated_app(() => {
+    Peers.reword("send", `Send {amount} to {name}`)
+    Peers.translate("send", "ha", `Aika {amount} ga {name}`)
+    expect sync() == [`differs   send: the service now has "Send {amount} to {name}"`]
+    expect english_on_service("send") == `Send {amount} to {name}`
+    expect line("en", "send") == send and line("ha", "send") == aika
+  })
+}
+
+test "English that both sides changed is a conflict until one of them is chosen" {
+  with_app(() => {
+    _ = sync()
+    Peers.reword("send", "Theirs")
+    set_english([("send", "Ours")])
+    for _ in 0..2 {
+      expect run_expecting(1, "sync") == [`conflict  send: ours is "Ours", theirs is "Theirs"`]
+      expect english_on_service("send") == "Theirs"
+    }
+
+    winner = each("Ours", "Theirs")
+    set_english([("send", winner)])
+    expect sync(if winner == "Ours" { "--ours send" } else { "" }) == ["reworded  send"]
+    expect sync().is_empty() and english_on_service("send") == winner
+  })
+}
+
+test "a change that reaches the service in the middle of a sync isn't overwritten" {
+  with_app(() => {
+    _ = sync()
+    set_english([("send", "Ours")])
+    Peers.interrupt_next_post("send", "Theirs")
+    expect run_expecting(1, "sync") == [`conflict  send: ours is "Ours", theirs is "Theirs"`]
+    expect english_on_service("send") == "Theirs"
+  })
+}
+
+test "a sync gives up if the catalog never holds still" {
+  with_app(() => {
+    for _ in 0..max_attempts { Peers.interrupt_next_post("other", "Other") }
+    expect failure_of(3, "sync").contains("keeps changing")
+    expect read_file("phrases/synced.json") is none
+  })
+}
+
+test "a dry run says what would happen, and changes nothing" {
+  with_app(() => {
+    expect sync("--dry-run") == ["added     send"]
+    expect Peers.stored.revision == 0
+    expect read_file("phrases/synced.json") is none and read_file("phrases/ha.json") is none
+  })
+}
+
+test "the wrong service, a damaged synced.json or an unknown key stops a sync" {
+  with_translated_app(() => {
+    expect failure_of(2, "sync --ours sned").contains("no such key")
+
+    write_file("phrases/synced.json", `{"english": {"elsewhere": "Hello"}}`)
+    expect failure_of(3, "sync").contains("Is TRANSLATION_URL right?")
+
+    write_file("phrases/synced.json", "<<<<<<< HEAD")
+    expect failure_of(2, "sync").contains("synced.json")
+    expect line("ha", "send") == aika
   })
 }

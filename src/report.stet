@@ -6,18 +6,25 @@ import ./catalog { Language }
 pub data Spot { language: Language, key: Text }
 
 pub type Finding =
+  | added(key: Text)
+  | reworded(key: Text)
+  | reworded_elsewhere(key: Text, theirs: Text)
+  | english_conflict(key: Text, ours: Text, theirs: Text)
   | stale(Spot)
   | refused(Spot, english: Text, text: Text)
   | coverage(Language, translated: Int, total: Int)
 
 // Whether somebody has to put this right, which makes the run exit with 1.
-pub table needs_attention(finding: Finding) -> Bool {
-  :refused(_, _, _)               => true
-  :stale(_) or :coverage(_, _, _) => false
+pub fn Finding.needs_attention(self) -> Bool {
+  self is :english_conflict(_, _, _) | :refused(_, _, _)
 }
 
 pub fn Finding.line(self) -> Text {
   match self {
+    :added(key) => "added     {key}"
+    :reworded(key) => "reworded  {key}"
+    :reworded_elsewhere(key, theirs) => "differs   {key}: the service now has {quote(theirs)}"
+    :english_conflict(key, ours, theirs) => "conflict  {key}: {both_sides(ours, theirs)}"
     :stale(spot) => "stale     {spot.label()}: only other wording has been translated"
     :refused(spot, english, text) => "refused   {spot.label()}: {misfit(english, text)}"
     :coverage(language, translated, total) => "{language.title}: {translated} of {total} translated"
@@ -34,3 +41,5 @@ pub fn misfit(english: Str, text: Str) -> Text {
 }
 
 fn Spot.label(self) -> Text { "{@key} ({@language.name})" }
+
+fn both_sides(ours: Str, theirs: Str) -> Text { "ours is {quote(ours)}, theirs is {quote(theirs)}" }

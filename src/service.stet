@@ -1,12 +1,19 @@
 // The translation service's HTTP API, which README.md describes.
+import json { Json }
 import web
-import ./catalog { Catalog }
+import ./catalog { Catalog, Translation }
 import ./failure { Failure }
 
 // The catalog comes in one response, which may be larger than the client allows by default.
 const max_catalog_bytes = 1 << 30
 
 pub type Service { api: web.Client }
+
+// The service makes all of these changes if its catalog is still at `revision`, and otherwise none.
+data Changes is Json { revision: Int, phrases: Map<Text, PhraseChange> }
+
+// There's no way to ask for a translation to be changed or removed.
+data PhraseChange is Json { english: Text, new_translations: List<Translation> }
 
 pub fn from_env() -> Service {
   api = web.from_env(url: "TRANSLATION_URL", bearer: "TRANSLATION_TOKEN") catch e {
@@ -21,4 +28,35 @@ pub fn Service.fetch(self) -> Catalog {
   @api.request("/catalog", call).parse_json<Catalog>() catch e {
     fail Failure.service_failed("can't get the catalog: {e.operator_message()}")
   }
+}
+
+// Asks the service to turn `before` into `after`. Returns false if it has moved on from `before`.
+pub fn Service.submit(self, before: Catalog, after: Catalog) -> Bool {
+  if after == before { return true }
+
+  // It's safe to repeat this call, since the first to arrive moves the revision on.
+  body = json.encode(changes_between(before, after))
+  call = web.Request { method: "POST", body: :json(body), effect: :repeatable }
+  _ = @api.request("/changes", call) catch e {
+    if e.code == "409" { return false }
+    fail Failure.service_failed(
+      "the service didn't confirm the changes, and it's safe to run this again: {e.operator_message()}"
+    )
+  }
+
+  true
+}
+
+fn changes_between(before: Catalog, after: Catalog) -> Changes {
+  var phrases = Map<Text, PhraseChange>()
+  for key, phrase in after.phrases {
+    if before.phrases.get(key) == phrase { continue }
+    known = before.phrases.get(key)?.translations.size else 0
+    phrases[key] = PhraseChange {
+      english: phrase.english,
+      new_translations: copy phrase.translations[known..],
+    }
+  }
+
+  Changes { revision: before.revision, phrases }
 }

@@ -3,10 +3,17 @@ import io
 import json
 import ./catalog { Texts }
 import ./failure { Failure }
-import ./language_file { LanguageFile }
 import ./placeholders
+import ./sync { Checkout, Plan, Synced }
 
-pub fn read_english(file: Path) -> Texts {
+pub fn read(folder: Path) -> Checkout {
+  Checkout {
+    english: read_english("{folder}/en.json"),
+    synced: read_synced("{folder}/synced.json"),
+  }
+}
+
+fn read_english(file: Path) -> Texts {
   bytes = io.read(file) catch e { fail Failure.bad_input("{e}") }
   english = json.decode_strict<Texts>(bytes) catch e { fail Failure.bad_input("{file}: {e}") }
   for key, wording in english {
@@ -18,10 +25,22 @@ pub fn read_english(file: Path) -> Texts {
   english
 }
 
-pub fn write_language_file(folder: Path, file: LanguageFile) {
-  io.save("{folder}/{file.language.name}.json", as_file(sorted(file.lines))) catch e {
-    fail Failure.write_failed("{e}")
+fn read_synced(file: Path) -> Synced {
+  bytes = io.read(file) catch e {
+    if e.reason is :missing { return Synced {} }
+    fail Failure.bad_input("{e}")
   }
+
+  json.decode_saved<Synced>(bytes) catch e { fail Failure.bad_input("{file}: {e}") }
+}
+
+pub fn write(folder: Path, plan: Plan) {
+  for file in plan.files {
+    io.save("{folder}/{file.language.name}.json", as_file(sorted(file.lines)))
+  }
+
+  // This comes last, so that a run that's cut short is planned again from the same base.
+  io.save("{folder}/synced.json", as_file(Synced { english: sorted(plan.synced.english) }))
 }
 
 // Sorted keys, each on a line of its own, keep diffs and merges small.

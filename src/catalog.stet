@@ -11,17 +11,34 @@ pub table Language | title: Str {
 // The text for each key, in one language.
 pub type Texts = Map<Text, Text>
 
+// This is also the name of a folder.
+pub type VersionName = Text where is_version_name(it), "must be a name such as 2.4.1 or ios-2.4"
+
+fn is_version_name(name: Str) -> Bool {
+  not name.is_empty()
+    and not name.starts_with(".")
+    and name.bytes.all(byte => byte.is_letter() or byte.is_digit() or byte is '.' | '-' | '_' | '+')
+}
+
 pub data Catalog {
   revision: Int,  // The service raises this at every change.
   phrases: Map<Text, Phrase>,
+  versions: Map<VersionName, Texts>,  // the English that each supported version shipped with
 }
 
 pub Catalog is Json
 
 // `translations` is the phrase's whole history, with drafts and translations of earlier wordings.
-pub data Phrase { english: Text, translations: List<Translation> }
+pub data Phrase { english: Text, status: Status, translations: List<Translation> }
 
 pub Phrase is Json
+
+pub type Status =
+  | current  // It's in the app that's being worked on.
+  | legacy   // It has left the app, but a supported version uses it.
+  | retired  // Translators can ignore it. Its translations are kept.
+
+pub Status is Json
 
 pub data Translation {
   language: Text,  // This isn't a Language, since the service may have others.

@@ -7,8 +7,16 @@ import ./report { Finding }
 type Step = push | behind | conflict
 
 fn step_for(base: Text?, ours: Str, theirs: Phrase, is_forced: Bool) -> Step {
-  if is_forced or base == theirs.english or ours == theirs.english { return :push }
-  if base == ours { :behind } else { :conflict }
+  is_current = theirs.status == :current
+  if is_forced { return :push }
+  if base == ours {
+    return if is_current and theirs.english == ours { :push } else { :behind }
+  }
+
+  if base == theirs.english or ours == theirs.english { return :push }
+
+  // A key that has left the app is free to be used again.
+  if base is none and not is_current { :push } else { :conflict }
 }
 
 // Returns the base for the next sync. A key in conflict keeps its old base, so that the conflict is
@@ -27,6 +35,13 @@ pub fn merge(
     }
   }
 
+  for key, edit theirs in catalog.phrases {
+    if english.has(key) { continue }
+    if merge_absence(edit theirs, key, base.get(key), forced.has(key), edit findings) {
+      next_base.swap_remove(key)
+    }
+  }
+
   next_base
 }
 
@@ -39,22 +54,51 @@ fn merge_phrase(
   is_forced: Bool,
   edit findings: List<Finding>,
 ) -> Bool {
-  edit theirs = catalog.phrases.get_or_insert(key, Phrase { english: ours, translations: [] })
+  edit theirs = catalog.phrases.get_or_insert_by(key, () => {
+    Phrase { english: ours, status: :current, translations: [] }
+  })
+
   match step_for(base, ours, theirs, is_forced) {
     :push => {
-      if base is none {
+      if base is none or theirs.status != :current {
         findings.push(:added(key))
       } else if base != ours or theirs.english != ours {
         findings.push(:reworded(key))
       }
 
       theirs.english = ours
+      theirs.status = :current
     }
+    :behind if theirs.status != :current => findings.push(:removed_elsewhere(key))
     :behind => findings.push(:reworded_elsewhere(key, theirs.english))
     :conflict => {
       findings.push(:english_conflict(key, ours, theirs.english))
       return false
     }
+  }
+
+  true
+}
+
+// Handles a phrase that en.json doesn't have, and returns false if it's in conflict. Whether it's
+// then retired is up to the supported versions.
+fn merge_absence(
+  edit theirs: Phrase,
+  key: Str,
+  base: Text?,
+  is_forced: Bool,
+  edit findings: List<Finding>,
+) -> Bool {
+  if theirs.status != :current {
+    if base is not none { findings.push(:removed(key)) }
+  } else if is_forced or base == theirs.english {
+    theirs.status = :legacy
+    findings.push(:removed(key))
+  } else if base is none {
+    findings.push(:added_elsewhere(key))  // It probably belongs to another engineer's branch.
+  } else {
+    findings.push(:removal_conflict(key, theirs.english))
+    return false
   }
 
   true

@@ -4,14 +4,25 @@ import json { Json }
 import server/scenarios { FakeResponse, PeerRequest, Peers }
 
 pub data Entry is Json { language: Text, english: Text, text: Text, approved: Bool, revision: Int }
-pub data Row is Json { english: Text, translations: List<Entry> }
-pub data Stored is Json { revision: Int, phrases: Map<Text, Row> }
+pub data Row is Json { english: Text, status: Text, translations: List<Entry> }
 
-data RowChange is Json { english: Text, new_translations: List<Entry> }
-data Posted is Json { revision: Int, phrases: Map<Text, RowChange> }
+pub data Stored is Json {
+  revision: Int,
+  phrases: Map<Text, Row>,
+  versions: Map<Text, Map<Text, Text>>,
+}
+
+data RowChange is Json { english: Text, status: Text, new_translations: List<Entry> }
+
+data Posted is Json {
+  revision: Int,
+  phrases: Map<Text, RowChange>,
+  add_versions: Map<Text, Map<Text, Text>>,
+  drop_versions: List<Text>,
+}
 
 pub shared type FakeService {
-  pub stored: Stored = Stored { revision: 0, phrases: Map() },
+  pub stored: Stored = Stored { revision: 0, phrases: Map(), versions: Map() },
   // Each of the next posts arrives just after a translator has changed one of these phrases.
   rewordings: List<(Text, Text)> = [],
 }
@@ -39,9 +50,18 @@ fn FakeService.receive(edit self, body: Str) -> FakeResponse {
 
   @stored.revision += 1
   for key, change in posted.phrases {
-    edit row = @stored.phrases.get_or_insert(key, Row { english: "", translations: [] })
+    edit row = @stored.phrases.get_or_insert(key, Row { english: "", status: "", translations: [] })
     row.english = change.english
+    row.status = change.status
     row.translations.extend(change.new_translations)
+  }
+
+  for name, english in posted.add_versions { @stored.versions[name] = english }
+  for name in posted.drop_versions { @stored.versions.swap_remove(name) }
+
+  // In every test, no phrase that a supported version uses is ever retired.
+  for _, english in @stored.versions {
+    for key, _ in english { expect @stored.phrases[key].status != "retired" }
   }
 
   FakeResponse { status: 204 }
@@ -54,7 +74,8 @@ pub fn FakeService.interrupt_next_post(edit self, key: Str, english: Str) {
 // A translator sets a phrase's English.
 pub fn FakeService.reword(edit self, key: Str, english: Str) {
   @stored.revision += 1
-  @stored.phrases.get_or_insert(key, Row { english, translations: [] }).english = english
+  @stored.phrases.get_or_insert(key, Row { english, status: "current", translations: [] }).english =
+    english
 }
 
 // A translator translates a phrase's English as it now stands.

@@ -4,11 +4,12 @@ import cli
 import io
 import printf
 import system
-import ./catalog { Catalog }
+import ./catalog { Catalog, VersionName }
 import ./failure { Failure }
 import ./report { Finding }
 import ./service
 import ./sync { Choices }
+import ./versions
 import ./workspace
 
 // How often to plan afresh when somebody else changes the catalog first.
@@ -20,7 +21,10 @@ data Options { command: Command }
 Options is cli.Cli { command as "COMMAND" }
 
 type Command =
-  | sync(SyncOptions)  // push the English, pull approved translations and write the language files
+  | sync(SyncOptions)                              // push English, and pull translations
+  | support(version: VersionName, file: cli.File)  // record a version, and the en.json it shipped
+  | drop(version: VersionName)                     // stop supporting a version
+  | versions                                       // list the supported versions
 
 data SyncOptions {
   folder: cli.File?,  // where en.json is, if not in ./phrases
@@ -41,6 +45,7 @@ fn change_catalog<T>(
     before = remote.fetch()
     var after = copy before, findings = List<Finding>()
     outcome = change(edit after, edit findings)
+    versions.retire_unused(edit after, edit findings)
     if is_dry_run or remote.submit(before, after) { return (outcome, findings) }
   }
 
@@ -63,9 +68,37 @@ fn run_sync(options: SyncOptions) -> List<Finding> {
   findings
 }
 
+fn run_support(name: VersionName, file: Path) -> List<Finding> {
+  english = workspace.read_english(file)
+  (_, findings) = change_catalog(false, (edit catalog, edit found) => {
+    versions.support(edit catalog, name, english)
+    found.push(:version_supported(name))
+  })
+
+  findings
+}
+
+fn run_drop(name: VersionName) -> List<Finding> {
+  // An attempt whose reply was lost may have dropped the version already.
+  var was_supported = false
+  (_, findings) = change_catalog(false, (edit catalog, edit found) => {
+    if versions.drop(edit catalog, name) { was_supported = true }
+    found.push(if was_supported { :version_dropped(name) } else { :version_unknown(name) })
+  })
+
+  findings
+}
+
+fn run_versions() -> List<Finding> {
+  service.from_env().fetch().versions.keys().sorted().map(name => Finding.version_supported(name))
+}
+
 fn run(command: Command) -> List<Finding> {
   match command {
     :sync(options) => run_sync(options)
+    :support(name, file) => run_support(name, file.path())
+    :drop(name) => run_drop(name)
+    :versions => run_versions()
   }
 }
 

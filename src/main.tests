@@ -64,6 +64,9 @@ fn with_translated_app(story: fn()) {
 
 fn english_on_service(key: Str) -> Text { Peers.stored.phrases[key].english }
 
+fn status_of(key: Str) -> Text { Peers.stored.phrases[key].status }
+fn support(version: Str) -> List<Text> { run_expecting(0, "support {version} phrases/en.json") }
+
 // ## Pulling translations
 
 test "approved translations are written in order of key, and drafts aren't" {
@@ -210,5 +213,69 @@ test "the wrong service, a damaged synced.json or an unknown key stops a sync" {
     write_file("phrases/synced.json", "<<<<<<< HEAD")
     expect failure_of(2, "sync").contains("synced.json")
     expect line("ha", "send") == aika
+  })
+}
+
+// ## Versions and retiring
+
+test "a removed phrase is retired only when the last version that uses it is dropped" {
+  with_translated_app(() => {
+    expect support("1.1") == ["version 1.1 is supported"]
+    _ = support("1.0")
+    expect run_expecting(0, "versions") == ["version 1.0 is supported", "version 1.1 is supported"]
+
+    set_english([])
+    expect sync() == ["removed   send"] and status_of("send") == "legacy"
+    expect run_expecting(0, "drop 1.0") == ["version 1.0 is no longer supported"]
+    expect status_of("send") == "legacy"
+    expect run_expecting(0, "drop 1.1") == ["version 1.1 is no longer supported", "retired   send"]
+    expect status_of("send") == "retired"
+    expect run_expecting(1, "drop 1.1") == ["version 1.1 isn't among the supported versions"]
+  })
+}
+
+test "a retired phrase comes back with its translations" {
+  with_translated_app(() => {
+    set_english([])
+    expect sync() == ["removed   send", "retired   send"] and line("ha", "send") is none
+
+    set_english([("send", send)])
+    expect support("0.9") == ["version 0.9 is supported", "restored  send"]
+    expect sync() == ["added     send"] and line("ha", "send") == aika
+  })
+}
+
+test "a version's phrases are recorded once, even those that the service never had" {
+  with_translated_app(() => {
+    write_texts("old.json", [("airtime", "Buy airtime")])
+    for _ in 0..2 { _ = run_expecting(0, "support 0.9 old.json") }
+    expect status_of("airtime") == "legacy" and sync().is_empty()
+    expect failure_of(2, "support 0.9 phrases/en.json").contains("already supported")
+    expect failure_of(2, "support {each("..", "a/b", "''")} old.json").contains("must be a name")
+  })
+}
+
+test "another branch's phrase is left alone, unless this checkout is said to be right" {
+  with_translated_app(() => {
+    write_texts("branch/en.json", [("fee", "Fee")])
+    expect sync("--folder branch") == ["added     fee", "differs   send: only the service has it"]
+    expect sync() == ["differs   fee: only the service has it"] and status_of("fee") == "current"
+    expect sync("--ours fee") == ["removed   fee", "retired   fee"]
+
+    expect sync("--folder branch").has("differs   fee: it has been removed on the service")
+    expect status_of("fee") == "retired"
+    expect sync("--folder branch --ours fee").has("added     fee") and status_of("fee") == "current"
+  })
+}
+
+test "removing a phrase that was reworded on the service is a conflict" {
+  with_translated_app(() => {
+    Peers.reword("send", "Theirs")
+    set_english([])
+    for _ in 0..2 {
+      expect run_expecting(1, "sync") == [`conflict  send: ours is removed, theirs is "Theirs"`]
+    }
+
+    expect sync("--ours send") == ["removed   send", "retired   send"]
   })
 }

@@ -8,25 +8,46 @@ pub data Spot { language: Language, key: Text }
 pub type Finding =
   | added(key: Text)
   | reworded(key: Text)
+  | removed(key: Text)
+  | retired(key: Text)
+  | restored(key: Text)
+  | added_elsewhere(key: Text)
   | reworded_elsewhere(key: Text, theirs: Text)
+  | removed_elsewhere(key: Text)
+  | removal_conflict(key: Text, theirs: Text)
   | english_conflict(key: Text, ours: Text, theirs: Text)
   | stale(Spot)
   | refused(Spot, english: Text, text: Text)
+  | version_supported(name: Text)
+  | version_dropped(name: Text)
+  | version_unknown(name: Text)
   | coverage(Language, translated: Int, total: Int)
 
 // Whether somebody has to put this right, which makes the run exit with 1.
 pub fn Finding.needs_attention(self) -> Bool {
-  self is :english_conflict(_, _, _) | :refused(_, _, _)
+  self is :version_unknown(_)
+    | :removal_conflict(_, _)
+    | :english_conflict(_, _, _)
+    | :refused(_, _, _)
 }
 
 pub fn Finding.line(self) -> Text {
   match self {
     :added(key) => "added     {key}"
     :reworded(key) => "reworded  {key}"
+    :removed(key) => "removed   {key}"
+    :retired(key) => "retired   {key}"
+    :restored(key) => "restored  {key}"
+    :added_elsewhere(key) => "differs   {key}: only the service has it"
+    :removed_elsewhere(key) => "differs   {key}: it has been removed on the service"
+    :removal_conflict(key, theirs) => "conflict  {key}: ours is removed, theirs is {quote(theirs)}"
     :reworded_elsewhere(key, theirs) => "differs   {key}: the service now has {quote(theirs)}"
     :english_conflict(key, ours, theirs) => "conflict  {key}: {both_sides(ours, theirs)}"
     :stale(spot) => "stale     {spot.label()}: only other wording has been translated"
     :refused(spot, english, text) => "refused   {spot.label()}: {misfit(english, text)}"
+    :version_supported(name) => "version {name} is supported"
+    :version_dropped(name) => "version {name} is no longer supported"
+    :version_unknown(name) => "version {name} isn't among the supported versions"
     :coverage(language, translated, total) => "{language.title}: {translated} of {total} translated"
   }
 }

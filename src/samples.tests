@@ -7,5 +7,5 @@ pub fn hausa(english: Str, text: Str, revision: Int = 1) -> Translation {
 }
 
 pub fn phrase(english: Str, take translations: List<Translation> = []) -> Phrase {
-  Phrase { english, translations }
+  Phrase { english, status: :current, translations }
 }

@@ -1,8 +1,9 @@
 // The translation service's HTTP API, which README.md describes.
 import json { Json }
 import web
-import ./catalog { Catalog, Translation }
+import ./catalog { Catalog, Status, Texts, Translation, VersionName }
 import ./failure { Failure }
+import ./versions
 
 // The catalog comes in one response, which may be larger than the client allows by default.
 const max_catalog_bytes = 1 << 30
@@ -10,10 +11,15 @@ const max_catalog_bytes = 1 << 30
 pub type Service { api: web.Client }
 
 // The service makes all of these changes if its catalog is still at `revision`, and otherwise none.
-data Changes is Json { revision: Int, phrases: Map<Text, PhraseChange> }
+data Changes is Json {
+  revision: Int,
+  phrases: Map<Text, PhraseChange>,
+  add_versions: Map<VersionName, Texts>,
+  drop_versions: List<VersionName>,
+}
 
 // There's no way to ask for a translation to be changed or removed.
-data PhraseChange is Json { english: Text, new_translations: List<Translation> }
+data PhraseChange is Json { english: Text, status: Status, new_translations: List<Translation> }
 
 pub fn from_env() -> Service {
   api = web.from_env(url: "TRANSLATION_URL", bearer: "TRANSLATION_TOKEN") catch e {
@@ -32,6 +38,8 @@ pub fn Service.fetch(self) -> Catalog {
 
 // Asks the service to turn `before` into `after`. Returns false if it has moved on from `before`.
 pub fn Service.submit(self, before: Catalog, after: Catalog) -> Bool {
+  proved require versions.retires_nothing_in_use(after)
+
   if after == before { return true }
 
   // It's safe to repeat this call, since the first to arrive moves the revision on.
@@ -54,9 +62,15 @@ fn changes_between(before: Catalog, after: Catalog) -> Changes {
     known = before.phrases.get(key)?.translations.size else 0
     phrases[key] = PhraseChange {
       english: phrase.english,
+      status: phrase.status,
       new_translations: copy phrase.translations[known..],
     }
   }
 
-  Changes { revision: before.revision, phrases }
+  Changes {
+    revision: before.revision,
+    phrases,
+    add_versions: after.versions.filter((name, _) => not before.versions.has(name)),
+    drop_versions: before.versions.keys().filter(name => not after.versions.has(name)),
+  }
 }

@@ -13,7 +13,7 @@ pub fn read(folder: Path) -> Checkout {
   }
 }
 
-fn read_english(file: Path) -> Texts {
+pub fn read_english(file: Path) -> Texts {
   bytes = io.read(file) catch e { fail Failure.bad_input("{e}") }
   english = json.decode_strict<Texts>(bytes) catch e { fail Failure.bad_input("{file}: {e}") }
   for key, wording in english {

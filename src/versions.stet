@@ -1,0 +1,65 @@
+// The supported versions of the app, and the phrases that they keep from being retired. The list is
+// kept on the service, so that a checkout that's out of date can't overlook a version.
+import ./catalog { Catalog, Phrase, Texts, VersionName }
+import ./failure { Failure }
+import ./report { Finding }
+
+// Records the English that a version shipped with.
+pub fn support(edit catalog: Catalog, name: VersionName, english: Texts) {
+  claim if succeeds { catalog.versions.get(name) == english }
+  claim every other, texts in (old catalog).versions { catalog.versions.get(other) == texts }
+
+  if catalog.versions.get(name) is some(recorded) and recorded != english {
+    fail Failure.bad_input("version {name} is already supported, with other phrases")
+  }
+
+  for key, wording in english {
+    if not catalog.phrases.has(key) {
+      catalog.phrases[key] = Phrase { english: wording, status: :legacy, translations: [] }
+    }
+  }
+
+  catalog.versions[name] = english
+}
+
+// Returns false if the version wasn't supported.
+pub fn drop(edit catalog: Catalog, name: VersionName) -> Bool {
+  claim not catalog.versions.has(name)
+  claim every other, texts in (old catalog).versions {
+    other == name or catalog.versions.get(other) == texts
+  }
+
+  catalog.versions.swap_remove(name) is not none
+}
+
+pub spec fn is_used(catalog: Catalog, key: Str) -> Bool {
+  any _, english in catalog.versions { english.has(key) }
+}
+
+pub spec fn retires_nothing_in_use(catalog: Catalog) -> Bool {
+  every key, phrase in catalog.phrases { not (phrase.status == :retired and is_used(catalog, key)) }
+}
+
+// Retires the phrases that have left the app and that no supported version uses. A retired phrase
+// that a version does use is brought back.
+pub fn retire_unused(edit catalog: Catalog, edit findings: List<Finding>) {
+  claim retires_nothing_in_use(catalog)
+  claim identical(catalog.versions, (old catalog).versions)
+  claim every key, was in (old catalog).phrases {
+    catalog.phrases.get(key) is some(now)
+      and now.english == was.english
+      and now.translations == was.translations
+      and (now.status == :retired) == (was.status != :current and not is_used(catalog, key))
+  }
+
+  for key, edit phrase in catalog.phrases {
+    if phrase.status == :current { continue }
+    if catalog.versions.any((_, english) => english.has(key)) {
+      if phrase.status == :retired { findings.push(:restored(key)) }
+      phrase.status = :legacy
+    } else {
+      if phrase.status != :retired { findings.push(:retired(key)) }
+      phrase.status = :retired
+    }
+  }
+}

@@ -279,3 +279,36 @@ test "removing a phrase that was reworded on the service is a conflict" {
     expect sync("--ours send") == ["removed   send", "retired   send"]
   })
 }
+
+test "each version gets the translation of its own wording" {
+  with_translated_app(() => {
+    _ = support("1.0")
+    set_english([("send", `Send {amount} plus {fee}`)])
+    _ = sync()
+    Peers.translate("send", "ha", `Aika {amount} da {fee}`)
+    Peers.translate("send", "ig", `Zipu {amount} na {fee}`)
+    expect sync() == ["stale     send (ig, version 1.0): only other wording has been translated"]
+    expect line("ha", "send") == `Aika {amount} da {fee}`
+    expect line("versions/1.0/ha", "send") == aika and line("versions/1.0/ig", "send") is none
+  })
+}
+
+test "a version's files follow the translators, and go when it's dropped" {
+  with_translated_app(() => {
+    _ = support("1.0")
+    set_english([])
+    _ = sync()
+    Peers.translate("send", "ha", `Tura {amount}`)
+    Peers.translate("send", "ig", "Zipu")
+    expect run_expecting(1, "sync") is [refusal]
+      and refusal.starts_with("refused   send (ig, version 1.0)")
+    expect line("versions/1.0/ha", "send") == `Tura {amount}`
+
+    write_file("phrases/versions/1.0/notes.txt", "mine")
+    write_file("phrases/versions/.DS_Store", "")
+    _ = run_expecting(0, "drop 1.0")
+    _ = sync()
+    expect read_file("phrases/versions/1.0/ha.json") is none
+    expect read_file("phrases/versions/1.0/notes.txt") == "mine"
+  })
+}

@@ -2,8 +2,8 @@
 import json { quote }
 import ./catalog { Language }
 
-// One key in one language's file.
-pub data Spot { language: Language, key: Text }
+// One key in one language's file. `version` is none for the app that's being worked on.
+pub data Spot { language: Language, key: Text, version: Text? = none }
 
 pub type Finding =
   | added(key: Text)
@@ -61,6 +61,9 @@ pub fn misfit(english: Str, text: Str) -> Text {
   "{quote(text)} doesn't have the same placeholders as {quote(english)}"
 }
 
-fn Spot.label(self) -> Text { "{@key} ({@language.name})" }
+fn Spot.label(self) -> Text {
+  in_version = if @version is some(name) { ", version {name}" } else { "" }
+  "{@key} ({@language.name}{in_version})"
+}
 
 fn both_sides(ours: Str, theirs: Str) -> Text { "ours is {quote(ours)}, theirs is {quote(theirs)}" }

@@ -1,10 +1,10 @@
 // Works out all that a sync does, without touching the disk or the network.
 import json { Json }
-import ./catalog { Catalog, Language, Texts }
+import ./catalog { Catalog, Language, Texts, VersionName }
 import ./english
 import ./failure { Failure }
 import ./language_file { LanguageFile }
-import ./report { Finding }
+import ./report { Finding, Spot }
 
 // What this checkout and the service last agreed on. It's saved as synced.json.
 pub data Synced { english: Texts = Map() }
@@ -18,7 +18,11 @@ pub data Checkout { english: Texts, synced: Synced }
 pub data Choices { ours: Set<Text> = Set() }
 
 // What to write to the folder, once the service has taken the changes to the catalog.
-pub data Plan { files: List<LanguageFile>, synced: Synced }
+pub data Plan {
+  files: List<LanguageFile>,
+  version_files: Map<VersionName, List<LanguageFile>>,
+  synced: Synced,
+}
 
 pub fn plan(
   edit catalog: Catalog,
@@ -30,16 +34,52 @@ pub fn plan(
   base = checkout.synced.english
   next_base = english.merge(edit catalog, base, checkout.english, choices.ours, edit findings)
 
-  var files = List<LanguageFile>()
-  for language in Language.all {
-    files.push(language_file.from_service(catalog, language, checkout.english, edit findings))
-  }
+  files = language_files(catalog, checkout.english)
+  var version_files = Map<VersionName, List<LanguageFile>>()
+  for name, shipped in catalog.versions { version_files[name] = language_files(catalog, shipped) }
 
+  findings.append(translation_problems(catalog, checkout.english))
   for file in files {
     findings.push(:coverage(file.language, file.lines.size, file.english.size))
   }
 
-  Plan { files, synced: Synced { english: next_base } }
+  Plan { files, version_files, synced: Synced { english: next_base } }
+}
+
+fn language_files(catalog: Catalog, english: Texts) -> List<LanguageFile> {
+  Language.all.map(language => language_file.from_service(catalog, language, english))
+}
+
+// Lists the stale and refused translations. Wording that several versions share is listed once.
+fn translation_problems(catalog: Catalog, current: Texts) -> List<Finding> {
+  var problems = List<Finding>(), seen = Set<(Text, Text)>()
+  for key, wording in current {
+    seen.add((key, wording))
+    problems.append(problems_of(catalog, key, wording, none))
+  }
+
+  for name, shipped in catalog.versions {
+    for key, wording in shipped {
+      if seen.add((key, wording)) { problems.append(problems_of(catalog, key, wording, name)) }
+    }
+  }
+
+  problems
+}
+
+fn problems_of(catalog: Catalog, key: Str, wording: Str, version: Text?) -> List<Finding> {
+  phrase = catalog.phrases.get(key) else return []
+  var problems = List<Finding>()
+  for language in Language.all {
+    spot = Spot { language, key, version }
+    if phrase.refused(language, wording) is some(text) {
+      problems.push(:refused(spot, wording, text))
+    } else if phrase.is_stale(language, wording) {
+      problems.push(:stale(spot))
+    }
+  }
+
+  problems
 }
 
 fn check_keys(catalog: Catalog, checkout: Checkout, choices: Choices) {

@@ -1,8 +1,9 @@
 // The engineers' folder of phrases, which they keep in version control.
 import io
 import json
-import ./catalog { Texts }
+import ./catalog { Language, Texts, VersionName }
 import ./failure { Failure }
+import ./language_file { LanguageFile }
 import ./placeholders
 import ./sync { Checkout, Plan, Synced }
 
@@ -35,12 +36,30 @@ fn read_synced(file: Path) -> Synced {
 }
 
 pub fn write(folder: Path, plan: Plan) {
-  for file in plan.files {
-    io.save("{folder}/{file.language.name}.json", as_file(sorted(file.lines)))
-  }
+  for file in plan.files { save_language_file(folder, file) }
+  write_versions("{folder}/versions", plan.version_files)
 
   // This comes last, so that a run that's cut short is planned again from the same base.
   io.save("{folder}/synced.json", as_file(Synced { english: sorted(plan.synced.english) }))
+}
+
+fn write_versions(folder: Path, versions: Map<VersionName, List<LanguageFile>>) {
+  // Removing comes first, since on some disks 1.0-rc and 1.0-RC are the same folder.
+  entries = io.list(folder) catch io.Error { reason: :missing, .. } { [] }
+  for entry in entries {
+    if entry.stat.kind != :folder or versions.any((name, _) => name == entry.name) { continue }
+    for language in Language.all { io.remove("{folder}/{entry.name}/{language.name}.json") }
+    _ = io.remove_folder_if_empty("{folder}/{entry.name}")
+  }
+
+  for name, files in versions {
+    io.make_folders("{folder}/{name}")
+    for file in files { save_language_file("{folder}/{name}", file) }
+  }
+}
+
+fn save_language_file(folder: Path, file: LanguageFile) {
+  io.save("{folder}/{file.language.name}.json", as_file(sorted(file.lines)))
 }
 
 // Sorted keys, each on a line of its own, keep diffs and merges small.

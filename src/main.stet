@@ -6,6 +6,7 @@ import printf
 import system
 import ./catalog { Catalog, VersionName }
 import ./failure { Failure }
+import ./renames
 import ./report { Finding }
 import ./service
 import ./sync { Choices }
@@ -27,12 +28,16 @@ type Command =
   | versions                                       // list the supported versions
 
 data SyncOptions {
-  folder: cli.File?,  // where en.json is, if not in ./phrases
-  ours: List<Text>,   // settle this key in favor of this checkout
-  dry_run: Bool,      // say what would happen, and change nothing
+  folder: cli.File?,   // where en.json is, if not in ./phrases
+  rename: List<Text>,  // this key was renamed, though its English doesn't show it
+  unrelated: Bool,     // the other keys that came and went aren't renames
+  ours: List<Text>,    // settle this key in favor of this checkout
+  dry_run: Bool,       // say what would happen, and change nothing
 }
 
-SyncOptions is cli.Cli { folder as "--folder DIR", ours as "--ours KEY" }
+SyncOptions is cli.Cli {
+  folder as "--folder DIR", rename as "--rename OLD=NEW", ours as "--ours KEY"
+}
 
 // Every command changes the service through here. `change` may be called more than once, and the
 // result and the findings are from the call that the service accepted.
@@ -56,7 +61,12 @@ fn run_sync(options: SyncOptions) -> List<Finding> {
   folder: Path = options.folder?.path() else "phrases"
   _lock = io.lock("{folder}/") catch e { fail Failure.bad_input("{e}") }
   checkout = workspace.read(folder)
-  choices = Choices { ours: Set.of(options.ours) }
+  choices = Choices {
+    ours: Set.of(options.ours),
+    renames: renames.parse(options.rename),
+    unrelated: options.unrelated,
+  }
+
   (plan, findings) = change_catalog(options.dry_run, (edit catalog, edit found) => {
     sync.plan(edit catalog, checkout, choices, edit found)
   })

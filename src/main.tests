@@ -312,3 +312,88 @@ test "a version's files follow the translators, and go when it's dropped" {
     expect read_file("phrases/versions/1.0/notes.txt") == "mine"
   })
 }
+
+// ## Renames
+
+test "a renamed key keeps its translations, and so does a version that has the old key" {
+  with_translated_app(() => {
+    _ = support("1.0")
+    Peers.translate("send", "ig", `Zipu {amount}`, approved: false)
+    set_english([("transfer", send)])
+    expect sync() == ["renamed   send -> transfer"]
+    expect line("ha", "transfer") == aika and line("ha", "send") is none
+    expect line("versions/1.0/ha", "send") == aika
+    expect Peers.stored.phrases["transfer"].translations
+      == Peers.stored.phrases["send"].translations
+  })
+}
+
+test "keys that swap take their translations with them" {
+  with_translated_app(() => {
+    set_english([("send", send), ("ask", `Request {amount}`)])
+    _ = sync()
+    Peers.translate("ask", "ha", `Nemi {amount}`)
+    set_english([("ask", send), ("send", `Request {amount}`)])
+    expect sync() == ["renamed   send -> ask", "renamed   ask -> send"]
+    expect line("ha", "ask") == aika and line("ha", "send") == `Nemi {amount}`
+  })
+}
+
+test "a key that's renamed back keeps the corrections that were made meanwhile" {
+  with_translated_app(() => {
+    set_english([("transfer", send)])
+    _ = sync()
+    Peers.translate("transfer", "ha", `Tura {amount}`)
+    set_english([("send", send)])
+    expect sync() == ["renamed   transfer -> send", "retired   transfer"]
+    expect line("ha", "send") == `Tura {amount}`
+  })
+}
+
+test "a key that may have been renamed and reworded at once is asked about" {
+  with_translated_app(() => {
+    set_english([("transfer", `Send {amount} now`)])
+    revision = Peers.stored.revision
+    expect failure_of(2, "sync").contains("was any of [send] renamed to any of [transfer]?")
+    expect Peers.stored.revision == revision and line("ha", "send") == aika
+
+    expect sync("--unrelated --dry-run")
+      == ["added     transfer", "removed   send", "retired   send"]
+    expect sync("--rename send=transfer") == [
+      "renamed   send -> transfer",
+      "stale     transfer (ha): only other wording has been translated",
+      "retired   send",
+    ]
+  })
+}
+
+test "keys with the same English aren't paired by guessing" {
+  with_app(() => {
+    set_english([("noun", "Transfer"), ("verb", "Transfer")])
+    _ = sync()
+    Peers.translate("noun", "ha", "Canji")
+    Peers.translate("verb", "ha", "Tura")
+    set_english([("button", "Transfer"), ("title", "Transfer")])
+    expect failure_of(2, "sync").contains("[noun, verb] renamed to any of [button, title]?")
+    _ = sync("--rename noun=title")
+    expect line("ha", "title") == "Canji" and line("ha", "button") == "Tura"
+  })
+}
+
+test "a rename that's spread over two syncs is asked about" {
+  with_translated_app(() => {
+    set_english([("send", send), ("transfer", send)])
+    expect sync() == ["added     transfer"] and line("ha", "transfer") is none
+    set_english([("transfer", send)])
+    expect failure_of(2, "sync").contains("[send] renamed to any of [transfer]?")
+    _ = sync("--rename send=transfer")
+    expect line("ha", "transfer") == aika
+  })
+}
+
+test "a --rename that makes no sense is refused" {
+  with_translated_app(() => {
+    pairs = each("send", "sned=send", "send=sned", "send=send --rename send=send")
+    expect failure_of(2, "sync --rename {pairs}").contains("--rename")
+  })
+}

@@ -7,6 +7,7 @@ pub data Spot { language: Language, key: Text, version: Text? = none }
 
 pub type Finding =
   | added(key: Text)
+  | renamed(old_key: Text, key: Text)
   | reworded(key: Text)
   | removed(key: Text)
   | retired(key: Text)
@@ -34,6 +35,7 @@ pub fn Finding.needs_attention(self) -> Bool {
 pub fn Finding.line(self) -> Text {
   match self {
     :added(key) => "added     {key}"
+    :renamed(old_key, key) => "renamed   {old_key} -> {key}"
     :reworded(key) => "reworded  {key}"
     :removed(key) => "removed   {key}"
     :retired(key) => "retired   {key}"

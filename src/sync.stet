@@ -4,6 +4,7 @@ import ./catalog { Catalog, Language, Texts, VersionName }
 import ./english
 import ./failure { Failure }
 import ./language_file { LanguageFile }
+import ./renames { Renames }
 import ./report { Finding, Spot }
 
 // What this checkout and the service last agreed on. It's saved as synced.json.
@@ -15,7 +16,11 @@ pub Synced is Json { is_saved = true }
 pub data Checkout { english: Texts, synced: Synced }
 
 // What the engineers have said on the command line, to settle what the files can't.
-pub data Choices { ours: Set<Text> = Set() }
+pub data Choices {
+  ours: Set<Text> = Set(),
+  renames: Renames = Map(),
+  unrelated: Bool = false,  // There are no renames but the stated and the evident ones.
+}
 
 // What to write to the folder, once the service has taken the changes to the catalog.
 pub data Plan {
@@ -32,7 +37,15 @@ pub fn plan(
 ) -> Plan {
   check_keys(catalog, checkout, choices)
   base = checkout.synced.english
+  renamed = renames.detect(base, checkout.english, choices.renames)
+  if not choices.unrelated
+      and renames.find_doubt(catalog, base, checkout.english, renamed) is some(doubt) {
+    fail Failure.bad_input(doubt.question())
+  }
+
   next_base = english.merge(edit catalog, base, checkout.english, choices.ours, edit findings)
+  renames.carry_translations(edit catalog, renamed)
+  report_renames(renamed, edit findings)
 
   files = language_files(catalog, checkout.english)
   var version_files = Map<VersionName, List<LanguageFile>>()
@@ -44,6 +57,18 @@ pub fn plan(
   }
 
   Plan { files, version_files, synced: Synced { english: next_base } }
+}
+
+// A rename is listed as one change, and not as an addition and a removal.
+fn report_renames(renamed: Renames, edit findings: List<Finding>) {
+  old_keys = Set.of(renamed.values())
+  findings.retain(finding => match finding {
+    :added(key) | :reworded(key) => not renamed.has(key)
+    :removed(key) => not old_keys.has(key)
+    else => true
+  })
+
+  for key, old_key in renamed { findings.push(:renamed(old_key, key)) }
 }
 
 fn language_files(catalog: Catalog, english: Texts) -> List<LanguageFile> {
@@ -89,6 +114,16 @@ fn check_keys(catalog: Catalog, checkout: Checkout, choices: Choices) {
       fail Failure.service_failed(
         "synced.json has {key}, but the service doesn't. Is TRANSLATION_URL right?"
       )
+    }
+  }
+
+  for key, old_key in choices.renames {
+    if not catalog.phrases.has(old_key) {
+      fail Failure.bad_input("--rename: the service doesn't have {old_key}")
+    }
+
+    if not checkout.english.has(key) {
+      fail Failure.bad_input("--rename: en.json doesn't have {key}")
     }
   }
 

@@ -99,6 +99,29 @@ pub fn Phrase.is_stale(self, language: Language, english: Str) -> Bool {
   not approved.is_empty() and approved.all(each => each.english != english)
 }
 
+// Whether the history has this text, approved or not, for any wording.
+pub fn Phrase.has_text(self, language: Language, text: Str) -> Bool {
+  @translations.any(each => each.language == language.name and each.text == text)
+}
+
+pub fn Phrase.has_text_for(self, language: Language, english: Str, text: Str) -> Bool {
+  @translations.any(
+    each => each.language == language.name and each.english == english and each.text == text
+  )
+}
+
+// Adds a draft for the translators to review, unless they have this text already.
+pub fn Phrase.propose(edit self, language: Language, english: Str, text: Str, revision: Int) {
+  if @has_text_for(language, english, text) { return }
+  @translations.push(Translation {
+    language: language.name,
+    english,
+    text,
+    approved: false,
+    revision,
+  })
+}
+
 pub fn Catalog.accepted(self, key: Str, language: Language, english: Str) -> Text? {
   (try @phrases.get(key)).accepted(language, english)
 }

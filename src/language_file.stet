@@ -26,3 +26,11 @@ pub fn from_service(catalog: Catalog, language: Language, english: Texts) -> Lan
 
   LanguageFile { language, english, lines }
 }
+
+// Sets a line, unless the text doesn't fit the key's English.
+pub fn LanguageFile.put(edit self, key: Str, text: Str) -> Bool {
+  english = @english.get(key) else return false
+  if not catalog.fits(english, text) { return false }
+  @lines[key] = text
+  true
+}

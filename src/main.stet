@@ -60,7 +60,7 @@ fn change_catalog<T>(
 fn run_sync(options: SyncOptions) -> List<Finding> {
   folder: Path = options.folder?.path() else "phrases"
   _lock = io.lock("{folder}/") catch e { fail Failure.bad_input("{e}") }
-  checkout = workspace.read(folder)
+  local = workspace.read(folder)
   choices = Choices {
     ours: Set.of(options.ours),
     renames: renames.parse(options.rename),
@@ -68,11 +68,11 @@ fn run_sync(options: SyncOptions) -> List<Finding> {
   }
 
   (plan, findings) = change_catalog(options.dry_run, (edit catalog, edit found) => {
-    sync.plan(edit catalog, checkout, choices, edit found)
+    sync.plan(edit catalog, local.checkout, choices, edit found)
   })
 
   if not options.dry_run {
-    workspace.write(folder, plan) catch e { fail Failure.write_failed("{e}, so run this again") }
+    local.write(folder, plan) catch e { fail Failure.write_failed("{e}, so run this again") }
   }
 
   findings

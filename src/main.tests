@@ -1,8 +1,9 @@
 // These tests run the real main against a fake service, on a simulated disk and network.
 import json
+import tasks
 import server/scenarios {
   Behavior, CommandResult, Peers, peer_address, read_file, run_command, set_peer, set_peer_behavior,
-  write_file,
+  wait, write_file,
 }
 import ./catalog { Texts }
 import ./fake_service { FakeService }
@@ -395,5 +396,108 @@ test "a --rename that makes no sense is refused" {
   with_translated_app(() => {
     pairs = each("send", "sned=send", "send=sned", "send=send --rename send=send")
     expect failure_of(2, "sync --rename {pairs}").contains("--rename")
+  })
+}
+
+// ## Translations that engineers edit
+
+const ours = `Tura {amount}`
+const waiting = "edited    send (ha): waiting for a translator's approval"
+
+fn set_hausa(pairs: [(Str, Str)]) { write_texts("phrases/ha.json", pairs) }
+
+fn drafts_of(key: Str) -> List<Text> {
+  Peers.stored.phrases[key].translations.filter(each => not each.approved).map(each => each.text)
+}
+
+test "an engineer's edit stays in the file, and goes to the translators once" {
+  with_translated_app(() => {
+    _ = support("1.0")
+    set_hausa([("send", ours)])
+    for _ in 0..2 {
+      expect sync() == [waiting] and line("ha", "send") == ours and drafts_of("send") == [ours]
+    }
+
+    expect line("versions/1.0/ha", "send") == aika
+
+    Peers.translate("send", "ha", ours)
+    expect sync().is_empty()
+    Peers.translate("send", "ha", `Biya {amount}`)
+    expect sync().is_empty() and line("ha", "send") == `Biya {amount}`
+  })
+}
+
+test "a translation that both sides changed is a conflict until one of them is chosen" {
+  with_translated_app(() => {
+    set_hausa([("send", ours)])
+    if each(true, false) { _ = sync() }
+    Peers.translate("send", "ha", `Biya {amount}`)
+    for _ in 0..2 {
+      expect run_expecting(1, "sync")
+        == [`conflict  send (ha): ours is "Tura {amount}", theirs is "Biya {amount}"`]
+      expect line("ha", "send") == ours
+    }
+
+    if each(true, false) {
+      expect sync("--ours send") == [waiting] and sync() == [waiting] and line("ha", "send") == ours
+    } else {
+      set_hausa([])
+      expect sync().is_empty() and line("ha", "send") == `Biya {amount}`
+    }
+  })
+}
+
+test "an edit with the wrong placeholders or an unknown key stops the sync" {
+  with_translated_app(() => {
+    set_hausa([("send", "Tura")])
+    expect failure_of(2, "sync").contains(`"Tura" doesn't have the same placeholders`)
+    set_hausa([("sned", ours)])
+    expect failure_of(2, "sync").contains("ha.json has edits for [sned]")
+    expect line("ha", "sned") == ours and drafts_of("send").is_empty()
+  })
+}
+
+test "an edit follows a rename, under either key" {
+  with_translated_app(() => {
+    set_english([("transfer", send)])
+    set_hausa([(each("send", "transfer"), ours)])
+    _ = sync()
+    expect line("ha", "transfer") == ours and drafts_of("transfer") == [ours]
+  })
+}
+
+test "a line that was only renamed isn't an edit" {
+  with_translated_app(() => {
+    set_english([("transfer", send)])
+    set_hausa([("transfer", aika)])
+    Peers.translate("send", "ha", `Biya {amount}`)
+    expect sync() == ["renamed   send -> transfer", "retired   send"]
+    expect line("ha", "transfer") == `Biya {amount}`
+  })
+}
+
+test "an edit goes stale when its English is reworded" {
+  with_app(() => {
+    set_hausa([("send", ours)])
+    expect sync() == ["added     send", waiting]
+    set_english([("send", `Request {amount}`)])
+    expect sync()
+      == ["reworded  send", `stale     send (ha): "Tura {amount}" was for other wording`]
+    expect line("ha", "send") is none and drafts_of("send") == [ours]
+  })
+}
+
+test "an edit that's saved while the service is being asked isn't overwritten" {
+  with_translated_app(() => {
+    set_peer_behavior("service", Behavior { delay: 5s })
+    (message, _) = tasks.all(
+      () => failure_of(4, "sync"),
+      () => {
+        wait(1s)
+        set_hausa([("send", ours)])
+      },
+    )
+    expect message.contains("ha.json") and line("ha", "send") == ours
+    expect sync() == [waiting]
   })
 }

@@ -17,7 +17,10 @@ pub type Finding =
   | removed_elsewhere(key: Text)
   | removal_conflict(key: Text, theirs: Text)
   | english_conflict(key: Text, ours: Text, theirs: Text)
+  | translation_conflict(Spot, ours: Text, theirs: Text)
+  | awaits_approval(Spot)
   | stale(Spot)
+  | stale_edit(Spot, text: Text)
   | refused(Spot, english: Text, text: Text)
   | version_supported(name: Text)
   | version_dropped(name: Text)
@@ -29,6 +32,7 @@ pub fn Finding.needs_attention(self) -> Bool {
   self is :version_unknown(_)
     | :removal_conflict(_, _)
     | :english_conflict(_, _, _)
+    | :translation_conflict(_, _, _)
     | :refused(_, _, _)
 }
 
@@ -45,6 +49,10 @@ pub fn Finding.line(self) -> Text {
     :removal_conflict(key, theirs) => "conflict  {key}: ours is removed, theirs is {quote(theirs)}"
     :reworded_elsewhere(key, theirs) => "differs   {key}: the service now has {quote(theirs)}"
     :english_conflict(key, ours, theirs) => "conflict  {key}: {both_sides(ours, theirs)}"
+    :translation_conflict(spot, ours, theirs) =>
+      "conflict  {spot.label()}: {both_sides(ours, theirs)}"
+    :awaits_approval(spot) => "edited    {spot.label()}: waiting for a translator's approval"
+    :stale_edit(spot, text) => "stale     {spot.label()}: {quote(text)} was for other wording"
     :stale(spot) => "stale     {spot.label()}: only other wording has been translated"
     :refused(spot, english, text) => "refused   {spot.label()}: {misfit(english, text)}"
     :version_supported(name) => "version {name} is supported"

@@ -1,6 +1,7 @@
 // Works out all that a sync does, without touching the disk or the network.
 import json { Json }
 import ./catalog { Catalog, Language, Texts, VersionName }
+import ./edits
 import ./english
 import ./failure { Failure }
 import ./language_file { LanguageFile }
@@ -8,12 +9,15 @@ import ./renames { Renames }
 import ./report { Finding, Spot }
 
 // What this checkout and the service last agreed on. It's saved as synced.json.
-pub data Synced { english: Texts = Map() }
+pub data Synced {
+  english: Texts = Map(),
+  translations: Map<Text, Texts> = Map(),  // by language
+}
 
 pub Synced is Json { is_saved = true }
 
 // What the engineers' folder holds.
-pub data Checkout { english: Texts, synced: Synced }
+pub data Checkout { english: Texts, lines: Map<Language, Texts>, synced: Synced }
 
 // What the engineers have said on the command line, to settle what the files can't.
 pub data Choices {
@@ -47,7 +51,18 @@ pub fn plan(
   renames.carry_translations(edit catalog, renamed)
   report_renames(renamed, edit findings)
 
-  files = language_files(catalog, checkout.english)
+  var files = language_files(catalog, checkout.english), synced = Synced { english: next_base }
+  for edit file in files {
+    name = file.language.name
+    local = edits.Local {
+      lines: checkout.lines.get(file.language) else Texts(),
+      base: checkout.synced.translations.get(name) else Texts(),
+    }
+
+    synced.translations[name] =
+      edits.merge(edit catalog, edit file, local, renamed, choices.ours, edit findings)
+  }
+
   var version_files = Map<VersionName, List<LanguageFile>>()
   for name, shipped in catalog.versions { version_files[name] = language_files(catalog, shipped) }
 
@@ -56,7 +71,7 @@ pub fn plan(
     findings.push(:coverage(file.language, file.lines.size, file.english.size))
   }
 
-  Plan { files, version_files, synced: Synced { english: next_base } }
+  Plan { files, version_files, synced }
 }
 
 // A rename is listed as one change, and not as an addition and a removal.

@@ -1,4 +1,5 @@
 // The engineers' folder of phrases, which they keep in version control.
+import file_changes { Snapshot }
 import io
 import json
 import ./catalog { Language, Texts, VersionName }
@@ -7,16 +8,33 @@ import ./language_file { LanguageFile }
 import ./placeholders
 import ./sync { Checkout, Plan, Synced }
 
-pub fn read(folder: Path) -> Checkout {
-  Checkout {
-    english: read_english("{folder}/en.json"),
-    synced: read_synced("{folder}/synced.json"),
+// `snapshots` has the language files as they were read, to notice an edit that's made during a
+// sync.
+pub type Workspace { pub readonly checkout: Checkout, snapshots: Map<Language, Snapshot> }
+
+pub fn read(folder: Path) -> Workspace {
+  english = read_english("{folder}/en.json")
+  var lines = Map<Language, Texts>(), snapshots = Map<Language, Snapshot>()
+  for language in Language.all {
+    file: Path = "{folder}/{language.name}.json"
+    snapshot = file_changes.snapshot(file) catch e { fail Failure.bad_input("{e}") }
+    if snapshot.bytes is some(bytes) { lines[language] = parse_texts(file, bytes) }
+    snapshots[language] = snapshot
   }
+
+  Workspace {
+    checkout: Checkout { english, lines, synced: read_synced("{folder}/synced.json") },
+    snapshots,
+  }
+}
+
+fn parse_texts(file: Path, bytes: [u8]) -> Texts {
+  json.decode_strict<Texts>(bytes) catch e { fail Failure.bad_input("{file}: {e}") }
 }
 
 pub fn read_english(file: Path) -> Texts {
   bytes = io.read(file) catch e { fail Failure.bad_input("{e}") }
-  english = json.decode_strict<Texts>(bytes) catch e { fail Failure.bad_input("{file}: {e}") }
+  english = parse_texts(file, bytes)
   for key, wording in english {
     if not placeholders.are_well_formed(wording) {
       fail Failure.bad_input("{file}: {key} has a brace that isn't part of a \{placeholder}")
@@ -35,12 +53,18 @@ fn read_synced(file: Path) -> Synced {
   json.decode_saved<Synced>(bytes) catch e { fail Failure.bad_input("{file}: {e}") }
 }
 
-pub fn write(folder: Path, plan: Plan) {
-  for file in plan.files { save_language_file(folder, file) }
+pub fn Workspace.write(self, folder: Path, plan: Plan) {
+  for file in plan.files {
+    path: Path = "{folder}/{file.language.name}.json"
+    @snapshots[file.language].replace_if_unchanged(path, as_file(sorted(file.lines)))
+  }
+
   write_versions("{folder}/versions", plan.version_files)
 
   // This comes last, so that a run that's cut short is planned again from the same base.
-  io.save("{folder}/synced.json", as_file(Synced { english: sorted(plan.synced.english) }))
+  var synced = Synced { english: sorted(plan.synced.english) }
+  for name, lines in plan.synced.translations { synced.translations[name] = sorted(lines) }
+  io.save("{folder}/synced.json", as_file(synced))
 }
 
 fn write_versions(folder: Path, versions: Map<VersionName, List<LanguageFile>>) {
@@ -54,12 +78,10 @@ fn write_versions(folder: Path, versions: Map<VersionName, List<LanguageFile>>) 
 
   for name, files in versions {
     io.make_folders("{folder}/{name}")
-    for file in files { save_language_file("{folder}/{name}", file) }
+    for file in files {
+      io.save("{folder}/{name}/{file.language.name}.json", as_file(sorted(file.lines)))
+    }
   }
-}
-
-fn save_language_file(folder: Path, file: LanguageFile) {
-  io.save("{folder}/{file.language.name}.json", as_file(sorted(file.lines)))
 }
 
 // Sorted keys, each on a line of its own, keep diffs and merges small.

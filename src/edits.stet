@@ -1,0 +1,107 @@
+// Lines that engineers have changed by hand in a language file. Such an edit stays in the file, and
+// goes to the translators as a draft.
+import ./catalog { Catalog, Language, Phrase, Texts }
+import ./failure { Failure }
+import ./language_file { LanguageFile }
+import ./renames { Renames }
+import ./report { Finding, Spot }
+
+// A language file as the engineers left it. `base` has the service's translations as they were at
+// the last sync, and shows which side has changed a line.
+pub data Local { lines: Texts = Map(), base: Texts = Map() }
+
+// Puts the engineers' edits into a file of the service's translations, and returns the base for the
+// next sync. For the keys in `forced`, an edit isn't in conflict with what the service has now.
+pub fn merge(
+  edit catalog: Catalog,
+  edit file: LanguageFile,
+  local: Local,
+  renamed: Renames,
+  forced: Set<Text>,
+  edit findings: List<Finding>,
+) -> Texts {
+  accepted = copy file.lines
+  var next_base = copy accepted
+  for key, wording in copy file.english {
+    spot = Spot { language: file.language, key }
+    old_key = renamed.get(key) else key
+    edit phrase = catalog.phrases[key]
+    ours = local.edited_line(phrase, file, key, old_key) else {
+      if local.new_line(key, old_key) is some(text) and text != accepted.get(key) {
+        findings.push(:stale_edit(spot, text))
+      }
+
+      continue
+    }
+
+    if not file.put(key, ours) {
+      fail Failure.bad_input("{spot.language.name}.json: {key}: {report.misfit(wording, ours)}")
+    }
+
+    phrase.propose(spot.language, wording, ours, catalog.revision)
+    theirs = accepted.get(key)
+    if theirs is some(text) and not local.had(key, old_key, text) and not forced.has(key) {
+      findings.push(:translation_conflict(spot, ours, text))
+
+      // The old base is kept, so that the conflict is listed until somebody settles it.
+      next_base.swap_remove(key)
+      if (local.base.get(old_key) else local.base.get(key)) is some(was) { next_base[key] = was }
+    } else {
+      findings.push(:awaits_approval(spot))
+    }
+  }
+
+  check_no_line_is_lost(catalog, file, local, renamed)
+  next_base
+}
+
+// Whether the last sync got this text from the service, under either of the phrase's keys.
+fn Local.had(self, key: Str, old_key: Str, text: Str) -> Bool {
+  @base.get(key) == text or @base.get(old_key) == text
+}
+
+// Returns the key's line, unless it's one that the last sync wrote.
+fn Local.new_line(self, key: Str, old_key: Str) -> Text? {
+  text = try @lines.get(key)
+  if @had(key, old_key, text) { none } else { text }
+}
+
+// Returns the engineers' own translation of a phrase, if it isn't the service's. When they rename a
+// key in en.json, they may or may not rename it in this file.
+fn Local.edited_line(self, phrase: Phrase, file: LanguageFile, key: Str, old_key: Str) -> Text? {
+  wording = file.english[key]
+  for line_key in [key, old_key] {
+    text = @lines.get(line_key) else continue
+    if @had(key, old_key, text) or file.lines.get(key) == text { continue }
+    if phrase.has_text_for(file.language, wording, text) { return text }
+
+    is_for_this_phrase = line_key == key or not file.english.has(line_key)
+    is_for_other_wording = phrase.has_text(file.language, text)
+    if is_for_this_phrase and not is_for_other_wording { return text }
+  }
+
+  none
+}
+
+// A line whose key isn't in en.json is about to be dropped, so the service has to have its text.
+fn check_no_line_is_lost(catalog: Catalog, file: LanguageFile, local: Local, renamed: Renames) {
+  var strays = List<Text>()
+  for key, text in local.lines {
+    if file.english.has(key) or local.base.get(key) == text { continue }
+    is_kept = is_recorded(catalog, key, file.language, text)
+      or renamed.any(
+        (new_key, old_key) => old_key == key and is_recorded(catalog, new_key, file.language, text)
+      )
+    if not is_kept { strays.push(key) }
+  }
+
+  if not strays.is_empty() {
+    fail Failure.bad_input(
+      "{file.language.name}.json has edits for [{strays.join(", ")}], which en.json doesn't have"
+    )
+  }
+}
+
+fn is_recorded(catalog: Catalog, key: Str, language: Language, text: Str) -> Bool {
+  catalog.phrases.get(key) is some(phrase) and phrase.has_text(language, text)
+}

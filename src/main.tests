@@ -392,6 +392,17 @@ test "a rename that's spread over two syncs is asked about" {
   })
 }
 
+test "a key can be renamed again while its English is in conflict" {
+  with_translated_app(() => {
+    Peers.reword("taken", "Another branch's phrase")
+    set_english([("taken", send)])
+    _ = run_expecting(1, "sync")
+    set_english([("transfer", send)])
+    expect sync().has("renamed   taken -> transfer") and line("ha", "transfer") == aika
+    expect status_of("taken") == "current"
+  })
+}
+
 test "a --rename that makes no sense is refused" {
   with_translated_app(() => {
     pairs = each("send", "sned=send", "send=sned", "send=send --rename send=send")

@@ -26,11 +26,11 @@ pub fn parse(pairs: [Text]) -> Renames {
 
 // Adds the evident renames to the stated ones. A rename is evident when a key has taken on the
 // exact wording that just one other key has given up, so keys may also swap or shift along.
-pub fn detect(base: Texts, english: Texts, stated: Renames) -> Renames {
-  given_up = given_up_wordings(base, english, stated)
+pub fn detect(previous: Texts, english: Texts, stated: Renames) -> Renames {
+  given_up = given_up_wordings(previous, english, stated)
   var renames = copy stated
   for key, wording in english {
-    if stated.has(key) or base.get(key) == wording { continue }
+    if stated.has(key) or previous.get(key) == wording { continue }
     if given_up.get(wording) is some([only]) { renames[key] = only }
   }
 
@@ -38,10 +38,10 @@ pub fn detect(base: Texts, english: Texts, stated: Renames) -> Renames {
 }
 
 // Returns the keys that no longer have each wording, apart from those that `renames` accounts for.
-fn given_up_wordings(base: Texts, english: Texts, renames: Renames) -> Map<Text, List<Text>> {
+fn given_up_wordings(previous: Texts, english: Texts, renames: Renames) -> Map<Text, List<Text>> {
   old_keys = Set.of(renames.values())
   var given_up = Map<Text, List<Text>>()
-  for key, wording in base {
+  for key, wording in previous {
     if english.get(key) != wording and not old_keys.has(key) {
       given_up.get_or_insert(wording, []).push(key)
     }
@@ -53,22 +53,22 @@ fn given_up_wordings(base: Texts, english: Texts, renames: Renames) -> Map<Text,
 // Looks for what could be a rename that `renames` lacks: a key that was renamed and reworded at
 // once, one of several with the same wording, or one whose new key was added in an earlier sync.
 // A wrong guess would lose a translation or misplace one, so the engineers have to say.
-pub fn find_doubt(catalog: Catalog, base: Texts, english: Texts, renames: Renames) -> Doubt? {
-  given_up = given_up_wordings(base, english, renames)
+pub fn find_doubt(catalog: Catalog, previous: Texts, english: Texts, renames: Renames) -> Doubt? {
+  given_up = given_up_wordings(previous, english, renames)
   moved = Set.of(renames.values())
-  gone = base.keys().filter(key => not english.has(key) and not moved.has(key))
+  gone = previous.keys().filter(key => not english.has(key) and not moved.has(key))
 
   var old_keys = Set.of(gone), new_keys = List<Text>()
   for key, wording in english {
     if renames.has(key) { continue }
     sources = given_up.get(wording) else []
-    has_arrived = base.get(key) != wording
+    has_arrived = previous.get(key) != wording
     if sources.any(
       from => has_arrived or (not english.has(from) and has_more(catalog, from, key, wording))
     ) {
       old_keys.extend(sources)
       new_keys.push(key)
-    } else if not gone.is_empty() and (not base.has(key) or moved.has(key)) {
+    } else if not gone.is_empty() and (not previous.has(key) or moved.has(key)) {
       new_keys.push(key)
     }
   }

@@ -11,10 +11,18 @@ import ./report { Finding, Spot }
 // What this checkout and the service last agreed on. It's saved as synced.json.
 pub data Synced {
   english: Texts = Map(),
+  in_conflict: Texts = Map(),              // our English for the keys on which they didn't agree
   translations: Map<Text, Texts> = Map(),  // by language
 }
 
 pub Synced is Json { is_saved = true }
+
+// Returns the English that the last sync saw, which is what a key is renamed from.
+fn Synced.last_english(self) -> Texts {
+  var texts = copy @english
+  for key, wording in @in_conflict { texts[key] = wording }
+  texts
+}
 
 // What the engineers' folder holds.
 pub data Checkout { english: Texts, lines: Map<Language, Texts>, synced: Synced }
@@ -40,18 +48,21 @@ pub fn plan(
   edit findings: List<Finding>,
 ) -> Plan {
   check_keys(catalog, checkout, choices)
-  base = checkout.synced.english
-  renamed = renames.detect(base, checkout.english, choices.renames)
+  previous = checkout.synced.last_english()
+  renamed = renames.detect(previous, checkout.english, choices.renames)
   if not choices.unrelated
-      and renames.find_doubt(catalog, base, checkout.english, renamed) is some(doubt) {
+      and renames.find_doubt(catalog, previous, checkout.english, renamed) is some(doubt) {
     fail Failure.bad_input(doubt.question())
   }
 
+  base = checkout.synced.english
   next_base = english.merge(edit catalog, base, checkout.english, choices.ours, edit findings)
   renames.carry_translations(edit catalog, renamed)
   report_renames(renamed, edit findings)
 
-  var files = language_files(catalog, checkout.english), synced = Synced { english: next_base }
+  in_conflict = checkout.english.filter((key, wording) => next_base.get(key) != wording)
+  var synced = Synced { english: next_base, in_conflict }
+  var files = language_files(catalog, checkout.english)
   for edit file in files {
     name = file.language.name
     local = edits.Local {

@@ -62,7 +62,11 @@ pub fn Workspace.write(self, folder: Path, plan: Plan) {
   write_versions("{folder}/versions", plan.version_files)
 
   // This comes last, so that a run that's cut short is planned again from the same base.
-  var synced = Synced { english: sorted(plan.synced.english) }
+  var synced = Synced {
+    english: sorted(plan.synced.english),
+    in_conflict: sorted(plan.synced.in_conflict),
+  }
+
   for name, lines in plan.synced.translations { synced.translations[name] = sorted(lines) }
   io.save("{folder}/synced.json", as_file(synced))
 }

@@ -403,6 +403,17 @@ test "a key can be renamed again while its English is in conflict" {
   })
 }
 
+test "a key can be renamed to one whose removal is in conflict" {
+  with_translated_app(() => {
+    Peers.reword("send", "Theirs")
+    set_english([("transfer", send)])
+    _ = run_expecting(1, "sync")
+    Peers.translate("transfer", "ha", `Tura {amount}`)
+    set_english([("send", send)])
+    expect sync().has("renamed   transfer -> send") and line("ha", "send") == `Tura {amount}`
+  })
+}
+
 test "a --rename that makes no sense is refused" {
   with_translated_app(() => {
     pairs = each("send", "sned=send", "send=sned", "send=send --rename send=send")

@@ -8,20 +8,32 @@ import ./language_file { LanguageFile }
 import ./renames { Renames }
 import ./report { Finding, Spot }
 
-// What this checkout and the service last agreed on. It's saved as synced.json.
+// How things stood at this checkout's last sync. It's saved as synced.json.
 pub data Synced {
-  english: Texts = Map(),
-  in_conflict: Texts = Map(),              // our English for the keys on which they didn't agree
-  translations: Map<Text, Texts> = Map(),  // by language
+  english: Texts = Map(),                  // what en.json had
+  conflicts: Map<Text, Text?> = Map(),     // for each key in conflict, the English last agreed on
+  translations: Map<Text, Texts> = Map(),  // the base of each language file
 }
 
 pub Synced is Json { is_saved = true }
 
-// Returns the English that the last sync saw, which is what a key is renamed from.
-fn Synced.last_english(self) -> Texts {
-  var texts = copy @english
-  for key, wording in @in_conflict { texts[key] = wording }
-  texts
+fn Synced.of(english: Texts, base: Texts) -> Synced {
+  var conflicts = Map<Text, Text?>()
+  for key in english.keys() + base.keys() {
+    if base.get(key) != english.get(key) { conflicts[key] = base.get(key) }
+  }
+
+  Synced { english, conflicts }
+}
+
+// Returns the English that this checkout and the service last agreed on.
+fn Synced.base(self) -> Texts {
+  var base = copy @english
+  for key, agreed in @conflicts {
+    if agreed is some(wording) { base[key] = wording } else { base.swap_remove(key) }
+  }
+
+  base
 }
 
 // What the engineers' folder holds.
@@ -48,20 +60,19 @@ pub fn plan(
   edit findings: List<Finding>,
 ) -> Plan {
   check_keys(catalog, checkout, choices)
-  previous = checkout.synced.last_english()
+  previous = checkout.synced.english
   renamed = renames.detect(previous, checkout.english, choices.renames)
   if not choices.unrelated
       and renames.find_doubt(catalog, previous, checkout.english, renamed) is some(doubt) {
     fail Failure.bad_input(doubt.question())
   }
 
-  base = checkout.synced.english
+  base = checkout.synced.base()
   next_base = english.merge(edit catalog, base, checkout.english, choices.ours, edit findings)
   renames.carry_translations(edit catalog, renamed)
   report_renames(renamed, edit findings)
 
-  in_conflict = checkout.english.filter((key, wording) => next_base.get(key) != wording)
-  var synced = Synced { english: next_base, in_conflict }
+  var synced = Synced.of(checkout.english, next_base)
   var files = language_files(catalog, checkout.english)
   for edit file in files {
     name = file.language.name

@@ -64,7 +64,7 @@ pub fn Workspace.write(self, folder: Path, plan: Plan) {
   // This comes last, so that a run that's cut short is planned again from the same base.
   var synced = Synced {
     english: sorted(plan.synced.english),
-    in_conflict: sorted(plan.synced.in_conflict),
+    conflicts: sorted(plan.synced.conflicts),
   }
 
   for name, lines in plan.synced.translations { synced.translations[name] = sorted(lines) }

@@ -1,0 +1,5 @@
+{
+  "home.balance": "Your balance is {amount}",
+  "send.confirm": "Send {amount} to {name}?",
+  "send.done": "Done"
+}

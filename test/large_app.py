@@ -1,0 +1,80 @@
+#!/usr/bin/env python3
+"""Takes a large app through its life with the built program, $PROGRAM, and the demo service."""
+import json
+import os
+import subprocess
+import sys
+import threading
+import time
+from pathlib import Path
+
+sys.dont_write_bytecode = True
+sys.path.insert(0, str(Path(__file__).resolve().parent.parent / "demo"))
+from service import Service
+
+PHRASES = 20_000
+VERSIONS = ["1.0", "1.1", "2.0", "2.1", "3.0"]
+LANGUAGES = ["ha", "ig", "yo"]
+
+service = Service(int(os.environ["PORT"]))
+threading.Thread(target=service.serve_forever, daemon=True).start()
+environment = dict(os.environ, TRANSLATION_URL=os.environ["URL"], TRANSLATION_TOKEN="test")
+
+
+def run(*arguments):
+    start = time.monotonic()
+    command = [os.environ["PROGRAM"], *arguments]
+    ran = subprocess.run(command, env=environment, capture_output=True, text=True, timeout=120)
+    assert ran.returncode == 0, (arguments, ran.returncode, ran.stderr[:1000])
+    print(f"{' '.join(arguments)}: {time.monotonic() - start:.1f} s")
+    return ran.stdout.splitlines()
+
+
+def read(name):
+    return json.loads(Path(f"phrases/{name}.json").read_text(encoding="utf-8"))
+
+
+def write(name, texts):
+    Path(f"phrases/{name}.json").write_text(json.dumps(texts), encoding="utf-8")
+
+
+def english(prefix):
+    return {f"{prefix}.{n}": f"Send {{amount}} to {{name}}, number {n}" for n in range(PHRASES)}
+
+
+def translated(prefix, language):
+    return {f"{prefix}.{n}": f"{{name}} ránṣẹ́ ₦{{amount}} {language} {n}" for n in range(PHRASES)}
+
+
+def statuses(prefix):
+    phrases = service.catalog["phrases"]
+    return {phrases[key]["status"] for key in english(prefix)}
+
+
+os.mkdir("phrases")
+write("en", english("old"))
+run("sync")
+for language in LANGUAGES:
+    for key, text in translated("old", language).items():
+        service.translate(key, language, text)
+run("sync")
+for version in VERSIONS:
+    run("support", version, "phrases/en.json")
+assert len(run("versions")) == len(VERSIONS)
+
+# Every key is renamed, and every Igbo line is edited under its old key.
+write("en", english("new"))
+write("ig", translated("old", "edited"))
+assert sum(line.startswith("renamed") for line in run("sync")) == PHRASES
+assert read("ha") == translated("new", "ha") and read("yo") == translated("new", "yo")
+assert read("ig") == translated("new", "edited")
+for version in VERSIONS:
+    for language in LANGUAGES:
+        assert read(f"versions/{version}/{language}") == translated("old", language)
+
+for version in VERSIONS:
+    assert statuses("old") == {"legacy"}
+    run("drop", version)
+assert statuses("old") == {"retired"} and statuses("new") == {"current"}
+run("sync")
+assert os.listdir("phrases/versions") == []

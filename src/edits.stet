@@ -85,14 +85,14 @@ fn Local.edited_line(self, phrase: Phrase, file: LanguageFile, key: Str, old_key
 
 // A line whose key isn't in en.json is about to be dropped, so the service has to have its text.
 fn check_no_line_is_lost(catalog: Catalog, file: LanguageFile, local: Local, renamed: Renames) {
+  new_keys = renamed.keys().group_by(key => renamed[key])
   var strays = List<Text>()
   for key, text in local.lines {
     if file.english.has(key) or local.base.get(key) == text { continue }
-    is_kept = is_recorded(catalog, key, file.language, text)
-      or renamed.any(
-        (new_key, old_key) => old_key == key and is_recorded(catalog, new_key, file.language, text)
-      )
-    if not is_kept { strays.push(key) }
+    holders = [key] + (new_keys.get(key) else [])
+    if not holders.any(holder => is_recorded(catalog, holder, file.language, text)) {
+      strays.push(key)
+    }
   }
 
   if not strays.is_empty() {

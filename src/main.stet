@@ -13,6 +13,9 @@ import ./sync { Choices }
 import ./versions
 import ./workspace
 
+// Whatever the command, the only way to write to the service is the one that checks what's retired.
+claim never uses network except [service.Service.fetch, service.Service.submit]
+
 // How often to plan afresh when somebody else changes the catalog first.
 const max_attempts = 8
 

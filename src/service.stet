@@ -56,6 +56,19 @@ pub fn Service.submit(self, before: Catalog, after: Catalog) -> Bool {
 }
 
 fn changes_between(before: Catalog, after: Catalog) -> Changes {
+  claim result.revision == before.revision
+  claim every key, change in result.phrases {
+    after.phrases.get(key) is some(phrase)
+      and change.status == phrase.status
+      and change.english == phrase.english
+  }
+
+  claim every key, phrase in after.phrases {
+    result.phrases.has(key) or before.phrases.get(key) == phrase
+  }
+
+  claim every name in result.drop_versions { not after.versions.has(name) }
+
   var phrases = Map<Text, PhraseChange>()
   for key, phrase in after.phrases {
     if before.phrases.get(key) == phrase { continue }

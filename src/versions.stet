@@ -1,6 +1,6 @@
 // The supported versions of the app, and the phrases that they keep from being retired. The list is
 // kept on the service, so that a checkout that's out of date can't overlook a version.
-import ./catalog { Catalog, Phrase, Texts, VersionName }
+import ./catalog { Catalog, Phrase, Status, Texts, VersionName }
 import ./failure { Failure }
 import ./report { Finding }
 
@@ -53,13 +53,15 @@ pub fn retire_unused(edit catalog: Catalog, edit findings: List<Finding>) {
   }
 
   for key, edit phrase in catalog.phrases {
-    if phrase.status == :current { continue }
-    if catalog.versions.any((_, english) => english.has(key)) {
-      if phrase.status == :retired { findings.push(:restored(key)) }
-      phrase.status = :legacy
-    } else {
-      if phrase.status != :retired { findings.push(:retired(key)) }
-      phrase.status = :retired
-    }
+    status = status_for(phrase.status, catalog.versions.any((_, english) => english.has(key)))
+    if status == :retired and phrase.status != :retired { findings.push(:retired(key)) }
+    if status != :retired and phrase.status == :retired { findings.push(:restored(key)) }
+    phrase.status = status
   }
+}
+
+table status_for(status: Status, is_in_use: Bool) -> Status {
+  :current | _     => :current
+  _        | true  => :legacy
+  _        | false => :retired
 }

@@ -125,3 +125,31 @@ pub fn Phrase.propose(edit self, language: Language, english: Str, text: Str, re
 pub fn Catalog.accepted(self, key: Str, language: Language, english: Str) -> Text? {
   (try @phrases.get(key)).accepted(language, english)
 }
+
+// Whether the key now has every translation that the other key had before.
+pub spec fn Catalog.has_history_of(self, key: Str, before: Catalog, other: Str) -> Bool {
+  if before.phrases.get(other) is some(was) {
+    @phrases.get(key) is some(now) and every each in was.translations { now.translations.has(each) }
+  } else {
+    true
+  }
+}
+
+pub spec fn Catalog.keeps_translations_of(self, before: Catalog) -> Bool {
+  every key, _ in before.phrases { @has_history_of(key, before, key) }
+}
+
+// A key that has another's history is translated wherever that key was.
+pub proof fn history_keeps_a_phrase_translated(
+  now: Catalog,
+  key: Str,
+  before: Catalog,
+  other: Str,
+  language: Language,
+  english: Str,
+) {
+  claim if now.has_history_of(key, before, other)
+      and before.accepted(other, language, english) is not none {
+    now.accepted(key, language, english) is not none
+  }
+}

@@ -20,6 +20,9 @@ pub fn merge(
   forced: Set<Text>,
   edit findings: List<Finding>,
 ) -> Texts {
+  claim catalog.keeps_translations_of(old catalog)
+  claim file.language == (old file).language and identical(file.english, (old file).english)
+
   accepted = copy file.lines
   var next_base = copy accepted
   for key, wording in copy file.english {

@@ -28,6 +28,18 @@ pub fn merge(
   forced: Set<Text>,
   edit findings: List<Finding>,
 ) -> Texts {
+  claim catalog.keeps_translations_of(old catalog)
+  claim every key, _ in english { catalog.phrases.has(key) }
+
+  // English that somebody else has written on the service is only replaced on request.
+  claim every key, was in (old catalog).phrases {
+    if was.status == :current and base.get(key) != was.english and not forced.has(key) {
+      catalog.phrases.get(key) is some(now)
+        and now.english == was.english
+        and now.status == :current
+    }
+  }
+
   var next_base = copy base
   for key, ours in english {
     if merge_phrase(edit catalog, key, base.get(key), ours, forced.has(key), edit findings) {

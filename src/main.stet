@@ -61,6 +61,10 @@ fn change_catalog<T>(
 }
 
 fn run_sync(options: SyncOptions) -> List<Finding> {
+  claim if options.dry_run {
+    service.Service.submit never called and workspace.Workspace.write never called
+  }
+
   folder: Path = options.folder?.path() else "phrases"
   _lock = io.lock("{folder}/") catch e { fail Failure.bad_input("{e}") }
   local = workspace.read(folder)

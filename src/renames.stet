@@ -27,6 +27,19 @@ pub fn parse(pairs: [Text]) -> Renames {
 // Adds the evident renames to the stated ones. A rename is evident when a key has taken on the
 // exact wording that just one other key has given up, so keys may also swap or shift along.
 pub fn detect(previous: Texts, english: Texts, stated: Renames) -> Renames {
+  claim every key, old_key in stated { result.get(key) == old_key }
+  claim every key, _ in result { stated.has(key) or english.has(key) }
+
+  // A plain rename is always noticed.
+  claim every key, wording in english {
+    every old_key, _ in previous {
+      is_new = not previous.has(key) and not stated.has(key)
+      if is_new and is_sole_source(previous, english, stated, old_key, wording) {
+        result.get(key) == old_key
+      }
+    }
+  }
+
   given_up = given_up_wordings(previous, english, stated)
   var renames = copy stated
   for key, wording in english {
@@ -37,11 +50,41 @@ pub fn detect(previous: Texts, english: Texts, stated: Renames) -> Renames {
   renames
 }
 
+// Whether this key has left en.json, no rename accounts for it, and no other key had its wording.
+spec fn is_sole_source(
+  previous: Texts,
+  english: Texts,
+  renames: Renames,
+  key: Str,
+  wording: Str,
+) -> Bool {
+  previous.get(key) == wording
+    and not english.has(key)
+    and not renames.values().has(key)
+    and every other, text in previous { other == key or text != wording }
+}
+
 // Returns the keys that no longer have each wording, apart from those that `renames` accounts for.
 fn given_up_wordings(previous: Texts, english: Texts, renames: Renames) -> Map<Text, List<Text>> {
+  claim every key, wording in previous {
+    if is_sole_source(previous, english, renames, key, wording) {
+      result.get(wording) is some([only]) and only == key
+    }
+  }
+
   old_keys = Set.of(renames.values())
   var given_up = Map<Text, List<Text>>()
   for key, wording in previous {
+    invariant every source, text in previous {
+      if is_sole_source(previous, english, renames, source, text) {
+        if _rest.has(source) {
+          not given_up.has(text)
+        } else {
+          given_up.get(text) is some([only]) and only == source
+        }
+      }
+    }
+
     if english.get(key) != wording and not old_keys.has(key) {
       given_up.get_or_insert(wording, []).push(key)
     }
@@ -92,8 +135,19 @@ pub fn Doubt.question(self) -> Text {
 // Gives each new key its old key's whole history. The old key keeps it too, for the versions of the
 // app that still use it. Doing this twice adds nothing, so a sync can be run again.
 pub fn carry_translations(edit catalog: Catalog, renames: Renames) {
+  claim catalog.keeps_translations_of(old catalog)
+  claim every key, old_key in renames {
+    if (old catalog).phrases.has(key) { catalog.has_history_of(key, old catalog, old_key) }
+  }
+
   before = copy catalog.phrases  // When keys swap, each has to get what the other had before.
   for key, edit phrase in catalog.phrases {
+    invariant every done, _ in before {
+      if not _rest.has(done) and renames.get(done) is some(from) {
+        catalog.has_history_of(done, old catalog, from)
+      }
+    }
+
     if renames.get(key) is some(old_key) and before.get(old_key) is some(source) {
       phrase.translations = combined(phrase.translations, source.translations)
     }
@@ -101,5 +155,8 @@ pub fn carry_translations(edit catalog: Catalog, renames: Renames) {
 }
 
 fn combined(own: [Translation], inherited: [Translation]) -> List<Translation> {
+  claim every each in own { result.has(each) }
+  claim every each in inherited { result.has(each) }
+
   own + inherited.filter(each => not own.has(each))
 }

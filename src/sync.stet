@@ -59,6 +59,27 @@ pub fn plan(
   choices: Choices,
   edit findings: List<Finding>,
 ) -> Plan {
+  claim catalog.keeps_translations_of(old catalog)
+  claim if succeeds {
+    every key, old_key in renames.detect(
+      checkout.synced.english, checkout.english, choices.renames,
+    ) {
+      catalog.has_history_of(key, old catalog, old_key)
+    }
+  }
+
+  // Each file is checked against the English of the app that it's for.
+  claim if succeeds {
+    every file in result.files { identical(file.english, checkout.english) }
+  }
+
+  claim if succeeds {
+    every name, files in result.version_files {
+      catalog.versions.get(name) is some(shipped)
+        and every file in files { identical(file.english, shipped) }
+    }
+  }
+
   check_keys(catalog, checkout, choices)
   previous = checkout.synced.english
   renamed = renames.detect(previous, checkout.english, choices.renames)
@@ -67,23 +88,10 @@ pub fn plan(
     fail Failure.bad_input(doubt.question())
   }
 
-  base = checkout.synced.base()
-  next_base = english.merge(edit catalog, base, checkout.english, choices.ours, edit findings)
-  renames.carry_translations(edit catalog, renamed)
-  report_renames(renamed, edit findings)
-
-  var synced = Synced.of(checkout.english, next_base)
+  var synced = merge_english(edit catalog, checkout, renamed, choices.ours, edit findings)
   var files = language_files(catalog, checkout.english)
-  for edit file in files {
-    name = file.language.name
-    local = edits.Local {
-      lines: checkout.lines.get(file.language) else Texts(),
-      base: checkout.synced.translations.get(name) else Texts(),
-    }
-
-    synced.translations[name] =
-      edits.merge(edit catalog, edit file, local, renamed, choices.ours, edit findings)
-  }
+  synced.translations =
+    merge_edits(edit catalog, edit files, checkout, renamed, choices.ours, edit findings)
 
   var version_files = Map<VersionName, List<LanguageFile>>()
   for name, shipped in catalog.versions { version_files[name] = language_files(catalog, shipped) }
@@ -94,6 +102,53 @@ pub fn plan(
   }
 
   Plan { files, version_files, synced }
+}
+
+fn merge_english(
+  edit catalog: Catalog,
+  checkout: Checkout,
+  renamed: Renames,
+  forced: Set<Text>,
+  edit findings: List<Finding>,
+) -> Synced {
+  claim catalog.keeps_translations_of(old catalog)
+  claim every key, old_key in renamed {
+    if checkout.english.has(key) { catalog.has_history_of(key, old catalog, old_key) }
+  }
+
+  base = checkout.synced.base()
+  next_base = english.merge(edit catalog, base, checkout.english, forced, edit findings)
+  renames.carry_translations(edit catalog, renamed)
+  report_renames(renamed, edit findings)
+  Synced.of(checkout.english, next_base)
+}
+
+// Returns each language's base for the next sync.
+fn merge_edits(
+  edit catalog: Catalog,
+  edit files: List<LanguageFile>,
+  checkout: Checkout,
+  renamed: Renames,
+  forced: Set<Text>,
+  edit findings: List<Finding>,
+) -> Map<Text, Texts> {
+  claim catalog.keeps_translations_of(old catalog)
+  claim if (every file in old files { identical(file.english, checkout.english) }) {
+    every file in files { identical(file.english, checkout.english) }
+  }
+
+  var bases = Map<Text, Texts>()
+  for edit file in files {
+    local = edits.Local {
+      lines: checkout.lines.get(file.language) else Texts(),
+      base: checkout.synced.translations.get(file.language.name) else Texts(),
+    }
+
+    base = edits.merge(edit catalog, edit file, local, renamed, forced, edit findings)
+    bases[file.language.name] = base
+  }
+
+  bases
 }
 
 // A rename is listed as one change, and not as an addition and a removal.
@@ -145,6 +200,10 @@ fn problems_of(catalog: Catalog, key: Str, wording: Str, version: Text?) -> List
 }
 
 fn check_keys(catalog: Catalog, checkout: Checkout, choices: Choices) {
+  claim if succeeds {
+    every key, _ in choices.renames { checkout.english.has(key) }
+  }
+
   // A service never deletes a phrase. Syncing with the wrong one would empty the language files.
   for key, _ in checkout.synced.english {
     if not catalog.phrases.has(key) {

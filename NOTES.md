@@ -11,6 +11,8 @@
 3. **What is a placeholder?** Here it's `{name}`, and "exactly the same" counts repeats. Any other
    brace is refused, so there are no ICU plurals. `%s` and `%@` are plain text, and aren't checked.
 4. **Which file format do the apps read?** Here it's a flat JSON object for each language.
+5. **What counts as a conflict?** Here both sides have to change the same text: the English, or one
+   translation. If engineers reword the English while translators revise a translation, it's stale.
 
 ## Rules that must always hold
 
@@ -21,3 +23,24 @@
    service that isn't approved.
 5. When engineers and translators both change a phrase, neither change is overwritten unasked.
 6. A run that's cut short at any point loses nothing, and running it again finishes the job.
+
+## Other rules
+
+- A translation that was made before a rename is copied to the new key. From then on the two keys
+  are separate phrases, so a correction for the new key doesn't reach a version that has the old one.
+- A key that's added in a later sync than the one that removed its old key is a new phrase.
+  `--rename OLD=NEW` brings the translations over at any time.
+- In `--rename OLD=NEW`, the first `=` ends OLD.
+- `--ours KEY` settles the key's English and all of its translations. For a key that isn't in
+  en.json, it removes the phrase. It never approves an engineer's translation.
+- An engineer's edit doesn't reach a version's files until it's approved. It's taken out of the
+  language file, as stale, when its English is reworded.
+- A sync stops if an edit has the wrong placeholders or is blank, or if its key isn't in en.json.
+- On the first sync, lines that are already in the language files count as engineers' edits.
+- A supported version's phrases can't be changed. Give a hotfix a version name of its own.
+- A version's name has letters, digits, `.`, `-`, `_` and `+`, and doesn't begin with a dot.
+- A placeholder's name has ASCII letters, digits and `_`, and its case matters.
+- A sync stops if synced.json has a key that the service lacks, since that suggests the wrong
+  service. To move to a new one, delete synced.json, and record the versions again.
+- A command gives up after others have changed the catalog under it eight times in a row, or if the
+  catalog is over 1 GiB.

@@ -19,6 +19,13 @@ pub fn from_service(catalog: Catalog, language: Language, english: Texts) -> Lan
     result.lines.get(key) == catalog.accepted(key, language, wording)
   }
 
+  // Nobody is shown a draft, or a translation of other wording.
+  claim every key, text in result.lines {
+    catalog.phrases.get(key) is some(phrase)
+      and english.get(key) is some(wording)
+      and phrase.has_approved(language, wording, text)
+  }
+
   var lines = Texts()
   for key, wording in english {
     if catalog.accepted(key, language, wording) is some(text) { lines[key] = text }

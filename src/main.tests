@@ -15,7 +15,7 @@ const send = `Send {amount}`
 const aika = `Aika {amount}`
 
 // Runs a story on a machine whose app has one phrase, which hasn't been synced.
-fn with_app(story: fn()) {
+pub fn with_app(story: fn()) {
   settings: [Str] = ["TRANSLATION_URL={peer_address("service")}", "TRANSLATION_TOKEN=test-token"]
   files: [(Str, [u8])] = [("phrases/en.json", `{"send": "Send {amount}"}`)]
   scenarios.run(main, autostart: false, settings: settings, files: files, story)
@@ -27,7 +27,7 @@ fn write_texts(path: Str, pairs: [(Str, Str)]) {
   write_file(path, json.encode(texts))
 }
 
-fn set_english(pairs: [(Str, Str)]) { write_texts("phrases/en.json", pairs) }
+pub fn set_english(pairs: [(Str, Str)]) { write_texts("phrases/en.json", pairs) }
 
 // Returns a key's line in a file such as "ha", which has to exist.
 fn line(file: Str, key: Str) -> Text? {
@@ -36,7 +36,7 @@ fn line(file: Str, key: Str) -> Text? {
 }
 
 // Runs a command, checks its exit code, and returns what it printed, apart from the totals.
-fn run_expecting(exit_code: Int, arguments: Str) -> List<Text> {
+pub fn run_expecting(exit_code: Int, arguments: Str) -> List<Text> {
   ran = run_command(arguments)
   expect ran.exit_code == exit_code and ran.stderr == ""
   ran.stdout.lines()
@@ -63,7 +63,7 @@ fn with_translated_app(story: fn()) {
   })
 }
 
-fn english_on_service(key: Str) -> Text { Peers.stored.phrases[key].english }
+pub fn english_on_service(key: Str) -> Text { Peers.stored.phrases[key].english }
 
 fn status_of(key: Str) -> Text { Peers.stored.phrases[key].status }
 fn support(version: Str) -> List<Text> { run_expecting(0, "support {version} phrases/en.json") }
@@ -428,7 +428,7 @@ const waiting = "edited    send (ha): waiting for a translator's approval"
 
 fn set_hausa(pairs: [(Str, Str)]) { write_texts("phrases/ha.json", pairs) }
 
-fn drafts_of(key: Str) -> List<Text> {
+pub fn drafts_of(key: Str) -> List<Text> {
   Peers.stored.phrases[key].translations.filter(each => not each.approved).map(each => each.text)
 }
 
@@ -599,151 +599,5 @@ test "engineers can sync and release at the same time" {
     expect runs.all(ran => ran.exit_code == 0)
     expect ["ada", "bola", "chidi"].all(key => status_of(key) == "current")
     expect status_of("send") == "legacy"
-  })
-}
-
-// ## Any sequence of events
-
-table Key | text: Str {
-  a       | "a"
-  b       | "b"
-  c       | "c"
-}
-
-table Wording | text: Str {
-  pay         | `Pay {amount}.`
-  ask         | `Ask {amount}.`
-  fee         | `Fee {fee}.`
-}
-
-table Engineer | folder: Str {
-  ada          | "phrases"
-  bola         | "phrases/bola"
-}
-
-type Release = first | second
-type Quality = good | draft | broken
-
-type Event =
-  | write(Engineer, Key, Wording)
-  | delete(Engineer, Key)
-  | rename(Engineer, from: Key, to: Key)
-  | edit_hausa(Engineer, Key)
-  | push(Engineer)
-  | copy_other_checkout(Engineer)
-  | ship(Engineer, Release)
-  | end_support(Release)
-  | translate(Key, Quality)
-  | reword(Key, Wording)
-
-fn texts_in(path: Str) -> Texts { json.decode<Texts>(read_file(path) else return Texts()) }
-
-// Every Hausa text in these stories is its English, then what kind of text it is, then a number.
-fn latest_good_hausa(key: Str, english: Str) -> Text? {
-  good =
-    Peers.stored.phrases[key].translations.filter(each => each.text.starts_with("{english} good"))
-  good.max_by(each => each.revision)?.text
-}
-
-// Syncs, and compares what's written with what the service has.
-fn checked_sync(who: Engineer) {
-  ran = run_command("sync --unrelated --folder {who.folder}")
-  has_problem = ran.stdout.contains("conflict ") or ran.stdout.contains("refused ")
-  expect ran.stderr == "" and ran.exit_code == if has_problem { 1 } else { 0 }
-
-  english = texts_in("{who.folder}/en.json")
-  hausa = texts_in("{who.folder}/ha.json")
-  expect hausa.all((key, _) => english.has(key))
-  for key, wording in english {
-    if hausa.get(key) is some(text) and text.starts_with("{wording} edit") {
-      expect drafts_of(key).has(text)
-    } else {
-      expect hausa.get(key) == latest_good_hausa(key, wording)
-    }
-  }
-
-  for name, shipped in Peers.stored.versions {
-    written = texts_in("{who.folder}/versions/{name}/ha.json")
-    for key, wording in shipped { expect written.get(key) == latest_good_hausa(key, wording) }
-  }
-
-  for key, row in Peers.stored.phrases {
-    if row.status == "legacy" {
-      expect Peers.stored.versions.any((_, shipped) => shipped.has(key))
-    }
-  }
-}
-
-fn change_texts(path: Str, change: fn(edit Texts)) {
-  var texts = texts_in(path)
-  change(edit texts)
-  write_file(path, json.encode(texts))
-}
-
-fn rename_and_check(who: Engineer, from: Str, to: Str) {
-  english = texts_in("{who.folder}/en.json")
-  wording = english.get(from) else return
-  if english.has(to) { return }
-
-  checked_sync(who)
-  was = texts_in("{who.folder}/ha.json").get(from)
-  history = copy Peers.stored.phrases[from].translations
-  change_texts("{who.folder}/en.json", (edit texts) => {
-    texts.swap_remove(from)
-    texts[to] = wording
-  })
-
-  checked_sync(who)
-  expect history.all(each => Peers.stored.phrases[to].translations.has(each))
-  if was is not none { expect texts_in("{who.folder}/ha.json").has(to) }
-}
-
-fn happen(event: Event, number: Int) {
-  match event {
-    :write(who, key, wording) =>
-      change_texts("{who.folder}/en.json", (edit texts) => texts[key.text] = wording.text)
-    :delete(who, key) =>
-      change_texts("{who.folder}/en.json", (edit texts) => { texts.swap_remove(key.text) })
-    :rename(who, from, to) => rename_and_check(who, from.text, to.text)
-    :edit_hausa(who, key) => if texts_in("{who.folder}/en.json").get(key.text) is some(wording) {
-      text = "{wording} edit {number}"
-      change_texts("{who.folder}/ha.json", (edit texts) => texts[key.text] = text)
-      checked_sync(who)
-      expect texts_in("{who.folder}/ha.json").get(key.text) == text
-    }
-    :push(who) => checked_sync(who)
-    :copy_other_checkout(who) => for name in ["en", "ha", "synced"] {
-      other = if who == :ada { Engineer.bola } else { Engineer.ada }
-      write_file("{who.folder}/{name}.json", read_file("{other.folder}/{name}.json") else "\{}")
-    }
-    :ship(who, release) => if not Peers.stored.versions.has(release.name) {
-      _ = run_expecting(0, "support {release.name} {who.folder}/en.json")
-    }
-    :end_support(release) => if Peers.stored.versions.has(release.name) {
-      _ = run_expecting(0, "drop {release.name}")
-    }
-    :translate(key, quality) => {
-      extra = if quality == :broken { `{extra}` } else { "" }
-      text = "{english_on_service(key.text)} {quality.name} {number}{extra}"
-      Peers.translate(key.text, "ha", text, approved: quality != :draft)
-    }
-    :reword(key, wording) => Peers.reword(key.text, wording.text)
-  }
-}
-
-test "the rules hold whatever two engineers and the translators do" (events: List<Event>) {
-  set_time_limit(120s)
-  with_app(() => {
-    set_english([("a", Wording.pay.text), ("b", Wording.ask.text), ("c", Wording.pay.text)])
-    checked_sync(:ada)
-    start: List<Event> = [
-      :translate(:a, :good),
-      :translate(:b, :good),
-      :delete(:ada, :c),
-      :push(:ada),
-      :copy_other_checkout(:bola),
-    ]
-    for number, event in start + events { happen(event, number) }
-    for who in Engineer.all { checked_sync(who) }
   })
 }

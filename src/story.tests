@@ -2,7 +2,7 @@
 import json
 import server/scenarios { Peers, read_file, run_command, write_file }
 import ./catalog { Texts }
-import ./fake_service { FakeService }
+import ./fake_service { FakeService, Stored }
 import ./main { drafts_of, english_on_service, run_expecting, set_english, with_app }
 
 with scenarios
@@ -12,6 +12,7 @@ table Key | text: Str {
   a       | "a"
   b       | "b"
   c       | "c"
+  d       | "d"
 }
 
 table Wording | text: Str {
@@ -35,6 +36,9 @@ type Event =
   | write(Engineer, Key, Wording)
   | delete(Engineer, Key)
   | rename(Engineer, from: Key, to: Key)
+  | rename_and_reword(Engineer, from: Key, to: Key, Wording)
+  | swap(Engineer, Key, Key)
+  | rename_between_syncs(Engineer, from: Key, to: Key, in_every_file: Bool)
   | edit_line(Engineer, Key, Language)
   | push(Engineer)
   | copy_other_checkout(Engineer)
@@ -42,6 +46,16 @@ type Event =
   | end_support(Release)
   | translate(Key, Language, Quality)
   | reword(Key, Wording)
+
+// What an engineer knows about their checkout.
+data Memory {
+  synced: Texts = Map(),             // what en.json had at the last sync
+  origins: Map<Text, Text> = Map(),  // the key that each phrase had then, unless it's new
+}
+
+type Story { memories: Map<Engineer, Memory> }
+
+// ## Looking at the files and the service
 
 fn texts_in(path: Str) -> Texts { json.decode<Texts>(read_file(path) else return Texts()) }
 
@@ -57,20 +71,113 @@ fn latest_good(key: Str, language: Language, english: Str) -> Text? {
   good.max_by(each => each.revision)?.text
 }
 
-// Syncs, and compares what's written with what the service has.
-fn checked_sync(who: Engineer) {
-  ran = run_command("sync --unrelated --folder {who.folder}")
+// ## Syncing
+
+// Syncs as an honest engineer would, and checks all that the sync did.
+fn Story.sync(edit self, who: Engineer) {
+  edit memory = @memories[who]
+  before = copy Peers.stored
+  english = who.english()
+  renames = memory.origins.filter((key, origin) => key != origin)
+
+  // A rename that the files show any sign of is left for the command to notice, or to ask about.
+  hidden = renames.filter((key, origin) => not memory.shows_rename(english, origin, key))
+  var ran = run_command("sync --folder {who.folder}{rename_options(hidden)}")
+  was_asked = ran.stderr.contains("renamed to any of")
+  if was_asked {
+    expect ran.exit_code == 2 and Peers.stored == before
+    expect not memory.has_only_plain_renames(english)
+    ran = run_command("sync --folder {who.folder}{rename_options(renames)} --unrelated")
+  }
+
   has_problem = ran.stdout.contains("conflict ") or ran.stdout.contains("refused ")
   expect ran.stderr == "" and ran.exit_code == if has_problem { 1 } else { 0 }
 
+  listed = listed_renames(ran.stdout)
+  expect renames.all((key, origin) => listed.get(key) == origin)
+  check_histories(before, listed)
   for language in Language.all {
     check_lines(who, language)
     check_version_files(who, language)
+    if not was_asked {
+      check_no_wording_is_untranslated(who, language, memory.synced, listed)
+    }
   }
 
   for key, row in Peers.stored.phrases {
     if row.status == "legacy" {
       expect Peers.stored.versions.any((_, shipped) => shipped.has(key))
+    }
+  }
+
+  memory.synced = english
+  memory.origins = Map.of(english.keys(), key => (key, key))
+}
+
+fn rename_options(renames: Map<Text, Text>) -> Text {
+  renames.map((key, origin) => " --rename {origin}={key}").join("")
+}
+
+// Returns the old key for each new key that a sync has printed.
+fn listed_renames(output: Str) -> Map<Text, Text> {
+  var listed = Map<Text, Text>()
+  for line in output.lines() {
+    if line.words().list() is ["renamed", origin, "->", key] { listed[key] = origin }
+  }
+
+  listed
+}
+
+// Whether somebody who compared the two versions of en.json would suspect this rename.
+fn Memory.shows_rename(self, english: Texts, origin: Str, key: Str) -> Bool {
+  was = @synced[origin]
+  now = english[key]
+  if now == was {
+    return english.get(origin) != was and @synced.get(key) != now
+  }
+
+  // A rewording hides it, unless one key came and one went, and neither looks like another rename.
+  not english.has(origin)
+    and not @synced.has(key)
+    and not english.values().has(was)
+    and not @synced.values().has(now)
+}
+
+// Whether each key that lost its English was renamed with it, and no two of them had the same.
+fn Memory.has_only_plain_renames(self, english: Texts) -> Bool {
+  changed = @synced.filter((key, wording) => english.get(key) != wording)
+  Set.of(changed.values()).size == changed.size and changed.all((old_key, wording) => {
+    @origins.any((key, origin) => origin == old_key and english[key] == wording)
+  })
+}
+
+// Every phrase keeps its translations, and a renamed key also gets its old key's.
+fn check_histories(before: Stored, renames: Map<Text, Text>) {
+  for key, row in before.phrases {
+    expect Peers.stored.phrases[key].translations.first_items(row.translations.size)
+      == row.translations
+  }
+
+  for key, origin in renames {
+    history = Peers.stored.phrases[key].translations
+    expect before.phrases[origin].translations.all(each => history.has(each))
+  }
+}
+
+// Removing a key may be the second half of a rename. So without a question, it mustn't take away a
+// translation that a key with the same English lacks.
+fn check_no_wording_is_untranslated(
+  who: Engineer,
+  language: Language,
+  synced: Texts,
+  renames: Map<Text, Text>,
+) {
+  english = who.english()
+  for removed, wording in synced {
+    if english.has(removed) or renames.values().has(removed) { continue }
+    if latest_good(removed, language, wording) is none { continue }
+    for key, text in english {
+      if text == wording and not renames.has(key) { expect who.lines(language).has(key) }
     }
   }
 }
@@ -98,78 +205,136 @@ fn check_version_files(who: Engineer, language: Language) {
   }
 }
 
+// ## What happens
+
 fn change_texts(path: Str, change: fn(edit Texts)) {
   var texts = texts_in(path)
   change(edit texts)
   write_file(path, json.encode(texts))
 }
 
-fn rename_and_check(who: Engineer, from: Str, to: Str) {
-  english = who.english()
-  wording = english.get(from) else return
-  if english.has(to) { return }
-
-  checked_sync(who)
-  translated = Language.all.filter(language => who.lines(language).has(from))
-  history = copy Peers.stored.phrases[from].translations
-  change_texts("{who.folder}/en.json", (edit texts) => {
-    texts.swap_remove(from)
-    texts[to] = wording
-  })
-
-  checked_sync(who)
-  expect history.all(each => Peers.stored.phrases[to].translations.has(each))
-  expect translated.all(language => who.lines(language).has(to))
+fn swap_keys(edit texts: Texts, first: Str, second: Str) {
+  was_first = texts.swap_remove(first)
+  if texts.swap_remove(second) is some(text) { texts[first] = text }
+  if was_first is some(text) { texts[second] = text }
 }
 
-fn happen(event: Event, number: Int) {
+fn write(who: Engineer, key: Key, wording: Wording) {
+  change_texts("{who.folder}/en.json", (edit texts) => texts[key.text] = wording.text)
+}
+
+fn Story.delete(edit self, who: Engineer, key: Key) {
+  change_texts("{who.folder}/en.json", (edit texts) => { texts.swap_remove(key.text) })
+  @memories[who].origins.swap_remove(key.text)
+}
+
+fn Story.swap(edit self, who: Engineer, first: Key, second: Key) {
+  change_texts(
+    "{who.folder}/en.json",
+    (edit texts) => swap_keys(edit texts, first.text, second.text),
+  )
+  swap_keys(edit @memories[who].origins, first.text, second.text)
+}
+
+// This replaces any phrase that has the new key.
+fn Story.rename(edit self, who: Engineer, from: Key, to: Key) {
+  if from == to or not who.english().has(from.text) { return }
+  @delete(who, to)
+  @swap(who, from, to)
+}
+
+fn Story.rename_between_syncs(edit self, who: Engineer, from: Key, to: Key, in_every_file: Bool) {
+  if not who.english().has(from.text) or who.english().has(to.text) { return }
+
+  @sync(who)
+  translated = Language.all.filter(language => who.lines(language).has(from.text))
+  @rename(who, from, to)
+  if in_every_file {
+    for language in Language.all {
+      path = "{who.folder}/{language.name}.json"
+      change_texts(path, (edit texts) => swap_keys(edit texts, from.text, to.text))
+    }
+  }
+
+  @sync(who)
+  expect translated.all(language => who.lines(language).has(to.text))
+}
+
+fn Story.edit_line(edit self, who: Engineer, key: Key, language: Language, number: Int) {
+  wording = who.english().get(key.text) else return
+  text = "{wording} {language.name} edit {number}"
+  change_texts("{who.folder}/{language.name}.json", (edit texts) => texts[key.text] = text)
+  @sync(who)
+  expect who.lines(language).get(key.text) == text
+}
+
+fn Story.copy_other_checkout(edit self, who: Engineer) {
+  other = if who == :ada { Engineer.bola } else { Engineer.ada }
+  for name in ["en", "ha", "ig", "yo", "synced"] {
+    write_file("{who.folder}/{name}.json", read_file("{other.folder}/{name}.json") else "\{}")
+  }
+
+  @memories[who] = @memories[other]
+}
+
+fn translate(key: Key, language: Language, quality: Quality, number: Int) {
+  extra = if quality == :broken { `{extra}` } else { "" }
+  text = "{english_on_service(key.text)} {language.name} {quality.name} {number}{extra}"
+  Peers.translate(key.text, language.name, text, approved: quality != :draft)
+}
+
+fn Story.happen(edit self, event: Event, number: Int) {
   match event {
-    :write(who, key, wording) =>
-      change_texts("{who.folder}/en.json", (edit texts) => texts[key.text] = wording.text)
-    :delete(who, key) =>
-      change_texts("{who.folder}/en.json", (edit texts) => { texts.swap_remove(key.text) })
-    :rename(who, from, to) => rename_and_check(who, from.text, to.text)
-    :edit_line(who, key, language) => if who.english().get(key.text) is some(wording) {
-      text = "{wording} {language.name} edit {number}"
-      change_texts("{who.folder}/{language.name}.json", (edit texts) => texts[key.text] = text)
-      checked_sync(who)
-      expect who.lines(language).get(key.text) == text
+    :write(who, key, wording) => write(who, key, wording)
+    :delete(who, key) => @delete(who, key)
+    :rename(who, from, to) => @rename(who, from, to)
+    :rename_and_reword(who, from, to, wording) => {
+      @rename(who, from, to)
+      write(who, to, wording)
     }
-    :push(who) => checked_sync(who)
-    :copy_other_checkout(who) => for name in ["en", "ha", "ig", "yo", "synced"] {
-      other = if who == :ada { Engineer.bola } else { Engineer.ada }
-      write_file("{who.folder}/{name}.json", read_file("{other.folder}/{name}.json") else "\{}")
-    }
+    :swap(who, first, second) => @swap(who, first, second)
+    :rename_between_syncs(who, from, to, in_every_file) =>
+      @rename_between_syncs(who, from, to, in_every_file)
+    :edit_line(who, key, language) => @edit_line(who, key, language, number)
+    :push(who) => @sync(who)
+    :copy_other_checkout(who) => @copy_other_checkout(who)
     :ship(who, release) => if not Peers.stored.versions.has(release.name) {
       _ = run_expecting(0, "support {release.name} {who.folder}/en.json")
     }
     :end_support(release) => if Peers.stored.versions.has(release.name) {
       _ = run_expecting(0, "drop {release.name}")
     }
-    :translate(key, language, quality) => {
-      extra = if quality == :broken { `{extra}` } else { "" }
-      text = "{english_on_service(key.text)} {language.name} {quality.name} {number}{extra}"
-      Peers.translate(key.text, language.name, text, approved: quality != :draft)
-    }
+    :translate(key, language, quality) => translate(key, language, quality, number)
     :reword(key, wording) => Peers.reword(key.text, wording.text)
   }
 }
 
+// Both engineers start with a, b and c. Two of those have the same English, and d has been retired.
+const opening: List<Event> = [
+  :write(:ada, :b, :ask),
+  :write(:ada, :c, :pay),
+  :write(:ada, :d, :pay),
+  :push(:ada),
+  :translate(:a, :ha, :good),
+  :translate(:a, :ig, :good),
+  :translate(:b, :ha, :good),
+  :translate(:b, :yo, :good),
+  :translate(:c, :ha, :good),
+  :delete(:ada, :d),
+  :push(:ada),
+  :copy_other_checkout(:bola),
+]
+
+fn tell(events: [Event]) {
+  with_app(() => {
+    set_english([("a", Wording.pay.text)])
+    var story = Story { memories: Map.of(Engineer.all, who => (who, Memory {})) }
+    for number, event in opening + events { story.happen(event, number) }
+    for who in Engineer.all { story.sync(who) }
+  })
+}
+
 test "the rules hold whatever two engineers and the translators do" (events: List<Event>) {
   set_time_limit(120s)
-  with_app(() => {
-    set_english([("a", Wording.pay.text), ("b", Wording.ask.text), ("c", Wording.pay.text)])
-    checked_sync(:ada)
-    start: List<Event> = [
-      :translate(:a, :ha, :good),
-      :translate(:a, :ig, :good),
-      :translate(:b, :ha, :good),
-      :translate(:b, :yo, :good),
-      :delete(:ada, :c),
-      :push(:ada),
-      :copy_other_checkout(:bola),
-    ]
-    for number, event in start + events { happen(event, number) }
-    for who in Engineer.all { checked_sync(who) }
-  })
+  tell(events)
 }

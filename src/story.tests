@@ -40,17 +40,26 @@ type Event =
   | swap(Engineer, Key, Key)
   | rename_between_syncs(Engineer, from: Key, to: Key, in_every_file: Bool)
   | edit_line(Engineer, Key, Language)
+  | delete_line(Engineer, Key, Language)
   | push(Engineer)
+  | insist(Engineer, Key)
   | copy_other_checkout(Engineer)
   | ship(Engineer, Release)
   | end_support(Release)
   | translate(Key, Language, Quality)
+  | approve_edit(Key, Language)
   | reword(Key, Wording)
+
+// An engineer's own translation of some English.
+data Edit { key: Text, english: Text, text: Text, is_synced: Bool = false }
 
 // What an engineer knows about their checkout.
 data Memory {
-  synced: Texts = Map(),             // what en.json had at the last sync
+  synced: Texts = Map(),  // what en.json had at the last sync
   origins: Map<Text, Text> = Map(),  // the key that each phrase had then, unless it's new
+  agreed: Texts = Map(),  // the English from before any conflict
+  pulled: Map<(Language, Text), Text> = Map(),  // the translators' lines from before any conflict
+  edits: Map<(Language, Text), Edit> = Map(),  // those that are waiting for approval
 }
 
 type Story { memories: Map<Engineer, Memory> }
@@ -63,18 +72,26 @@ fn Engineer.english(self) -> Texts { texts_in("{@folder}/en.json") }
 fn Engineer.lines(self, language: Language) -> Texts { texts_in("{@folder}/{language.name}.json") }
 
 // Every translation in these stories is its English, then its language, then what kind of text it
-// is, then a number.
+// is, then a number. Only the broken ones have {extra}.
 fn latest_good(key: Str, language: Language, english: Str) -> Text? {
-  good = Peers.stored.phrases[key].translations.filter(
-    each => each.text.starts_with("{english} {language.name} good")
-  )
+  good = Peers.stored.phrases[key].translations.filter(each => {
+    each.approved
+      and each.text.starts_with("{english} {language.name} ")
+      and not each.text.contains(`{extra}`)
+  })
+
   good.max_by(each => each.revision)?.text
+}
+
+fn current_english(stored: Stored, key: Str) -> Text? {
+  row = try stored.phrases.get(key)
+  if row.status == "current" { row.english } else { none }
 }
 
 // ## Syncing
 
 // Syncs as an honest engineer would, and checks all that the sync did.
-fn Story.sync(edit self, who: Engineer) {
+fn Story.sync(edit self, who: Engineer, insisted: Text? = none) {
   edit memory = @memories[who]
   before = copy Peers.stored
   english = who.english()
@@ -82,12 +99,13 @@ fn Story.sync(edit self, who: Engineer) {
 
   // A rename that the files show any sign of is left for the command to notice, or to ask about.
   hidden = renames.filter((key, origin) => not memory.shows_rename(english, origin, key))
-  var ran = run_command("sync --folder {who.folder}{rename_options(hidden)}")
+  command = "sync --folder {who.folder}" + if insisted is some(key) { " --ours {key}" } else { "" }
+  var ran = run_command("{command}{rename_options(hidden)}")
   was_asked = ran.stderr.contains("renamed to any of")
   if was_asked {
     expect ran.exit_code == 2 and Peers.stored == before
     expect not memory.has_only_plain_renames(english)
-    ran = run_command("sync --folder {who.folder}{rename_options(renames)} --unrelated")
+    ran = run_command("{command}{rename_options(renames)} --unrelated")
   }
 
   has_problem = ran.stdout.contains("conflict ") or ran.stdout.contains("refused ")
@@ -96,14 +114,16 @@ fn Story.sync(edit self, who: Engineer) {
   listed = listed_renames(ran.stdout)
   expect renames.all((key, origin) => listed.get(key) == origin)
   check_histories(before, listed)
+  var conflicts = memory.check_english(english, before, insisted)
   for language in Language.all {
-    check_lines(who, language)
+    conflicts += memory.check_lines(who, language, listed, insisted)
     check_version_files(who, language)
     if not was_asked {
       check_no_wording_is_untranslated(who, language, memory.synced, listed)
     }
   }
 
+  expect listed_conflicts(ran.stdout).sorted() == conflicts.sorted()
   for key, row in Peers.stored.phrases {
     if row.status == "legacy" {
       expect Peers.stored.versions.any((_, shipped) => shipped.has(key))
@@ -126,6 +146,11 @@ fn listed_renames(output: Str) -> Map<Text, Text> {
   }
 
   listed
+}
+
+// Returns what each printed conflict is about, such as "a" or "a (ha)".
+fn listed_conflicts(output: Str) -> List<Text> {
+  output.lines().filter_map(line => "{(try line.strip_prefix("conflict  ")).cut(':').0}")
 }
 
 // Whether somebody who compared the two versions of en.json would suspect this rename.
@@ -182,17 +207,76 @@ fn check_no_wording_is_untranslated(
   }
 }
 
-fn check_lines(who: Engineer, language: Language) {
-  english = who.english()
-  lines = who.lines(language)
-  expect lines.all((key, _) => english.has(key))
-  for key, wording in english {
-    if lines.get(key) is some(text) and text.starts_with("{wording} {language.name} edit") {
-      expect drafts_of(key).has(text)
+// The service gets each change that only we made, and keeps each that somebody else made. Returns
+// the keys that should be in conflict.
+fn Memory.check_english(edit self, english: Texts, before: Stored, insisted: Text?) -> List<Text> {
+  var conflicts = List<Text>()
+  for key, row in Peers.stored.phrases {
+    ours = english.get(key)
+    agreed = copy @agreed.get(key)
+
+    // A phrase that has left the app only stands in the way of a rewording.
+    is_rewording = ours is not none and agreed is not none
+    theirs = if is_rewording { before.phrases[key].english } else { current_english(before, key) }
+    is_contested = theirs is not none and theirs != agreed and theirs != ours
+    if insisted == key or (ours != agreed and not is_contested) {
+      expect current_english(Peers.stored, key) == ours
+      if ours is some(wording) { @agreed[key] = wording } else { @agreed.swap_remove(key) }
     } else {
-      expect lines.get(key) == latest_good(key, language, wording)
+      expect row.english == before.phrases[key].english
+      expect current_english(Peers.stored, key) == current_english(before, key)
+      if ours != agreed { conflicts.push(key) }
     }
   }
+
+  conflicts
+}
+
+// A file has our edits until they're approved or their English goes, and the translators' latest
+// for the rest. Returns the lines that should be in conflict.
+fn Memory.check_lines(
+  edit self,
+  who: Engineer,
+  language: Language,
+  renames: Map<Text, Text>,
+  insisted: Text?,
+) -> List<Text> {
+  was = copy self
+  @edits.retain((spot, _) => spot.0 != language)
+  @pulled.retain((spot, _) => spot.0 != language)
+
+  var expected = Texts(), conflicts = List<Text>()
+  for key, wording in who.english() {
+    spots = [(language, key), (language, renames.get(key) else key)]
+    theirs = latest_good(key, language, wording)
+    if theirs is some(text) {
+      expected[key] = text
+      @pulled[(language, key)] = text
+    }
+
+    // A new edit was made after any renames, so it stays with its key. One that has been approved
+    // and pulled is the translators' from then on.
+    known = spots.filter_map(spot => was.pulled.get(spot))
+    ours = spots.filter_map(spot => was.edits.get(spot)).first_where(each => {
+      (each.is_synced or each.key == key)
+        and each.english == wording
+        and each.text != theirs
+        and not known.has(each.text)
+    }) else continue
+
+    expect Peers.stored.phrases[key].translations.any(each => each.text == ours.text)
+    expected[key] = ours.text
+    @edits[(language, key)] = Edit { ..ours, key, is_synced: true }
+
+    if theirs is some(text) and not known.has(text) and insisted != key {
+      conflicts.push("{key} ({language.name})")
+      @pulled.swap_remove((language, key))
+      if known.last() is some(earlier) { @pulled[(language, key)] = earlier }
+    }
+  }
+
+  expect who.lines(language) == expected
+  conflicts
 }
 
 fn check_version_files(who: Engineer, language: Language) {
@@ -264,8 +348,14 @@ fn Story.edit_line(edit self, who: Engineer, key: Key, language: Language, numbe
   wording = who.english().get(key.text) else return
   text = "{wording} {language.name} edit {number}"
   change_texts("{who.folder}/{language.name}.json", (edit texts) => texts[key.text] = text)
+  @memories[who].edits[(language, key.text)] = Edit { key: key.text, english: wording, text }
   @sync(who)
-  expect who.lines(language).get(key.text) == text
+  expect who.lines(language).get(key.text) == text and drafts_of(key.text).has(text)
+}
+
+fn Story.delete_line(edit self, who: Engineer, key: Key, language: Language) {
+  change_texts("{who.folder}/{language.name}.json", (edit texts) => { texts.swap_remove(key.text) })
+  @memories[who].edits.swap_remove((language, key.text))
 }
 
 fn Story.copy_other_checkout(edit self, who: Engineer) {
@@ -283,6 +373,13 @@ fn translate(key: Key, language: Language, quality: Quality, number: Int) {
   Peers.translate(key.text, language.name, text, approved: quality != :draft)
 }
 
+fn approve_edit(key: Key, language: Language) {
+  start = "{english_on_service(key.text)} {language.name} edit"
+  if drafts_of(key.text).last_where(text => text.starts_with(start)) is some(text) {
+    Peers.translate(key.text, language.name, text)
+  }
+}
+
 fn Story.happen(edit self, event: Event, number: Int) {
   match event {
     :write(who, key, wording) => write(who, key, wording)
@@ -296,7 +393,9 @@ fn Story.happen(edit self, event: Event, number: Int) {
     :rename_between_syncs(who, from, to, in_every_file) =>
       @rename_between_syncs(who, from, to, in_every_file)
     :edit_line(who, key, language) => @edit_line(who, key, language, number)
+    :delete_line(who, key, language) => @delete_line(who, key, language)
     :push(who) => @sync(who)
+    :insist(who, key) => @sync(who, key.text)
     :copy_other_checkout(who) => @copy_other_checkout(who)
     :ship(who, release) => if not Peers.stored.versions.has(release.name) {
       _ = run_expecting(0, "support {release.name} {who.folder}/en.json")
@@ -305,11 +404,13 @@ fn Story.happen(edit self, event: Event, number: Int) {
       _ = run_expecting(0, "drop {release.name}")
     }
     :translate(key, language, quality) => translate(key, language, quality, number)
+    :approve_edit(key, language) => approve_edit(key, language)
     :reword(key, wording) => Peers.reword(key.text, wording.text)
   }
 }
 
 // Both engineers start with a, b and c. Two of those have the same English, and d has been retired.
+// An edit in each language is waiting for approval.
 const opening: List<Event> = [
   :write(:ada, :b, :ask),
   :write(:ada, :c, :pay),
@@ -322,6 +423,9 @@ const opening: List<Event> = [
   :translate(:c, :ha, :good),
   :delete(:ada, :d),
   :push(:ada),
+  :edit_line(:ada, :a, :ha),
+  :edit_line(:ada, :b, :ig),
+  :edit_line(:ada, :c, :yo),
   :copy_other_checkout(:bola),
 ]
 

@@ -13,6 +13,13 @@
 4. **Which file format do the apps read?** Here it's a flat JSON object for each language.
 5. **What counts as a conflict?** Here both sides have to change the same text: the English, or one
    translation. If engineers reword the English while translators revise a translation, it's stale.
+6. **Should a key that's used again forget its past?** Here a rename adds to the new key's
+   translations, and the latest one of its English is shown. That can be the wrong one if two phrases
+   have the same English and one takes the other's key, as when "Transfer" the noun and "Transfer"
+   the verb swap keys. It can also happen when `b` becomes `c` and `a` becomes `b` in a sync that's
+   cut short: running it again gives `c` the translations of `a` too, which may be listed as a
+   conflict. Nothing is lost from the service. To keep such phrases apart, it would have to record
+   where a translation came from. Until then, give them keys that have never been used.
 
 ## Rules that must always hold
 
@@ -36,6 +43,11 @@
 - An engineer's edit doesn't reach a version's files until it's approved. It's taken out of the
   language file, as stale, when its English is reworded.
 - A sync stops if an edit has the wrong placeholders or is blank, or if its key isn't in en.json.
+- A new edit is taken to be for the English that its key has when it's synced. A line that's the
+  same as the last sync pulled, for its key or for the old key, isn't an edit.
+- If translators revise a line after a sync that saved it but not synced.json, the next sync can't
+  tell that line from an edit, and lists a conflict.
+- A key that has left the app is free to be added again, with any English, and that's no conflict.
 - On the first sync, lines that are already in the language files count as engineers' edits.
 - A supported version's phrases can't be changed. Give a hotfix a version name of its own.
 - A version's name has letters, digits, `.`, `-`, `_` and `+`, and doesn't begin with a dot.

@@ -381,6 +381,19 @@ test "keys with the same English aren't paired by guessing" {
   })
 }
 
+// NOTES.md asks the owner about this, in question 6.
+test "keys with the same English that swap share its latest translation" {
+  with_app(() => {
+    set_english([("noun", "Transfer"), ("verb", "Transfer")])
+    _ = sync()
+    Peers.translate("noun", "ha", "Canji")
+    Peers.translate("verb", "ha", "Tura")
+    _ = sync("--rename noun=verb --rename verb=noun")
+    expect line("ha", "noun") == "Tura" and line("ha", "verb") == "Tura"
+    expect Peers.stored.phrases["verb"].translations.map(each => each.text) == ["Tura", "Canji"]
+  })
+}
+
 test "a rename that's spread over two syncs is asked about" {
   with_translated_app(() => {
     set_english([("send", send), ("transfer", send)])

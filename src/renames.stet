@@ -133,7 +133,8 @@ pub fn Doubt.question(self) -> Text {
 }
 
 // Gives each new key its old key's whole history. The old key keeps it too, for the versions of the
-// app that still use it. Doing this twice adds nothing, so a sync can be run again.
+// app that still use it. Doing this twice repeats no translation, so a sync can be run again. But
+// if an old key is also a new one, what it got the first time is passed on (NOTES.md, question 6).
 pub fn carry_translations(edit catalog: Catalog, renames: Renames) {
   claim catalog.keeps_translations_of(old catalog)
   claim every key, old_key in renames {

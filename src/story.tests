@@ -31,6 +31,7 @@ type Language = ha | ig | yo
 
 type Release = first | second
 type Quality = good | draft | broken
+type FilesSaved = Int where 0 <= it <= 3
 
 type Event =
   | write(Engineer, Key, Wording)
@@ -42,6 +43,7 @@ type Event =
   | edit_line(Engineer, Key, Language)
   | delete_line(Engineer, Key, Language)
   | push(Engineer)
+  | push_cut_short(Engineer, files_saved: FilesSaved)
   | insist(Engineer, Key)
   | copy_other_checkout(Engineer)
   | ship(Engineer, Release)
@@ -62,7 +64,10 @@ data Memory {
   edits: Map<(Language, Text), Edit> = Map(),  // those that are waiting for approval
 }
 
-type Story { memories: Map<Engineer, Memory> }
+type Story {
+  memories: Map<Engineer, Memory>,
+  last_renames: Map<Text, Text> = Map(),  // those that the latest sync listed
+}
 
 // ## Looking at the files and the service
 
@@ -130,6 +135,7 @@ fn Story.sync(edit self, who: Engineer, insisted: Text? = none) {
     }
   }
 
+  @last_renames = listed
   memory.synced = english
   memory.origins = Map.of(english.keys(), key => (key, key))
 }
@@ -344,6 +350,43 @@ fn Story.rename_between_syncs(edit self, who: Engineer, from: Key, to: Key, in_e
   expect translated.all(language => who.lines(language).has(to.text))
 }
 
+// The service takes a sync's changes, but only some of the language files are saved, and
+// synced.json isn't. Then the sync is run again.
+fn Story.sync_cut_short(edit self, who: Engineer, files_saved: FilesSaved) {
+  unsaved = Language.all.last_items(3 - files_saved)
+  paths = (unsaved.map(each => "{each.name}") + ["synced"]).map(name => "{who.folder}/{name}.json")
+  originals = paths.map(path => read_file(path) else "\{}")
+  was = copy @memories[who]
+  @sync(who)
+  renames = copy @last_renames
+  finished = Language.all.map(language => who.lines(language))
+  stored = copy Peers.stored
+
+  for at, path in paths { write_file(path, originals[at]) }
+
+  // With the old synced.json, nothing tells a line that was just saved from an edit.
+  var edits = was.edits.filter((spot, _) => unsaved.has(spot.0))
+  for language in Language.all.first_items(files_saved) {
+    for key, text in who.lines(language) {
+      edits[(language, key)] = Edit { key, english: who.english()[key], text, is_synced: true }
+    }
+  }
+
+  @memories[who] = Memory { ..was, edits }
+  @sync(who)
+
+  // If a key's old name has gone to another phrase, the second run also gives it that phrase's
+  // translations (NOTES.md, question 6). For every other key it makes no difference.
+  for key, _ in who.english() {
+    has_moved_along = renames.get(key) is some(origin) and renames.has(origin)
+    expect has_moved_along or Peers.stored.phrases[key] == stored.phrases[key]
+    for at, language in Language.all {
+      line = who.lines(language).get(key)
+      expect line == finished[at].get(key) or (has_moved_along and line is not none)
+    }
+  }
+}
+
 fn Story.edit_line(edit self, who: Engineer, key: Key, language: Language, number: Int) {
   wording = who.english().get(key.text) else return
   text = "{wording} {language.name} edit {number}"
@@ -395,6 +438,7 @@ fn Story.happen(edit self, event: Event, number: Int) {
     :edit_line(who, key, language) => @edit_line(who, key, language, number)
     :delete_line(who, key, language) => @delete_line(who, key, language)
     :push(who) => @sync(who)
+    :push_cut_short(who, files_saved) => @sync_cut_short(who, files_saved)
     :insist(who, key) => @sync(who, key.text)
     :copy_other_checkout(who) => @copy_other_checkout(who)
     :ship(who, release) => if not Peers.stored.versions.has(release.name) {
@@ -436,6 +480,17 @@ fn tell(events: [Event]) {
     for number, event in opening + events { story.happen(event, number) }
     for who in Engineer.all { story.sync(who) }
   })
+}
+
+test "keys that move along lose nothing when their sync is cut short" {
+  tell([
+    :rename(:ada, :c, :d),
+    :rename(:ada, :a, :c),
+    :push_cut_short(:ada, each(0..=3)),
+    :rename_and_reword(:ada, :b, :a, :pay),
+    :rename_and_reword(:ada, :d, :b, :ask),
+    :push_cut_short(:ada, each(0..=3)),
+  ])
 }
 
 test "the rules hold whatever two engineers and the translators do" (events: List<Event>) {

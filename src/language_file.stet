@@ -28,6 +28,12 @@ pub fn from_service(catalog: Catalog, language: Language, english: Texts) -> Lan
 
   var lines = Texts()
   for key, wording in english {
+    invariant every done, text in english {
+      lines.get(done) == if _rest.has(done) { none } else { catalog.accepted(done, language, text) }
+    }
+
+    invariant every done, _ in lines { english.has(done) }
+
     if catalog.accepted(key, language, wording) is some(text) { lines[key] = text }
   }
 

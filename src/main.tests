@@ -329,6 +329,18 @@ test "a renamed key keeps its translations, and so does a version that has the o
   })
 }
 
+test "a key is renamed without a question though another key has its English" {
+  with_app(() => {
+    set_english([("pay.done", "Done"), ("top_up.done", "Done")])
+    _ = sync()
+    Peers.translate("pay.done", "ha", "An biya")
+    Peers.translate("top_up.done", "ha", "An gama")
+    set_english([("transfer.done", "Done"), ("top_up.done", "Done")])
+    expect sync() == ["renamed   pay.done -> transfer.done", "retired   pay.done"]
+    expect line("ha", "transfer.done") == "An biya" and line("ha", "top_up.done") == "An gama"
+  })
+}
+
 test "keys that swap take their translations with them" {
   with_translated_app(() => {
     set_english([("send", send), ("ask", `Request {amount}`)])

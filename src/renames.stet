@@ -30,14 +30,22 @@ pub fn detect(previous: Texts, english: Texts, stated: Renames) -> Renames {
   claim every key, old_key in stated { result.get(key) == old_key }
   claim every key, _ in result { stated.has(key) or english.has(key) }
 
-  // A plain rename is always noticed.
+  // An evident rename is always noticed, even if other keys have the same English and keep it.
   claim every key, wording in english {
     every old_key, _ in previous {
-      is_new = not previous.has(key) and not stated.has(key)
-      if is_new and is_sole_source(previous, english, stated, old_key, wording) {
+      has_arrived = previous.get(key) != wording and not stated.has(key)
+      if has_arrived and is_sole_source(previous, english, stated, old_key, wording) {
         result.get(key) == old_key
       }
     }
+  }
+
+  // Nothing else is taken for a rename, so a rewording never is, and there's no guessing.
+  claim every key, old_key in result {
+    stated.has(key)
+      or (english.get(key) is some(wording)
+        and previous.get(key) != wording
+        and is_sole_source(previous, english, stated, old_key, wording))
   }
 
   given_up = given_up_wordings(previous, english, stated)
@@ -50,7 +58,12 @@ pub fn detect(previous: Texts, english: Texts, stated: Renames) -> Renames {
   renames
 }
 
-// Whether this key has left en.json, no rename accounts for it, and no other key had its wording.
+// Whether this key had the wording and no longer does, and none of `renames` accounts for that.
+spec fn gave_up(previous: Texts, english: Texts, renames: Renames, key: Str, wording: Str) -> Bool {
+  previous.get(key) == wording and english.get(key) != wording and not renames.values().has(key)
+}
+
+// Whether this key gave up the wording, and no other did.
 spec fn is_sole_source(
   previous: Texts,
   english: Texts,
@@ -58,10 +71,9 @@ spec fn is_sole_source(
   key: Str,
   wording: Str,
 ) -> Bool {
-  previous.get(key) == wording
-    and not english.has(key)
-    and not renames.values().has(key)
-    and every other, text in previous { other == key or text != wording }
+  gave_up(previous, english, renames, key, wording) and every other, _ in previous {
+    other == key or not gave_up(previous, english, renames, other, wording)
+  }
 }
 
 // Returns the keys that no longer have each wording, apart from those that `renames` accounts for.
@@ -69,6 +81,16 @@ fn given_up_wordings(previous: Texts, english: Texts, renames: Renames) -> Map<T
   claim every key, wording in previous {
     if is_sole_source(previous, english, renames, key, wording) {
       result.get(wording) is some([only]) and only == key
+    }
+  }
+
+  claim every wording, keys in result {
+    every key in keys { gave_up(previous, english, renames, key, wording) }
+  }
+
+  claim every key, wording in previous {
+    if gave_up(previous, english, renames, key, wording) {
+      result.get(wording) is some(keys) and keys.has(key)
     }
   }
 
@@ -85,6 +107,16 @@ fn given_up_wordings(previous: Texts, english: Texts, renames: Renames) -> Map<T
       }
     }
 
+    invariant every text, keys in given_up {
+      every source in keys { gave_up(previous, english, renames, source, text) }
+    }
+
+    invariant every source, text in previous {
+      if not _rest.has(source) and gave_up(previous, english, renames, source, text) {
+        given_up.get(text) is some(keys) and keys.has(source)
+      }
+    }
+
     if english.get(key) != wording and not old_keys.has(key) {
       given_up.get_or_insert(wording, []).push(key)
     }
@@ -93,18 +125,64 @@ fn given_up_wordings(previous: Texts, english: Texts, renames: Renames) -> Map<T
   given_up
 }
 
+// Whether this key may be an old one that `renames` doesn't account for: it has taken over that
+// key's English, or it's new and that key has left en.json.
+spec fn may_be_renamed(
+  previous: Texts,
+  english: Texts,
+  renames: Renames,
+  key: Str,
+  wording: Str,
+) -> Bool {
+  not renames.has(key) and any old_key, was in previous {
+    gave_up(previous, english, renames, old_key, was)
+      and ((was == wording and previous.get(key) != wording)
+        or (not english.has(old_key) and not previous.has(key)))
+  }
+}
+
+pub spec fn may_miss_a_rename(previous: Texts, english: Texts, renames: Renames) -> Bool {
+  any key, wording in english { may_be_renamed(previous, english, renames, key, wording) }
+}
+
 // Looks for what could be a rename that `renames` lacks: a key that was renamed and reworded at
 // once, one of several with the same wording, or one whose new key was added in an earlier sync.
 // A wrong guess would lose a translation or misplace one, so the engineers have to say.
 pub fn find_doubt(catalog: Catalog, previous: Texts, english: Texts, renames: Renames) -> Doubt? {
+  claim if may_miss_a_rename(previous, english, renames) { result is not none }
+
+  // There's no question if `renames` accounts for every key that has lost its English.
+  claim if result is not none {
+    any key, wording in previous { gave_up(previous, english, renames, key, wording) }
+  }
+
   given_up = given_up_wordings(previous, english, renames)
   moved = Set.of(renames.values())
   gone = previous.keys().filter(key => not english.has(key) and not moved.has(key))
+  prove if gone.first() is some(key) {
+    previous.get(key) is some(was) and gave_up(previous, english, renames, key, was)
+  }
+
+  prove every key, was in previous {
+    if gave_up(previous, english, renames, key, was) and not english.has(key) {
+      not gone.is_empty()
+    }
+  }
 
   var old_keys = Set.of(gone), new_keys = List<Text>()
   for key, wording in english {
+    invariant new_keys.is_empty()
+      or any from, was in previous { gave_up(previous, english, renames, from, was) }
+
+    invariant every done, text in english {
+      if not _rest.has(done) and may_be_renamed(previous, english, renames, done, text) {
+        not new_keys.is_empty()
+      }
+    }
+
     if renames.has(key) { continue }
     sources = given_up.get(wording) else []
+    prove every from in sources { gave_up(previous, english, renames, from, wording) }
     has_arrived = previous.get(key) != wording
     if sources.any(
       from => has_arrived or (not english.has(from) and has_more(catalog, from, key, wording))

@@ -46,6 +46,11 @@ pub data Choices {
   unrelated: Bool = false,  // There are no renames but the stated and the evident ones.
 }
 
+// Returns the stated and the evident renames since the last sync.
+fn Checkout.renames(self, choices: Choices) -> Renames {
+  renames.detect(@synced.english, @english, choices.renames)
+}
+
 // What to write to the folder, once the service has taken the changes to the catalog.
 pub data Plan {
   files: List<LanguageFile>,
@@ -60,12 +65,20 @@ pub fn plan(
   edit findings: List<Finding>,
 ) -> Plan {
   claim catalog.keeps_translations_of(old catalog)
+
+  // A renamed key gets all of its old key's translations, and a possible rename stops the sync.
   claim if succeeds {
-    every key, old_key in renames.detect(
-      checkout.synced.english, checkout.english, choices.renames,
-    ) {
+    every key, old_key in checkout.renames(choices) {
       catalog.has_history_of(key, old catalog, old_key)
     }
+  }
+
+  claim if succeeds and not choices.unrelated {
+    not renames.may_miss_a_rename(
+      checkout.synced.english,
+      checkout.english,
+      checkout.renames(choices),
+    )
   }
 
   // Each file is checked against the English of the app that it's for.
@@ -82,7 +95,7 @@ pub fn plan(
 
   check_keys(catalog, checkout, choices)
   previous = checkout.synced.english
-  renamed = renames.detect(previous, checkout.english, choices.renames)
+  renamed = checkout.renames(choices)
   if not choices.unrelated
       and renames.find_doubt(catalog, previous, checkout.english, renamed) is some(doubt) {
     fail Failure.bad_input(doubt.question())

@@ -135,8 +135,22 @@ pub spec fn Catalog.has_history_of(self, key: Str, before: Catalog, other: Str) 
   }
 }
 
+// Whether each phrase is still here, with any new translations after those that it had.
 pub spec fn Catalog.keeps_translations_of(self, before: Catalog) -> Bool {
-  every key, _ in before.phrases { @has_history_of(key, before, key) }
+  every key, was in before.phrases { @phrases.get(key) is some(now) and now.continues(was) }
+}
+
+pub spec fn Phrase.continues(self, was: Phrase) -> Bool {
+  was.translations.size <= @translations.size
+    and every at, each in was.translations { @translations[at] == each }
+}
+
+// Whether the service's API can turn `before` into this catalog. It can't delete a phrase, or
+// change a translation or a version.
+pub spec fn Catalog.can_follow(self, before: Catalog) -> Bool {
+  @keeps_translations_of(before) and every name, shipped in @versions {
+    not before.versions.has(name) or before.versions.get(name) == shipped
+  }
 }
 
 // A key that has another's history is translated wherever that key was.

@@ -65,6 +65,13 @@ fn run_sync(options: SyncOptions) -> List<Finding> {
     service.Service.submit never called and workspace.Workspace.write never called
   }
 
+  // The files are only written from the plan whose changes the service has taken.
+  claim before workspace.Workspace.write(_, _, written) {
+    last service.Service.submit returned true
+      and last sync.plan returned planned
+      and identical(planned, written)
+  }
+
   folder: Path = options.folder?.path() else "phrases"
   _lock = io.lock("{folder}/") catch e { fail Failure.bad_input("{e}") }
   local = workspace.read(folder)

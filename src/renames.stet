@@ -221,6 +221,7 @@ pub fn carry_translations(edit catalog: Catalog, renames: Renames) {
 
   before = copy catalog.phrases  // When keys swap, each has to get what the other had before.
   for key, edit phrase in catalog.phrases {
+    invariant catalog.keeps_translations_of(old catalog)
     invariant every done, _ in before {
       if not _rest.has(done) and renames.get(done) is some(from) {
         catalog.has_history_of(done, old catalog, from)
@@ -234,7 +235,7 @@ pub fn carry_translations(edit catalog: Catalog, renames: Renames) {
 }
 
 fn combined(own: [Translation], inherited: [Translation]) -> List<Translation> {
-  claim every each in own { result.has(each) }
+  claim own.size <= result.size and every at, each in own { result[at] == each }
   claim every each in inherited { result.has(each) }
 
   own + inherited.filter(each => not own.has(each))

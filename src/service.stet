@@ -1,7 +1,7 @@
 // The translation service's HTTP API, which README.md describes.
 import json { Json }
 import web
-import ./catalog { Catalog, Status, Texts, Translation, VersionName }
+import ./catalog { Catalog, Phrase, Status, Texts, Translation, VersionName }
 import ./failure { Failure }
 import ./versions
 
@@ -39,6 +39,11 @@ pub fn Service.fetch(self) -> Catalog {
 // Asks the service to turn `before` into `after`. Returns false if it has moved on from `before`.
 pub fn Service.submit(self, before: Catalog, after: Catalog) -> Bool {
   proved require versions.retires_nothing_in_use(after)
+  proved require after.can_follow(before)
+  claim if succeeds and result { after == before or web.Client.request returned _ }
+  claim before web.Client.request(_, _, sent) {
+    sent.body is :json(text) and text == json.encode(changes_between(before, after))
+  }
 
   if after == before { return true }
 
@@ -55,22 +60,51 @@ pub fn Service.submit(self, before: Catalog, after: Catalog) -> Bool {
   true
 }
 
+// Whether the service, doing as README.md says, ends up with just the phrases of `after`.
+spec fn Changes.gives_phrases(self, before: Catalog, after: Catalog) -> Bool {
+  (every key, _ in @phrases { after.phrases.has(key) })
+    and (every key, _ in before.phrases { after.phrases.has(key) })
+    and every key, phrase in after.phrases {
+      gives_phrase(@phrases.get(key), before.phrases.get(key), phrase)
+    }
+}
+
+spec fn gives_phrase(sent: PhraseChange?, before: Phrase?, after: Phrase) -> Bool {
+  change = sent else return before == after
+  change.english == after.english
+    and change.status == after.status
+    and if before is some(was) {
+      was.translations + change.new_translations == after.translations
+    } else {
+      change.new_translations == after.translations
+    }
+}
+
+// The same for the versions.
+spec fn Changes.gives_versions(self, before: Catalog, after: Catalog) -> Bool {
+  (every name, _ in @add_versions { after.versions.has(name) })
+    and (every name in @drop_versions {
+      before.versions.has(name) and not after.versions.has(name)
+    })
+    and (every name, _ in before.versions { after.versions.has(name) or @drop_versions.has(name) })
+    and every name, shipped in after.versions {
+      (@add_versions.get(name) else before.versions.get(name)) == shipped
+    }
+}
+
 fn changes_between(before: Catalog, after: Catalog) -> Changes {
+  proved require after.can_follow(before)
   claim result.revision == before.revision
-  claim every key, change in result.phrases {
-    after.phrases.get(key) is some(phrase)
-      and change.status == phrase.status
-      and change.english == phrase.english
-  }
-
-  claim every key, phrase in after.phrases {
-    result.phrases.has(key) or before.phrases.get(key) == phrase
-  }
-
-  claim every name in result.drop_versions { not after.versions.has(name) }
+  claim result.gives_phrases(before, after)
+  claim result.gives_versions(before, after)
 
   var phrases = Map<Text, PhraseChange>()
   for key, phrase in after.phrases {
+    invariant every done, _ in phrases { after.phrases.has(done) and not _rest.has(done) }
+    invariant every done, now in after.phrases {
+      _rest.has(done) or gives_phrase(phrases.get(done), before.phrases.get(done), now)
+    }
+
     if before.phrases.get(key) == phrase { continue }
     known = before.phrases.get(key)?.translations.size else 0
     phrases[key] = PhraseChange {
@@ -78,6 +112,8 @@ fn changes_between(before: Catalog, after: Catalog) -> Changes {
       status: phrase.status,
       new_translations: copy phrase.translations[known..],
     }
+
+    prove gives_phrase(phrases.get(key), before.phrases.get(key), phrase)
   }
 
   Changes {

@@ -65,6 +65,7 @@ pub fn plan(
   edit findings: List<Finding>,
 ) -> Plan {
   claim catalog.keeps_translations_of(old catalog)
+  claim identical(catalog.versions, (old catalog).versions)
 
   // A renamed key gets all of its old key's translations, and a possible rename stops the sync.
   claim if succeeds {

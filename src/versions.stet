@@ -6,6 +6,7 @@ import ./report { Finding }
 
 // Records the English that a version shipped with.
 pub fn support(edit catalog: Catalog, name: VersionName, english: Texts) {
+  claim catalog.can_follow(old catalog)
   claim if succeeds { catalog.versions.get(name) == english }
   claim every other, texts in (old catalog).versions { catalog.versions.get(other) == texts }
 
@@ -24,6 +25,7 @@ pub fn support(edit catalog: Catalog, name: VersionName, english: Texts) {
 
 // Returns false if the version wasn't supported.
 pub fn drop(edit catalog: Catalog, name: VersionName) -> Bool {
+  claim catalog.can_follow(old catalog)
   claim not catalog.versions.has(name)
   claim every other, texts in (old catalog).versions {
     other == name or catalog.versions.get(other) == texts

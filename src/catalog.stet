@@ -69,6 +69,19 @@ pub fn Phrase.accepted(self, language: Language, english: Str) -> Text? {
     each => each.is_approved_for(language, english) and fits(english, each.text)
   )
 
+  // No translation that could have been used is later.
+  claim if result is some(text) {
+    any chosen in @translations {
+      chosen.text == text
+        and chosen.is_approved_for(language, english)
+        and every each in @translations {
+          if each.is_approved_for(language, english) and fits(english, each.text) {
+            each.revision <= chosen.revision
+          }
+        }
+    }
+  }
+
   usable = @translations.filter(each => {
     each.is_approved_for(language, english) and fits(english, each.text)
   })
@@ -112,6 +125,8 @@ pub fn Phrase.has_text_for(self, language: Language, english: Str, text: Str) ->
 
 // Adds a draft for the translators to review, unless they have this text already.
 pub fn Phrase.propose(edit self, language: Language, english: Str, text: Str, revision: Int) {
+  claim @only_adds_drafts_to(old self)
+
   if @has_text_for(language, english, text) { return }
   @translations.push(Translation {
     language: language.name,
@@ -143,6 +158,21 @@ pub spec fn Catalog.keeps_translations_of(self, before: Catalog) -> Bool {
 pub spec fn Phrase.continues(self, was: Phrase) -> Bool {
   was.translations.size <= @translations.size
     and every at, each in was.translations { @translations[at] == each }
+}
+
+pub spec fn Phrase.only_adds_drafts_to(self, was: Phrase) -> Bool {
+  @english == was.english
+    and @status == was.status
+    and @continues(was)
+    and every at in was.translations.size..@translations.size { not @translations[at].approved }
+}
+
+pub spec fn Catalog.only_adds_drafts_to(self, before: Catalog) -> Bool {
+  identical(@versions, before.versions)
+    and (every key, _ in @phrases { before.phrases.has(key) })
+    and every key, was in before.phrases {
+      @phrases.get(key) is some(now) and now.only_adds_drafts_to(was)
+    }
 }
 
 // Whether the service's API can turn `before` into this catalog. It can't delete a phrase, or

@@ -20,8 +20,9 @@ pub fn merge(
   forced: Set<Text>,
   edit findings: List<Finding>,
 ) -> Texts {
-  claim catalog.keeps_translations_of(old catalog)
+  claim catalog.only_adds_drafts_to(old catalog)
   claim file.language == (old file).language and identical(file.english, (old file).english)
+  claim every key, _ in (old file).lines { file.lines.has(key) }
 
   accepted = copy file.lines
   var next_base = copy accepted

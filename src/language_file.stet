@@ -12,12 +12,29 @@ pub type LanguageFile {
     @english.get(key) is some(english) and placeholders.are_the_same(english, text)
   }
 
+// Whether the file has just the service's accepted translations.
+pub spec fn LanguageFile.is_from(self, catalog: Catalog) -> Bool {
+  every key, wording in @english { @lines.get(key) == catalog.accepted(key, @language, wording) }
+}
+
+// Whether the file has a line for each phrase that the service has an accepted translation of.
+pub spec fn LanguageFile.covers(self, catalog: Catalog) -> Bool {
+  every key, wording in @english {
+    if catalog.accepted(key, @language, wording) is not none { @lines.has(key) }
+  }
+}
+
+// Whether there's one file for each language, and each is checked against this English.
+pub spec fn are_files_for(files: [LanguageFile], english: Texts) -> Bool {
+  files.size == Language.all.size and every at, file in files {
+    file.language == Language.all[at] and identical(file.english, english)
+  }
+}
+
 // Returns the service's accepted translations of this English.
 pub fn from_service(catalog: Catalog, language: Language, english: Texts) -> LanguageFile {
   claim result.language == language and identical(result.english, english)
-  claim every key, wording in english {
-    result.lines.get(key) == catalog.accepted(key, language, wording)
-  }
+  claim result.is_from(catalog)
 
   // Nobody is shown a draft, or a translation of other wording.
   claim every key, text in result.lines {

@@ -82,16 +82,29 @@ pub fn plan(
     )
   }
 
-  // Each file is checked against the English of the app that it's for.
+  // The app has a file for each language, with a line for each phrase that's translated.
   claim if succeeds {
-    every file in result.files { identical(file.english, checkout.english) }
+    language_file.are_files_for(result.files, checkout.english)
+      and every file in result.files { file.covers(catalog) }
   }
 
+  // So a renamed key has its line wherever the old key had a translation of that English.
   claim if succeeds {
-    every name, files in result.version_files {
-      catalog.versions.get(name) is some(shipped)
-        and every file in files { identical(file.english, shipped) }
+    every key, old_key in checkout.renames(choices) {
+      checkout.english.get(key) is some(wording) and every file in result.files {
+        if (old catalog).accepted(old_key, file.language, wording) is not none {
+          file.lines.has(key)
+        }
+      }
     }
+  }
+
+  // Each supported version has its files too, with just what's accepted for the English it shipped.
+  claim if succeeds {
+    (every name, _ in result.version_files { catalog.versions.has(name) })
+      and every name, shipped in catalog.versions {
+        result.version_files.get(name) is some(files) and are_from_service(files, catalog, shipped)
+      }
   }
 
   check_keys(catalog, checkout, choices)
@@ -107,9 +120,13 @@ pub fn plan(
   synced.translations =
     merge_edits(edit catalog, edit files, checkout, renamed, choices.ours, edit findings)
 
-  var version_files = Map<VersionName, List<LanguageFile>>()
-  for name, shipped in catalog.versions { version_files[name] = language_files(catalog, shipped) }
+  prove every key, old_key in renamed {
+    checkout.english.get(key) is some(wording) and every file in files {
+      if (old catalog).accepted(old_key, file.language, wording) is not none { file.lines.has(key) }
+    }
+  }
 
+  version_files = files_of_versions(catalog)
   findings.append(translation_problems(catalog, checkout.english))
   for file in files {
     findings.push(:coverage(file.language, file.lines.size, file.english.size))
@@ -146,10 +163,10 @@ fn merge_edits(
   forced: Set<Text>,
   edit findings: List<Finding>,
 ) -> Map<Text, Texts> {
-  claim catalog.keeps_translations_of(old catalog)
-  claim if (every file in old files { identical(file.english, checkout.english) }) {
-    every file in files { identical(file.english, checkout.english) }
-  }
+  proved require are_from_service(files, catalog, checkout.english)
+  claim catalog.only_adds_drafts_to(old catalog)
+  claim language_file.are_files_for(files, checkout.english)
+  claim every file in files { file.covers(old catalog) }
 
   var bases = Map<Text, Texts>()
   for edit file in files {
@@ -177,7 +194,24 @@ fn report_renames(renamed: Renames, edit findings: List<Finding>) {
   for key, old_key in renamed { findings.push(:renamed(old_key, key)) }
 }
 
+spec fn are_from_service(files: [LanguageFile], catalog: Catalog, english: Texts) -> Bool {
+  language_file.are_files_for(files, english) and every file in files { file.is_from(catalog) }
+}
+
+fn files_of_versions(catalog: Catalog) -> Map<VersionName, List<LanguageFile>> {
+  claim every name, _ in result { catalog.versions.has(name) }
+  claim every name, shipped in catalog.versions {
+    result.get(name) is some(files) and are_from_service(files, catalog, shipped)
+  }
+
+  var version_files = Map<VersionName, List<LanguageFile>>()
+  for name, shipped in catalog.versions { version_files[name] = language_files(catalog, shipped) }
+  version_files
+}
+
 fn language_files(catalog: Catalog, english: Texts) -> List<LanguageFile> {
+  claim are_from_service(result, catalog, english)
+
   Language.all.map(language => language_file.from_service(catalog, language, english))
 }
 

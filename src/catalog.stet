@@ -82,11 +82,11 @@ pub fn Phrase.accepted(self, language: Language, english: Str) -> Text? {
     }
   }
 
-  usable = @translations.filter(each => {
-    each.is_approved_for(language, english) and fits(english, each.text)
-  })
+  (try @usable(language, english).max_by(each => each.revision)).text
+}
 
-  (try usable.max_by(each => each.revision)).text
+fn Phrase.usable(self, language: Language, english: Str) -> List<Translation> {
+  @translations.filter(each => each.is_approved_for(language, english) and fits(english, each.text))
 }
 
 // Whether this text was approved as a translation of just this wording, into this language.
@@ -141,6 +141,20 @@ pub fn Catalog.accepted(self, key: Str, language: Language, english: Str) -> Tex
   (try @phrases.get(key)).accepted(language, english)
 }
 
+pub spec fn Catalog.has_entry(self, key: Str, entry: Translation) -> Bool {
+  @phrases.get(key) is some(phrase) and phrase.translations.has(entry)
+}
+
+pub spec fn Catalog.has_approved(
+  self,
+  key: Str,
+  language: Language,
+  english: Str,
+  text: Str,
+) -> Bool {
+  @phrases.get(key) is some(phrase) and phrase.has_approved(language, english, text)
+}
+
 // Whether the key now has every translation that the other key had before.
 pub spec fn Catalog.has_history_of(self, key: Str, before: Catalog, other: Str) -> Bool {
   if before.phrases.get(other) is some(was) {
@@ -180,6 +194,26 @@ pub spec fn Catalog.only_adds_drafts_to(self, before: Catalog) -> Bool {
 pub spec fn Catalog.can_follow(self, before: Catalog) -> Bool {
   @keeps_translations_of(before) and every name, shipped in @versions {
     not before.versions.has(name) or before.versions.get(name) == shipped
+  }
+}
+
+pub proof fn drafts_change_nothing_accepted(
+  now: Catalog,
+  before: Catalog,
+  key: Str,
+  language: Language,
+  english: Str,
+) {
+  require now.only_adds_drafts_to(before)
+  claim now.accepted(key, language, english) == before.accepted(key, language, english)
+
+  if now.phrases.get(key) is some(phrase) and before.phrases.get(key) is some(was) {
+    drafts = phrase.translations[was.translations.size..]
+    prove phrase.translations == was.translations + drafts
+    prove drafts
+      .filter(each => each.is_approved_for(language, english) and fits(english, each.text))
+      .is_empty()
+    prove phrase.usable(language, english) == was.usable(language, english)
   }
 }
 

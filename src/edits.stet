@@ -10,6 +10,15 @@ import ./report { Finding, Spot }
 // the last sync, and shows which side has changed a line.
 pub data Local { lines: Texts = Map(), base: Texts = Map() }
 
+// Whether the engineers have this text under one of the phrase's keys, and the last sync didn't get
+// it from the service.
+pub spec fn Local.wrote(self, key: Str, renamed: Renames, text: Str) -> Bool {
+  old_key = renamed.get(key) else key
+  (@lines.get(key) == text or @lines.get(old_key) == text)
+    and @base.get(key) != text
+    and @base.get(old_key) != text
+}
+
 // Puts the engineers' edits into a file of the service's translations, and returns the base for the
 // next sync. For the keys in `forced`, an edit isn't in conflict with what the service has now.
 pub fn merge(
@@ -23,6 +32,9 @@ pub fn merge(
   claim catalog.only_adds_drafts_to(old catalog)
   claim file.language == (old file).language and identical(file.english, (old file).english)
   claim every key, _ in (old file).lines { file.lines.has(key) }
+  claim every key, text in file.lines {
+    (old file).lines.get(key) == text or local.wrote(key, renamed, text)
+  }
 
   accepted = copy file.lines
   var next_base = copy accepted
@@ -73,6 +85,10 @@ fn Local.new_line(self, key: Str, old_key: Str) -> Text? {
 // Returns the engineers' own translation of a phrase, if it isn't the service's. When they rename a
 // key in en.json, they may or may not rename it in this file.
 fn Local.edited_line(self, phrase: Phrase, file: LanguageFile, key: Str, old_key: Str) -> Text? {
+  claim if result is some(text) {
+    (@lines.get(key) == text or @lines.get(old_key) == text) and not @had(key, old_key, text)
+  }
+
   wording = file.english[key]
   for line_key in [key, old_key] {
     text = @lines.get(line_key) else continue

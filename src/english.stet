@@ -30,6 +30,9 @@ pub fn merge(
 ) -> Texts {
   claim catalog.keeps_translations_of(old catalog)
   claim every key, _ in english { catalog.phrases.has(key) }
+  claim every key, phrase in catalog.phrases {
+    every each in phrase.translations { (old catalog).has_entry(key, each) }
+  }
 
   // English that somebody else has written on the service is only replaced on request.
   claim every key, was in (old catalog).phrases {

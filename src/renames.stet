@@ -210,11 +210,23 @@ pub fn Doubt.question(self) -> Text {
     + "Pass --rename OLD=NEW for each that was, and --unrelated if any are left"
 }
 
+// Whether each approval in the catalog was there before, for the same key or for its old key.
+pub spec fn approves_nothing_new(now: Catalog, before: Catalog, renames: Renames) -> Bool {
+  every key, phrase in now.phrases {
+    every each in phrase.translations {
+      not each.approved
+        or before.has_entry(key, each)
+        or (renames.get(key) is some(old_key) and before.has_entry(old_key, each))
+    }
+  }
+}
+
 // Gives each new key its old key's whole history. The old key keeps it too, for the versions of the
 // app that still use it. Doing this twice repeats no translation, so a sync can be run again. But
 // if an old key is also a new one, what it got the first time is passed on (NOTES.md, question 6).
 pub fn carry_translations(edit catalog: Catalog, renames: Renames) {
   claim catalog.keeps_translations_of(old catalog)
+  claim approves_nothing_new(catalog, old catalog, renames)
   claim every key, old_key in renames {
     if (old catalog).phrases.has(key) { catalog.has_history_of(key, old catalog, old_key) }
   }
@@ -222,6 +234,7 @@ pub fn carry_translations(edit catalog: Catalog, renames: Renames) {
   before = copy catalog.phrases  // When keys swap, each has to get what the other had before.
   for key, edit phrase in catalog.phrases {
     invariant catalog.keeps_translations_of(old catalog)
+    invariant approves_nothing_new(catalog, old catalog, renames)
     invariant every done, _ in before {
       if not _rest.has(done) and renames.get(done) is some(from) {
         catalog.has_history_of(done, old catalog, from)
@@ -237,6 +250,7 @@ pub fn carry_translations(edit catalog: Catalog, renames: Renames) {
 fn combined(own: [Translation], inherited: [Translation]) -> List<Translation> {
   claim own.size <= result.size and every at, each in own { result[at] == each }
   claim every each in inherited { result.has(each) }
+  claim every each in result { own.has(each) or inherited.has(each) }
 
   own + inherited.filter(each => not own.has(each))
 }

@@ -1,6 +1,8 @@
 // Works out all that a sync does, without touching the disk or the network.
+part sync_terms
+
 import json { Json }
-import ./catalog { Catalog, Language, Texts, VersionName }
+import ./catalog { Catalog, Language, Texts, VersionName, drafts_change_nothing_accepted }
 import ./edits
 import ./english
 import ./failure { Failure }
@@ -38,6 +40,13 @@ fn Synced.base(self) -> Texts {
 
 // What the engineers' folder holds.
 pub data Checkout { english: Texts, lines: Map<Language, Texts>, synced: Synced }
+
+fn Checkout.local(self, language: Language) -> edits.Local {
+  edits.Local {
+    lines: @lines.get(language) else Texts(),
+    base: @synced.translations.get(language.name) else Texts(),
+  }
+}
 
 // What the engineers have said on the command line, to settle what the files can't.
 pub data Choices {
@@ -99,12 +108,39 @@ pub fn plan(
     }
   }
 
+  // Each line is the accepted translation of the app's English, unless the engineers wrote it.
+  claim if succeeds {
+    every file in result.files {
+      has_only_accepted_or_edited(file, catalog, checkout, checkout.renames(choices))
+    }
+  }
+
   // Each supported version has its files too, with just what's accepted for the English it shipped.
   claim if succeeds {
     (every name, _ in result.version_files { catalog.versions.has(name) })
       and every name, shipped in catalog.versions {
         result.version_files.get(name) is some(files) and are_from_service(files, catalog, shipped)
       }
+  }
+
+  // Nobody is shown a draft from the service, or its translation of other wording.
+  claim if succeeds {
+    every file in result.files {
+      has_only_approved_or_edited(file, old catalog, checkout, checkout.renames(choices))
+    }
+  }
+
+  claim if succeeds {
+    every _, files in result.version_files {
+      every file in files {
+        has_only_approved(file, old catalog, checkout.renames(choices))
+      }
+    }
+  }
+
+  // Only translators approve.
+  claim if succeeds {
+    renames.approves_nothing_new(catalog, old catalog, checkout.renames(choices))
   }
 
   check_keys(catalog, checkout, choices)
@@ -117,6 +153,7 @@ pub fn plan(
 
   var synced = merge_english(edit catalog, checkout, renamed, choices.ours, edit findings)
   var files = language_files(catalog, checkout.english)
+  spec carried = catalog
   synced.translations =
     merge_edits(edit catalog, edit files, checkout, renamed, choices.ours, edit findings)
 
@@ -126,7 +163,29 @@ pub fn plan(
     }
   }
 
+  prove every file in files {
+    has_only_accepted_or_edited(file, catalog, checkout, renamed)
+  } by {
+    prove every key, wording in file.english {
+      catalog.accepted(key, file.language, wording) == carried.accepted(key, file.language, wording)
+    } by {
+      drafts_change_nothing_accepted(catalog, carried, key, file.language, wording)
+    }
+  }
+
   version_files = files_of_versions(catalog)
+  prove every file in files {
+    has_only_approved_or_edited(file, old catalog, checkout, renamed)
+  } by {
+    accepted_lines_were_approved(file, catalog, old catalog, renamed)
+  }
+
+  prove every _, written in version_files {
+    every file in written { has_only_approved(file, old catalog, renamed) }
+  } by {
+    accepted_lines_were_approved(file, catalog, old catalog, renamed)
+  }
+
   findings.append(translation_problems(catalog, checkout.english))
   for file in files {
     findings.push(:coverage(file.language, file.lines.size, file.english.size))
@@ -143,6 +202,7 @@ fn merge_english(
   edit findings: List<Finding>,
 ) -> Synced {
   claim catalog.keeps_translations_of(old catalog)
+  claim renames.approves_nothing_new(catalog, old catalog, renamed)
   claim every key, old_key in renamed {
     if checkout.english.has(key) { catalog.has_history_of(key, old catalog, old_key) }
   }
@@ -167,14 +227,13 @@ fn merge_edits(
   claim catalog.only_adds_drafts_to(old catalog)
   claim language_file.are_files_for(files, checkout.english)
   claim every file in files { file.covers(old catalog) }
+  claim every file in files {
+    has_only_accepted_or_edited(file, old catalog, checkout, renamed)
+  }
 
   var bases = Map<Text, Texts>()
   for edit file in files {
-    local = edits.Local {
-      lines: checkout.lines.get(file.language) else Texts(),
-      base: checkout.synced.translations.get(file.language.name) else Texts(),
-    }
-
+    local = checkout.local(file.language)
     base = edits.merge(edit catalog, edit file, local, renamed, forced, edit findings)
     bases[file.language.name] = base
   }
@@ -192,10 +251,6 @@ fn report_renames(renamed: Renames, edit findings: List<Finding>) {
   })
 
   for key, old_key in renamed { findings.push(:renamed(old_key, key)) }
-}
-
-spec fn are_from_service(files: [LanguageFile], catalog: Catalog, english: Texts) -> Bool {
-  language_file.are_files_for(files, english) and every file in files { file.is_from(catalog) }
 }
 
 fn files_of_versions(catalog: Catalog) -> Map<VersionName, List<LanguageFile>> {

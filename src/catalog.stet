@@ -141,6 +141,10 @@ pub fn Catalog.accepted(self, key: Str, language: Language, english: Str) -> Tex
   (try @phrases.get(key)).accepted(language, english)
 }
 
+pub spec fn Catalog.has_current(self, key: Str, english: Str) -> Bool {
+  @phrases.get(key) is some(phrase) and phrase.english == english and phrase.status == :current
+}
+
 pub spec fn Catalog.has_entry(self, key: Str, entry: Translation) -> Bool {
   @phrases.get(key) is some(phrase) and phrase.translations.has(entry)
 }

@@ -19,6 +19,53 @@ fn step_for(base: Text?, ours: Str, theirs: Phrase, is_forced: Bool) -> Step {
   if base is none and not is_current { :push } else { :conflict }
 }
 
+// Whether English that somebody else has written on the service is only replaced on request.
+spec fn keeps_their_changes(now: Catalog, before: Catalog, base: Texts, forced: Set<Text>) -> Bool {
+  every key, was in before.phrases {
+    if was.status == :current and base.get(key) != was.english and not forced.has(key) {
+      now.has_current(key, was.english)
+    }
+  }
+}
+
+// Whether the service has each phrase that we've added or reworded, and that nobody else has.
+spec fn takes_our_changes(now: Catalog, before: Catalog, base: Texts, english: Texts) -> Bool {
+  every key, ours in english {
+    if is_only_our_change(before, base, key, ours) { now.has_current(key, ours) }
+  }
+}
+
+spec fn is_only_our_change(catalog: Catalog, base: Texts, key: Str, ours: Str) -> Bool {
+  base.get(key) != ours
+    and if catalog.phrases.get(key) is some(theirs) {
+      base.get(key) == theirs.english
+    } else {
+      true
+    }
+}
+
+pub spec fn has_merged(
+  now: Catalog,
+  before: Catalog,
+  base: Texts,
+  english: Texts,
+  forced: Set<Text>,
+) -> Bool {
+  keeps_their_changes(now, before, base, forced) and takes_our_changes(now, before, base, english)
+}
+
+// Whether each new wording in the base is one that en.json and the service both have.
+spec fn only_moves_to_agreement(
+  next_base: Texts,
+  base: Texts,
+  english: Texts,
+  now: Catalog,
+) -> Bool {
+  every key, wording in next_base {
+    base.get(key) == wording or (english.get(key) == wording and now.has_current(key, wording))
+  }
+}
+
 // Returns the base for the next sync. A key in conflict keeps its old base, so that the conflict is
 // listed until somebody settles it. For the keys in `forced`, our wording wins.
 pub fn merge(
@@ -34,23 +81,35 @@ pub fn merge(
     every each in phrase.translations { (old catalog).has_entry(key, each) }
   }
 
-  // English that somebody else has written on the service is only replaced on request.
-  claim every key, was in (old catalog).phrases {
-    if was.status == :current and base.get(key) != was.english and not forced.has(key) {
-      catalog.phrases.get(key) is some(now)
-        and now.english == was.english
-        and now.status == :current
-    }
-  }
+  claim keeps_their_changes(catalog, old catalog, base, forced)
+  claim takes_our_changes(catalog, old catalog, base, english)
+  claim only_moves_to_agreement(result, base, english, catalog)
 
   var next_base = copy base
   for key, ours in english {
+    invariant every other, _ in english {
+      if _rest.has(other) {
+        identical(catalog.phrases.get(other), (old catalog).phrases.get(other))
+      }
+    }
+
+    invariant every done, wording in english {
+      if not _rest.has(done) and is_only_our_change(old catalog, base, done, wording) {
+        catalog.has_current(done, wording)
+      }
+    }
+
+    invariant only_moves_to_agreement(next_base, base, english, catalog)
+
     if merge_phrase(edit catalog, key, base.get(key), ours, forced.has(key), edit findings) {
       next_base[key] = ours
     }
   }
 
   for key, edit theirs in catalog.phrases {
+    invariant takes_our_changes(catalog, old catalog, base, english)
+    invariant only_moves_to_agreement(next_base, base, english, catalog)
+
     if english.has(key) { continue }
     if merge_absence(edit theirs, key, base.get(key), forced.has(key), edit findings) {
       next_base.swap_remove(key)

@@ -227,6 +227,12 @@ pub spec fn approves_nothing_new(now: Catalog, before: Catalog, renames: Renames
 pub fn carry_translations(edit catalog: Catalog, renames: Renames) {
   claim catalog.keeps_translations_of(old catalog)
   claim approves_nothing_new(catalog, old catalog, renames)
+  claim every key, was in (old catalog).phrases {
+    catalog.phrases.get(key) is some(now)
+      and now.english == was.english
+      and now.status == was.status
+  }
+
   claim every key, old_key in renames {
     if (old catalog).phrases.has(key) { catalog.has_history_of(key, old catalog, old_key) }
   }

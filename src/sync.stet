@@ -20,8 +20,17 @@ pub data Synced {
 pub Synced is Json { is_saved = true }
 
 fn Synced.of(english: Texts, base: Texts) -> Synced {
+  claim identical(result.english, english)
+  claim every key: Text { result.agreed(key) == base.get(key) }
+
   var conflicts = Map<Text, Text?>()
-  for key in english.keys() + base.keys() {
+  keys = english.keys() + base.keys()
+  for at, key in keys {
+    invariant every done, agreed in conflicts { agreed == base.get(done) }
+    invariant every done in keys[..at] {
+      conflicts.has(done) or base.get(done) == english.get(done)
+    }
+
     if base.get(key) != english.get(key) { conflicts[key] = base.get(key) }
   }
 
@@ -30,6 +39,8 @@ fn Synced.of(english: Texts, base: Texts) -> Synced {
 
 // Returns the English that this checkout and the service last agreed on.
 fn Synced.base(self) -> Texts {
+  claim every key: Text { result.get(key) == @agreed(key) }
+
   var base = copy @english
   for key, agreed in @conflicts {
     if agreed is some(wording) { base[key] = wording } else { base.swap_remove(key) }
@@ -143,6 +154,15 @@ pub fn plan(
     renames.approves_nothing_new(catalog, old catalog, checkout.renames(choices))
   }
 
+  // Our English reaches the service, but never over somebody else's change, now or next time.
+  claim if succeeds {
+    english.has_merged(catalog, old catalog, checkout.synced.base(), checkout.english, choices.ours)
+  }
+
+  claim if succeeds {
+    result.synced.follows(checkout.synced.base(), checkout.english, catalog)
+  }
+
   check_keys(catalog, checkout, choices)
   previous = checkout.synced.english
   renamed = checkout.renames(choices)
@@ -177,13 +197,13 @@ pub fn plan(
   prove every file in files {
     has_only_approved_or_edited(file, old catalog, checkout, renamed)
   } by {
-    accepted_lines_were_approved(file, catalog, old catalog, renamed)
+    accepted_lines_were_approved(file, catalog, old catalog, checkout, renamed)
   }
 
   prove every _, written in version_files {
     every file in written { has_only_approved(file, old catalog, renamed) }
   } by {
-    accepted_lines_were_approved(file, catalog, old catalog, renamed)
+    accepted_lines_were_approved(file, catalog, old catalog, checkout, renamed)
   }
 
   findings.append(translation_problems(catalog, checkout.english))
@@ -203,6 +223,8 @@ fn merge_english(
 ) -> Synced {
   claim catalog.keeps_translations_of(old catalog)
   claim renames.approves_nothing_new(catalog, old catalog, renamed)
+  claim english.has_merged(catalog, old catalog, checkout.synced.base(), checkout.english, forced)
+  claim result.follows(checkout.synced.base(), checkout.english, catalog)
   claim every key, old_key in renamed {
     if checkout.english.has(key) { catalog.has_history_of(key, old catalog, old_key) }
   }

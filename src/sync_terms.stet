@@ -33,6 +33,7 @@ spec fn was_approved(
 }
 
 spec fn has_only_approved(file: LanguageFile, catalog: Catalog, renamed: Renames) -> Bool {
+  opaque
   every key, text in file.lines { was_approved(catalog, renamed, file, key, text) }
 }
 
@@ -42,6 +43,7 @@ spec fn has_only_approved_or_edited(
   checkout: Checkout,
   renamed: Renames,
 ) -> Bool {
+  opaque
   every key, text in file.lines {
     was_approved(catalog, renamed, file, key, text)
       or checkout.local(file.language).wrote(key, renamed, text)
@@ -52,12 +54,32 @@ proof fn accepted_lines_were_approved(
   file: LanguageFile,
   now: Catalog,
   before: Catalog,
+  checkout: Checkout,
   renamed: Renames,
 ) {
   require renames.approves_nothing_new(now, before, renamed)
-  claim every key, text in file.lines {
+  claim if file.is_from(now) { has_only_approved(file, before, renamed) }
+  claim if has_only_accepted_or_edited(file, now, checkout, renamed) {
+    has_only_approved_or_edited(file, before, checkout, renamed)
+  }
+
+  prove every key, text in file.lines {
     file.english.get(key) is some(wording)
       and (now.accepted(key, file.language, wording) != text
         or was_approved(before, renamed, file, key, text))
+  }
+}
+
+spec fn Synced.agreed(self, key: Str) -> Text? {
+  if @conflicts.get(key) is some(agreed) { agreed } else { @english.get(key) }
+}
+
+// Whether this records en.json, and only newly agrees on English that the service has too. If it
+// took up their side of a conflict, the next sync would overwrite that.
+spec fn Synced.follows(self, base: Texts, ours: Texts, now: Catalog) -> Bool {
+  identical(@english, ours) and every key: Text {
+    if @agreed(key) is some(wording) {
+      base.get(key) == wording or (ours.get(key) == wording and now.has_current(key, wording))
+    }
   }
 }

@@ -126,6 +126,7 @@ pub fn Phrase.has_text_for(self, language: Language, english: Str, text: Str) ->
 // Adds a draft for the translators to review, unless they have this text already.
 pub fn Phrase.propose(edit self, language: Language, english: Str, text: Str, revision: Int) {
   claim @only_adds_drafts_to(old self)
+  claim @has_text_for(language, english, text)
 
   if @has_text_for(language, english, text) { return }
   @translations.push(Translation {
@@ -143,6 +144,26 @@ pub fn Catalog.accepted(self, key: Str, language: Language, english: Str) -> Tex
 
 pub spec fn Catalog.has_current(self, key: Str, english: Str) -> Bool {
   @phrases.get(key) is some(phrase) and phrase.english == english and phrase.status == :current
+}
+
+// Whether the key has this text as a translation of this wording, approved or not.
+pub spec fn Catalog.records(self, key: Str, language: Language, english: Str, text: Str) -> Bool {
+  @phrases.get(key) is some(phrase) and any each in phrase.translations {
+    each.language == language.name and each.english == english and each.text == text
+  }
+}
+
+// Whether the key has this text, but only as a translation of other wording.
+pub spec fn Catalog.is_outdated(
+  self,
+  key: Str,
+  language: Language,
+  english: Str,
+  text: Str,
+) -> Bool {
+  not @records(key, language, english, text)
+    and @phrases.get(key) is some(phrase)
+    and any each in phrase.translations { each.language == language.name and each.text == text }
 }
 
 pub spec fn Catalog.has_entry(self, key: Str, entry: Translation) -> Bool {

@@ -19,6 +19,21 @@ pub spec fn Local.wrote(self, key: Str, renamed: Renames, text: Str) -> Bool {
     and @base.get(old_key) != text
 }
 
+// Whether the key's line is the engineers' own, and isn't left over from other wording.
+spec fn Local.has_edit(
+  self,
+  catalog: Catalog,
+  file: LanguageFile,
+  renamed: Renames,
+  key: Str,
+  text: Str,
+) -> Bool {
+  file.english.get(key) is some(wording)
+    and file.lines.get(key) != text
+    and @wrote(key, renamed, text)
+    and not catalog.is_outdated(key, file.language, wording, text)
+}
+
 // Puts the engineers' edits into a file of the service's translations, and returns the base for the
 // next sync. For the keys in `forced`, an edit isn't in conflict with what the service has now.
 pub fn merge(
@@ -32,13 +47,55 @@ pub fn merge(
   claim catalog.only_adds_drafts_to(old catalog)
   claim file.language == (old file).language and identical(file.english, (old file).english)
   claim every key, _ in (old file).lines { file.lines.has(key) }
+
+  // Only an edit replaces the service's line, and the translators get it too.
   claim every key, text in file.lines {
-    (old file).lines.get(key) == text or local.wrote(key, renamed, text)
+    (old file).lines.get(key) == text or local.has_edit(old catalog, old file, renamed, key, text)
+  }
+
+  claim if succeeds {
+    every key, text in file.lines {
+      (old file).lines.get(key) == text
+        or (file.english.get(key) is some(wording)
+          and catalog.records(key, file.language, wording, text))
+    }
+  }
+
+  // An edit isn't overwritten.
+  claim if succeeds {
+    every key, text in local.lines {
+      if local.has_edit(old catalog, old file, renamed, key, text) { file.lines.get(key) == text }
+    }
   }
 
   accepted = copy file.lines
   var next_base = copy accepted
-  for key, wording in copy file.english {
+  wordings = copy file.english
+  for key, wording in wordings {
+    invariant file.language == (old file).language and identical(file.english, (old file).english)
+    invariant every other, _ in file.english {
+      if _rest.has(other) {
+        file.lines.get(other) == accepted.get(other)
+          and identical(catalog.phrases.get(other), (old catalog).phrases.get(other))
+      }
+    }
+
+    invariant every done, text in file.lines {
+      accepted.get(done) == text or local.has_edit(old catalog, old file, renamed, done, text)
+    }
+
+    invariant every done, text in file.lines {
+      accepted.get(done) == text
+        or (file.english.get(done) is some(english)
+          and catalog.records(done, file.language, english, text))
+    }
+
+    invariant every done, text in local.lines {
+      if not _rest.has(done) and local.has_edit(old catalog, old file, renamed, done, text) {
+        file.lines.get(done) == text
+      }
+    }
+
     spot = Spot { language: file.language, key }
     old_key = renamed.get(key) else key
     edit phrase = catalog.phrases[key]
@@ -82,11 +139,31 @@ fn Local.new_line(self, key: Str, old_key: Str) -> Text? {
   if @had(key, old_key, text) { none } else { text }
 }
 
+spec fn Local.is_edit(
+  self,
+  phrase: Phrase,
+  file: LanguageFile,
+  key: Str,
+  old_key: Str,
+  text: Str,
+) -> Bool {
+  file.english.get(key) is some(wording)
+    and not @had(key, old_key, text)
+    and file.lines.get(key) != text
+    and (phrase.has_text_for(file.language, wording, text)
+      or not phrase.has_text(file.language, text))
+}
+
 // Returns the engineers' own translation of a phrase, if it isn't the service's. When they rename a
 // key in en.json, they may or may not rename it in this file.
 fn Local.edited_line(self, phrase: Phrase, file: LanguageFile, key: Str, old_key: Str) -> Text? {
   claim if result is some(text) {
-    (@lines.get(key) == text or @lines.get(old_key) == text) and not @had(key, old_key, text)
+    (@lines.get(key) == text or @lines.get(old_key) == text)
+      and @is_edit(phrase, file, key, old_key, text)
+  }
+
+  claim if @lines.get(key) is some(text) and @is_edit(phrase, file, key, old_key, text) {
+    result == text
   }
 
   wording = file.english[key]

@@ -50,7 +50,8 @@
 - A key that has left the app is free to be added again, with any English, and that's no conflict.
 - On the first sync, lines that are already in the language files count as engineers' edits.
 - A supported version's phrases can't be changed. Give a hotfix a version name of its own.
-- A version's name has letters, digits, `.`, `-`, `_` and `+`, and doesn't begin with a dot.
+- A version's name has letters, digits, `.`, `-`, `_` and `+`, and doesn't begin with a dot. It can't
+  differ from a supported version's only in case.
 - A placeholder's name has ASCII letters, digits and `_`, and its case matters.
 - A sync stops if synced.json has a key that the service lacks, since that suggests the wrong
   service. To move to a new one, delete synced.json, and record the versions again.

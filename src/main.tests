@@ -256,6 +256,17 @@ test "a version's phrases are recorded once, even those that the service never h
   })
 }
 
+test "two versions can't have names that some disks take for the same folder" {
+  with_translated_app(() => {
+    _ = support("1.0-rc")
+    expect failure_of(2, "support 1.0-RC phrases/en.json").contains("from 1.0-rc only in case")
+    expect Peers.stored.versions.keys() == ["1.0-rc"]
+
+    _ = run_expecting(0, "drop 1.0-rc")
+    expect support("1.0-RC") == ["version 1.0-RC is supported"]
+  })
+}
+
 test "another branch's phrase is left alone, unless this checkout is said to be right" {
   with_translated_app(() => {
     write_texts("branch/en.json", [("fee", "Fee")])

@@ -9,9 +9,21 @@ pub fn support(edit catalog: Catalog, name: VersionName, english: Texts) {
   claim catalog.can_follow(old catalog)
   claim if succeeds { catalog.versions.get(name) == english }
   claim every other, texts in (old catalog).versions { catalog.versions.get(other) == texts }
+  claim if succeeds and not (old catalog).versions.has(name) {
+    every other, _ in (old catalog).versions { not other.equals_no_case_ascii(name) }
+  }
 
   if catalog.versions.get(name) is some(recorded) and recorded != english {
     fail Failure.bad_input("version {name} is already supported, with other phrases")
+  }
+
+  // On a Mac's disk they'd share a folder, and one would get translations of the other's English.
+  if not catalog.versions.has(name)
+      and catalog.versions.keys().first_where(other => other.equals_no_case_ascii(name))
+        is some(other) {
+    fail Failure.bad_input(
+      "version {name} differs from {other} only in case, so give it another name"
+    )
   }
 
   for key, wording in english {

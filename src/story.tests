@@ -116,6 +116,8 @@ fn Story.sync(edit self, who: Engineer, insisted: Text? = none) {
   has_problem = ran.stdout.contains("conflict ") or ran.stdout.contains("refused ")
   expect ran.stderr == "" and ran.exit_code == if has_problem { 1 } else { 0 }
 
+  expect who.english() == english
+
   listed = listed_renames(ran.stdout)
   expect renames.all((key, origin) => listed.get(key) == origin)
   check_histories(before, listed)

@@ -65,6 +65,14 @@ fn run_sync(options: SyncOptions) -> List<Finding> {
     service.Service.submit never called and workspace.Workspace.write never called
   }
 
+  // What's submitted is what was planned, so it has each renamed key's translations.
+  claim before service.Service.submit(_, fetched, submitted) {
+    last sync.plan(_, checkout, chosen, _) returned _
+      and every key, old_key in checkout.renames(chosen) {
+        submitted.has_history_of(key, fetched, old_key)
+      }
+  }
+
   // The files are only written from the plan whose changes the service has taken.
   claim before workspace.Workspace.write(_, _, written) {
     last service.Service.submit returned true
@@ -93,6 +101,11 @@ fn run_sync(options: SyncOptions) -> List<Finding> {
 }
 
 fn run_support(name: VersionName, file: Path) -> List<Finding> {
+  claim if succeeds { last service.Service.submit returned true }
+  claim before service.Service.submit(_, _, submitted) {
+    last workspace.read_english returned shipped and submitted.versions.get(name) == shipped
+  }
+
   english = workspace.read_english(file)
   (_, findings) = change_catalog(false, (edit catalog, edit found) => {
     versions.support(edit catalog, name, english)

@@ -67,7 +67,7 @@ pub data Choices {
 }
 
 // Returns the stated and the evident renames since the last sync.
-fn Checkout.renames(self, choices: Choices) -> Renames {
+pub fn Checkout.renames(self, choices: Choices) -> Renames {
   renames.detect(@synced.english, @english, choices.renames)
 }
 

@@ -88,22 +88,58 @@ responds with 409, and the command plans again. New translations are appended ju
 
 ## What's proved, and what's only tested
 
-These are proved of the code that plans a change:
+The proofs start from the catalog and the files once they've been parsed. They stop at the body of
+the request, and at the lines that are handed over to be saved. They're about a sync that gets
+through, and it's only tested that a valid one does.
+
+**What the app is given**
 
 - Every line of a language file has each `{placeholder}` exactly as often as the English of the app
-  or version that it's for. Every line is checked for this as it goes in.
-- A line that's taken from the service was approved, for just that wording and language. Telling an
-  engineer's edit from a leftover line, and choosing the latest translation, are only tested.
-- A sync removes no translation from the catalog, and a renamed key gets all of its old key's. A
-  rename counts if you state it, or if a new key has the English of a removed key that shared it
-  with no other. Swaps, and asking about the unclear cases, are only tested.
+  or version that it's for. Every line is checked for this as it goes in. That the check passes a
+  good translation is only tested.
+- The app and each supported version get a file for each language. It has a line for every phrase
+  with an approved translation of that English that passes the check.
+- That line is the latest such translation, unless the engineers have written their own in the app's
+  file. No other line appears, and a sync approves nothing itself.
+
+**Renames**
+
+- A rename counts if you state it, or if a key has taken on the English that just one other key gave
+  up. That includes swaps, and English such as "Done" that other keys still have. Nothing else counts.
+- The new key gets all of its old key's translations, in the catalog that's submitted. It has a line
+  in each language where the old key had a usable translation of its English. That may be a later one
+  of the new key's own (NOTES.md, question 6).
+- Without `--unrelated`, a sync stops if those renames leave a key that has taken on another's
+  English, or both a removed key and a new one. Asking about a rename that's spread over two syncs is
+  only tested.
+
+**What the service is sent**
+
+- If the service does as the API above says, the request leaves it with exactly the planned phrases,
+  translations and versions. `support` only succeeds once it has the version.
+- No command removes or changes a translation, or changes a version that stays supported.
 - No command submits a catalog in which a supported version's phrase is retired. The step that
   retires takes every removed phrase that no version uses.
-- Merging en.json doesn't replace or remove a current phrase whose English somebody else has changed
-  on the service, unless you pass `--ours`.
-- A dry run neither submits changes nor saves the files.
+- The files are only saved once the service has taken the changes, if there were any. A dry run
+  neither submits changes nor saves the files.
 
-The rest is only tested: reading and writing the files and the requests, the lines that are printed,
-conflicts over translations, and recovery from lost replies, kills and power cuts. So are several
-engineers at once, and an app of 20,000 phrases and five versions, where a command takes a second
-or two. It has only been run against the tests' fake service and the demo's.
+**When both sides change a phrase**
+
+- A sync's plan has the English that only you have added or reworded. It doesn't replace or remove a
+  current phrase whose English somebody else has changed, unless you pass `--ours`. Nor does it record
+  their wording as agreed, which would let the next sync replace it.
+- The step that merges a language file keeps each edit that's under its own key, and has the catalog
+  record it. It takes no line that the phrase only has for other wording. That an edit under a renamed
+  key's old name follows it is only tested.
+
+The rest is only tested: reading and writing the files and the JSON, the lines that are printed
+(conflicts and stale translations among them), and recovery from lost replies, kills and power cuts.
+So are several engineers at once, and an app of 20,000 phrases and five versions, where a command
+takes a second or two.
+
+src/story.tests generates stories of two engineers and the translators, with renames, swaps, edits,
+`--ours` and syncs that are cut short. After each sync it expects the exact files in all three
+languages, the service's exact English and the exact conflicts. Each rename that en.json shows has to
+be noticed or asked about.
+
+The command has only been run against the tests' fake service and the demo's.

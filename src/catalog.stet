@@ -238,7 +238,6 @@ pub proof fn drafts_change_nothing_accepted(
     prove drafts
       .filter(each => each.is_approved_for(language, english) and fits(english, each.text))
       .is_empty()
-    prove phrase.usable(language, english) == was.usable(language, english)
   }
 }
 

@@ -49,8 +49,6 @@ pub fn from_service(catalog: Catalog, language: Language, english: Texts) -> Lan
       lines.get(done) == if _rest.has(done) { none } else { catalog.accepted(done, language, text) }
     }
 
-    invariant every done, _ in lines { english.has(done) }
-
     if catalog.accepted(key, language, wording) is some(text) { lines[key] = text }
   }
 

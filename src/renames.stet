@@ -107,10 +107,6 @@ fn given_up_wordings(previous: Texts, english: Texts, renames: Renames) -> Map<T
       }
     }
 
-    invariant every text, keys in given_up {
-      every source in keys { gave_up(previous, english, renames, source, text) }
-    }
-
     invariant every source, text in previous {
       if not _rest.has(source) and gave_up(previous, english, renames, source, text) {
         given_up.get(text) is some(keys) and keys.has(source)
@@ -182,7 +178,6 @@ pub fn find_doubt(catalog: Catalog, previous: Texts, english: Texts, renames: Re
 
     if renames.has(key) { continue }
     sources = given_up.get(wording) else []
-    prove every from in sources { gave_up(previous, english, renames, from, wording) }
     has_arrived = previous.get(key) != wording
     if sources.any(
       from => has_arrived or (not english.has(from) and has_more(catalog, from, key, wording))

@@ -125,9 +125,10 @@ through, and it's only tested that a valid one does.
 
 **When both sides change a phrase**
 
-- A sync's plan has the English that only you have added or reworded. It doesn't replace or remove a
-  current phrase whose English somebody else has changed, unless you pass `--ours`. Nor does it record
-  their wording as agreed, which would let the next sync replace it.
+- A sync's plan has each phrase that's new to the service, and each that only you have reworded. It
+  doesn't replace or remove a current phrase whose English somebody else has changed, unless you pass
+  `--ours`. Nor does it record their wording as agreed, which would let the next sync replace it.
+  Removing a key, and adding one again, are only tested.
 - The step that merges a language file keeps each edit that's under its own key, and has the catalog
   record it. It takes no line that the phrase only has for other wording. That an edit under a renamed
   key's old name follows it is only tested.

@@ -485,6 +485,15 @@ test "an engineer's edit stays in the file, and goes to the translators once" {
   })
 }
 
+test "an edit that puts back an earlier text goes to the translators" {
+  with_translated_app(() => {
+    Peers.translate("send", "ha", `Nemi {amount}`)
+    _ = sync()
+    set_hausa([("send", aika)])
+    for _ in 0..2 { expect sync() == [waiting] and drafts_of("send") == [aika] }
+  })
+}
+
 test "a translation that both sides changed is a conflict until one of them is chosen" {
   with_translated_app(() => {
     set_hausa([("send", ours)])

@@ -123,10 +123,30 @@ pub fn Phrase.has_text_for(self, language: Language, english: Str, text: Str) ->
   )
 }
 
+// Whether the text is a draft that the translators haven't answered: it's from the catalog's
+// present revision, or they've approved nothing for this wording since.
+pub spec fn Phrase.awaits_review(
+  self,
+  language: Language,
+  english: Str,
+  text: Str,
+  revision: Int,
+) -> Bool {
+  any draft in @translations {
+    not draft.approved
+      and draft.language == language.name
+      and draft.english == english
+      and draft.text == text
+      and (draft.revision == revision or every each in @translations {
+        if each.is_approved_for(language, english) { each.revision <= draft.revision }
+      })
+  }
+}
+
 // Adds a draft for the translators to review, unless they have this text already.
 pub fn Phrase.propose(edit self, language: Language, english: Str, text: Str, revision: Int) {
   claim @only_adds_drafts_to(old self)
-  claim @has_text_for(language, english, text)
+  claim @awaits_review(language, english, text, revision)
 
   if @has_text_for(language, english, text) { return }
   @translations.push(Translation {
@@ -146,8 +166,18 @@ pub spec fn Catalog.has_current(self, key: Str, english: Str) -> Bool {
   @phrases.get(key) is some(phrase) and phrase.english == english and phrase.status == :current
 }
 
+pub spec fn Catalog.awaits_review(
+  self,
+  key: Str,
+  language: Language,
+  english: Str,
+  text: Str,
+) -> Bool {
+  @phrases.get(key) is some(phrase) and phrase.awaits_review(language, english, text, @revision)
+}
+
 // Whether the key has this text as a translation of this wording, approved or not.
-pub spec fn Catalog.records(self, key: Str, language: Language, english: Str, text: Str) -> Bool {
+spec fn Catalog.records(self, key: Str, language: Language, english: Str, text: Str) -> Bool {
   @phrases.get(key) is some(phrase) and any each in phrase.translations {
     each.language == language.name and each.english == english and each.text == text
   }

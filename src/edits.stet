@@ -57,7 +57,7 @@ pub fn merge(
     every key, text in file.lines {
       (old file).lines.get(key) == text
         or (file.english.get(key) is some(wording)
-          and catalog.records(key, file.language, wording, text))
+          and catalog.awaits_review(key, file.language, wording, text))
     }
   }
 
@@ -87,7 +87,7 @@ pub fn merge(
     invariant every done, text in file.lines {
       accepted.get(done) == text
         or (file.english.get(done) is some(english)
-          and catalog.records(done, file.language, english, text))
+          and catalog.awaits_review(done, file.language, english, text))
     }
 
     invariant every done, text in local.lines {

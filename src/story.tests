@@ -88,6 +88,15 @@ fn latest_good(key: Str, language: Language, english: Str) -> Text? {
   good.max_by(each => each.revision)?.text
 }
 
+// Whether the text is a draft, and the translators have approved nothing for that English since.
+fn is_waiting(key: Str, language: Language, english: Str, text: Str) -> Bool {
+  history = Peers.stored.phrases[key].translations.filter(
+    each => each.language == language.name and each.english == english
+  )
+  approved_at = history.filter(each => each.approved).map(each => each.revision).max() else 0
+  history.any(each => not each.approved and each.text == text and each.revision >= approved_at)
+}
+
 fn current_english(stored: Stored, key: Str) -> Text? {
   row = try stored.phrases.get(key)
   if row.status == "current" { row.english } else { none }
@@ -272,7 +281,7 @@ fn Memory.check_lines(
         and not known.has(each.text)
     }) else continue
 
-    expect Peers.stored.phrases[key].translations.any(each => each.text == ours.text)
+    expect is_waiting(key, language, wording, ours.text)
     expected[key] = ours.text
     @edits[(language, key)] = Edit { ..ours, key, is_synced: true }
 

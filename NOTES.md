@@ -42,6 +42,8 @@
   en.json, it removes the phrase. It never approves an engineer's translation.
 - An engineer's edit doesn't reach a version's files until it's approved. It's taken out of the
   language file, as stale, when its English is reworded.
+- An edit that's still in the file is sent as a draft again after the translators approve another
+  text for it.
 - A sync stops if an edit has the wrong placeholders or is blank, or if its key isn't in en.json.
 - A new edit is taken to be for the English that its key has when it's synced. A line that's the
   same as the last sync pulled, for its key or for the old key, isn't an edit.

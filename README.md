@@ -129,9 +129,9 @@ through, and it's only tested that a valid one does.
   doesn't replace or remove a current phrase whose English somebody else has changed, unless you pass
   `--ours`. Nor does it record their wording as agreed, which would let the next sync replace it.
   Removing a key, and adding one again, are only tested.
-- The step that merges a language file keeps each edit that's under its own key, and has the catalog
-  record it. It takes no line that the phrase only has for other wording. That an edit under a renamed
-  key's old name follows it is only tested.
+- The step that merges a language file keeps each edit that's under its own key, and leaves it in the
+  catalog as a draft that the translators have yet to answer. It takes no line that the phrase only has
+  for other wording. That an edit under a renamed key's old name follows it is only tested.
 
 The rest is only tested: reading and writing the files and the JSON, the lines that are printed
 (conflicts and stale translations among them), and recovery from lost replies, kills and power cuts.

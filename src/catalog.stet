@@ -143,12 +143,20 @@ pub spec fn Phrase.awaits_review(
   }
 }
 
-// Adds a draft for the translators to review, unless they have this text already.
+// Adds a draft for the translators to review, unless this text is waiting for them already.
 pub fn Phrase.propose(edit self, language: Language, english: Str, text: Str, revision: Int) {
   claim @only_adds_drafts_to(old self)
   claim @awaits_review(language, english, text, revision)
 
-  if @has_text_for(language, english, text) { return }
+  is_waiting = @translations.any(draft => {
+    not draft.approved
+      and draft.language == language.name
+      and draft.english == english
+      and draft.text == text
+      and not @is_approved_after(language, english, draft.revision)
+  })
+
+  if is_waiting { return }
   @translations.push(Translation {
     language: language.name,
     english,
@@ -156,6 +164,10 @@ pub fn Phrase.propose(edit self, language: Language, english: Str, text: Str, re
     approved: false,
     revision,
   })
+}
+
+fn Phrase.is_approved_after(self, language: Language, english: Str, revision: Int) -> Bool {
+  @translations.any(each => each.is_approved_for(language, english) and each.revision > revision)
 }
 
 pub fn Catalog.accepted(self, key: Str, language: Language, english: Str) -> Text? {

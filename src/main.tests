@@ -554,6 +554,19 @@ test "an edit goes stale when its English is reworded" {
   })
 }
 
+test "an edit is listed as stale when its key is renamed and reworded at once" {
+  with_app(() => {
+    set_hausa([("send", ours)])
+    _ = sync()
+    set_english([("transfer", `Send {amount} now`)])
+    expect sync("--rename send=transfer") == [
+      "renamed   send -> transfer",
+      `stale     transfer (ha): "Tura {amount}" was for other wording`,
+      "retired   send",
+    ]
+  })
+}
+
 test "an edit that's saved while the service is being asked isn't overwritten" {
   with_translated_app(() => {
     set_peer_behavior("service", Behavior { delay: 5s })

@@ -132,6 +132,7 @@ fn Story.sync(edit self, who: Engineer, insisted: Text? = none) {
   check_histories(before, listed)
   var conflicts = memory.check_english(english, before, insisted)
   for language in Language.all {
+    check_outdated_edits_are_listed(who, language, memory, listed, ran.stdout)
     conflicts += memory.check_lines(who, language, listed, insisted)
     check_version_files(who, language)
     if not was_asked {
@@ -220,6 +221,23 @@ fn check_no_wording_is_untranslated(
     if latest_good(removed, language, wording) is none { continue }
     for key, text in english {
       if text == wording and not renames.has(key) { expect who.lines(language).has(key) }
+    }
+  }
+}
+
+// An edit that's taken out because its phrase has other English now is quoted in what's printed.
+fn check_outdated_edits_are_listed(
+  who: Engineer,
+  language: Language,
+  memory: Memory,
+  renames: Map<Text, Text>,
+  output: Str,
+) {
+  for key, wording in who.english() {
+    ours = memory.edits.get((language, renames.get(key) else key)) else continue
+    is_kept = who.lines(language).values().has(ours.text)
+    if ours.english != wording and not is_kept and not memory.pulled.values().has(ours.text) {
+      expect output.contains("\"{ours.text}\" was for other wording")
     }
   }
 }

@@ -99,14 +99,11 @@ pub fn merge(
     spot = Spot { language: file.language, key }
     old_key = renamed.get(key) else key
     edit phrase = catalog.phrases[key]
-    ours = local.edited_line(phrase, file, key, old_key) else {
-      if local.new_line(key, old_key) is some(text) and text != accepted.get(key) {
-        findings.push(:stale_edit(spot, text))
-      }
-
-      continue
+    for text in local.stale_lines(phrase, file, key, old_key) {
+      findings.push(:stale_edit(spot, text))
     }
 
+    ours = local.edited_line(phrase, file, key, old_key) else continue
     if not file.put(key, ours) {
       fail Failure.bad_input("{spot.language.name}.json: {key}: {report.misfit(wording, ours)}")
     }
@@ -133,10 +130,23 @@ fn Local.had(self, key: Str, old_key: Str, text: Str) -> Bool {
   @base.get(key) == text or @base.get(old_key) == text
 }
 
-// Returns the key's line, unless it's one that the last sync wrote.
-fn Local.new_line(self, key: Str, old_key: Str) -> Text? {
-  text = try @lines.get(key)
-  if @had(key, old_key, text) { none } else { text }
+// Returns the engineers' lines, under either of the phrase's keys, that were for other wording.
+fn Local.stale_lines(
+  self,
+  phrase: Phrase,
+  file: LanguageFile,
+  key: Str,
+  old_key: Str,
+) -> List<Text> {
+  var stale = List<Text>()
+  for line_key in [key, old_key] {
+    text = @lines.get(line_key) else continue
+    is_for_other_wording = phrase.has_text(file.language, text)
+      and not phrase.has_text_for(file.language, file.english[key], text)
+    if is_for_other_wording and not @had(key, old_key, text) { stale.push_unique(text) }
+  }
+
+  stale
 }
 
 spec fn Local.is_edit(

@@ -567,6 +567,18 @@ test "an edit is listed as stale when its key is renamed and reworded at once" {
   })
 }
 
+test "a stale edit is listed though its new key has an edit too" {
+  with_app(() => {
+    set_hausa([("send", ours)])
+    _ = sync()
+    set_english([("ask", `Request {amount}`)])
+    set_hausa([("send", ours), ("ask", `Nemi {amount}`)])
+    expect sync("--rename send=ask")
+      .has(`stale     ask (ha): "Tura {amount}" was for other wording`)
+    expect line("ha", "ask") == `Nemi {amount}`
+  })
+}
+
 test "an edit that's saved while the service is being asked isn't overwritten" {
   with_translated_app(() => {
     set_peer_behavior("service", Behavior { delay: 5s })

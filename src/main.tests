@@ -543,6 +543,19 @@ test "a line that was only renamed isn't an edit" {
   })
 }
 
+test "a rename over two syncs is asked about though the only translation is an edit" {
+  with_app(() => {
+    set_hausa([("send", ours)])
+    _ = sync()
+    set_english([("send", send), ("transfer", send)])
+    _ = sync()
+    set_english([("transfer", send)])
+    expect failure_of(2, "sync").contains("[send] renamed to any of [transfer]?")
+    _ = sync("--rename send=transfer")
+    expect line("ha", "transfer") == ours
+  })
+}
+
 test "an edit goes stale when its English is reworded" {
   with_app(() => {
     set_hausa([("send", ours)])

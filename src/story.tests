@@ -208,7 +208,7 @@ fn check_histories(before: Stored, renames: Map<Text, Text>) {
 }
 
 // Removing a key may be the second half of a rename. So without a question, it mustn't take away a
-// translation that a key with the same English lacks.
+// translation, even a draft, from a language in which a key with the same English has no approval.
 fn check_no_wording_is_untranslated(
   who: Engineer,
   language: Language,
@@ -218,9 +218,13 @@ fn check_no_wording_is_untranslated(
   english = who.english()
   for removed, wording in synced {
     if english.has(removed) or renames.values().has(removed) { continue }
-    if latest_good(removed, language, wording) is none { continue }
     for key, text in english {
-      if text == wording and not renames.has(key) { expect who.lines(language).has(key) }
+      if text != wording or renames.has(key) { continue }
+      if latest_good(removed, language, wording) is not none { expect who.lines(language).has(key) }
+      if latest_good(key, language, wording) is none {
+        drafts = drafts_of(removed).filter(draft => draft.starts_with("{wording} {language.name} "))
+        expect drafts.all(draft => drafts_of(key).has(draft))
+      }
     }
   }
 }

@@ -37,6 +37,8 @@
   are separate phrases, so a correction for the new key doesn't reach a version that has the old one.
 - A key that's added in a later sync than the one that removed its old key is a new phrase.
   `--rename OLD=NEW` brings the translations over at any time.
+- Removing a key is asked about, as the second half of a rename, if it has a translation or a draft
+  that's missing from an untranslated key with the same English.
 - In `--rename OLD=NEW`, the first `=` ends OLD.
 - `--ours KEY` settles the key's English and all of its translations. For a key that isn't in
   en.json, it removes the phrase. It never approves an engineer's translation.

@@ -54,6 +54,10 @@ fn Translation.is_approved_for(self, language: Language, english: Str) -> Bool {
   @approved and @language == language.name and @english == english
 }
 
+fn Translation.is_draft_for(self, language: Language, english: Str) -> Bool {
+  not @approved and @language == language.name and @english == english
+}
+
 // Whether the text is fit to stand in for the English, whoever wrote it.
 pub fn fits(english: Str, text: Str) -> Bool {
   claim if result { placeholders.are_the_same(english, text) }
@@ -149,9 +153,7 @@ pub fn Phrase.propose(edit self, language: Language, english: Str, text: Str, re
   claim @awaits_review(language, english, text, revision)
 
   is_waiting = @translations.any(draft => {
-    not draft.approved
-      and draft.language == language.name
-      and draft.english == english
+    draft.is_draft_for(language, english)
       and draft.text == text
       and not @is_approved_after(language, english, draft.revision)
   })
@@ -172,6 +174,12 @@ fn Phrase.is_approved_after(self, language: Language, english: Str, revision: In
 
 pub fn Catalog.accepted(self, key: Str, language: Language, english: Str) -> Text? {
   (try @phrases.get(key)).accepted(language, english)
+}
+
+pub fn Catalog.drafts(self, key: Str, language: Language, english: Str) -> Set<Text> {
+  phrase = @phrases.get(key) else return Set()
+  drafts = phrase.translations.filter(each => each.is_draft_for(language, english))
+  Set.of(drafts.map(each => each.text))
 }
 
 pub spec fn Catalog.has_current(self, key: Str, english: Str) -> Bool {

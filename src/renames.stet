@@ -192,11 +192,14 @@ pub fn find_doubt(catalog: Catalog, previous: Texts, english: Texts, renames: Re
   if new_keys.is_empty() { none } else { Doubt { old_keys: old_keys.keys(), new_keys } }
 }
 
-// Whether one key has this wording in a language that the other key lacks.
+// Whether one key has a translation of this wording, or a draft that the other key lacks, in a
+// language where the other has none accepted. An engineer's edit is such a draft.
 fn has_more(catalog: Catalog, key: Str, other: Str, wording: Str) -> Bool {
   Language.all.any(language => {
-    catalog.accepted(key, language, wording) is not none
-      and catalog.accepted(other, language, wording) is none
+    catalog.accepted(other, language, wording) is none
+      and (catalog.accepted(key, language, wording) is not none
+        or not catalog.drafts(other, language, wording)
+          .has_all(catalog.drafts(key, language, wording)))
   })
 }
 

@@ -71,6 +71,8 @@ pub fn FakeService.interrupt_next_post(edit self, key: Str, english: Str) {
   @rewordings.push((key, english))
 }
 
+pub fn FakeService.restore(edit self, backup: Stored) { @stored = backup }
+
 // A translator sets a phrase's English.
 pub fn FakeService.reword(edit self, key: Str, english: Str) {
   @stored.revision += 1

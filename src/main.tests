@@ -217,6 +217,22 @@ test "the wrong service, a damaged synced.json or an unknown key stops a sync" {
   })
 }
 
+test "a service that has the keys but not the translations stops a sync" {
+  with_app(() => {
+    _ = sync()
+    backup = copy Peers.stored
+    Peers.translate("send", "ha", aika)
+    _ = sync()
+    Peers.restore(backup)
+    expect failure_of(3, "sync").contains("Is TRANSLATION_URL right?")
+    expect line("ha", "send") == aika
+
+    // Without the record of the last sync, the line goes back to the translators.
+    write_file("phrases/synced.json", "\{}")
+    expect sync() == ["added     send", waiting] and drafts_of("send") == [aika]
+  })
+}
+
 // ## Versions and retiring
 
 test "a removed phrase is retired only when the last version that uses it is dropped" {

@@ -32,6 +32,7 @@ type Language = ha | ig | yo
 type Release = first | second
 type Quality = good | draft | broken
 type FilesSaved = Int where 0 <= it <= 3
+type BackupAge = Int where 0 <= it <= 15  // This counts events, and the opening has 15.
 
 type Event =
   | write(Engineer, Key, Wording)
@@ -44,6 +45,7 @@ type Event =
   | delete_line(Engineer, Key, Language)
   | push(Engineer)
   | push_cut_short(Engineer, files_saved: FilesSaved)
+  | push_to_backup(Engineer, age: BackupAge)
   | insist(Engineer, Key)
   | copy_other_checkout(Engineer)
   | ship(Engineer, Release)
@@ -67,6 +69,7 @@ data Memory {
 type Story {
   memories: Map<Engineer, Memory>,
   last_renames: Map<Text, Text> = Map(),  // those that the latest sync listed
+  backups: List<Stored> = [],             // what the service had before each event
 }
 
 // ## Looking at the files and the service
@@ -420,6 +423,26 @@ fn Story.sync_cut_short(edit self, who: Engineer, files_saved: FilesSaved) {
   }
 }
 
+// Syncs with the service as it was some events ago, and then undoes that. The sync either stops, or
+// leaves the service with the text of every line that the language files had.
+fn Story.sync_with_backup(self, who: Engineer, age: BackupAge) {
+  paths = ["ha", "ig", "yo", "synced"].map(name => "{who.folder}/{name}.json")
+  originals = paths.map(path => read_file(path) else "\{}")
+  texts = Language.all.flat_map(language => who.lines(language).values())
+  present = copy Peers.stored
+
+  Peers.restore(@backups[@backups.size - 1 - age])
+  if run_command("sync --folder {who.folder} --unrelated").exit_code >= 2 {
+    expect paths.map(path => read_file(path) else "\{}") == originals
+  } else {
+    kept = Peers.stored.phrases.values().flat_map(row => row.translations.map(each => each.text))
+    expect texts.all(text => kept.has(text))
+  }
+
+  Peers.restore(present)
+  for at, path in paths { write_file(path, originals[at]) }
+}
+
 fn Story.edit_line(edit self, who: Engineer, key: Key, language: Language, number: Int) {
   wording = who.english().get(key.text) else return
   text = "{wording} {language.name} edit {number}"
@@ -457,6 +480,7 @@ fn approve_edit(key: Key, language: Language) {
 }
 
 fn Story.happen(edit self, event: Event, number: Int) {
+  @backups.push(Peers.stored)
   match event {
     :write(who, key, wording) => write(who, key, wording)
     :delete(who, key) => @delete(who, key)
@@ -472,6 +496,7 @@ fn Story.happen(edit self, event: Event, number: Int) {
     :delete_line(who, key, language) => @delete_line(who, key, language)
     :push(who) => @sync(who)
     :push_cut_short(who, files_saved) => @sync_cut_short(who, files_saved)
+    :push_to_backup(who, age) => @sync_with_backup(who, age)
     :insist(who, key) => @sync(who, key.text)
     :copy_other_checkout(who) => @copy_other_checkout(who)
     :ship(who, release) => if not Peers.stored.versions.has(release.name) {

@@ -57,7 +57,8 @@
 - A version's name has letters, digits, `.`, `-`, `_` and `+`, and doesn't begin with a dot. It can't
   differ from a supported version's only in case.
 - A placeholder's name has ASCII letters, digits and `_`, and its case matters.
-- A sync stops if synced.json has a key that the service lacks, since that suggests the wrong
-  service. To move to a new one, delete synced.json, and record the versions again.
+- A sync stops if synced.json has a key or a translation that the service lacks, since that suggests
+  the wrong service, or one restored from a backup. To go on with it, delete synced.json, and record
+  the versions again. The app's lines then go to it as drafts, but the versions' lines don't.
 - A command gives up after others have changed the catalog under it eight times in a row, or if the
   catalog is over 1 GiB.

@@ -163,6 +163,7 @@ pub fn plan(
     result.synced.follows(checkout.synced.base(), checkout.english, catalog)
   }
 
+  check_service(catalog, checkout.synced)
   check_keys(catalog, checkout, choices)
   previous = checkout.synced.english
   renamed = checkout.renames(choices)
@@ -324,18 +325,35 @@ fn problems_of(catalog: Catalog, key: Str, wording: Str, version: Text?) -> List
   problems
 }
 
+// A service never deletes a phrase or a translation. Syncing with the wrong one, or with one that
+// has been restored from a backup, would empty the language files.
+fn check_service(catalog: Catalog, synced: Synced) {
+  for key, _ in synced.english {
+    if not catalog.phrases.has(key) { fail wrong_service(key) }
+  }
+
+  // Any key will do, since merging two branches may have moved a line to a renamed one.
+  var known = Set<(Text, Text)>()
+  for _, phrase in catalog.phrases {
+    for each in phrase.translations { known.add((each.language, each.text)) }
+  }
+
+  for language, lines in synced.translations {
+    for key, text in lines {
+      if not known.has((language, text)) {
+        fail wrong_service("a translation of {key} ({language})")
+      }
+    }
+  }
+}
+
+fn wrong_service(missing: Str) -> Failure {
+  :service_failed("synced.json has {missing}, but the service doesn't. Is TRANSLATION_URL right?")
+}
+
 fn check_keys(catalog: Catalog, checkout: Checkout, choices: Choices) {
   claim if succeeds {
     every key, _ in choices.renames { checkout.english.has(key) }
-  }
-
-  // A service never deletes a phrase. Syncing with the wrong one would empty the language files.
-  for key, _ in checkout.synced.english {
-    if not catalog.phrases.has(key) {
-      fail Failure.service_failed(
-        "synced.json has {key}, but the service doesn't. Is TRANSLATION_URL right?"
-      )
-    }
   }
 
   for key, old_key in choices.renames {

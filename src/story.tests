@@ -412,10 +412,14 @@ fn Story.sync_cut_short(edit self, who: Engineer, files_saved: FilesSaved) {
   @sync(who)
 
   // If a key's old name has gone to another phrase, the second run also gives it that phrase's
-  // translations (NOTES.md, question 6). For every other key it makes no difference.
+  // translations (NOTES.md, question 6). Any other renamed key only gets the drafts that the first
+  // run sent for its old key, and for the rest it makes no difference.
   for key, _ in who.english() {
     has_moved_along = renames.get(key) is some(origin) and renames.has(origin)
-    expect has_moved_along or Peers.stored.phrases[key] == stored.phrases[key]
+    var row = copy stored.phrases[key]
+    source = stored.phrases[renames.get(key) else key].translations
+    row.translations += source.filter(each => not each.approved and not row.translations.has(each))
+    expect has_moved_along or Peers.stored.phrases[key] == row
     for at, language in Language.all {
       line = who.lines(language).get(key)
       expect line == finished[at].get(key) or (has_moved_along and line is not none)
@@ -548,6 +552,19 @@ test "keys that move along lose nothing when their sync is cut short" {
     :rename_and_reword(:ada, :b, :a, :pay),
     :rename_and_reword(:ada, :d, :b, :ask),
     :push_cut_short(:ada, each(0..=3)),
+  ])
+}
+
+test "a sync that's run again passes on a draft that it sent for an old key" {
+  tell([
+    :edit_line(:ada, :c, :ha),
+    :copy_other_checkout(:bola),
+    :delete(:bola, :a),
+    :edit_line(:ada, :c, :ha),
+    :approve_edit(:c, :ha),
+    :write(:bola, :a, :pay),
+    :swap(:bola, :a, :c),
+    :push_cut_short(:bola, 0),
   ])
 }
 

@@ -433,6 +433,26 @@ test "keys with the same English that swap share its latest translation" {
   })
 }
 
+test "a rename to a key that another phrase had doesn't mix up their translations unasked" {
+  with_app(() => {
+    set_english([("noun", "Transfer"), ("verb", "Transfer")])
+    _ = sync()
+
+    // The noun's translation would show on the verb's button, or the verb's in version 1.0's title.
+    translations: List<(Text, Text)> = [("noun", "Canji"), ("verb", "Tura")]
+    for (key, text) in each(translations, translations.reversed()) {
+      Peers.translate(key, "ha", text)
+    }
+
+    _ = support("1.0")
+    set_english([("title", "Transfer"), ("verb", "Transfer")])
+    _ = sync()
+    set_english([("title", "Transfer"), ("noun", "Transfer")])
+    _ = run_command("sync")
+    expect line("versions/1.0/ha", "noun") == "Canji" and line("ha", "noun") != "Canji"
+  })
+}
+
 test "a rename that's spread over two syncs is asked about" {
   with_translated_app(() => {
     set_english([("send", send), ("transfer", send)])

@@ -208,6 +208,37 @@ pub fn Doubt.question(self) -> Text {
     + "Pass --rename OLD=NEW for each that was, and --unrelated if any are left"
 }
 
+// Whether what's shown for the new key is what each of the two keys showed for that English, or a
+// revision of it. A text only counts as a revision if one key has had both, since two phrases with
+// the same English may need different translations.
+pub spec fn only_revises(now: Catalog, before: Catalog, key: Str, old_key: Str) -> Bool {
+  every language: Language, english: Text {
+    if now.accepted(key, language, english) is some(text) {
+      (if before.accepted(key, language, english) is some(was) {
+        one_has_both(before, key, old_key, language, english, was, text)
+      })
+        and (if before.accepted(old_key, language, english) is some(was) {
+          one_has_both(before, key, old_key, language, english, was, text)
+        })
+    }
+  }
+}
+
+spec fn one_has_both(
+  catalog: Catalog,
+  key: Str,
+  old_key: Str,
+  language: Language,
+  english: Str,
+  first: Str,
+  second: Str,
+) -> Bool {
+  (catalog.has_approved(key, language, english, first)
+      and catalog.has_approved(key, language, english, second))
+    or (catalog.has_approved(old_key, language, english, first)
+      and catalog.has_approved(old_key, language, english, second))
+}
+
 // Whether each approval in the catalog was there before, for the same key or for its old key.
 pub spec fn approves_nothing_new(now: Catalog, before: Catalog, renames: Renames) -> Bool {
   every key, phrase in now.phrases {

@@ -102,6 +102,13 @@ pub fn plan(
     )
   }
 
+  // A rename never puts another phrase's translation in a line's place, in the app or in a version.
+  claim if succeeds {
+    every key, old_key in checkout.renames(choices) {
+      renames.only_revises(catalog, old catalog, key, old_key)
+    }
+  }
+
   // The app has a file for each language, with a line for each phrase that's translated.
   claim if succeeds {
     language_file.are_files_for(result.files, checkout.english)

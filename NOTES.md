@@ -13,13 +13,14 @@
 4. **Which file format do the apps read?** Here it's a flat JSON object for each language.
 5. **What counts as a conflict?** Here both sides have to change the same text: the English, or one
    translation. If engineers reword the English while translators revise a translation, it's stale.
-6. **Should a key that's used again forget its past?** Here a rename adds to the new key's
-   translations, and the latest one of its English is shown. That can be the wrong one if two phrases
-   have the same English and one takes the other's key, as when "Transfer" the noun and "Transfer"
-   the verb swap keys. It can also happen when `b` becomes `c` and `a` becomes `b` in a sync that's
-   cut short: running it again gives `c` the translations of `a` too, which may be listed as a
-   conflict. Nothing is lost from the service. To keep such phrases apart, it would have to record
-   where a translation came from. Until then, give them keys that have never been used.
+6. **Should a key that's used again forget its past?** Here a key has one history, which a rename adds
+   to. If the two keys have different approved translations of the same English, as "Transfer" the noun
+   and "Transfer" the verb may, the sync stops, and `--merge` shows the later one for both. It doesn't
+   stop if just one key has an approval, and it doesn't compare engineers' edits. So a phrase can still
+   be shown another's translation of the same English in those cases. That includes running a sync
+   again in which `b` became `c` and `a` became `b`, which gives `c` the translations of `a` too. Nothing
+   is lost from the service. To keep such phrases apart, it would have to record where a translation
+   came from. Until then, give them keys that have never been used.
 
 ## Rules that must always hold
 

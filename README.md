@@ -62,6 +62,10 @@ file. To settle it your way, pass `--ours KEY`.
 If a change may be a rename but the English doesn't show it, the sync stops and asks. Answer with
 `--rename OLD=NEW` for each rename, and `--unrelated` for the rest.
 
+A sync also stops if a key is renamed to one that has other translations of the same English, which
+may be another phrase's. Choose a key that has never been used. If they are the same phrase, pass
+`--merge NEW`, and the latest translation wins, also in the versions that have that key.
+
 The exit code is 0 if all is well, 1 after a conflict, a refusal or dropping an unknown version, 2
 for bad input or a question, 3 if the service failed, and 4 if a file couldn't be written. After 3
 or 4, run the command again.
@@ -107,8 +111,9 @@ through, and it's only tested that a valid one does.
 - A rename counts if you state it, or if a key has taken on the English that just one other key gave
   up. That includes swaps, and English such as "Done" that other keys still have. Nothing else counts.
 - The new key gets all of its old key's translations, in the catalog that's submitted. It has a line
-  in each language where the old key had a usable translation of its English. That may be a later one
-  of the new key's own (NOTES.md, question 6).
+  in each language where the old key had a usable translation of its English.
+- Without `--merge`, a rename only replaces an approved translation, in the app or in a version, with
+  one that the same key has also had. Engineers' edits aren't covered (NOTES.md, question 6).
 - Without `--unrelated`, a sync stops if those renames leave a key that has taken on another's
   English, or both a removed key and a new one. Asking about a rename that's spread over two syncs is
   only tested.

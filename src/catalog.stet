@@ -116,6 +116,28 @@ pub fn Phrase.is_stale(self, language: Language, english: Str) -> Bool {
   not approved.is_empty() and approved.all(each => each.english != english)
 }
 
+// Whether there's some English that each phrase has an approved translation of, in the same
+// language, which the other lacks. Then neither is a revision of the other's.
+pub fn Phrase.disagrees_with(self, other: Phrase) -> Bool {
+  @translations.any(mine => {
+    other.lacks_approval(mine) and other.translations.any(theirs => {
+      theirs.language == mine.language
+        and theirs.english == mine.english
+        and @lacks_approval(theirs)
+    })
+  })
+}
+
+// Whether this is an approved translation, and the phrase has no such approval.
+fn Phrase.lacks_approval(self, wanted: Translation) -> Bool {
+  wanted.approved and not @translations.any(each => {
+    each.approved
+      and each.language == wanted.language
+      and each.english == wanted.english
+      and each.text == wanted.text
+  })
+}
+
 // Whether the history has this text, approved or not, for any wording.
 pub fn Phrase.has_text(self, language: Language, text: Str) -> Bool {
   @translations.any(each => each.language == language.name and each.text == text)
@@ -303,5 +325,21 @@ pub proof fn history_keeps_a_phrase_translated(
   claim if now.has_history_of(key, before, other)
       and before.accepted(other, language, english) is not none {
     now.accepted(key, language, english) is not none
+  }
+}
+
+// Of two texts, one from each phrase, at least one is approved for both.
+pub proof fn agreeing_phrases_share_one(
+  own: Phrase,
+  other: Phrase,
+  language: Language,
+  english: Str,
+  mine: Str,
+  theirs: Str,
+) {
+  claim if not own.disagrees_with(other)
+      and own.has_approved(language, english, mine)
+      and other.has_approved(language, english, theirs) {
+    other.has_approved(language, english, mine) or own.has_approved(language, english, theirs)
   }
 }

@@ -34,12 +34,16 @@ data SyncOptions {
   folder: cli.File?,   // where en.json is, if not in ./phrases
   rename: List<Text>,  // this key was renamed, though its English doesn't show it
   unrelated: Bool,     // the other keys that came and went aren't renames
+  merge: List<Text>,   // let this renamed key's own translations mix with its old key's
   ours: List<Text>,    // settle this key in favor of this checkout
   dry_run: Bool,       // say what would happen, and change nothing
 }
 
 SyncOptions is cli.Cli {
-  folder as "--folder DIR", rename as "--rename OLD=NEW", ours as "--ours KEY"
+  folder as "--folder DIR",
+  rename as "--rename OLD=NEW",
+  merge as "--merge KEY",
+  ours as "--ours KEY"
 }
 
 // Every command changes the service through here. `change` may be called more than once, and the
@@ -87,6 +91,7 @@ fn run_sync(options: SyncOptions) -> List<Finding> {
     ours: Set.of(options.ours),
     renames: renames.parse(options.rename),
     unrelated: options.unrelated,
+    merged: Set.of(options.merge),
   }
 
   (plan, findings) = change_catalog(options.dry_run, (edit catalog, edit found) => {

@@ -421,13 +421,16 @@ test "keys with the same English aren't paired by guessing" {
 }
 
 // NOTES.md asks the owner about this, in question 6.
-test "keys with the same English that swap share its latest translation" {
+test "keys with the same English only swap if told to share its latest translation" {
   with_app(() => {
     set_english([("noun", "Transfer"), ("verb", "Transfer")])
     _ = sync()
     Peers.translate("noun", "ha", "Canji")
     Peers.translate("verb", "ha", "Tura")
-    _ = sync("--rename noun=verb --rename verb=noun")
+    renaming = "--rename noun=verb --rename verb=noun"
+    expect failure_of(2, "sync {renaming}").contains("each of [verb, noun] has other")
+    expect failure_of(2, "sync {renaming} --merge verb").contains("each of [noun] has other")
+    _ = sync("{renaming} --merge verb --merge noun")
     expect line("ha", "noun") == "Tura" and line("ha", "verb") == "Tura"
     expect Peers.stored.phrases["verb"].translations.map(each => each.text) == ["Tura", "Canji"]
   })
@@ -448,8 +451,14 @@ test "a rename to a key that another phrase had doesn't mix up their translation
     set_english([("title", "Transfer"), ("verb", "Transfer")])
     _ = sync()
     set_english([("title", "Transfer"), ("noun", "Transfer")])
-    _ = run_command("sync")
+    stored = copy Peers.stored
+    expect failure_of(2, "sync").contains("each of [noun] has other translations")
     expect line("versions/1.0/ha", "noun") == "Canji" and line("ha", "noun") != "Canji"
+    expect Peers.stored == stored
+
+    set_english([("title", "Transfer"), ("button", "Transfer")])
+    _ = sync()
+    expect line("versions/1.0/ha", "noun") == "Canji" and line("ha", "button") == "Tura"
   })
 }
 

@@ -208,10 +208,62 @@ pub fn Doubt.question(self) -> Text {
     + "Pass --rename OLD=NEW for each that was, and --unrelated if any are left"
 }
 
+// Stops a rename to a key whose own translations may be another phrase's, unless it's in `merged`.
+// The service only has one history for a key, so once they're mixed, they can't be told apart.
+pub fn check_for_mixups(catalog: Catalog, renames: Renames, merged: Set<Text>) {
+  claim succeeds
+    == every key, old_key in renames { merged.has(key) or not would_mix(catalog, key, old_key) }
+
+  mixed = renames.filter((key, old_key) => not merged.has(key) and would_mix(catalog, key, old_key))
+  if mixed.is_empty() { return }
+  fail Failure.bad_input(
+    "each of [{mixed.keys().join(", ")}] has other translations of the same English than its old key. "
+      + "Rename to a key that has never been used, or pass --merge KEY to let the latest one win"
+  )
+}
+
+fn would_mix(catalog: Catalog, key: Str, old_key: Str) -> Bool {
+  catalog.phrases.get(key) is some(own)
+    and catalog.phrases.get(old_key) is some(source)
+    and own.disagrees_with(source)
+}
+
+pub proof fn unmixed_keys_only_revise(
+  now: Catalog,
+  before: Catalog,
+  renames: Renames,
+  key: Str,
+  old_key: Str,
+) {
+  require approves_nothing_new(now, before, renames), renames.get(key) == old_key
+  claim would_mix(before, key, old_key) or only_revises(now, before, key, old_key)
+
+  if not would_mix(before, key, old_key) {
+    prove every language: Language, english: Text, was: Text, text: Text {
+      if (before.has_approved(key, language, english, was)
+            or before.has_approved(old_key, language, english, was))
+          and now.has_approved(key, language, english, text) {
+        one_has_both(before, key, old_key, language, english, was, text)
+      }
+    } by {
+      prove if now.has_approved(key, language, english, text) {
+        before.has_approved(key, language, english, text)
+          or before.has_approved(old_key, language, english, text)
+      }
+
+      if before.phrases.get(key) is some(own) and before.phrases.get(old_key) is some(source) {
+        catalog.agreeing_phrases_share_one(own, source, language, english, was, text)
+        catalog.agreeing_phrases_share_one(own, source, language, english, text, was)
+      }
+    }
+  }
+}
+
 // Whether what's shown for the new key is what each of the two keys showed for that English, or a
 // revision of it. A text only counts as a revision if one key has had both, since two phrases with
 // the same English may need different translations.
 pub spec fn only_revises(now: Catalog, before: Catalog, key: Str, old_key: Str) -> Bool {
+  opaque
   every language: Language, english: Text {
     if now.accepted(key, language, english) is some(text) {
       (if before.accepted(key, language, english) is some(was) {

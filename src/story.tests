@@ -117,12 +117,20 @@ fn Story.sync(edit self, who: Engineer, insisted: Text? = none) {
   // A rename that the files show any sign of is left for the command to notice, or to ask about.
   hidden = renames.filter((key, origin) => not memory.shows_rename(english, origin, key))
   command = "sync --folder {who.folder}" + if insisted is some(key) { " --ours {key}" } else { "" }
-  var ran = run_command("{command}{rename_options(hidden)}")
+  var options = rename_options(hidden)
+  var ran = run_command("{command}{options}")
   was_asked = ran.stderr.contains("renamed to any of")
   if was_asked {
     expect ran.exit_code == 2 and Peers.stored == before
     expect not memory.has_only_plain_renames(english)
-    ran = run_command("{command}{rename_options(renames)} --unrelated")
+    options = "{rename_options(renames)} --unrelated"
+    ran = run_command("{command}{options}")
+  }
+
+  mixed = keys_to_merge(ran.stderr)
+  if not mixed.is_empty() {
+    expect ran.exit_code == 2 and Peers.stored == before
+    ran = run_command("{command}{options}{mixed.map(key => " --merge {key}").join("")}")
   }
 
   has_problem = ran.stdout.contains("conflict ") or ran.stdout.contains("refused ")
@@ -132,6 +140,8 @@ fn Story.sync(edit self, who: Engineer, insisted: Text? = none) {
 
   listed = listed_renames(ran.stdout)
   expect renames.all((key, origin) => listed.get(key) == origin)
+  expect Set.of(mixed)
+    == Set.of(listed.filter((key, origin) => disagree(before, key, origin)).keys())
   check_histories(before, listed)
   var conflicts = memory.check_english(english, before, insisted)
   for language in Language.all {
@@ -157,6 +167,27 @@ fn Story.sync(edit self, who: Engineer, insisted: Text? = none) {
 
 fn rename_options(renames: Map<Text, Text>) -> Text {
   renames.map((key, origin) => " --rename {origin}={key}").join("")
+}
+
+// Returns the keys that a sync has stopped to ask for --merge about.
+fn keys_to_merge(message: Str) -> List<Text> {
+  (_, some(rest)) = message.cut_text("each of [") else return []
+  rest.cut(']').0.split(',').map(key => "{key.trim()}")
+}
+
+// Whether, for some English and language, neither key has all that's approved for the other.
+fn disagree(stored: Stored, key: Str, origin: Str) -> Bool {
+  Wording.all.any(wording => Language.all.any(language => {
+    own = approved_texts(stored, key, language, wording)
+    inherited = approved_texts(stored, origin, language, wording)
+    not own.has_all(inherited) and not inherited.has_all(own)
+  }))
+}
+
+fn approved_texts(stored: Stored, key: Str, language: Language, wording: Wording) -> Set<Text> {
+  row = stored.phrases.get(key) else return Set()
+  approved = row.translations.filter(each => each.approved).map(each => each.text)
+  Set.of(approved.filter(text => text.starts_with("{wording.text} {language.name} ")))
 }
 
 // Returns the old key for each new key that a sync has printed.

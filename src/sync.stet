@@ -63,7 +63,8 @@ fn Checkout.local(self, language: Language) -> edits.Local {
 pub data Choices {
   ours: Set<Text> = Set(),
   renames: Renames = Map(),
-  unrelated: Bool = false,  // There are no renames but the stated and the evident ones.
+  unrelated: Bool = false,    // There are no renames but the stated and the evident ones.
+  merged: Set<Text> = Set(),  // New keys whose own translations may mix with their old key's.
 }
 
 // Returns the stated and the evident renames since the last sync.
@@ -102,10 +103,10 @@ pub fn plan(
     )
   }
 
-  // A rename never puts another phrase's translation in a line's place, in the app or in a version.
+  // Unless it's told to, a rename puts no other phrase's translation in the app or in a version.
   claim if succeeds {
     every key, old_key in checkout.renames(choices) {
-      renames.only_revises(catalog, old catalog, key, old_key)
+      choices.merged.has(key) or renames.only_revises(catalog, old catalog, key, old_key)
     }
   }
 
@@ -179,6 +180,7 @@ pub fn plan(
     fail Failure.bad_input(doubt.question())
   }
 
+  renames.check_for_mixups(catalog, renamed, choices.merged)
   var synced = merge_english(edit catalog, checkout, renamed, choices.ours, edit findings)
   var files = language_files(catalog, checkout.english)
   spec carried = catalog
@@ -199,6 +201,12 @@ pub fn plan(
     } by {
       drafts_change_nothing_accepted(catalog, carried, key, file.language, wording)
     }
+  }
+
+  prove every key, old_key in renamed {
+    choices.merged.has(key) or renames.only_revises(catalog, old catalog, key, old_key)
+  } by {
+    renames.unmixed_keys_only_revise(catalog, old catalog, renamed, key, old_key)
   }
 
   version_files = files_of_versions(catalog)

@@ -7,9 +7,11 @@
    able to refuse a write that was planned against an older state.
 2. **Should a stale translation still ship?** The spec only says to flag it. Here it's also left out
    of the language files, so that the app shows English: "Send {amount}" may have become
-   "Request {amount}". The price is that mending an English typo needs a new approval.
+   "Request {amount}". The price is that mending an English typo needs a new approval. Engineers can't
+   put the old line back by hand, even with `--ours`, since it looks like a leftover from a merge.
 3. **What is a placeholder?** Here it's `{name}`, and "exactly the same" counts repeats. Any other
-   brace is refused, so there are no ICU plurals. `%s` and `%@` are plain text, and aren't checked.
+   brace is refused, so there are no ICU plurals. `%s` and `%@` are plain text, and aren't checked,
+   so a translation of "Send %1$s" that leaves out the amount is accepted.
 4. **Which file format do the apps read?** Here it's a flat JSON object for each language.
 5. **What counts as a conflict?** Here both sides have to change the same text: the English, or one
    translation. If engineers reword the English while translators revise a translation, it's stale.
@@ -21,6 +23,16 @@
    again in which `b` became `c` and `a` became `b`, which gives `c` the translations of `a` too. Nothing
    is lost from the service. To keep such phrases apart, it would have to record where a translation
    came from. Until then, give them keys that have never been used.
+7. **Is it a rename if the old key goes in one sync, and the new key comes in a later one?** Here it's
+   a new phrase, so it's shown in English, with no question, until somebody passes `--rename OLD=NEW`.
+   The alternative is to ask whenever a new key has the English of any key that has ever been removed.
+8. **Which phrase is an edit for, if its key's English changes in the same sync?** Here it's for the new
+   English. So if an engineer mends the Hausa of "Send", and the key comes to mean "Request" before
+   they sync, the app shows that line for "Request". The alternative is to stop and ask, which would
+   also stop an engineer who rewords a phrase and translates it at once.
+9. **Should a correction reach the versions that have a renamed key's old name?** Here the two keys are
+   separate phrases after a rename, so those versions keep a wrong translation until the translators
+   correct the old key too. The alternative is for the service to link the keys.
 
 ## Rules that must always hold
 
@@ -34,10 +46,7 @@
 
 ## Other rules
 
-- A translation that was made before a rename is copied to the new key. From then on the two keys
-  are separate phrases, so a correction for the new key doesn't reach a version that has the old one.
-- A key that's added in a later sync than the one that removed its old key is a new phrase.
-  `--rename OLD=NEW` brings the translations over at any time.
+- `--rename OLD=NEW` copies a key's translations at any time, even after it has been retired.
 - Removing a key is asked about, as the second half of a rename, if it has a translation or a draft
   that's missing from an untranslated key with the same English.
 - In `--rename OLD=NEW`, the first `=` ends OLD.
@@ -48,8 +57,8 @@
 - An edit that's still in the file is sent as a draft again after the translators approve another
   text for it.
 - A sync stops if an edit has the wrong placeholders or is blank, or if its key isn't in en.json.
-- A new edit is taken to be for the English that its key has when it's synced. A line that's the
-  same as the last sync pulled, for its key or for the old key, isn't an edit.
+- A line isn't an edit if it's the same as the last sync pulled, for its key or for the old key, or if
+  the service only has it for other wording.
 - If translators revise a line after a sync that saved it but not synced.json, the next sync can't
   tell that line from an edit, and lists a conflict.
 - A key that has left the app is free to be added again, with any English, and that's no conflict.

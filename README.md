@@ -92,9 +92,9 @@ responds with 409, and the command plans again. New translations are appended ju
 
 ## What's proved, and what's only tested
 
-The proofs start from the catalog and the files once they've been parsed. They stop at the body of
-the request, and at the lines that are handed over to be saved. They're about a sync that gets
-through, and it's only tested that a valid one does.
+The proofs start from the catalog, the files and the options once they've been parsed. They stop at
+the body of the request, and at the lines that are handed over to be saved. They're about a sync that
+gets through, and it's only tested that a valid one does.
 
 **What the app is given**
 
@@ -112,8 +112,9 @@ through, and it's only tested that a valid one does.
   up. That includes swaps, and English such as "Done" that other keys still have. Nothing else counts.
 - The new key gets all of its old key's translations, in the catalog that's submitted. It has a line
   in each language where the old key had a usable translation of its English.
-- Without `--merge`, a rename only replaces an approved translation, in the app or in a version, with
-  one that the same key has also had. Engineers' edits aren't covered (NOTES.md, question 6).
+- Without `--merge`, a rename only replaces an approved translation with a revision of it, which means
+  that one of the two keys already had both. That holds for the versions too. It doesn't cover
+  engineers' edits, or a phrase that had no translation (NOTES.md, question 6).
 - Without `--unrelated`, a sync stops if those renames leave a key that has taken on another's
   English, or both a removed key and a new one. Asking about a rename that's spread over two syncs is
   only tested.
@@ -121,7 +122,8 @@ through, and it's only tested that a valid one does.
 **What the service is sent**
 
 - If the service does as the API above says, the request leaves it with exactly the planned phrases,
-  translations and versions. `support` only succeeds once it has the version.
+  translations and versions. `support` only succeeds once it has the version. That a sync hands its
+  planned English and drafts to that request is only tested.
 - No command removes or changes a translation, or changes a version that stays supported.
 - No command submits a catalog in which a supported version's phrase is retired. The step that
   retires takes every removed phrase that no version uses.
@@ -139,13 +141,13 @@ through, and it's only tested that a valid one does.
   for other wording. That an edit under a renamed key's old name follows it is only tested.
 
 The rest is only tested: reading and writing the files and the JSON, the lines that are printed
-(conflicts and stale translations among them), and recovery from lost replies, kills and power cuts.
-So are several engineers at once, and an app of 20,000 phrases and five versions, where a command
-takes a second or two.
+(conflicts and stale translations among them), noticing the wrong service, and recovery from lost
+replies, kills and power cuts. So are several engineers at once, and an app of 20,000 phrases and five
+versions, where a command takes a second or two.
 
 src/story.tests generates stories of two engineers and the translators, with renames, swaps, edits,
-`--ours` and syncs that are cut short. After each sync it expects the exact files in all three
-languages, the service's exact English and the exact conflicts. Each rename that en.json shows has to
-be noticed or asked about.
+`--ours`, syncs that are cut short and syncs with an old backup of the service. After each sync it
+expects the exact files in all three languages, the service's exact English and the exact conflicts.
+Each rename that en.json shows has to be noticed or asked about.
 
 The command has only been run against the tests' fake service and the demo's.

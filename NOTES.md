@@ -72,3 +72,5 @@
   the versions again. The app's lines then go to it as drafts, but the versions' lines don't.
 - A command gives up after others have changed the catalog under it eight times in a row, or if the
   catalog is over 1 GiB.
+- If a phrase file repeats a key, or has a value that isn't a string, the error names the first such
+  key. A repeat counts from where the key comes for the second time.

@@ -29,7 +29,28 @@ pub fn read(folder: Path) -> Workspace {
 }
 
 fn parse_texts(file: Path, bytes: [u8]) -> Texts {
-  json.decode_strict<Texts>(bytes) catch e { fail Failure.bad_input("{file}: {e}") }
+  json.decode_strict<Texts>(bytes) catch e {
+    fail Failure.bad_input("{file}: {first_bad_key(bytes) else describe(e)}")
+  }
+}
+
+// Says which key is the first to be repeated, or to have a value that isn't a string. A json.Error
+// won't do for this, since it cuts a long key short.
+fn first_bad_key(bytes: [u8]) -> Text? {
+  options = json.Options { allow_duplicates: true, keep_deeper_raw: true }
+  document = json.parse_with(bytes, options) catch _ { return none }
+  var seen = Set<Text>()
+  for member in try document.root().as_object() {
+    if not seen.add(member.name) { return "{member.name} appears twice" }
+    if member.value.as_text() is none { return "{member.name} must be a string" }
+  }
+
+  none
+}
+
+// The error's own text has * in place of each key.
+fn describe(e: json.Error) -> Text {
+  if e.path.is_empty() { "{e.reason}" } else { "{e.path} {e.reason}" }
 }
 
 pub fn read_english(file: Path) -> Texts {
@@ -50,7 +71,7 @@ fn read_synced(file: Path) -> Synced {
     fail Failure.bad_input("{e}")
   }
 
-  json.decode_saved<Synced>(bytes) catch e { fail Failure.bad_input("{file}: {e}") }
+  json.decode_saved<Synced>(bytes) catch e { fail Failure.bad_input("{file}: {describe(e)}") }
 }
 
 pub fn Workspace.write(self, folder: Path, plan: Plan) {

@@ -297,6 +297,31 @@ test "a version's phrases are recorded once, even those that the service never h
   })
 }
 
+test "a version's name can have 100 characters, and a longer one is refused before any call" {
+  with_translated_app(() => {
+    name = "v".repeat(100)
+    _ = support(name)
+    _ = sync()
+    expect line("versions/{name}/ha", "send") == aika
+
+    set_peer_behavior("service", Behavior { response: :status(503) })
+    too_long = "v".repeat(each(101, 300))
+    expect failure_of(2, "support {too_long} phrases/en.json").contains("at most 100 characters")
+  })
+}
+
+test "a longer name that's already recorded can be listed and dropped" {
+  with_translated_app(() => {
+    name = "v".repeat(300)
+    var stored = copy Peers.stored
+    stored.versions[name] = Map()
+    Peers.restore(stored)
+    expect run_expecting(0, "versions") == ["version {name} is supported"]
+    expect run_expecting(0, "drop {name}") == ["version {name} is no longer supported"]
+    expect sync().is_empty()
+  })
+}
+
 test "two versions can't have names that some disks take for the same folder" {
   with_translated_app(() => {
     _ = support("1.0-rc")

@@ -39,6 +39,7 @@ pub fn Service.fetch(self) -> Catalog {
 // Asks the service to turn `before` into `after`. Returns false if it has moved on from `before`.
 pub fn Service.submit(self, before: Catalog, after: Catalog) -> Bool {
   proved require versions.retires_nothing_in_use(after)
+  proved require versions.adds_no_long_name(after, before)
   proved require after.can_follow(before)
   claim if succeeds and result { after == before or web.Client.request returned _ }
   claim before web.Client.request(_, _, sent) {

@@ -54,6 +54,11 @@ pub spec fn retires_nothing_in_use(catalog: Catalog) -> Bool {
   every key, phrase in catalog.phrases { not (phrase.status == :retired and is_used(catalog, key)) }
 }
 
+// Every engineer's sync makes a folder for each version, so one long name would stop them all.
+pub spec fn adds_no_long_name(now: Catalog, before: Catalog) -> Bool {
+  every name, _ in now.versions { before.versions.has(name) or name.size <= 100 }
+}
+
 // Retires the phrases that have left the app and that no supported version uses. A retired phrase
 // that a version does use is brought back.
 pub fn retire_unused(edit catalog: Catalog, edit findings: List<Finding>) {

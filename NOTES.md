@@ -66,6 +66,8 @@
 - A supported version's phrases can't be changed. Give a hotfix a version name of its own.
 - A version's name has letters, digits, `.`, `-`, `_` and `+`, and doesn't begin with a dot. It can't
   differ from a supported version's only in case.
+- `support` refuses a name of over 100 characters. A longer one that's already recorded can be listed
+  and dropped.
 - A placeholder's name has ASCII letters, digits and `_`, and its case matters.
 - A sync stops if synced.json has a key or a translation that the service lacks, since that suggests
   the wrong service, or one restored from a backup. To go on with it, delete synced.json, and record

@@ -125,6 +125,7 @@ gets through, and it's only tested that a valid one does.
   translations and versions. `support` only succeeds once it has the version. That a sync hands its
   planned English and drafts to that request is only tested.
 - No command removes or changes a translation, or changes a version that stays supported.
+- No command adds a version whose name has over 100 characters.
 - No command submits a catalog in which a supported version's phrase is retired. The step that
   retires takes every removed phrase that no version uses.
 - The files are only saved once the service has taken the changes, if there were any. A dry run

@@ -14,6 +14,9 @@ pub type Texts = Map<Text, Text>
 // This is also the name of a folder.
 pub type VersionName = Text where is_version_name(it), "must be a name such as 2.4.1 or ios-2.4"
 
+// A longer name may have been recorded before there was a limit, so it's still a VersionName.
+pub type NewVersionName = VersionName where it.size <= 100, "can have at most 100 characters"
+
 fn is_version_name(name: Str) -> Bool {
   not name.is_empty()
     and not name.starts_with(".")

@@ -4,7 +4,7 @@ import cli
 import io
 import printf
 import system
-import ./catalog { Catalog, VersionName }
+import ./catalog { Catalog, NewVersionName, VersionName }
 import ./failure { Failure }
 import ./renames
 import ./report { Finding }
@@ -25,10 +25,10 @@ data Options { command: Command }
 Options is cli.Cli { command as "COMMAND" }
 
 type Command =
-  | sync(SyncOptions)                              // push English, and pull translations
-  | support(version: VersionName, file: cli.File)  // record a version, and the en.json it shipped
-  | drop(version: VersionName)                     // stop supporting a version
-  | versions                                       // list the supported versions
+  | sync(SyncOptions)                                 // push English, and pull translations
+  | support(version: NewVersionName, file: cli.File)  // record a version, and its en.json
+  | drop(version: VersionName)                        // stop supporting a version
+  | versions                                          // list the supported versions
 
 data SyncOptions {
   folder: cli.File?,   // where en.json is, if not in ./phrases
@@ -105,7 +105,7 @@ fn run_sync(options: SyncOptions) -> List<Finding> {
   findings
 }
 
-fn run_support(name: VersionName, file: Path) -> List<Finding> {
+fn run_support(name: NewVersionName, file: Path) -> List<Finding> {
   claim if succeeds { last service.Service.submit returned true }
   claim before service.Service.submit(_, _, submitted) {
     last workspace.read_english returned shipped and submitted.versions.get(name) == shipped

@@ -63,6 +63,11 @@ fn with_translated_app(story: fn()) {
   })
 }
 
+// From here on, a command that calls the service exits with 3.
+fn take_service_down() {
+  set_peer_behavior("service", Behavior { response: :status(503) }, optional: true)
+}
+
 pub fn english_on_service(key: Str) -> Text { Peers.stored.phrases[key].english }
 
 fn status_of(key: Str) -> Text { Peers.stored.phrases[key].status }
@@ -304,7 +309,7 @@ test "a version's name can have 100 characters, and a longer one is refused befo
     _ = sync()
     expect line("versions/{name}/ha", "send") == aika
 
-    set_peer_behavior("service", Behavior { response: :status(503) })
+    take_service_down()
     too_long = "v".repeat(each(101, 300))
     expect failure_of(2, "support {too_long} phrases/en.json").contains("at most 100 characters")
   })

@@ -1,12 +1,13 @@
 // The supported versions of the app, and the phrases that they keep from being retired. The list is
 // kept on the service, so that a checkout that's out of date can't overlook a version.
-import ./catalog { Catalog, Phrase, Status, Texts, VersionName }
+import ./catalog { Catalog, NewVersionName, Phrase, Status, Texts, VersionName }
 import ./failure { Failure }
 import ./report { Finding }
 
 // Records the English that a version shipped with.
-pub fn support(edit catalog: Catalog, name: VersionName, english: Texts) {
+pub fn support(edit catalog: Catalog, name: NewVersionName, english: Texts) {
   claim catalog.can_follow(old catalog)
+  claim adds_no_long_name(catalog, old catalog)
   claim if succeeds { catalog.versions.get(name) == english }
   claim every other, texts in (old catalog).versions { catalog.versions.get(other) == texts }
   claim if succeeds and not (old catalog).versions.has(name) {

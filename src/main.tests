@@ -13,6 +13,7 @@ with Peers = FakeService.new()
 
 const send = `Send {amount}`
 const aika = `Aika {amount}`
+const zipu = `Zipu {amount}`
 
 // Runs a story on a machine whose app has one phrase, which hasn't been synced.
 pub fn with_app(story: fn()) {
@@ -61,6 +62,30 @@ fn with_translated_app(story: fn()) {
     _ = sync()
     story()
   })
+}
+
+// The phrase has approved Hausa and Igbo, which have been pulled, and version 1.0 has it.
+fn with_shipped_app(story: fn()) {
+  with_translated_app(() => {
+    Peers.translate("send", "ig", zipu)
+    _ = support("1.0")
+    _ = sync()
+    story()
+  })
+}
+
+// Runs a sync that has to stop with 2 and change nothing, and returns its message.
+fn question_of(options: Str = "") -> Text {
+  before = (copy Peers.stored, saved_files())
+  message = failure_of(2, "sync {options}")
+  expect (Peers.stored, saved_files()) == before
+  message
+}
+
+fn saved_files() -> List<Text?> {
+  ["ha", "ig", "yo", "synced", "versions/1.0/ha", "versions/1.0/ig", "versions/1.0/yo"].map(
+    name => read_file("phrases/{name}.json")
+  )
 }
 
 // From here on, a command that calls the service exits with 3.
@@ -525,6 +550,78 @@ test "a rename that's spread over two syncs is asked about" {
     expect failure_of(2, "sync").contains("[send] renamed to any of [transfer]?")
     _ = sync("--rename send=transfer")
     expect line("ha", "transfer") == aika
+  })
+}
+
+test "a key that's added with the English of one that has left is asked about" {
+  with_shipped_app(() => {
+    if each(false, true) { _ = run_expecting(0, "drop 1.0") }
+    set_english([])
+    _ = sync()
+    set_english([("transfer", send)])
+    expect question_of().contains("was any of [send] renamed to any of [transfer]?")
+
+    if each(true, false) {
+      expect sync("--unrelated") == ["added     transfer"]
+      expect line("ha", "transfer") is none and line("ig", "transfer") is none
+    } else {
+      expect sync("--rename send=transfer") == ["renamed   send -> transfer"]
+      expect line("ha", "transfer") == aika and line("ig", "transfer") == zipu
+    }
+
+    // A key had this English at the last sync.
+    set_english([("transfer", send), ("pay", send)])
+    expect sync() == ["added     pay"] and line("ha", "pay") is none and line("ig", "pay") is none
+  })
+}
+
+test "a key that has left is only asked about if it has a translation or a draft of that English" {
+  with_app(() => {
+    set_english([("send", send), ("done", "Done")])
+    set_hausa([("send", ours)])
+    _ = sync()
+    set_english([("send", "Pay"), ("done", "Done")])
+    _ = sync()
+    set_english([])
+    _ = sync()
+    set_english([("transfer", send), ("pay", "Pay"), ("finished", "Done")])
+    expect question_of().contains("was any of [send] renamed to any of [transfer]?")
+  })
+}
+
+test "a key that comes back with a translation or a draft of its own isn't asked about" {
+  with_translated_app(() => {
+    set_english([("send", send), ("transfer", send)])
+    _ = sync()
+    Peers.translate("transfer", "yo", `Fi {amount}`, approved: each(true, false))
+    set_english([])
+    _ = sync()
+    set_english([("transfer", send)])
+    expect sync() == ["added     transfer"]
+  })
+}
+
+test "a key whose removal is in conflict has left the app, but another branch's key hasn't" {
+  with_translated_app(() => {
+    write_texts("branch/en.json", [("pay", send)])
+    expect sync("--folder branch").has("added     pay")
+
+    Peers.reword("send", "Theirs")
+    set_english([])
+    _ = run_expecting(1, "sync")
+    set_english([("transfer", send)])
+    expect question_of().contains("was any of [send] renamed to any of [transfer]?")
+  })
+}
+
+// If they came one at a time, the --unrelated that answers the first would hide the second.
+test "a late rename is in the same question as any other" {
+  with_translated_app(() => {
+    set_english([("fee", "Fee")])
+    _ = sync("--unrelated")
+    set_english([("transfer", send), ("charge", "Our fee")])
+    expect question_of().contains("was any of [fee, send] renamed to any of [transfer, charge]?")
+    expect question_of("--rename fee=charge").contains("[send] renamed to any of [transfer]?")
   })
 }
 

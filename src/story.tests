@@ -41,6 +41,7 @@ type Event =
   | rename_and_reword(Engineer, from: Key, to: Key, Wording)
   | swap(Engineer, Key, Key)
   | rename_between_syncs(Engineer, from: Key, to: Key, in_every_file: Bool)
+  | rename_over_two_syncs(Engineer, from: Key, to: Key)
   | edit_line(Engineer, Key, Language)
   | delete_line(Engineer, Key, Language)
   | push(Engineer)
@@ -123,6 +124,7 @@ fn Story.sync(edit self, who: Engineer, insisted: Text? = none) {
   if was_asked {
     expect ran.exit_code == 2 and Peers.stored == before
     expect not memory.has_only_plain_renames(english)
+      or memory.strands_translations(english, before, renames)
     options = "{rename_options(renames)} --unrelated"
     ran = run_command("{command}{options}")
   }
@@ -143,6 +145,7 @@ fn Story.sync(edit self, who: Engineer, insisted: Text? = none) {
   expect Set.of(mixed)
     == Set.of(listed.filter((key, origin) => disagree(before, key, origin)).keys())
   check_histories(before, listed)
+  expect was_asked or not memory.strands_translations(english, before, listed)
   var conflicts = memory.check_english(english, before, insisted)
   for language in Language.all {
     check_outdated_edits_are_listed(who, language, memory, listed, ran.stdout)
@@ -226,6 +229,33 @@ fn Memory.has_only_plain_renames(self, english: Texts) -> Bool {
   Set.of(changed.values()).size == changed.size and changed.all((old_key, wording) => {
     @origins.any((key, origin) => origin == old_key and english[key] == wording)
   })
+}
+
+// Whether a new phrase would start with nothing, though a key that has left the app has something
+// for its English, and the app didn't have that English at the last sync.
+fn Memory.strands_translations(
+  self,
+  english: Texts,
+  stored: Stored,
+  renames: Map<Text, Text>,
+) -> Bool {
+  departed = stored.phrases.keys().filter(key => {
+    not @synced.has(key) and (current_english(stored, key) is none or @agreed.has(key))
+  })
+
+  english.any((key, wording) => {
+    is_new = not renames.has(key) and (not @synced.has(key) or renames.values().has(key))
+    is_new
+      and not @synced.values().has(wording)
+      and not has_anything_for(stored, key, wording)
+      and departed.any(old_key => {
+        english.get(old_key) != wording and has_anything_for(stored, old_key, wording)
+      })
+  })
+}
+
+fn has_anything_for(stored: Stored, key: Str, english: Str) -> Bool {
+  stored.phrases.get(key) is some(row) and row.translations.any(each => each.english == english)
 }
 
 // Every phrase keeps its translations, and a renamed key also gets its old key's.
@@ -417,6 +447,15 @@ fn Story.rename_between_syncs(edit self, who: Engineer, from: Key, to: Key, in_e
   expect translated.all(language => who.lines(language).has(to.text))
 }
 
+// The old key goes in one sync, and the new key comes in the next.
+fn Story.rename_over_two_syncs(edit self, who: Engineer, from: Key, to: Key) {
+  wording = who.english().get(from.text) else return
+  @delete(who, from)
+  @sync(who)
+  change_texts("{who.folder}/en.json", (edit texts) => texts[to.text] = wording)
+  @sync(who)
+}
+
 // The service takes a sync's changes, but only some of the language files are saved, and
 // synced.json isn't. Then the sync is run again.
 fn Story.sync_cut_short(edit self, who: Engineer, files_saved: FilesSaved) {
@@ -527,6 +566,7 @@ fn Story.happen(edit self, event: Event, number: Int) {
     :swap(who, first, second) => @swap(who, first, second)
     :rename_between_syncs(who, from, to, in_every_file) =>
       @rename_between_syncs(who, from, to, in_every_file)
+    :rename_over_two_syncs(who, from, to) => @rename_over_two_syncs(who, from, to)
     :edit_line(who, key, language) => @edit_line(who, key, language, number)
     :delete_line(who, key, language) => @delete_line(who, key, language)
     :push(who) => @sync(who)

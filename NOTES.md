@@ -23,9 +23,6 @@
    again in which `b` became `c` and `a` became `b`, which gives `c` the translations of `a` too. Nothing
    is lost from the service. To keep such phrases apart, it would have to record where a translation
    came from. Until then, give them keys that have never been used.
-7. **Is it a rename if the old key goes in one sync, and the new key comes in a later one?** Here it's
-   a new phrase, so it's shown in English, with no question, until somebody passes `--rename OLD=NEW`.
-   The alternative is to ask whenever a new key has the English of any key that has ever been removed.
 8. **Which phrase is an edit for, if its key's English changes in the same sync?** Here it's for the new
    English. So if an engineer mends the Hausa of "Send", and the key comes to mean "Request" before
    they sync, the app shows that line for "Request". The alternative is to stop and ask, which would
@@ -49,6 +46,10 @@
 - `--rename OLD=NEW` copies a key's translations at any time, even after it has been retired.
 - Removing a key is asked about, as the second half of a rename, if it has a translation or a draft
   that's missing from an untranslated key with the same English.
+- Adding a key is asked about in the same way if it has no translation or draft of its English, and a
+  key that has left the app has one, unless any key had that English at the last sync. Only Hausa,
+  Igbo and Yoruba count. A key has left even if its removal is in conflict, and a key that's renamed
+  and used again at once counts as added.
 - In `--rename OLD=NEW`, the first `=` ends OLD.
 - `--ours KEY` settles the key's English and all of its translations. For a key that isn't in
   en.json, it removes the phrase. It never approves an engineer's translation.

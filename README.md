@@ -62,6 +62,10 @@ file. To settle it your way, pass `--ours KEY`.
 If a change may be a rename but the English doesn't show it, the sync stops and asks. Answer with
 `--rename OLD=NEW` for each rename, and `--unrelated` for the rest.
 
+That includes a key that you add with the English of a translated key that left in an earlier sync.
+But it doesn't ask if any key had that English at the last sync, or every new "Done" would ask. In
+that case the new key starts with no translations, unless you pass `--rename` yourself.
+
 A sync also stops if a key is renamed to one that has other translations of the same English, which
 may be another phrase's. Choose a key that has never been used. If they are the same phrase, pass
 `--merge NEW`, and the latest translation wins, also in the versions that have that key.

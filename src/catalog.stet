@@ -207,6 +207,13 @@ pub fn Catalog.drafts(self, key: Str, language: Language, english: Str) -> Set<T
   Set.of(drafts.map(each => each.text))
 }
 
+// Returns each wording that the key has a translation or a draft of, in one of the app's languages.
+pub fn Catalog.translated_wordings(self, key: Str) -> Set<Text> {
+  phrase = @phrases.get(key) else return Set()
+  ours = phrase.translations.filter(each => Language.from_name(each.language) is not none)
+  Set.of(ours.map(each => each.english))
+}
+
 pub spec fn Catalog.has_current(self, key: Str, english: Str) -> Bool {
   @phrases.get(key) is some(phrase) and phrase.english == english and phrase.status == :current
 }

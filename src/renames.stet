@@ -6,7 +6,7 @@ import ./failure { Failure }
 pub type Renames = Map<Text, Text>
 
 // Keys that may have been renamed, though the English doesn't show how.
-pub data Doubt { old_keys: List<Text>, new_keys: List<Text> }
+data Doubt { old_keys: List<Text>, new_keys: List<Text> }
 
 // Reads the values of --rename, which are each OLD=NEW.
 pub fn parse(pairs: [Text]) -> Renames {
@@ -141,10 +141,34 @@ pub spec fn may_miss_a_rename(previous: Texts, english: Texts, renames: Renames)
   any key, wording in english { may_be_renamed(previous, english, renames, key, wording) }
 }
 
+// Stops a sync that may have a rename that `renames` lacks. It's all one question, since the
+// --unrelated that answered one part would hide the rest. `base` is the English last agreed on.
+pub fn check_for_doubts(
+  catalog: Catalog,
+  previous: Texts,
+  base: Texts,
+  english: Texts,
+  renames: Renames,
+) {
+  claim if succeeds { not may_miss_a_rename(previous, english, renames) }
+
+  recent = find_doubt(catalog, previous, english, renames)
+  late = find_late_doubt(catalog, previous, base, english, renames)
+  if recent is none and late is none { return }
+
+  doubts = [recent, late].filter_map(doubt => doubt)
+  old_keys = Set.of(doubts.flat_map(doubt => doubt.old_keys)).keys()
+  new_keys = Set.of(doubts.flat_map(doubt => doubt.new_keys)).keys()
+  fail Failure.bad_input(
+    "was any of [{old_keys.join(", ")}] renamed to any of [{new_keys.join(", ")}]? "
+      + "Pass --rename OLD=NEW for each that was, and --unrelated if any are left"
+  )
+}
+
 // Looks for what could be a rename that `renames` lacks: a key that was renamed and reworded at
 // once, one of several with the same wording, or one whose new key was added in an earlier sync.
 // A wrong guess would lose a translation or misplace one, so the engineers have to say.
-pub fn find_doubt(catalog: Catalog, previous: Texts, english: Texts, renames: Renames) -> Doubt? {
+fn find_doubt(catalog: Catalog, previous: Texts, english: Texts, renames: Renames) -> Doubt? {
   claim if may_miss_a_rename(previous, english, renames) { result is not none }
 
   // There's no question if `renames` accounts for every key that has lost its English.
@@ -203,9 +227,39 @@ fn has_more(catalog: Catalog, key: Str, other: Str, wording: Str) -> Bool {
   })
 }
 
-pub fn Doubt.question(self) -> Text {
-  "was any of [{@old_keys.join(", ")}] renamed to any of [{@new_keys.join(", ")}]? "
-    + "Pass --rename OLD=NEW for each that was, and --unrelated if any are left"
+// Looks for a rename whose old key went in an earlier sync: a new phrase has nothing for its
+// English, and a key that has left the app does. English that the app had at the last sync doesn't
+// count, or every new "Done" would be asked about.
+fn find_late_doubt(
+  catalog: Catalog,
+  previous: Texts,
+  base: Texts,
+  english: Texts,
+  renames: Renames,
+) -> Doubt? {
+  familiar = Set.of(previous.values())
+  moved = Set.of(renames.values())
+  untranslated = english.filter((key, wording) => {
+    is_new = not renames.has(key) and (not previous.has(key) or moved.has(key))
+    is_new and not familiar.has(wording) and not catalog.translated_wordings(key).has(wording)
+  })
+
+  wanted = Set.of(untranslated.values())
+  var old_keys = Set<Text>(), offered = Set<Text>()
+  for key, phrase in catalog.phrases {
+    // A key whose removal is in conflict is still current, and still in the base.
+    has_left = not previous.has(key) and (phrase.status != :current or base.has(key))
+    if not has_left or moved.has(key) { continue }
+    for wording in catalog.translated_wordings(key) {
+      if wanted.has(wording) and english.get(key) != wording {
+        old_keys.add(key)
+        offered.add(wording)
+      }
+    }
+  }
+
+  new_keys = untranslated.filter((_, wording) => offered.has(wording)).keys()
+  if new_keys.is_empty() { none } else { Doubt { old_keys: old_keys.keys(), new_keys } }
 }
 
 // Stops a rename to a key whose own translations may be another phrase's, unless it's in `merged`.

@@ -175,9 +175,8 @@ pub fn plan(
   check_keys(catalog, checkout, choices)
   previous = checkout.synced.english
   renamed = checkout.renames(choices)
-  if not choices.unrelated
-      and renames.find_doubt(catalog, previous, checkout.english, renamed) is some(doubt) {
-    fail Failure.bad_input(doubt.question())
+  if not choices.unrelated {
+    renames.check_for_doubts(catalog, previous, checkout.synced.base(), checkout.english, renamed)
   }
 
   renames.check_for_mixups(catalog, renamed, choices.merged)

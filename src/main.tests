@@ -804,6 +804,152 @@ test "an edit that's saved while the service is being asked isn't overwritten" {
   })
 }
 
+// ## Lines whose English has changed
+
+const request = `Request {amount}`
+const nemi = `Nemi {amount}`
+const send_stop = `Send {amount}.`
+
+// Returns the drafts that the service has for this English.
+fn drafts_for(key: Str, english: Str) -> List<Text> {
+  Peers.stored.phrases[key].translations
+    .filter(each => not each.approved and each.english == english)
+    .map(each => each.text)
+}
+
+test "an edit that's kept through a rewording is a draft, and no version gets it" {
+  with_shipped_app(() => {
+    set_english([("send", request)])
+    set_hausa([("send", nemi)])
+    expect sync("--keep ha:send").first_items(2) == ["reworded  send", waiting]
+    expect line("ha", "send") == nemi and drafts_for("send", request) == [nemi]
+    expect line("ig", "send") is none
+    expect line("versions/1.0/ha", "send") == aika and line("versions/1.0/ig", "send") == zipu
+  })
+}
+
+test "pulled lines are kept through a rename and a rewording, under either name" {
+  with_shipped_app(() => {
+    set_english([("transfer", send_stop)])
+    set_hausa([(each("send", "transfer"), aika)])
+    keep = each("--keep ha,ig,yo:transfer", "--keep ha:transfer --keep ig,yo,ha:transfer")
+    expect not sync("--rename send=transfer {keep}").any(text => text.contains("was for other"))
+    expect line("ha", "transfer") == aika and line("ig", "transfer") == zipu
+    expect line("yo", "transfer") is none and drafts_for("transfer", send_stop) == [aika, zipu]
+
+    before = (copy Peers.stored, saved_files())
+    _ = sync()
+    expect (Peers.stored, saved_files()) == before
+
+    _ = support("2.0")
+    _ = sync()
+    expect read_file("phrases/versions/2.0/{each("ha", "ig", "yo")}.json") == "\{}\n"
+  })
+}
+
+test "a line that's put back can be kept, but not with the wrong placeholders" {
+  with_shipped_app(() => {
+    set_english([("send", send_stop)])
+    _ = sync()
+    expect line("ha", "send") is none
+    set_hausa([("send", aika)])
+    expect sync("--keep ha:send").has(waiting) and line("ha", "send") == aika
+    expect sync().has(waiting) and line("ha", "send") == aika
+
+    set_english([("send", `Send {total}.`)])
+    expect question_of("--keep ha:send").contains("doesn't have the same placeholders")
+  })
+}
+
+test "the service's own line isn't kept, so it still follows the translators" {
+  with_translated_app(() => {
+    expect sync("--keep ha,ig:send").is_empty() and drafts_of("send").is_empty()
+    Peers.translate("send", "ha", nemi)
+    expect sync().is_empty() and line("ha", "send") == nemi
+  })
+}
+
+test "a kept line is in conflict with a new translation until one of them is chosen" {
+  with_translated_app(() => {
+    Peers.reword("send", send_stop)
+    Peers.translate("send", "ha", nemi)
+    set_english([("send", send_stop)])
+    conflict = `conflict  send (ha): ours is "Aika {amount}", theirs is "Nemi {amount}"`
+    expect run_expecting(1, "sync --keep ha:send") == ["reworded  send", conflict]
+    expect run_expecting(1, "sync") == [conflict] and line("ha", "send") == aika
+    expect sync("--ours send") == [waiting] and sync() == [waiting] and line("ha", "send") == aika
+  })
+}
+
+test "when a key passes from one phrase to another, each phrase keeps its own line" {
+  with_shipped_app(() => {
+    set_english([("send", send), ("ask", request)])
+    _ = sync()
+    Peers.translate("ask", "ha", nemi)
+    _ = sync()
+
+    // The keys swap, in the language files too or in en.json alone, and both are reworded.
+    set_english([("ask", send_stop), ("send", `Request {amount}.`)])
+    if each(true, false) { set_hausa([("ask", aika), ("send", nemi)]) }
+    _ = sync("--rename send=ask --rename ask=send --keep ha:ask --keep ha:send")
+    expect line("ha", "ask") == aika and line("ha", "send") == nemi
+  })
+}
+
+test "a line that has moved to the old key with another phrase isn't kept for the new one" {
+  with_shipped_app(() => {
+    set_english([("send", send), ("ask", request)])
+    _ = sync()
+    set_english([("ask", send), ("send", `Request {amount}.`)])
+    set_hausa([("ask", aika)])
+    _ = sync("--rename ask=send --keep ha:send")
+    expect line("ha", "ask") == aika and line("ha", "send") is none
+  })
+}
+
+test "the first colon in --keep ends the languages" {
+  with_app(() => {
+    set_english([("send:title", send)])
+    set_hausa([("send:title", ours)])
+    _ = sync()
+    set_english([("send:title", send_stop)])
+    _ = sync("--keep ha:send:title")
+    expect line("ha", "send:title") == ours
+  })
+}
+
+test "a --keep that makes no sense is quoted, before any call" {
+  with_app(() => {
+    take_service_down()
+    set_english([("send.title", send)])
+    given = each(
+      "ha,swahili:send.title",
+      "en:send.title",
+      "ha,:send.title",
+      ":send.title",
+      "send.title",
+      "ha",
+      "ha:send.titel",
+      "ha:",
+    )
+    expect question_of("--keep ig:send.title --keep {given}").contains("--keep {given}: ")
+  })
+}
+
+test "whatever fails during a sync that keeps lines, running it again finishes the job" {
+  set_time_limit(120s)
+  with_shipped_app(() => {
+    set_english([("transfer", send_stop)])
+    options = "--rename send=transfer --keep ha,ig,yo:transfer"
+    ran = simulate(() => run_command("sync {options}"))
+    if ran.exit_code != 0 { _ = sync(options) }
+    wait(1m)
+    _ = sync()
+    expect line("ha", "transfer") == aika and line("ig", "transfer") == zipu
+    expect drafts_of("transfer") == [aika, zipu]
+  })
+}
+
 // ## Failures, and runs at the same time
 
 // Leaves a rename, a rewording, an edit and a new translation for the next sync.

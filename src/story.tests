@@ -43,6 +43,7 @@ type Event =
   | rename_between_syncs(Engineer, from: Key, to: Key, in_every_file: Bool)
   | rename_over_two_syncs(Engineer, from: Key, to: Key)
   | edit_line(Engineer, Key, Language)
+  | reword_and_keep(Engineer, Key, Wording, Language, is_put_back_later: Bool)
   | delete_line(Engineer, Key, Language)
   | push(Engineer)
   | push_cut_short(Engineer, files_saved: FilesSaved)
@@ -101,6 +102,13 @@ fn is_waiting(key: Str, language: Language, english: Str, text: Str) -> Bool {
   history.any(each => not each.approved and each.text == text and each.revision >= approved_at)
 }
 
+// A line that has been kept is on the service for more than one wording.
+fn is_recorded(key: Str, language: Language, english: Str, text: Str) -> Bool {
+  Peers.stored.phrases[key].translations.any(
+    each => each.language == language.name and each.english == english and each.text == text
+  )
+}
+
 fn current_english(stored: Stored, key: Str) -> Text? {
   row = try stored.phrases.get(key)
   if row.status == "current" { row.english } else { none }
@@ -109,7 +117,7 @@ fn current_english(stored: Stored, key: Str) -> Text? {
 // ## Syncing
 
 // Syncs as an honest engineer would, and checks all that the sync did.
-fn Story.sync(edit self, who: Engineer, insisted: Text? = none) {
+fn Story.sync(edit self, who: Engineer, insisted: Text? = none, keep_option: Str = "") {
   edit memory = @memories[who]
   before = copy Peers.stored
   english = who.english()
@@ -117,7 +125,8 @@ fn Story.sync(edit self, who: Engineer, insisted: Text? = none) {
 
   // A rename that the files show any sign of is left for the command to notice, or to ask about.
   hidden = renames.filter((key, origin) => not memory.shows_rename(english, origin, key))
-  command = "sync --folder {who.folder}" + if insisted is some(key) { " --ours {key}" } else { "" }
+  command = "sync --folder {who.folder}{keep_option}"
+    + if insisted is some(key) { " --ours {key}" } else { "" }
   var options = rename_options(hidden)
   var ran = run_command("{command}{options}")
   was_asked = ran.stderr.contains("renamed to any of")
@@ -362,14 +371,14 @@ fn Memory.check_lines(
     known = spots.filter_map(spot => was.pulled.get(spot))
     ours = spots.filter_map(spot => was.edits.get(spot)).first_where(each => {
       (each.is_synced or each.key == key)
-        and each.english == wording
+        and (each.english == wording or is_recorded(key, language, wording, each.text))
         and each.text != theirs
         and not known.has(each.text)
     }) else continue
 
     expect is_waiting(key, language, wording, ours.text)
     expected[key] = ours.text
-    @edits[(language, key)] = Edit { ..ours, key, is_synced: true }
+    @edits[(language, key)] = Edit { ..ours, key, english: wording, is_synced: true }
 
     if theirs is some(text) and not known.has(text) and insisted != key {
       conflicts.push("{key} ({language.name})")
@@ -526,6 +535,40 @@ fn Story.edit_line(edit self, who: Engineer, key: Key, language: Language, numbe
   expect who.lines(language).get(key.text) == text and drafts_of(key.text).has(text)
 }
 
+// The engineer says that a line is right for new English, in the sync that rewords it or a later
+// one. Whoever wrote it, it's their edit from then on.
+fn Story.reword_and_keep(
+  edit self,
+  who: Engineer,
+  key: Key,
+  wording: Wording,
+  language: Language,
+  is_put_back_later: Bool,
+) {
+  @sync(who)
+  text = who.lines(language).get(key.text) else return
+  write(who, key, wording)
+  if is_put_back_later {
+    @sync(who)
+    change_texts("{who.folder}/{language.name}.json", (edit texts) => texts[key.text] = text)
+  }
+
+  keep_option = " --keep {language.name}:{key.text}"
+  if text.contains(`{fee}`) != (wording == :fee) {
+    before = copy Peers.stored
+    expect run_command("sync --folder {who.folder}{keep_option}").exit_code == 2
+    expect Peers.stored == before
+    return @delete_line(who, key, language)
+  }
+
+  spot = (language, key.text)
+  @memories[who].edits[spot] = Edit { key: key.text, english: wording.text, text }
+  @memories[who].pulled.retain((other, pulled) => other != spot or pulled != text)
+  @sync(who, keep_option: keep_option)
+  @sync(who)
+  expect who.lines(language).get(key.text) == text
+}
+
 fn Story.delete_line(edit self, who: Engineer, key: Key, language: Language) {
   change_texts("{who.folder}/{language.name}.json", (edit texts) => { texts.swap_remove(key.text) })
   @memories[who].edits.swap_remove((language, key.text))
@@ -568,6 +611,8 @@ fn Story.happen(edit self, event: Event, number: Int) {
       @rename_between_syncs(who, from, to, in_every_file)
     :rename_over_two_syncs(who, from, to) => @rename_over_two_syncs(who, from, to)
     :edit_line(who, key, language) => @edit_line(who, key, language, number)
+    :reword_and_keep(who, key, wording, language, is_put_back_later) =>
+      @reword_and_keep(who, key, wording, language, is_put_back_later)
     :delete_line(who, key, language) => @delete_line(who, key, language)
     :push(who) => @sync(who)
     :push_cut_short(who, files_saved) => @sync_cut_short(who, files_saved)

@@ -5,10 +5,6 @@
 1. **Which translation service?** The spec names none, so the command speaks a small API of its own,
    which README.md gives. A real service needs an adapter, or a new src/service.stet. It has to be
    able to refuse a write that was planned against an older state.
-2. **Should a stale translation still ship?** The spec only says to flag it. Here it's also left out
-   of the language files, so that the app shows English: "Send {amount}" may have become
-   "Request {amount}". The price is that mending an English typo needs a new approval. Engineers can't
-   put the old line back by hand, even with `--ours`, since it looks like a leftover from a merge.
 3. **What is a placeholder?** Here it's `{name}`, and "exactly the same" counts repeats. Any other
    brace is refused, so there are no ICU plurals. `%s` and `%@` are plain text, and aren't checked,
    so a translation of "Send %1$s" that leaves out the amount is accepted.
@@ -37,9 +33,10 @@
 2. Renaming a key never loses its translations.
 3. A phrase that any supported version uses is never retired.
 4. Nobody is shown a translation of other wording than their version of the app has, or one from the
-   service that isn't approved.
+   service that isn't approved. So a stale translation stays out of the app, apart from `--keep`.
 5. When engineers and translators both change a phrase, neither change is overwritten unasked.
 6. A run that's cut short at any point loses nothing, and running it again finishes the job.
+7. `--keep` approves nothing, changes no version's files, and passes no wrong placeholder.
 
 ## Other rules
 
@@ -54,12 +51,16 @@
 - `--ours KEY` settles the key's English and all of its translations. For a key that isn't in
   en.json, it removes the phrase. It never approves an engineer's translation.
 - An engineer's edit doesn't reach a version's files until it's approved. It's taken out of the
-  language file, as stale, when its English is reworded.
+  language file, as stale, when its English is reworded, unless `--keep` names it.
 - An edit that's still in the file is sent as a draft again after the translators approve another
   text for it.
 - A sync stops if an edit has the wrong placeholders or is blank, or if its key isn't in en.json.
 - A line isn't an edit if it's the same as the last sync pulled, for its key or for the old key, or if
-  the service only has it for other wording.
+  the service only has it for other wording, unless `--keep` names it.
+- If a renamed key has a line under both names, `--keep` takes the one under the new name, unless that's
+  left from another phrase which had the name. It doesn't take a line under the old name that the
+  service only has for the phrase which has that name now. It only looks under the old name in a sync
+  that has the rename, so in a later one, pass `--rename` again.
 - If translators revise a line after a sync that saved it but not synced.json, the next sync can't
   tell that line from an edit, and lists a conflict.
 - A key that has left the app is free to be added again, with any English, and that's no conflict.

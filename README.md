@@ -50,7 +50,7 @@ A sync prints a line for each of these:
 | `added`, `reworded`, `removed` | Your change to en.json has been pushed. |
 | `renamed` | A key has taken over another's exact English, and its translations. |
 | `retired`, `restored` | A removed phrase is now used by no supported version, or by one again. |
-| `stale` | The translation is of other wording, so it's left out until there's a new one. |
+| `stale` | The translation is of other wording, so it's left out until there's a new one, or you pass `--keep`. |
 | `refused` | An approved translation has the wrong placeholders, or is blank. The last good one is used. |
 | `edited` | Your edit to a language file is kept, and has gone to the translators as a draft. |
 | `differs` | Only the service has changed, perhaps from another branch. Pull, or pass `--ours KEY`. |
@@ -69,6 +69,13 @@ that case the new key starts with no translations, unless you pass `--rename` yo
 A sync also stops if a key is renamed to one that has other translations of the same English, which
 may be another phrase's. Choose a key that has never been used. If they are the same phrase, pass
 `--merge NEW`, and the latest translation wins, also in the versions that have that key.
+
+If a line is still right after its English has changed, as when you mend a typo, say so with
+`--keep LANGUAGES:KEY`, as in `--keep ha,ig,yo:receive.title`. It can be repeated, and the first colon
+ends the languages. Pass it in the sync that rewords the key, or later, once you've put the line back.
+For a renamed key, give the new name, and the line may be under either name. The line is then your
+edit like any other: later syncs keep it, it goes to the translators as a draft, and no version gets
+it until it's approved. A language with no line, or with the service's own, is skipped.
 
 The exit code is 0 if all is well, 1 after a conflict, a refusal or dropping an unknown version, 2
 for bad input or a question, 3 if the service failed, and 4 if a file couldn't be written. After 3
@@ -108,7 +115,7 @@ gets through, and it's only tested that a valid one does.
 - The app and each supported version get a file for each language. It has a line for every phrase
   with an approved translation of that English that passes the check.
 - That line is the latest such translation, unless the engineers have written their own in the app's
-  file. No other line appears, and a sync approves nothing itself.
+  file, or kept one there by `--keep`. No other line appears, and a sync approves nothing itself.
 
 **Renames**
 
@@ -142,8 +149,10 @@ gets through, and it's only tested that a valid one does.
   `--ours`. Nor does it record their wording as agreed, which would let the next sync replace it.
   Removing a key, and adding one again, are only tested.
 - The step that merges a language file keeps each edit that's under its own key, and leaves it in the
-  catalog as a draft that the translators have yet to answer. It takes no line that the phrase only has
-  for other wording. That an edit under a renamed key's old name follows it is only tested.
+  catalog as a draft that the translators have yet to answer. Without `--keep`, it takes no line that
+  the phrase only has for other wording. With it, it keeps the key's line, and doesn't record that as
+  pulled, which would let the next sync replace it. That an edit under a renamed key's old name follows
+  it, and which of a renamed key's lines `--keep` takes, are only tested.
 
 The rest is only tested: reading and writing the files and the JSON, the lines that are printed
 (conflicts and stale translations among them), noticing the wrong service, and recovery from lost
@@ -151,7 +160,7 @@ replies, kills and power cuts. So are several engineers at once, and an app of 2
 versions, where a command takes a second or two.
 
 src/story.tests generates stories of two engineers and the translators, with renames, swaps, edits,
-`--ours`, syncs that are cut short and syncs with an old backup of the service. After each sync it
+`--ours`, `--keep`, syncs that are cut short and syncs with an old backup of the service. After each sync it
 expects the exact files in all three languages, the service's exact English and the exact conflicts.
 Each rename that en.json shows has to be noticed or asked about.
 

@@ -7,16 +7,38 @@ import ./renames { Renames }
 import ./report { Finding, Spot }
 
 // A language file as the engineers left it. `base` has the service's translations as they were at
-// the last sync, and shows which side has changed a line.
-pub data Local { lines: Texts = Map(), base: Texts = Map() }
+// the last sync, and shows which side has changed a line. `kept` has the keys that --keep names.
+pub data Local { lines: Texts, base: Texts, kept: Set<Text> }
 
-// Whether the engineers have this text under one of the phrase's keys, and the last sync didn't get
-// it from the service.
+// The keys whose lines the engineers say are right for the English that en.json has now.
+pub type Kept = Map<Language, Set<Text>>
+
+// Reads the values of --keep, which are each LANGUAGES:KEY.
+pub fn parse_kept(values: [Text], english: Texts) -> Kept {
+  var kept = Kept()
+  for value in values {
+    (names, some(key)) =
+      value.cut(':') else fail Failure.bad_input("--keep {value}: expected LANGUAGES:KEY")
+    if not english.has(key) {
+      fail Failure.bad_input("--keep {value}: en.json doesn't have that key")
+    }
+
+    for name in names.split(',') {
+      language = Language.from_name(name)
+        else fail Failure.bad_input("--keep {value}: each language has to be ha, ig or yo")
+      kept.get_or_insert(language, Set()).add(key)
+    }
+  }
+
+  kept
+}
+
+// Whether the engineers have this text under one of the phrase's keys, and either they've said to
+// keep it, or the last sync didn't get it from the service.
 pub spec fn Local.wrote(self, key: Str, renamed: Renames, text: Str) -> Bool {
   old_key = renamed.get(key) else key
   (@lines.get(key) == text or @lines.get(old_key) == text)
-    and @base.get(key) != text
-    and @base.get(old_key) != text
+    and (@kept.has(key) or (@base.get(key) != text and @base.get(old_key) != text))
 }
 
 // Whether the key's line is the engineers' own, and isn't left over from other wording.
@@ -35,11 +57,13 @@ spec fn Local.has_edit(
 }
 
 // Puts the engineers' edits into a file of the service's translations, and returns the base for the
-// next sync. For the keys in `forced`, an edit isn't in conflict with what the service has now.
+// next sync. `previous` is the English of the last one. For the keys in `forced`, an edit isn't in
+// conflict with what the service has now.
 pub fn merge(
   edit catalog: Catalog,
   edit file: LanguageFile,
   local: Local,
+  previous: Texts,
   renamed: Renames,
   forced: Set<Text>,
   edit findings: List<Finding>,
@@ -50,7 +74,9 @@ pub fn merge(
 
   // Only an edit replaces the service's line, and the translators get it too.
   claim every key, text in file.lines {
-    (old file).lines.get(key) == text or local.has_edit(old catalog, old file, renamed, key, text)
+    (old file).lines.get(key) == text
+      or local.has_edit(old catalog, old file, renamed, key, text)
+      or (local.kept.has(key) and local.wrote(key, renamed, text))
   }
 
   claim if succeeds {
@@ -68,6 +94,21 @@ pub fn merge(
     }
   }
 
+  // Nor is a line that they've said to keep, whatever the service has it for.
+  claim if succeeds {
+    every key, text in local.lines {
+      if local.kept.has(key) and file.english.has(key) and not renamed.has(key) {
+        file.lines.get(key) == text
+      }
+    }
+  }
+
+  // The next sync won't take an edit for a line that was pulled, and so replace it.
+  claim if succeeds {
+    every key, text in file.lines { (old file).lines.get(key) == text or result.get(key) != text }
+  }
+
+  kept_lines = local.kept_lines(catalog, file, previous, renamed)
   accepted = copy file.lines
   var next_base = copy accepted
   wordings = copy file.english
@@ -81,7 +122,9 @@ pub fn merge(
     }
 
     invariant every done, text in file.lines {
-      accepted.get(done) == text or local.has_edit(old catalog, old file, renamed, done, text)
+      accepted.get(done) == text
+        or local.has_edit(old catalog, old file, renamed, done, text)
+        or (local.kept.has(done) and local.wrote(done, renamed, text))
     }
 
     invariant every done, text in file.lines {
@@ -96,14 +139,31 @@ pub fn merge(
       }
     }
 
+    invariant every done, text in local.lines {
+      if not _rest.has(done)
+          and local.kept.has(done)
+          and file.english.has(done)
+          and not renamed.has(done) {
+        file.lines.get(done) == text
+      }
+    }
+
+    invariant every done, text in file.lines {
+      accepted.get(done) == text or next_base.get(done) != text
+    }
+
+    invariant every other, _ in file.english {
+      if _rest.has(other) { next_base.get(other) == accepted.get(other) }
+    }
+
     spot = Spot { language: file.language, key }
     old_key = renamed.get(key) else key
     edit phrase = catalog.phrases[key]
     for text in local.stale_lines(phrase, file, key, old_key) {
-      findings.push(:stale_edit(spot, text))
+      if kept_lines.get(key) != text { findings.push(:stale_edit(spot, text)) }
     }
 
-    ours = local.edited_line(phrase, file, key, old_key) else continue
+    ours = (kept_lines.get(key) else local.edited_line(phrase, file, key, old_key)) else continue
     if not file.put(key, ours) {
       fail Failure.bad_input("{spot.language.name}.json: {key}: {report.misfit(wording, ours)}")
     }
@@ -113,9 +173,12 @@ pub fn merge(
     if theirs is some(text) and not local.had(key, old_key, text) and not forced.has(key) {
       findings.push(:translation_conflict(spot, ours, text))
 
-      // The old base is kept, so that the conflict is listed until somebody settles it.
+      // The old base is kept, so that the conflict is listed until somebody settles it. But if
+      // that's our line, by --keep, the next sync would take it for one that was pulled.
       next_base.swap_remove(key)
-      if (local.base.get(old_key) else local.base.get(key)) is some(was) { next_base[key] = was }
+      if (local.base.get(old_key) else local.base.get(key)) is some(was) and was != ours {
+        next_base[key] = was
+      }
     } else {
       findings.push(:awaits_approval(spot))
     }
@@ -128,6 +191,91 @@ pub fn merge(
 // Whether the last sync got this text from the service, under either of the phrase's keys.
 fn Local.had(self, key: Str, old_key: Str, text: Str) -> Bool {
   @base.get(key) == text or @base.get(old_key) == text
+}
+
+// Returns the line that --keep means for each of its keys, unless there's none or it's the
+// service's.
+fn Local.kept_lines(
+  self,
+  catalog: Catalog,
+  file: LanguageFile,
+  previous: Texts,
+  renamed: Renames,
+) -> Texts {
+  claim every key, text in result {
+    @kept.has(key) and @wrote(key, renamed, text) and file.lines.get(key) != text
+  }
+
+  // The key's own line is only passed over for being another phrase's.
+  claim every key, text in @lines {
+    if @kept.has(key)
+        and file.english.get(key) is some(wording)
+        and not (renamed.has(key) and catalog.is_outdated(key, file.language, wording, text)) {
+      result.get(key) == if file.lines.get(key) == text { none } else { text }
+    }
+  }
+
+  var kept = Texts()
+  for key in @kept {
+    invariant every done, text in @lines {
+      if @kept.has(done)
+          and not _rest.has(done)
+          and file.english.get(done) is some(wording)
+          and not (renamed.has(done) and catalog.is_outdated(done, file.language, wording, text)) {
+        kept.get(done) == if file.lines.get(done) == text { none } else { text }
+      }
+    }
+
+    invariant every done, _ in kept { not _rest.has(done) }
+
+    old_key = renamed.get(key) else key
+    text = @line_to_keep(catalog, file, previous, key, old_key) else continue
+    if file.lines.get(key) != text { kept[key] = text }
+  }
+
+  kept
+}
+
+// The line under the new key comes first. But the new key may have been another phrase's, and the
+// old key may be another's now, so the line under either may belong to that phrase.
+fn Local.line_to_keep(
+  self,
+  catalog: Catalog,
+  file: LanguageFile,
+  previous: Texts,
+  key: Str,
+  old_key: Str,
+) -> Text? {
+  claim if result is some(text) { @lines.get(key) == text or @lines.get(old_key) == text }
+  claim if @lines.get(key) is some(text) and file.english.get(key) is some(wording) {
+    result == text or (old_key != key and catalog.is_outdated(key, file.language, wording, text))
+  }
+
+  own = @lines.get(key)
+  inherited = @lines.get(old_key) else return own
+  if is_only_for(catalog, file.language, old_key, inherited, file.english, previous) { return own }
+  if own is some(text)
+      and not is_only_for(catalog, file.language, key, text, previous, file.english) {
+    return text
+  }
+
+  inherited
+}
+
+// Whether the service has this text for the key's wording in `english`, and not for that in
+// `other`.
+fn is_only_for(
+  catalog: Catalog,
+  language: Language,
+  key: Str,
+  text: Str,
+  english: Texts,
+  other: Texts,
+) -> Bool {
+  phrase = catalog.phrases.get(key) else return false
+  english.get(key) is some(wording)
+    and phrase.has_text_for(language, wording, text)
+    and not (other.get(key) is some(rival) and phrase.has_text_for(language, rival, text))
 }
 
 // Returns the engineers' lines, under either of the phrase's keys, that were for other wording.

@@ -5,6 +5,7 @@ import io
 import printf
 import system
 import ./catalog { Catalog, NewVersionName, VersionName }
+import ./edits
 import ./failure { Failure }
 import ./renames
 import ./report { Finding }
@@ -36,6 +37,7 @@ data SyncOptions {
   unrelated: Bool,     // the other keys that came and went aren't renames
   merge: List<Text>,   // let this renamed key's own translations mix with its old key's
   ours: List<Text>,    // settle this key in favor of this checkout
+  keep: List<Text>,    // these lines are right for the key's English as it is now
   dry_run: Bool,       // say what would happen, and change nothing
 }
 
@@ -43,7 +45,8 @@ SyncOptions is cli.Cli {
   folder as "--folder DIR",
   rename as "--rename OLD=NEW",
   merge as "--merge KEY",
-  ours as "--ours KEY"
+  ours as "--ours KEY",
+  keep as "--keep LANGUAGES:KEY"
 }
 
 // Every command changes the service through here. `change` may be called more than once, and the
@@ -92,6 +95,7 @@ fn run_sync(options: SyncOptions) -> List<Finding> {
     renames: renames.parse(options.rename),
     unrelated: options.unrelated,
     merged: Set.of(options.merge),
+    kept: edits.parse_kept(options.keep, local.checkout.english),
   }
 
   (plan, findings) = change_catalog(options.dry_run, (edit catalog, edit found) => {

@@ -52,10 +52,11 @@ fn Synced.base(self) -> Texts {
 // What the engineers' folder holds.
 pub data Checkout { english: Texts, lines: Map<Language, Texts>, synced: Synced }
 
-fn Checkout.local(self, language: Language) -> edits.Local {
+fn Checkout.local(self, language: Language, choices: Choices) -> edits.Local {
   edits.Local {
     lines: @lines.get(language) else Texts(),
     base: @synced.translations.get(language.name) else Texts(),
+    kept: choices.kept.get(language) else Set(),
   }
 }
 
@@ -65,6 +66,7 @@ pub data Choices {
   renames: Renames = Map(),
   unrelated: Bool = false,    // There are no renames but the stated and the evident ones.
   merged: Set<Text> = Set(),  // New keys whose own translations may mix with their old key's.
+  kept: edits.Kept = Map(),
 }
 
 // Returns the stated and the evident renames since the last sync.
@@ -130,7 +132,7 @@ pub fn plan(
   // Each line is the accepted translation of the app's English, unless the engineers wrote it.
   claim if succeeds {
     every file in result.files {
-      has_only_accepted_or_edited(file, catalog, checkout, checkout.renames(choices))
+      has_only_accepted_or_edited(file, catalog, checkout, choices, checkout.renames(choices))
     }
   }
 
@@ -145,7 +147,7 @@ pub fn plan(
   // Nobody is shown a draft from the service, or its translation of other wording.
   claim if succeeds {
     every file in result.files {
-      has_only_approved_or_edited(file, old catalog, checkout, checkout.renames(choices))
+      has_only_approved_or_edited(file, old catalog, checkout, choices, checkout.renames(choices))
     }
   }
 
@@ -184,7 +186,7 @@ pub fn plan(
   var files = language_files(catalog, checkout.english)
   spec carried = catalog
   synced.translations =
-    merge_edits(edit catalog, edit files, checkout, renamed, choices.ours, edit findings)
+    merge_edits(edit catalog, edit files, checkout, choices, renamed, edit findings)
 
   prove every key, old_key in renamed {
     checkout.english.get(key) is some(wording) and every file in files {
@@ -193,7 +195,7 @@ pub fn plan(
   }
 
   prove every file in files {
-    has_only_accepted_or_edited(file, catalog, checkout, renamed)
+    has_only_accepted_or_edited(file, catalog, checkout, choices, renamed)
   } by {
     prove every key, wording in file.english {
       catalog.accepted(key, file.language, wording) == carried.accepted(key, file.language, wording)
@@ -210,15 +212,15 @@ pub fn plan(
 
   version_files = files_of_versions(catalog)
   prove every file in files {
-    has_only_approved_or_edited(file, old catalog, checkout, renamed)
+    has_only_approved_or_edited(file, old catalog, checkout, choices, renamed)
   } by {
-    accepted_lines_were_approved(file, catalog, old catalog, checkout, renamed)
+    accepted_lines_were_approved(file, catalog, old catalog, checkout, choices, renamed)
   }
 
   prove every _, written in version_files {
     every file in written { has_only_approved(file, old catalog, renamed) }
   } by {
-    accepted_lines_were_approved(file, catalog, old catalog, checkout, renamed)
+    accepted_lines_were_approved(file, catalog, old catalog, checkout, choices, renamed)
   }
 
   findings.append(translation_problems(catalog, checkout.english))
@@ -256,8 +258,8 @@ fn merge_edits(
   edit catalog: Catalog,
   edit files: List<LanguageFile>,
   checkout: Checkout,
+  choices: Choices,
   renamed: Renames,
-  forced: Set<Text>,
   edit findings: List<Finding>,
 ) -> Map<Text, Texts> {
   proved require are_from_service(files, catalog, checkout.english)
@@ -265,13 +267,15 @@ fn merge_edits(
   claim language_file.are_files_for(files, checkout.english)
   claim every file in files { file.covers(old catalog) }
   claim every file in files {
-    has_only_accepted_or_edited(file, old catalog, checkout, renamed)
+    has_only_accepted_or_edited(file, old catalog, checkout, choices, renamed)
   }
 
+  previous = checkout.synced.english
   var bases = Map<Text, Texts>()
   for edit file in files {
-    local = checkout.local(file.language)
-    base = edits.merge(edit catalog, edit file, local, renamed, forced, edit findings)
+    local = checkout.local(file.language, choices)
+    base =
+      edits.merge(edit catalog, edit file, local, previous, renamed, choices.ours, edit findings)
     bases[file.language.name] = base
   }
 

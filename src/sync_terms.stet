@@ -9,12 +9,13 @@ spec fn has_only_accepted_or_edited(
   file: LanguageFile,
   catalog: Catalog,
   checkout: Checkout,
+  choices: Choices,
   renamed: Renames,
 ) -> Bool {
   every key, text in file.lines {
     file.english.get(key) is some(wording)
       and (catalog.accepted(key, file.language, wording) == text
-        or checkout.local(file.language).wrote(key, renamed, text))
+        or checkout.local(file.language, choices).wrote(key, renamed, text))
   }
 }
 
@@ -41,12 +42,13 @@ spec fn has_only_approved_or_edited(
   file: LanguageFile,
   catalog: Catalog,
   checkout: Checkout,
+  choices: Choices,
   renamed: Renames,
 ) -> Bool {
   opaque
   every key, text in file.lines {
     was_approved(catalog, renamed, file, key, text)
-      or checkout.local(file.language).wrote(key, renamed, text)
+      or checkout.local(file.language, choices).wrote(key, renamed, text)
   }
 }
 
@@ -55,12 +57,13 @@ proof fn accepted_lines_were_approved(
   now: Catalog,
   before: Catalog,
   checkout: Checkout,
+  choices: Choices,
   renamed: Renames,
 ) {
   require renames.approves_nothing_new(now, before, renamed)
   claim if file.is_from(now) { has_only_approved(file, before, renamed) }
-  claim if has_only_accepted_or_edited(file, now, checkout, renamed) {
-    has_only_approved_or_edited(file, before, checkout, renamed)
+  claim if has_only_accepted_or_edited(file, now, checkout, choices, renamed) {
+    has_only_approved_or_edited(file, before, checkout, choices, renamed)
   }
 
   prove every key, text in file.lines {

@@ -817,6 +817,93 @@ fn drafts_for(key: Str, english: Str) -> List<Text> {
     .map(each => each.text)
 }
 
+// Returns the edits that a sync stops to ask about.
+fn unclear_edits(options: Str = "") -> Text {
+  message = question_of(options)
+  (_, some(rest)) = message.cut_text("which English are the edits of [") else panic("{message}")
+  rest.cut(']').0
+}
+
+test "a new edit under a key whose English has changed is asked about" {
+  with_shipped_app(() => {
+    set_hausa([("send", ours)])
+    set_english([("send", each(request, `Request {total}`))])
+    options = each("", "--ours send", "--unrelated", "--dry-run", "--keep ig,yo:send")
+    expect unclear_edits(options) == "send (ha)"
+
+    set_hausa([])
+    expect sync().has("reworded  send") and line("ha", "send") is none
+  })
+}
+
+test "one question names each such key and language" {
+  with_app(() => {
+    set_english([("send", send), ("fee", "Fee"), ("done", "Done")])
+    _ = sync()
+    set_english([("send", request), ("fee", "Our fee"), ("done", "Done")])
+    set_hausa([("send", ours), ("fee", "Kuɗi"), ("done", "An gama")])
+    write_texts("phrases/yo.json", [("fee", "Owó")])
+    expect unclear_edits() == "send (ha), fee (ha), fee (yo)"
+    expect unclear_edits("--keep ha:fee") == "send (ha), fee (yo)"
+  })
+}
+
+test "a new edit is asked about when its key is renamed and reworded at once" {
+  with_shipped_app(() => {
+    if each(false, true) {
+      set_english([])
+      _ = sync()
+    }
+
+    set_english([("transfer", request)])
+    name = each("send", "transfer")
+    set_hausa([(name, nemi)])
+    expect unclear_edits("--rename send=transfer")
+      == if name == "send" { "send -> transfer (ha)" } else { "transfer (ha)" }
+
+    _ = sync("--rename send=transfer --keep ha:transfer")
+    expect line("ha", "transfer") == nemi
+  })
+}
+
+test "a new edit under a key that passes to another phrase goes where --keep says" {
+  with_translated_app(() => {
+    set_english([("send", send), ("ask", request)])
+    _ = sync()
+    set_english([("ask", send), ("send", request)])
+    set_hausa([("send", ours)])
+    expect unclear_edits() == "send (ha)"
+
+    if each(true, false) {
+      _ = sync("--keep ha:ask")
+      expect line("ha", "ask") == ours and line("ha", "send") is none
+    } else {
+      _ = sync("--keep ha:send")
+      expect line("ha", "ask") == aika and line("ha", "send") == ours
+    }
+  })
+}
+
+test "a new key's lines aren't asked about, even if it once had other English" {
+  with_translated_app(() => {
+    set_english([])
+    _ = sync()
+    set_english([("send", request), ("done", "Done")])
+    set_hausa([("send", nemi), ("done", "An gama")])
+    _ = sync()
+    expect line("ha", "send") == nemi and line("ha", "done") == "An gama"
+  })
+}
+
+test "a first sync's lines aren't asked about" {
+  with_app(() => {
+    Peers.reword("old", request)
+    set_hausa([(each("old", "send"), ours)])
+    _ = sync("--rename old=send")
+    expect line("ha", "send") == ours
+  })
+}
+
 test "an edit that's kept through a rewording is a draft, and no version gets it" {
   with_shipped_app(() => {
     set_english([("send", request)])

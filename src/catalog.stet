@@ -229,7 +229,7 @@ pub spec fn Catalog.awaits_review(
 }
 
 // Whether the key has this text as a translation of this wording, approved or not.
-spec fn Catalog.records(self, key: Str, language: Language, english: Str, text: Str) -> Bool {
+pub spec fn Catalog.records(self, key: Str, language: Language, english: Str, text: Str) -> Bool {
   @phrases.get(key) is some(phrase) and any each in phrase.translations {
     each.language == language.name and each.english == english and each.text == text
   }

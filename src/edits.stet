@@ -41,6 +41,21 @@ pub spec fn Local.wrote(self, key: Str, renamed: Renames, text: Str) -> Bool {
     and (@kept.has(key) or (@base.get(key) != text and @base.get(old_key) != text))
 }
 
+// Whether the engineers have this text under one of the phrase's keys, which had no other English at
+// the last sync. If the phrase's key is new, it stands for the old one.
+pub spec fn Local.wrote_for(
+  self,
+  previous: Texts,
+  key: Str,
+  old_key: Str,
+  wording: Str,
+  text: Str,
+) -> Bool {
+  old_key_agrees = not previous.has(old_key) or previous.get(old_key) == wording
+  key_agrees = if previous.has(key) { previous.get(key) == wording } else { old_key_agrees }
+  (@lines.get(key) == text and key_agrees) or (@lines.get(old_key) == text and old_key_agrees)
+}
+
 // Whether the key's line is the engineers' own, and isn't left over from other wording.
 spec fn Local.has_edit(
   self,

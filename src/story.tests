@@ -43,6 +43,7 @@ type Event =
   | rename_between_syncs(Engineer, from: Key, to: Key, in_every_file: Bool)
   | rename_over_two_syncs(Engineer, from: Key, to: Key)
   | edit_line(Engineer, Key, Language)
+  | edit_and_then_reword(Engineer, Key, Language, Wording)
   | reword_and_keep(Engineer, Key, Wording, Language, is_put_back_later: Bool)
   | delete_line(Engineer, Key, Language)
   | push(Engineer)
@@ -141,7 +142,25 @@ fn Story.sync(edit self, who: Engineer, insisted: Text? = none, keep_option: Str
   mixed = keys_to_merge(ran.stderr)
   if not mixed.is_empty() {
     expect ran.exit_code == 2 and Peers.stored == before
-    ran = run_command("{command}{options}{mixed.map(key => " --merge {key}").join("")}")
+    options += mixed.map(key => " --merge {key}").join("")
+    ran = run_command("{command}{options}")
+  }
+
+  // The engineer keeps a new edit if they wrote it for this English, and otherwise deletes it.
+  new_edits = memory.edits.filter((_, each) => not each.is_synced and keep_option.is_empty())
+  was_unclear = ran.stderr.contains("which English")
+  if was_unclear {
+    expect ran.exit_code == 2 and Peers.stored == before
+    for (language, key), each in new_edits {
+      expect ran.stderr.contains("[{key} ({language.name})]")
+      if each.english == english[key] {
+        options += " --keep {language.name}:{key}"
+      } else {
+        memory.delete_line(who, key, language)
+      }
+    }
+
+    ran = run_command("{command}{options}")
   }
 
   has_problem = ran.stdout.contains("conflict ") or ran.stdout.contains("refused ")
@@ -153,6 +172,11 @@ fn Story.sync(edit self, who: Engineer, insisted: Text? = none, keep_option: Str
   expect renames.all((key, origin) => listed.get(key) == origin)
   expect Set.of(mixed)
     == Set.of(listed.filter((key, origin) => disagree(before, key, origin)).keys())
+  expect was_unclear == new_edits.any((_, each) => {
+    earlier = memory.synced.get(each.key) else memory.synced.get(listed.get(each.key) else each.key)
+    earlier is some(wording) and wording != english[each.key]
+  })
+
   check_histories(before, listed)
   expect was_asked or not memory.strands_translations(english, before, listed)
   var conflicts = memory.check_english(english, before, insisted)
@@ -526,11 +550,17 @@ fn Story.sync_with_backup(self, who: Engineer, age: BackupAge) {
   for at, path in paths { write_file(path, originals[at]) }
 }
 
-fn Story.edit_line(edit self, who: Engineer, key: Key, language: Language, number: Int) {
-  wording = who.english().get(key.text) else return
+// Returns the new line, unless there's no such key.
+fn Story.write_edit(edit self, who: Engineer, key: Key, language: Language, number: Int) -> Text? {
+  wording = try who.english().get(key.text)
   text = "{wording} {language.name} edit {number}"
   change_texts("{who.folder}/{language.name}.json", (edit texts) => texts[key.text] = text)
   @memories[who].edits[(language, key.text)] = Edit { key: key.text, english: wording, text }
+  text
+}
+
+fn Story.edit_line(edit self, who: Engineer, key: Key, language: Language, number: Int) {
+  text = @write_edit(who, key, language, number) else return
   @sync(who)
   expect who.lines(language).get(key.text) == text and drafts_of(key.text).has(text)
 }
@@ -558,7 +588,7 @@ fn Story.reword_and_keep(
     before = copy Peers.stored
     expect run_command("sync --folder {who.folder}{keep_option}").exit_code == 2
     expect Peers.stored == before
-    return @delete_line(who, key, language)
+    return @memories[who].delete_line(who, key.text, language)
   }
 
   spot = (language, key.text)
@@ -569,9 +599,9 @@ fn Story.reword_and_keep(
   expect who.lines(language).get(key.text) == text
 }
 
-fn Story.delete_line(edit self, who: Engineer, key: Key, language: Language) {
-  change_texts("{who.folder}/{language.name}.json", (edit texts) => { texts.swap_remove(key.text) })
-  @memories[who].edits.swap_remove((language, key.text))
+fn Memory.delete_line(edit self, who: Engineer, key: Str, language: Language) {
+  change_texts("{who.folder}/{language.name}.json", (edit texts) => { texts.swap_remove(key) })
+  @edits.swap_remove((language, key))
 }
 
 fn Story.copy_other_checkout(edit self, who: Engineer) {
@@ -611,9 +641,14 @@ fn Story.happen(edit self, event: Event, number: Int) {
       @rename_between_syncs(who, from, to, in_every_file)
     :rename_over_two_syncs(who, from, to) => @rename_over_two_syncs(who, from, to)
     :edit_line(who, key, language) => @edit_line(who, key, language, number)
+    :edit_and_then_reword(who, key, language, wording) => {
+      @sync(who)
+      if @write_edit(who, key, language, number) is not none { write(who, key, wording) }
+      @sync(who)
+    }
     :reword_and_keep(who, key, wording, language, is_put_back_later) =>
       @reword_and_keep(who, key, wording, language, is_put_back_later)
-    :delete_line(who, key, language) => @delete_line(who, key, language)
+    :delete_line(who, key, language) => @memories[who].delete_line(who, key.text, language)
     :push(who) => @sync(who)
     :push_cut_short(who, files_saved) => @sync_cut_short(who, files_saved)
     :push_to_backup(who, age) => @sync_with_backup(who, age)

@@ -159,6 +159,13 @@ pub fn plan(
     }
   }
 
+  // No line is carried over to changed English, unless --keep says so for its key and language.
+  claim if succeeds {
+    every file in result.files {
+      carries_nothing_over(file, old catalog, checkout, choices, checkout.renames(choices))
+    }
+  }
+
   // Only translators approve.
   claim if succeeds {
     renames.approves_nothing_new(catalog, old catalog, checkout.renames(choices))

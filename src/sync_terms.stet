@@ -73,6 +73,26 @@ proof fn accepted_lines_were_approved(
   }
 }
 
+// Whether each line is known to be for the English that it's shown for. The service had it for that
+// English, or the engineers have said so, or it's under a key that had no other at the last sync.
+spec fn carries_nothing_over(
+  file: LanguageFile,
+  catalog: Catalog,
+  checkout: Checkout,
+  choices: Choices,
+  renamed: Renames,
+) -> Bool {
+  local = checkout.local(file.language, choices)
+  every key, text in file.lines {
+    old_key = renamed.get(key) else key
+    file.english.get(key) is some(wording)
+      and (catalog.records(key, file.language, wording, text)
+        or catalog.records(old_key, file.language, wording, text)
+        or local.kept.has(key)
+        or local.wrote_for(checkout.synced.english, key, old_key, wording, text))
+  }
+}
+
 spec fn Synced.agreed(self, key: Str) -> Text? {
   if @conflicts.get(key) is some(agreed) { agreed } else { @english.get(key) }
 }

@@ -19,10 +19,6 @@
    again in which `b` became `c` and `a` became `b`, which gives `c` the translations of `a` too. Nothing
    is lost from the service. To keep such phrases apart, it would have to record where a translation
    came from. Until then, give them keys that have never been used.
-8. **Which phrase is an edit for, if its key's English changes in the same sync?** Here it's for the new
-   English. So if an engineer mends the Hausa of "Send", and the key comes to mean "Request" before
-   they sync, the app shows that line for "Request". The alternative is to stop and ask, which would
-   also stop an engineer who rewords a phrase and translates it at once.
 9. **Should a correction reach the versions that have a renamed key's old name?** Here the two keys are
    separate phrases after a rename, so those versions keep a wrong translation until the translators
    correct the old key too. The alternative is for the service to link the keys.
@@ -37,6 +33,8 @@
 5. When engineers and translators both change a phrase, neither change is overwritten unasked.
 6. A run that's cut short at any point loses nothing, and running it again finishes the job.
 7. `--keep` approves nothing, changes no version's files, and passes no wrong placeholder.
+8. A sync never carries a line over to changed English, unless `--keep` says so for that key and
+   language.
 
 ## Other rules
 
@@ -57,6 +55,11 @@
 - A sync stops if an edit has the wrong placeholders or is blank, or if its key isn't in en.json.
 - A line isn't an edit if it's the same as the last sync pulled, for its key or for the old key, or if
   the service only has it for other wording, unless `--keep` names it.
+- A new edit is asked about if the key that it's under had other English at the last sync, even if that
+  key is a plain rename's new name, as in a swap. `--keep` for either phrase then says whose it is.
+- If a renamed key's old name left in an earlier sync, it counts as reworded if the service has other
+  English for the old name.
+- A line that the service already has for the key's new English isn't carried over, so it stays.
 - If a renamed key has a line under both names, `--keep` takes the one under the new name, unless that's
   left from another phrase which had the name. It doesn't take a line under the old name that the
   service only has for the phrase which has that name now. It only looks under the old name in a sync

@@ -70,6 +70,11 @@ A sync also stops if a key is renamed to one that has other translations of the 
 may be another phrase's. Choose a key that has never been used. If they are the same phrase, pass
 `--merge NEW`, and the latest translation wins, also in the versions that have that key.
 
+A sync also stops if an edit that the service hasn't seen is under a key whose English has changed
+since the last sync, or that's renamed and reworded at once, since the files can't say which English
+you meant. It names each such key and language. Delete the line, or pass `--keep`. A new key's lines, a
+plain rename and a first sync don't ask this.
+
 If a line is still right after its English has changed, as when you mend a typo, say so with
 `--keep LANGUAGES:KEY`, as in `--keep ha,ig,yo:receive.title`. It can be repeated, and the first colon
 ends the languages. Pass it in the sync that rewords the key, or later, once you've put the line back.
@@ -116,6 +121,10 @@ gets through, and it's only tested that a valid one does.
   with an approved translation of that English that passes the check.
 - That line is the latest such translation, unless the engineers have written their own in the app's
   file, or kept one there by `--keep`. No other line appears, and a sync approves nothing itself.
+- If a key had other English at the last sync, a line that was under it is only shown for the new
+  English if `--keep` names that key and language, or the service already had it for that English. The
+  same goes for a key that's renamed and reworded at once. If its old name left in an earlier sync, this
+  is only tested, and so is the parsing of `--keep`.
 
 **Renames**
 
@@ -148,11 +157,13 @@ gets through, and it's only tested that a valid one does.
   doesn't replace or remove a current phrase whose English somebody else has changed, unless you pass
   `--ours`. Nor does it record their wording as agreed, which would let the next sync replace it.
   Removing a key, and adding one again, are only tested.
-- The step that merges a language file keeps each edit that's under its own key, and leaves it in the
-  catalog as a draft that the translators have yet to answer. Without `--keep`, it takes no line that
-  the phrase only has for other wording. With it, it keeps the key's line, and doesn't record that as
-  pulled, which would let the next sync replace it. That an edit under a renamed key's old name follows
-  it, and which of a renamed key's lines `--keep` takes, are only tested.
+- The step that merges a language file keeps each edit that's under its own key and is known to be for
+  its English, and leaves it in the catalog as a draft that the translators have yet to answer. The step
+  before it names every other such edit, unless `--keep` has the key that this one was renamed to.
+- Without `--keep`, the merge takes no line that the phrase only has for other wording. With it, it keeps
+  the key's line, and doesn't record that as pulled, which would let the next sync replace it. That an
+  edit under a renamed key's old name follows it, and which of a renamed key's lines `--keep` takes, are
+  only tested.
 
 The rest is only tested: reading and writing the files and the JSON, the lines that are printed
 (conflicts and stale translations among them), noticing the wrong service, and recovery from lost

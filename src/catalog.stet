@@ -176,6 +176,9 @@ pub spec fn Phrase.awaits_review(
 pub fn Phrase.propose(edit self, language: Language, english: Str, text: Str, revision: Int) {
   claim @only_adds_drafts_to(old self)
   claim @awaits_review(language, english, text, revision)
+  claim every each in @translations {
+    each.language == language.name or (old @translations).has(each)
+  }
 
   is_waiting = @translations.any(draft => {
     draft.is_draft_for(language, english)
@@ -294,6 +297,15 @@ pub spec fn Catalog.only_adds_drafts_to(self, before: Catalog) -> Bool {
     and every key, was in before.phrases {
       @phrases.get(key) is some(now) and now.only_adds_drafts_to(was)
     }
+}
+
+// Whether each translation into this language was there before.
+pub spec fn Catalog.adds_nothing_in(self, before: Catalog, language: Language) -> Bool {
+  every key, phrase in @phrases {
+    every each in phrase.translations {
+      each.language != language.name or before.has_entry(key, each)
+    }
+  }
 }
 
 // Whether the service's API can turn `before` into this catalog. It can't delete a phrase, or

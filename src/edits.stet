@@ -41,19 +41,21 @@ pub spec fn Local.wrote(self, key: Str, renamed: Renames, text: Str) -> Bool {
     and (@kept.has(key) or (@base.get(key) != text and @base.get(old_key) != text))
 }
 
-// Whether the engineers have this text under one of the phrase's keys, which had no other English at
-// the last sync. If the phrase's key is new, it stands for the old one.
+// Whether the engineers have this text under one of the phrase's keys, which had no other English
+// at the last sync. If the phrase's key is new, it stands for the old one.
 pub spec fn Local.wrote_for(
   self,
+  english: Texts,
   previous: Texts,
   key: Str,
   old_key: Str,
-  wording: Str,
   text: Str,
 ) -> Bool {
+  wording = english.get(key)
   old_key_agrees = not previous.has(old_key) or previous.get(old_key) == wording
   key_agrees = if previous.has(key) { previous.get(key) == wording } else { old_key_agrees }
-  (@lines.get(key) == text and key_agrees) or (@lines.get(old_key) == text and old_key_agrees)
+  (@lines.get(key) == text and key_agrees)
+    or (@lines.get(old_key) == text and old_key_agrees and not english.has(old_key))
 }
 
 // Whether the key's line is the engineers' own, and isn't left over from other wording.
@@ -69,6 +71,23 @@ spec fn Local.has_edit(
     and file.lines.get(key) != text
     and @wrote(key, renamed, text)
     and not catalog.is_outdated(key, file.language, wording, text)
+}
+
+// Whether the text is known to be for the key's present English: the service has it for that, or
+// the engineers have said so, or they can't have written it for any other.
+pub spec fn Local.is_clear(
+  self,
+  catalog: Catalog,
+  file: LanguageFile,
+  previous: Texts,
+  renamed: Renames,
+  key: Str,
+  text: Str,
+) -> Bool {
+  file.english.get(key) is some(wording)
+    and (catalog.records(key, file.language, wording, text)
+      or @kept.has(key)
+      or @wrote_for(file.english, previous, key, renamed.get(key) else key, text))
 }
 
 // Puts the engineers' edits into a file of the service's translations, and returns the base for the
@@ -102,10 +121,22 @@ pub fn merge(
     }
   }
 
-  // An edit isn't overwritten.
+  claim every key, text in file.lines {
+    (old file).lines.get(key) == text
+      or local.is_clear(old catalog, old file, previous, renamed, key, text)
+  }
+
+  claim every other: Language {
+    other == file.language or catalog.adds_nothing_in(old catalog, other)
+  }
+
+  // An edit isn't overwritten, if it's known to be for this English.
   claim if succeeds {
     every key, text in local.lines {
-      if local.has_edit(old catalog, old file, renamed, key, text) { file.lines.get(key) == text }
+      if local.has_edit(old catalog, old file, renamed, key, text)
+          and local.is_clear(old catalog, old file, previous, renamed, key, text) {
+        file.lines.get(key) == text
+      }
     }
   }
 
@@ -148,8 +179,19 @@ pub fn merge(
           and catalog.awaits_review(done, file.language, english, text))
     }
 
+    invariant every done, text in file.lines {
+      accepted.get(done) == text
+        or local.is_clear(old catalog, old file, previous, renamed, done, text)
+    }
+
+    invariant every other: Language {
+      other == file.language or catalog.adds_nothing_in(old catalog, other)
+    }
+
     invariant every done, text in local.lines {
-      if not _rest.has(done) and local.has_edit(old catalog, old file, renamed, done, text) {
+      if not _rest.has(done)
+          and local.has_edit(old catalog, old file, renamed, done, text)
+          and local.is_clear(old catalog, old file, previous, renamed, done, text) {
         file.lines.get(done) == text
       }
     }
@@ -178,7 +220,8 @@ pub fn merge(
       if kept_lines.get(key) != text { findings.push(:stale_edit(spot, text)) }
     }
 
-    ours = (kept_lines.get(key) else local.edited_line(phrase, file, key, old_key)) else continue
+    ours = (kept_lines.get(key) else local.edited_line(phrase, file, previous, key, old_key))
+      else continue
     if not file.put(key, ours) {
       fail Failure.bad_input("{spot.language.name}.json: {key}: {report.misfit(wording, ours)}")
     }
@@ -316,6 +359,7 @@ spec fn Local.is_edit(
   self,
   phrase: Phrase,
   file: LanguageFile,
+  previous: Texts,
   key: Str,
   old_key: Str,
   text: Str,
@@ -324,18 +368,26 @@ spec fn Local.is_edit(
     and not @had(key, old_key, text)
     and file.lines.get(key) != text
     and (phrase.has_text_for(file.language, wording, text)
-      or not phrase.has_text(file.language, text))
+      or (not phrase.has_text(file.language, text)
+        and (@kept.has(key) or @wrote_for(file.english, previous, key, old_key, text))))
 }
 
 // Returns the engineers' own translation of a phrase, if it isn't the service's. When they rename a
 // key in en.json, they may or may not rename it in this file.
-fn Local.edited_line(self, phrase: Phrase, file: LanguageFile, key: Str, old_key: Str) -> Text? {
+fn Local.edited_line(
+  self,
+  phrase: Phrase,
+  file: LanguageFile,
+  previous: Texts,
+  key: Str,
+  old_key: Str,
+) -> Text? {
   claim if result is some(text) {
     (@lines.get(key) == text or @lines.get(old_key) == text)
-      and @is_edit(phrase, file, key, old_key, text)
+      and @is_edit(phrase, file, previous, key, old_key, text)
   }
 
-  claim if @lines.get(key) is some(text) and @is_edit(phrase, file, key, old_key, text) {
+  claim if @lines.get(key) is some(text) and @is_edit(phrase, file, previous, key, old_key, text) {
     result == text
   }
 
@@ -345,12 +397,79 @@ fn Local.edited_line(self, phrase: Phrase, file: LanguageFile, key: Str, old_key
     if @had(key, old_key, text) or file.lines.get(key) == text { continue }
     if phrase.has_text_for(file.language, wording, text) { return text }
 
-    is_for_this_phrase = line_key == key or not file.english.has(line_key)
-    is_for_other_wording = phrase.has_text(file.language, text)
-    if is_for_this_phrase and not is_for_other_wording { return text }
+    is_clear = @kept.has(key) or not is_reworded(previous, line_key, old_key, wording)
+    if is_clear and is_new_edit(phrase, file, key, line_key, text) { return text }
   }
 
   none
+}
+
+// Whether the line under `line_key` belongs to this key, and the service hasn't seen it.
+fn is_new_edit(phrase: Phrase, file: LanguageFile, key: Str, line_key: Str, text: Str) -> Bool {
+  (line_key == key or not file.english.has(line_key)) and not phrase.has_text(file.language, text)
+}
+
+// Whether the line under `line_key` stood for other wording at the last sync. If that key is new,
+// the line may have been moved there from the old key.
+fn is_reworded(previous: Texts, line_key: Str, old_key: Str, wording: Str) -> Bool {
+  (previous.get(line_key) else previous.get(old_key)) is some(was) and was != wording
+}
+
+spec fn Local.is_kept_elsewhere(self, renamed: Renames, key: Str) -> Bool {
+  any new_key, old_key in renamed { old_key == key and @kept.has(new_key) }
+}
+
+// Names each new edit whose English has changed since the last sync, apart from those that --keep
+// answers for. The files can't say whether it was written before that change or after it.
+pub fn Local.unclear_edits(
+  self,
+  catalog: Catalog,
+  file: LanguageFile,
+  previous: Texts,
+  renamed: Renames,
+) -> List<Text> {
+  // Each edit that `merge` wouldn't keep is named, unless --keep has its phrase's new key.
+  claim if result.is_empty() {
+    every key, text in @lines {
+      if @has_edit(catalog, file, renamed, key, text) {
+        @is_clear(catalog, file, previous, renamed, key, text) or @is_kept_elsewhere(renamed, key)
+      }
+    }
+  }
+
+  // If a kept line is under an old key, it isn't for the phrase that has that key now.
+  var taken = Set<Text>()
+  for key, text in @kept_lines(catalog, file, previous, renamed) {
+    invariant every old_key in taken { @is_kept_elsewhere(renamed, old_key) }
+
+    if renamed.get(key) is some(old_key) and @lines.get(old_key) == text { taken.add(old_key) }
+  }
+
+  var unclear = List<Text>()
+  for key, wording in file.english {
+    invariant if unclear.is_empty() {
+      every done, text in @lines {
+        if not _rest.has(done) and @has_edit(catalog, file, renamed, done, text) {
+          @is_clear(catalog, file, previous, renamed, done, text) or taken.has(done)
+        }
+      }
+    }
+
+    if @kept.has(key) { continue }
+    old_key = renamed.get(key) else key
+    for line_key in [key, old_key] {
+      if taken.has(line_key) or not is_reworded(previous, line_key, old_key, wording) { continue }
+      text = @lines.get(line_key) else continue
+      if not @had(key, old_key, text)
+          and is_new_edit(catalog.phrases[key], file, key, line_key, text) {
+        name = if line_key == key { "{key}" } else { "{old_key} -> {key}" }
+        unclear.push("{name} ({file.language.name})")
+        break
+      }
+    }
+  }
+
+  unclear
 }
 
 // A line whose key isn't in en.json is about to be dropped, so the service has to have its text.

@@ -783,7 +783,7 @@ test "a stale edit is listed though its new key has an edit too" {
     _ = sync()
     set_english([("ask", `Request {amount}`)])
     set_hausa([("send", ours), ("ask", `Nemi {amount}`)])
-    expect sync("--rename send=ask")
+    expect sync("--rename send=ask --keep ha:ask")
       .has(`stale     ask (ha): "Tura {amount}" was for other wording`)
     expect line("ha", "ask") == `Nemi {amount}`
   })

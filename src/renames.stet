@@ -356,12 +356,24 @@ pub spec fn approves_nothing_new(now: Catalog, before: Catalog, renames: Renames
   }
 }
 
+// The same for every translation, approved or not.
+pub spec fn only_copies(now: Catalog, before: Catalog, renames: Renames) -> Bool {
+  opaque
+  every key, phrase in now.phrases {
+    every each in phrase.translations {
+      before.has_entry(key, each)
+        or (renames.get(key) is some(old_key) and before.has_entry(old_key, each))
+    }
+  }
+}
+
 // Gives each new key its old key's whole history. The old key keeps it too, for the versions of the
 // app that still use it. Doing this twice repeats no translation, so a sync can be run again. But
 // if an old key is also a new one, what it got the first time is passed on (NOTES.md, question 6).
 pub fn carry_translations(edit catalog: Catalog, renames: Renames) {
   claim catalog.keeps_translations_of(old catalog)
   claim approves_nothing_new(catalog, old catalog, renames)
+  claim only_copies(catalog, old catalog, renames)
   claim every key, was in (old catalog).phrases {
     catalog.phrases.get(key) is some(now)
       and now.english == was.english
@@ -376,6 +388,7 @@ pub fn carry_translations(edit catalog: Catalog, renames: Renames) {
   for key, edit phrase in catalog.phrases {
     invariant catalog.keeps_translations_of(old catalog)
     invariant approves_nothing_new(catalog, old catalog, renames)
+    invariant only_copies(catalog, old catalog, renames)
     invariant every done, _ in before {
       if not _rest.has(done) and renames.get(done) is some(from) {
         catalog.has_history_of(done, old catalog, from)

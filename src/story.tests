@@ -719,6 +719,15 @@ test "a sync that's run again passes on a draft that it sent for an old key" {
   ])
 }
 
+test "an edit isn't carried over to new English, and a kept line is an edit like any other" {
+  tell([
+    :edit_and_then_reword(:ada, :c, :ig, each(Wording.all)),
+    :reword_and_keep(:ada, :a, :ask, :ig, each(false, true)),
+    :push_cut_short(:ada, 1),
+    :rename_over_two_syncs(:ada, :b, :d),
+  ])
+}
+
 test "the rules hold whatever two engineers and the translators do" (events: List<Event>) {
   set_time_limit(120s)
   tell(events)

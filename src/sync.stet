@@ -74,6 +74,24 @@ pub fn Checkout.renames(self, choices: Choices) -> Renames {
   renames.detect(@synced.english, @english, choices.renames)
 }
 
+// Returns the English of the last sync. An old key that had left the app by then has the service's.
+fn Checkout.earlier_english(self, catalog: Catalog, renamed: Renames) -> Texts {
+  claim every key, wording in @synced.english { result.get(key) == wording }
+  claim every key, _ in @english { result.get(key) == @synced.english.get(key) }
+
+  var earlier = copy @synced.english
+  is_first_sync = @synced == Synced {}
+  if is_first_sync { return earlier }
+
+  for _, old_key in renamed {
+    if not earlier.has(old_key) and not @english.has(old_key) {
+      earlier[old_key] = catalog.phrases[old_key].english
+    }
+  }
+
+  earlier
+}
+
 // What to write to the folder, once the service has taken the changes to the catalog.
 pub data Plan {
   files: List<LanguageFile>,
@@ -191,9 +209,11 @@ pub fn plan(
   renames.check_for_mixups(catalog, renamed, choices.merged)
   var synced = merge_english(edit catalog, checkout, renamed, choices.ours, edit findings)
   var files = language_files(catalog, checkout.english)
+  earlier = checkout.earlier_english(catalog, renamed)
+  check_edits_are_clear(catalog, files, checkout, choices, earlier, renamed)
   spec carried = catalog
   synced.translations =
-    merge_edits(edit catalog, edit files, checkout, choices, renamed, edit findings)
+    merge_edits(edit catalog, edit files, checkout, choices, earlier, renamed, edit findings)
 
   prove every key, old_key in renamed {
     checkout.english.get(key) is some(wording) and every file in files {
@@ -215,6 +235,20 @@ pub fn plan(
     choices.merged.has(key) or renames.only_revises(catalog, old catalog, key, old_key)
   } by {
     renames.unmixed_keys_only_revise(catalog, old catalog, renamed, key, old_key)
+  }
+
+  prove every file in files {
+    carries_nothing_over(file, old catalog, checkout, choices, renamed)
+  } by {
+    clear_lines_are_not_carried_over(
+      file,
+      carried,
+      old catalog,
+      checkout,
+      choices,
+      earlier,
+      renamed,
+    )
   }
 
   version_files = files_of_versions(catalog)
@@ -247,6 +281,7 @@ fn merge_english(
 ) -> Synced {
   claim catalog.keeps_translations_of(old catalog)
   claim renames.approves_nothing_new(catalog, old catalog, renamed)
+  claim renames.only_copies(catalog, old catalog, renamed)
   claim english.has_merged(catalog, old catalog, checkout.synced.base(), checkout.english, forced)
   claim result.follows(checkout.synced.base(), checkout.english, catalog)
   claim every key, old_key in renamed {
@@ -260,12 +295,32 @@ fn merge_english(
   Synced.of(checkout.english, next_base)
 }
 
+fn check_edits_are_clear(
+  catalog: Catalog,
+  files: [LanguageFile],
+  checkout: Checkout,
+  choices: Choices,
+  previous: Texts,
+  renamed: Renames,
+) {
+  unclear = files.flat_map(file => {
+    checkout.local(file.language, choices).unclear_edits(catalog, file, previous, renamed)
+  })
+
+  if unclear.is_empty() { return }
+  fail Failure.bad_input(
+    "which English are the edits of [{unclear.join(", ")}] for? It has changed since the last sync. "
+      + "Delete each line, or pass --keep LANGUAGES:KEY if it's right for the new English"
+  )
+}
+
 // Returns each language's base for the next sync.
 fn merge_edits(
   edit catalog: Catalog,
   edit files: List<LanguageFile>,
   checkout: Checkout,
   choices: Choices,
+  previous: Texts,
   renamed: Renames,
   edit findings: List<Finding>,
 ) -> Map<Text, Texts> {
@@ -277,13 +332,29 @@ fn merge_edits(
     has_only_accepted_or_edited(file, old catalog, checkout, choices, renamed)
   }
 
-  previous = checkout.synced.english
+  claim if succeeds {
+    every file in files {
+      has_only_clear_lines(file, old catalog, checkout, choices, previous, renamed)
+    }
+  }
+
   var bases = Map<Text, Texts>()
-  for edit file in files {
+  for at, edit file in files {
+    invariant every done in files[..at] {
+      has_only_clear_lines(done, old catalog, checkout, choices, previous, renamed)
+    }
+
+    invariant every later in at..Language.all.size {
+      catalog.adds_nothing_in(old catalog, Language.all[later])
+    }
+
     local = checkout.local(file.language, choices)
     base =
       edits.merge(edit catalog, edit file, local, previous, renamed, choices.ours, edit findings)
     bases[file.language.name] = base
+    prove every key, text in file.lines {
+      local.is_clear(old catalog, file, previous, renamed, key, text)
+    }
   }
 
   bases

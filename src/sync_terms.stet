@@ -82,6 +82,7 @@ spec fn carries_nothing_over(
   choices: Choices,
   renamed: Renames,
 ) -> Bool {
+  opaque
   local = checkout.local(file.language, choices)
   every key, text in file.lines {
     old_key = renamed.get(key) else key
@@ -89,8 +90,38 @@ spec fn carries_nothing_over(
       and (catalog.records(key, file.language, wording, text)
         or catalog.records(old_key, file.language, wording, text)
         or local.kept.has(key)
-        or local.wrote_for(checkout.synced.english, key, old_key, wording, text))
+        or local.wrote_for(file.english, checkout.synced.english, key, old_key, text))
   }
+}
+
+spec fn has_only_clear_lines(
+  file: LanguageFile,
+  catalog: Catalog,
+  checkout: Checkout,
+  choices: Choices,
+  previous: Texts,
+  renamed: Renames,
+) -> Bool {
+  opaque
+  every key, text in file.lines {
+    checkout.local(file.language, choices).is_clear(catalog, file, previous, renamed, key, text)
+  }
+}
+
+proof fn clear_lines_are_not_carried_over(
+  file: LanguageFile,
+  now: Catalog,
+  before: Catalog,
+  checkout: Checkout,
+  choices: Choices,
+  earlier: Texts,
+  renamed: Renames,
+) {
+  require renames.only_copies(now, before, renamed)
+  require has_only_clear_lines(file, now, checkout, choices, earlier, renamed)
+  require every key, wording in checkout.synced.english { earlier.get(key) == wording }
+  require every key, _ in file.english { earlier.get(key) == checkout.synced.english.get(key) }
+  claim carries_nothing_over(file, before, checkout, choices, renamed)
 }
 
 spec fn Synced.agreed(self, key: Str) -> Text? {

@@ -21,13 +21,13 @@ threading.Thread(target=service.serve_forever, daemon=True).start()
 environment = dict(os.environ, TRANSLATION_URL=os.environ["URL"], TRANSLATION_TOKEN="test")
 
 
-def run(*arguments):
+def run(*arguments, exit_code=0):
     start = time.monotonic()
     command = [os.environ["PROGRAM"], *arguments]
     ran = subprocess.run(command, env=environment, capture_output=True, text=True, timeout=120)
-    assert ran.returncode == 0, (arguments, ran.returncode, ran.stderr[:1000])
-    print(f"{' '.join(arguments)}: {time.monotonic() - start:.1f} s")
-    return ran.stdout.splitlines()
+    assert ran.returncode == exit_code, (arguments[:3], ran.returncode, ran.stderr[:1000])
+    print(f"{' '.join(arguments[:3])}: {time.monotonic() - start:.1f} s")
+    return (ran.stderr if exit_code else ran.stdout).splitlines()
 
 
 def read(name):
@@ -78,3 +78,22 @@ for version in VERSIONS:
 assert statuses("old") == {"retired"} and statuses("new") == {"current"}
 run("sync")
 assert os.listdir("phrases/versions") == []
+
+# Every phrase is reworded, and every Yoruba line has a new edit. All the lines are then kept.
+write("en", {key: f"{wording}." for key, wording in english("new").items()})
+write("yo", translated("new", "mended"))
+[question] = run("sync", exit_code=2)
+assert question.count(" (yo)") == PHRASES and " (ha)" not in question and " (ig)" not in question
+run("sync", *(word for key in english("new") for word in ["--keep", f"ha,ig,yo:{key}"]))
+run("sync")
+assert read("ha") == translated("new", "ha") and read("ig") == translated("new", "edited")
+assert read("yo") == translated("new", "mended")
+
+# Every key is removed, and comes back under another name in a later sync.
+write("en", {})
+run("sync")
+write("en", english("late"))
+[question] = run("sync", exit_code=2)
+assert question.count("new.") == PHRASES and question.count("late.") == PHRASES
+run("sync", *(word for n in range(PHRASES) for word in ["--rename", f"new.{n}=late.{n}"]))
+assert read("ha") == translated("late", "ha")

@@ -2,26 +2,7 @@
 
 ## Open questions about the spec
 
-1. **Which translation service?** The spec names none, so the command speaks a small API of its own,
-   which README.md gives. A real service needs an adapter, or a new src/service.stet. It has to be
-   able to refuse a write that was planned against an older state.
-3. **What is a placeholder?** Here it's `{name}`, and "exactly the same" counts repeats. Any other
-   brace is refused, so there are no ICU plurals. `%s` and `%@` are plain text, and aren't checked,
-   so a translation of "Send %1$s" that leaves out the amount is accepted.
-4. **Which file format do the apps read?** Here it's a flat JSON object for each language.
-5. **What counts as a conflict?** Here both sides have to change the same text: the English, or one
-   translation. If engineers reword the English while translators revise a translation, it's stale.
-6. **Should a key that's used again forget its past?** Here a key has one history, which a rename adds
-   to. If the two keys have different approved translations of the same English, as "Transfer" the noun
-   and "Transfer" the verb may, the sync stops, and `--merge` shows the later one for both. It doesn't
-   stop if just one key has an approval, and it doesn't compare engineers' edits. So a phrase can still
-   be shown another's translation of the same English in those cases. That includes running a sync
-   again in which `b` became `c` and `a` became `b`, which gives `c` the translations of `a` too. Nothing
-   is lost from the service. To keep such phrases apart, it would have to record where a translation
-   came from. Until then, give them keys that have never been used.
-9. **Should a correction reach the versions that have a renamed key's old name?** Here the two keys are
-   separate phrases after a rename, so those versions keep a wrong translation until the translators
-   correct the old key too. The alternative is for the service to link the keys.
+None.
 
 ## Rules that must always hold
 
@@ -38,6 +19,11 @@
 
 ## Other rules
 
+- The command speaks the API that README.md gives. Another service needs an adapter, or a new
+  src/service.stet, and has to be able to refuse a write that was planned against an older state.
+- It's only a conflict if both sides change the same text: the English, or one translation. If engineers
+  reword the English while translators revise a translation, that translation is stale.
+- A key has one history, which a rename adds to, and using the key again doesn't clear it.
 - `--rename OLD=NEW` copies a key's translations at any time, even after it has been retired.
 - Removing a key is asked about, as the second half of a rename, if it has a translation or a draft
   that's missing from an untranslated key with the same English.

@@ -39,7 +39,7 @@ objects, such as `{"send.confirm": "Send {amount} to {name}?"}`.
 | Command | What it does |
 |-|-|
 | `sync` | Pushes, pulls and writes the files. `--dry-run` only says what would happen. |
-| `support VERSION FILE` | Records a version, and the en.json that it shipped with. Do this for each version in use. |
+| `support VERSION FILE` | Records a version, and the en.json that it shipped with. Do this for each version in use. A name can have 100 characters. |
 | `drop VERSION` | Stops supporting it. The next sync removes its language files. |
 | `versions` | Lists the supported versions. |
 
@@ -85,6 +85,18 @@ it until it's approved. A language with no line, or with the service's own, is s
 The exit code is 0 if all is well, 1 after a conflict, a refusal or dropping an unknown version, 2
 for bad input or a question, 3 if the service failed, and 4 if a file couldn't be written. After 3
 or 4, run the command again.
+
+## Limits
+
+- A placeholder is `{name}`, and repeats count. Any other brace is refused, so there are no ICU plurals.
+  `%s`, `%1$s` and `%@` are plain text, so a translation that leaves one out is accepted.
+- A key that's used again keeps its past, so a phrase can be shown another's translation of the same
+  English, as "Transfer" the noun may be for "Transfer" the verb. A rename only stops for this if both
+  keys have an approval, and it doesn't compare engineers' edits. It also happens if you run a sync again
+  in which `b` became `c` and `a` became `b`, which gives `c` the translations of `a` too. Nothing is lost
+  from the service. To keep such phrases apart, give them keys that have never been used.
+- After a rename, the two keys are separate phrases. A correction to the new key doesn't reach the
+  versions that have the old one, until the translators correct the old key too.
 
 ## The service's API
 
@@ -134,7 +146,7 @@ gets through, and it's only tested that a valid one does.
   in each language where the old key had a usable translation of its English.
 - Without `--merge`, a rename only replaces an approved translation with a revision of it, which means
   that one of the two keys already had both. That holds for the versions too. It doesn't cover
-  engineers' edits, or a phrase that had no translation (NOTES.md, question 6).
+  engineers' edits, or a phrase that had no translation (see Limits).
 - Without `--unrelated`, a sync stops if those renames leave a key that has taken on another's
   English, or both a removed key and a new one. Asking about a rename that's spread over two syncs is
   only tested.
@@ -173,6 +185,7 @@ versions, where a command takes a second or two.
 src/story.tests generates stories of two engineers and the translators, with renames, swaps, edits,
 `--ours`, `--keep`, syncs that are cut short and syncs with an old backup of the service. After each sync it
 expects the exact files in all three languages, the service's exact English and the exact conflicts.
-Each rename that en.json shows has to be noticed or asked about.
+Each rename that en.json shows has to be noticed or asked about, and so does each that a key which left
+earlier suggests. It expects a question about exactly the new edits whose English has changed.
 
 The command has only been run against the tests' fake service and the demo's.

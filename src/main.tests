@@ -500,7 +500,6 @@ test "keys with the same English aren't paired by guessing" {
   })
 }
 
-// NOTES.md asks the owner about this, in question 6.
 test "keys with the same English only swap if told to share its latest translation" {
   with_app(() => {
     set_english([("noun", "Transfer"), ("verb", "Transfer")])

@@ -369,7 +369,7 @@ pub spec fn only_copies(now: Catalog, before: Catalog, renames: Renames) -> Bool
 
 // Gives each new key its old key's whole history. The old key keeps it too, for the versions of the
 // app that still use it. Doing this twice repeats no translation, so a sync can be run again. But
-// if an old key is also a new one, what it got the first time is passed on (NOTES.md, question 6).
+// if an old key is also a new one, what it got the first time is passed on (README.md, Limits).
 pub fn carry_translations(edit catalog: Catalog, renames: Renames) {
   claim catalog.keeps_translations_of(old catalog)
   claim approves_nothing_new(catalog, old catalog, renames)

@@ -515,7 +515,7 @@ fn Story.sync_cut_short(edit self, who: Engineer, files_saved: FilesSaved) {
   @sync(who)
 
   // If a key's old name has gone to another phrase, the second run also gives it that phrase's
-  // translations (NOTES.md, question 6). Any other renamed key only gets the drafts that the first
+  // translations (README.md, Limits). Any other renamed key only gets the drafts that the first
   // run sent for its old key, and for the rest it makes no difference.
   for key, _ in who.english() {
     has_moved_along = renames.get(key) is some(origin) and renames.has(origin)

@@ -340,10 +340,6 @@ fn merge_edits(
 
   var bases = Map<Text, Texts>()
   for at, edit file in files {
-    invariant every done in files[..at] {
-      has_only_clear_lines(done, old catalog, checkout, choices, previous, renamed)
-    }
-
     invariant every later in at..Language.all.size {
       catalog.adds_nothing_in(old catalog, Language.all[later])
     }

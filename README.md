@@ -171,7 +171,8 @@ gets through, and it's only tested that a valid one does.
   Removing a key, and adding one again, are only tested.
 - The step that merges a language file keeps each edit that's under its own key and is known to be for
   its English, and leaves it in the catalog as a draft that the translators have yet to answer. The step
-  before it names every other such edit, unless `--keep` has the key that this one was renamed to.
+  before it finds something to ask about if there's any other edit under its own key, unless `--keep`
+  has the key that this one was renamed to. That the sync then stops, and names each, is only tested.
 - Without `--keep`, the merge takes no line that the phrase only has for other wording. With it, it keeps
   the key's line, and doesn't record that as pulled, which would let the next sync replace it. That an
   edit under a renamed key's old name follows it, and which of a renamed key's lines `--keep` takes, are

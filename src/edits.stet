@@ -428,7 +428,7 @@ pub fn Local.unclear_edits(
   previous: Texts,
   renamed: Renames,
 ) -> List<Text> {
-  // Each edit that `merge` wouldn't keep is named, unless --keep has its phrase's new key.
+  // There's a question if `merge` wouldn't keep an edit, unless --keep has its phrase's new key.
   claim if result.is_empty() {
     every key, text in @lines {
       if @has_edit(catalog, file, renamed, key, text) {

@@ -16,6 +16,10 @@ None.
 7. `--keep` approves nothing, changes no version's files, and passes no wrong placeholder.
 8. A sync never carries a line over to changed English, unless `--keep` says so for that key and
    language.
+9. After a sync, a link's keys all have the same line for its English, in the app and in every
+   supported version, apart from the engineers' own edits in the app.
+10. A translation is only shared within its link, for that exact English and language, and only once
+    translators have approved it.
 
 ## Other rules
 
@@ -30,8 +34,25 @@ None.
 - Adding a key is asked about in the same way if it has no translation or draft of its English, and a
   key that has left the app has one, unless any key had that English at the last sync. Only Hausa,
   Igbo and Yoruba count. A key has left even if its removal is in conflict, and a key that's renamed
-  and used again at once counts as added.
+  and used again at once counts as added. A translation that the key is about to get from a link
+  counts as its own.
 - In `--rename OLD=NEW`, the first `=` ends OLD.
+- A rename only ever links for the English that en.json has for the new key. The old key must have had
+  that English at the last sync, or have it on the service or in a supported version. But if the old
+  key gives up other English in the sync in which the new key takes on its own, that's a rewording,
+  and links nothing.
+- A rename only copies if its old key, or a key that's linked to it, is in en.json with that English,
+  or if another rename in the sync would link one of those keys for it. The sync's other renames
+  still link.
+- Renames copy before translations are shared. So a rename that links nothing doesn't pass on what its
+  old key gains in the same sync.
+- `--merge` goes by the links from before the sync. A linked key's approvals only count for the link's
+  English.
+- Every approval is shared, with its revision, and not just the latest. So a key can be listed as
+  `shared` though its line stays the same.
+- Of two approvals with the same revision, the text that sorts last wins, whether or not the key is
+  linked.
+- Only `sync` shares. After `unlink`, an approval that no sync has shared yet stays with its own key.
 - `--ours KEY` settles the key's English and all of its translations. For a key that isn't in
   en.json, it removes the phrase. It never approves an engineer's translation.
 - An engineer's edit doesn't reach a version's files until it's approved. It's taken out of the

@@ -1,5 +1,6 @@
 // What the translation service holds, and which of its translations may be shown to a customer.
 import json { Json }
+import ./links { Links }
 import ./placeholders
 
 pub table Language | title: Str {
@@ -27,6 +28,7 @@ pub data Catalog {
   revision: Int,  // The service raises this at every change.
   phrases: Map<Text, Phrase>,
   versions: Map<VersionName, Texts>,  // the English that each supported version shipped with
+  links: Links = Links(),
 }
 
 pub Catalog is Json

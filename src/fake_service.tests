@@ -5,11 +5,13 @@ import server/scenarios { FakeResponse, PeerRequest, Peers }
 
 pub data Entry is Json { language: Text, english: Text, text: Text, approved: Bool, revision: Int }
 pub data Row is Json { english: Text, status: Text, translations: List<Entry> }
+pub data Group is Json { english: Text, keys: List<Text> }
 
 pub data Stored is Json {
   revision: Int,
   phrases: Map<Text, Row>,
   versions: Map<Text, Map<Text, Text>>,
+  links: List<Group>? = none,  // This is left out until there's been a link.
 }
 
 data RowChange is Json { english: Text, status: Text, new_translations: List<Entry> }
@@ -72,6 +74,11 @@ pub fn FakeService.interrupt_next_post(edit self, key: Str, english: Str) {
 }
 
 pub fn FakeService.restore(edit self, backup: Stored) { @stored = backup }
+
+pub fn FakeService.set_links(edit self, take links: List<Group>) {
+  @stored.revision += 1
+  @stored.links = links
+}
 
 // A translator sets a phrase's English.
 pub fn FakeService.reword(edit self, key: Str, english: Str) {

@@ -30,6 +30,7 @@ type Command =
   | support(version: NewVersionName, file: cli.File)  // record a version, and its en.json
   | drop(version: VersionName)                        // stop supporting a version
   | versions                                          // list the supported versions
+  | links                                             // list the keys that are one phrase
 
 data SyncOptions {
   folder: cli.File?,   // where en.json is, if not in ./phrases
@@ -139,12 +140,18 @@ fn run_versions() -> List<Finding> {
   service.from_env().fetch().versions.keys().sorted().map(name => Finding.version_supported(name))
 }
 
+fn run_links() -> List<Finding> {
+  listed = service.from_env().fetch().links.list().map(link => Finding.link(link))
+  listed.sorted_by(finding => finding.line())
+}
+
 fn run(command: Command) -> List<Finding> {
   match command {
     :sync(options) => run_sync(options)
     :support(name, file) => run_support(name, file.path())
     :drop(name) => run_drop(name)
     :versions => run_versions()
+    :links => run_links()
   }
 }
 

@@ -6,7 +6,7 @@ import server/scenarios {
   wait, write_file,
 }
 import ./catalog { Texts }
-import ./fake_service { FakeService }
+import ./fake_service { FakeService, Group }
 
 with scenarios
 with Peers = FakeService.new()
@@ -1033,6 +1033,26 @@ test "whatever fails during a sync that keeps lines, running it again finishes t
     _ = sync()
     expect line("ha", "transfer") == aika and line("ig", "transfer") == zipu
     expect drafts_of("transfer") == [aika, zipu]
+  })
+}
+
+// ## Links
+
+fn links() -> List<Text> { run_expecting(0, "links") }
+
+test "links are listed in order, and a catalog needn't have any" {
+  with_app(() => {
+    write_file("phrases/en.json", "not needed")
+    expect links().is_empty()
+    Peers.set_links([
+      Group { english: send, keys: ["n", "k"] },
+      Group { english: `Say "yes"`, keys: ["n", "k"] },
+      Group { english: "Done", keys: ["z", "a", "n"] },
+    ])
+
+    expect links() == [`a, n, z: "Done"`, `k, n: "Say \"yes\""`, `k, n: "Send {amount}"`]
+    take_service_down()
+    expect failure_of(3, "links").contains("can't get the catalog")
   })
 }
 

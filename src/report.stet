@@ -1,6 +1,7 @@
 // What a run has to tell the engineers, and the line that's printed for each thing.
 import json { quote }
 import ./catalog { Language }
+import ./links { Link }
 
 // One key in one language's file. `version` is none for the app that's being worked on.
 pub data Spot { language: Language, key: Text, version: Text? = none }
@@ -25,6 +26,7 @@ pub type Finding =
   | version_supported(name: Text)
   | version_dropped(name: Text)
   | version_unknown(name: Text)
+  | link(Link)
   | coverage(Language, translated: Int, total: Int)
 
 // Whether somebody has to put this right, which makes the run exit with 1.
@@ -58,6 +60,7 @@ pub fn Finding.line(self) -> Text {
     :version_supported(name) => "version {name} is supported"
     :version_dropped(name) => "version {name} is no longer supported"
     :version_unknown(name) => "version {name} isn't among the supported versions"
+    :link(link) => "{link.keys.join(", ")}: {quote(link.english)}"
     :coverage(language, translated, total) => "{language.title}: {translated} of {total} translated"
   }
 }

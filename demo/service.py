@@ -17,7 +17,7 @@ class Service(HTTPServer):
 
     def __init__(self, port):
         super().__init__(("127.0.0.1", port), Handler)
-        self.catalog = {"revision": 0, "phrases": {}, "versions": {}}
+        self.catalog = {"revision": 0, "phrases": {}, "versions": {}, "links": []}
 
     def apply(self, changes):
         if changes["revision"] != self.catalog["revision"]:
@@ -30,6 +30,8 @@ class Service(HTTPServer):
         self.catalog["versions"].update(changes["add_versions"])
         for name in changes["drop_versions"]:
             del self.catalog["versions"][name]
+        if "links" in changes:
+            self.catalog["links"] = changes["links"]
         return 200
 
     def translate(self, key, language, text):

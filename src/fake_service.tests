@@ -21,6 +21,7 @@ data Posted is Json {
   phrases: Map<Text, RowChange>,
   add_versions: Map<Text, Map<Text, Text>>,
   drop_versions: List<Text>,
+  links: List<Group>?,
 }
 
 pub shared type FakeService {
@@ -60,6 +61,7 @@ fn FakeService.receive(edit self, body: Str) -> FakeResponse {
 
   for name, english in posted.add_versions { @stored.versions[name] = english }
   for name in posted.drop_versions { @stored.versions.swap_remove(name) }
+  if posted.links is some(links) { @stored.links = links }
 
   // In every test, no phrase that a supported version uses is ever retired.
   for _, english in @stored.versions {

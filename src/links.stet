@@ -19,6 +19,10 @@ pub Links is StandIn {
   }
 }
 
+pub fn Links.has(self, key: Str) -> Bool {
+  @by_key.get(key) is some(links) and not links.is_empty()
+}
+
 // Returns the key itself, and those that are linked to it for this English.
 pub fn Links.keys_with(self, key: Str, english: Str) -> Set<Text> {
   if @by_key.get(key) is some(links) and links.get(english) is some(keys) { return keys }
@@ -31,6 +35,18 @@ pub fn Links.join(edit self, english: Str, keys: [Text]) {
   for key in keys { joined.add_all(@keys_with(key, english)) }
   if joined.size < 2 { return }
   for key in joined { @by_key.get_or_insert(key, Map())[english] = joined }
+}
+
+// Takes the key out of all its links. A link that's left with one key goes.
+pub fn Links.remove(edit self, key: Str) {
+  links = @by_key.swap_remove(key) else return
+  for english, keys in links {
+    others = keys.filter(other => other != key)
+    for other in others {
+      edit theirs = @by_key[other]
+      if others.size < 2 { theirs.swap_remove(english) } else { theirs[english] = others }
+    }
+  }
 }
 
 // Returns each link once, with its keys sorted.

@@ -31,6 +31,7 @@ type Command =
   | drop(version: VersionName)                        // stop supporting a version
   | versions                                          // list the supported versions
   | links                                             // list the keys that are one phrase
+  | unlink(key: Text)                                 // take a key out of all its links
 
 data SyncOptions {
   folder: cli.File?,   // where en.json is, if not in ./phrases
@@ -145,6 +146,17 @@ fn run_links() -> List<Finding> {
   listed.sorted_by(finding => finding.line())
 }
 
+fn run_unlink(key: Str) -> List<Finding> {
+  // This is only asked once, since an attempt whose reply was lost may have unlinked the key.
+  if not service.from_env().fetch().links.has(key) { return [:not_linked(key)] }
+  (_, findings) = change_catalog(false, (edit catalog, edit found) => {
+    catalog.links.remove(key)
+    found.push(:unlinked(key))
+  })
+
+  findings
+}
+
 fn run(command: Command) -> List<Finding> {
   match command {
     :sync(options) => run_sync(options)
@@ -152,6 +164,7 @@ fn run(command: Command) -> List<Finding> {
     :drop(name) => run_drop(name)
     :versions => run_versions()
     :links => run_links()
+    :unlink(key) => run_unlink(key)
   }
 }
 

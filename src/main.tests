@@ -1056,6 +1056,34 @@ test "links are listed in order, and a catalog needn't have any" {
   })
 }
 
+test "a key is taken out of all its links, and the other keys stay linked" {
+  with_app(() => {
+    write_file("phrases/en.json", "not needed")
+    Peers.set_links([
+      Group { english: send, keys: ["k", "n", "p"] },
+      Group { english: "Done", keys: ["done", "n"] },
+    ])
+
+    expect run_expecting(0, "unlink n") == ["unlinked  n"]
+    expect Peers.stored.links == [Group { english: send, keys: ["k", "p"] }]
+
+    stored = copy Peers.stored
+    key = each("n", "done", "unknown")
+    expect run_expecting(1, "unlink {key}") == ["{key} isn't in any link"]
+    expect Peers.stored == stored
+
+    _ = run_expecting(0, "unlink k")
+    expect links().is_empty()
+  })
+}
+
+test "unlink takes one key, and both commands need the service's address" {
+  scenarios.run(main, autostart: false, () => {
+    expect failure_of(2, each("links", "unlink send.title")).contains("TRANSLATION_URL")
+    expect failure_of(2, each("unlink", "unlink send.title transfer.title")).contains("KEY")
+  })
+}
+
 // ## Failures, and runs at the same time
 
 // Leaves a rename, a rewording, an edit and a new translation for the next sync.
@@ -1101,6 +1129,21 @@ test "whatever fails, a version is supported or dropped by running the command a
     wait(1m)
     _ = run_expecting(if is_still_supported { 0 } else { 1 }, "drop 1.0")
     expect Peers.stored.versions.keys() == ["1.1"] and status_of("send") == "legacy"
+  })
+}
+
+test "whatever fails, a key is unlinked by running the command again" {
+  set_time_limit(120s)
+  with_app(() => {
+    Peers.set_links([Group { english: send, keys: ["k", "n", "p"] }])
+    ran = simulate(() => run_command("unlink n"))
+    expect ran.exit_code != 1
+    if ran.exit_code != 0 {
+      wait(1m)
+      _ = run_expecting(if links() == [`k, p: "Send {amount}"`] { 1 } else { 0 }, "unlink n")
+    }
+
+    expect links() == [`k, p: "Send {amount}"`]
   })
 }
 

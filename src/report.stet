@@ -27,11 +27,14 @@ pub type Finding =
   | version_dropped(name: Text)
   | version_unknown(name: Text)
   | link(Link)
+  | unlinked(key: Text)
+  | not_linked(key: Text)
   | coverage(Language, translated: Int, total: Int)
 
 // Whether somebody has to put this right, which makes the run exit with 1.
 pub fn Finding.needs_attention(self) -> Bool {
   self is :version_unknown(_)
+    | :not_linked(_)
     | :removal_conflict(_, _)
     | :english_conflict(_, _, _)
     | :translation_conflict(_, _, _)
@@ -61,6 +64,8 @@ pub fn Finding.line(self) -> Text {
     :version_dropped(name) => "version {name} is no longer supported"
     :version_unknown(name) => "version {name} isn't among the supported versions"
     :link(link) => "{link.keys.join(", ")}: {quote(link.english)}"
+    :unlinked(key) => "unlinked  {key}"
+    :not_linked(key) => "{key} isn't in any link"
     :coverage(language, translated, total) => "{language.title}: {translated} of {total} translated"
   }
 }

@@ -3,6 +3,7 @@ import json { Json }
 import web
 import ./catalog { Catalog, Phrase, Status, Texts, Translation, VersionName }
 import ./failure { Failure }
+import ./links { Links }
 import ./versions
 
 // The catalog comes in one response, which may be larger than the client allows by default.
@@ -16,6 +17,7 @@ data Changes is Json {
   phrases: Map<Text, PhraseChange>,
   add_versions: Map<VersionName, Texts>,
   drop_versions: List<VersionName>,
+  links: Links?,  // These replace all of the catalog's. They're only sent if they've changed.
 }
 
 // There's no way to ask for a translation to be changed or removed.
@@ -98,6 +100,7 @@ fn changes_between(before: Catalog, after: Catalog) -> Changes {
   claim result.revision == before.revision
   claim result.gives_phrases(before, after)
   claim result.gives_versions(before, after)
+  claim (result.links else before.links) == after.links
 
   var phrases = Map<Text, PhraseChange>()
   for key, phrase in after.phrases {
@@ -122,5 +125,6 @@ fn changes_between(before: Catalog, after: Catalog) -> Changes {
     phrases,
     add_versions: after.versions.filter((name, _) => not before.versions.has(name)),
     drop_versions: before.versions.keys().filter(name => not after.versions.has(name)),
+    links: if after.links == before.links { none } else { after.links },
   }
 }

@@ -530,6 +530,8 @@ test "a rename to a key that another phrase had doesn't mix up their translation
     set_english([("title", "Transfer"), ("verb", "Transfer")])
     _ = sync()
     set_english([("title", "Transfer"), ("noun", "Transfer")])
+    expect question_of().contains("the linked keys [noun, title]")
+    _ = run_expecting(0, "unlink noun")
     stored = copy Peers.stored
     expect failure_of(2, "sync").contains("each of [noun] has other translations")
     expect line("versions/1.0/ha", "noun") == "Canji" and line("ha", "noun") != "Canji"
@@ -1074,6 +1076,127 @@ test "a key is taken out of all its links, and the other keys stay linked" {
 
     _ = run_expecting(0, "unlink k")
     expect links().is_empty()
+  })
+}
+
+// `k` has approved Hausa, which has been pulled, and version 1.0 has it.
+fn with_k(story: fn()) {
+  with_app(() => {
+    set_english([("k", send)])
+    _ = sync()
+    Peers.translate("k", "ha", aika)
+    _ = support("1.0")
+    _ = sync()
+    story()
+  })
+}
+
+// The same, once `k` has been renamed to `n`.
+fn with_k_renamed(story: fn()) {
+  with_k(() => {
+    set_english([("n", send)])
+    expect sync() == ["renamed   k -> n"] and links() == [`k, n: "Send {amount}"`]
+    story()
+  })
+}
+
+// Records a version whose only phrase is this one.
+fn support_only(version: Str, key: Str, english: Str) {
+  write_texts("shipped.json", [(key, english)])
+  _ = run_expecting(0, "support {version} shipped.json")
+}
+
+test "a link grows with each rename, and lasts through rewording, removal and retirement" {
+  with_k_renamed(() => {
+    set_english([("p", send)])
+    _ = sync()
+    set_english([("p", request)])
+    _ = sync()
+    set_english([("q", request)])
+    _ = sync()
+    set_english([])
+    _ = sync()
+    _ = run_expecting(0, "drop 1.0")
+    expect ["k", "n", "p", "q"].all(key => status_of(key) == "retired")
+    expect links() == [`k, n, p: "Send {amount}"`, `p, q: "Request {amount}"`]
+  })
+}
+
+test "a key that's split in two, or copied, isn't linked" {
+  with_k(() => {
+    is_kept = each(false, true)
+    set_english([(if is_kept { "k" } else { "n" }, send), ("m", send)])
+    _ = sync(if is_kept { "--rename k=m" } else { "" })
+    expect line("ha", if is_kept { "k" } else { "n" }) == aika and line("ha", "m") == aika
+    expect links().is_empty()
+  })
+}
+
+test "renames only copy if they'd make twins by way of a link, and the others still link" {
+  with_k_renamed(() => {
+    support_only("0.9", "old", send)
+    if each(true, false) {
+      set_english([("n", send), ("m", send)])
+      _ = sync("--rename k=m --rename old=n")
+      expect links() == [`k, n, old: "Send {amount}"`]
+    } else {
+      set_english([("p", send), ("m", send)])
+      _ = sync("--rename k=m --rename n=p")
+      expect links() == [`k, n: "Send {amount}"`]
+    }
+
+    expect line("ha", "m") == aika
+  })
+}
+
+test "a rename that also rewords links nothing" {
+  with_k(() => {
+    set_english([("n", send_stop)])
+    for _ in 0..2 {
+      _ = sync("--rename k=n")
+      expect links().is_empty()
+    }
+  })
+}
+
+test "a rename that rewords links nothing, though a version has the old key with that English" {
+  with_k(() => {
+    set_english([("k", request)])
+    _ = sync()
+    set_english([("n", send)])
+    _ = sync("--rename k=n")
+    expect links().is_empty()
+  })
+}
+
+test "an earlier rename can be linked, even if its old key has been used again" {
+  with_k_renamed(() => {
+    _ = run_expecting(0, "unlink k")
+    if each(false, true) {
+      set_english([("n", send), ("k", "Cancel")])
+      _ = sync()
+    } else {
+      _ = run_expecting(0, "drop 1.0")
+    }
+
+    _ = sync("--rename k=n --dry-run")
+    expect links().is_empty()
+    _ = sync("--rename k=n")
+    expect links() == [`k, n: "Send {amount}"`]
+  })
+}
+
+test "a sync stops while en.json has two keys of a link with its English" {
+  with_k_renamed(() => {
+    set_english([("n", send), ("k", send)])
+    expect question_of(each("", "--unrelated", "--ours k")).contains("the linked keys [k, n]")
+
+    expect run_expecting(0, "unlink k") == ["unlinked  k"] and links().is_empty()
+    _ = run_expecting(1, "unlink k")
+    expect sync() == ["added     k"] and line("ha", "k") == aika and line("ha", "n") == aika
+
+    Peers.translate("k", "ha", ours)
+    expect sync().is_empty() and line("ha", "k") == ours and line("ha", "n") == aika
   })
 }
 

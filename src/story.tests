@@ -2,7 +2,7 @@
 import json
 import server/scenarios { Peers, read_file, run_command, write_file }
 import ./catalog { Texts }
-import ./fake_service { FakeService, Stored }
+import ./fake_service { FakeService, Group, Stored }
 import ./main { drafts_of, english_on_service, run_expecting, set_english, with_app }
 
 with scenarios
@@ -42,6 +42,8 @@ type Event =
   | swap(Engineer, Key, Key)
   | rename_between_syncs(Engineer, from: Key, to: Key, in_every_file: Bool)
   | rename_over_two_syncs(Engineer, from: Key, to: Key)
+  | state_earlier_rename(Engineer, from: Key, to: Key)
+  | unlink(Key)
   | edit_line(Engineer, Key, Language)
   | edit_and_then_reword(Engineer, Key, Language, Wording)
   | reword_and_keep(Engineer, Key, Wording, Language, is_put_back_later: Bool)
@@ -115,10 +117,94 @@ fn current_english(stored: Stored, key: Str) -> Text? {
   if row.status == "current" { row.english } else { none }
 }
 
+// ## Links
+
+fn links_in(stored: Stored) -> List<Group> { stored.links else [] }
+
+// Returns the key, and every key that these links lead to from it for this English.
+fn reach(links: [Group], key: Str, english: Str) -> Set<Text> {
+  var reached = Set.of(["{key}"])
+  for _ in Key.all {
+    for link in links {
+      if link.english == english and link.keys.any(other => reached.has(other)) {
+        reached.extend(link.keys)
+      }
+    }
+  }
+
+  reached
+}
+
+// The service has exactly these links, with those that overlap made into one.
+fn check_links_are(links: [Group]) {
+  expected = Set.of(links.map(link => {
+    (link.english, reach(links, link.keys[0], link.english).keys().sorted())
+  }))
+
+  listed = links_in(Peers.stored).map(link => (link.english, link.keys.sorted()))
+  expect listed.sorted() == expected.keys().sorted()
+}
+
+fn unlink(key: Str) {
+  links = links_in(Peers.stored)
+  _ = run_expecting(if links.any(link => link.keys.has(key)) { 0 } else { 1 }, "unlink {key}")
+  left = links.map(link => Group { ..link, keys: link.keys.filter(other => other != key) })
+  check_links_are(left.filter(link => link.keys.size > 1))
+}
+
+// While a link has two keys that en.json has with its English, a sync has to stop and name them.
+fn separate_twins(who: Engineer) {
+  english = who.english()
+  for _ in Key.all {
+    twins = links_in(Peers.stored)
+      .map(link => link.keys.filter(key => english.get(key) == link.english).sorted())
+      .filter(keys => keys.size > 1)
+    if twins.is_empty() { return }
+
+    before = copy Peers.stored
+    ran = run_command("sync --folder {who.folder}")
+    expect ran.exit_code == 2 and Peers.stored == before
+    expect twins.all(keys => ran.stderr.contains("[{keys.join(", ")}]"))
+    unlink(twins[0][0])
+  }
+}
+
+// Each rename that keeps its English links its keys, unless that leads to a second key of en.json.
+fn Memory.check_links(self, english: Texts, before: Stored, renames: Map<Text, Text>) {
+  offered = renames
+    .filter((key, origin) => @english_of(english, before, origin, key).has(english[key]))
+    .map((key, origin) => Group { english: english[key], keys: [origin, key] })
+  made = offered.filter(link => {
+    others = links_in(before) + offered.filter(other => other != link)
+    reach(others, link.keys[0], link.english).all(key => english.get(key) != link.english)
+  })
+
+  check_links_are(links_in(before) + made)
+  for link in links_in(Peers.stored) {
+    expect link.keys.count(key => english.get(key) == link.english) <= 1
+  }
+}
+
+// Returns the wordings that an old key may stand for in a rename.
+fn Memory.english_of(self, english: Texts, stored: Stored, origin: Str, key: Str) -> List<Text> {
+  was = @synced.get(origin)
+  is_happening_now = english.get(origin) != was and @synced.get(key) != english[key]
+  if is_happening_now and was is some(wording) { return [wording] }
+  shipped = stored.versions.values().map(texts => texts.get(origin))
+  (shipped + [was, stored.phrases[origin].english]).filter_map(wording => wording)
+}
+
 // ## Syncing
 
 // Syncs as an honest engineer would, and checks all that the sync did.
-fn Story.sync(edit self, who: Engineer, insisted: Text? = none, keep_option: Str = "") {
+fn Story.sync(
+  edit self,
+  who: Engineer,
+  insisted: Text? = none,
+  keep_option: Str = "",
+  stated: Map<Text, Text> = Map(),
+) {
+  separate_twins(who)
   edit memory = @memories[who]
   before = copy Peers.stored
   english = who.english()
@@ -126,7 +212,7 @@ fn Story.sync(edit self, who: Engineer, insisted: Text? = none, keep_option: Str
 
   // A rename that the files show any sign of is left for the command to notice, or to ask about.
   hidden = renames.filter((key, origin) => not memory.shows_rename(english, origin, key))
-  command = "sync --folder {who.folder}{keep_option}"
+  command = "sync --folder {who.folder}{keep_option}{rename_options(stated)}"
     + if insisted is some(key) { " --ours {key}" } else { "" }
   var options = rename_options(hidden)
   var ran = run_command("{command}{options}")
@@ -178,6 +264,7 @@ fn Story.sync(edit self, who: Engineer, insisted: Text? = none, keep_option: Str
   })
 
   check_histories(before, listed)
+  memory.check_links(english, before, listed)
   expect was_asked or not memory.strands_translations(english, before, listed)
   var conflicts = memory.check_english(english, before, insisted)
   for language in Language.all {
@@ -489,6 +576,14 @@ fn Story.rename_over_two_syncs(edit self, who: Engineer, from: Key, to: Key) {
   @sync(who)
 }
 
+// The engineer says that a key which has left the app was an earlier name of one that's in it.
+fn Story.state_earlier_rename(edit self, who: Engineer, from: Key, to: Key) {
+  @sync(who)
+  english = who.english()
+  if english.has(from.text) or not english.has(to.text) { return }
+  @sync(who, stated: Map.of_pairs([("{to.text}", "{from.text}")]))
+}
+
 // The service takes a sync's changes, but only some of the language files are saved, and
 // synced.json isn't. Then the sync is run again.
 fn Story.sync_cut_short(edit self, who: Engineer, files_saved: FilesSaved) {
@@ -640,6 +735,8 @@ fn Story.happen(edit self, event: Event, number: Int) {
     :rename_between_syncs(who, from, to, in_every_file) =>
       @rename_between_syncs(who, from, to, in_every_file)
     :rename_over_two_syncs(who, from, to) => @rename_over_two_syncs(who, from, to)
+    :state_earlier_rename(who, from, to) => @state_earlier_rename(who, from, to)
+    :unlink(key) => unlink(key.text)
     :edit_line(who, key, language) => @edit_line(who, key, language, number)
     :edit_and_then_reword(who, key, language, wording) => {
       @sync(who)

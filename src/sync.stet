@@ -9,6 +9,7 @@ import ./failure { Failure }
 import ./language_file { LanguageFile }
 import ./renames { Renames }
 import ./report { Finding, Spot }
+import ./sharing
 
 // How things stood at this checkout's last sync. It's saved as synced.json.
 pub data Synced {
@@ -200,6 +201,7 @@ pub fn plan(
 
   check_service(catalog, checkout.synced)
   check_keys(catalog, checkout, choices)
+  sharing.check_for_twins(catalog, checkout.english)
   previous = checkout.synced.english
   renamed = checkout.renames(choices)
   if not choices.unrelated {
@@ -207,6 +209,7 @@ pub fn plan(
   }
 
   renames.check_for_mixups(catalog, renamed, choices.merged)
+  sharing.link_renames(edit catalog, previous, checkout.english, renamed)
   var synced = merge_english(edit catalog, checkout, renamed, choices.ours, edit findings)
   var files = language_files(catalog, checkout.english)
   earlier = checkout.earlier_english(catalog, renamed)

@@ -212,6 +212,30 @@ pub fn Catalog.drafts(self, key: Str, language: Language, english: Str) -> Set<T
   Set.of(drafts.map(each => each.text))
 }
 
+// Returns the translations that the key lacks, and that a key in one of its links has for that
+// link's English.
+pub fn Catalog.linked_translations(self, key: Str) -> List<Translation> {
+  own = @phrases.get(key) else return []
+  var found = List<Translation>()
+  for english in @links.wordings_of(key) {
+    for other in @links.keys_with(key, english) {
+      if other == key { continue }
+      theirs = @phrases.get(other) else continue
+      for each in theirs.translations {
+        if each.english == english and not own.translations.has(each) { found.push_unique(each) }
+      }
+    }
+  }
+
+  found
+}
+
+// Returns the phrase as if it had those too.
+pub fn Catalog.pooled(self, key: Str) -> Phrase? {
+  own = try @phrases.get(key)
+  Phrase { ..own, translations: own.translations + @linked_translations(key) }
+}
+
 // Returns each wording that the key has a translation or a draft of, in one of the app's languages.
 pub fn Catalog.translated_wordings(self, key: Str) -> Set<Text> {
   phrase = @phrases.get(key) else return Set()

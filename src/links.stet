@@ -19,9 +19,10 @@ pub Links is StandIn {
   }
 }
 
-pub fn Links.has(self, key: Str) -> Bool {
-  @by_key.get(key) is some(links) and not links.is_empty()
-}
+pub fn Links.has(self, key: Str) -> Bool { not @wordings_of(key).is_empty() }
+
+// Returns the English of each link that the key is in.
+pub fn Links.wordings_of(self, key: Str) -> List<Text> { (@by_key.get(key) else return []).keys() }
 
 // Returns the key itself, and those that are linked to it for this English.
 pub fn Links.keys_with(self, key: Str, english: Str) -> Set<Text> {

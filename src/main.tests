@@ -1040,6 +1040,8 @@ test "whatever fails during a sync that keeps lines, running it again finishes t
 
 // ## Links
 
+const biya = `Biya {amount}`
+
 fn links() -> List<Text> { run_expecting(0, "links") }
 
 test "links are listed in order, and a catalog needn't have any" {
@@ -1197,6 +1199,45 @@ test "a sync stops while en.json has two keys of a link with its English" {
 
     Peers.translate("k", "ha", ours)
     expect sync().is_empty() and line("ha", "k") == ours and line("ha", "n") == aika
+  })
+}
+
+test "linked keys need no --merge over their English" {
+  with_k_renamed(() => {
+    Peers.translate("n", "ha", ours)
+    Peers.translate("k", "ha", biya)
+    set_english([("k", send)])
+    expect sync().has("renamed   n -> k")
+    expect line("ha", "k") == biya and line("versions/1.0/ha", "k") == biya
+  })
+}
+
+test "linked keys still need --merge over other English" {
+  with_k_renamed(() => {
+    for (key, text) in [("k", "Soke"), ("n", "Fasa")] {
+      Peers.reword(key, "Cancel")
+      Peers.translate(key, "ha", text)
+    }
+
+    set_english([("k", send)])
+    expect question_of().contains("each of [k] has other translations")
+  })
+}
+
+test "--merge counts the approvals of the keys that are linked to either side" {
+  with_k_renamed(() => {
+    support_only("0.9", "old", send)
+    support_only("0.8", "older", send)
+    Peers.set_links([
+      Group { english: send, keys: ["k", "n"] },
+      Group { english: send, keys: ["old", "older"] },
+    ])
+
+    Peers.translate(each("old", "older"), "ig", zipu)
+    Peers.translate(each("k", "n"), "ig", `Ziga {amount}`)
+    expect question_of("--rename old=n").contains("each of [n] has other translations")
+    _ = sync("--rename old=n --merge n")
+    expect links() == [`k, n, old, older: "Send {amount}"`]
   })
 }
 

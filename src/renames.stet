@@ -276,9 +276,10 @@ pub fn check_for_mixups(catalog: Catalog, renames: Renames, merged: Set<Text>) {
   )
 }
 
+// Each side counts its links' approvals. So keys that are linked for an English agree about it.
 fn would_mix(catalog: Catalog, key: Str, old_key: Str) -> Bool {
-  catalog.phrases.get(key) is some(own)
-    and catalog.phrases.get(old_key) is some(source)
+  catalog.pooled(key) is some(own)
+    and catalog.pooled(old_key) is some(source)
     and own.disagrees_with(source)
 }
 

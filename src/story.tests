@@ -298,7 +298,8 @@ fn keys_to_merge(message: Str) -> List<Text> {
   rest.cut(']').0.split(',').map(key => "{key.trim()}")
 }
 
-// Whether, for some English and language, neither key has all that's approved for the other.
+// Whether, for some English and language, neither key's link has all that's approved for the
+// other's.
 fn disagree(stored: Stored, key: Str, origin: Str) -> Bool {
   Wording.all.any(wording => Language.all.any(language => {
     own = approved_texts(stored, key, language, wording)
@@ -308,8 +309,10 @@ fn disagree(stored: Stored, key: Str, origin: Str) -> Bool {
 }
 
 fn approved_texts(stored: Stored, key: Str, language: Language, wording: Wording) -> Set<Text> {
-  row = stored.phrases.get(key) else return Set()
-  approved = row.translations.filter(each => each.approved).map(each => each.text)
+  keys = reach(links_in(stored), key, wording.text).keys()
+  rows = keys.filter_map(other => stored.phrases.get(other))
+  approved =
+    rows.flat_map(row => row.translations).filter(each => each.approved).map(each => each.text)
   Set.of(approved.filter(text => text.starts_with("{wording.text} {language.name} ")))
 }
 

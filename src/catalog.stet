@@ -70,7 +70,8 @@ pub fn fits(english: Str, text: Str) -> Bool {
   placeholders.agree(english, text) and text.is_blank() == english.is_blank()
 }
 
-// Returns the latest approved translation of this wording that fits it.
+// Returns the latest approved translation of this wording that fits it. The text breaks a tie,
+// since linked keys may list the same translations in different orders.
 pub fn Phrase.accepted(self, language: Language, english: Str) -> Text? {
   claim if result is some(text) { placeholders.are_the_same(english, text) }
   claim if result is some(text) { @has_approved(language, english, text) }
@@ -91,7 +92,7 @@ pub fn Phrase.accepted(self, language: Language, english: Str) -> Text? {
     }
   }
 
-  (try @usable(language, english).max_by(each => each.revision)).text
+  (try @usable(language, english).max_by(each => (each.revision, each.text[..]))).text
 }
 
 fn Phrase.usable(self, language: Language, english: Str) -> List<Translation> {

@@ -12,6 +12,11 @@ test "the latest approved translation is accepted, wherever it's listed" {
   expect history.accepted(:ig, send) is none
 }
 
+test "of two translations with the same revision, the same one is accepted in either order" {
+  tied = [hausa(send, `A {amount}`, 2), hausa(send, `B {amount}`, 2), hausa(send, `C {amount}`, 1)]
+  expect phrase(send, each(copy tied[..], tied.reversed())).accepted(:ha, send) == `B {amount}`
+}
+
 test "a draft doesn't replace an approved translation" {
   draft = Translation { ..hausa(send, `Tura {amount}`, 2), approved: false }
   expect phrase(send, [draft]).accepted(:ha, send) is none

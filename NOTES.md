@@ -45,7 +45,7 @@ None.
   or if another rename in the sync would link one of those keys for it. The sync's other renames
   still link.
 - Renames copy before translations are shared. So a rename that links nothing doesn't pass on what its
-  old key gains in the same sync.
+  old key gains in the same sync, unless that sync is cut short and run again.
 - `--merge` goes by the links from before the sync. A linked key's approvals only count for the link's
   English.
 - Every approval is shared, with its revision, and not just the latest. So a key can be listed as

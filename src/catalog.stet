@@ -63,6 +63,10 @@ fn Translation.is_draft_for(self, language: Language, english: Str) -> Bool {
   not @approved and @language == language.name and @english == english
 }
 
+fn Translation.is_shareable(self) -> Bool {
+  @approved and Language.from_name(@language) is not none and fits(@english, @text)
+}
+
 // Whether the text is fit to stand in for the English, whoever wrote it.
 pub fn fits(english: Str, text: Str) -> Bool {
   claim if result { placeholders.are_the_same(english, text) }
@@ -231,7 +235,12 @@ pub fn Catalog.linked_translations(self, key: Str) -> List<Translation> {
   found
 }
 
-// Returns the phrase as if it had those too.
+// Returns those of them that a sync gives to the key.
+pub fn Catalog.unshared(self, key: Str) -> List<Translation> {
+  @linked_translations(key).filter(each => each.is_shareable())
+}
+
+// Returns the phrase as if it had all of its links' translations.
 pub fn Catalog.pooled(self, key: Str) -> Phrase? {
   own = try @phrases.get(key)
   Phrase { ..own, translations: own.translations + @linked_translations(key) }

@@ -82,6 +82,22 @@ pub fn FakeService.set_links(edit self, take links: List<Group>) {
   @stored.links = links
 }
 
+// A bulk import approves these Hausa texts, all at one revision.
+pub fn FakeService.import_hausa(edit self, texts: [(Str, Str)]) {
+  @stored.revision += 1
+  revision = @stored.revision
+  for (key, text) in texts {
+    edit row = @stored.phrases[key]
+    row.translations.push(Entry {
+      language: "ha",
+      english: row.english,
+      text,
+      approved: true,
+      revision,
+    })
+  }
+}
+
 // A translator sets a phrase's English.
 pub fn FakeService.reword(edit self, key: Str, english: Str) {
   @stored.revision += 1

@@ -1207,7 +1207,7 @@ test "linked keys need no --merge over their English" {
     Peers.translate("n", "ha", ours)
     Peers.translate("k", "ha", biya)
     set_english([("k", send)])
-    expect sync().has("renamed   n -> k")
+    expect sync() == ["renamed   n -> k", "shared    n (ha)", "retired   n"]
     expect line("ha", "k") == biya and line("versions/1.0/ha", "k") == biya
   })
 }
@@ -1248,6 +1248,146 @@ test "unlink takes one key, and both commands need the service's address" {
   })
 }
 
+// ## Sharing
+
+// Returns the Hausa line of `n` in the app, and that of `k` in version 1.0.
+fn hausa_lines() -> (Text?, Text?) { (line("ha", "n"), line("versions/1.0/ha", "k")) }
+
+test "approvals are shared both ways, but not drafts or those with the wrong placeholders" {
+  with_k_renamed(() => {
+    yoruba = `Fi {amount} ránṣẹ́`
+    Peers.translate("n", "ha", ours)
+    Peers.translate("k", "yo", yoruba)
+    Peers.translate("n", "ig", zipu, approved: false)
+    listed: List<Text> = ["shared    k (ha)", "shared    n (yo)"]
+    before = (copy Peers.stored, saved_files())
+    expect sync("--dry-run") == listed and (Peers.stored, saved_files()) == before
+
+    expect sync() == listed and hausa_lines() == (ours, ours)
+    expect line("yo", "n") == yoruba and line("versions/1.0/yo", "k") == yoruba
+    expect line("ig", "n") is none and line("versions/1.0/ig", "k") is none
+    expect drafts_of("k").is_empty()
+
+    stored = copy Peers.stored
+    expect sync().is_empty() and Peers.stored == stored
+
+    Peers.translate("k", "ha", each(`Tura {total}`, " "))
+    stored_again = copy Peers.stored
+    expect run_expecting(1, "sync") is [refusal]
+      and refusal.starts_with("refused   k (ha, version 1.0)")
+    expect Peers.stored == stored_again and hausa_lines() == (ours, ours)
+  })
+}
+
+test "other languages and other English aren't shared" {
+  with_k_renamed(() => {
+    Peers.translate("k", "fr", `Envoyer {amount}`)
+    Peers.reword("k", request)
+    Peers.translate("k", "ha", nemi)
+    stored = copy Peers.stored
+    expect sync().is_empty() and Peers.stored == stored
+  })
+}
+
+test "a key that has been reworded still shares the link's English" {
+  with_k_renamed(() => {
+    _ = support("2.0")
+    set_english([("p", send)])
+    expect sync() == ["renamed   n -> p"] and links() == [`k, n, p: "Send {amount}"`]
+    set_english([("p", `Send {amount} now`)])
+    _ = sync()
+    Peers.translate("p", "ha", `Aika {amount} yanzu`)
+    Peers.translate("k", "ha", ours)
+    expect sync() == ["shared    n (ha)", "shared    p (ha)"]
+    expect line("ha", "p") == `Aika {amount} yanzu`
+    expect line("versions/1.0/ha", "k") == ours and line("versions/2.0/ha", "n") == ours
+
+    _ = run_expecting(0, "unlink n")
+    expect links() == [`k, p: "Send {amount}"`]
+    Peers.translate("k", "ha", biya)
+    expect sync() == ["shared    p (ha)"] and line("versions/2.0/ha", "n") == ours
+  })
+}
+
+test "the latest approval wins, though an earlier one is shared after it" {
+  with_k_renamed(() => {
+    (first, second) = each(("k", "n"), ("n", "k"))
+    Peers.translate(first, "ha", ours)
+    Peers.translate(first, "ha", nemi)
+    latest = each(biya, ours, aika)
+    Peers.translate(second, "ha", latest)
+    expect sync() == ["shared    k (ha)", "shared    n (ha)"] and hausa_lines() == (latest, latest)
+    expect sync().is_empty() and hausa_lines() == (latest, latest)
+  })
+}
+
+test "of two approvals with the same revision, the same one wins for every key" {
+  with_k_renamed(() => {
+    (first, second) = each(("k", "n"), ("n", "k"))
+    Peers.import_hausa([(first, ours), (second, biya)])
+    _ = sync()
+    expect hausa_lines() == (ours, ours)
+  })
+}
+
+test "a shared translation can conflict with an edit, or approve it" {
+  with_k_renamed(() => {
+    set_hausa([("n", biya)])
+    Peers.translate("k", "ha", ours)
+    expect run_expecting(1, "sync") == [
+      "shared    n (ha)",
+      `conflict  n (ha): ours is "Biya {amount}", theirs is "Tura {amount}"`,
+    ]
+    expect hausa_lines() == (biya, ours)
+
+    Peers.translate("k", "ha", biya)
+    expect sync() == ["shared    n (ha)"] and hausa_lines() == (biya, biya)
+  })
+}
+
+test "an old key that's used again gets corrections in the old version, and not in the app" {
+  with_k_renamed(() => {
+    set_english([("n", send), ("k", "Cancel")])
+    _ = sync()
+    Peers.translate("n", "ha", ours)
+    expect sync().has("shared    k (ha)")
+    expect hausa_lines() == (ours, ours) and line("ha", "k") is none
+  })
+}
+
+test "a retired key shares with any checkout, and stays retired" {
+  with_k_renamed(() => {
+    _ = run_expecting(0, "drop 1.0")
+    Peers.translate("k", "ig", zipu)
+    write_texts("phrases/other/en.json", [("n", send)])
+    expect sync("--folder phrases/other") == ["added     n", "shared    n (ig)"]
+    expect line("other/ig", "n") == zipu and status_of("k") == "retired"
+  })
+}
+
+test "a key that's about to get a translation from its link isn't asked about" {
+  with_app(() => {
+    _ = sync()
+    set_english([("n", send)])
+    _ = sync()
+    Peers.translate("send", "ig", zipu)
+    write_texts("phrases/other/en.json", [("n", send)])
+    expect sync("--folder phrases/other") == ["added     n", "shared    n (ig)"]
+  })
+}
+
+test "an older version's key gets the translations once it's linked" {
+  with_k_renamed(() => {
+    // The service only records the English that it first saw for the key.
+    if each(false, true) { support_only("0.8", "old", request) }
+    support_only("0.9", "old", send)
+    _ = sync()
+    expect read_file("phrases/versions/0.9/ha.json") == "\{}\n"
+    expect sync("--rename old=n").first_items(2) == ["renamed   old -> n", "shared    old (ha)"]
+    expect line("versions/0.9/ha", "old") == aika and links() == [`k, n, old: "Send {amount}"`]
+  })
+}
+
 // ## Failures, and runs at the same time
 
 // Leaves a rename, a rewording, an edit and a new translation for the next sync.
@@ -1277,6 +1417,41 @@ test "whatever fails during a sync, running it again finishes the job" {
     if ran.exit_code != 0 { _ = sync() }
     wait(1m)  // A call that was held up may still arrive.
     expect_busy_day_is_synced()
+  })
+}
+
+test "whatever fails during a sync that links and shares, running it again finishes the job" {
+  set_time_limit(120s)
+  with_k_renamed(() => {
+    Peers.translate("k", "ha", ours)
+    set_english([("p", send)])
+    ran = simulate(() => run_command("sync"))
+    if ran.exit_code != 0 { _ = sync() }
+    wait(1m)
+    expect sync().is_empty() and links() == [`k, n, p: "Send {amount}"`]
+    expect line("ha", "p") == ours and line("versions/1.0/ha", "k") == ours
+    for _, row in Peers.stored.phrases {
+      expect row.translations.map(each => each.text) == [aika, ours]
+    }
+  })
+}
+
+test "engineers can rename and unlink at the same time" {
+  set_time_limit(120s)
+  with_k_renamed(() => {
+    Peers.translate("k", "ha", ours)
+    for name in ["ada", "bola"] { write_texts("{name}/en.json", [(name, send)]) }
+    commands = [
+      "sync --folder ada --rename n=ada",
+      "sync --folder bola --rename n=bola",
+      "unlink k",
+    ]
+    runs = simulate(only: [], () => tasks.map_index(commands.size, i => run_command(commands[i])))
+    expect runs.all(ran => ran.exit_code == 0)
+    expect links() == [`ada, bola, n: "Send {amount}"`]
+    expect ["ada", "bola"].all(key => {
+      Peers.stored.phrases[key].translations == Peers.stored.phrases["n"].translations
+    })
   })
 }
 

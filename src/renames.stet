@@ -241,7 +241,10 @@ fn find_late_doubt(
   moved = Set.of(renames.values())
   untranslated = english.filter((key, wording) => {
     is_new = not renames.has(key) and (not previous.has(key) or moved.has(key))
-    is_new and not familiar.has(wording) and not catalog.translated_wordings(key).has(wording)
+    is_new
+      and not familiar.has(wording)
+      and not catalog.translated_wordings(key).has(wording)
+      and not catalog.unshared(key).any(each => each.english == wording)
   })
 
   wanted = Set.of(untranslated.values())

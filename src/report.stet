@@ -19,6 +19,7 @@ pub type Finding =
   | removal_conflict(key: Text, theirs: Text)
   | english_conflict(key: Text, ours: Text, theirs: Text)
   | translation_conflict(Spot, ours: Text, theirs: Text)
+  | shared(Spot)
   | awaits_approval(Spot)
   | stale(Spot)
   | stale_edit(Spot, text: Text)
@@ -56,6 +57,7 @@ pub fn Finding.line(self) -> Text {
     :english_conflict(key, ours, theirs) => "conflict  {key}: {both_sides(ours, theirs)}"
     :translation_conflict(spot, ours, theirs) =>
       "conflict  {spot.label()}: {both_sides(ours, theirs)}"
+    :shared(spot) => "shared    {spot.label()}"
     :awaits_approval(spot) => "edited    {spot.label()}: waiting for a translator's approval"
     :stale_edit(spot, text) => "stale     {spot.label()}: {quote(text)} was for other wording"
     :stale(spot) => "stale     {spot.label()}: only other wording has been translated"

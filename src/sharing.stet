@@ -1,7 +1,8 @@
-// Links a renamed phrase's keys, so that it's only translated once.
-import ./catalog { Catalog, Texts }
+// Links a renamed phrase's keys, and shares their translations, so that it's only translated once.
+import ./catalog { Catalog, Language, Texts }
 import ./failure { Failure }
 import ./renames { Renames }
+import ./report { Finding, Spot }
 
 // Two keys that en.json has with the same English may be a noun and a verb. So this stops a sync if
 // they're in one link for that English.
@@ -59,4 +60,20 @@ fn keeps_english(
 
   catalog.phrases[old_key].english == wording
     or catalog.versions.any((_, shipped) => shipped.get(old_key) == wording)
+}
+
+// Gives each key of a link what the translators have approved under the others. A translation keeps
+// its revision, so that sharing doesn't make it count as later.
+pub fn share(edit catalog: Catalog, edit findings: List<Finding>) {
+  gains = Map.of(catalog.phrases.keys(), key => (key, catalog.unshared(key)))
+  for key, edit phrase in catalog.phrases {
+    gained = gains[key]
+    for language in Language.all {
+      if gained.any(each => each.language == language.name) {
+        findings.push(:shared(Spot { language, key }))
+      }
+    }
+
+    phrase.translations += gained
+  }
 }

@@ -2,7 +2,7 @@
 import json
 import server/scenarios { Peers, read_file, run_command, write_file }
 import ./catalog { Texts }
-import ./fake_service { FakeService, Group, Stored }
+import ./fake_service { Entry, FakeService, Group, Stored }
 import ./main { drafts_of, english_on_service, run_expecting, set_english, with_app }
 
 with scenarios
@@ -265,6 +265,7 @@ fn Story.sync(
 
   check_histories(before, listed)
   memory.check_links(english, before, listed)
+  check_sharing(who, before, listed, ran.stdout)
   expect was_asked or not memory.strands_translations(english, before, listed)
   var conflicts = memory.check_english(english, before, insisted)
   for language in Language.all {
@@ -371,6 +372,9 @@ fn Memory.strands_translations(
     is_new
       and not @synced.values().has(wording)
       and not has_anything_for(stored, key, wording)
+      and reach(links_in(stored), key, wording).all(other => {
+        good_entries(stored, other).all(each => each.english != wording)
+      })
       and departed.any(old_key => {
         english.get(old_key) != wording and has_anything_for(stored, old_key, wording)
       })
@@ -379,6 +383,45 @@ fn Memory.strands_translations(
 
 fn has_anything_for(stored: Stored, key: Str, english: Str) -> Bool {
   stored.phrases.get(key) is some(row) and row.translations.any(each => each.english == english)
+}
+
+fn good_entries(stored: Stored, key: Str) -> List<Entry> {
+  row = stored.phrases.get(key) else return []
+  row.translations.filter(each => each.approved and not each.text.contains(`{extra}`))
+}
+
+// A key gets its old key's history, the good approvals of its links, and drafts of the lines in the
+// app's files. It gets nothing else, and just what comes from a link is listed as shared.
+fn check_sharing(who: Engineer, before: Stored, renames: Map<Text, Text>, output: Str) {
+  var copied = copy Peers.stored
+  for key, edit row in copied.phrases {
+    sources = [key, renames.get(key) else key].filter_map(source => before.phrases.get(source))
+    row.translations = sources.flat_map(source => source.translations)
+  }
+
+  var listed = Set<Text>()
+  for key, row in Peers.stored.phrases {
+    had = copied.phrases[key].translations
+    offered = Wording.all.flat_map(wording => {
+      keys = reach(links_in(copied), key, wording.text).keys()
+      keys
+        .flat_map(other => good_entries(copied, other))
+        .filter(each => each.english == wording.text)
+    })
+
+    expected = Set.of(offered.filter(each => not had.has(each)))
+    gained = row.translations.filter(each => not had.has(each))
+    approved = gained.filter(each => each.approved)
+    expect Set.of(approved) == expected and approved.size == expected.size
+    expect gained.all(each => {
+      each.approved or texts_in("{who.folder}/{each.language}.json").get(key) == each.text
+    })
+
+    for each in expected { listed.add("shared    {key} ({each.language})") }
+  }
+
+  printed = output.lines().filter(line => line.starts_with("shared")).map(line => "{line}")
+  expect printed.sorted() == listed.keys().sorted()
 }
 
 // Every phrase keeps its translations, and a renamed key also gets its old key's.
@@ -614,18 +657,29 @@ fn Story.sync_cut_short(edit self, who: Engineer, files_saved: FilesSaved) {
 
   // If a key's old name has gone to another phrase, the second run also gives it that phrase's
   // translations (README.md, Limits). Any other renamed key only gets the drafts that the first
-  // run sent for its old key, and for the rest it makes no difference.
+  // run sent for its old key, and any approvals that were shared with that key. For the rest it
+  // makes no difference.
   for key, _ in who.english() {
     has_moved_along = renames.get(key) is some(origin) and renames.has(origin)
+    may_gain = has_moved_along or is_passed_an_approval(stored, renames, key)
     var row = copy stored.phrases[key]
     source = stored.phrases[renames.get(key) else key].translations
     row.translations += source.filter(each => not each.approved and not row.translations.has(each))
-    expect has_moved_along or Peers.stored.phrases[key] == row
+    expect may_gain or Peers.stored.phrases[key] == row
     for at, language in Language.all {
       line = who.lines(language).get(key)
-      expect line == finished[at].get(key) or (has_moved_along and line is not none)
+      expect line == finished[at].get(key) or (may_gain and line is not none)
     }
   }
+}
+
+// Whether an old key has an approval that its new key lacks, which copying would bring to this key.
+fn is_passed_an_approval(stored: Stored, renames: Map<Text, Text>, key: Str) -> Bool {
+  renames.any((heir, origin) => stored.phrases[origin].translations.any(each => {
+    each.approved
+      and not stored.phrases[heir].translations.has(each)
+      and reach(links_in(stored), heir, each.english).has(key)
+  }))
 }
 
 // Syncs with the service as it was some events ago, and then undoes that. The sync either stops, or
@@ -825,6 +879,25 @@ test "an edit isn't carried over to new English, and a kept line is an edit like
     :reword_and_keep(:ada, :a, :ask, :ig, each(false, true)),
     :push_cut_short(:ada, 1),
     :rename_over_two_syncs(:ada, :b, :d),
+  ])
+}
+
+test "links and sharing come out right when their sync is cut short" {
+  tell([
+    :rename(:ada, :b, :d),
+    :push(:ada),
+    :translate(:b, :ig, :good),
+    :translate(:d, :ha, :good),
+    each(
+      Event.rename(:ada, :d, :b),
+      :rename(:ada, :d, :a),
+      :rename_and_reword(:ada, :d, :b, :fee),
+      :rename_and_reword(:ada, :d, :a, :fee),
+      :swap(:ada, :d, :a),
+    ),
+    :push_cut_short(:ada, each(0, 3)),
+    :state_earlier_rename(:ada, :d, :a),
+    :unlink(:b),
   ])
 }
 

@@ -211,6 +211,7 @@ pub fn plan(
   renames.check_for_mixups(catalog, renamed, choices.merged)
   sharing.link_renames(edit catalog, previous, checkout.english, renamed)
   var synced = merge_english(edit catalog, checkout, renamed, choices.ours, edit findings)
+  sharing.share(edit catalog, edit findings)
   var files = language_files(catalog, checkout.english)
   earlier = checkout.earlier_english(catalog, renamed)
   check_edits_are_clear(catalog, files, checkout, choices, earlier, renamed)

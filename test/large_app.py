@@ -72,6 +72,21 @@ for version in VERSIONS:
     for language in LANGUAGES:
         assert read(f"versions/{version}/{language}") == translated("old", language)
 
+# Translators correct the Hausa under the new keys, and the Yoruba under the old ones.
+assert len(run("links")) == PHRASES
+for prefix, language in [("new", "ha"), ("old", "yo")]:
+    for key, text in translated(prefix, f"{language} corrected").items():
+        service.translate(key, language, text)
+assert sum(line.startswith("shared") for line in run("sync")) == 2 * PHRASES
+for language in ["ha", "yo"]:
+    assert read(language) == translated("new", f"{language} corrected")
+    for version in VERSIONS:
+        assert read(f"versions/{version}/{language}") == translated("old", f"{language} corrected")
+revision = service.catalog["revision"]
+run("sync", *(word for n in range(PHRASES) for word in ["--rename", f"old.{n}=new.{n}"]))
+assert service.catalog["revision"] == revision
+assert run("unlink", "old.0") == ["unlinked  old.0"] and len(run("links")) == PHRASES - 1
+
 for version in VERSIONS:
     assert statuses("old") == {"legacy"}
     run("drop", version)
@@ -86,7 +101,7 @@ write("yo", translated("new", "mended"))
 assert question.count(" (yo)") == PHRASES and " (ha)" not in question and " (ig)" not in question
 run("sync", *(word for key in english("new") for word in ["--keep", f"ha,ig,yo:{key}"]))
 run("sync")
-assert read("ha") == translated("new", "ha") and read("ig") == translated("new", "edited")
+assert read("ha") == translated("new", "ha corrected") and read("ig") == translated("new", "edited")
 assert read("yo") == translated("new", "mended")
 
 # Every key is removed, and comes back under another name in a later sync.
@@ -96,4 +111,11 @@ write("en", english("late"))
 [question] = run("sync", exit_code=2)
 assert question.count("new.") == PHRASES and question.count("late.") == PHRASES
 run("sync", *(word for n in range(PHRASES) for word in ["--rename", f"new.{n}=late.{n}"]))
-assert read("ha") == translated("late", "ha")
+assert read("ha") == translated("late", "ha corrected")
+
+# Every phrase has the same English, and is then renamed.
+write("en", dict.fromkeys(english("late"), "Done"))
+run("sync")
+write("en", dict.fromkeys(english("done"), "Done"))
+run("sync", *(word for n in range(PHRASES) for word in ["--rename", f"late.{n}=done.{n}"]))
+assert sum(line.endswith('"Done"') for line in run("links")) == PHRASES

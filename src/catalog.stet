@@ -63,8 +63,10 @@ fn Translation.is_draft_for(self, language: Language, english: Str) -> Bool {
   not @approved and @language == language.name and @english == english
 }
 
-fn Translation.is_shareable(self) -> Bool {
-  @approved and Language.from_name(@language) is not none and fits(@english, @text)
+pub spec fn Translation.may_be_shared(self) -> Bool {
+  @approved
+    and (@language == "ha" or @language == "ig" or @language == "yo")
+    and fits(@english, @text)
 }
 
 // Whether the text is fit to stand in for the English, whoever wrote it.
@@ -83,14 +85,15 @@ pub fn Phrase.accepted(self, language: Language, english: Str) -> Text? {
     each => each.is_approved_for(language, english) and fits(english, each.text)
   )
 
-  // No translation that could have been used is later.
+  // No translation that could have been used is later, and a tie doesn't depend on their order.
   claim if result is some(text) {
     any chosen in @translations {
       chosen.text == text
         and chosen.is_approved_for(language, english)
         and every each in @translations {
           if each.is_approved_for(language, english) and fits(english, each.text) {
-            each.revision <= chosen.revision
+            each.revision < chosen.revision
+              or (each.revision == chosen.revision and each.text <= chosen.text)
           }
         }
     }
@@ -124,28 +127,6 @@ pub fn Phrase.refused(self, language: Language, english: Str) -> Text? {
 pub fn Phrase.is_stale(self, language: Language, english: Str) -> Bool {
   approved = @translations.filter(each => each.approved and each.language == language.name)
   not approved.is_empty() and approved.all(each => each.english != english)
-}
-
-// Whether there's some English that each phrase has an approved translation of, in the same
-// language, which the other lacks. Then neither is a revision of the other's.
-pub fn Phrase.disagrees_with(self, other: Phrase) -> Bool {
-  @translations.any(mine => {
-    other.lacks_approval(mine) and other.translations.any(theirs => {
-      theirs.language == mine.language
-        and theirs.english == mine.english
-        and @lacks_approval(theirs)
-    })
-  })
-}
-
-// Whether this is an approved translation, and the phrase has no such approval.
-fn Phrase.lacks_approval(self, wanted: Translation) -> Bool {
-  wanted.approved and not @translations.any(each => {
-    each.approved
-      and each.language == wanted.language
-      and each.english == wanted.english
-      and each.text == wanted.text
-  })
 }
 
 // Whether the history has this text, approved or not, for any wording.
@@ -217,33 +198,105 @@ pub fn Catalog.drafts(self, key: Str, language: Language, english: Str) -> Set<T
   Set.of(drafts.map(each => each.text))
 }
 
+// Whether the key, or one that's linked to it for the entry's English, has this entry.
+pub spec fn Catalog.link_has_entry(self, key: Str, entry: Translation) -> Bool {
+  any other: Text {
+    @links.are_linked(key, other, entry.english) and @has_entry(other, entry)
+  }
+}
+
 // Returns the translations that the key lacks, and that a key in one of its links has for that
 // link's English.
-pub fn Catalog.linked_translations(self, key: Str) -> List<Translation> {
-  own = @phrases.get(key) else return []
-  var found = List<Translation>()
-  for english in @links.wordings_of(key) {
-    for other in @links.keys_with(key, english) {
-      if other == key { continue }
-      theirs = @phrases.get(other) else continue
-      for each in theirs.translations {
-        if each.english == english and not own.translations.has(each) { found.push_unique(each) }
+fn Catalog.linked_translations(self, key: Str) -> List<Translation> {
+  claim every each: Translation {
+    result.has(each) == (@link_has_entry(key, each) and not @has_entry(key, each))
+  }
+
+  var found = Set<Translation>()
+  wordings = @links.wordings_of(key)
+  for at, english in wordings {
+    invariant every each: Translation {
+      found.has(each)
+        == (wordings[..at].has(each.english)
+          and @link_has_entry(key, each)
+          and not @has_entry(key, each))
+    }
+
+    spec earlier = found
+    keys = @links.keys_with(key, english)
+    for other in keys {
+      invariant every each: Translation {
+        found.has(each)
+          == (earlier.has(each)
+            or (each.english == english
+              and not @has_entry(key, each)
+              and any done in keys { not _rest.has(done) and @has_entry(done, each) }))
       }
+
+      if other == key { continue }
+      found.extend(@only_under(other, key, english))
     }
   }
 
-  found
+  found.into_list()
+}
+
+// Returns the translations of this English that one key has and the other lacks.
+fn Catalog.only_under(self, key: Str, other: Str, english: Str) -> List<Translation> {
+  claim every each: Translation {
+    result.has(each)
+      == (each.english == english and @has_entry(key, each) and not @has_entry(other, each))
+  }
+
+  known = @history(other)
+  @history(key).filter(each => each.english == english and not known.has(each))
+}
+
+fn Catalog.history(self, key: Str) -> [Translation] {
+  (@phrases.get(key) else return []).translations
 }
 
 // Returns those of them that a sync gives to the key.
 pub fn Catalog.unshared(self, key: Str) -> List<Translation> {
-  @linked_translations(key).filter(each => each.is_shareable())
+  claim every each: Translation {
+    result.has(each)
+      == (each.may_be_shared() and @link_has_entry(key, each) and not @has_entry(key, each))
+  }
+
+  @linked_translations(key).filter(each => {
+    each.approved
+      and Language.from_name(each.language) is not none
+      and fits(each.english, each.text)
+  })
 }
 
-// Returns the phrase as if it had all of its links' translations.
-pub fn Catalog.pooled(self, key: Str) -> Phrase? {
-  own = try @phrases.get(key)
-  Phrase { ..own, translations: own.translations + @linked_translations(key) }
+// Returns the key's own translations, and those of its links.
+pub fn Catalog.pooled(self, key: Str) -> List<Translation> {
+  claim every each: Translation { result.has(each) == @link_has_entry(key, each) }
+
+  @history(key) + @linked_translations(key)
+}
+
+// Whether there's some English that each history has an approved translation of, in the same
+// language, which the other lacks. Then neither is a revision of the other's.
+pub fn disagree(own: [Translation], other: [Translation]) -> Bool {
+  own.any(mine => {
+    lacks_approval(other, mine) and other.any(theirs => {
+      theirs.language == mine.language
+        and theirs.english == mine.english
+        and lacks_approval(own, theirs)
+    })
+  })
+}
+
+// Whether this is an approved translation, and the history has no such approval.
+fn lacks_approval(history: [Translation], wanted: Translation) -> Bool {
+  wanted.approved and not history.any(each => {
+    each.approved
+      and each.language == wanted.language
+      and each.english == wanted.english
+      and each.text == wanted.text
+  })
 }
 
 // Returns each wording that the key has a translation or a draft of, in one of the app's languages.
@@ -299,6 +352,31 @@ pub spec fn Catalog.has_approved(
   text: Str,
 ) -> Bool {
   @phrases.get(key) is some(phrase) and phrase.has_approved(language, english, text)
+}
+
+// The same for the key, or any that's linked to it for this English.
+pub spec fn Catalog.link_has_approved(
+  self,
+  key: Str,
+  language: Language,
+  english: Str,
+  text: Str,
+) -> Bool {
+  any other: Text {
+    @links.are_linked(key, other, english) and @has_approved(other, language, english, text)
+  }
+}
+
+// Whether, of any two texts that are each approved in one key's link, at least one is in both.
+pub spec fn Catalog.links_agree(self, key: Str, other: Str) -> Bool {
+  opaque
+  every language: Language, english: Text, mine: Text, theirs: Text {
+    if @link_has_approved(key, language, english, mine)
+        and @link_has_approved(other, language, english, theirs) {
+      @link_has_approved(other, language, english, mine)
+        or @link_has_approved(key, language, english, theirs)
+    }
+  }
 }
 
 // Whether the key now has every translation that the other key had before.
@@ -386,18 +464,70 @@ pub proof fn history_keeps_a_phrase_translated(
   }
 }
 
-// Of two texts, one from each phrase, at least one is approved for both.
-pub proof fn agreeing_phrases_share_one(
+pub proof fn agreeing_pools_show_that_links_agree(
+  catalog: Catalog,
+  key: Str,
+  other: Str,
+  own: [Translation],
+  others: [Translation],
+) {
+  require every each: Translation { own.has(each) == catalog.link_has_entry(key, each) }
+  require every each: Translation { others.has(each) == catalog.link_has_entry(other, each) }
+  require own.size <= Size.max_items(), others.size <= Size.max_items()
+  claim disagree(own, others) or catalog.links_agree(key, other)
+
+  if not disagree(own, others) {
+    prove every language: Language, english: Text, mine: Text, theirs: Text {
+      if catalog.link_has_approved(key, language, english, mine)
+          and catalog.link_has_approved(other, language, english, theirs) {
+        catalog.link_has_approved(other, language, english, mine)
+          or catalog.link_has_approved(key, language, english, theirs)
+      }
+    } by {
+      pool_has_the_links_approvals(catalog, key, own, language, english, mine)
+      pool_has_the_links_approvals(catalog, key, own, language, english, theirs)
+      pool_has_the_links_approvals(catalog, other, others, language, english, mine)
+      pool_has_the_links_approvals(catalog, other, others, language, english, theirs)
+    }
+  }
+}
+
+proof fn pool_has_the_links_approvals(
+  catalog: Catalog,
+  key: Str,
+  pool: [Translation],
+  language: Language,
+  english: Str,
+  text: Str,
+) {
+  require every each: Translation { pool.has(each) == catalog.link_has_entry(key, each) }
+  claim catalog.link_has_approved(key, language, english, text) == any each in pool {
+    each.is_approved_for(language, english) and each.text == text
+  }
+
+  prove every each in pool { catalog.link_has_entry(key, each) }
+  prove every other, phrase in catalog.phrases {
+    every each in phrase.translations {
+      if catalog.links.are_linked(key, other, each.english) { pool.has(each) }
+    }
+  } by {
+    prove if catalog.links.are_linked(key, other, each.english) {
+      catalog.link_has_entry(key, each)
+    }
+  }
+}
+
+pub proof fn same_approvals_give_the_same_line(
   own: Phrase,
   other: Phrase,
   language: Language,
   english: Str,
-  mine: Str,
-  theirs: Str,
 ) {
-  claim if not own.disagrees_with(other)
-      and own.has_approved(language, english, mine)
-      and other.has_approved(language, english, theirs) {
-    other.has_approved(language, english, mine) or own.has_approved(language, english, theirs)
+  require every each: Translation {
+    if each.may_be_shared() and each.english == english {
+      own.translations.has(each) == other.translations.has(each)
+    }
   }
+
+  claim own.accepted(language, english) == other.accepted(language, english)
 }

@@ -1,6 +1,9 @@
 // Tells a renamed key from a new or reworded one, and takes its translations along.
-import ./catalog { Catalog, Language, Texts, Translation }
+import ./catalog {
+  Catalog, Language, Texts, Translation, agreeing_pools_show_that_links_agree, disagree,
+}
 import ./failure { Failure }
+import ./links { Links }
 
 // The old key for each new key.
 pub type Renames = Map<Text, Text>
@@ -270,20 +273,40 @@ fn find_late_doubt(
 pub fn check_for_mixups(catalog: Catalog, renames: Renames, merged: Set<Text>) {
   claim succeeds
     == every key, old_key in renames { merged.has(key) or not would_mix(catalog, key, old_key) }
+  claim if succeeds {
+    every key, old_key in renames { merged.has(key) or catalog.links_agree(key, old_key) }
+  }
 
-  mixed = renames.filter((key, old_key) => not merged.has(key) and would_mix(catalog, key, old_key))
+  var mixed = List<Text>()
+  for key, old_key in renames {
+    invariant mixed.is_empty() == every done, from in renames {
+      _rest.has(done) or merged.has(done) or not would_mix(catalog, done, from)
+    }
+
+    invariant if mixed.is_empty() {
+      every done, from in renames {
+        _rest.has(done) or merged.has(done) or catalog.links_agree(done, from)
+      }
+    }
+
+    if not merged.has(key) and would_mix(catalog, key, old_key) { mixed.push(key) }
+  }
+
   if mixed.is_empty() { return }
   fail Failure.bad_input(
-    "each of [{mixed.keys().join(", ")}] has other translations of the same English than its old key. "
+    "each of [{mixed.join(", ")}] has other translations of the same English than its old key. "
       + "Rename to a key that has never been used, or pass --merge KEY to let the latest one win"
   )
 }
 
 // Each side counts its links' approvals. So keys that are linked for an English agree about it.
 fn would_mix(catalog: Catalog, key: Str, old_key: Str) -> Bool {
-  catalog.pooled(key) is some(own)
-    and catalog.pooled(old_key) is some(source)
-    and own.disagrees_with(source)
+  claim result or catalog.links_agree(key, old_key)
+
+  own = catalog.pooled(key)
+  inherited = catalog.pooled(old_key)
+  proof agreeing_pools_show_that_links_agree(catalog, key, old_key, own, inherited)
+  disagree(own, inherited)
 }
 
 pub proof fn unmixed_keys_only_revise(
@@ -294,44 +317,56 @@ pub proof fn unmixed_keys_only_revise(
   old_key: Str,
 ) {
   require approves_nothing_new(now, before, renames), renames.get(key) == old_key
-  claim would_mix(before, key, old_key) or only_revises(now, before, key, old_key)
+  require only_renames_link(now.links, before.links, renames)
+  claim if before.links_agree(key, old_key) { only_revises(now, before, renames, key, old_key) }
 
-  if not would_mix(before, key, old_key) {
+  if before.links_agree(key, old_key) {
     prove every language: Language, english: Text, was: Text, text: Text {
-      if (before.has_approved(key, language, english, was)
-            or before.has_approved(old_key, language, english, was))
-          and now.has_approved(key, language, english, text) {
+      if (before.link_has_approved(key, language, english, was)
+            or before.link_has_approved(old_key, language, english, was))
+          and now.has_approved(key, language, english, text)
+          and not is_linked_to_another_rename(now.links, renames, key, english) {
         one_has_both(before, key, old_key, language, english, was, text)
       }
     } by {
-      prove if now.has_approved(key, language, english, text) {
-        before.has_approved(key, language, english, text)
-          or before.has_approved(old_key, language, english, text)
-      }
-
-      if before.phrases.get(key) is some(own) and before.phrases.get(old_key) is some(source) {
-        catalog.agreeing_phrases_share_one(own, source, language, english, was, text)
-        catalog.agreeing_phrases_share_one(own, source, language, english, text, was)
+      prove if now.has_approved(key, language, english, text)
+          and not is_linked_to_another_rename(now.links, renames, key, english) {
+        before.link_has_approved(key, language, english, text)
+          or before.link_has_approved(old_key, language, english, text)
       }
     }
   }
 }
 
-// Whether what's shown for the new key is what each of the two keys showed for that English, or a
-// revision of it. A text only counts as a revision if one key has had both, since two phrases with
-// the same English may need different translations.
-pub spec fn only_revises(now: Catalog, before: Catalog, key: Str, old_key: Str) -> Bool {
+// Whether what's shown for the new key is what each of the two sides had for that English, or a
+// revision of it. A side is a key and its link. A text only counts as a revision if one side has
+// had both, since two phrases with the same English may need different translations.
+pub spec fn only_revises(
+  now: Catalog,
+  before: Catalog,
+  renames: Renames,
+  key: Str,
+  old_key: Str,
+) -> Bool {
   opaque
-  every language: Language, english: Text {
-    if now.accepted(key, language, english) is some(text) {
-      (if before.accepted(key, language, english) is some(was) {
-        one_has_both(before, key, old_key, language, english, was, text)
-      })
-        and (if before.accepted(old_key, language, english) is some(was) {
-          one_has_both(before, key, old_key, language, english, was, text)
-        })
+  every language: Language, english: Text, was: Text {
+    if now.accepted(key, language, english) is some(text)
+        and (before.link_has_approved(key, language, english, was)
+          or before.link_has_approved(old_key, language, english, was)) {
+      one_has_both(before, key, old_key, language, english, was, text)
+        or is_linked_to_another_rename(now.links, renames, key, english)
     }
   }
+}
+
+// Two renames into one link aren't compared with each other (README.md, Limits).
+spec fn is_linked_to_another_rename(
+  links: Links,
+  renames: Renames,
+  key: Str,
+  english: Str,
+) -> Bool {
+  any other, _ in renames { other != key and links.are_linked(key, other, english) }
 }
 
 spec fn one_has_both(
@@ -343,31 +378,71 @@ spec fn one_has_both(
   first: Str,
   second: Str,
 ) -> Bool {
-  (catalog.has_approved(key, language, english, first)
-      and catalog.has_approved(key, language, english, second))
-    or (catalog.has_approved(old_key, language, english, first)
-      and catalog.has_approved(old_key, language, english, second))
+  (catalog.link_has_approved(key, language, english, first)
+      and catalog.link_has_approved(key, language, english, second))
+    or (catalog.link_has_approved(old_key, language, english, first)
+      and catalog.link_has_approved(old_key, language, english, second))
 }
 
-// Whether each approval in the catalog was there before, for the same key or for its old key.
+// Whether every link has lasted, and a key has only joined one by a rename of it or of its own
+// link.
+pub spec fn only_renames_link(now: Links, before: Links, renames: Renames) -> Bool {
+  every first: Text, second: Text, english: Text {
+    if before.are_linked(first, second, english) {
+      now.are_linked(first, second, english)
+    } else {
+      not now.are_linked(first, second, english) or any key, old_key in renames {
+        now.are_linked(first, key, english)
+          and (before.are_linked(key, second, english)
+            or before.are_linked(old_key, second, english))
+      }
+    }
+  }
+}
+
+// Whether the key had this entry before, or its old key did.
+pub spec fn inherits(before: Catalog, renames: Renames, key: Str, entry: Translation) -> Bool {
+  before.has_entry(key, entry)
+    or (renames.get(key) is some(old_key) and before.has_entry(old_key, entry))
+}
+
+// The same, or else the entry may be shared, and that holds for a key that's linked for its
+// English.
+pub spec fn is_accounted_for(
+  links: Links,
+  before: Catalog,
+  renames: Renames,
+  key: Str,
+  entry: Translation,
+) -> Bool {
+  inherits(before, renames, key, entry)
+    or (entry.may_be_shared() and any other: Text {
+      links.are_linked(key, other, entry.english) and inherits(before, renames, other, entry)
+    })
+}
+
+// Whether each approval in the catalog was there before, for the same key, its old key or its link.
 pub spec fn approves_nothing_new(now: Catalog, before: Catalog, renames: Renames) -> Bool {
   every key, phrase in now.phrases {
     every each in phrase.translations {
-      not each.approved
-        or before.has_entry(key, each)
-        or (renames.get(key) is some(old_key) and before.has_entry(old_key, each))
+      not each.approved or is_accounted_for(now.links, before, renames, key, each)
     }
   }
 }
 
 // The same for every translation, approved or not.
+pub spec fn only_copies_or_shares(now: Catalog, before: Catalog, renames: Renames) -> Bool {
+  opaque
+  every key, phrase in now.phrases {
+    every each in phrase.translations { is_accounted_for(now.links, before, renames, key, each) }
+  }
+}
+
+// Whether each translation was there before, for the same key or for its old key.
 pub spec fn only_copies(now: Catalog, before: Catalog, renames: Renames) -> Bool {
   opaque
   every key, phrase in now.phrases {
-    every each in phrase.translations {
-      before.has_entry(key, each)
-        or (renames.get(key) is some(old_key) and before.has_entry(old_key, each))
-    }
+    every each in phrase.translations { inherits(before, renames, key, each) }
   }
 }
 
@@ -376,7 +451,6 @@ pub spec fn only_copies(now: Catalog, before: Catalog, renames: Renames) -> Bool
 // if an old key is also a new one, what it got the first time is passed on (README.md, Limits).
 pub fn carry_translations(edit catalog: Catalog, renames: Renames) {
   claim catalog.keeps_translations_of(old catalog)
-  claim approves_nothing_new(catalog, old catalog, renames)
   claim only_copies(catalog, old catalog, renames)
   claim every key, was in (old catalog).phrases {
     catalog.phrases.get(key) is some(now)
@@ -391,7 +465,6 @@ pub fn carry_translations(edit catalog: Catalog, renames: Renames) {
   before = copy catalog.phrases  // When keys swap, each has to get what the other had before.
   for key, edit phrase in catalog.phrases {
     invariant catalog.keeps_translations_of(old catalog)
-    invariant approves_nothing_new(catalog, old catalog, renames)
     invariant only_copies(catalog, old catalog, renames)
     invariant every done, _ in before {
       if not _rest.has(done) and renames.get(done) is some(from) {

@@ -1,5 +1,5 @@
 // Links a renamed phrase's keys, and shares their translations, so that it's only translated once.
-import ./catalog { Catalog, Language, Texts }
+import ./catalog { Catalog, Language, Texts, Translation }
 import ./failure { Failure }
 import ./renames { Renames }
 import ./report { Finding, Spot }
@@ -23,6 +23,8 @@ pub fn check_for_twins(catalog: Catalog, english: Texts) {
 // Links the two keys of each rename that keeps its English, unless that would make twins.
 // `previous` is the English of the last sync.
 pub fn link_renames(edit catalog: Catalog, previous: Texts, english: Texts, renamed: Renames) {
+  claim renames.only_renames_link(catalog.links, (old catalog).links, renamed)
+
   plain = renamed.filter((key, old_key) => keeps_english(catalog, previous, english, key, old_key))
 
   // How many renames would link each key, for each English.
@@ -40,7 +42,11 @@ pub fn link_renames(edit catalog: Catalog, previous: Texts, english: Texts, rena
       and catalog.links.keys_with(old_key, wording).all(source => english.get(source) != wording)
   })
 
-  for key, old_key in linking { catalog.links.join(english[key], [old_key, key]) }
+  for key, old_key in linking {
+    invariant renames.only_renames_link(catalog.links, (old catalog).links, renamed)
+
+    catalog.links.join(english[key], [old_key, key])
+  }
 }
 
 // Whether the old key stood for the English that the new key has. A rename may be stated long after
@@ -65,9 +71,30 @@ fn keeps_english(
 // Gives each key of a link what the translators have approved under the others. A translation keeps
 // its revision, so that sharing doesn't make it count as later.
 pub fn share(edit catalog: Catalog, edit findings: List<Finding>) {
-  gains = Map.of(catalog.phrases.keys(), key => (key, catalog.unshared(key)))
+  claim catalog.keeps_translations_of(old catalog)
+  claim only_shares(catalog, old catalog)
+  claim is_in_step(catalog) by { sharing_puts_keys_in_step(catalog, old catalog) }
+  claim every key, was in (old catalog).phrases {
+    catalog.phrases.get(key) is some(now)
+      and now.english == was.english
+      and now.status == was.status
+  }
+
+  before = copy catalog
   for key, edit phrase in catalog.phrases {
-    gained = gains[key]
+    invariant catalog.keeps_translations_of(old catalog)
+    invariant every done, now in catalog.phrases {
+      (old catalog).phrases.get(done) is some(was)
+        and if _rest.has(done) {
+          identical(now, was)
+        } else {
+          every each: Translation {
+            now.translations.has(each) == is_due(old catalog, done, each)
+          }
+        }
+    }
+
+    gained = before.unshared(key)
     for language in Language.all {
       if gained.any(each => each.language == language.name) {
         findings.push(:shared(Spot { language, key }))
@@ -75,5 +102,66 @@ pub fn share(edit catalog: Catalog, edit findings: List<Finding>) {
     }
 
     phrase.translations += gained
+  }
+}
+
+// Whether the key has this entry, or it may be shared and the key's link for its English has it.
+spec fn is_due(catalog: Catalog, key: Str, entry: Translation) -> Bool {
+  catalog.has_entry(key, entry) or (entry.may_be_shared() and catalog.link_has_entry(key, entry))
+}
+
+// Whether each key has exactly what it was due.
+pub spec fn only_shares(now: Catalog, before: Catalog) -> Bool {
+  (every key, _ in before.phrases { now.phrases.has(key) }) and every key, phrase in now.phrases {
+    before.phrases.has(key)
+      and every each: Translation { phrase.translations.has(each) == is_due(before, key, each) }
+  }
+}
+
+// Whether a link's keys all have the same accepted translation of its English, or all have none.
+pub spec fn is_in_step(catalog: Catalog) -> Bool {
+  opaque
+  every key: Text, other: Text, language: Language, english: Text {
+    if catalog.links.are_linked(key, other, english)
+        and catalog.phrases.has(key)
+        and catalog.phrases.has(other) {
+      catalog.accepted(key, language, english) == catalog.accepted(other, language, english)
+    }
+  }
+}
+
+proof fn sharing_puts_keys_in_step(now: Catalog, before: Catalog) {
+  require only_shares(now, before), identical(now.links, before.links)
+  claim is_in_step(now)
+
+  prove every key: Text, other: Text, language: Language, english: Text {
+    if now.links.are_linked(key, other, english)
+        and now.phrases.has(key)
+        and now.phrases.has(other) {
+      now.accepted(key, language, english) == now.accepted(other, language, english)
+    }
+  } by {
+    if now.links.are_linked(key, other, english)
+        and now.phrases.get(key) is some(own)
+        and now.phrases.get(other) is some(theirs) {
+      prove every each: Translation {
+        if each.may_be_shared() and each.english == english {
+          own.translations.has(each) == theirs.translations.has(each)
+        }
+      }
+
+      catalog.same_approvals_give_the_same_line(own, theirs, language, english)
+    }
+  }
+}
+
+pub proof fn drafts_leave_keys_in_step(now: Catalog, before: Catalog) {
+  require is_in_step(before), now.only_adds_drafts_to(before), identical(now.links, before.links)
+  claim is_in_step(now)
+
+  prove every key: Text, language: Language, english: Text {
+    now.accepted(key, language, english) == before.accepted(key, language, english)
+  } by {
+    catalog.drafts_change_nothing_accepted(now, before, key, language, english)
   }
 }

@@ -7,6 +7,7 @@ import ./edits
 import ./english
 import ./failure { Failure }
 import ./language_file { LanguageFile }
+import ./links { Links }
 import ./renames { Renames }
 import ./report { Finding, Spot }
 import ./sharing
@@ -127,9 +128,17 @@ pub fn plan(
   // Unless it's told to, a rename puts no other phrase's translation in the app or in a version.
   claim if succeeds {
     every key, old_key in checkout.renames(choices) {
-      choices.merged.has(key) or renames.only_revises(catalog, old catalog, key, old_key)
+      choices.merged.has(key)
+        or renames.only_revises(catalog, old catalog, checkout.renames(choices), key, old_key)
     }
   }
+
+  // Links last, only renames make them, and their keys end up with the same translations.
+  claim if succeeds {
+    renames.only_renames_link(catalog.links, (old catalog).links, checkout.renames(choices))
+  }
+
+  claim if succeeds { sharing.is_in_step(catalog) }
 
   // The app has a file for each language, with a line for each phrase that's translated.
   claim if succeeds {
@@ -166,14 +175,21 @@ pub fn plan(
   // Nobody is shown a draft from the service, or its translation of other wording.
   claim if succeeds {
     every file in result.files {
-      has_only_approved_or_edited(file, old catalog, checkout, choices, checkout.renames(choices))
+      has_only_approved_or_edited(
+        file,
+        old catalog,
+        catalog.links,
+        checkout,
+        choices,
+        checkout.renames(choices),
+      )
     }
   }
 
   claim if succeeds {
     every _, files in result.version_files {
       every file in files {
-        has_only_approved(file, old catalog, checkout.renames(choices))
+        has_only_approved(file, old catalog, catalog.links, checkout.renames(choices))
       }
     }
   }
@@ -181,11 +197,18 @@ pub fn plan(
   // No line is carried over to changed English, unless --keep says so for its key and language.
   claim if succeeds {
     every file in result.files {
-      carries_nothing_over(file, old catalog, checkout, choices, checkout.renames(choices))
+      carries_nothing_over(
+        file,
+        old catalog,
+        catalog.links,
+        checkout,
+        choices,
+        checkout.renames(choices),
+      )
     }
   }
 
-  // Only translators approve.
+  // Only translators approve, and an approval is only shared within a link for its English.
   claim if succeeds {
     renames.approves_nothing_new(catalog, old catalog, checkout.renames(choices))
   }
@@ -209,9 +232,7 @@ pub fn plan(
   }
 
   renames.check_for_mixups(catalog, renamed, choices.merged)
-  sharing.link_renames(edit catalog, previous, checkout.english, renamed)
   var synced = merge_english(edit catalog, checkout, renamed, choices.ours, edit findings)
-  sharing.share(edit catalog, edit findings)
   var files = language_files(catalog, checkout.english)
   earlier = checkout.earlier_english(catalog, renamed)
   check_edits_are_clear(catalog, files, checkout, choices, earlier, renamed)
@@ -219,6 +240,8 @@ pub fn plan(
   synced.translations =
     merge_edits(edit catalog, edit files, checkout, choices, earlier, renamed, edit findings)
 
+  proof sharing.drafts_leave_keys_in_step(catalog, carried)
+  prove renames.approves_nothing_new(catalog, old catalog, renamed)
   prove every key, old_key in renamed {
     checkout.english.get(key) is some(wording) and every file in files {
       if (old catalog).accepted(old_key, file.language, wording) is not none { file.lines.has(key) }
@@ -236,13 +259,13 @@ pub fn plan(
   }
 
   prove every key, old_key in renamed {
-    choices.merged.has(key) or renames.only_revises(catalog, old catalog, key, old_key)
+    choices.merged.has(key) or renames.only_revises(catalog, old catalog, renamed, key, old_key)
   } by {
     renames.unmixed_keys_only_revise(catalog, old catalog, renamed, key, old_key)
   }
 
   prove every file in files {
-    carries_nothing_over(file, old catalog, checkout, choices, renamed)
+    carries_nothing_over(file, old catalog, catalog.links, checkout, choices, renamed)
   } by {
     clear_lines_are_not_carried_over(
       file,
@@ -257,13 +280,13 @@ pub fn plan(
 
   version_files = files_of_versions(catalog)
   prove every file in files {
-    has_only_approved_or_edited(file, old catalog, checkout, choices, renamed)
+    has_only_approved_or_edited(file, old catalog, catalog.links, checkout, choices, renamed)
   } by {
     accepted_lines_were_approved(file, catalog, old catalog, checkout, choices, renamed)
   }
 
   prove every _, written in version_files {
-    every file in written { has_only_approved(file, old catalog, renamed) }
+    every file in written { has_only_approved(file, old catalog, catalog.links, renamed) }
   } by {
     accepted_lines_were_approved(file, catalog, old catalog, checkout, choices, renamed)
   }
@@ -285,17 +308,26 @@ fn merge_english(
 ) -> Synced {
   claim catalog.keeps_translations_of(old catalog)
   claim renames.approves_nothing_new(catalog, old catalog, renamed)
-  claim renames.only_copies(catalog, old catalog, renamed)
+  claim renames.only_copies_or_shares(catalog, old catalog, renamed)
+  claim renames.only_renames_link(catalog.links, (old catalog).links, renamed)
+  claim sharing.is_in_step(catalog)
   claim english.has_merged(catalog, old catalog, checkout.synced.base(), checkout.english, forced)
   claim result.follows(checkout.synced.base(), checkout.english, catalog)
   claim every key, old_key in renamed {
     if checkout.english.has(key) { catalog.has_history_of(key, old catalog, old_key) }
   }
 
+  // Linking comes first, since it goes by the English that the service had for each old key.
+  sharing.link_renames(edit catalog, checkout.synced.english, checkout.english, renamed)
   base = checkout.synced.base()
   next_base = english.merge(edit catalog, base, checkout.english, forced, edit findings)
   renames.carry_translations(edit catalog, renamed)
   report_renames(renamed, edit findings)
+  spec copied = catalog
+  prove copied.keeps_translations_of(old catalog)
+  prove renames.only_copies(copied, old catalog, renamed)
+  sharing.share(edit catalog, edit findings)
+  proof copies_may_be_shared(catalog, copied, old catalog, renamed)
   Synced.of(checkout.english, next_base)
 }
 

@@ -19,35 +19,45 @@ spec fn has_only_accepted_or_edited(
   }
 }
 
-// Whether the translators had approved this line for the file's English, under its key or old key.
+// Whether the translators had approved this line for the file's English, under its key or one
+// that's linked to it for that English, or under such a key's old key.
 spec fn was_approved(
   catalog: Catalog,
+  links: Links,
   renamed: Renames,
   file: LanguageFile,
   key: Str,
   text: Str,
 ) -> Bool {
-  file.english.get(key) is some(wording)
-    and (catalog.has_approved(key, file.language, wording, text)
-      or (renamed.get(key) is some(old_key)
-        and catalog.has_approved(old_key, file.language, wording, text)))
+  file.english.get(key) is some(wording) and any source: Text {
+    links.are_linked(key, source, wording)
+      and (catalog.has_approved(source, file.language, wording, text)
+        or (renamed.get(source) is some(old_key)
+          and catalog.has_approved(old_key, file.language, wording, text)))
+  }
 }
 
-spec fn has_only_approved(file: LanguageFile, catalog: Catalog, renamed: Renames) -> Bool {
+spec fn has_only_approved(
+  file: LanguageFile,
+  catalog: Catalog,
+  links: Links,
+  renamed: Renames,
+) -> Bool {
   opaque
-  every key, text in file.lines { was_approved(catalog, renamed, file, key, text) }
+  every key, text in file.lines { was_approved(catalog, links, renamed, file, key, text) }
 }
 
 spec fn has_only_approved_or_edited(
   file: LanguageFile,
   catalog: Catalog,
+  links: Links,
   checkout: Checkout,
   choices: Choices,
   renamed: Renames,
 ) -> Bool {
   opaque
   every key, text in file.lines {
-    was_approved(catalog, renamed, file, key, text)
+    was_approved(catalog, links, renamed, file, key, text)
       or checkout.local(file.language, choices).wrote(key, renamed, text)
   }
 }
@@ -61,15 +71,15 @@ proof fn accepted_lines_were_approved(
   renamed: Renames,
 ) {
   require renames.approves_nothing_new(now, before, renamed)
-  claim if file.is_from(now) { has_only_approved(file, before, renamed) }
+  claim if file.is_from(now) { has_only_approved(file, before, now.links, renamed) }
   claim if has_only_accepted_or_edited(file, now, checkout, choices, renamed) {
-    has_only_approved_or_edited(file, before, checkout, choices, renamed)
+    has_only_approved_or_edited(file, before, now.links, checkout, choices, renamed)
   }
 
   prove every key, text in file.lines {
     file.english.get(key) is some(wording)
       and (now.accepted(key, file.language, wording) != text
-        or was_approved(before, renamed, file, key, text))
+        or was_approved(before, now.links, renamed, file, key, text))
   }
 }
 
@@ -78,6 +88,7 @@ proof fn accepted_lines_were_approved(
 spec fn carries_nothing_over(
   file: LanguageFile,
   catalog: Catalog,
+  links: Links,
   checkout: Checkout,
   choices: Choices,
   renamed: Renames,
@@ -89,6 +100,7 @@ spec fn carries_nothing_over(
     file.english.get(key) is some(wording)
       and (catalog.records(key, file.language, wording, text)
         or catalog.records(old_key, file.language, wording, text)
+        or was_approved(catalog, links, renamed, file, key, text)
         or local.kept.has(key)
         or local.wrote_for(file.english, checkout.synced.english, key, old_key, text))
   }
@@ -117,11 +129,18 @@ proof fn clear_lines_are_not_carried_over(
   earlier: Texts,
   renamed: Renames,
 ) {
-  require renames.only_copies(now, before, renamed)
+  require renames.only_copies_or_shares(now, before, renamed)
   require has_only_clear_lines(file, now, checkout, choices, earlier, renamed)
   require every key, wording in checkout.synced.english { earlier.get(key) == wording }
   require every key, _ in file.english { earlier.get(key) == checkout.synced.english.get(key) }
-  claim carries_nothing_over(file, before, checkout, choices, renamed)
+  claim carries_nothing_over(file, before, now.links, checkout, choices, renamed)
+}
+
+proof fn copies_may_be_shared(now: Catalog, copied: Catalog, before: Catalog, renamed: Renames) {
+  require renames.only_copies(copied, before, renamed)
+  require sharing.only_shares(now, copied), identical(now.links, copied.links)
+  claim renames.only_copies_or_shares(now, before, renamed)
+  claim renames.approves_nothing_new(now, before, renamed)
 }
 
 spec fn Synced.agreed(self, key: Str) -> Text? {

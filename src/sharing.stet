@@ -1,21 +1,38 @@
 // Links a renamed phrase's keys, and shares their translations, so that it's only translated once.
 import ./catalog { Catalog, Language, Texts, Translation }
 import ./failure { Failure }
+import ./links { Links }
 import ./renames { Renames }
 import ./report { Finding, Spot }
 
-// Two keys that en.json has with the same English may be a noun and a verb. So this stops a sync if
-// they're in one link for that English.
-pub fn check_for_twins(catalog: Catalog, english: Texts) {
-  var twins = List<Text>()
-  for link in catalog.links.list() {
-    in_use = link.keys.filter(key => english.get(key) == link.english)
-    if in_use.size > 1 { twins.push("[{in_use.join(", ")}]") }
+// Twins are two keys that en.json has with the same English, in one link for that English. They may
+// be a noun and a verb, which need different translations.
+pub spec fn has_no_twins(links: Links, english: Texts) -> Bool {
+  every key, wording in english {
+    every other: Text {
+      if links.are_linked(key, other, wording) and english.get(other) == wording { other == key }
+    }
+  }
+}
+
+pub fn check_for_twins(links: Links, english: Texts) {
+  claim succeeds == has_no_twins(links, english)
+
+  var twins = Set<Text>()
+  for key, wording in english {
+    invariant twins.is_empty() == every done, text in english {
+      _rest.has(done) or every other: Text {
+        if links.are_linked(done, other, text) and english.get(other) == text { other == done }
+      }
+    }
+
+    in_use = links.keys_with(key, wording).filter(other => english.get(other) == wording)
+    if in_use.any(other => other != key) { twins.add("[{in_use.keys().sorted().join(", ")}]") }
   }
 
   if twins.is_empty() { return }
   fail Failure.bad_input(
-    "en.json has the same English for the linked keys {twins.join(" and ")}. "
+    "en.json has the same English for the linked keys {twins.keys().join(" and ")}. "
       + "Keep one key for a phrase, or run unlink KEY if they're different phrases"
   )
 }
@@ -24,29 +41,47 @@ pub fn check_for_twins(catalog: Catalog, english: Texts) {
 // `previous` is the English of the last sync.
 pub fn link_renames(edit catalog: Catalog, previous: Texts, english: Texts, renamed: Renames) {
   claim renames.only_renames_link(catalog.links, (old catalog).links, renamed)
+  claim if has_no_twins((old catalog).links, english) { has_no_twins(catalog.links, english) }
 
   plain = renamed.filter((key, old_key) => keeps_english(catalog, previous, english, key, old_key))
-
-  // How many renames would link each key, for each English.
-  var takers = Map<(Text, Text), Int>()
+  contested = contested_keys(catalog.links, english, plain)
   for key, old_key in plain {
-    wording = english[key]
-    for source in catalog.links.keys_with(old_key, wording) { takers.increment((source, wording)) }
-  }
-
-  // Each new key is in en.json. So there would be twins if the old key's link had a key that is
-  // too, or were joined to two new keys.
-  linking = plain.filter((key, old_key) => {
-    wording = english[key]
-    takers[(old_key, wording)] == 1
-      and catalog.links.keys_with(old_key, wording).all(source => english.get(source) != wording)
-  })
-
-  for key, old_key in linking {
     invariant renames.only_renames_link(catalog.links, (old catalog).links, renamed)
+    invariant if has_no_twins((old catalog).links, english) { has_no_twins(catalog.links, english) }
 
-    catalog.links.join(english[key], [old_key, key])
+    // The new key is in en.json, so no key of the old key's link may be.
+    wording = english[key]
+    sources = catalog.links.keys_with(old_key, wording)
+    if not contested.has((old_key, wording))
+        and sources.all(source => english.get(source) != wording) {
+      spec before = catalog.links
+      catalog.links.join(wording, [old_key, key])
+      proof joining_follows_a_rename(
+        catalog.links,
+        before,
+        (old catalog).links,
+        renamed,
+        key,
+        old_key,
+        wording,
+      )
+      proof joining_makes_no_twins(catalog.links, before, english, key, old_key, wording)
+    }
   }
+}
+
+// Returns each key that two renames would link for the same English, with that English. Neither
+// rename has the better claim to it.
+fn contested_keys(links: Links, english: Texts, renamed: Renames) -> Set<(Text, Text)> {
+  var taken = Set<(Text, Text)>(), contested = Set<(Text, Text)>()
+  for key, old_key in renamed {
+    wording = english[key]
+    for source in links.keys_with(old_key, wording) {
+      if not taken.add((source, wording)) { contested.add((source, wording)) }
+    }
+  }
+
+  contested
 }
 
 // Whether the old key stood for the English that the new key has. A rename may be stated long after
@@ -164,4 +199,45 @@ pub proof fn drafts_leave_keys_in_step(now: Catalog, before: Catalog) {
   } by {
     catalog.drafts_change_nothing_accepted(now, before, key, language, english)
   }
+}
+
+// Whether the two keys' links for this English have become one, and nothing else has changed.
+spec fn has_joined(now: Links, before: Links, key: Str, old_key: Str, wording: Str) -> Bool {
+  every first: Text, second: Text, text: Text {
+    now.are_linked(first, second, text)
+      == (before.are_linked(first, second, text)
+        or (text == wording
+          and (before.are_linked(key, first, text) or before.are_linked(old_key, first, text))
+          and (before.are_linked(key, second, text) or before.are_linked(old_key, second, text))))
+  }
+}
+
+proof fn joining_follows_a_rename(
+  now: Links,
+  before: Links,
+  original: Links,
+  renamed: Renames,
+  key: Str,
+  old_key: Str,
+  wording: Str,
+) {
+  require has_joined(now, before, key, old_key, wording), renamed.get(key) == old_key
+  require renames.only_renames_link(before, original, renamed)
+  claim renames.only_renames_link(now, original, renamed)
+}
+
+proof fn joining_makes_no_twins(
+  now: Links,
+  before: Links,
+  english: Texts,
+  key: Str,
+  old_key: Str,
+  wording: Str,
+) {
+  require has_joined(now, before, key, old_key, wording)
+  require every other: Text {
+    if before.are_linked(old_key, other, wording) { english.get(other) != wording }
+  }
+
+  claim if has_no_twins(before, english) { has_no_twins(now, english) }
 }

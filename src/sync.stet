@@ -140,6 +140,9 @@ pub fn plan(
 
   claim if succeeds { sharing.is_in_step(catalog) }
 
+  // A noun and a verb that en.json both has are never given each other's translations by a link.
+  claim if succeeds { sharing.has_no_twins(catalog.links, checkout.english) }
+
   // The app has a file for each language, with a line for each phrase that's translated.
   claim if succeeds {
     language_file.are_files_for(result.files, checkout.english)
@@ -224,7 +227,7 @@ pub fn plan(
 
   check_service(catalog, checkout.synced)
   check_keys(catalog, checkout, choices)
-  sharing.check_for_twins(catalog, checkout.english)
+  sharing.check_for_twins(catalog.links, checkout.english)
   previous = checkout.synced.english
   renamed = checkout.renames(choices)
   if not choices.unrelated {
@@ -311,6 +314,10 @@ fn merge_english(
   claim renames.only_copies_or_shares(catalog, old catalog, renamed)
   claim renames.only_renames_link(catalog.links, (old catalog).links, renamed)
   claim sharing.is_in_step(catalog)
+  claim if sharing.has_no_twins((old catalog).links, checkout.english) {
+    sharing.has_no_twins(catalog.links, checkout.english)
+  }
+
   claim english.has_merged(catalog, old catalog, checkout.synced.base(), checkout.english, forced)
   claim result.follows(checkout.synced.base(), checkout.english, catalog)
   claim every key, old_key in renamed {

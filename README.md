@@ -19,6 +19,9 @@ Build it with `stet release -o out/phrase-exchange`, and then:
 
     sed -i.bak 's/send.confirm/transfer.confirm/' phrases/en.json
     phrase-exchange sync                          # renamed   send.confirm -> transfer.confirm
+    curl $TRANSLATION_URL/translations \
+      -d '{"key": "transfer.confirm", "language": "ha", "text": "Tura {amount} ga {name}?"}'
+    phrase-exchange sync                          # shared    send.confirm (ha)
     cat phrases/ha.json phrases/versions/1.0/ha.json
     kill $!
 
@@ -42,6 +45,8 @@ objects, such as `{"send.confirm": "Send {amount} to {name}?"}`.
 | `support VERSION FILE` | Records a version, and the en.json that it shipped with. Do this for each version in use. A name can have 100 characters. |
 | `drop VERSION` | Stops supporting it. The next sync removes its language files. |
 | `versions` | Lists the supported versions. |
+| `links` | Lists the keys that are one phrase, as in `k, n: "Send {amount}"`. |
+| `unlink KEY` | Takes a key out of all its links. The other keys stay linked, and what's been shared stays. |
 
 A sync prints a line for each of these:
 
@@ -49,6 +54,7 @@ A sync prints a line for each of these:
 |-|-|
 | `added`, `reworded`, `removed` | Your change to en.json has been pushed. |
 | `renamed` | A key has taken over another's exact English, and its translations. |
+| `shared` | The key has gained a translation that was approved under a key that's linked to it. |
 | `retired`, `restored` | A removed phrase is now used by no supported version, or by one again. |
 | `stale` | The translation is of other wording, so it's left out until there's a new one, or you pass `--keep`. |
 | `refused` | An approved translation has the wrong placeholders, or is blank. The last good one is used. |
@@ -68,7 +74,9 @@ that case the new key starts with no translations, unless you pass `--rename` yo
 
 A sync also stops if a key is renamed to one that has other translations of the same English, which
 may be another phrase's. Choose a key that has never been used. If they are the same phrase, pass
-`--merge NEW`, and the latest translation wins, also in the versions that have that key.
+`--merge NEW`, and the latest translation wins, also in the versions that have that key. The approvals
+of the keys that are linked to either side count too. Keys that are already linked for an English never
+need `--merge` over it.
 
 A sync also stops if an edit that the service hasn't seen is under a key whose English has changed
 since the last sync, or that's renamed and reworded at once, since the files can't say which English
@@ -82,9 +90,26 @@ For a renamed key, give the new name, and the line may be under either name. The
 edit like any other: later syncs keep it, it goes to the translators as a draft, and no version gets
 it until it's approved. A language with no line, or with the service's own, is skipped.
 
-The exit code is 0 if all is well, 1 after a conflict, a refusal or dropping an unknown version, 2
-for bad input or a question, 3 if the service failed, and 4 if a file couldn't be written. After 3
-or 4, run the command again.
+The exit code is 0 if all is well, 1 after a conflict, a refusal, dropping an unknown version or
+unlinking a key that's in no link, 2 for bad input or a question, 3 if the service failed, and 4 if a
+file couldn't be written. After 3 or 4, run the command again.
+
+## Links
+
+A link says that two or more keys are one phrase, for one exact English. A rename links its two keys,
+unless it also rewords. To link an earlier rename, or an older version's key, pass `--rename OLD=NEW`
+at any time. Links with the same English and a key in common are one link. A link lasts through
+rewording, removal and retirement, but only covers its own English, and keeps no key from being retired.
+
+Each sync gives every key of a link the approved Hausa, Igbo and Yoruba that the others have for that
+English, and the latest approval wins. So a correction under the new key reaches the versions that have
+the old one, and a late approval under the old key reaches the app. Like any change by the translators,
+it can conflict with your edit, or approve it. Drafts aren't shared, and nor is a translation that's
+blank or has the wrong placeholders.
+
+Two keys that en.json has with the same English may be a noun and a verb. So renames that would put both
+in one link only copy the translations. If a link for that English has both already, the sync stops and
+names them. Remove one from en.json, or `unlink` one.
 
 ## Limits
 
@@ -95,8 +120,11 @@ or 4, run the command again.
   keys have an approval, and it doesn't compare engineers' edits. It also happens if you run a sync again
   in which `b` became `c` and `a` became `b`, which gives `c` the translations of `a` too. Nothing is lost
   from the service. To keep such phrases apart, give them keys that have never been used.
-- After a rename, the two keys are separate phrases. A correction to the new key doesn't reach the
-  versions that have the old one, until the translators correct the old key too.
+- Keys only stay in step while they're linked. A rename from before there were links isn't linked until
+  you pass `--rename` for it, and that only works while en.json has the new key with the same English.
+  A rename that only copies isn't listed any differently, so check with `links`.
+- Each rename is checked for `--merge` by itself. If one sync renames two phrases to keys of one link,
+  and both have translations of that link's English, the latest wins without a question.
 
 ## The service's API
 
@@ -105,18 +133,22 @@ Each call has `Authorization: Bearer $TRANSLATION_TOKEN`. `GET /catalog` returns
     {"revision": 7,
      "phrases": {"send.done": {"english": "Done", "status": "current", "translations": [
        {"language": "ha", "english": "Done", "text": "An gama", "approved": true, "revision": 5}]}},
-     "versions": {"1.0": {"send.done": "Done"}}}
+     "versions": {"1.0": {"send.done": "Done"}},
+     "links": [{"english": "Done", "keys": ["pay.done", "send.done"]}]}
 
 The catalog's revision rises at every change. A status is `current`, `legacy` (only supported
 versions use it) or `retired`. A phrase is never deleted, and keeps its earlier translations, each
-with the English that it translates and the revision at which it was recorded.
+with the English that it translates and the revision at which it was recorded. `links` may be left out
+if there are none.
 
 `POST /changes` makes all of its changes. If `revision` isn't the catalog's, it makes none and
 responds with 409, and the command plans again. New translations are appended just as they're sent.
+`links` is only sent when they've changed, and then replaces the whole list. The service just stores it,
+and the command does the sharing.
 
     {"revision": 7,
      "phrases": {"send.done": {"english": "Sent", "status": "current", "new_translations": []}},
-     "add_versions": {}, "drop_versions": ["1.0"]}
+     "add_versions": {}, "drop_versions": ["1.0"], "links": []}
 
 ## What's proved, and what's only tested
 
@@ -134,9 +166,9 @@ gets through, and it's only tested that a valid one does.
 - That line is the latest such translation, unless the engineers have written their own in the app's
   file, or kept one there by `--keep`. No other line appears, and a sync approves nothing itself.
 - If a key had other English at the last sync, a line that was under it is only shown for the new
-  English if `--keep` names that key and language, or the service already had it for that English. The
-  same goes for a key that's renamed and reworded at once. If its old name left in an earlier sync, this
-  is only tested, and so is the parsing of `--keep`.
+  English if `--keep` names that key and language, or the service already had it for that English,
+  under that key, its old key or a linked one. The same goes for a key that's renamed and reworded at
+  once. If its old name left in an earlier sync, this is only tested, and so is the parsing of `--keep`.
 
 **Renames**
 
@@ -145,16 +177,29 @@ gets through, and it's only tested that a valid one does.
 - The new key gets all of its old key's translations, in the catalog that's submitted. It has a line
   in each language where the old key had a usable translation of its English.
 - Without `--merge`, a rename only replaces an approved translation with a revision of it, which means
-  that one of the two keys already had both. That holds for the versions too. It doesn't cover
-  engineers' edits, or a phrase that had no translation (see Limits).
+  that one of the two keys already had both, counting the keys that were linked to it. That holds for the
+  versions too. It doesn't cover engineers' edits, a phrase that had no translation, or two renames into
+  one link (see Limits).
 - Without `--unrelated`, a sync stops if those renames leave a key that has taken on another's
   English, or both a removed key and a new one. Asking about a rename that's spread over two syncs is
   only tested.
 
+**Links**
+
+- After a sync, a link's keys all have the same line for its English, in the app and in every supported
+  version, apart from engineers' edits in the app. That holds when two approvals have the same revision.
+- Sharing gives a key exactly the translations that its link's other keys have for that link's English,
+  if they're approved, are Hausa, Igbo or Yoruba, and pass the check. Each keeps its revision. No other
+  approval reaches a key, apart from what a rename copies.
+- A sync keeps every link, and only joins keys by way of a rename. Which renames link, and for which
+  English, is only tested.
+- No sync gets through with two keys in one link for the English that en.json has for both.
+- The step that unlinks a key takes it out of every link, and changes nothing between other keys.
+
 **What the service is sent**
 
 - If the service does as the API above says, the request leaves it with exactly the planned phrases,
-  translations and versions. `support` only succeeds once it has the version. That a sync hands its
+  translations, versions and links. `support` only succeeds once it has the version. That a sync hands its
   planned English and drafts to that request is only tested.
 - No command removes or changes a translation, or changes a version that stays supported.
 - No command adds a version whose name has over 100 characters.
@@ -180,12 +225,13 @@ gets through, and it's only tested that a valid one does.
 
 The rest is only tested: reading and writing the files and the JSON, the lines that are printed
 (conflicts and stale translations among them), noticing the wrong service, and recovery from lost
-replies, kills and power cuts. So are several engineers at once, and an app of 20,000 phrases and five
-versions, where a command takes a second or two.
+replies, kills and power cuts. So are several engineers at once, and an app of 20,000 phrases, five
+versions and 20,000 links, where a command takes one to four seconds.
 
 src/story.tests generates stories of two engineers and the translators, with renames, swaps, edits,
-`--ours`, `--keep`, syncs that are cut short and syncs with an old backup of the service. After each sync it
-expects the exact files in all three languages, the service's exact English and the exact conflicts.
+`--ours`, `--keep`, `unlink`, syncs that are cut short and syncs with an old backup of the service. After
+each sync it expects the exact files in all three languages, the service's exact English, links and
+approvals, and the exact conflicts and `shared` lines.
 Each rename that en.json shows has to be noticed or asked about, and so does each that a key which left
 earlier suggests. It expects a question about exactly the new edits whose English has changed.
 

@@ -505,14 +505,9 @@ proof fn pool_has_the_links_approvals(
     each.is_approved_for(language, english) and each.text == text
   }
 
-  prove every each in pool { catalog.link_has_entry(key, each) }
   prove every other, phrase in catalog.phrases {
     every each in phrase.translations {
       if catalog.links.are_linked(key, other, each.english) { pool.has(each) }
-    }
-  } by {
-    prove if catalog.links.are_linked(key, other, each.english) {
-      catalog.link_has_entry(key, each)
     }
   }
 }

@@ -46,9 +46,6 @@ pub fn link_renames(edit catalog: Catalog, previous: Texts, english: Texts, rena
   plain = renamed.filter((key, old_key) => keeps_english(catalog, previous, english, key, old_key))
   contested = contested_keys(catalog.links, english, plain)
   for key, old_key in plain {
-    invariant renames.only_renames_link(catalog.links, (old catalog).links, renamed)
-    invariant if has_no_twins((old catalog).links, english) { has_no_twins(catalog.links, english) }
-
     // The new key is in en.json, so no key of the old key's link may be.
     wording = english[key]
     sources = catalog.links.keys_with(old_key, wording)

@@ -20,6 +20,8 @@ None.
    supported version, apart from the engineers' own edits in the app.
 10. A translation is only shared within its link, for that exact English and language, and only once
     translators have approved it.
+11. `--revert` approves nothing, and changes no version's files and no line that it doesn't name.
+12. Running the same sync again takes `--revert` no further back.
 
 ## Other rules
 
@@ -59,7 +61,8 @@ None.
   language file, as stale, when its English is reworded, unless `--keep` names it.
 - An edit that's still in the file is sent as a draft again after the translators approve another
   text for it.
-- A sync stops if an edit has the wrong placeholders or is blank, or if its key isn't in en.json.
+- A sync stops if an edit has the wrong placeholders or is blank, or if its key isn't in en.json, unless
+  `--revert` replaces that edit.
 - A line isn't an edit if it's the same as the last sync pulled, for its key or for the old key, or if
   the service only has it for other wording, unless `--keep` names it.
 - A new edit is asked about if the key that it's under had other English at the last sync, even if that
@@ -71,6 +74,16 @@ None.
   left from another phrase which had the name. It doesn't take a line under the old name that the
   service only has for the phrase which has that name now. It only looks under the old name in a sync
   that has the rename, so in a later one, pass `--rename` again.
+- `--revert` passes over an approval that's of other English than en.json has for the key, or that's blank
+  or has the wrong placeholders (rules 1 and 4). Of two with the same revision, it comes first to the
+  text that sorts last.
+- `--revert` replaces the line under the key without a question, even in a swap, and one under a renamed
+  key's old name if that has left en.json. What it replaces isn't sent as a draft. It also settles any
+  conflict over that line.
+- If translators approve the very text that was taken back once more, that's no conflict, as with any
+  edit. The reverted line stays, and is sent as a draft again.
+- In a sync that reverts a key and also copies it by `--rename`, the reverted text doesn't replace a line
+  that the copy has.
 - If translators revise a line after a sync that saved it but not synced.json, the next sync can't
   tell that line from an edit, and lists a conflict.
 - A key that has left the app is free to be added again, with any English, and that's no conflict.

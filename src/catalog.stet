@@ -102,6 +102,14 @@ pub fn Phrase.accepted(self, language: Language, english: Str) -> Text? {
   (try @usable(language, english).max_by(each => (each.revision, each.text[..]))).text
 }
 
+// Returns what --revert goes back to: the translation that would be accepted, if the accepted text
+// had never been approved.
+pub fn Phrase.superseded(self, language: Language, english: Str) -> Text? {
+  current = try @accepted(language, english)
+  others = @usable(language, english).filter(each => each.text != current)
+  (try others.max_by(each => (each.revision, each.text[..]))).text
+}
+
 fn Phrase.usable(self, language: Language, english: Str) -> List<Translation> {
   @translations.filter(each => each.is_approved_for(language, english) and fits(english, each.text))
 }

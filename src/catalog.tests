@@ -45,3 +45,31 @@ test "a translation of other wording is stale, though its placeholders match" {
   expect history.is_stale(:ha, request)
   expect not history.is_stale(:ha, send) and not history.is_stale(:yo, request)
 }
+
+test "going back takes the latest other text, wherever it's listed" {
+  texts = [
+    (`B {amount}`, 4),
+    (`C {amount}`, 9),
+    (`D {amount}`, 1),
+    (`C {amount}`, 7),
+    (`A {amount}`, 4),
+  ]
+  listed = texts.map(((text, revision)) => hausa(send, text, revision))
+  expect phrase(send, each(listed, listed.reversed())).superseded(:ha, send) == `B {amount}`
+}
+
+test "going back passes over whatever the app can't be given" {
+  var history = phrase(send, [
+    Translation { ..hausa(send, `Biya {amount}`, 2), approved: false },
+    Translation { ..hausa(send, `Zipu {amount}`, 3), language: "ig" },
+    hausa(`Request {amount}`, `Nemi {amount}`, 4),
+    hausa(send, `Aika {total}`, 5),
+    hausa(send, " ", 6),
+    hausa(send, `Karɓi {amount}`, 7),
+    hausa(send, "Aika kuɗi", 8),
+  ])
+  expect Language.all.all(language => history.superseded(language, send) is none)
+
+  history.translations.push(hausa(send, `Aika {amount}`, 1))
+  expect history.superseded(:ha, send) == `Aika {amount}`
+}

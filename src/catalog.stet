@@ -200,6 +200,10 @@ pub fn Catalog.accepted(self, key: Str, language: Language, english: Str) -> Tex
   (try @phrases.get(key)).accepted(language, english)
 }
 
+pub fn Catalog.superseded(self, key: Str, language: Language, english: Str) -> Text? {
+  (try @phrases.get(key)).superseded(language, english)
+}
+
 pub fn Catalog.drafts(self, key: Str, language: Language, english: Str) -> Set<Text> {
   phrase = @phrases.get(key) else return Set()
   drafts = phrase.translations.filter(each => each.is_draft_for(language, english))

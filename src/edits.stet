@@ -7,30 +7,41 @@ import ./renames { Renames }
 import ./report { Finding, Spot }
 
 // A language file as the engineers left it. `base` has the service's translations as they were at
-// the last sync, and shows which side has changed a line. `kept` has the keys that --keep names.
-pub data Local { lines: Texts, base: Texts, kept: Set<Text> }
+// the last sync, and shows which side has changed a line. `kept` has the keys that --keep names,
+// and `reverted` those that --revert does.
+pub data Local { lines: Texts, base: Texts, kept: Set<Text>, reverted: Set<Text> }
 
-// The keys whose lines the engineers say are right for the English that en.json has now.
-pub type Kept = Map<Language, Set<Text>>
+// The keys that an option names in each language.
+pub type NamedLines = Map<Language, Set<Text>>
 
-// Reads the values of --keep, which are each LANGUAGES:KEY.
-pub fn parse_kept(values: [Text], english: Texts) -> Kept {
-  var kept = Kept()
+// Reads the values of --keep or --revert, which are each LANGUAGES:KEY.
+pub fn parse_named_lines(option: Str, values: [Text], english: Texts) -> NamedLines {
+  var named = NamedLines()
   for value in values {
     (names, some(key)) =
-      value.cut(':') else fail Failure.bad_input("--keep {value}: expected LANGUAGES:KEY")
+      value.cut(':') else fail Failure.bad_input("{option} {value}: expected LANGUAGES:KEY")
     if not english.has(key) {
-      fail Failure.bad_input("--keep {value}: en.json doesn't have that key")
+      fail Failure.bad_input("{option} {value}: en.json doesn't have that key")
     }
 
     for name in names.split(',') {
       language = Language.from_name(name)
-        else fail Failure.bad_input("--keep {value}: each language has to be ha, ig or yo")
-      kept.get_or_insert(language, Set()).add(key)
+        else fail Failure.bad_input("{option} {value}: each language has to be ha, ig or yo")
+      named.get_or_insert(language, Set()).add(key)
     }
   }
 
-  kept
+  named
+}
+
+pub fn check_for_overlap(kept: NamedLines, reverted: NamedLines) {
+  for language, keys in reverted {
+    for key in keys {
+      if kept.get(language) is some(others) and others.has(key) {
+        fail Failure.bad_input("--keep and --revert both name {key} ({language.name})")
+      }
+    }
+  }
 }
 
 // Whether the engineers have this text under one of the phrase's keys, and either they've said to
@@ -92,7 +103,7 @@ pub spec fn Local.is_clear(
 
 // Puts the engineers' edits into a file of the service's translations, and returns the base for the
 // next sync. `previous` is the English of the last one. For the keys in `forced`, an edit isn't in
-// conflict with what the service has now.
+// conflict with what the service has now. Nor is a reverted line, which is the answer to that.
 pub fn merge(
   edit catalog: Catalog,
   edit file: LanguageFile,
@@ -220,15 +231,23 @@ pub fn merge(
       if kept_lines.get(key) != text { findings.push(:stale_edit(spot, text)) }
     }
 
-    ours = (kept_lines.get(key) else local.edited_line(phrase, file, previous, key, old_key))
-      else continue
+    is_reverted = local.reverted.has(key)
+    ours = if is_reverted {
+      phrase.superseded(spot.language, wording) else panic("the sync has checked each revert")
+    } else {
+      (kept_lines.get(key) else local.edited_line(phrase, file, previous, key, old_key))
+        else continue
+    }
+
     if not file.put(key, ours) {
       fail Failure.bad_input("{spot.language.name}.json: {key}: {report.misfit(wording, ours)}")
     }
 
     phrase.propose(spot.language, wording, ours, catalog.revision)
+    if is_reverted { findings.push(:reverted(spot, ours)) }
     theirs = accepted.get(key)
-    if theirs is some(text) and not local.had(key, old_key, text) and not forced.has(key) {
+    is_settled = is_reverted or forced.has(key)
+    if theirs is some(text) and not local.had(key, old_key, text) and not is_settled {
       findings.push(:translation_conflict(spot, ours, text))
 
       // The old base is kept, so that the conflict is listed until somebody settles it. But if

@@ -40,6 +40,7 @@ data SyncOptions {
   merge: List<Text>,   // let this renamed key's own translations mix with its old key's
   ours: List<Text>,    // settle this key in favor of this checkout
   keep: List<Text>,    // these lines are right for the key's English as it is now
+  revert: List<Text>,  // put these lines back to the approved text before the present one
   dry_run: Bool,       // say what would happen, and change nothing
 }
 
@@ -48,7 +49,8 @@ SyncOptions is cli.Cli {
   rename as "--rename OLD=NEW",
   merge as "--merge KEY",
   ours as "--ours KEY",
-  keep as "--keep LANGUAGES:KEY"
+  keep as "--keep LANGUAGES:KEY",
+  revert as "--revert LANGUAGES:KEY"
 }
 
 // Every command changes the service through here. `change` may be called more than once, and the
@@ -97,9 +99,11 @@ fn run_sync(options: SyncOptions) -> List<Finding> {
     renames: renames.parse(options.rename),
     unrelated: options.unrelated,
     merged: Set.of(options.merge),
-    kept: edits.parse_kept(options.keep, local.checkout.english),
+    kept: edits.parse_named_lines("--keep", options.keep, local.checkout.english),
+    reverted: edits.parse_named_lines("--revert", options.revert, local.checkout.english),
   }
 
+  edits.check_for_overlap(choices.kept, choices.reverted)
   (plan, findings) = change_catalog(options.dry_run, (edit catalog, edit found) => {
     sync.plan(edit catalog, local.checkout, choices, edit found)
   })

@@ -1006,7 +1006,7 @@ test "the first colon in --keep ends the languages" {
   })
 }
 
-test "a --keep that makes no sense is quoted, before any call" {
+test "a --keep or a --revert that makes no sense is quoted, before any call" {
   with_app(() => {
     take_service_down()
     set_english([("send.title", send)])
@@ -1020,7 +1020,8 @@ test "a --keep that makes no sense is quoted, before any call" {
       "ha:send.titel",
       "ha:",
     )
-    expect question_of("--keep ig:send.title --keep {given}").contains("--keep {given}: ")
+    option = each("--keep", "--revert")
+    expect question_of("{option} ig:send.title {option} {given}").contains("{option} {given}: ")
   })
 }
 
@@ -1385,6 +1386,154 @@ test "an older version's key gets the translations once it's linked" {
     expect read_file("phrases/versions/0.9/ha.json") == "\{}\n"
     expect sync("--rename old=n").first_items(2) == ["renamed   old -> n", "shared    old (ha)"]
     expect line("versions/0.9/ha", "old") == aika and links() == [`k, n, old: "Send {amount}"`]
+  })
+}
+
+// ## Taking a translation back
+
+const karbi = `Karɓi {amount}`
+const tura = `Tura {amount}`
+
+// Translators have approved a good Hausa line for `k` and then a bad one, which has been pulled.
+fn with_bad_hausa(story: fn()) {
+  with_k(() => {
+    Peers.translate("k", "ha", karbi)
+    _ = sync()
+    story()
+  })
+}
+
+fn edited(key: Str) -> Text { "edited    {key} (ha): waiting for a translator's approval" }
+
+// Returns what a sync prints for a Hausa line that it reverts.
+fn reverted(key: Str, text: Str) -> List<Text> { ["reverted  {key} (ha): \"{text}\"", edited(key)] }
+
+// Returns the key's Hausa line in the app, and that of `k` in version 1.0.
+fn app_and_version(key: Str = "k") -> (Text?, Text?) {
+  (line("ha", key), line("versions/1.0/ha", "k"))
+}
+
+test "a reverted line is an edit, until translators accept it or conflict with it" {
+  with_bad_hausa(() => {
+    listed: List<Text> = [`reverted  k (ha): "Aika {amount}"`, edited("k")]
+    before = (copy Peers.stored, saved_files())
+    expect sync("--revert ha:k --dry-run") == listed and (Peers.stored, saved_files()) == before
+
+    expect sync("--revert ha:k") == listed
+    expect app_and_version() == (aika, karbi) and drafts_of("k") == [aika]
+
+    after = (copy Peers.stored, saved_files())
+    expect sync("--revert ha:k") == listed and (Peers.stored, saved_files()) == after
+    expect sync() == [edited("k")] and (Peers.stored, saved_files()) == after
+
+    if each(true, false) {
+      Peers.translate("k", "ha", aika)
+      expect sync().is_empty() and app_and_version() == (aika, aika)
+    } else {
+      Peers.translate("k", "ha", tura)
+      expect run_expecting(1, "sync")
+        == [`conflict  k (ha): ours is "Aika {amount}", theirs is "Tura {amount}"`]
+      expect app_and_version() == (aika, tura)
+    }
+  })
+}
+
+test "a reverted line is sent again if translators approve the text that was taken back" {
+  with_bad_hausa(() => {
+    _ = sync("--revert ha:k")
+    Peers.translate("k", "ha", karbi)
+    expect sync() == [edited("k")] and line("ha", "k") == aika and drafts_of("k") == [aika, aika]
+  })
+}
+
+test "a line can be reverted before the bad one has been pulled, and only goes back one text" {
+  with_app(() => {
+    set_english([("k", send)])
+    _ = sync()
+    _ = support("1.0")
+    for text in [tura, aika] { Peers.translate("k", "ha", text) }
+    _ = sync()
+    Peers.translate("k", "ha", biya, approved: false)
+    for _ in 0..2 { Peers.translate("k", "ha", karbi) }
+    if each(false, true) { set_hausa([("k", `Bayar {amount}`)]) }
+
+    for _ in 0..each(1, 2) {
+      expect sync("--revert ha:k") == reverted("k", aika) and app_and_version() == (aika, karbi)
+    }
+
+    expect sync() == [edited("k")] and app_and_version() == (aika, karbi)
+    expect drafts_of("k") == [biya, aika]
+  })
+}
+
+test "a revert counts the translations that a rename or a link brings in the same sync" {
+  with_bad_hausa(() => {
+    set_english([("n", send)])
+    expect sync("--revert ha:n") == ["renamed   k -> n"] + reverted("n", aika)
+    expect app_and_version("n") == (aika, karbi)
+
+    for text in [tura, biya] { Peers.translate("k", "ha", text) }
+    expect sync("--revert ha:n") == ["shared    n (ha)"] + reverted("n", tura)
+    expect app_and_version("n") == (tura, biya)
+  })
+}
+
+test "a sync stops and names each line that has nothing to go back to" {
+  with_bad_hausa(() => {
+    Peers.translate("k", "yo", `Fi {amount} ránṣẹ́`)
+    expect question_of("--revert ha,ig,yo:k {each("", "--dry-run")}").contains("[k (ig), k (yo)]")
+    expect line("ha", "k") == karbi
+
+    // What was approved for other English is no way back, and a new key has none.
+    set_english([("k", request), ("fee", "Fee")])
+    Peers.reword("k", request)
+    Peers.translate("k", "ha", nemi)
+    expect question_of("--revert ha:k --revert ha:fee").contains("[k (ha), fee (ha)]")
+  })
+}
+
+test "a revert goes by the English in en.json, and back from the last good translation" {
+  with_bad_hausa(() => {
+    Peers.translate("k", "ha", "Aika kuɗi")
+    Peers.reword("k", request)
+    Peers.translate("k", "ha", nemi)
+    expect run_expecting(1, "sync --revert ha:k") is [differs, first, second, refusal]
+      and differs.starts_with("differs")
+      and [first, second] == reverted("k", aika)
+      and refusal.starts_with("refused")
+    expect line("ha", "k") == aika and drafts_for("k", send) == [aika]
+  })
+}
+
+test "several lines can be reverted at once, and the others stay as they are" {
+  with_app(() => {
+    keys = ["a:b", "c", "d"]
+    set_english(keys.map(key => (key, "Done")))
+    _ = sync()
+    for text in [`Say "old"`, "New"] {
+      for key in keys {
+        for language in ["ha", "ig", "yo"] { Peers.translate(key, language, text) }
+      }
+    }
+
+    listed = sync("--revert ha,ig:a:b --revert yo:c --revert ha:a:b --keep ha:c")
+    expect listed.filter(text => not text.starts_with("edited")) == [
+      `reverted  a:b (ha): "Say \"old\""`,
+      `reverted  a:b (ig): "Say \"old\""`,
+      `reverted  c (yo): "Say \"old\""`,
+    ]
+    expect ["ha", "ig", "yo"].map(file => keys.filter(key => line(file, key) != "New").join(" "))
+      == ["a:b", "a:b", "c"]
+  })
+}
+
+test "a line can't be both kept and reverted, which is said before any call" {
+  files: [(Str, [u8])] = [("phrases/en.json", `{"send.title": "Send {amount}"}`)]
+  scenarios.run(main, autostart: false, files: files, () => {
+    expect failure_of(2, "sync --revert ha,yo:send.title --keep yo:send.title")
+      .contains("both name send.title (yo)")
+    expect failure_of(2, "sync --revert ha:send.title --revert yo:send.title --keep ig:send.title")
+      .contains("TRANSLATION_URL")
   })
 }
 

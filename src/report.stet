@@ -20,6 +20,7 @@ pub type Finding =
   | english_conflict(key: Text, ours: Text, theirs: Text)
   | translation_conflict(Spot, ours: Text, theirs: Text)
   | shared(Spot)
+  | reverted(Spot, text: Text)
   | awaits_approval(Spot)
   | stale(Spot)
   | stale_edit(Spot, text: Text)
@@ -58,6 +59,7 @@ pub fn Finding.line(self) -> Text {
     :translation_conflict(spot, ours, theirs) =>
       "conflict  {spot.label()}: {both_sides(ours, theirs)}"
     :shared(spot) => "shared    {spot.label()}"
+    :reverted(spot, text) => "reverted  {spot.label()}: {quote(text)}"
     :awaits_approval(spot) => "edited    {spot.label()}: waiting for a translator's approval"
     :stale_edit(spot, text) => "stale     {spot.label()}: {quote(text)} was for other wording"
     :stale(spot) => "stale     {spot.label()}: only other wording has been translated"

@@ -59,6 +59,7 @@ fn Checkout.local(self, language: Language, choices: Choices) -> edits.Local {
     lines: @lines.get(language) else Texts(),
     base: @synced.translations.get(language.name) else Texts(),
     kept: choices.kept.get(language) else Set(),
+    reverted: choices.reverted.get(language) else Set(),
   }
 }
 
@@ -66,9 +67,10 @@ fn Checkout.local(self, language: Language, choices: Choices) -> edits.Local {
 pub data Choices {
   ours: Set<Text> = Set(),
   renames: Renames = Map(),
-  unrelated: Bool = false,    // There are no renames but the stated and the evident ones.
+  unrelated: Bool = false,  // There are no renames but the stated and the evident ones.
   merged: Set<Text> = Set(),  // New keys whose own translations may mix with their old key's.
-  kept: edits.Kept = Map(),
+  kept: edits.NamedLines = Map(),  // Lines that are right for the English that en.json has now.
+  reverted: edits.NamedLines = Map(),  // Lines that go back to an earlier approval.
 }
 
 // Returns the stated and the evident renames since the last sync.
@@ -236,6 +238,7 @@ pub fn plan(
 
   renames.check_for_mixups(catalog, renamed, choices.merged)
   var synced = merge_english(edit catalog, checkout, renamed, choices.ours, edit findings)
+  check_reverts_can_go_back(catalog, checkout.english, choices.reverted)
   var files = language_files(catalog, checkout.english)
   earlier = checkout.earlier_english(catalog, renamed)
   check_edits_are_clear(catalog, files, checkout, choices, earlier, renamed)
@@ -336,6 +339,22 @@ fn merge_english(
   sharing.share(edit catalog, edit findings)
   proof copies_may_be_shared(catalog, copied, old catalog, renamed)
   Synced.of(checkout.english, next_base)
+}
+
+fn check_reverts_can_go_back(catalog: Catalog, english: Texts, reverted: edits.NamedLines) {
+  var stuck = List<Text>()
+  for language, keys in reverted {
+    for key in keys {
+      if catalog.superseded(key, language, english[key]) is none {
+        stuck.push("{key} ({language.name})")
+      }
+    }
+  }
+
+  if stuck.is_empty() { return }
+  fail Failure.bad_input(
+    "--revert: there's no earlier approved translation to go back to for [{stuck.join(", ")}]"
+  )
 }
 
 fn check_edits_are_clear(

@@ -77,9 +77,9 @@ None.
 - `--revert` passes over an approval that's of other English than en.json has for the key, or that's blank
   or has the wrong placeholders (rules 1 and 4). Of two with the same revision, it comes first to the
   text that sorts last.
-- `--revert` replaces the line under the key without a question, even in a swap, and one under a renamed
-  key's old name if that has left en.json. What it replaces isn't sent as a draft. It also settles any
-  conflict over that line.
+- `--revert` replaces a phrase's line under either of its names, and settles any conflict over it. What it
+  replaces isn't sent as a draft. A new edit under changed English is only asked about if it may be for
+  a phrase that isn't reverted, as in a swap.
 - If translators approve the very text that was taken back once more, that's no conflict, as with any
   edit. The reverted line stays, and is sent as a draft again.
 - In a sync that reverts a key and also copies it by `--rename`, the reverted text doesn't replace a line

@@ -439,7 +439,8 @@ spec fn Local.is_kept_elsewhere(self, renamed: Renames, key: Str) -> Bool {
 }
 
 // Names each new edit whose English has changed since the last sync, apart from those that --keep
-// answers for. The files can't say whether it was written before that change or after it.
+// answers for or --revert replaces. The files can't say whether it was written before that change
+// or after it.
 pub fn Local.unclear_edits(
   self,
   catalog: Catalog,
@@ -464,6 +465,8 @@ pub fn Local.unclear_edits(
     if renamed.get(key) is some(old_key) and @lines.get(old_key) == text { taken.add(old_key) }
   }
 
+  // The line under such a key may be for a phrase that --revert doesn't name.
+  passed_on = Set.of(renamed.filter((key, _) => not @reverted.has(key)).values())
   var unclear = List<Text>()
   for key, wording in file.english {
     invariant if unclear.is_empty() {
@@ -478,6 +481,7 @@ pub fn Local.unclear_edits(
     old_key = renamed.get(key) else key
     for line_key in [key, old_key] {
       if taken.has(line_key) or not is_reworded(previous, line_key, old_key, wording) { continue }
+      if @reverted.has(key) and (line_key != key or not passed_on.has(key)) { continue }
       text = @lines.get(line_key) else continue
       if not @had(key, old_key, text)
           and is_new_edit(catalog.phrases[key], file, key, line_key, text) {
@@ -491,13 +495,15 @@ pub fn Local.unclear_edits(
   unclear
 }
 
-// A line whose key isn't in en.json is about to be dropped, so the service has to have its text.
+// A line whose key isn't in en.json is about to be dropped, so the service has to have its text,
+// unless --revert replaces it under the phrase's new key.
 fn check_no_line_is_lost(catalog: Catalog, file: LanguageFile, local: Local, renamed: Renames) {
   new_keys = renamed.keys().group_by(key => renamed[key])
   var strays = List<Text>()
   for key, text in local.lines {
     if file.english.has(key) or local.base.get(key) == text { continue }
     holders = [key] + (new_keys.get(key) else [])
+    if holders.any(holder => local.reverted.has(holder)) { continue }
     if not holders.any(holder => is_recorded(catalog, holder, file.language, text)) {
       strays.push(key)
     }

@@ -1527,6 +1527,48 @@ test "several lines can be reverted at once, and the others stay as they are" {
   })
 }
 
+test "a revert replaces an edit that doesn't fit, or that's in conflict" {
+  with_bad_hausa(() => {
+    set_hausa([("k", biya)])
+    Peers.translate("k", "ha", tura)
+    _ = run_expecting(1, "sync")
+    set_hausa([("k", each(biya, "Biya", " "))])
+    expect sync("--revert ha:k") == reverted("k", karbi)
+    expect sync() == [edited("k")] and line("ha", "k") == karbi and drafts_of("k") == [biya, karbi]
+  })
+}
+
+test "a revert replaces a new edit under either name, whatever English it was for" {
+  with_bad_hausa(() => {
+    if each(false, true) {
+      set_english([("k", request)])
+      _ = sync()
+    }
+
+    key = each("k", "n")
+    set_english([(key, send)])
+    set_hausa([(each("k", key), biya)])
+    _ = sync("--revert ha:{key} {if key == "n" { "--rename k=n" } else { "" }}")
+    expect json.decode<Texts>(read_file("phrases/ha.json") else "").keys() == ["{key}"]
+    expect line("ha", key) == aika and drafts_of(key) == [aika]
+  })
+}
+
+test "a revert doesn't answer for a new edit that may be another phrase's" {
+  with_bad_hausa(() => {
+    set_english([("k", send), ("ask", request)])
+    _ = sync()
+    for text in [nemi, biya] { Peers.translate("ask", "ha", text) }
+    set_english([("ask", send), ("k", request)])
+    set_hausa([("k", tura)])
+    expect unclear_edits("--revert ha:{each("k", "ask")}") == "k (ha)"
+
+    (option, expected) = each(("--keep", tura), ("--revert", aika))
+    _ = sync("--revert ha:k {option} ha:ask")
+    expect line("ha", "k") == nemi and line("ha", "ask") == expected
+  })
+}
+
 test "a line can't be both kept and reverted, which is said before any call" {
   files: [(Str, [u8])] = [("phrases/en.json", `{"send.title": "Send {amount}"}`)]
   scenarios.run(main, autostart: false, files: files, () => {

@@ -166,6 +166,7 @@ pub fn merge(
   }
 
   kept_lines = local.kept_lines(catalog, file, previous, renamed)
+  reverted_lines = local.reverted_lines(catalog, file)
   accepted = copy file.lines
   var next_base = copy accepted
   wordings = copy file.english
@@ -231,19 +232,19 @@ pub fn merge(
       if kept_lines.get(key) != text { findings.push(:stale_edit(spot, text)) }
     }
 
-    is_reverted = local.reverted.has(key)
-    ours = if is_reverted {
-      phrase.superseded(spot.language, wording) else panic("the sync has checked each revert")
-    } else {
-      (kept_lines.get(key) else local.edited_line(phrase, file, previous, key, old_key))
-        else continue
-    }
+    named_line = reverted_lines.get(key) else kept_lines.get(key)
+    ours = (named_line else local.edited_line(phrase, file, previous, key, old_key)) else continue
+
+    // A sync that's run again finds what it reverted under the old key, and mustn't pass that on.
+    has_other_line = local.lines.get(key) is some(own) and own != ours
+    if named_line is none and has_other_line and reverted_lines.get(old_key) == ours { continue }
 
     if not file.put(key, ours) {
       fail Failure.bad_input("{spot.language.name}.json: {key}: {report.misfit(wording, ours)}")
     }
 
     phrase.propose(spot.language, wording, ours, catalog.revision)
+    is_reverted = local.reverted.has(key)
     if is_reverted { findings.push(:reverted(spot, ours)) }
     theirs = accepted.get(key)
     is_settled = is_reverted or forced.has(key)
@@ -268,6 +269,17 @@ pub fn merge(
 // Whether the last sync got this text from the service, under either of the phrase's keys.
 fn Local.had(self, key: Str, old_key: Str, text: Str) -> Bool {
   @base.get(key) == text or @base.get(old_key) == text
+}
+
+// Returns the line that --revert goes back to for each of its keys.
+fn Local.reverted_lines(self, catalog: Catalog, file: LanguageFile) -> Texts {
+  var lines = Texts()
+  for key in @reverted {
+    lines[key] = catalog.superseded(key, file.language, file.english[key])
+      else panic("the sync has checked that each revert can go back")
+  }
+
+  lines
 }
 
 // Returns the line that --keep means for each of its keys, unless there's none or it's the

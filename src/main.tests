@@ -1569,6 +1569,29 @@ test "a revert doesn't answer for a new edit that may be another phrase's" {
   })
 }
 
+test "a sync that's run again doesn't pass its reverted line on to a copy of the key" {
+  with_bad_hausa(() => {
+    set_english([("k", send), ("m", send)])
+    for _ in 0..2 {
+      expect sync("--rename k=m --revert ha:k") == ["renamed   k -> m"] + reverted("k", aika)
+      expect line("ha", "k") == aika and line("ha", "m") == karbi
+    }
+  })
+}
+
+test "a copy still gets the edit that its old key had before the sync" {
+  with_bad_hausa(() => {
+    earlier = each(aika, biya)
+    set_hausa([("k", earlier)])
+    _ = sync()
+    set_english([("k", send), ("m", send)])
+    for _ in 0..2 {
+      _ = sync("--rename k=m --revert ha:k")
+      expect line("ha", "k") == aika and line("ha", "m") == earlier
+    }
+  })
+}
+
 test "a line can't be both kept and reverted, which is said before any call" {
   files: [(Str, [u8])] = [("phrases/en.json", `{"send.title": "Send {amount}"}`)]
   scenarios.run(main, autostart: false, files: files, () => {

@@ -47,6 +47,7 @@ type Event =
   | edit_line(Engineer, Key, Language)
   | edit_and_then_reword(Engineer, Key, Language, Wording)
   | reword_and_keep(Engineer, Key, Wording, Language, is_put_back_later: Bool)
+  | revert(Engineer, Key, Language, is_just_translated: Bool, files_saved: FilesSaved?)
   | delete_line(Engineer, Key, Language)
   | push(Engineer)
   | push_cut_short(Engineer, files_saved: FilesSaved)
@@ -61,6 +62,9 @@ type Event =
 
 // An engineer's own translation of some English.
 data Edit { key: Text, english: Text, text: Text, is_synced: Bool = false }
+
+// A line that --revert names, and what its file had before the sync.
+data Revert { language: Language, key: Text, lines: Texts }
 
 // What an engineer knows about their checkout.
 data Memory {
@@ -86,14 +90,24 @@ fn Engineer.lines(self, language: Language) -> Texts { texts_in("{@folder}/{lang
 
 // Every translation in these stories is its English, then its language, then what kind of text it
 // is, then a number. Only the broken ones have {extra}.
-fn latest_good(key: Str, language: Language, english: Str) -> Text? {
+fn good_texts(key: Str, language: Language, english: Str) -> List<Text> {
   good = Peers.stored.phrases[key].translations.filter(each => {
     each.approved
       and each.text.starts_with("{english} {language.name} ")
       and not each.text.contains(`{extra}`)
   })
 
-  good.max_by(each => each.revision)?.text
+  good.sorted_by(each => -each.revision).map(each => each.text)
+}
+
+fn latest_good(key: Str, language: Language, english: Str) -> Text? {
+  good_texts(key, language, english).first()
+}
+
+// Goes back through the approvals, latest first, to the first that isn't the service's line.
+fn Revert.text(self, english: Texts) -> Text? {
+  texts = good_texts(@key, @language, english[@key])
+  texts.first_where(text => text != texts[0])
 }
 
 // Whether the text is a draft, and the translators have approved nothing for that English since.
@@ -203,6 +217,7 @@ fn Story.sync(
   insisted: Text? = none,
   keep_option: Str = "",
   stated: Map<Text, Text> = Map(),
+  to_revert: (Language, Text)? = none,
 ) {
   separate_twins(who)
   edit memory = @memories[who]
@@ -212,8 +227,11 @@ fn Story.sync(
 
   // A rename that the files show any sign of is left for the command to notice, or to ask about.
   hidden = renames.filter((key, origin) => not memory.shows_rename(english, origin, key))
-  command = "sync --folder {who.folder}{keep_option}{rename_options(stated)}"
+  plain_command = "sync --folder {who.folder}{keep_option}{rename_options(stated)}"
     + if insisted is some(key) { " --ours {key}" } else { "" }
+  revert = to_revert.map(((language, key)) => Revert { language, key, lines: who.lines(language) })
+  command = plain_command
+    + if revert is some(named) { " --revert {named.language.name}:{named.key}" } else { "" }
   var options = rename_options(hidden)
   var ran = run_command("{command}{options}")
   was_asked = ran.stderr.contains("renamed to any of")
@@ -230,6 +248,14 @@ fn Story.sync(
     expect ran.exit_code == 2 and Peers.stored == before
     options += mixed.map(key => " --merge {key}").join("")
     ran = run_command("{command}{options}")
+  }
+
+  was_stuck = ran.stderr.contains("to go back to")
+  if was_stuck and revert is some(named) {
+    expect ran.exit_code == 2 and Peers.stored == before
+    expect ran.stderr.contains("[{named.key} ({named.language.name})]")
+    expect who.lines(named.language) == named.lines
+    ran = run_command("{plain_command}{options}")
   }
 
   // The engineer keeps a new edit if they wrote it for this English, and otherwise deletes it.
@@ -263,6 +289,8 @@ fn Story.sync(
     earlier is some(wording) and wording != english[each.key]
   })
 
+  expect was_stuck == (revert is some(named) and named.text(english) is none)
+  check_revert_is_listed(english, revert, ran.stdout)
   check_histories(before, listed)
   memory.check_links(english, before, listed)
   check_sharing(who, before, listed, ran.stdout)
@@ -270,7 +298,7 @@ fn Story.sync(
   var conflicts = memory.check_english(english, before, insisted)
   for language in Language.all {
     check_outdated_edits_are_listed(who, language, memory, listed, ran.stdout)
-    conflicts += memory.check_lines(who, language, listed, insisted)
+    conflicts += memory.check_lines(who, language, listed, insisted, revert)
     check_version_files(who, language)
     if not was_asked {
       check_no_wording_is_untranslated(who, language, memory.synced, listed)
@@ -287,6 +315,17 @@ fn Story.sync(
   @last_renames = listed
   memory.synced = english
   memory.origins = Map.of(english.keys(), key => (key, key))
+}
+
+fn check_revert_is_listed(english: Texts, revert: Revert?, output: Str) {
+  printed = output.lines().filter(line => line.starts_with("reverted"))
+  if revert is some(named) and named.text(english) is some(text) {
+    label = "{named.key} ({named.language.name})"
+    expect printed is [line] and line == "reverted  {label}: \"{text}\""
+    expect output.contains("edited    {label}")
+  } else {
+    expect printed.is_empty()
+  }
 }
 
 fn rename_options(renames: Map<Text, Text>) -> Text {
@@ -509,6 +548,7 @@ fn Memory.check_lines(
   language: Language,
   renames: Map<Text, Text>,
   insisted: Text?,
+  revert: Revert?,
 ) -> List<Text> {
   was = copy self
   @edits.retain((spot, _) => spot.0 != language)
@@ -523,6 +563,23 @@ fn Memory.check_lines(
       @pulled[(language, key)] = text
     }
 
+    var withheld: Text? = none
+    if revert is some(named)
+        and named.language == language
+        and named.text(who.english()) is some(text) {
+      if named.key == key {
+        expect is_waiting(key, language, wording, text)
+        expected[key] = text
+        @edits[(language, key)] = Edit { key, english: wording, text, is_synced: true }
+        continue
+      }
+
+      // The reverted text doesn't replace a line under a key that it's copied to.
+      if renames.get(key) == named.key and (named.lines.get(key) else text) != text {
+        withheld = text
+      }
+    }
+
     // A new edit was made after any renames, so it stays with its key. One that has been approved
     // and pulled is the translators' from then on.
     known = spots.filter_map(spot => was.pulled.get(spot))
@@ -530,6 +587,7 @@ fn Memory.check_lines(
       (each.is_synced or each.key == key)
         and (each.english == wording or is_recorded(key, language, wording, each.text))
         and each.text != theirs
+        and each.text != withheld
         and not known.has(each.text)
     }) else continue
 
@@ -632,12 +690,17 @@ fn Story.state_earlier_rename(edit self, who: Engineer, from: Key, to: Key) {
 
 // The service takes a sync's changes, but only some of the language files are saved, and
 // synced.json isn't. Then the sync is run again.
-fn Story.sync_cut_short(edit self, who: Engineer, files_saved: FilesSaved) {
+fn Story.sync_cut_short(
+  edit self,
+  who: Engineer,
+  files_saved: FilesSaved,
+  to_revert: (Language, Text)? = none,
+) {
   unsaved = Language.all.last_items(3 - files_saved)
   paths = (unsaved.map(each => "{each.name}") + ["synced"]).map(name => "{who.folder}/{name}.json")
   originals = paths.map(path => read_file(path) else "\{}")
   was = copy @memories[who]
-  @sync(who)
+  @sync(who, to_revert: to_revert)
   renames = copy @last_renames
   finished = Language.all.map(language => who.lines(language))
   stored = copy Peers.stored
@@ -653,7 +716,7 @@ fn Story.sync_cut_short(edit self, who: Engineer, files_saved: FilesSaved) {
   }
 
   @memories[who] = Memory { ..was, edits }
-  @sync(who)
+  @sync(who, to_revert: to_revert)
 
   // If a key's old name has gone to another phrase, the second run also gives it that phrase's
   // translations (README.md, Limits). Any other renamed key only gets the drafts that the first
@@ -751,6 +814,17 @@ fn Story.reword_and_keep(
   expect who.lines(language).get(key.text) == text
 }
 
+// The engineer takes a line back, in a sync that also has whatever else they've changed.
+fn Story.revert(edit self, who: Engineer, key: Key, language: Language, files_saved: FilesSaved?) {
+  if not who.english().has(key.text) { return }
+  to_revert = (language, "{key.text}")
+  if files_saved is some(count) {
+    @sync_cut_short(who, count, to_revert)
+  } else {
+    @sync(who, to_revert: to_revert)
+  }
+}
+
 fn Memory.delete_line(edit self, who: Engineer, key: Str, language: Language) {
   change_texts("{who.folder}/{language.name}.json", (edit texts) => { texts.swap_remove(key) })
   @edits.swap_remove((language, key))
@@ -802,6 +876,10 @@ fn Story.happen(edit self, event: Event, number: Int) {
     }
     :reword_and_keep(who, key, wording, language, is_put_back_later) =>
       @reword_and_keep(who, key, wording, language, is_put_back_later)
+    :revert(who, key, language, is_just_translated, files_saved) => {
+      if is_just_translated { translate(key, language, :good, number) }
+      @revert(who, key, language, files_saved)
+    }
     :delete_line(who, key, language) => @memories[who].delete_line(who, key.text, language)
     :push(who) => @sync(who)
     :push_cut_short(who, files_saved) => @sync_cut_short(who, files_saved)
@@ -898,6 +976,21 @@ test "links and sharing come out right when their sync is cut short" {
     :push_cut_short(:ada, each(0, 3)),
     :state_earlier_rename(:ada, :d, :a),
     :unlink(:b),
+  ])
+}
+
+test "a revert comes out right with any rename, and when its sync is cut short" {
+  tell([
+    :translate(:a, :ha, :good),
+    :translate(:c, :ha, :good),
+    each(
+      Event.push(:ada),
+      :rename(:ada, :a, :d),
+      :swap(:ada, :a, :b),
+      :swap(:ada, :a, :c),
+      :rename_and_reword(:ada, :a, :d, :fee),
+    ),
+    :revert(:ada, each(:a, :b, :d), :ha, false, each(none, 0, 3)),
   ])
 }
 

@@ -509,7 +509,8 @@ fn check_outdated_edits_are_listed(
   for key, wording in who.english() {
     ours = memory.edits.get((language, renames.get(key) else key)) else continue
     is_kept = who.lines(language).values().has(ours.text)
-    if ours.english != wording and not is_kept and not memory.pulled.values().has(ours.text) {
+    is_outdated = ours.english != wording and not is_recorded(key, language, wording, ours.text)
+    if is_outdated and not is_kept and not memory.pulled.values().has(ours.text) {
       expect output.contains("\"{ours.text}\" was for other wording")
     }
   }
@@ -957,6 +958,16 @@ test "an edit isn't carried over to new English, and a kept line is an edit like
     :reword_and_keep(:ada, :a, :ask, :ig, each(false, true)),
     :push_cut_short(:ada, 1),
     :rename_over_two_syncs(:ada, :b, :d),
+  ])
+}
+
+test "a kept line isn't stale when its English comes back, though its new key's edit wins" {
+  tell([
+    :edit_line(:bola, :c, :ha),
+    :copy_other_checkout(:ada),
+    :swap(:ada, :d, :c),
+    :reword_and_keep(:ada, :a, :ask, :ha, false),
+    :rename_and_reword(:ada, :a, :d, :pay),
   ])
 }
 

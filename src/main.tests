@@ -1650,6 +1650,35 @@ test "whatever fails during a sync that links and shares, running it again finis
   })
 }
 
+test "whatever fails during a revert, running it again finishes the job and goes no further" {
+  set_time_limit(120s)
+  with_k(() => {
+    // The line to go back to is the one that the last sync pulled.
+    Peers.translate("k", "ha", tura)
+    _ = sync()
+    Peers.translate("k", "ha", karbi)
+    _ = simulate(() => run_command("sync --revert ha:k"))
+    expect sync("--revert ha:k") == reverted("k", tura)
+    wait(1m)
+    expect sync() == [edited("k")] and app_and_version() == (tura, karbi)
+    expect drafts_of("k") == [tura]
+  })
+}
+
+test "engineers who revert a line at the same time get the same text, and send one draft" {
+  set_time_limit(120s)
+  with_bad_hausa(() => {
+    write_texts("phrases/other/en.json", [("k", send)])
+    folders = ["phrases", "phrases", "phrases/other"]
+    runs = simulate(only: [], () => {
+      tasks.map_index(folders.size, i => run_command("sync --folder {folders[i]} --revert ha:k"))
+    })
+
+    expect runs.all(ran => ran.exit_code == 0) and drafts_of("k") == [aika]
+    expect app_and_version() == (aika, karbi) and line("other/ha", "k") == aika
+  })
+}
+
 test "engineers can rename and unlink at the same time" {
   set_time_limit(120s)
   with_k_renamed(() => {

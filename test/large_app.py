@@ -1,5 +1,8 @@
 #!/usr/bin/env python3
-"""Takes a large app through its life with the built program, $PROGRAM, and the demo service."""
+"""Takes a large app through its life with the built program, $PROGRAM, and the demo service.
+
+The whole of it takes over a minute, so it stops halfway unless slow/large_app.sh runs it.
+"""
 import json
 import os
 import subprocess
@@ -46,6 +49,10 @@ def translated(prefix, language):
     return {f"{prefix}.{n}": f"{{name}} ránṣẹ́ ₦{{amount}} {language} {n}" for n in range(PHRASES)}
 
 
+def for_every_key(option, languages):
+    return [word for key in english("new") for word in [option, f"{languages}:{key}"]]
+
+
 def statuses(prefix):
     phrases = service.catalog["phrases"]
     return {phrases[key]["status"] for key in english(prefix)}
@@ -82,10 +89,24 @@ for language in ["ha", "yo"]:
     assert read(language) == translated("new", f"{language} corrected")
     for version in VERSIONS:
         assert read(f"versions/{version}/{language}") == translated("old", f"{language} corrected")
+
+# Every correction is taken back, and then those lines are deleted. The Igbo has no way back.
+[question] = run("sync", *for_every_key("--revert", "ha,ig,yo"), exit_code=2)
+assert question.count(" (ig)") == PHRASES and " (ha)" not in question and " (yo)" not in question
+listed = run("sync", *for_every_key("--revert", "ha,yo"))
+assert sum(line.startswith("reverted") for line in listed) == 2 * PHRASES
+for language in ["ha", "yo"]:
+    assert read(language) == translated("new", language)
+    assert read(f"versions/1.0/{language}") == translated("old", f"{language} corrected")
+    write(language, {})
+
 revision = service.catalog["revision"]
 run("sync", *(word for n in range(PHRASES) for word in ["--rename", f"old.{n}=new.{n}"]))
 assert service.catalog["revision"] == revision
 assert run("unlink", "old.0") == ["unlinked  old.0"] and len(run("links")) == PHRASES - 1
+
+if "--whole-life" not in sys.argv:
+    sys.exit()
 
 for version in VERSIONS:
     assert statuses("old") == {"legacy"}
@@ -99,7 +120,7 @@ write("en", {key: f"{wording}." for key, wording in english("new").items()})
 write("yo", translated("new", "mended"))
 [question] = run("sync", exit_code=2)
 assert question.count(" (yo)") == PHRASES and " (ha)" not in question and " (ig)" not in question
-run("sync", *(word for key in english("new") for word in ["--keep", f"ha,ig,yo:{key}"]))
+run("sync", *for_every_key("--keep", "ha,ig,yo"))
 run("sync")
 assert read("ha") == translated("new", "ha corrected") and read("ig") == translated("new", "edited")
 assert read("yo") == translated("new", "mended")

@@ -108,6 +108,7 @@ pub fn merge(
   edit catalog: Catalog,
   edit file: LanguageFile,
   local: Local,
+  reverted_lines: Texts,
   previous: Texts,
   renamed: Renames,
   forced: Set<Text>,
@@ -166,7 +167,6 @@ pub fn merge(
   }
 
   kept_lines = local.kept_lines(catalog, file, previous, renamed)
-  reverted_lines = local.reverted_lines(catalog, file)
   accepted = copy file.lines
   var next_base = copy accepted
   wordings = copy file.english
@@ -244,7 +244,7 @@ pub fn merge(
     }
 
     phrase.propose(spot.language, wording, ours, catalog.revision)
-    is_reverted = local.reverted.has(key)
+    is_reverted = reverted_lines.has(key)
     if is_reverted { findings.push(:reverted(spot, ours)) }
     theirs = accepted.get(key)
     is_settled = is_reverted or forced.has(key)
@@ -269,17 +269,6 @@ pub fn merge(
 // Whether the last sync got this text from the service, under either of the phrase's keys.
 fn Local.had(self, key: Str, old_key: Str, text: Str) -> Bool {
   @base.get(key) == text or @base.get(old_key) == text
-}
-
-// Returns the line that --revert goes back to for each of its keys.
-fn Local.reverted_lines(self, catalog: Catalog, file: LanguageFile) -> Texts {
-  var lines = Texts()
-  for key in @reverted {
-    lines[key] = catalog.superseded(key, file.language, file.english[key])
-      else panic("the sync has checked that each revert can go back")
-  }
-
-  lines
 }
 
 // Returns the line that --keep means for each of its keys, unless there's none or it's the

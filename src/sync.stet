@@ -10,6 +10,7 @@ import ./language_file { LanguageFile }
 import ./links { Links }
 import ./renames { Renames }
 import ./report { Finding, Spot }
+import ./reverts { Reverts }
 import ./sharing
 
 // How things stood at this checkout's last sync. It's saved as synced.json.
@@ -238,13 +239,21 @@ pub fn plan(
 
   renames.check_for_mixups(catalog, renamed, choices.merged)
   var synced = merge_english(edit catalog, checkout, renamed, choices.ours, edit findings)
-  check_reverts_can_go_back(catalog, checkout.english, choices.reverted)
+  reverted = reverts.find(catalog, checkout.english, choices.reverted)
   var files = language_files(catalog, checkout.english)
   earlier = checkout.earlier_english(catalog, renamed)
   check_edits_are_clear(catalog, files, checkout, choices, earlier, renamed)
   spec carried = catalog
-  synced.translations =
-    merge_edits(edit catalog, edit files, checkout, choices, earlier, renamed, edit findings)
+  synced.translations = merge_edits(
+    edit catalog,
+    edit files,
+    checkout,
+    choices,
+    earlier,
+    renamed,
+    reverted,
+    edit findings,
+  )
 
   proof sharing.drafts_leave_keys_in_step(catalog, carried)
   prove renames.approves_nothing_new(catalog, old catalog, renamed)
@@ -341,22 +350,6 @@ fn merge_english(
   Synced.of(checkout.english, next_base)
 }
 
-fn check_reverts_can_go_back(catalog: Catalog, english: Texts, reverted: edits.NamedLines) {
-  var stuck = List<Text>()
-  for language, keys in reverted {
-    for key in keys {
-      if catalog.superseded(key, language, english[key]) is none {
-        stuck.push("{key} ({language.name})")
-      }
-    }
-  }
-
-  if stuck.is_empty() { return }
-  fail Failure.bad_input(
-    "--revert: there's no earlier approved translation to go back to for [{stuck.join(", ")}]"
-  )
-}
-
 fn check_edits_are_clear(
   catalog: Catalog,
   files: [LanguageFile],
@@ -384,6 +377,7 @@ fn merge_edits(
   choices: Choices,
   previous: Texts,
   renamed: Renames,
+  reverted: Reverts,
   edit findings: List<Finding>,
 ) -> Map<Text, Texts> {
   proved require are_from_service(files, catalog, checkout.english)
@@ -407,8 +401,17 @@ fn merge_edits(
     }
 
     local = checkout.local(file.language, choices)
-    base =
-      edits.merge(edit catalog, edit file, local, previous, renamed, choices.ours, edit findings)
+    reverted_lines = reverted.get(file.language) else Texts()
+    base = edits.merge(
+      edit catalog,
+      edit file,
+      local,
+      reverted_lines,
+      previous,
+      renamed,
+      choices.ours,
+      edit findings,
+    )
     bases[file.language.name] = base
     prove every key, text in file.lines {
       local.is_clear(old catalog, file, previous, renamed, key, text)

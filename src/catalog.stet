@@ -105,9 +105,43 @@ pub fn Phrase.accepted(self, language: Language, english: Str) -> Text? {
 // Returns what --revert goes back to: the translation that would be accepted, if the accepted text
 // had never been approved.
 pub fn Phrase.superseded(self, language: Language, english: Str) -> Text? {
+  claim if result is some(text) {
+    placeholders.are_the_same(english, text)
+      and @has_approved(language, english, text)
+      and @accepted(language, english) != text
+  }
+
+  claim (result is not none) == any each in @translations { @is_way_back(each, language, english) }
+
+  // It goes no further back than it has to.
+  claim if result is some(text) {
+    any chosen in @translations {
+      chosen.text == text
+        and @is_way_back(chosen, language, english)
+        and every each in @translations {
+          if @is_way_back(each, language, english) {
+            each.revision < chosen.revision
+              or (each.revision == chosen.revision and each.text <= chosen.text)
+          }
+        }
+    }
+  }
+
   current = try @accepted(language, english)
   others = @usable(language, english).filter(each => each.text != current)
-  (try others.max_by(each => (each.revision, each.text[..]))).text
+  latest = try others.max_by(each => (each.revision, each.text[..]))
+  prove @translations.has(latest) and @is_way_back(latest, language, english)
+  prove every each in @translations {
+    if @is_way_back(each, language, english) { others.has(each) }
+  }
+
+  latest.text
+}
+
+spec fn Phrase.is_way_back(self, entry: Translation, language: Language, english: Str) -> Bool {
+  entry.is_approved_for(language, english)
+    and fits(english, entry.text)
+    and @accepted(language, english) != entry.text
 }
 
 fn Phrase.usable(self, language: Language, english: Str) -> List<Translation> {
@@ -202,6 +236,17 @@ pub fn Catalog.accepted(self, key: Str, language: Language, english: Str) -> Tex
 
 pub fn Catalog.superseded(self, key: Str, language: Language, english: Str) -> Text? {
   (try @phrases.get(key)).superseded(language, english)
+}
+
+pub spec fn Catalog.goes_back_to(
+  self,
+  key: Str,
+  language: Language,
+  english: Str,
+  text: Str,
+) -> Bool {
+  opaque
+  @superseded(key, language, english) == text
 }
 
 pub fn Catalog.drafts(self, key: Str, language: Language, english: Str) -> Set<Text> {
@@ -451,6 +496,12 @@ pub proof fn drafts_change_nothing_accepted(
 ) {
   require now.only_adds_drafts_to(before)
   claim now.accepted(key, language, english) == before.accepted(key, language, english)
+
+  // So the draft that a revert sends doesn't take the next one further back.
+  claim every text: Text {
+    now.goes_back_to(key, language, english, text)
+      == before.goes_back_to(key, language, english, text)
+  }
 
   if now.phrases.get(key) is some(phrase) and before.phrases.get(key) is some(was) {
     drafts = phrase.translations[was.translations.size..]

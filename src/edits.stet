@@ -35,6 +35,10 @@ pub fn parse_named_lines(option: Str, values: [Text], english: Texts) -> NamedLi
 }
 
 pub fn check_for_overlap(kept: NamedLines, reverted: NamedLines) {
+  claim succeeds == every language, keys in reverted {
+    every key in keys { not (kept.get(language) is some(others) and others.has(key)) }
+  }
+
   for language, keys in reverted {
     for key in keys {
       if kept.get(language) is some(others) and others.has(key) {
@@ -84,6 +88,27 @@ spec fn Local.has_edit(
     and not catalog.is_outdated(key, file.language, wording, text)
 }
 
+// Whether --revert names the key, and this is the text that it goes back to.
+pub spec fn Local.reverts_to(
+  self,
+  catalog: Catalog,
+  file: LanguageFile,
+  key: Str,
+  text: Str,
+) -> Bool {
+  @reverted.has(key)
+    and file.english.get(key) is some(wording)
+    and catalog.goes_back_to(key, file.language, wording, text)
+    and catalog.has_approved(key, file.language, wording, text)
+}
+
+// Whether the file has the earlier text for each key that --revert names.
+pub spec fn Local.has_reverted(self, catalog: Catalog, file: LanguageFile) -> Bool {
+  every key in @reverted {
+    file.lines.get(key) is some(text) and @reverts_to(catalog, file, key, text)
+  }
+}
+
 // Whether the text is known to be for the key's present English: the service has it for that, or
 // the engineers have said so, or they can't have written it for any other.
 pub spec fn Local.is_clear(
@@ -123,6 +148,11 @@ pub fn merge(
     (old file).lines.get(key) == text
       or local.has_edit(old catalog, old file, renamed, key, text)
       or (local.kept.has(key) and local.wrote(key, renamed, text))
+      or reverted_lines.get(key) == text
+  }
+
+  claim if succeeds {
+    every key, text in reverted_lines { not file.english.has(key) or file.lines.get(key) == text }
   }
 
   claim if succeeds {
@@ -136,26 +166,31 @@ pub fn merge(
   claim every key, text in file.lines {
     (old file).lines.get(key) == text
       or local.is_clear(old catalog, old file, previous, renamed, key, text)
+      or reverted_lines.get(key) == text
   }
 
   claim every other: Language {
     other == file.language or catalog.adds_nothing_in(old catalog, other)
   }
 
-  // An edit isn't overwritten, if it's known to be for this English.
+  // Only --revert overwrites an edit that's known to be for this English.
   claim if succeeds {
     every key, text in local.lines {
       if local.has_edit(old catalog, old file, renamed, key, text)
-          and local.is_clear(old catalog, old file, previous, renamed, key, text) {
+          and local.is_clear(old catalog, old file, previous, renamed, key, text)
+          and not reverted_lines.has(key) {
         file.lines.get(key) == text
       }
     }
   }
 
-  // Nor is a line that they've said to keep, whatever the service has it for.
+  // The same goes for a line that they've said to keep, whatever the service has it for.
   claim if succeeds {
     every key, text in local.lines {
-      if local.kept.has(key) and file.english.has(key) and not renamed.has(key) {
+      if local.kept.has(key)
+          and file.english.has(key)
+          and not renamed.has(key)
+          and not reverted_lines.has(key) {
         file.lines.get(key) == text
       }
     }
@@ -183,6 +218,11 @@ pub fn merge(
       accepted.get(done) == text
         or local.has_edit(old catalog, old file, renamed, done, text)
         or (local.kept.has(done) and local.wrote(done, renamed, text))
+        or reverted_lines.get(done) == text
+    }
+
+    invariant every done, text in reverted_lines {
+      _rest.has(done) or not file.english.has(done) or file.lines.get(done) == text
     }
 
     invariant every done, text in file.lines {
@@ -194,6 +234,7 @@ pub fn merge(
     invariant every done, text in file.lines {
       accepted.get(done) == text
         or local.is_clear(old catalog, old file, previous, renamed, done, text)
+        or reverted_lines.get(done) == text
     }
 
     invariant every other: Language {
@@ -203,7 +244,8 @@ pub fn merge(
     invariant every done, text in local.lines {
       if not _rest.has(done)
           and local.has_edit(old catalog, old file, renamed, done, text)
-          and local.is_clear(old catalog, old file, previous, renamed, done, text) {
+          and local.is_clear(old catalog, old file, previous, renamed, done, text)
+          and not reverted_lines.has(done) {
         file.lines.get(done) == text
       }
     }
@@ -212,7 +254,8 @@ pub fn merge(
       if not _rest.has(done)
           and local.kept.has(done)
           and file.english.has(done)
-          and not renamed.has(done) {
+          and not renamed.has(done)
+          and not reverted_lines.has(done) {
         file.lines.get(done) == text
       }
     }
@@ -439,6 +482,11 @@ spec fn Local.is_kept_elsewhere(self, renamed: Renames, key: Str) -> Bool {
   any new_key, old_key in renamed { old_key == key and @kept.has(new_key) }
 }
 
+spec fn Local.is_replaced(self, renamed: Renames, key: Str) -> Bool {
+  @reverted.has(key)
+    and every new_key, old_key in renamed { old_key != key or @reverted.has(new_key) }
+}
+
 // Names each new edit whose English has changed since the last sync, apart from those that --keep
 // answers for or --revert replaces. The files can't say whether it was written before that change
 // or after it.
@@ -449,11 +497,14 @@ pub fn Local.unclear_edits(
   previous: Texts,
   renamed: Renames,
 ) -> List<Text> {
-  // There's a question if `merge` wouldn't keep an edit, unless --keep has its phrase's new key.
+  // There's a question if `merge` wouldn't keep an edit, unless --keep has its phrase's new key,
+  // or --revert replaces it and it can't be for any phrase that isn't reverted.
   claim if result.is_empty() {
     every key, text in @lines {
       if @has_edit(catalog, file, renamed, key, text) {
-        @is_clear(catalog, file, previous, renamed, key, text) or @is_kept_elsewhere(renamed, key)
+        @is_clear(catalog, file, previous, renamed, key, text)
+          or @is_kept_elsewhere(renamed, key)
+          or @is_replaced(renamed, key)
       }
     }
   }
@@ -473,7 +524,9 @@ pub fn Local.unclear_edits(
     invariant if unclear.is_empty() {
       every done, text in @lines {
         if not _rest.has(done) and @has_edit(catalog, file, renamed, done, text) {
-          @is_clear(catalog, file, previous, renamed, done, text) or taken.has(done)
+          @is_clear(catalog, file, previous, renamed, done, text)
+            or taken.has(done)
+            or @is_replaced(renamed, done)
         }
       }
     }

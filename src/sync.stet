@@ -163,10 +163,18 @@ pub fn plan(
     }
   }
 
-  // Each line is the accepted translation of the app's English, unless the engineers wrote it.
+  // Each line is the accepted translation of the app's English, unless the engineers wrote it or
+  // reverted to it.
   claim if succeeds {
     every file in result.files {
       has_only_accepted_or_edited(file, catalog, checkout, choices, checkout.renames(choices))
+    }
+  }
+
+  // A reverted line is the approval before the accepted one, in the catalog as the sync leaves it.
+  claim if succeeds {
+    every file in result.files {
+      checkout.local(file.language, choices).has_reverted(catalog, file)
     }
   }
 
@@ -264,10 +272,16 @@ pub fn plan(
   }
 
   prove every file in files {
-    has_only_accepted_or_edited(file, catalog, checkout, choices, renamed)
+    file.covers(catalog)
+      and has_only_accepted_or_edited(file, catalog, checkout, choices, renamed)
+      and checkout.local(file.language, choices).has_reverted(catalog, file)
   } by {
     prove every key, wording in file.english {
       catalog.accepted(key, file.language, wording) == carried.accepted(key, file.language, wording)
+        and every text: Text {
+          catalog.goes_back_to(key, file.language, wording, text)
+            == carried.goes_back_to(key, file.language, wording, text)
+        }
     } by {
       drafts_change_nothing_accepted(catalog, carried, key, file.language, wording)
     }
@@ -381,6 +395,7 @@ fn merge_edits(
   edit findings: List<Finding>,
 ) -> Map<Text, Texts> {
   proved require are_from_service(files, catalog, checkout.english)
+  proved require reverts.are_found(reverted, catalog, checkout.english, choices.reverted)
   claim catalog.only_adds_drafts_to(old catalog)
   claim language_file.are_files_for(files, checkout.english)
   claim every file in files { file.covers(old catalog) }
@@ -394,6 +409,12 @@ fn merge_edits(
     }
   }
 
+  claim if succeeds {
+    every file in files {
+      checkout.local(file.language, choices).has_reverted(old catalog, file)
+    }
+  }
+
   var bases = Map<Text, Texts>()
   for at, edit file in files {
     invariant every later in at..Language.all.size {
@@ -402,6 +423,12 @@ fn merge_edits(
 
     local = checkout.local(file.language, choices)
     reverted_lines = reverted.get(file.language) else Texts()
+    prove every key in local.reverted { reverted_lines.has(key) }
+    prove every key, text in reverted_lines {
+      local.reverts_to(old catalog, file, key, text)
+        and local.is_clear(old catalog, file, previous, renamed, key, text)
+    }
+
     base = edits.merge(
       edit catalog,
       edit file,
@@ -413,6 +440,7 @@ fn merge_edits(
       edit findings,
     )
     bases[file.language.name] = base
+    prove local.has_reverted(old catalog, file)
     prove every key, text in file.lines {
       local.is_clear(old catalog, file, previous, renamed, key, text)
     }

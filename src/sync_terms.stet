@@ -15,7 +15,8 @@ spec fn has_only_accepted_or_edited(
   every key, text in file.lines {
     file.english.get(key) is some(wording)
       and (catalog.accepted(key, file.language, wording) == text
-        or checkout.local(file.language, choices).wrote(key, renamed, text))
+        or checkout.local(file.language, choices).wrote(key, renamed, text)
+        or checkout.local(file.language, choices).reverts_to(catalog, file, key, text))
   }
 }
 
@@ -78,7 +79,7 @@ proof fn accepted_lines_were_approved(
 
   prove every key, text in file.lines {
     file.english.get(key) is some(wording)
-      and (now.accepted(key, file.language, wording) != text
+      and (not now.has_approved(key, file.language, wording, text)
         or was_approved(before, now.links, renamed, file, key, text))
   }
 }

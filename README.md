@@ -58,6 +58,7 @@ A sync prints a line for each of these:
 | `retired`, `restored` | A removed phrase is now used by no supported version, or by one again. |
 | `stale` | The translation is of other wording, so it's left out until there's a new one, or you pass `--keep`. |
 | `refused` | An approved translation has the wrong placeholders, or is blank. The last good one is used. |
+| `reverted` | `--revert` has put this earlier translation in the app's file. It's also listed as `edited`. |
 | `edited` | Your edit to a language file is kept, and has gone to the translators as a draft. |
 | `differs` | Only the service has changed, perhaps from another branch. Pull, or pass `--ours KEY`. |
 | `conflict` | Both sides have changed the English or a translation. Each keeps its own for now. |
@@ -89,6 +90,14 @@ ends the languages. Pass it in the sync that rewords the key, or later, once you
 For a renamed key, give the new name, and the line may be under either name. The line is then your
 edit like any other: later syncs keep it, it goes to the translators as a draft, and no version gets
 it until it's approved. A language with no line, or with the service's own, is skipped.
+
+To take back a bad translation, pass `--revert LANGUAGES:KEY`, which is written like `--keep` and can be
+repeated. It goes back through the key's approved translations of its English, latest first, and takes
+the first good one that isn't the line that the service now gives the app. Those that a rename or a link
+brings in the same sync count too, so for a renamed key, give the new name. The text replaces any line
+in the app's file, even your own, and is then your edit like any other. The versions keep the service's
+line until translators approve another. If a line has nothing to go back to, the sync stops and names
+it. `--keep` and `--revert` can't both name a line.
 
 The exit code is 0 if all is well, 1 after a conflict, a refusal, dropping an unknown version or
 unlinking a key that's in no link, 2 for bad input or a question, 3 if the service failed, and 4 if a
@@ -125,6 +134,8 @@ names them. Remove one from en.json, or `unlink` one.
   A rename that only copies isn't listed any differently, so check with `links`.
 - Each rename is checked for `--merge` by itself. If one sync renames two phrases to keys of one link,
   and both have translations of that link's English, the latest wins without a question.
+- `--revert` goes back one text from the service's line, however often you run it. So leave it out once
+  translators have mended the line, or it goes back from their correction to the bad text.
 
 ## The service's API
 
@@ -164,11 +175,22 @@ gets through, and it's only tested that a valid one does.
 - The app and each supported version get a file for each language. It has a line for every phrase
   with an approved translation of that English that passes the check.
 - That line is the latest such translation, unless the engineers have written their own in the app's
-  file, or kept one there by `--keep`. No other line appears, and a sync approves nothing itself.
+  file, kept one there by `--keep`, or named it in `--revert`. No other line appears, and a sync approves
+  nothing itself.
 - If a key had other English at the last sync, a line that was under it is only shown for the new
   English if `--keep` names that key and language, or the service already had it for that English,
   under that key, its old key or a linked one. The same goes for a key that's renamed and reworded at
   once. If its old name left in an earlier sync, this is only tested, and so is the parsing of `--keep`.
+
+**Taking a translation back**
+
+- Each line that `--revert` names is the latest approved translation of the app's English that passes the
+  check and has other text than the service's line. That goes by the catalog as the sync leaves it, with
+  what renames and links have brought. No sync gets through if a line has none.
+- Drafts make no difference to that choice, so a revert's own draft takes the next one no further back.
+- The rules above still hold, so a version only has the service's lines, and a line that isn't named is
+  the service's or the engineers' own. That it's the same as without `--revert` is only tested, and so are
+  running the whole sync again, and that later syncs keep the reverted line.
 
 **Renames**
 
@@ -215,10 +237,11 @@ gets through, and it's only tested that a valid one does.
   `--ours`. Nor does it record their wording as agreed, which would let the next sync replace it.
   Removing a key, and adding one again, are only tested.
 - The step that merges a language file keeps each edit that's under its own key and is known to be for
-  its English, and leaves it in the catalog as a draft that the translators have yet to answer. The step
-  before it finds something to ask about if there's any other edit under its own key, unless `--keep`
-  has the key that this one was renamed to. That the sync then stops, and names each, is only tested.
-- Without `--keep`, the merge takes no line that the phrase only has for other wording. With it, it keeps
+  its English, unless `--revert` replaces it. It leaves the edit or the reverted line in the catalog as a
+  draft that the translators have yet to answer. The step before it finds something to ask about if there's
+  any other edit under its own key, unless `--keep` has the key that this one was renamed to, or `--revert`
+  has this key and any that it was renamed to. That the sync then stops, and names each, is only tested.
+- Without `--keep`, the merge takes no edit that the phrase only has for other wording. With it, it keeps
   the key's line, and doesn't record that as pulled, which would let the next sync replace it. That an
   edit under a renamed key's old name follows it, and which of a renamed key's lines `--keep` takes, are
   only tested.
@@ -226,12 +249,13 @@ gets through, and it's only tested that a valid one does.
 The rest is only tested: reading and writing the files and the JSON, the lines that are printed
 (conflicts and stale translations among them), noticing the wrong service, and recovery from lost
 replies, kills and power cuts. So are several engineers at once, and an app of 20,000 phrases, five
-versions and 20,000 links, where a command takes one to four seconds.
+versions and 20,000 links, where a command takes a few seconds. The gate runs the first half of that app's
+life, and slow/large_app.sh runs all of it.
 
 src/story.tests generates stories of two engineers and the translators, with renames, swaps, edits,
-`--ours`, `--keep`, `unlink`, syncs that are cut short and syncs with an old backup of the service. After
-each sync it expects the exact files in all three languages, the service's exact English, links and
-approvals, and the exact conflicts and `shared` lines.
+`--ours`, `--keep`, `--revert`, `unlink`, syncs that are cut short and syncs with an old backup of the
+service. After each sync it expects the exact files in all three languages, the service's exact English,
+links and approvals, and the exact conflicts, `shared` and `reverted` lines.
 Each rename that en.json shows has to be noticed or asked about, and so does each that a key which left
 earlier suggests. It expects a question about exactly the new edits whose English has changed.
 

@@ -163,9 +163,16 @@ and the command does the sharing.
 
 ## What's proved, and what's only tested
 
-The proofs start from the catalog, the files and the options once they've been parsed. They stop at
-the body of the request, and at the lines that are handed over to be saved. They're about a sync that
-gets through, and it's only tested that a valid one does.
+The proofs are about what a command plans. They start once the catalog, the files and the options have
+been read, and stop before the request and the files are written as JSON. Three gaps are common to them:
+
+- They're about a sync that gets through. It's only tested that a valid one does.
+- It's only tested that the whole plan goes into the request, with its English, drafts, links and shared
+  translations. That is proved for a renamed key's translations, and for the version that `support` adds.
+- An *edit* here is a line that differs from what synced.json says was pulled. That synced.json records
+  each pulled line is only tested. In a rename, a line has to differ from what was pulled for both keys,
+  so **a rename can replace your edit or reverted line, without a word, if the other key had that text**
+  (bug 1 in REVIEWS.md).
 
 **What the app is given**
 
@@ -174,37 +181,39 @@ gets through, and it's only tested that a valid one does.
   good translation is only tested.
 - The app and each supported version get a file for each language. It has a line for every phrase
   with an approved translation of that English that passes the check.
-- That line is the latest such translation, unless the engineers have written their own in the app's
-  file, kept one there by `--keep`, or named it in `--revert`. No other line appears, and a sync approves
-  nothing itself.
-- If a key had other English at the last sync, a line that was under it is only shown for the new
-  English if `--keep` names that key and language, or the service already had it for that English,
-  under that key, its old key or a linked one. The same goes for a key that's renamed and reworded at
-  once. If its old name left in an earlier sync, this is only tested, and so is the parsing of `--keep`.
+- That line is the latest such translation, unless you've edited it in the app's file, or named it in
+  `--keep` or `--revert`. No other line appears, and a sync approves nothing itself.
+- When a key's English changes, with or without a rename, its line isn't carried over. The exceptions are
+  a line that `--keep` names, and one that the service already had for the new English, under that key,
+  its old key or a linked one. For a rename whose old key left in an earlier sync, this is only tested.
 
 **Taking a translation back**
 
-- Each line that `--revert` names is the latest approved translation of the app's English that passes the
-  check and has other text than the service's line. That goes by the catalog as the sync leaves it, with
-  what renames and links have brought. No sync gets through if a line has none.
+- Each line that `--revert` names becomes the latest approved translation of the app's English that passes
+  the check and isn't the service's line. What renames and links bring in the same sync counts. No sync
+  gets through if a line has nothing to go back to.
 - Drafts make no difference to that choice, so a revert's own draft takes the next one no further back.
-- The rules above still hold, so a version only has the service's lines, and a line that isn't named is
-  the service's or the engineers' own. That it's the same as without `--revert` is only tested, and so are
-  running the whole sync again, and that later syncs keep the reverted line.
+- A version still has only the service's lines, and a line that isn't named is still the service's or
+  the engineers' own.
+
+It's only tested that `--revert` changes no other line, that running the sync again gives the same text,
+and that later syncs keep it. The first two can fail if the sync also copies a key by `--rename` (see
+REVIEWS.md).
 
 **Renames**
 
 - A rename counts if you state it, or if a key has taken on the English that just one other key gave
   up. That includes swaps, and English such as "Done" that other keys still have. Nothing else counts.
-- The new key gets all of its old key's translations, in the catalog that's submitted. It has a line
-  in each language where the old key had a usable translation of its English.
-- Without `--merge`, a rename only replaces an approved translation with a revision of it, which means
-  that one of the two keys already had both, counting the keys that were linked to it. That holds for the
-  versions too. It doesn't cover engineers' edits, a phrase that had no translation, or two renames into
-  one link (see Limits).
-- Without `--unrelated`, a sync stops if those renames leave a key that has taken on another's
-  English, or both a removed key and a new one. Asking about a rename that's spread over two syncs is
-  only tested.
+- The new key gets all the translations that its old key had before the sync. It has a line in each
+  language where the old key had a usable translation of its English. If the rename only copies, it
+  misses any that the old key gets from a link in that same sync.
+- Without `--merge`, a rename only replaces an approved translation, in the app or in a version, with a
+  revision of it. A text is a revision if one of the two keys, or its link, already had both texts. This
+  doesn't cover engineers' edits, a phrase that had no translation, or two renames into one link (see
+  Limits).
+- Without `--unrelated`, a sync stops if there may be another rename: a key has taken on English that
+  another gave up, or one key has gone and another is new. Asking about a rename that's spread over two
+  syncs is only tested.
 
 **Links**
 
@@ -220,9 +229,9 @@ gets through, and it's only tested that a valid one does.
 
 **What the service is sent**
 
-- If the service does as the API above says, the request leaves it with exactly the planned phrases,
-  translations, versions and links. `support` only succeeds once it has the version. That a sync hands its
-  planned English and drafts to that request is only tested.
+- If the service does as the API above says, a request leaves it with exactly the phrases, translations
+  and versions that the request was made from. Links are sent whenever they've changed, but writing out
+  their list is only tested. `support` only succeeds once the service has the version.
 - No command removes or changes a translation, or changes a version that stays supported.
 - No command adds a version whose name has over 100 characters.
 - No command submits a catalog in which a supported version's phrase is retired. The step that
@@ -236,21 +245,26 @@ gets through, and it's only tested that a valid one does.
   doesn't replace or remove a current phrase whose English somebody else has changed, unless you pass
   `--ours`. Nor does it record their wording as agreed, which would let the next sync replace it.
   Removing a key, and adding one again, are only tested.
-- The step that merges a language file keeps each edit that's under its own key and is known to be for
-  its English, unless `--revert` replaces it. It leaves the edit or the reverted line in the catalog as a
-  draft that the translators have yet to answer. The step before it finds something to ask about if there's
-  any other edit under its own key, unless `--keep` has the key that this one was renamed to, or `--revert`
-  has this key and any that it was renamed to. That the sync then stops, and names each, is only tested.
-- Without `--keep`, the merge takes no edit that the phrase only has for other wording. With it, it keeps
-  the key's line, and doesn't record that as pulled, which would let the next sync replace it. That an
-  edit under a renamed key's old name follows it, and which of a renamed key's lines `--keep` takes, are
-  only tested.
+
+The next rules are proved for the steps that handle one language file, and only tested for the whole sync.
+
+- Without `--keep`, an edit is left out if the service only has that text for other wording.
+- An edit stays in the file if it's known to be for its key's English, unless `--revert` replaces it.
+- Any other edit raises a question, unless `--keep` or `--revert` answers for it. That the sync then stops,
+  and names each, is only tested.
+- A line that `--keep` names stays in the file.
+- Each edit, kept line and reverted line that stays is a draft that the translators have yet to answer,
+  unless it's the service's line already. It isn't recorded as pulled, which would let the next sync
+  replace it.
+
+For a renamed key, it's only tested that an edit under the old name follows it, and that `--keep` keeps
+its line.
 
 The rest is only tested: reading and writing the files and the JSON, the lines that are printed
-(conflicts and stale translations among them), noticing the wrong service, and recovery from lost
-replies, kills and power cuts. So are several engineers at once, and an app of 20,000 phrases, five
-versions and 20,000 links, where a command takes a few seconds. The gate runs the first half of that app's
-life, and slow/large_app.sh runs all of it.
+(conflicts and stale translations among them), and recovery from lost replies, kills and power cuts.
+So is noticing the wrong service, which misses some backups (bug 2 in REVIEWS.md). So are several
+engineers at once, and an app of 20,000 phrases, five versions and 20,000 links, where a command takes a
+few seconds. The gate runs the first half of that app's life, and slow/large_app.sh runs all of it.
 
 src/story.tests generates stories of two engineers and the translators, with renames, swaps, edits,
 `--ours`, `--keep`, `--revert`, `unlink`, syncs that are cut short and syncs with an old backup of the

@@ -1602,6 +1602,71 @@ test "a line can't be both kept and reverted, which is said before any call" {
   })
 }
 
+// ## Stated renames, and those that en.json shows
+
+const send_now = `Send {amount} now`
+
+test "a --rename to a key that en.json has renamed stops the sync, and can come later" {
+  with_k(() => {
+    write_texts("phrases/ig.json", [("k", zipu)])
+    support_only("0.9", "old", send)
+    _ = sync()
+    set_english([("n", send)])
+    expect question_of("--rename old=n {each("", "--dry-run")}")
+      .contains("was k renamed to n? If so, leave --rename old=n for a later sync")
+
+    _ = sync()
+    _ = sync("--rename old=n")
+    expect line("ha", "n") == aika and line("ig", "n") == zipu
+    expect line("versions/0.9/ha", "old") == aika and links() == [`k, n, old: "Send {amount}"`]
+  })
+}
+
+test "a --rename from a key that en.json has renamed stops the sync, until it's answered" {
+  with_k(() => {
+    set_english([("n", send), ("m", send_now)])
+    options = "--rename k=m --keep ha:m"
+    expect question_of(options).contains("was k renamed to n? If so, add --rename k=n")
+
+    if each(true, false) {
+      _ = sync("{options} --rename k=n")
+      expect line("ha", "n") == aika and line("ha", "m") == aika
+    } else {
+      expect sync("{options} --unrelated").has("added     n")
+      expect line("ha", "n") is none and line("ha", "m") == aika
+    }
+  })
+}
+
+test "a rename that's overruled at both ends is in the same question as any other" {
+  with_k(() => {
+    set_english([("k", send), ("fee", "Fee")])
+    support_only("0.9", "old", send)
+    _ = sync()
+    set_english([("n", send), ("m", send_now), ("charge", "Our fee")])
+    message = question_of("--rename old=n --rename k=m")
+    expect message.contains("was any of [fee] renamed to any of [charge]?")
+    expect message.contains("If so, add --rename k=n and leave --rename old=n for a later sync")
+
+    _ = sync("--rename k=m --rename k=n --unrelated")
+    _ = sync("--rename old=n")
+    expect line("ha", "n") == aika and line("versions/0.9/ha", "old") == aika
+  })
+}
+
+test "a key can't be given two old keys, but can be given two new ones" {
+  english = `{"transfer.title": "Send {amount}", "transfer.now": "Send {amount} now"}`
+  files: [(Str, [u8])] = [("phrases/en.json", english)]
+  scenarios.run(main, autostart: false, files: files, () => {
+    renaming = "sync --rename send.title=transfer.title"
+    expect failure_of(2, "{renaming} --rename old.title=transfer.title {each("", "--unrelated")}")
+      .contains("transfer.title already has an old key")
+    expect failure_of(2, "{renaming} --rename send.title=transfer.now --keep ha:transfer.now")
+      .contains("TRANSLATION_URL")
+    expect failure_of(2, "sync --rename send.title --unrelated").contains("OLD=NEW")
+  })
+}
+
 // ## Failures, and runs at the same time
 
 // Leaves a rename, a rewording, an edit and a new translation for the next sync.

@@ -79,6 +79,19 @@ spec fn is_sole_source(
   }
 }
 
+// Whether en.json shows this rename by itself, whatever has been stated.
+pub spec fn is_shown(previous: Texts, english: Texts, old_key: Str, key: Str) -> Bool {
+  english.get(key) is some(wording)
+    and previous.get(key) != wording
+    and is_sole_source(previous, english, Renames(), old_key, wording)
+}
+
+pub spec fn has_all_that_are_shown(previous: Texts, english: Texts, renames: Renames) -> Bool {
+  every key: Text, old_key: Text {
+    if is_shown(previous, english, old_key, key) { renames.get(key) == old_key }
+  }
+}
+
 // Returns the keys that no longer have each wording, apart from those that `renames` accounts for.
 fn given_up_wordings(previous: Texts, english: Texts, renames: Renames) -> Map<Text, List<Text>> {
   claim every key, wording in previous {

@@ -128,6 +128,15 @@ pub fn plan(
     )
   }
 
+  // A rename that en.json shows counts, unless it's overruled with both --rename and --unrelated.
+  claim if succeeds and (not choices.unrelated or choices.renames.is_empty()) {
+    renames.has_all_that_are_shown(
+      checkout.synced.english,
+      checkout.english,
+      checkout.renames(choices),
+    )
+  }
+
   // Unless it's told to, a rename puts no other phrase's translation in the app or in a version.
   claim if succeeds {
     every key, old_key in checkout.renames(choices) {

@@ -73,6 +73,10 @@ That includes a key that you add with the English of a translated key that left 
 But it doesn't ask if any key had that English at the last sync, or every new "Done" would ask. In
 that case the new key starts with no translations, unless you pass `--rename` yourself.
 
+It also asks if your `--rename` would overrule a rename that en.json shows. If you've renamed `k` to `n`,
+and pass `--rename k=m`, add `--rename k=n`. A key can only be given one old key in a sync, so leave
+`--rename old=n` for the next. If `k` wasn't renamed to `n`, pass `--unrelated`.
+
 A sync also stops if a key is renamed to one that has other translations of the same English, which
 may be another phrase's. Choose a key that has never been used. If they are the same phrase, pass
 `--merge NEW`, and the latest translation wins, also in the versions that have that key. The approvals

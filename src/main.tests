@@ -1144,7 +1144,7 @@ test "renames only copy if they'd make twins by way of a link, and the others st
       expect links() == [`k, n, old: "Send {amount}"`]
     } else {
       set_english([("p", send), ("m", send)])
-      _ = sync("--rename k=m --rename n=p")
+      _ = sync("--rename k=m --rename n=p --unrelated")
       expect links() == [`k, n: "Send {amount}"`]
     }
 

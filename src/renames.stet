@@ -167,18 +167,41 @@ pub fn check_for_doubts(
   renames: Renames,
 ) {
   claim if succeeds { not may_miss_a_rename(previous, english, renames) }
+  claim if succeeds { has_all_that_are_shown(previous, english, renames) }
 
+  shown = detect(previous, english, Renames())
+  overruled = shown.filter((key, old_key) => renames.get(key) != old_key)
   recent = find_doubt(catalog, previous, english, renames)
   late = find_late_doubt(catalog, previous, base, english, renames)
-  if recent is none and late is none { return }
+  if overruled.is_empty() and recent is none and late is none { return }
 
+  var questions = ask_about_overruled(overruled, renames)
   doubts = [recent, late].filter_map(doubt => doubt)
+  if not doubts.is_empty() { questions.push(ask_about_doubts(doubts)) }
+  fail Failure.bad_input(questions.join("; "))
+}
+
+// Asks about each rename that en.json shows and --rename has overruled.
+fn ask_about_overruled(overruled: Renames, renames: Renames) -> List<Text> {
+  old_keys = Set.of(renames.values())
+  overruled.map((key, old_key) => {
+    var steps = List<Text>()
+    if old_keys.has(old_key) { steps.push("add --rename {old_key}={key}") }
+
+    // A key can only be given one old key in a sync.
+    if renames.get(key) is some(other) {
+      steps.push("leave --rename {other}={key} for a later sync")
+    }
+
+    "was {old_key} renamed to {key}? If so, {steps.join(" and ")}. If not, pass --unrelated"
+  })
+}
+
+fn ask_about_doubts(doubts: [Doubt]) -> Text {
   old_keys = Set.of(doubts.flat_map(doubt => doubt.old_keys)).keys()
   new_keys = Set.of(doubts.flat_map(doubt => doubt.new_keys)).keys()
-  fail Failure.bad_input(
-    "was any of [{old_keys.join(", ")}] renamed to any of [{new_keys.join(", ")}]? "
-      + "Pass --rename OLD=NEW for each that was, and --unrelated if any are left"
-  )
+  "was any of [{old_keys.join(", ")}] renamed to any of [{new_keys.join(", ")}]? "
+    + "Pass --rename OLD=NEW for each that was, and --unrelated if any are left"
 }
 
 // Looks for what could be a rename that `renames` lacks: a key that was renamed and reworded at

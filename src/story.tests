@@ -234,10 +234,16 @@ fn Story.sync(
     + if revert is some(named) { " --revert {named.language.name}:{named.key}" } else { "" }
   var options = rename_options(hidden)
   var ran = run_command("{command}{options}")
-  was_asked = ran.stderr.contains("renamed to any of")
+  was_asked = ran.stderr.contains(" renamed to ")
+  overruled = memory.evident_renames(english).filter((key, origin) => {
+    (hidden.has(key) or hidden.values().has(origin)) and hidden.get(key) != origin
+  })
+
+  expect overruled.all((key, origin) => ran.stderr.contains("was {origin} renamed to {key}?"))
   if was_asked {
     expect ran.exit_code == 2 and Peers.stored == before
-    expect not memory.has_only_plain_renames(english)
+    expect not overruled.is_empty()
+      or not memory.has_only_plain_renames(english)
       or memory.strands_translations(english, before, renames)
     options = "{rename_options(renames)} --unrelated"
     ran = run_command("{command}{options}")
@@ -384,6 +390,17 @@ fn Memory.shows_rename(self, english: Texts, origin: Str, key: Str) -> Bool {
     and not @synced.has(key)
     and not english.values().has(was)
     and not @synced.values().has(now)
+}
+
+// Returns the old key of each key that has taken on English which just one other has given up.
+fn Memory.evident_renames(self, english: Texts) -> Map<Text, Text> {
+  var evident = Map<Text, Text>()
+  for key, wording in english {
+    sources = @synced.filter((origin, was) => was == wording and english.get(origin) != was).keys()
+    if @synced.get(key) != wording and sources is [origin] { evident[key] = origin }
+  }
+
+  evident
 }
 
 // Whether each key that lost its English was renamed with it, and no two of them had the same.

@@ -1667,6 +1667,40 @@ test "a key can't be given two old keys, but can be given two new ones" {
   })
 }
 
+// `a` is a verb and `b` a noun. Their Hausa has been pulled, and version 1.0 has both.
+fn with_verb_and_noun(story: fn()) {
+  with_app(() => {
+    set_english([("a", "Transfer"), ("b", "Transfer")])
+    _ = sync()
+    Peers.translate("a", "ha", "Tura")
+    Peers.translate("b", "ha", "Canji")
+    _ = support("1.0")
+    _ = sync()
+    story()
+  })
+}
+
+test "stating one rename doesn't make a rename of the keys that are left" {
+  with_verb_and_noun(() => {
+    set_english([("c", "Transfer"), ("d", "Transfer")])
+    expect question_of("--rename a=c").contains("was any of [b] renamed to any of [d]?")
+    expect sync("--rename a=c --unrelated") == ["added     d", "removed   b", "renamed   a -> c"]
+    expect line("ha", "c") == "Tura" and line("ha", "d") is none
+    expect links() == [`a, c: "Transfer"`]
+
+    Peers.translate("d", "ha", "Aika")
+    _ = sync()
+    expect line("ha", "d") == "Aika" and line("versions/1.0/ha", "b") == "Canji"
+  })
+}
+
+test "nothing is asked if a stated rename leaves no new key over" {
+  with_verb_and_noun(() => {
+    set_english([("c", "Transfer")])
+    expect sync("--rename a=c") == ["removed   b", "renamed   a -> c"] and line("ha", "c") == "Tura"
+  })
+}
+
 // ## Failures, and runs at the same time
 
 // Leaves a rename, a rewording, an edit and a new translation for the next sync.

@@ -288,6 +288,10 @@ fn Story.sync(
 
   listed = listed_renames(ran.stdout)
   expect renames.all((key, origin) => listed.get(key) == origin)
+  expect listed.all((key, origin) => {
+    [renames, stated, memory.evident_renames(english)].any(known => known.get(key) == origin)
+  })
+
   expect Set.of(mixed)
     == Set.of(listed.filter((key, origin) => disagree(before, key, origin)).keys())
   expect was_unclear == new_edits.any((_, each) => {
@@ -954,6 +958,10 @@ test "keys that move along lose nothing when their sync is cut short" {
     :rename_and_reword(:ada, :d, :b, :ask),
     :push_cut_short(:ada, each(0..=3)),
   ])
+}
+
+test "the answer to a question about renames brings no others with it" {
+  tell([:rename(:ada, :a, :d), :delete(:ada, :c), :write(:ada, :b, :pay), :push(:ada)])
 }
 
 test "a sync that's run again passes on a draft that it sent for an old key" {

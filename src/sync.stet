@@ -137,6 +137,12 @@ pub fn plan(
     )
   }
 
+  // No other counts unless it's stated.
+  claim every key, old_key in checkout.renames(choices) {
+    choices.renames.get(key) == old_key
+      or renames.is_shown(checkout.synced.english, checkout.english, old_key, key)
+  }
+
   // Unless it's told to, a rename puts no other phrase's translation in the app or in a version.
   claim if succeeds {
     every key, old_key in checkout.renames(choices) {

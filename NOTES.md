@@ -23,7 +23,7 @@ None.
 11. `--revert` approves nothing, and changes no version's files and no line that it doesn't name.
 12. Running the same sync again takes `--revert` no further back.
 13. A rename that en.json shows is counted or asked about, unless the engineers overrule it with both
-    `--rename` and `--unrelated`.
+    `--rename` and `--unrelated`. No other counts unless they state it.
 
 ## Other rules
 

@@ -67,7 +67,8 @@ To settle a conflict their way, put their English in en.json, or delete your lin
 file. To settle it your way, pass `--ours KEY`.
 
 If a change may be a rename but the English doesn't show it, the sync stops and asks. Answer with
-`--rename OLD=NEW` for each rename, and `--unrelated` for the rest.
+`--rename OLD=NEW` for each rename, and `--unrelated` for the rest. Stating one rename never makes a pair of
+the keys that are left.
 
 That includes a key that you add with the English of a translated key that left in an earlier sync.
 But it doesn't ask if any key had that English at the last sync, or every new "Done" would ask. In

@@ -495,7 +495,8 @@ test "keys with the same English aren't paired by guessing" {
     Peers.translate("verb", "ha", "Tura")
     set_english([("button", "Transfer"), ("title", "Transfer")])
     expect failure_of(2, "sync").contains("[noun, verb] renamed to any of [button, title]?")
-    _ = sync("--rename noun=title")
+    expect question_of("--rename noun=title").contains("[verb] renamed to any of [button]?")
+    _ = sync("--rename noun=title --rename verb=button")
     expect line("ha", "title") == "Canji" and line("ha", "button") == "Tura"
   })
 }

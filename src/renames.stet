@@ -27,38 +27,44 @@ pub fn parse(pairs: [Text]) -> Renames {
   renames
 }
 
-// Adds the evident renames to the stated ones. A rename is evident when a key has taken on the
-// exact wording that just one other key has given up, so keys may also swap or shift along.
+// Adds the renames that en.json shows to the stated ones, unless those name either key.
 pub fn detect(previous: Texts, english: Texts, stated: Renames) -> Renames {
   claim every key, old_key in stated { result.get(key) == old_key }
   claim every key, _ in result { stated.has(key) or english.has(key) }
-
-  // An evident rename is always noticed, even if other keys have the same English and keep it.
-  claim every key, wording in english {
-    every old_key, _ in previous {
-      has_arrived = previous.get(key) != wording and not stated.has(key)
-      if has_arrived and is_sole_source(previous, english, stated, old_key, wording) {
-        result.get(key) == old_key
-      }
-    }
+  claim every key: Text, old_key: Text {
+    is_free = not stated.has(key) and not stated.values().has(old_key)
+    if is_free and is_shown(previous, english, old_key, key) { result.get(key) == old_key }
   }
 
   // Nothing else is taken for a rename, so a rewording never is, and there's no guessing.
   claim every key, old_key in result {
     stated.has(key)
-      or (english.get(key) is some(wording)
-        and previous.get(key) != wording
-        and is_sole_source(previous, english, stated, old_key, wording))
+      or (is_shown(previous, english, old_key, key) and not stated.values().has(old_key))
   }
 
-  given_up = given_up_wordings(previous, english, stated)
+  old_keys = Set.of(stated.values())
   var renames = copy stated
-  for key, wording in english {
-    if stated.has(key) or previous.get(key) == wording { continue }
-    if given_up.get(wording) is some([only]) { renames[key] = only }
+  for key, old_key in shown_renames(previous, english) {
+    if not stated.has(key) and not old_keys.has(old_key) { renames[key] = old_key }
   }
 
   renames
+}
+
+// en.json shows a rename when a key has taken on the exact wording that just one other key has
+// given up. So keys may swap or shift along, and others may have the same English and keep it.
+fn shown_renames(previous: Texts, english: Texts) -> Renames {
+  claim has_all_that_are_shown(previous, english, result)
+  claim every key, old_key in result { is_shown(previous, english, old_key, key) }
+
+  given_up = given_up_wordings(previous, english, Renames())
+  var shown = Renames()
+  for key, wording in english {
+    if previous.get(key) == wording { continue }
+    if given_up.get(wording) is some([only]) { shown[key] = only }
+  }
+
+  shown
 }
 
 // Whether this key had the wording and no longer does, and none of `renames` accounts for that.
@@ -87,8 +93,10 @@ pub spec fn is_shown(previous: Texts, english: Texts, old_key: Str, key: Str) ->
 }
 
 pub spec fn has_all_that_are_shown(previous: Texts, english: Texts, renames: Renames) -> Bool {
-  every key: Text, old_key: Text {
-    if is_shown(previous, english, old_key, key) { renames.get(key) == old_key }
+  every key, _ in english {
+    every old_key, _ in previous {
+      if is_shown(previous, english, old_key, key) { renames.get(key) == old_key }
+    }
   }
 }
 
@@ -169,8 +177,7 @@ pub fn check_for_doubts(
   claim if succeeds { not may_miss_a_rename(previous, english, renames) }
   claim if succeeds { has_all_that_are_shown(previous, english, renames) }
 
-  shown = detect(previous, english, Renames())
-  overruled = shown.filter((key, old_key) => renames.get(key) != old_key)
+  overruled = shown_renames(previous, english).filter((key, old_key) => renames.get(key) != old_key)
   recent = find_doubt(catalog, previous, english, renames)
   late = find_late_doubt(catalog, previous, base, english, renames)
   if overruled.is_empty() and recent is none and late is none { return }

@@ -1702,6 +1702,99 @@ test "nothing is asked if a stated rename leaves no new key over" {
   })
 }
 
+// ## Edits that meet a rename
+
+const transfer = `Transfer {amount}`
+
+// `n` is a copy of `k`. Translators have since approved a bad line for `n`, which has been pulled.
+fn with_bad_copy(story: fn()) {
+  with_k(() => {
+    set_english([("k", send), ("n", send)])
+    _ = sync("--rename k=n")
+    Peers.translate("n", "ha", karbi)
+    _ = sync()
+    story()
+  })
+}
+
+test "a reverted or a typed line stays, though the old key had pulled that text" {
+  with_bad_copy(() => {
+    if each(true, false) {
+      _ = sync("--revert ha:n")
+    } else {
+      set_hausa([("k", aika), ("n", aika)])
+    }
+
+    set_english([("n", send)])
+    expect sync("--rename k=n").has(edited("n")) and line("ha", "n") == aika
+    expect sync() == [edited("n")] and line("ha", "n") == aika and drafts_of("n") == [aika]
+  })
+}
+
+// `k` has a bad line, and `n` is another phrase that has the text which `k` had before that.
+fn with_bad_hausa_beside_n(story: fn()) {
+  with_bad_hausa(() => {
+    set_english([("k", send), ("n", transfer)])
+    _ = sync()
+    Peers.translate("n", "ha", aika)
+    _ = sync()
+    story()
+  })
+}
+
+test "a reverted line follows a swap, though the other key had pulled that text" {
+  with_bad_hausa_beside_n(() => {
+    _ = sync("--revert ha:k")
+    set_english([("n", send), ("k", transfer)])
+    expect sync().filter(text => text.contains("(ha)") and not text.starts_with("shared"))
+      == [edited("n")]
+    expect line("ha", "n") == aika and line("ha", "k") == aika
+  })
+}
+
+test "a reverted line follows its key into another's place, in en.json alone or in every file" {
+  with_bad_hausa_beside_n(() => {
+    _ = sync("--revert ha:k")
+    set_english([("n", send)])
+    if each(false, true) { set_hausa([("n", aika)]) }
+    expect sync().has(edited("n")) and line("ha", "n") == aika
+  })
+}
+
+test "a revert that was given up doesn't come back with a rename" {
+  with_bad_hausa_beside_n(() => {
+    _ = sync("--revert ha:k")
+    set_hausa([("n", aika)])
+    _ = sync()
+    set_english([("n", send), ("k", transfer)])
+    if each(false, true) { set_hausa([("n", karbi), ("k", aika)]) }
+    expect not sync().any(text => text.starts_with("edited") or text.starts_with("stale"))
+    expect line("ha", "n") == karbi and line("ha", "k") == aika
+  })
+}
+
+test "a typed line stays, though the other key had that text for other English" {
+  with_k(() => {
+    set_english([("k", send_stop), ("n", send_stop)])
+    _ = sync()
+    (old_key, key) = each(("k", "n"), ("n", "k"))
+    set_english([(key, send_stop)])
+    set_hausa([("n", aika)])
+    expect sync("--rename {old_key}={key}").has(edited(key)) and line("ha", key) == aika
+  })
+}
+
+test "a line that's moved in a rewording is listed as stale, though its new key hasn't changed" {
+  with_k(() => {
+    set_english([("k", send), ("n", request)])
+    _ = sync()
+    set_english([("n", request)])
+    set_hausa([("n", aika)])
+    expect sync("--rename k=n").has(`stale     n (ha): "Aika {amount}" was for other wording`)
+    expect line("ha", "n") is none
+  })
+}
+
 // ## Failures, and runs at the same time
 
 // Leaves a rename, a rewording, an edit and a new translation for the next sync.

@@ -60,7 +60,7 @@ type Event =
   | approve_edit(Key, Language)
   | reword(Key, Wording)
 
-// An engineer's own translation of some English.
+// An engineer's own translation of some English. `key` is the one that it was written under.
 data Edit { key: Text, english: Text, text: Text, is_synced: Bool = false }
 
 // A line that --revert names, and what its file had before the sync.
@@ -232,6 +232,7 @@ fn Story.sync(
   revert = to_revert.map(((language, key)) => Revert { language, key, lines: who.lines(language) })
   command = plain_command
     + if revert is some(named) { " --revert {named.language.name}:{named.key}" } else { "" }
+  lines = Map.of(Language.all, language => (language, who.lines(language)))
   var options = rename_options(hidden)
   var ran = run_command("{command}{options}")
   was_asked = ran.stderr.contains(" renamed to ")
@@ -308,6 +309,7 @@ fn Story.sync(
   var conflicts = memory.check_english(english, before, insisted)
   for language in Language.all {
     check_outdated_edits_are_listed(who, language, memory, listed, ran.stdout)
+    memory.restore_moved_edits(english, before, language, lines[language], listed)
     conflicts += memory.check_lines(who, language, listed, insisted, revert)
     check_version_files(who, language)
     if not was_asked {
@@ -562,6 +564,32 @@ fn Memory.check_english(edit self, english: Texts, before: Stored, insisted: Tex
   conflicts
 }
 
+// If a sent edit is deleted from under an old key, and the new key has pulled the same text, the
+// files are just as if the edit had been moved there. So it stays (README.md, Limits).
+fn Memory.restore_moved_edits(
+  edit self,
+  english: Texts,
+  before: Stored,
+  language: Language,
+  lines: Texts,
+  renames: Map<Text, Text>,
+) {
+  for key, origin in renames {
+    wording = english[key]
+    text = lines.get(key) else continue
+    is_swap = english.has(origin) and english.get(origin) == @synced.get(key)
+    if lines.has(origin) or @synced.get(origin) != wording or is_swap { continue }
+    is_open = [before.phrases[origin], Peers.stored.phrases[key]].all(row => {
+      entries = row.translations.filter(each => each.english == wording and each.text == text)
+      entries.max_by(each => (each.revision, not each.approved)) is some(last) and not last.approved
+    })
+
+    if is_open and @pulled.get((language, key)) == text {
+      @edits[(language, origin)] = Edit { key: origin, english: wording, text, is_synced: true }
+    }
+  }
+}
+
 // A file has our edits until they're approved or their English goes, and the translators' latest
 // for the rest. Returns the lines that should be in conflict.
 fn Memory.check_lines(
@@ -603,14 +631,19 @@ fn Memory.check_lines(
     }
 
     // A new edit was made after any renames, so it stays with its key. One that has been approved
-    // and pulled is the translators' from then on.
+    // and pulled is the translators' from then on. But if it's for the English that its key had at
+    // the last sync, what the phrase's other key has pulled makes no difference.
     known = spots.filter_map(spot => was.pulled.get(spot))
     ours = spots.filter_map(spot => was.edits.get(spot)).first_where(each => {
       (each.is_synced or each.key == key)
         and (each.english == wording or is_recorded(key, language, wording, each.text))
         and each.text != theirs
         and each.text != withheld
-        and not known.has(each.text)
+        and if was.synced.get(each.key) == wording and each.english == wording {
+          was.pulled.get((language, each.key)) != each.text
+        } else {
+          not known.has(each.text)
+        }
     }) else continue
 
     expect is_waiting(key, language, wording, ours.text)
@@ -620,7 +653,9 @@ fn Memory.check_lines(
     if theirs is some(text) and not known.has(text) and insisted != key {
       conflicts.push("{key} ({language.name})")
       @pulled.swap_remove((language, key))
-      if known.last() is some(earlier) { @pulled[(language, key)] = earlier }
+      if known.last() is some(earlier) and earlier != ours.text {
+        @pulled[(language, key)] = earlier
+      }
     }
   }
 
@@ -733,7 +768,9 @@ fn Story.sync_cut_short(
   var edits = was.edits.filter((spot, _) => unsaved.has(spot.0))
   for language in Language.all.first_items(files_saved) {
     for key, text in who.lines(language) {
-      edits[(language, key)] = Edit { key, english: who.english()[key], text, is_synced: true }
+      english = who.english()[key]
+      origin = if was.synced.get(key) == english { key } else { renames.get(key) else key }
+      edits[(language, key)] = Edit { key: origin, english, text, is_synced: true }
     }
   }
 
@@ -1027,6 +1064,37 @@ test "a revert comes out right with any rename, and when its sync is cut short" 
       :rename_and_reword(:ada, :a, :d, :fee),
     ),
     :revert(:ada, each(:a, :b, :d), :ha, false, each(none, 0, 3)),
+  ])
+}
+
+test "a line that another checkout has kept for other English isn't an edit after a swap" {
+  tell([
+    :reword_and_keep(:ada, :b, :pay, :yo, false),
+    :copy_other_checkout(:ada),
+    :swap(:ada, :b, :a),
+    each(Event.push(:ada), :push_cut_short(:ada, 0)),
+  ])
+}
+
+test "a reverted line stays when its key is renamed to one that has pulled that text" {
+  tell([
+    :rename(:ada, :c, :a),
+    :swap(:bola, :a, :d),
+    :insist(:ada, :c),
+    :revert(:bola, :d, :ig, true, none),
+    each(Event.push(:bola), :delete_line(:bola, :d, :ig)),
+    :rename(:bola, :d, :c),
+  ])
+}
+
+test "a kept line follows a swap when its sync is cut short, though the other key pulled its text" {
+  tell([
+    :rename_over_two_syncs(:bola, :c, :d),
+    :reword_and_keep(:bola, :a, :ask, :ig, false),
+    :swap(:bola, :a, :d),
+    :push(:bola),
+    :swap(:bola, :d, :a),
+    :push_cut_short(:bola, each(0, 2)),
   ])
 }
 

@@ -24,6 +24,8 @@ None.
 12. Running the same sync again takes `--revert` no further back.
 13. A rename that en.json shows is counted or asked about, unless the engineers overrule it with both
     `--rename` and `--unrelated`. No other counts unless they state it.
+14. An edit that has been sent stays an edit when its phrase is renamed without rewording, whatever the
+    other key had. So does a line that's changed under a key whose English is unchanged.
 
 ## Other rules
 
@@ -65,8 +67,15 @@ None.
   text for it.
 - A sync stops if an edit has the wrong placeholders or is blank, or if its key isn't in en.json, unless
   `--revert` replaces that edit.
-- A line isn't an edit if it's the same as the last sync pulled, for its key or for the old key, or if
-  the service only has it for other wording, unless `--keep` names it.
+- A line isn't an edit if it's the same as the last sync pulled for its key, or if the service only has
+  it for other wording, unless `--keep` names it. In a rename that keeps the English, a new line isn't
+  stale just because the other key had its text.
+- A pulled line may be moved along with its key, and still isn't an edit, unless the new key already had
+  that English at the last sync.
+- When a key passes from one phrase to another, a line with the text that the new key had pulled may be
+  either phrase's. It's the renamed phrase's edit if that has no other line in the file, and either the
+  text was sent for it and hasn't been approved since, or it's under the old key and the new key still has
+  a line. Of two edits, the one under the new key comes last if it was only sent for the other phrase.
 - A new edit is asked about if the key that it's under had other English at the last sync, even if that
   key is a plain rename's new name, as in a swap. `--keep` for either phrase then says whose it is.
 - If a renamed key's old name left in an earlier sync, it counts as reworded if the service has other

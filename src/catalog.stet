@@ -182,6 +182,23 @@ pub fn Phrase.has_text_for(self, language: Language, english: Str, text: Str) ->
   )
 }
 
+pub spec fn Phrase.has_draft(self, language: Language, english: Str, text: Str) -> Bool {
+  any each in @translations { each.is_draft_for(language, english) and each.text == text }
+}
+
+// Whether the text has been sent as a draft, and translators haven't approved that text since.
+pub fn Phrase.has_open_draft(self, language: Language, english: Str, text: Str) -> Bool {
+  claim if result { @has_draft(language, english, text) }
+
+  entries = @translations.filter(each => each.text == text)
+  entries.any(draft => {
+    draft.is_draft_for(language, english)
+      and not entries.any(
+        each => each.is_approved_for(language, english) and each.revision > draft.revision
+      )
+  })
+}
+
 // Whether the text is a draft that the translators haven't answered: it's from the catalog's
 // present revision, or they've approved nothing for this wording since.
 pub spec fn Phrase.awaits_review(
@@ -375,6 +392,10 @@ pub spec fn Catalog.awaits_review(
   text: Str,
 ) -> Bool {
   @phrases.get(key) is some(phrase) and phrase.awaits_review(language, english, text, @revision)
+}
+
+pub spec fn Catalog.has_draft(self, key: Str, language: Language, english: Str, text: Str) -> Bool {
+  @phrases.get(key) is some(phrase) and phrase.has_draft(language, english, text)
 }
 
 // Whether the key has this text as a translation of this wording, approved or not.

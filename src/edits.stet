@@ -6,10 +6,14 @@ import ./language_file { LanguageFile }
 import ./renames { Renames }
 import ./report { Finding, Spot }
 
-// A language file as the engineers left it. `base` has the service's translations as they were at
-// the last sync, and shows which side has changed a line. `kept` has the keys that --keep names,
-// and `reverted` those that --revert does.
-pub data Local { lines: Texts, base: Texts, kept: Set<Text>, reverted: Set<Text> }
+// A language file as the engineers left it.
+pub data Local {
+  lines: Texts,
+  base: Texts,  // the service's lines at the last sync, which show which side has changed one
+  base_english: Texts,  // what en.json had then
+  kept: Set<Text>,  // the keys that --keep names
+  reverted: Set<Text>,  // the keys that --revert names
+}
 
 // The keys that an option names in each language.
 pub type NamedLines = Map<Language, Set<Text>>
@@ -50,10 +54,49 @@ pub fn check_for_overlap(kept: NamedLines, reverted: NamedLines) {
 
 // Whether the engineers have this text under one of the phrase's keys, and either they've said to
 // keep it, or the last sync didn't get it from the service.
-pub spec fn Local.wrote(self, key: Str, renamed: Renames, text: Str) -> Bool {
+pub spec fn Local.wrote(self, english: Texts, key: Str, renamed: Renames, text: Str) -> Bool {
   old_key = renamed.get(key) else key
-  (@lines.get(key) == text or @lines.get(old_key) == text)
-    and (@kept.has(key) or (@base.get(key) != text and @base.get(old_key) != text))
+  @has_changed(english, key, old_key, text)
+    or (@kept.has(key) and (@lines.get(key) == text or @lines.get(old_key) == text))
+}
+
+// Whether one of the phrase's keys has this text, and didn't pull it. The old key's pulled line may
+// have been moved to the new key, so it only counts there if that key's English is unchanged.
+spec fn Local.has_changed(self, english: Texts, key: Str, old_key: Str, text: Str) -> Bool {
+  (@lines.get(old_key) == text and @base.get(old_key) != text)
+    or (@lines.get(key) == text
+      and @base.get(key) != text
+      and (@base.get(old_key) != text or @base_english.get(key) == english.get(key)))
+}
+
+// Whether this is a sent edit that may have been moved from the old key to the new one.
+pub spec fn Local.moved(
+  self,
+  fetched: Catalog,
+  file: LanguageFile,
+  renamed: Renames,
+  key: Str,
+  text: Str,
+) -> Bool {
+  renamed.get(key) is some(old_key)
+    and @lines.get(key) == text
+    and @base.get(old_key) != text
+    and file.english.get(key) is some(wording)
+    and fetched.has_draft(old_key, file.language, wording, text)
+}
+
+// Whether the text is under one of the phrase's keys, and the service hasn't seen it under that
+// key.
+spec fn Local.is_unsent(
+  self,
+  fetched: Catalog,
+  file: LanguageFile,
+  key: Str,
+  old_key: Str,
+  text: Str,
+) -> Bool {
+  (@lines.get(key) == text and not is_recorded(fetched, key, file.language, text))
+    or (@lines.get(old_key) == text and not is_recorded(fetched, old_key, file.language, text))
 }
 
 // Whether the engineers have this text under one of the phrase's keys, which had no other English
@@ -84,8 +127,23 @@ spec fn Local.has_edit(
 ) -> Bool {
   file.english.get(key) is some(wording)
     and file.lines.get(key) != text
-    and @wrote(key, renamed, text)
+    and @wrote(file.english, key, renamed, text)
     and not catalog.is_outdated(key, file.language, wording, text)
+}
+
+// Whether the key has passed to this phrase from another, for which the text is a draft.
+spec fn Local.was_sent_for_other(
+  self,
+  catalog: Catalog,
+  file: LanguageFile,
+  renamed: Renames,
+  key: Str,
+  text: Str,
+) -> Bool {
+  renamed.has(key)
+    and @base_english.get(key) is some(was)
+    and file.english.get(key) != was
+    and catalog.has_draft(key, file.language, was, text)
 }
 
 // Whether --revert names the key, and this is the text that it goes back to.
@@ -127,11 +185,13 @@ pub spec fn Local.is_clear(
 }
 
 // Puts the engineers' edits into a file of the service's translations, and returns the base for the
-// next sync. `previous` is the English of the last one. For the keys in `forced`, an edit isn't in
-// conflict with what the service has now. Nor is a reverted line, which is the answer to that.
+// next sync. `previous` is the English of the last one, and `fetched` is the catalog from before
+// renames mixed their keys' histories. For the keys in `forced`, an edit isn't in conflict with
+// what the service has now. Nor is a reverted line, which is the answer to that.
 pub fn merge(
   edit catalog: Catalog,
   edit file: LanguageFile,
+  fetched: Catalog,
   local: Local,
   reverted_lines: Texts,
   previous: Texts,
@@ -147,7 +207,10 @@ pub fn merge(
   claim every key, text in file.lines {
     (old file).lines.get(key) == text
       or local.has_edit(old catalog, old file, renamed, key, text)
-      or (local.kept.has(key) and local.wrote(key, renamed, text))
+      or local.moved(fetched, old file, renamed, key, text)
+      or (local.wrote(file.english, key, renamed, text)
+        and (local.kept.has(key)
+          or local.is_unsent(fetched, old file, key, renamed.get(key) else key, text)))
       or reverted_lines.get(key) == text
   }
 
@@ -173,11 +236,12 @@ pub fn merge(
     other == file.language or catalog.adds_nothing_in(old catalog, other)
   }
 
-  // Only --revert overwrites an edit that's known to be for this English.
+  // Only --revert overwrites an edit that's known to be for this phrase and this English.
   claim if succeeds {
     every key, text in local.lines {
       if local.has_edit(old catalog, old file, renamed, key, text)
           and local.is_clear(old catalog, old file, previous, renamed, key, text)
+          and not local.was_sent_for_other(old catalog, old file, renamed, key, text)
           and not reverted_lines.has(key) {
         file.lines.get(key) == text
       }
@@ -217,7 +281,10 @@ pub fn merge(
     invariant every done, text in file.lines {
       accepted.get(done) == text
         or local.has_edit(old catalog, old file, renamed, done, text)
-        or (local.kept.has(done) and local.wrote(done, renamed, text))
+        or local.moved(fetched, old file, renamed, done, text)
+        or (local.wrote(file.english, done, renamed, text)
+          and (local.kept.has(done)
+            or local.is_unsent(fetched, old file, done, renamed.get(done) else done, text)))
         or reverted_lines.get(done) == text
     }
 
@@ -245,6 +312,7 @@ pub fn merge(
       if not _rest.has(done)
           and local.has_edit(old catalog, old file, renamed, done, text)
           and local.is_clear(old catalog, old file, previous, renamed, done, text)
+          and not local.was_sent_for_other(old catalog, old file, renamed, done, text)
           and not reverted_lines.has(done) {
         file.lines.get(done) == text
       }
@@ -271,12 +339,13 @@ pub fn merge(
     spot = Spot { language: file.language, key }
     old_key = renamed.get(key) else key
     edit phrase = catalog.phrases[key]
-    for text in local.stale_lines(phrase, file, key, old_key) {
-      if kept_lines.get(key) != text { findings.push(:stale_edit(spot, text)) }
+    named_line = reverted_lines.get(key) else kept_lines.get(key)
+    chosen = named_line else local.edited_line(fetched, phrase, file, previous, key, old_key)
+    for text in local.stale_lines(fetched, phrase, file, key, old_key) {
+      if (chosen else accepted.get(key)) != text { findings.push(:stale_edit(spot, text)) }
     }
 
-    named_line = reverted_lines.get(key) else kept_lines.get(key)
-    ours = (named_line else local.edited_line(phrase, file, previous, key, old_key)) else continue
+    ours = chosen else continue
 
     // A sync that's run again finds what it reverted under the old key, and mustn't pass that on.
     has_other_line = local.lines.get(key) is some(own) and own != ours
@@ -314,6 +383,72 @@ fn Local.had(self, key: Str, old_key: Str, text: Str) -> Bool {
   @base.get(key) == text or @base.get(old_key) == text
 }
 
+// Whether a line under one of the phrase's keys is the service's from the last sync, and so isn't
+// an edit. When engineers rename a key in en.json, they may or may not move its line in this file.
+fn Local.is_pulled(
+  self,
+  fetched: Catalog,
+  phrase: Phrase,
+  file: LanguageFile,
+  key: Str,
+  old_key: Str,
+  text: Str,
+) -> Bool {
+  if @base.get(old_key) == text {
+    is_changed = @lines.get(key) == text and @base.get(key) != text
+    return not (is_changed and @base_english.get(key) == file.english[key])
+  }
+
+  if @base.get(key) != text { return false }
+
+  // Only the new key had pulled this text. It can't have been moved to the old key, unless another
+  // phrase has taken that key.
+  is_taken = file.english.get(old_key) is some(now) and @base_english.get(old_key) != now
+  if @lines.get(old_key) == text and not is_taken { return false }
+  not @is_edit_of_old_key(fetched, phrase, file, key, old_key, text)
+}
+
+// A line with the text that the new key had pulled may still be that, or be the old key's edit.
+// It's the edit if the phrase has no other line, and the service or the file bears that out.
+fn Local.is_edit_of_old_key(
+  self,
+  fetched: Catalog,
+  phrase: Phrase,
+  file: LanguageFile,
+  key: Str,
+  old_key: Str,
+  text: Str,
+) -> Bool {
+  wording = file.english[key]
+  is_sent = @base_english.get(old_key) == wording
+    and fetched.phrases[old_key].has_open_draft(file.language, wording, text)
+    and phrase.has_open_draft(file.language, wording, text)
+  is_unmoved = @lines.get(old_key) == text
+  other_key = if is_unmoved { key } else { old_key }
+  other = @lines.get(other_key) else {
+    // If the lines had been swapped along with the keys, the old key would have one.
+    is_swap = file.english.has(old_key) and file.english.get(old_key) == @base_english.get(key)
+    return is_sent and (is_unmoved or not is_swap)
+  }
+
+  may_be_its_line = @base.get(old_key) == other
+    or phrase.has_text_for(file.language, wording, other)
+    or is_new_edit(phrase, file, key, other_key, other)
+  if other != text and may_be_its_line {
+    return is_sent and @is_left_over(phrase, file, key, other)
+  }
+
+  is_sent or is_unmoved
+}
+
+// Whether the text is an edit that was sent for other English which the key had at the last sync,
+// and not for the English that it has now.
+fn Local.is_left_over(self, phrase: Phrase, file: LanguageFile, key: Str, text: Str) -> Bool {
+  @base_english.get(key) is some(was)
+    and phrase.has_open_draft(file.language, was, text)
+    and not phrase.has_open_draft(file.language, file.english[key], text)
+}
+
 // Returns the line that --keep means for each of its keys, unless there's none or it's the
 // service's.
 fn Local.kept_lines(
@@ -324,7 +459,7 @@ fn Local.kept_lines(
   renamed: Renames,
 ) -> Texts {
   claim every key, text in result {
-    @kept.has(key) and @wrote(key, renamed, text) and file.lines.get(key) != text
+    @kept.has(key) and @wrote(file.english, key, renamed, text) and file.lines.get(key) != text
   }
 
   // The key's own line is only passed over for being another phrase's.
@@ -402,6 +537,7 @@ fn is_only_for(
 // Returns the engineers' lines, under either of the phrase's keys, that were for other wording.
 fn Local.stale_lines(
   self,
+  fetched: Catalog,
   phrase: Phrase,
   file: LanguageFile,
   key: Str,
@@ -412,7 +548,17 @@ fn Local.stale_lines(
     text = @lines.get(line_key) else continue
     is_for_other_wording = phrase.has_text(file.language, text)
       and not phrase.has_text_for(file.language, file.english[key], text)
-    if is_for_other_wording and not @had(key, old_key, text) { stale.push_unique(text) }
+    if is_for_other_wording and not @is_pulled(fetched, phrase, file, key, old_key, text) {
+      stale.push_unique(text)
+    }
+  }
+
+  // An edit of the phrase that had the new key is listed, though this phrase may have its text too.
+  if old_key != key
+      and @lines.get(key) is some(text)
+      and @base.get(key) != text
+      and @is_left_over(phrase, file, key, text) {
+    stale.push_unique(text)
   }
 
   stale
@@ -428,17 +574,17 @@ spec fn Local.is_edit(
   text: Str,
 ) -> Bool {
   file.english.get(key) is some(wording)
-    and not @had(key, old_key, text)
+    and @has_changed(file.english, key, old_key, text)
     and file.lines.get(key) != text
     and (phrase.has_text_for(file.language, wording, text)
       or (not phrase.has_text(file.language, text)
         and (@kept.has(key) or @wrote_for(file.english, previous, key, old_key, text))))
 }
 
-// Returns the engineers' own translation of a phrase, if it isn't the service's. When they rename a
-// key in en.json, they may or may not rename it in this file.
+// Returns the engineers' own translation of a phrase, if it isn't the service's.
 fn Local.edited_line(
   self,
+  fetched: Catalog,
   phrase: Phrase,
   file: LanguageFile,
   previous: Texts,
@@ -446,30 +592,53 @@ fn Local.edited_line(
   old_key: Str,
 ) -> Text? {
   claim if result is some(text) {
-    (@lines.get(key) == text or @lines.get(old_key) == text)
-      and @is_edit(phrase, file, previous, key, old_key, text)
+    @is_edit(phrase, file, previous, key, old_key, text)
+      or (file.english.get(key) is some(wording)
+        and @lines.get(key) == text
+        and @base.get(old_key) != text
+        and old_key != key
+        and phrase.has_text_for(file.language, wording, text)
+        and fetched.has_draft(old_key, file.language, wording, text))
+      or (@is_unsent(fetched, file, key, old_key, text)
+        and @has_changed(file.english, key, old_key, text)
+        and @wrote_for(file.english, previous, key, old_key, text))
   }
 
   claim if @lines.get(key) is some(text) and @is_edit(phrase, file, previous, key, old_key, text) {
-    result == text
+    result == text or (old_key != key and @is_left_over(phrase, file, key, text))
   }
 
+  // The line under the new key comes first, unless it's left from another phrase that had the key.
   wording = file.english[key]
-  for line_key in [key, old_key] {
+  is_left_over = @lines.get(key) is some(own) and @is_left_over(phrase, file, key, own)
+  for line_key in if is_left_over { [old_key, key] } else { [key, old_key] } {
     text = @lines.get(line_key) else continue
-    if @had(key, old_key, text) or file.lines.get(key) == text { continue }
+    if @is_pulled(fetched, phrase, file, key, old_key, text) or file.lines.get(key) == text {
+      continue
+    }
+
     if phrase.has_text_for(file.language, wording, text) { return text }
 
     is_clear = @kept.has(key) or not is_reworded(previous, line_key, old_key, wording)
     if is_clear and is_new_edit(phrase, file, key, line_key, text) { return text }
+
+    // What the other key had for other English doesn't make a new line stale.
+    is_plain = previous.get(line_key) == wording and previous.get(old_key) == wording
+    is_unsent = not is_recorded(fetched, line_key, file.language, text)
+    if is_plain and is_unsent and belongs_to(file, key, line_key) { return text }
   }
 
   none
 }
 
+// Whether the line under `line_key` is this key's, since no other phrase has it.
+fn belongs_to(file: LanguageFile, key: Str, line_key: Str) -> Bool {
+  line_key == key or not file.english.has(line_key)
+}
+
 // Whether the line under `line_key` belongs to this key, and the service hasn't seen it.
 fn is_new_edit(phrase: Phrase, file: LanguageFile, key: Str, line_key: Str, text: Str) -> Bool {
-  (line_key == key or not file.english.has(line_key)) and not phrase.has_text(file.language, text)
+  belongs_to(file, key, line_key) and not phrase.has_text(file.language, text)
 }
 
 // Whether the line under `line_key` stood for other wording at the last sync. If that key is new,
@@ -492,6 +661,7 @@ spec fn Local.is_replaced(self, renamed: Renames, key: Str) -> Bool {
 // or after it.
 pub fn Local.unclear_edits(
   self,
+  fetched: Catalog,
   catalog: Catalog,
   file: LanguageFile,
   previous: Texts,
@@ -537,8 +707,9 @@ pub fn Local.unclear_edits(
       if taken.has(line_key) or not is_reworded(previous, line_key, old_key, wording) { continue }
       if @reverted.has(key) and (line_key != key or not passed_on.has(key)) { continue }
       text = @lines.get(line_key) else continue
-      if not @had(key, old_key, text)
-          and is_new_edit(catalog.phrases[key], file, key, line_key, text) {
+      phrase = catalog.phrases[key]
+      if not @is_pulled(fetched, phrase, file, key, old_key, text)
+          and is_new_edit(phrase, file, key, line_key, text) {
         name = if line_key == key { "{key}" } else { "{old_key} -> {key}" }
         unclear.push("{name} ({file.language.name})")
         break

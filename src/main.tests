@@ -1773,6 +1773,17 @@ test "a revert that was given up doesn't come back with a rename" {
   })
 }
 
+test "another branch's revert doesn't make an edit of the line that the new key pulled" {
+  with_k(() => {
+    set_english([("k", send), ("old", send)])
+    _ = sync()
+    Peers.translate("k", "ha", karbi)
+    Peers.translate("k", "ha", aika, approved: false)
+    set_english([("k", send)])
+    expect not sync("--rename old=k").has(edited("k")) and line("ha", "k") == karbi
+  })
+}
+
 test "a typed line stays, though the other key had that text for other English" {
   with_k(() => {
     set_english([("k", send_stop), ("n", send_stop)])

@@ -87,6 +87,7 @@ spec fn is_sole_source(
 
 // Whether en.json shows this rename by itself, whatever has been stated.
 pub spec fn is_shown(previous: Texts, english: Texts, old_key: Str, key: Str) -> Bool {
+  opaque
   english.get(key) is some(wording)
     and previous.get(key) != wording
     and is_sole_source(previous, english, Renames(), old_key, wording)

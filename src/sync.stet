@@ -59,6 +59,7 @@ fn Checkout.local(self, language: Language, choices: Choices) -> edits.Local {
   edits.Local {
     lines: @lines.get(language) else Texts(),
     base: @synced.translations.get(language.name) else Texts(),
+    base_english: @synced.english,
     kept: choices.kept.get(language) else Set(),
     reverted: choices.reverted.get(language) else Set(),
   }
@@ -138,9 +139,11 @@ pub fn plan(
   }
 
   // No other counts unless it's stated.
-  claim every key, old_key in checkout.renames(choices) {
-    choices.renames.get(key) == old_key
-      or renames.is_shown(checkout.synced.english, checkout.english, old_key, key)
+  claim if succeeds {
+    every key, old_key in checkout.renames(choices) {
+      choices.renames.get(key) == old_key
+        or renames.is_shown(checkout.synced.english, checkout.english, old_key, key)
+    }
   }
 
   // Unless it's told to, a rename puts no other phrase's translation in the app or in a version.
@@ -182,7 +185,14 @@ pub fn plan(
   // reverted to it.
   claim if succeeds {
     every file in result.files {
-      has_only_accepted_or_edited(file, catalog, checkout, choices, checkout.renames(choices))
+      has_only_accepted_or_edited(
+        file,
+        catalog,
+        old catalog,
+        checkout,
+        choices,
+        checkout.renames(choices),
+      )
     }
   }
 
@@ -261,15 +271,18 @@ pub fn plan(
   }
 
   renames.check_for_mixups(catalog, renamed, choices.merged)
+  fetched = copy catalog
   var synced = merge_english(edit catalog, checkout, renamed, choices.ours, edit findings)
   reverted = reverts.find(catalog, checkout.english, choices.reverted)
   var files = language_files(catalog, checkout.english)
   earlier = checkout.earlier_english(catalog, renamed)
-  check_edits_are_clear(catalog, files, checkout, choices, earlier, renamed)
+  check_edits_are_clear(fetched, catalog, files, checkout, choices, earlier, renamed)
   spec carried = catalog
+  prove every key, old_key in renamed { carried.has_history_of(key, old catalog, old_key) }
   synced.translations = merge_edits(
     edit catalog,
     edit files,
+    fetched,
     checkout,
     choices,
     earlier,
@@ -288,7 +301,7 @@ pub fn plan(
 
   prove every file in files {
     file.covers(catalog)
-      and has_only_accepted_or_edited(file, catalog, checkout, choices, renamed)
+      and has_only_accepted_or_edited(file, catalog, old catalog, checkout, choices, renamed)
       and checkout.local(file.language, choices).has_reverted(catalog, file)
   } by {
     prove every key, wording in file.english {
@@ -380,6 +393,7 @@ fn merge_english(
 }
 
 fn check_edits_are_clear(
+  fetched: Catalog,
   catalog: Catalog,
   files: [LanguageFile],
   checkout: Checkout,
@@ -388,7 +402,7 @@ fn check_edits_are_clear(
   renamed: Renames,
 ) {
   unclear = files.flat_map(file => {
-    checkout.local(file.language, choices).unclear_edits(catalog, file, previous, renamed)
+    checkout.local(file.language, choices).unclear_edits(fetched, catalog, file, previous, renamed)
   })
 
   if unclear.is_empty() { return }
@@ -402,6 +416,7 @@ fn check_edits_are_clear(
 fn merge_edits(
   edit catalog: Catalog,
   edit files: List<LanguageFile>,
+  fetched: Catalog,
   checkout: Checkout,
   choices: Choices,
   previous: Texts,
@@ -415,7 +430,7 @@ fn merge_edits(
   claim language_file.are_files_for(files, checkout.english)
   claim every file in files { file.covers(old catalog) }
   claim every file in files {
-    has_only_accepted_or_edited(file, old catalog, checkout, choices, renamed)
+    has_only_accepted_or_edited(file, old catalog, fetched, checkout, choices, renamed)
   }
 
   claim if succeeds {
@@ -447,6 +462,7 @@ fn merge_edits(
     base = edits.merge(
       edit catalog,
       edit file,
+      fetched,
       local,
       reverted_lines,
       previous,

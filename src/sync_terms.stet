@@ -8,6 +8,7 @@ spec fn are_from_service(files: [LanguageFile], catalog: Catalog, english: Texts
 spec fn has_only_accepted_or_edited(
   file: LanguageFile,
   catalog: Catalog,
+  fetched: Catalog,
   checkout: Checkout,
   choices: Choices,
   renamed: Renames,
@@ -15,7 +16,8 @@ spec fn has_only_accepted_or_edited(
   every key, text in file.lines {
     file.english.get(key) is some(wording)
       and (catalog.accepted(key, file.language, wording) == text
-        or checkout.local(file.language, choices).wrote(key, renamed, text)
+        or checkout.local(file.language, choices).wrote(file.english, key, renamed, text)
+        or checkout.local(file.language, choices).moved(fetched, file, renamed, key, text)
         or checkout.local(file.language, choices).reverts_to(catalog, file, key, text))
   }
 }
@@ -59,7 +61,8 @@ spec fn has_only_approved_or_edited(
   opaque
   every key, text in file.lines {
     was_approved(catalog, links, renamed, file, key, text)
-      or checkout.local(file.language, choices).wrote(key, renamed, text)
+      or checkout.local(file.language, choices).wrote(file.english, key, renamed, text)
+      or checkout.local(file.language, choices).moved(catalog, file, renamed, key, text)
   }
 }
 
@@ -73,7 +76,7 @@ proof fn accepted_lines_were_approved(
 ) {
   require renames.approves_nothing_new(now, before, renamed)
   claim if file.is_from(now) { has_only_approved(file, before, now.links, renamed) }
-  claim if has_only_accepted_or_edited(file, now, checkout, choices, renamed) {
+  claim if has_only_accepted_or_edited(file, now, before, checkout, choices, renamed) {
     has_only_approved_or_edited(file, before, now.links, checkout, choices, renamed)
   }
 

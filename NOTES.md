@@ -36,7 +36,8 @@ None.
 - A key has one history, which a rename adds to, and using the key again doesn't clear it.
 - `--rename OLD=NEW` copies a key's translations at any time, even after it has been retired.
 - Removing a key is asked about, as the second half of a rename, if it has a translation or a draft
-  that's missing from an untranslated key with the same English.
+  that's missing from an untranslated key with the same English. One that it's only about to get from a
+  link doesn't count.
 - Adding a key is asked about in the same way if it has no translation or draft of its English, and a
   key that has left the app has one, unless any key had that English at the last sync. Only Hausa,
   Igbo and Yoruba count. A key has left even if its removal is in conflict, and a key that's renamed

@@ -313,7 +313,7 @@ fn Story.sync(
     conflicts += memory.check_lines(who, language, listed, insisted, revert)
     check_version_files(who, language)
     if not was_asked {
-      check_no_wording_is_untranslated(who, language, memory.synced, listed)
+      check_no_wording_is_untranslated(who, language, before, memory.synced, listed)
     }
   }
 
@@ -504,6 +504,7 @@ fn check_histories(before: Stored, renames: Map<Text, Text>) {
 fn check_no_wording_is_untranslated(
   who: Engineer,
   language: Language,
+  before: Stored,
   synced: Texts,
   renames: Map<Text, Text>,
 ) {
@@ -512,7 +513,11 @@ fn check_no_wording_is_untranslated(
     if english.has(removed) or renames.values().has(removed) { continue }
     for key, text in english {
       if text != wording or renames.has(key) { continue }
-      if latest_good(removed, language, wording) is not none { expect who.lines(language).has(key) }
+      if good_entries(before, removed)
+          .any(each => each.language == language.name and each.english == wording) {
+        expect who.lines(language).has(key)
+      }
+
       if latest_good(key, language, wording) is none {
         drafts = drafts_of(removed).filter(draft => draft.starts_with("{wording} {language.name} "))
         expect drafts.all(draft => drafts_of(key).has(draft))
@@ -1096,6 +1101,10 @@ test "a kept line follows a swap when its sync is cut short, though the other ke
     :swap(:bola, :d, :a),
     :push_cut_short(:bola, each(0, 2)),
   ])
+}
+
+test "a key can be removed in the sync that shares an approval with it" {
+  tell([:rename(:ada, :c, :d), :push(:ada), :translate(:c, :yo, :good), :delete(:ada, :d)])
 }
 
 test "the rules hold whatever two engineers and the translators do" (events: List<Event>) {

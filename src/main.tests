@@ -31,7 +31,7 @@ fn write_texts(path: Str, pairs: [(Str, Str)]) {
 pub fn set_english(pairs: [(Str, Str)]) { write_texts("phrases/en.json", pairs) }
 
 // Returns a key's line in a file such as "ha", which has to exist.
-fn line(file: Str, key: Str) -> Text? {
+pub fn line(file: Str, key: Str) -> Text? {
   text = read_file("phrases/{file}.json") else panic("{file}.json wasn't written")
   json.decode<Texts>(text).get(key)
 }
@@ -75,7 +75,7 @@ fn with_shipped_app(story: fn()) {
 }
 
 // Runs a sync that has to stop with 2 and change nothing, and returns its message.
-fn question_of(options: Str = "") -> Text {
+pub fn question_of(options: Str = "") -> Text {
   before = (copy Peers.stored, saved_files())
   message = failure_of(2, "sync {options}")
   expect (Peers.stored, saved_files()) == before
@@ -661,7 +661,7 @@ test "a --rename that makes no sense is refused" {
 const ours = `Tura {amount}`
 const waiting = "edited    send (ha): waiting for a translator's approval"
 
-fn set_hausa(pairs: [(Str, Str)]) { write_texts("phrases/ha.json", pairs) }
+pub fn set_hausa(pairs: [(Str, Str)]) { write_texts("phrases/ha.json", pairs) }
 
 pub fn drafts_of(key: Str) -> List<Text> {
   Peers.stored.phrases[key].translations.filter(each => not each.approved).map(each => each.text)
@@ -1404,7 +1404,7 @@ fn with_bad_hausa(story: fn()) {
   })
 }
 
-fn edited(key: Str) -> Text { "edited    {key} (ha): waiting for a translator's approval" }
+pub fn edited(key: Str) -> Text { "edited    {key} (ha): waiting for a translator's approval" }
 
 // Returns what a sync prints for a Hausa line that it reverts.
 fn reverted(key: Str, text: Str) -> List<Text> { ["reverted  {key} (ha): \"{text}\"", edited(key)] }
@@ -1803,6 +1803,62 @@ test "a line that's moved in a rewording is listed as stale, though its new key 
     set_hausa([("n", aika)])
     expect sync("--rename k=n").has(`stale     n (ha): "Aika {amount}" was for other wording`)
     expect line("ha", "n") is none
+  })
+}
+
+// `k` and `n` have the same English, and these edits have been sent for them.
+fn with_sent_edits(of_k: Str, of_n: Str, story: fn()) {
+  with_app(() => {
+    set_english([("k", send), ("n", send)])
+    set_hausa([("k", of_k), ("n", of_n)])
+    _ = sync()
+    story()
+  })
+}
+
+test "a rename onto a key with another edit stops the sync, until one of them is chosen" {
+  with_sent_edits(aika, tura, () => {
+    for text in [biya, karbi] { Peers.translate("n", "ha", text) }
+    set_english(each([("n", send)], [("n", send), ("k", request)]))
+    expect question_of("--rename k=n {each("", "--dry-run", "--ours n")}").contains("edits for [k]")
+
+    (options, lines, chosen) = each(
+      ("", "n", tura),
+      ("", "k", aika),
+      ("--keep ha:n", "k n", tura),
+      ("--revert ha:n", "k n", biya),
+    )
+    set_hausa([("k", aika), ("n", tura)].filter(((key, _)) => lines.contains(key)))
+    expect sync("--rename k=n --ours n {options}").has(edited("n")) and line("ha", "n") == chosen
+  })
+}
+
+test "a rename onto a key with the same edit isn't stopped, and nor is one whose line is deleted" {
+  (of_k, is_deleted) = each((tura, false), (aika, true))
+  with_sent_edits(of_k, tura, () => {
+    set_english([("n", send)])
+    if is_deleted { set_hausa([("n", tura)]) }
+    expect sync("--rename k=n") == ["renamed   k -> n", edited("n"), "retired   k"]
+    expect line("ha", "n") == tura
+  })
+}
+
+test "the old key's edit doesn't replace the new key's, though that has its approved text" {
+  with_k(() => {
+    set_english([("k", send), ("n", send)])
+    set_hausa([("k", tura), ("n", aika)])
+    _ = sync()
+    set_english([("n", send)])
+    expect question_of("--rename k=n").contains("edits for [k]")
+  })
+}
+
+test "a key that's listed as removed still takes its sent edit out" {
+  with_sent_edits(aika, tura, () => {
+    // The key may also be one that only the service has, which --ours removes.
+    if each(false, true) { write_file("phrases/synced.json", "\{}") }
+    set_english([("n", send)])
+    expect sync("--unrelated --ours k").has("removed   k") and line("ha", "k") is none
   })
 }
 

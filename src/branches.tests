@@ -135,3 +135,79 @@ test "an edit that's merged with the removal of its key stops the sync" {
     },
   )
 }
+
+// ## Generated branches
+
+type Key = k | m | n
+
+type Step =
+  | write(Key, is_reworded: Bool)
+  | rename(from: Key, to: Key)
+  | remove(Key)
+  | edit_line(Key)
+  | translate(Key)
+
+type Steps = List<(Bool, Step)> where it.size <= 8
+
+fn take_step(step: Step, number: Int) {
+  var files = commit()
+  match step {
+    :write(key, is_reworded) => files.english[key.name] = if is_reworded { "Sent" } else { "Done" }
+    :rename(from, to) => if files.english.swap_remove(from.name) is some(wording) {
+      files.english[to.name] = wording
+    }
+    :remove(key) => { files.english.swap_remove(key.name) }
+    :edit_line(key) => if files.english.has(key.name) { files.hausa[key.name] = "edit {number}." }
+    :translate(key) => if Peers.stored.phrases.has(key.name) {
+      Peers.translate(key.name, "ha", "approved {number}")
+    }
+  }
+
+  files.check_out()
+}
+
+// Each step is synced on one of two branches, unless that sync stops. Then the branches are merged.
+fn check_merge_after(steps: [(Bool, Step)]) {
+  with_app(() => {
+    set_english([("k", "Done"), ("m", "Done")])
+    _ = sync()
+    base = commit()
+    var branches = [copy base, copy base]
+    for number, (is_ours, step) in steps {
+      edit branch = branches[if is_ours { 0 } else { 1 }]
+      branch.check_out()
+      take_step(step, number)
+      if run_command("sync --unrelated").exit_code < 2 { branch = commit() }
+    }
+
+    merged = base.merge(branches[0], branches[1]) else return
+    merged.check_out()
+    ran = run_command("sync --unrelated")
+    made = merged.hausa.filter((_, text) => text.starts_with("edit"))
+
+    // Each edit stays, or the engineers are told. Nothing but an edit or twins stops the sync.
+    if ran.exit_code < 2 {
+      expect made.all((key, text) => {
+        commit().hausa.get(key) == text
+          or ran.stdout.contains(text)
+          or ran.stdout.contains("removed   {key}")
+      })
+    } else if not ran.stderr.contains("the linked keys") {
+      strays = made.keys().filter(key => not merged.english.has(key))
+      expect ran.exit_code == 2 and commit() == merged and not strays.is_empty()
+      expect ran.stderr.contains("has edits for [{strays.join(", ")}]")
+    }
+  })
+}
+
+test "no edit is lost when it's merged with any one step, in either order" {
+  step = each(Step.rename(:k, :n), :rename(:k, :m), :remove(:k), :write(:k, true), :translate(:k))
+  check_merge_after(
+    each([(true, Step.edit_line(:k)), (false, step)], [(false, step), (true, :edit_line(:k))])
+  )
+}
+
+test "branches that merge cleanly still sync, and lose no edit without a word" (steps: Steps) {
+  set_time_limit(120s)
+  check_merge_after(steps)
+}

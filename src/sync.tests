@@ -122,14 +122,18 @@ fn check_rename(move: Move, k: Past, n: Past, moves_lines: Bool) {
   has_two_edits = edit_of_k is not none
     and edit_of_n is not none
     and (move == :to_same or n.types_text_of(k) or (move == :swap and k.types_text_of(n)))
-  if has_two_edits { return }
 
   var world = World.before_rename(move, k, n, moves_lines)
   stated: Renames = if move == :to_same { Map.of_pairs([("n", "k")]) } else { Map() }
   printed = world.sync(Choices { renames: stated, merged: Set.of(["n"]) }) catch e {
-    // The only question is which English a new line is for, when its key has other English now.
-    expect e.message().contains("which English") and move != :to_same
-    expect n.edit_made is :typed(_) or (move == :swap and k.edit_made is :typed(_))
+    // It may ask which of two edits is meant, or which English a new line is for.
+    if e.message().contains("has edits for") {
+      expect has_two_edits and edit_of_k != edit_of_n
+    } else {
+      expect e.message().contains("which English") and move != :to_same
+      expect n.edit_made is :typed(_) or (move == :swap and k.edit_made is :typed(_))
+    }
+
     return
   }
 

@@ -26,6 +26,7 @@ None.
     `--rename` and `--unrelated`. No other counts unless they state it.
 14. An edit that has been sent stays an edit when its phrase is renamed without rewording, whatever the
     other key had. So does a line that's changed under a key whose English is unchanged.
+15. A rename, on any branch, never drops or replaces an engineer's edit without a word.
 
 ## Other rules
 
@@ -67,7 +68,11 @@ None.
 - An edit that's still in the file is sent as a draft again after the translators approve another
   text for it.
 - A sync stops if an edit has the wrong placeholders or is blank, or if its key isn't in en.json, unless
-  `--revert` replaces that edit.
+  `--revert` replaces that edit. But a sent edit goes quietly if its key leaves the app in that sync, even
+  in conflict, or if translators have accepted it, or if a linked key has the same line.
+- A phrase with different edits under its two names stops the sync even if the old name is used again, or
+  if the new key's edit is now the service's line. If translators have just approved the old key's, that's
+  a conflict instead. A copy keeps its own edit, and doesn't stop it.
 - A line isn't an edit if it's the same as the last sync pulled for its key, or if the service only has
   it for other wording, unless `--keep` names it. In a rename that keeps the English, a new line isn't
   stale just because the other key had its text.

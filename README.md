@@ -89,6 +89,12 @@ since the last sync, or that's renamed and reworded at once, since the files can
 you meant. It names each such key and language. Delete the line, or pass `--keep`. A new key's lines, a
 plain rename and a first sync don't ask this.
 
+A sync also stops, and names the key, if an edit would otherwise leave the file without a word. That happens
+when git merges your edit with a branch that has renamed or removed its key, and when a renamed phrase has
+a different edit under each name. Move the line to its new key, or delete it. In the sync that has the
+rename, `--keep` and `--revert` also choose between the two. A key that's listed as `removed` takes its
+sent edit with it.
+
 If a line is still right after its English has changed, as when you mend a typo, say so with
 `--keep LANGUAGES:KEY`, as in `--keep ha,ig,yo:receive.title`. It can be repeated, and the first colon
 ends the languages. Pass it in the sync that rewords the key, or later, once you've put the line back.

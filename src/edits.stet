@@ -374,7 +374,6 @@ pub fn merge(
     }
   }
 
-  check_no_line_is_lost(catalog, file, local, renamed)
   next_base
 }
 
@@ -613,7 +612,10 @@ fn Local.edited_line(
   is_left_over = @lines.get(key) is some(own) and @is_left_over(phrase, file, key, own)
   for line_key in if is_left_over { [old_key, key] } else { [key, old_key] } {
     text = @lines.get(line_key) else continue
-    if @is_pulled(fetched, phrase, file, key, old_key, text) or file.lines.get(key) == text {
+    if @is_pulled(fetched, phrase, file, key, old_key, text) { continue }
+    if file.lines.get(key) == text {
+      // The key's own edit doesn't give way to the old key's, though it's now the service's line.
+      if line_key == key and previous.get(key) == wording { return none }
       continue
     }
 
@@ -720,25 +722,68 @@ pub fn Local.unclear_edits(
   unclear
 }
 
-// A line whose key isn't in en.json is about to be dropped, so the service has to have its text,
-// unless --revert replaces it under the phrase's new key.
-fn check_no_line_is_lost(catalog: Catalog, file: LanguageFile, local: Local, renamed: Renames) {
+// Stops the sync if an edit would leave the file without a word. `file` is as the sync leaves it,
+// and `removed` has the keys that the sync lists as removed.
+pub fn Local.check_no_edit_is_lost(
+  self,
+  fetched: Catalog,
+  catalog: Catalog,
+  file: LanguageFile,
+  renamed: Renames,
+  removed: Set<Text>,
+) {
   new_keys = renamed.keys().group_by(key => renamed[key])
-  var strays = List<Text>()
-  for key, text in local.lines {
-    if file.english.has(key) or local.base.get(key) == text { continue }
-    holders = [key] + (new_keys.get(key) else [])
-    if holders.any(holder => local.reverted.has(holder)) { continue }
-    if not holders.any(holder => is_recorded(catalog, holder, file.language, text)) {
-      strays.push(key)
+  var lost = List<Text>()
+  for key, text in @lines {
+    if @base.get(key) == text or file.lines.get(key) == text { continue }
+    heirs = new_keys.get(key) else []
+    if heirs.any(heir => @reverted.has(heir) or file.lines.get(heir) == text) { continue }
+
+    // If its key leaves the app in this sync, that's listed. After a merge, it may have left
+    // before.
+    is_leaving = not heirs.is_empty() or @base_english.has(key) or removed.has(key)
+    may_go = file.english.has(key)
+      or (is_leaving
+        and ([key] + heirs).any(each => is_recorded(catalog, each, file.language, text)))
+      or has_served_its_purpose(catalog, file, key, text)
+    if not may_go or heirs.any(heir => @is_displaced(fetched, catalog, file, heir, key, text)) {
+      lost.push(key)
     }
   }
 
-  if not strays.is_empty() {
-    fail Failure.bad_input(
-      "{file.language.name}.json has edits for [{strays.join(", ")}], which en.json doesn't have"
-    )
-  }
+  if lost.is_empty() { return }
+  fail Failure.bad_input(
+    "{file.language.name}.json has edits for [{lost.join(", ")}], which en.json doesn't have, "
+      + "or has for another phrase. Move each line to its phrase's key, or delete it"
+  )
+}
+
+// Whether translators have accepted an edit that was sent, or a linked key has it in the file.
+fn has_served_its_purpose(catalog: Catalog, file: LanguageFile, key: Str, text: Str) -> Bool {
+  phrase = catalog.phrases.get(key) else return false
+  phrase.has_text(file.language, text)
+    and (phrase.accepted(file.language, phrase.english) == text
+      or catalog.links.keys_with(key, phrase.english).any(other => file.lines.get(other) == text))
+}
+
+// Whether the old key's line is an edit that would have followed the rename, but for the new key's.
+// --keep chooses between the two. If translators have just approved it, the conflict is listed.
+fn Local.is_displaced(
+  self,
+  fetched: Catalog,
+  catalog: Catalog,
+  file: LanguageFile,
+  key: Str,
+  old_key: Str,
+  text: Str,
+) -> Bool {
+  phrase = catalog.phrases[key]
+  wording = file.english[key]
+  is_copy = file.english.get(old_key) == wording
+  is_theirs = phrase.accepted(file.language, wording) == text and not @had(key, old_key, text)
+  not (is_copy or is_theirs or @kept.has(key))
+    and phrase.has_text_for(file.language, wording, text)
+    and not @is_pulled(fetched, phrase, file, key, old_key, text)
 }
 
 fn is_recorded(catalog: Catalog, key: Str, language: Language, text: Str) -> Bool {

@@ -230,7 +230,7 @@ fn Story.sync(
   plain_command = "sync --folder {who.folder}{keep_option}{rename_options(stated)}"
     + if insisted is some(key) { " --ours {key}" } else { "" }
   revert = to_revert.map(((language, key)) => Revert { language, key, lines: who.lines(language) })
-  command = plain_command
+  var command = plain_command
     + if revert is some(named) { " --revert {named.language.name}:{named.key}" } else { "" }
   lines = Map.of(Language.all, language => (language, who.lines(language)))
   var options = rename_options(hidden)
@@ -262,7 +262,8 @@ fn Story.sync(
     expect ran.exit_code == 2 and Peers.stored == before
     expect ran.stderr.contains("[{named.key} ({named.language.name})]")
     expect who.lines(named.language) == named.lines
-    ran = run_command("{plain_command}{options}")
+    command = plain_command
+    ran = run_command("{command}{options}")
   }
 
   // The engineer keeps a new edit if they wrote it for this English, and otherwise deletes it.
@@ -277,6 +278,21 @@ fn Story.sync(
       } else {
         memory.delete_line(who, key, language)
       }
+    }
+
+    ran = run_command("{command}{options}")
+  }
+
+  // If a phrase has an edit under each of its keys, the engineer deletes the old key's.
+  var displaced = List<(Language, Text, Text)>()
+  for _ in Language.all {
+    (start, some(rest)) = ran.stderr.cut_text(".json has edits for [") else break
+    expect ran.exit_code == 2 and Peers.stored == before
+    language = Language.from_name(start.last_bytes(2)) else panic("{ran.stderr}")
+    for origin in rest.cut(']').0.split(',').map(key => "{key.trim()}") {
+      ours = memory.edits[(language, origin)]
+      displaced.push((language, origin, ours.text))
+      memory.delete_line(who, origin, language)
     }
 
     ran = run_command("{command}{options}")
@@ -302,6 +318,10 @@ fn Story.sync(
 
   expect was_stuck == (revert is some(named) and named.text(english) is none)
   check_revert_is_listed(english, revert, ran.stdout)
+  expect displaced.all(((language, origin, text)) => listed.any((key, old_key) => {
+    old_key == origin and memory.edits.get((language, key)) is some(own) and own.text != text
+  }))
+
   check_histories(before, listed)
   memory.check_links(english, before, listed)
   check_sharing(who, before, listed, ran.stdout)
@@ -590,7 +610,7 @@ fn Memory.restore_moved_edits(
     })
 
     if is_open and @pulled.get((language, key)) == text {
-      @edits[(language, origin)] = Edit { key: origin, english: wording, text, is_synced: true }
+      @edits[(language, key)] = Edit { key: origin, english: wording, text, is_synced: true }
     }
   }
 }
@@ -639,6 +659,11 @@ fn Memory.check_lines(
     // and pulled is the translators' from then on. But if it's for the English that its key had at
     // the last sync, what the phrase's other key has pulled makes no difference.
     known = spots.filter_map(spot => was.pulled.get(spot))
+    is_accepted = was.edits.get(spots[0]) is some(own) and own.text == theirs
+    if is_accepted and was.synced.get(key) == wording and was.pulled.get(spots[0]) != theirs {
+      continue
+    }
+
     ours = spots.filter_map(spot => was.edits.get(spot)).first_where(each => {
       (each.is_synced or each.key == key)
         and (each.english == wording or is_recorded(key, language, wording, each.text))
@@ -1028,7 +1053,7 @@ test "an edit isn't carried over to new English, and a kept line is an edit like
   ])
 }
 
-test "a kept line isn't stale when its English comes back, though its new key's edit wins" {
+test "a kept line is an edit again when its English comes back, though its new key has one too" {
   tell([
     :edit_line(:bola, :c, :ha),
     :copy_other_checkout(:ada),

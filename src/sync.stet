@@ -445,6 +445,11 @@ fn merge_edits(
     }
   }
 
+  var removed = Set<Text>()
+  for finding in findings {
+    if finding is :removed(key) { removed.add(key) }
+  }
+
   var bases = Map<Text, Texts>()
   for at, edit file in files {
     invariant every later in at..Language.all.size {
@@ -470,6 +475,7 @@ fn merge_edits(
       choices.ours,
       edit findings,
     )
+    local.check_no_edit_is_lost(fetched, catalog, file, renamed, removed)
     bases[file.language.name] = base
     prove local.has_reverted(old catalog, file)
     prove every key, text in file.lines {

@@ -116,6 +116,11 @@ fn check_rename(move: Move, k: Past, n: Past, moves_lines: Bool) {
   // If `n` has other English now, typing the line of `k` there is no different from moving it.
   if move != :to_same and n.edit_made is :typed(word) and k.approved.last() == word { return }
 
+  // So is typing the line of `n` under `k` in a swap, if `n` has that of `k` already.
+  if move == :swap and k.edit_made is :typed(word) and n.approved.last() == word {
+    if n.edit_made is :sent(other) and k.approved.last() == other { return }
+  }
+
   is_overwritten = moves_lines and move != :swap
   edit_of_k = k.edited_text()
   edit_of_n = if is_overwritten { none } else { n.edited_text() }

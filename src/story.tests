@@ -1132,6 +1132,17 @@ test "a key can be removed in the sync that shares an approval with it" {
   tell([:rename(:ada, :c, :d), :push(:ada), :translate(:c, :yo, :good), :delete(:ada, :d)])
 }
 
+test "a copy keeps its line when its sync is cut short, though its old key pulls another" {
+  tell([
+    :translate(:d, :ha, :good),
+    :write(:bola, :a, :fee),
+    :push(:bola),
+    :rename_and_reword(:bola, :a, :d, :pay),
+    :write(:bola, :a, :pay),
+    :push_cut_short(:bola, 1),
+  ])
+}
+
 test "the rules hold whatever two engineers and the translators do" (events: List<Event>) {
   set_time_limit(120s)
   tell(events)

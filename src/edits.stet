@@ -615,7 +615,9 @@ fn Local.edited_line(
     if @is_pulled(fetched, phrase, file, key, old_key, text) { continue }
     if file.lines.get(key) == text {
       // The key's own edit doesn't give way to the old key's, though it's now the service's line.
-      if line_key == key and previous.get(key) == wording { return none }
+      // Nor does a copy's line, which a sync that was cut short may have saved.
+      is_copy = file.english.get(old_key) == wording
+      if line_key == key and (is_copy or previous.get(key) == wording) { return none }
       continue
     }
 

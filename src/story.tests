@@ -660,9 +660,9 @@ fn Memory.check_lines(
     // the last sync, what the phrase's other key has pulled makes no difference.
     known = spots.filter_map(spot => was.pulled.get(spot))
     is_accepted = was.edits.get(spots[0]) is some(own) and own.text == theirs
-    if is_accepted and was.synced.get(key) == wording and was.pulled.get(spots[0]) != theirs {
-      continue
-    }
+    is_changed = was.synced.get(key) == wording and was.pulled.get(spots[0]) != theirs
+    is_copy = who.english().get(spots[1].1) == wording and not known.any(text => text == theirs)
+    if is_accepted and (is_changed or is_copy) { continue }
 
     ours = spots.filter_map(spot => was.edits.get(spot)).first_where(each => {
       (each.is_synced or each.key == key)

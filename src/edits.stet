@@ -134,7 +134,7 @@ spec fn Local.has_edit(
 // Whether the key has passed to this phrase from another, for which the text is a draft.
 spec fn Local.was_sent_for_other(
   self,
-  catalog: Catalog,
+  fetched: Catalog,
   file: LanguageFile,
   renamed: Renames,
   key: Str,
@@ -143,7 +143,7 @@ spec fn Local.was_sent_for_other(
   renamed.has(key)
     and @base_english.get(key) is some(was)
     and file.english.get(key) != was
-    and catalog.has_draft(key, file.language, was, text)
+    and fetched.has_draft(key, file.language, was, text)
 }
 
 // Whether --revert names the key, and this is the text that it goes back to.
@@ -241,7 +241,7 @@ pub fn merge(
     every key, text in local.lines {
       if local.has_edit(old catalog, old file, renamed, key, text)
           and local.is_clear(old catalog, old file, previous, renamed, key, text)
-          and not local.was_sent_for_other(old catalog, old file, renamed, key, text)
+          and not local.was_sent_for_other(fetched, old file, renamed, key, text)
           and not reverted_lines.has(key) {
         file.lines.get(key) == text
       }
@@ -312,7 +312,7 @@ pub fn merge(
       if not _rest.has(done)
           and local.has_edit(old catalog, old file, renamed, done, text)
           and local.is_clear(old catalog, old file, previous, renamed, done, text)
-          and not local.was_sent_for_other(old catalog, old file, renamed, done, text)
+          and not local.was_sent_for_other(fetched, old file, renamed, done, text)
           and not reverted_lines.has(done) {
         file.lines.get(done) == text
       }
@@ -423,28 +423,33 @@ fn Local.is_edit_of_old_key(
     and fetched.phrases[old_key].has_open_draft(file.language, wording, text)
     and phrase.has_open_draft(file.language, wording, text)
   is_unmoved = @lines.get(old_key) == text
-  other_key = if is_unmoved { key } else { old_key }
-  other = @lines.get(other_key) else {
-    // If the lines had been swapped along with the keys, the old key would have one.
-    is_swap = file.english.has(old_key) and file.english.get(old_key) == @base_english.get(key)
-    return is_sent and (is_unmoved or not is_swap)
-  }
+  is_swap = file.english.has(old_key) and file.english.get(old_key) == @base_english.get(key)
 
+  // If the lines had been swapped along with the keys, the old key would have one.
+  other_key = if is_unmoved { key } else { old_key }
+  other = @lines.get(other_key) else return is_sent and (is_unmoved or not is_swap)
   may_be_its_line = @base.get(old_key) == other
     or phrase.has_text_for(file.language, wording, other)
     or is_new_edit(phrase, file, key, other_key, other)
-  if other != text and may_be_its_line {
-    return is_sent and @is_left_over(phrase, file, key, other)
-  }
+  if other == text or not may_be_its_line { return is_sent or is_unmoved }
 
-  is_sent or is_unmoved
+  // The line under the new key may yet be an edit of the phrase that had that key.
+  is_sent and is_unmoved and @is_left_over(fetched, phrase, file, key, other)
 }
 
 // Whether the text is an edit that was sent for other English which the key had at the last sync,
 // and not for the English that it has now.
-fn Local.is_left_over(self, phrase: Phrase, file: LanguageFile, key: Str, text: Str) -> Bool {
+fn Local.is_left_over(
+  self,
+  fetched: Catalog,
+  phrase: Phrase,
+  file: LanguageFile,
+  key: Str,
+  text: Str,
+) -> Bool {
   @base_english.get(key) is some(was)
-    and phrase.has_open_draft(file.language, was, text)
+    and was != file.english[key]
+    and fetched.phrases[key].has_open_draft(file.language, was, text)
     and not phrase.has_open_draft(file.language, file.english[key], text)
 }
 
@@ -556,7 +561,7 @@ fn Local.stale_lines(
   if old_key != key
       and @lines.get(key) is some(text)
       and @base.get(key) != text
-      and @is_left_over(phrase, file, key, text) {
+      and @is_left_over(fetched, phrase, file, key, text) {
     stale.push_unique(text)
   }
 
@@ -604,12 +609,12 @@ fn Local.edited_line(
   }
 
   claim if @lines.get(key) is some(text) and @is_edit(phrase, file, previous, key, old_key, text) {
-    result == text or (old_key != key and @is_left_over(phrase, file, key, text))
+    result == text or (old_key != key and @is_left_over(fetched, phrase, file, key, text))
   }
 
   // The line under the new key comes first, unless it's left from another phrase that had the key.
   wording = file.english[key]
-  is_left_over = @lines.get(key) is some(own) and @is_left_over(phrase, file, key, own)
+  is_left_over = @lines.get(key) is some(own) and @is_left_over(fetched, phrase, file, key, own)
   for line_key in if is_left_over { [old_key, key] } else { [key, old_key] } {
     text = @lines.get(line_key) else continue
     if @is_pulled(fetched, phrase, file, key, old_key, text) { continue }

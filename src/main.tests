@@ -1784,6 +1784,15 @@ test "another branch's revert doesn't make an edit of the line that the new key 
   })
 }
 
+test "drafts that were given up don't make an edit of a line whose key is taken over" {
+  with_bad_hausa_beside_n(() => {
+    Peers.translate("k", "ha", aika, approved: false)
+    Peers.translate("n", "ha", karbi, approved: false)
+    set_english([("n", send)])
+    expect not sync().has(edited("n")) and line("ha", "n") == karbi
+  })
+}
+
 test "a typed line stays, though the other key had that text for other English" {
   with_k(() => {
     set_english([("k", send_stop), ("n", send_stop)])

@@ -1143,6 +1143,14 @@ test "a copy keeps its line when its sync is cut short, though its old key pulls
   ])
 }
 
+test "a swap makes no edits of two lines that another checkout has kept for each other's English" {
+  tell([
+    :reword_and_keep(:bola, :b, :pay, :ha, false),
+    :reword_and_keep(:bola, :c, :ask, :ha, false),
+    :swap(:ada, :b, :c),
+  ])
+}
+
 test "the rules hold whatever two engineers and the translators do" (events: List<Event>) {
   set_time_limit(120s)
   tell(events)

@@ -116,10 +116,14 @@ fn check_rename(move: Move, k: Past, n: Past, moves_lines: Bool) {
   // If `n` has other English now, typing the line of `k` there is no different from moving it.
   if move != :to_same and n.edit_made is :typed(word) and k.approved.last() == word { return }
 
-  // So is typing the line of `n` under `k` in a swap, if `n` has that of `k` already.
-  if move == :swap and k.edit_made is :typed(word) and n.approved.last() == word {
-    if n.edit_made is :sent(other) and k.approved.last() == other { return }
-  }
+  // If keys swap, and each has the text that the other pulled, the file is just as it could be with
+  // no edits. The edits only count if both were sent, and weren't moved back to where they'd been
+  // pulled.
+  are_crossed = k.edited_text() is some(of_k)
+    and n.edited_text() is some(of_n)
+    and n.approved.last()?.text == of_k
+    and k.approved.last()?.text == of_n
+  if move == :swap and are_crossed and (moves_lines or k.edit_made is :typed(_)) { return }
 
   is_overwritten = moves_lines and move != :swap
   edit_of_k = k.edited_text()

@@ -813,7 +813,17 @@ fn Story.sync_cut_short(
   // makes no difference.
   for key, _ in who.english() {
     has_moved_along = renames.get(key) is some(origin) and renames.has(origin)
-    may_gain = has_moved_along or is_passed_an_approval(stored, renames, key)
+
+    // A line that was saved for the old name's new phrase looks like an edit of the renamed one, if
+    // the service has its text for both (README.md, Limits).
+    has_rival = renames.get(key) is some(origin)
+      and who.english().get(origin) != who.english()[key]
+      and Language.all.first_items(files_saved).any(language => {
+        finished[Int(language)].get(origin) is some(text)
+          and is_recorded(key, language, who.english()[key], text)
+      })
+
+    may_gain = has_moved_along or has_rival or is_passed_an_approval(stored, renames, key)
     var row = copy stored.phrases[key]
     source = stored.phrases[renames.get(key) else key].translations
     row.translations += source.filter(each => not each.approved and not row.translations.has(each))
@@ -1148,6 +1158,17 @@ test "a swap makes no edits of two lines that another checkout has kept for each
     :reword_and_keep(:bola, :b, :pay, :ha, false),
     :reword_and_keep(:bola, :c, :ask, :ha, false),
     :swap(:ada, :b, :c),
+  ])
+}
+
+test "a rerun loses nothing if an old key's new phrase pulls a text that the renamed one had" {
+  tell([
+    :reword_and_keep(:ada, :a, :ask, :ig, false),
+    :delete_line(:ada, :a, :ig),
+    :push(:ada),
+    :rename(:ada, :a, :d),
+    :write(:ada, :a, :pay),
+    :push_cut_short(:ada, 2),
   ])
 }
 

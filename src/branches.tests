@@ -136,6 +136,18 @@ test "an edit that's merged with the removal of its key stops the sync" {
   )
 }
 
+test "a pulled line that's merged with a rewording isn't taken for a backup's loss" {
+  with_merge_of(
+    () => Peers.translate("k", "ha", aika),
+    () => set_english([("k", `Send {amount}.`)]),
+    () => {
+      expect line("ha", "k") == aika
+      expect sync() == ["stale     k (ha): only other wording has been translated"]
+      expect line("ha", "k") is none
+    },
+  )
+}
+
 // ## Generated branches
 
 type Key = k | m | n

@@ -288,6 +288,44 @@ test "a service that has the keys but not the translations stops a sync" {
   })
 }
 
+// `a` and `b` are both "Done". The service is backed up before the same line is approved for `b`.
+fn with_backup_restored(before_backup: fn(), story: fn()) {
+  with_app(() => {
+    set_english([("a", "Done"), ("b", "Done")])
+    _ = sync()
+    Peers.translate("a", "ha", "An gama")
+    before_backup()
+    backup = copy Peers.stored
+    Peers.translate("b", "ha", "An gama")
+    _ = sync()
+    Peers.restore(backup)
+    story()
+  })
+}
+
+test "a backup stops a sync though it has the text for another key, or as a draft" {
+  is_drafted = each(false, true)
+  with_backup_restored(
+    () => if is_drafted { Peers.translate("b", "ha", "An gama", approved: false) },
+    () => {
+      before = (copy Peers.stored, saved_files())
+      expect failure_of(3, "sync {each("", "--dry-run")}").contains("a translation of b (ha)")
+      expect (Peers.stored, saved_files()) == before
+    },
+  )
+}
+
+test "a backup doesn't stop a sync if a linked key gives the line back" {
+  with_backup_restored(
+    () => {},
+    () => {
+      Peers.set_links([Group { english: "Done", keys: ["a", "b"] }])
+      set_english([("b", "Done")])
+      expect sync("--unrelated").has("shared    b (ha)") and line("ha", "b") == "An gama"
+    },
+  )
+}
+
 // ## Versions and retiring
 
 test "a removed phrase is retired only when the last version that uses it is dropped" {

@@ -2,7 +2,9 @@
 part sync_terms
 
 import json { Json }
-import ./catalog { Catalog, Language, Texts, VersionName, drafts_change_nothing_accepted }
+import ./catalog {
+  Catalog, Language, Texts, Translation, VersionName, drafts_change_nothing_accepted,
+}
 import ./edits
 import ./english
 import ./failure { Failure }
@@ -113,6 +115,9 @@ pub fn plan(
 ) -> Plan {
   claim catalog.keeps_translations_of(old catalog)
   claim identical(catalog.versions, (old catalog).versions)
+
+  // No file is written from a service that has lost one of the app's pulled lines.
+  claim if succeeds { checkout.synced.has_only_lines_from(old catalog) }
 
   // A renamed key gets all of its old key's translations, and a possible rename stops the sync.
   claim if succeeds {
@@ -550,6 +555,10 @@ fn problems_of(catalog: Catalog, key: Str, wording: Str, version: Text?) -> List
 // A service never deletes a phrase or a translation. Syncing with the wrong one, or with one that
 // has been restored from a backup, would empty the language files.
 fn check_service(catalog: Catalog, synced: Synced) {
+  claim succeeds
+    == ((every key, _ in synced.english { catalog.phrases.has(key) })
+      and synced.has_only_lines_from(catalog))
+
   for key, _ in synced.english {
     if not catalog.phrases.has(key) { fail wrong_service(key) }
   }

@@ -151,6 +151,23 @@ spec fn Synced.agreed(self, key: Str) -> Text? {
   if @conflicts.get(key) is some(agreed) { agreed } else { @english.get(key) }
 }
 
+// Whether each line that was pulled is still an approval on the service, for its key or its link.
+spec fn Synced.has_only_lines_from(self, catalog: Catalog) -> Bool {
+  opaque
+  every language, lines in @translations {
+    every key, text in lines { has_pulled_line(catalog, key, language, text) }
+  }
+}
+
+spec fn has_pulled_line(catalog: Catalog, key: Str, language: Str, text: Str) -> Bool {
+  any entry: Translation {
+    catalog.link_has_entry(key, entry)
+      and entry.approved
+      and entry.language == language
+      and entry.text == text
+  }
+}
+
 // Whether this records en.json, and only newly agrees on English that the service has too. If it
 // took up their side of a conflict, the next sync would overwrite that.
 spec fn Synced.follows(self, base: Texts, ours: Texts, now: Catalog) -> Bool {

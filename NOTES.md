@@ -111,8 +111,9 @@ None.
 - `support` refuses a name of over 100 characters. A longer one that's already recorded can be listed
   and dropped.
 - A placeholder's name has ASCII letters, digits and `_`, and its case matters.
-- A sync stops if synced.json has a key or a translation that the service lacks, since that suggests
-  the wrong service, or one restored from a backup. To go on with it, delete synced.json, and record
+- A sync stops if synced.json has a key that the service lacks, or a line whose text is approved neither
+  for its key nor in that key's links. A draft doesn't count, but any of the key's English does. That
+  suggests the wrong service, or one restored from a backup. To go on with it, delete synced.json, and record
   the versions again. The app's lines then go to it as drafts, but the versions' lines don't.
 - A command gives up after others have changed the catalog under it eight times in a row, or if the
   catalog is over 1 GiB.

@@ -351,6 +351,28 @@ pub fn Catalog.pooled(self, key: Str) -> List<Translation> {
   @history(key) + @linked_translations(key)
 }
 
+pub spec fn Catalog.link_has_approval(self, key: Str, language: Str, text: Str) -> Bool {
+  opaque
+  any entry: Translation {
+    @link_has_entry(key, entry)
+      and entry.approved
+      and entry.language == language
+      and entry.text == text
+  }
+}
+
+// Whether the text has been approved for any English of the key, or in one of its links.
+pub fn Catalog.has_approval(self, key: Str, language: Str, text: Str) -> Bool {
+  claim result == @link_has_approval(key, language, text)
+
+  // The key's own history nearly always has it, and is quicker to search.
+  is_approval_in(@history(key), language, text) or is_approval_in(@pooled(key), language, text)
+}
+
+fn is_approval_in(history: [Translation], language: Str, text: Str) -> Bool {
+  history.any(each => each.approved and each.language == language and each.text == text)
+}
+
 // Whether there's some English that each history has an approved translation of, in the same
 // language, which the other lacks. Then neither is a revision of the other's.
 pub fn disagree(own: [Translation], other: [Translation]) -> Bool {

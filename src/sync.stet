@@ -2,9 +2,7 @@
 part sync_terms
 
 import json { Json }
-import ./catalog {
-  Catalog, Language, Texts, Translation, VersionName, drafts_change_nothing_accepted,
-}
+import ./catalog { Catalog, Language, Texts, VersionName, drafts_change_nothing_accepted }
 import ./edits
 import ./english
 import ./failure { Failure }
@@ -563,15 +561,10 @@ fn check_service(catalog: Catalog, synced: Synced) {
     if not catalog.phrases.has(key) { fail wrong_service(key) }
   }
 
-  // Any key will do, since merging two branches may have moved a line to a renamed one.
-  var known = Set<(Text, Text)>()
-  for _, phrase in catalog.phrases {
-    for each in phrase.translations { known.add((each.language, each.text)) }
-  }
-
+  // Any English will do, since merging two branches may have put a line beside a rewording.
   for language, lines in synced.translations {
     for key, text in lines {
-      if not known.has((language, text)) {
+      if not catalog.has_approval(key, language, text) {
         fail wrong_service("a translation of {key} ({language})")
       }
     }

@@ -155,16 +155,7 @@ spec fn Synced.agreed(self, key: Str) -> Text? {
 spec fn Synced.has_only_lines_from(self, catalog: Catalog) -> Bool {
   opaque
   every language, lines in @translations {
-    every key, text in lines { has_pulled_line(catalog, key, language, text) }
-  }
-}
-
-spec fn has_pulled_line(catalog: Catalog, key: Str, language: Str, text: Str) -> Bool {
-  any entry: Translation {
-    catalog.link_has_entry(key, entry)
-      and entry.approved
-      and entry.language == language
-      and entry.text == text
+    every key, text in lines { catalog.link_has_approval(key, language, text) }
   }
 }
 

@@ -140,3 +140,25 @@ run("sync")
 write("en", dict.fromkeys(english("done"), "Done"))
 run("sync", *(word for n in range(PHRASES) for word in ["--rename", f"late.{n}=done.{n}"]))
 assert sum(line.endswith('"Done"') for line in run("links")) == PHRASES
+
+# Every key is renamed again, and every Hausa line is edited. A --rename overrules each rename.
+write("en", {key: f"Done, number {n}" for n, key in enumerate(english("done"))})
+run("sync")
+edits = {key: f"An gama {n}" for n, key in enumerate(english("done"))}
+write("ha", edits)
+run("sync")
+write("en", {key: f"Done, number {n}" for n, key in enumerate(english("last"))})
+stated = [word for n in range(PHRASES) for word in ["--rename", f"old.{n}=last.{n}"]]
+[question] = run("sync", *stated, exit_code=2)
+assert question.count("for a later sync") == PHRASES
+
+# Each phrase has another edit under its new key, and then its old one comes back, as in a merge.
+others = {key: f"An kammala {n}" for n, key in enumerate(english("last"))}
+write("ha", edits | others)
+[question] = run("sync", exit_code=2)
+assert question.count("done.") == PHRASES
+write("ha", others)
+run("sync")
+write("ha", edits)
+[question] = run("sync", exit_code=2)
+assert question.count("done.") == PHRASES

@@ -2,7 +2,10 @@
 
 ## Open questions about the spec
 
-None.
+- Is it enough that rules 14 and 15 stop where the files can't show an edit? If a key passes to another
+  phrase, and an edit has the very text that the other key pulled, moving it or not sending it can give
+  the same files as no edit at all. README.md's limits say how that's read. Asking would also stop
+  engineers who have edited nothing.
 
 ## Rules that must always hold
 
@@ -72,7 +75,7 @@ None.
   in conflict, or if translators have accepted it, or if a linked key has the same line.
 - A phrase with different edits under its two names stops the sync even if the old name is used again, or
   if the new key's edit is now the service's line. If translators have just approved the old key's, that's
-  a conflict instead. A copy keeps its own edit, and doesn't stop it.
+  a conflict instead. A copy keeps any line of its own that wasn't pulled, and doesn't stop it.
 - A line isn't an edit if it's the same as the last sync pulled for its key, or if the service only has
   it for other wording, unless `--keep` names it. In a rename that keeps the English, a new line isn't
   stale just because the other key had its text.
@@ -81,7 +84,8 @@ None.
 - When a key passes from one phrase to another, a line with the text that the new key had pulled may be
   either phrase's. It's the renamed phrase's edit if that has no other line in the file, and either the
   text was sent for it and hasn't been approved since, or it's under the old key and the new key still has
-  a line. Of two edits, the one under the new key comes last if it was only sent for the other phrase.
+  a line. A swap whose language file is just as it was pulled has no edits (rules 4 and 8). Of two edits,
+  the one under the new key comes last if it was only sent for the other phrase.
 - A new edit is asked about if the key that it's under had other English at the last sync, even if that
   key is a plain rename's new name, as in a swap. `--keep` for either phrase then says whose it is.
 - If a renamed key's old name left in an earlier sync, it counts as reworded if the service has other
@@ -113,8 +117,8 @@ None.
 - A placeholder's name has ASCII letters, digits and `_`, and its case matters.
 - A sync stops if synced.json has a key that the service lacks, or a line whose text is approved neither
   for its key nor in that key's links. A draft doesn't count, but any of the key's English does. That
-  suggests the wrong service, or one restored from a backup. To go on with it, delete synced.json, and record
-  the versions again. The app's lines then go to it as drafts, but the versions' lines don't.
+  suggests the wrong service, or one restored from a backup. To go on with it, delete synced.json, and
+  record the versions again. The app's lines then go to it as drafts, but the versions' lines don't.
 - A command gives up after others have changed the catalog under it eight times in a row, or if the
   catalog is over 1 GiB.
 - If a phrase file repeats a key, or has a value that isn't a string, the error names the first such

@@ -137,7 +137,7 @@ names them. Remove one from en.json, or `unlink` one.
   `%s`, `%1$s` and `%@` are plain text, so a translation that leaves one out is accepted.
 - A key that's used again keeps its past, so a phrase can be shown another's translation of the same
   English, as "Transfer" the noun may be for "Transfer" the verb. A rename only stops for this if both
-  keys have an approval, and it doesn't compare engineers' edits. It also happens if you run a sync again
+  keys have an approval, or different edits of that English. It also happens if you run a sync again
   in which `b` became `c` and `a` became `b`, which gives `c` the translations of `a` too. Nothing is lost
   from the service. To keep such phrases apart, give them keys that have never been used.
 - Keys only stay in step while they're linked. A rename from before there were links isn't linked until
@@ -147,6 +147,60 @@ names them. Remove one from en.json, or `unlink` one.
   and both have translations of that link's English, the latest wins without a question.
 - `--revert` goes back one text from the service's line, however often you run it. So leave it out once
   translators have mended the line, or it goes back from their correction to the bad text.
+
+These can also show a wrong line or lose one, and most of them exit with 0.
+
+**Renames**
+
+- If you reword a key and add another with its old English, that's a rename, even with `--unrelated`. Sync
+  the rewording first, or pass `--rename KEY=KEY --unrelated` for the reworded key.
+- A rename to a used key can bring back a text that was corrected, with no `--merge`, if that key got the
+  text later. Rename to a key that has never been used.
+- If a key is split or copied, the new keys miss any approval that its link hasn't shared yet, and a copy
+  misses its new edit. A second run brings them, and `--revert` may then choose another text. So sync
+  before you split, copy or revert.
+- When a key passes to another phrase that has had the same text, the files may not show whose line is
+  whose. The line that the key pulled is kept as an edit if the old key has no line, and has an open
+  draft of that text. After a sync that was cut short, a reused key's new line can be taken for one too.
+  Both are listed as `edited`, so delete the line if it isn't yours. And an edit can be taken for a
+  pulled line, and replaced, if it has the other key's pulled text and you've moved it, or haven't sent
+  it. So sync your edits first, and then rename in en.json alone.
+
+**Edits and reverts**
+
+- A revert only lasts as long as its line. The bad text comes back if the key is removed and later
+  renamed, or reworded and later worded as before. Revert it again.
+- If you reword an edited line with `--keep`, and then word it back, a conflict is listed though the
+  translators have done nothing. `--ours KEY` settles it.
+- In a conflict, putting back the line that you last pulled counts as giving up your edit, even with
+  `--ours`. Pass `--keep` as well.
+- A sync that exits with 4 may have taken out a stale edit without listing it. `git diff` shows it, and
+  the service has it as a draft.
+
+**Branches**
+
+- If you revert before you've pulled the bad text, a branch that has pulled it merges in cleanly and undoes
+  the revert. So sync and commit before you revert, and check the line after a merge.
+- If git brings in a rewording, an edit that you haven't synced is taken for the new English. Sync before
+  you merge.
+- Don't change branch during a sync. It can save one branch's synced.json in the other, whose next sync
+  then undoes the first's changes on the service.
+
+**The service**
+
+- A restored backup stops a sync if it lacks a key, or the approval of a pulled line. But it isn't noticed
+  where it looks just like one of these:
+  - A merge. The key still has that text for other English, so the line goes, as stale.
+  - A new approval. The key had that text earlier too, as when a revert was accepted, so the app goes back
+    to the text that came between.
+  - A dropped version. Its files go, and its phrases can be retired. A line that only a version
+    has goes too.
+
+  So after a restore, record the versions again and delete synced.json before anyone syncs. The app's
+  lines are then your edits, and `git diff` shows what the versions have lost.
+- If translators can only work on a key's present English, a version with other English gets no new line,
+  and a `refused` one makes every sync exit with 1. Have it mended before you reword the key.
+- If the service doesn't store `links`, renames are listed as usual but share nothing. Check with `links`.
 
 ## The service's API
 
@@ -180,10 +234,10 @@ been read, and stop before the request and the files are written as JSON. Three 
 - They're about a sync that gets through. It's only tested that a valid one does.
 - It's only tested that the whole plan goes into the request, with its English, drafts, links and shared
   translations. That is proved for a renamed key's translations, and for the version that `support` adds.
-- An *edit* here is a line that differs from what synced.json says was pulled. That synced.json records
-  each pulled line is only tested. In a rename, a line has to differ from what was pulled for both keys,
-  so **a rename can replace your edit or reverted line, without a word, if the other key had that text**
-  (bug 1 in REVIEWS.md).
+- An *edit* here is a line that differs from what synced.json says was pulled for its key. That synced.json
+  records each pulled line is only tested. Under a rename's new name, it has to differ from the old key's
+  too, unless the new key's English is unchanged. A line there may also be kept as an edit if the old key
+  has a draft of it for that English. Just when it is, is only tested.
 
 **What the app is given**
 
@@ -209,12 +263,14 @@ been read, and stop before the request and the files are written as JSON. Three 
 
 It's only tested that `--revert` changes no other line, that running the sync again gives the same text,
 and that later syncs keep it. The first two can fail if the sync also copies a key by `--rename` (see
-REVIEWS.md).
+Limits).
 
 **Renames**
 
-- A rename counts if you state it, or if a key has taken on the English that just one other key gave
-  up. That includes swaps, and English such as "Done" that other keys still have. Nothing else counts.
+- en.json shows a rename if a key has taken on the English that just one other key gave up. That includes
+  swaps, and English such as "Done" that other keys still have. Such a rename counts or the sync stops,
+  unless you pass both `--unrelated` and a `--rename` of its old key or to its new one.
+- A rename that you state counts, and no other does unless en.json shows it, whatever you've stated.
 - The new key gets all the translations that its old key had before the sync. It has a line in each
   language where the old key had a usable translation of its English. If the rename only copies, it
   misses any that the old key gets from a link in that same sync.
@@ -247,6 +303,9 @@ REVIEWS.md).
 - No command adds a version whose name has over 100 characters.
 - No command submits a catalog in which a supported version's phrase is retired. The step that
   retires takes every removed phrase that no version uses.
+- No sync gets through unless each line that synced.json has pulled is still approved, for its key or in
+  one of that key's links, though perhaps for other English. That check refuses nothing else but a key
+  that the service lacks.
 - The files are only saved once the service has taken the changes, if there were any. A dry run
   neither submits changes nor saves the files.
 
@@ -259,8 +318,11 @@ REVIEWS.md).
 
 The next rules are proved for the steps that handle one language file, and only tested for the whole sync.
 
-- Without `--keep`, an edit is left out if the service only has that text for other wording.
-- An edit stays in the file if it's known to be for its key's English, unless `--revert` replaces it.
+- Without `--keep`, an edit is left out if the service only has that text for other wording, and had it
+  under the edit's own key before the sync.
+- An edit stays in the file if it's known to be for its key's English, and the service doesn't only have it
+  for other wording. The exceptions are one that `--revert` replaces, and one that was sent for another
+  phrase, whose key a rename has taken.
 - Any other edit raises a question, unless `--keep` or `--revert` answers for it. That the sync then stops,
   and names each, is only tested.
 - A line that `--keep` names stays in the file.
@@ -268,14 +330,15 @@ The next rules are proved for the steps that handle one language file, and only 
   unless it's the service's line already. It isn't recorded as pulled, which would let the next sync
   replace it.
 
-For a renamed key, it's only tested that an edit under the old name follows it, and that `--keep` keeps
-its line.
+For a renamed key, it's only tested that an edit under the old name follows it, that a new edit stays if the
+other key had its text for other English, and that `--keep` keeps its line. It's also only tested that a
+sync stops before it loses an edit to a merge, or to the edit under a phrase's other name.
 
 The rest is only tested: reading and writing the files and the JSON, the lines that are printed
 (conflicts and stale translations among them), and recovery from lost replies, kills and power cuts.
-So is noticing the wrong service, which misses some backups (bug 2 in REVIEWS.md). So are several
-engineers at once, and an app of 20,000 phrases, five versions and 20,000 links, where a command takes a
-few seconds. The gate runs the first half of that app's life, and slow/large_app.sh runs all of it.
+So are several engineers at once, and an app of 20,000 phrases, five versions and 20,000 links, where a
+command takes a few seconds. The gate runs the first part of that app's life, and slow/large_app.sh runs
+all of it.
 
 src/story.tests generates stories of two engineers and the translators, with renames, swaps, edits,
 `--ours`, `--keep`, `--revert`, `unlink`, syncs that are cut short and syncs with an old backup of the
@@ -283,5 +346,9 @@ service. After each sync it expects the exact files in all three languages, the 
 links and approvals, and the exact conflicts, `shared` and `reverted` lines.
 Each rename that en.json shows has to be noticed or asked about, and so does each that a key which left
 earlier suggests. It expects a question about exactly the new edits whose English has changed.
+
+src/sync.tests plans a rename for every short past of its two keys, out of three texts, and expects each
+edit to last or to be named. src/branches.tests generates two branches and merges them. It expects the next
+sync to keep or name each edit, and never to take the merge for a backup.
 
 The command has only been run against the tests' fake service and the demo's.

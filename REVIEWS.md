@@ -1,5 +1,8 @@
 # Reviews
 
+These are as they were written. The five bugs have since been fixed. The owner has let the other behavior
+stand, and README.md gives its limits.
+
 ## 2027-01-07, after `--revert`
 
 All of this was seen with the built command and the demo's service. Each case starts from an empty

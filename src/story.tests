@@ -236,7 +236,7 @@ fn Story.sync(
   var options = rename_options(hidden)
   var ran = run_command("{command}{options}")
   was_asked = ran.stderr.contains(" renamed to ")
-  overruled = memory.evident_renames(english).filter((key, origin) => {
+  overruled = memory.shown_renames(english).filter((key, origin) => {
     (hidden.has(key) or hidden.values().has(origin)) and hidden.get(key) != origin
   })
 
@@ -306,7 +306,7 @@ fn Story.sync(
   listed = listed_renames(ran.stdout)
   expect renames.all((key, origin) => listed.get(key) == origin)
   expect listed.all((key, origin) => {
-    [renames, stated, memory.evident_renames(english)].any(known => known.get(key) == origin)
+    [renames, stated, memory.shown_renames(english)].any(known => known.get(key) == origin)
   })
 
   expect Set.of(mixed)
@@ -419,14 +419,14 @@ fn Memory.shows_rename(self, english: Texts, origin: Str, key: Str) -> Bool {
 }
 
 // Returns the old key of each key that has taken on English which just one other has given up.
-fn Memory.evident_renames(self, english: Texts) -> Map<Text, Text> {
-  var evident = Map<Text, Text>()
+fn Memory.shown_renames(self, english: Texts) -> Map<Text, Text> {
+  var shown = Map<Text, Text>()
   for key, wording in english {
     sources = @synced.filter((origin, was) => was == wording and english.get(origin) != was).keys()
-    if @synced.get(key) != wording and sources is [origin] { evident[key] = origin }
+    if @synced.get(key) != wording and sources is [origin] { shown[key] = origin }
   }
 
-  evident
+  shown
 }
 
 // Whether each key that lost its English was renamed with it, and no two of them had the same.

@@ -69,13 +69,13 @@ fn Checkout.local(self, language: Language, choices: Choices) -> edits.Local {
 pub data Choices {
   ours: Set<Text> = Set(),
   renames: Renames = Map(),
-  unrelated: Bool = false,  // There are no renames but the stated and the evident ones.
+  unrelated: Bool = false,  // There are no renames but those that are stated or shown.
   merged: Set<Text> = Set(),  // New keys whose own translations may mix with their old key's.
   kept: edits.NamedLines = Map(),  // Lines that are right for the English that en.json has now.
   reverted: edits.NamedLines = Map(),  // Lines that go back to an earlier approval.
 }
 
-// Returns the stated and the evident renames since the last sync.
+// Returns the renames since the last sync that are stated, or that en.json shows.
 pub fn Checkout.renames(self, choices: Choices) -> Renames {
   renames.detect(@synced.english, @english, choices.renames)
 }

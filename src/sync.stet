@@ -478,12 +478,13 @@ fn merge_edits(
       choices.ours,
       edit findings,
     )
-    local.check_no_edit_is_lost(fetched, catalog, file, renamed, removed)
     bases[file.language.name] = base
     prove local.has_reverted(old catalog, file)
     prove every key, text in file.lines {
       local.is_clear(old catalog, file, previous, renamed, key, text)
     }
+
+    local.check_no_edit_is_lost(fetched, catalog, file, renamed, removed)
   }
 
   bases

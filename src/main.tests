@@ -54,32 +54,51 @@ fn failure_of(exit_code: Int, arguments: Str) -> Text {
   ran.stderr
 }
 
+fn pull_first_hausa(key: Str) {
+  set_english([(key, send)])
+  _ = sync()
+  Peers.translate(key, "ha", aika)
+  _ = sync()
+}
+
 // Like with_app, but the phrase has been synced, and its Hausa has been approved and pulled.
 fn with_translated_app(story: fn()) {
   with_app(() => {
-    _ = sync()
-    Peers.translate("send", "ha", aika)
-    _ = sync()
+    pull_first_hausa("send")
     story()
   })
 }
 
-// The phrase has approved Hausa and Igbo, which have been pulled, and version 1.0 has it.
-fn with_shipped_app(story: fn()) {
-  with_translated_app(() => {
-    Peers.translate("send", "ig", zipu)
+// Like with_translated_app, but the phrase is under this key, and version 1.0 has it.
+fn with_shipped_app(key: Str, story: fn()) {
+  with_app(() => {
+    pull_first_hausa(key)
     _ = support("1.0")
     _ = sync()
     story()
   })
 }
 
+// Version 1.0 has `send`, whose Igbo has been approved and pulled as well as its Hausa.
+fn with_shipped_igbo(story: fn()) {
+  with_shipped_app("send", () => {
+    Peers.translate("send", "ig", zipu)
+    _ = sync()
+    story()
+  })
+}
+
+// Takes a step that has to leave the service and the files as they were, and returns its result.
+fn changing_nothing<T>(step: fn() -> T) -> T {
+  before = (copy Peers.stored, saved_files())
+  outcome = step()
+  expect (Peers.stored, saved_files()) == before
+  outcome
+}
+
 // Runs a sync that has to stop with 2 and change nothing, and returns its message.
 pub fn question_of(options: Str = "") -> Text {
-  before = (copy Peers.stored, saved_files())
-  message = failure_of(2, "sync {options}")
-  expect (Peers.stored, saved_files()) == before
-  message
+  changing_nothing(() => failure_of(2, "sync {options}"))
 }
 
 fn saved_files() -> List<Text?> {
@@ -96,6 +115,7 @@ fn take_service_down() {
 pub fn english_on_service(key: Str) -> Text { Peers.stored.phrases[key].english }
 
 fn status_of(key: Str) -> Text { Peers.stored.phrases[key].status }
+
 fn support(version: Str) -> List<Text> { run_expecting(0, "support {version} phrases/en.json") }
 
 // ## Pulling translations
@@ -284,7 +304,7 @@ test "a service that has the keys but not the translations stops a sync" {
 
     // Without the record of the last sync, the line goes back to the translators.
     write_file("phrases/synced.json", "\{}")
-    expect sync() == ["added     send", waiting] and drafts_of("send") == [aika]
+    expect sync() == ["added     send", edited("send")] and drafts_of("send") == [aika]
   })
 }
 
@@ -308,9 +328,8 @@ test "a backup stops a sync though it has the text for another key, or as a draf
   with_backup_restored(
     () => if is_drafted { Peers.translate("b", "ha", "An gama", approved: false) },
     () => {
-      before = (copy Peers.stored, saved_files())
-      expect failure_of(3, "sync {each("", "--dry-run")}").contains("a translation of b (ha)")
-      expect (Peers.stored, saved_files()) == before
+      command = "sync {each("", "--dry-run")}"
+      expect changing_nothing(() => failure_of(3, command)).contains("a translation of b (ha)")
     },
   )
 }
@@ -511,9 +530,8 @@ test "a key that's renamed back keeps the corrections that were made meanwhile" 
 test "a key that may have been renamed and reworded at once is asked about" {
   with_translated_app(() => {
     set_english([("transfer", `Send {amount} now`)])
-    revision = Peers.stored.revision
-    expect failure_of(2, "sync").contains("was any of [send] renamed to any of [transfer]?")
-    expect Peers.stored.revision == revision and line("ha", "send") == aika
+    expect question_of().contains("was any of [send] renamed to any of [transfer]?")
+    expect line("ha", "send") == aika
 
     expect sync("--unrelated --dry-run")
       == ["added     transfer", "removed   send", "retired   send"]
@@ -571,10 +589,8 @@ test "a rename to a key that another phrase had doesn't mix up their translation
     set_english([("title", "Transfer"), ("noun", "Transfer")])
     expect question_of().contains("the linked keys [noun, title]")
     _ = run_expecting(0, "unlink noun")
-    stored = copy Peers.stored
-    expect failure_of(2, "sync").contains("each of [noun] has other translations")
+    expect question_of().contains("each of [noun] has other translations")
     expect line("versions/1.0/ha", "noun") == "Canji" and line("ha", "noun") != "Canji"
-    expect Peers.stored == stored
 
     set_english([("title", "Transfer"), ("button", "Transfer")])
     _ = sync()
@@ -594,7 +610,7 @@ test "a rename that's spread over two syncs is asked about" {
 }
 
 test "a key that's added with the English of one that has left is asked about" {
-  with_shipped_app(() => {
+  with_shipped_igbo(() => {
     if each(false, true) { _ = run_expecting(0, "drop 1.0") }
     set_english([])
     _ = sync()
@@ -618,7 +634,7 @@ test "a key that's added with the English of one that has left is asked about" {
 test "a key that has left is only asked about if it has a translation or a draft of that English" {
   with_app(() => {
     set_english([("send", send), ("done", "Done")])
-    set_hausa([("send", ours)])
+    set_hausa([("send", tura)])
     _ = sync()
     set_english([("send", "Pay"), ("done", "Done")])
     _ = sync()
@@ -696,9 +712,6 @@ test "a --rename that makes no sense is refused" {
 
 // ## Translations that engineers edit
 
-const ours = `Tura {amount}`
-const waiting = "edited    send (ha): waiting for a translator's approval"
-
 pub fn set_hausa(pairs: [(Str, Str)]) { write_texts("phrases/ha.json", pairs) }
 
 pub fn drafts_of(key: Str) -> List<Text> {
@@ -708,14 +721,16 @@ pub fn drafts_of(key: Str) -> List<Text> {
 test "an engineer's edit stays in the file, and goes to the translators once" {
   with_translated_app(() => {
     _ = support("1.0")
-    set_hausa([("send", ours)])
+    set_hausa([("send", tura)])
     for _ in 0..2 {
-      expect sync() == [waiting] and line("ha", "send") == ours and drafts_of("send") == [ours]
+      expect sync() == [edited("send")]
+        and line("ha", "send") == tura
+        and drafts_of("send") == [tura]
     }
 
     expect line("versions/1.0/ha", "send") == aika
 
-    Peers.translate("send", "ha", ours)
+    Peers.translate("send", "ha", tura)
     expect sync().is_empty()
     Peers.translate("send", "ha", `Biya {amount}`)
     expect sync().is_empty() and line("ha", "send") == `Biya {amount}`
@@ -727,23 +742,27 @@ test "an edit that puts back an earlier text goes to the translators" {
     Peers.translate("send", "ha", `Nemi {amount}`)
     _ = sync()
     set_hausa([("send", aika)])
-    for _ in 0..2 { expect sync() == [waiting] and drafts_of("send") == [aika] }
+    for _ in 0..2 {
+      expect sync() == [edited("send")] and drafts_of("send") == [aika]
+    }
   })
 }
 
 test "a translation that both sides changed is a conflict until one of them is chosen" {
   with_translated_app(() => {
-    set_hausa([("send", ours)])
+    set_hausa([("send", tura)])
     if each(true, false) { _ = sync() }
     Peers.translate("send", "ha", `Biya {amount}`)
     for _ in 0..2 {
       expect run_expecting(1, "sync")
         == [`conflict  send (ha): ours is "Tura {amount}", theirs is "Biya {amount}"`]
-      expect line("ha", "send") == ours
+      expect line("ha", "send") == tura
     }
 
     if each(true, false) {
-      expect sync("--ours send") == [waiting] and sync() == [waiting] and line("ha", "send") == ours
+      expect sync("--ours send") == [edited("send")]
+        and sync() == [edited("send")]
+        and line("ha", "send") == tura
     } else {
       set_hausa([])
       expect sync().is_empty() and line("ha", "send") == `Biya {amount}`
@@ -755,18 +774,18 @@ test "an edit with the wrong placeholders or an unknown key stops the sync" {
   with_translated_app(() => {
     set_hausa([("send", "Tura")])
     expect failure_of(2, "sync").contains(`"Tura" doesn't have the same placeholders`)
-    set_hausa([("sned", ours)])
+    set_hausa([("sned", tura)])
     expect failure_of(2, "sync").contains("ha.json has edits for [sned]")
-    expect line("ha", "sned") == ours and drafts_of("send").is_empty()
+    expect line("ha", "sned") == tura and drafts_of("send").is_empty()
   })
 }
 
 test "an edit follows a rename, under either key" {
   with_translated_app(() => {
     set_english([("transfer", send)])
-    set_hausa([(each("send", "transfer"), ours)])
+    set_hausa([(each("send", "transfer"), tura)])
     _ = sync()
-    expect line("ha", "transfer") == ours and drafts_of("transfer") == [ours]
+    expect line("ha", "transfer") == tura and drafts_of("transfer") == [tura]
   })
 }
 
@@ -782,31 +801,31 @@ test "a line that was only renamed isn't an edit" {
 
 test "a rename over two syncs is asked about though the only translation is an edit" {
   with_app(() => {
-    set_hausa([("send", ours)])
+    set_hausa([("send", tura)])
     _ = sync()
     set_english([("send", send), ("transfer", send)])
     _ = sync()
     set_english([("transfer", send)])
     expect failure_of(2, "sync").contains("[send] renamed to any of [transfer]?")
     _ = sync("--rename send=transfer")
-    expect line("ha", "transfer") == ours
+    expect line("ha", "transfer") == tura
   })
 }
 
 test "an edit goes stale when its English is reworded" {
   with_app(() => {
-    set_hausa([("send", ours)])
-    expect sync() == ["added     send", waiting]
+    set_hausa([("send", tura)])
+    expect sync() == ["added     send", edited("send")]
     set_english([("send", `Request {amount}`)])
     expect sync()
       == ["reworded  send", `stale     send (ha): "Tura {amount}" was for other wording`]
-    expect line("ha", "send") is none and drafts_of("send") == [ours]
+    expect line("ha", "send") is none and drafts_of("send") == [tura]
   })
 }
 
 test "an edit is listed as stale when its key is renamed and reworded at once" {
   with_app(() => {
-    set_hausa([("send", ours)])
+    set_hausa([("send", tura)])
     _ = sync()
     set_english([("transfer", `Send {amount} now`)])
     expect sync("--rename send=transfer") == [
@@ -819,10 +838,10 @@ test "an edit is listed as stale when its key is renamed and reworded at once" {
 
 test "a stale edit is listed though its new key has an edit too" {
   with_app(() => {
-    set_hausa([("send", ours)])
+    set_hausa([("send", tura)])
     _ = sync()
     set_english([("ask", `Request {amount}`)])
-    set_hausa([("send", ours), ("ask", `Nemi {amount}`)])
+    set_hausa([("send", tura), ("ask", `Nemi {amount}`)])
     expect sync("--rename send=ask --keep ha:ask")
       .has(`stale     ask (ha): "Tura {amount}" was for other wording`)
     expect line("ha", "ask") == `Nemi {amount}`
@@ -836,11 +855,11 @@ test "an edit that's saved while the service is being asked isn't overwritten" {
       () => failure_of(4, "sync"),
       () => {
         wait(1s)
-        set_hausa([("send", ours)])
+        set_hausa([("send", tura)])
       },
     )
-    expect message.contains("ha.json") and line("ha", "send") == ours
-    expect sync() == [waiting]
+    expect message.contains("ha.json") and line("ha", "send") == tura
+    expect sync() == [edited("send")]
   })
 }
 
@@ -865,8 +884,8 @@ fn unclear_edits(options: Str = "") -> Text {
 }
 
 test "a new edit under a key whose English has changed is asked about" {
-  with_shipped_app(() => {
-    set_hausa([("send", ours)])
+  with_shipped_igbo(() => {
+    set_hausa([("send", tura)])
     set_english([("send", each(request, `Request {total}`))])
     options = each("", "--ours send", "--unrelated", "--dry-run", "--keep ig,yo:send")
     expect unclear_edits(options) == "send (ha)"
@@ -881,7 +900,7 @@ test "one question names each such key and language" {
     set_english([("send", send), ("fee", "Fee"), ("done", "Done")])
     _ = sync()
     set_english([("send", request), ("fee", "Our fee"), ("done", "Done")])
-    set_hausa([("send", ours), ("fee", "Kuɗi"), ("done", "An gama")])
+    set_hausa([("send", tura), ("fee", "Kuɗi"), ("done", "An gama")])
     write_texts("phrases/yo.json", [("fee", "Owó")])
     expect unclear_edits() == "send (ha), fee (ha), fee (yo)"
     expect unclear_edits("--keep ha:fee") == "send (ha), fee (yo)"
@@ -889,7 +908,7 @@ test "one question names each such key and language" {
 }
 
 test "a new edit is asked about when its key is renamed and reworded at once" {
-  with_shipped_app(() => {
+  with_shipped_igbo(() => {
     if each(false, true) {
       set_english([])
       _ = sync()
@@ -911,15 +930,15 @@ test "a new edit under a key that passes to another phrase goes where --keep say
     set_english([("send", send), ("ask", request)])
     _ = sync()
     set_english([("ask", send), ("send", request)])
-    set_hausa([("send", ours)])
+    set_hausa([("send", tura)])
     expect unclear_edits() == "send (ha)"
 
     if each(true, false) {
       _ = sync("--keep ha:ask")
-      expect line("ha", "ask") == ours and line("ha", "send") is none
+      expect line("ha", "ask") == tura and line("ha", "send") is none
     } else {
       _ = sync("--keep ha:send")
-      expect line("ha", "ask") == aika and line("ha", "send") == ours
+      expect line("ha", "ask") == aika and line("ha", "send") == tura
     }
   })
 }
@@ -938,17 +957,17 @@ test "a new key's lines aren't asked about, even if it once had other English" {
 test "a first sync's lines aren't asked about" {
   with_app(() => {
     Peers.reword("old", request)
-    set_hausa([(each("old", "send"), ours)])
+    set_hausa([(each("old", "send"), tura)])
     _ = sync("--rename old=send")
-    expect line("ha", "send") == ours
+    expect line("ha", "send") == tura
   })
 }
 
 test "an edit that's kept through a rewording is a draft, and no version gets it" {
-  with_shipped_app(() => {
+  with_shipped_igbo(() => {
     set_english([("send", request)])
     set_hausa([("send", nemi)])
-    expect sync("--keep ha:send").first_items(2) == ["reworded  send", waiting]
+    expect sync("--keep ha:send").first_items(2) == ["reworded  send", edited("send")]
     expect line("ha", "send") == nemi and drafts_for("send", request) == [nemi]
     expect line("ig", "send") is none
     expect line("versions/1.0/ha", "send") == aika and line("versions/1.0/ig", "send") == zipu
@@ -956,7 +975,7 @@ test "an edit that's kept through a rewording is a draft, and no version gets it
 }
 
 test "pulled lines are kept through a rename and a rewording, under either name" {
-  with_shipped_app(() => {
+  with_shipped_igbo(() => {
     set_english([("transfer", send_stop)])
     set_hausa([(each("send", "transfer"), aika)])
     keep = each("--keep ha,ig,yo:transfer", "--keep ha:transfer --keep ig,yo,ha:transfer")
@@ -964,9 +983,7 @@ test "pulled lines are kept through a rename and a rewording, under either name"
     expect line("ha", "transfer") == aika and line("ig", "transfer") == zipu
     expect line("yo", "transfer") is none and drafts_for("transfer", send_stop) == [aika, zipu]
 
-    before = (copy Peers.stored, saved_files())
-    _ = sync()
-    expect (Peers.stored, saved_files()) == before
+    _ = changing_nothing(() => sync())
 
     _ = support("2.0")
     _ = sync()
@@ -975,13 +992,13 @@ test "pulled lines are kept through a rename and a rewording, under either name"
 }
 
 test "a line that's put back can be kept, but not with the wrong placeholders" {
-  with_shipped_app(() => {
+  with_shipped_igbo(() => {
     set_english([("send", send_stop)])
     _ = sync()
     expect line("ha", "send") is none
     set_hausa([("send", aika)])
-    expect sync("--keep ha:send").has(waiting) and line("ha", "send") == aika
-    expect sync().has(waiting) and line("ha", "send") == aika
+    expect sync("--keep ha:send").has(edited("send")) and line("ha", "send") == aika
+    expect sync().has(edited("send")) and line("ha", "send") == aika
 
     set_english([("send", `Send {total}.`)])
     expect question_of("--keep ha:send").contains("doesn't have the same placeholders")
@@ -1004,12 +1021,14 @@ test "a kept line is in conflict with a new translation until one of them is cho
     conflict = `conflict  send (ha): ours is "Aika {amount}", theirs is "Nemi {amount}"`
     expect run_expecting(1, "sync --keep ha:send") == ["reworded  send", conflict]
     expect run_expecting(1, "sync") == [conflict] and line("ha", "send") == aika
-    expect sync("--ours send") == [waiting] and sync() == [waiting] and line("ha", "send") == aika
+    expect sync("--ours send") == [edited("send")]
+      and sync() == [edited("send")]
+      and line("ha", "send") == aika
   })
 }
 
 test "when a key passes from one phrase to another, each phrase keeps its own line" {
-  with_shipped_app(() => {
+  with_shipped_igbo(() => {
     set_english([("send", send), ("ask", request)])
     _ = sync()
     Peers.translate("ask", "ha", nemi)
@@ -1024,7 +1043,7 @@ test "when a key passes from one phrase to another, each phrase keeps its own li
 }
 
 test "a line that has moved to the old key with another phrase isn't kept for the new one" {
-  with_shipped_app(() => {
+  with_shipped_igbo(() => {
     set_english([("send", send), ("ask", request)])
     _ = sync()
     set_english([("ask", send), ("send", `Request {amount}.`)])
@@ -1037,11 +1056,11 @@ test "a line that has moved to the old key with another phrase isn't kept for th
 test "the first colon in --keep ends the languages" {
   with_app(() => {
     set_english([("send:title", send)])
-    set_hausa([("send:title", ours)])
+    set_hausa([("send:title", tura)])
     _ = sync()
     set_english([("send:title", send_stop)])
     _ = sync("--keep ha:send:title")
-    expect line("ha", "send:title") == ours
+    expect line("ha", "send:title") == tura
   })
 }
 
@@ -1066,7 +1085,7 @@ test "a --keep or a --revert that makes no sense is quoted, before any call" {
 
 test "whatever fails during a sync that keeps lines, running it again finishes the job" {
   set_time_limit(120s)
-  with_shipped_app(() => {
+  with_shipped_igbo(() => {
     set_english([("transfer", send_stop)])
     options = "--rename send=transfer --keep ha,ig,yo:transfer"
     ran = simulate(() => run_command("sync {options}"))
@@ -1111,31 +1130,17 @@ test "a key is taken out of all its links, and the other keys stay linked" {
     expect run_expecting(0, "unlink n") == ["unlinked  n"]
     expect Peers.stored.links == [Group { english: send, keys: ["k", "p"] }]
 
-    stored = copy Peers.stored
     key = each("n", "done", "unknown")
-    expect run_expecting(1, "unlink {key}") == ["{key} isn't in any link"]
-    expect Peers.stored == stored
+    expect changing_nothing(() => run_expecting(1, "unlink {key}")) == ["{key} isn't in any link"]
 
     _ = run_expecting(0, "unlink k")
     expect links().is_empty()
   })
 }
 
-// `k` has approved Hausa, which has been pulled, and version 1.0 has it.
-fn with_k(story: fn()) {
-  with_app(() => {
-    set_english([("k", send)])
-    _ = sync()
-    Peers.translate("k", "ha", aika)
-    _ = support("1.0")
-    _ = sync()
-    story()
-  })
-}
-
-// The same, once `k` has been renamed to `n`.
+// Version 1.0 has `k`, which has since been renamed to `n`.
 fn with_k_renamed(story: fn()) {
-  with_k(() => {
+  with_shipped_app("k", () => {
     set_english([("n", send)])
     expect sync() == ["renamed   k -> n"] and links() == [`k, n: "Send {amount}"`]
     story()
@@ -1165,7 +1170,7 @@ test "a link grows with each rename, and lasts through rewording, removal and re
 }
 
 test "a key that's split in two, or copied, isn't linked" {
-  with_k(() => {
+  with_shipped_app("k", () => {
     is_kept = each(false, true)
     set_english([(if is_kept { "k" } else { "n" }, send), ("m", send)])
     _ = sync(if is_kept { "--rename k=m" } else { "" })
@@ -1192,7 +1197,7 @@ test "renames only copy if they'd make twins by way of a link, and the others st
 }
 
 test "a rename that also rewords links nothing" {
-  with_k(() => {
+  with_shipped_app("k", () => {
     set_english([("n", send_stop)])
     for _ in 0..2 {
       _ = sync("--rename k=n")
@@ -1202,7 +1207,7 @@ test "a rename that also rewords links nothing" {
 }
 
 test "a rename that rewords links nothing, though a version has the old key with that English" {
-  with_k(() => {
+  with_shipped_app("k", () => {
     set_english([("k", request)])
     _ = sync()
     set_english([("n", send)])
@@ -1237,14 +1242,14 @@ test "a sync stops while en.json has two keys of a link with its English" {
     _ = run_expecting(1, "unlink k")
     expect sync() == ["added     k"] and line("ha", "k") == aika and line("ha", "n") == aika
 
-    Peers.translate("k", "ha", ours)
-    expect sync().is_empty() and line("ha", "k") == ours and line("ha", "n") == aika
+    Peers.translate("k", "ha", tura)
+    expect sync().is_empty() and line("ha", "k") == tura and line("ha", "n") == aika
   })
 }
 
 test "linked keys need no --merge over their English" {
   with_k_renamed(() => {
-    Peers.translate("n", "ha", ours)
+    Peers.translate("n", "ha", tura)
     Peers.translate("k", "ha", biya)
     set_english([("k", send)])
     expect sync() == ["renamed   n -> k", "shared    n (ha)", "retired   n"]
@@ -1290,32 +1295,26 @@ test "unlink takes one key, and both commands need the service's address" {
 
 // ## Sharing
 
-// Returns the Hausa line of `n` in the app, and that of `k` in version 1.0.
-fn hausa_lines() -> (Text?, Text?) { (line("ha", "n"), line("versions/1.0/ha", "k")) }
-
 test "approvals are shared both ways, but not drafts or those with the wrong placeholders" {
   with_k_renamed(() => {
     yoruba = `Fi {amount} ránṣẹ́`
-    Peers.translate("n", "ha", ours)
+    Peers.translate("n", "ha", tura)
     Peers.translate("k", "yo", yoruba)
     Peers.translate("n", "ig", zipu, approved: false)
     listed: List<Text> = ["shared    k (ha)", "shared    n (yo)"]
-    before = (copy Peers.stored, saved_files())
-    expect sync("--dry-run") == listed and (Peers.stored, saved_files()) == before
+    expect changing_nothing(() => sync("--dry-run")) == listed
 
-    expect sync() == listed and hausa_lines() == (ours, ours)
+    expect sync() == listed and app_and_version("n") == (tura, tura)
     expect line("yo", "n") == yoruba and line("versions/1.0/yo", "k") == yoruba
     expect line("ig", "n") is none and line("versions/1.0/ig", "k") is none
     expect drafts_of("k").is_empty()
 
-    stored = copy Peers.stored
-    expect sync().is_empty() and Peers.stored == stored
+    expect changing_nothing(() => sync()).is_empty()
 
     Peers.translate("k", "ha", each(`Tura {total}`, " "))
-    stored_again = copy Peers.stored
-    expect run_expecting(1, "sync") is [refusal]
+    expect changing_nothing(() => run_expecting(1, "sync")) is [refusal]
       and refusal.starts_with("refused   k (ha, version 1.0)")
-    expect Peers.stored == stored_again and hausa_lines() == (ours, ours)
+    expect app_and_version("n") == (tura, tura)
   })
 }
 
@@ -1324,8 +1323,7 @@ test "other languages and other English aren't shared" {
     Peers.translate("k", "fr", `Envoyer {amount}`)
     Peers.reword("k", request)
     Peers.translate("k", "ha", nemi)
-    stored = copy Peers.stored
-    expect sync().is_empty() and Peers.stored == stored
+    expect changing_nothing(() => sync()).is_empty()
   })
 }
 
@@ -1337,51 +1335,52 @@ test "a key that has been reworded still shares the link's English" {
     set_english([("p", `Send {amount} now`)])
     _ = sync()
     Peers.translate("p", "ha", `Aika {amount} yanzu`)
-    Peers.translate("k", "ha", ours)
+    Peers.translate("k", "ha", tura)
     expect sync() == ["shared    n (ha)", "shared    p (ha)"]
     expect line("ha", "p") == `Aika {amount} yanzu`
-    expect line("versions/1.0/ha", "k") == ours and line("versions/2.0/ha", "n") == ours
+    expect line("versions/1.0/ha", "k") == tura and line("versions/2.0/ha", "n") == tura
 
     _ = run_expecting(0, "unlink n")
     expect links() == [`k, p: "Send {amount}"`]
     Peers.translate("k", "ha", biya)
-    expect sync() == ["shared    p (ha)"] and line("versions/2.0/ha", "n") == ours
+    expect sync() == ["shared    p (ha)"] and line("versions/2.0/ha", "n") == tura
   })
 }
 
 test "the latest approval wins, though an earlier one is shared after it" {
   with_k_renamed(() => {
     (first, second) = each(("k", "n"), ("n", "k"))
-    Peers.translate(first, "ha", ours)
+    Peers.translate(first, "ha", tura)
     Peers.translate(first, "ha", nemi)
-    latest = each(biya, ours, aika)
+    latest = each(biya, tura, aika)
     Peers.translate(second, "ha", latest)
-    expect sync() == ["shared    k (ha)", "shared    n (ha)"] and hausa_lines() == (latest, latest)
-    expect sync().is_empty() and hausa_lines() == (latest, latest)
+    expect sync() == ["shared    k (ha)", "shared    n (ha)"]
+      and app_and_version("n") == (latest, latest)
+    expect sync().is_empty() and app_and_version("n") == (latest, latest)
   })
 }
 
 test "of two approvals with the same revision, the same one wins for every key" {
   with_k_renamed(() => {
     (first, second) = each(("k", "n"), ("n", "k"))
-    Peers.import_hausa([(first, ours), (second, biya)])
+    Peers.import_hausa([(first, tura), (second, biya)])
     _ = sync()
-    expect hausa_lines() == (ours, ours)
+    expect app_and_version("n") == (tura, tura)
   })
 }
 
 test "a shared translation can conflict with an edit, or approve it" {
   with_k_renamed(() => {
     set_hausa([("n", biya)])
-    Peers.translate("k", "ha", ours)
+    Peers.translate("k", "ha", tura)
     expect run_expecting(1, "sync") == [
       "shared    n (ha)",
       `conflict  n (ha): ours is "Biya {amount}", theirs is "Tura {amount}"`,
     ]
-    expect hausa_lines() == (biya, ours)
+    expect app_and_version("n") == (biya, tura)
 
     Peers.translate("k", "ha", biya)
-    expect sync() == ["shared    n (ha)"] and hausa_lines() == (biya, biya)
+    expect sync() == ["shared    n (ha)"] and app_and_version("n") == (biya, biya)
   })
 }
 
@@ -1389,9 +1388,9 @@ test "an old key that's used again gets corrections in the old version, and not 
   with_k_renamed(() => {
     set_english([("n", send), ("k", "Cancel")])
     _ = sync()
-    Peers.translate("n", "ha", ours)
+    Peers.translate("n", "ha", tura)
     expect sync().has("shared    k (ha)")
-    expect hausa_lines() == (ours, ours) and line("ha", "k") is none
+    expect app_and_version("n") == (tura, tura) and line("ha", "k") is none
   })
 }
 
@@ -1435,7 +1434,7 @@ const tura = `Tura {amount}`
 
 // Translators have approved a good Hausa line for `k` and then a bad one, which has been pulled.
 fn with_bad_hausa(story: fn()) {
-  with_k(() => {
+  with_shipped_app("k", () => {
     Peers.translate("k", "ha", karbi)
     _ = sync()
     story()
@@ -1455,15 +1454,13 @@ fn app_and_version(key: Str = "k") -> (Text?, Text?) {
 test "a reverted line is an edit, until translators accept it or conflict with it" {
   with_bad_hausa(() => {
     listed: List<Text> = [`reverted  k (ha): "Aika {amount}"`, edited("k")]
-    before = (copy Peers.stored, saved_files())
-    expect sync("--revert ha:k --dry-run") == listed and (Peers.stored, saved_files()) == before
+    expect changing_nothing(() => sync("--revert ha:k --dry-run")) == listed
 
     expect sync("--revert ha:k") == listed
     expect app_and_version() == (aika, karbi) and drafts_of("k") == [aika]
 
-    after = (copy Peers.stored, saved_files())
-    expect sync("--revert ha:k") == listed and (Peers.stored, saved_files()) == after
-    expect sync() == [edited("k")] and (Peers.stored, saved_files()) == after
+    expect changing_nothing(() => sync("--revert ha:k")) == listed
+    expect changing_nothing(() => sync()) == [edited("k")]
 
     if each(true, false) {
       Peers.translate("k", "ha", aika)
@@ -1646,7 +1643,7 @@ test "a line can't be both kept and reverted, which is said before any call" {
 const send_now = `Send {amount} now`
 
 test "a --rename to a key that en.json has renamed stops the sync, and can come later" {
-  with_k(() => {
+  with_shipped_app("k", () => {
     write_texts("phrases/ig.json", [("k", zipu)])
     support_only("0.9", "old", send)
     _ = sync()
@@ -1662,7 +1659,7 @@ test "a --rename to a key that en.json has renamed stops the sync, and can come 
 }
 
 test "a --rename from a key that en.json has renamed stops the sync, until it's answered" {
-  with_k(() => {
+  with_shipped_app("k", () => {
     set_english([("n", send), ("m", send_now)])
     options = "--rename k=m --keep ha:m"
     expect question_of(options).contains("was k renamed to n? If so, add --rename k=n")
@@ -1678,7 +1675,7 @@ test "a --rename from a key that en.json has renamed stops the sync, until it's 
 }
 
 test "a rename that's overruled at both ends is in the same question as any other" {
-  with_k(() => {
+  with_shipped_app("k", () => {
     set_english([("k", send), ("fee", "Fee")])
     support_only("0.9", "old", send)
     _ = sync()
@@ -1746,7 +1743,7 @@ const transfer = `Transfer {amount}`
 
 // `n` is a copy of `k`. Translators have since approved a bad line for `n`, which has been pulled.
 fn with_bad_copy(story: fn()) {
-  with_k(() => {
+  with_shipped_app("k", () => {
     set_english([("k", send), ("n", send)])
     _ = sync("--rename k=n")
     Peers.translate("n", "ha", karbi)
@@ -1812,7 +1809,7 @@ test "a revert that was given up doesn't come back with a rename" {
 }
 
 test "another branch's revert doesn't make an edit of the line that the new key pulled" {
-  with_k(() => {
+  with_shipped_app("k", () => {
     set_english([("k", send), ("old", send)])
     _ = sync()
     Peers.translate("k", "ha", karbi)
@@ -1832,7 +1829,7 @@ test "drafts that were given up don't make an edit of a line whose key is taken 
 }
 
 test "a typed line stays, though the other key had that text for other English" {
-  with_k(() => {
+  with_shipped_app("k", () => {
     set_english([("k", send_stop), ("n", send_stop)])
     _ = sync()
     (old_key, key) = each(("k", "n"), ("n", "k"))
@@ -1843,7 +1840,7 @@ test "a typed line stays, though the other key had that text for other English" 
 }
 
 test "a line that's moved in a rewording is listed as stale, though its new key hasn't changed" {
-  with_k(() => {
+  with_shipped_app("k", () => {
     set_english([("k", send), ("n", request)])
     _ = sync()
     set_english([("n", request)])
@@ -1891,7 +1888,7 @@ test "a rename onto a key with the same edit isn't stopped, and nor is one whose
 }
 
 test "the old key's edit doesn't replace the new key's, though that has its approved text" {
-  with_k(() => {
+  with_shipped_app("k", () => {
     set_english([("k", send), ("n", send)])
     set_hausa([("k", tura), ("n", aika)])
     _ = sync()
@@ -1918,16 +1915,16 @@ fn make_busy_day() {
   _ = support("1.0")
   Peers.translate("send", "ig", `Zipu {amount}`)
   set_english([("transfer", send), ("fee", "Our fee")])
-  set_hausa([("send", ours)])
+  set_hausa([("send", tura)])
 }
 
 fn expect_busy_day_is_synced() {
-  expect sync() == ["edited    transfer (ha): waiting for a translator's approval"]
-  expect line("ha", "transfer") == ours and line("ig", "transfer") == `Zipu {amount}`
+  expect sync() == [edited("transfer")]
+  expect line("ha", "transfer") == tura and line("ig", "transfer") == `Zipu {amount}`
   expect line("versions/1.0/ha", "send") == aika
   expect english_on_service("fee") == "Our fee" and status_of("send") == "legacy"
   expect Peers.stored.phrases["transfer"].translations.map(each => each.text)
-    == [aika, `Zipu {amount}`, ours]
+    == [aika, `Zipu {amount}`, tura]
 }
 
 test "whatever fails during a sync, running it again finishes the job" {
@@ -1944,22 +1941,22 @@ test "whatever fails during a sync, running it again finishes the job" {
 test "whatever fails during a sync that links and shares, running it again finishes the job" {
   set_time_limit(120s)
   with_k_renamed(() => {
-    Peers.translate("k", "ha", ours)
+    Peers.translate("k", "ha", tura)
     set_english([("p", send)])
     ran = simulate(() => run_command("sync"))
     if ran.exit_code != 0 { _ = sync() }
     wait(1m)
     expect sync().is_empty() and links() == [`k, n, p: "Send {amount}"`]
-    expect line("ha", "p") == ours and line("versions/1.0/ha", "k") == ours
+    expect line("ha", "p") == tura and line("versions/1.0/ha", "k") == tura
     for _, row in Peers.stored.phrases {
-      expect row.translations.map(each => each.text) == [aika, ours]
+      expect row.translations.map(each => each.text) == [aika, tura]
     }
   })
 }
 
 test "whatever fails during a revert, running it again finishes the job and goes no further" {
   set_time_limit(120s)
-  with_k(() => {
+  with_shipped_app("k", () => {
     // The line to go back to is the one that the last sync pulled.
     Peers.translate("k", "ha", tura)
     _ = sync()
@@ -1989,7 +1986,7 @@ test "engineers who revert a line at the same time get the same text, and send o
 test "engineers can rename and unlink at the same time" {
   set_time_limit(120s)
   with_k_renamed(() => {
-    Peers.translate("k", "ha", ours)
+    Peers.translate("k", "ha", tura)
     for name in ["ada", "bola"] { write_texts("{name}/en.json", [(name, send)]) }
     commands = [
       "sync --folder ada --rename n=ada",

@@ -3,13 +3,11 @@ import json { Json }
 import server/scenarios { Peers, read_file, run_command, write_file }
 import ./catalog { Texts }
 import ./fake_service { FakeService }
-import ./main { edited, line, question_of, run_expecting, set_english, set_hausa, with_app }
+import ./samples { aika, send, send_stop }
+import ./scenes/helpers { edited, line, question_of, set_english, set_hausa, sync, with_app }
 
 with scenarios
 with Peers = FakeService.new()
-
-const send = `Send {amount}`
-const aika = `Aika {amount}`
 
 data Record is Json {
   english: Texts = Map(),
@@ -64,8 +62,6 @@ fn Commit.merge(self, ours: Commit, theirs: Commit) -> Commit? {
     },
   }
 }
-
-fn sync(options: Str = "") -> List<Text> { run_expecting(0, "sync {options}") }
 
 // `k` has been synced, and has no Hausa. Each change is made and synced on a branch of its own, in
 // this order, and the story goes on from their merge.
@@ -139,7 +135,7 @@ test "an edit that's merged with the removal of its key stops the sync" {
 test "a pulled line that's merged with a rewording isn't taken for a backup's loss" {
   with_merge_of(
     () => Peers.translate("k", "ha", aika),
-    () => set_english([("k", `Send {amount}.`)]),
+    () => set_english([("k", send_stop)]),
     () => {
       expect line("ha", "k") == aika
       expect sync() == ["stale     k (ha): only other wording has been translated"]

@@ -1,6 +1,4 @@
-import ./samples { hausa, phrase }
-
-const send = `Send {amount}`
+import ./samples { hausa, phrase, request, send }
 
 test "the latest approved translation is accepted, wherever it's listed" {
   history = phrase(send, [
@@ -39,7 +37,6 @@ test "a blank translation is refused" {
 }
 
 test "a translation of other wording is stale, though its placeholders match" {
-  request = `Request {amount}`
   history = phrase(request, [hausa(send, `Aika {amount}`)])
   expect history.accepted(:ha, request) is none
   expect history.is_stale(:ha, request)
@@ -62,7 +59,7 @@ test "going back passes over whatever the app can't be given" {
   var history = phrase(send, [
     Translation { ..hausa(send, `Biya {amount}`, 2), approved: false },
     Translation { ..hausa(send, `Zipu {amount}`, 3), language: "ig" },
-    hausa(`Request {amount}`, `Nemi {amount}`, 4),
+    hausa(request, `Nemi {amount}`, 4),
     hausa(send, `Aika {total}`, 5),
     hausa(send, " ", 6),
     hausa(send, `Karɓi {amount}`, 7),

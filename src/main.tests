@@ -2,121 +2,28 @@
 import json
 import tasks
 import server/scenarios {
-  Behavior, CommandResult, Peers, peer_address, read_file, run_command, set_peer, set_peer_behavior,
-  wait, write_file,
+  Behavior, CommandResult, Peers, read_file, run_command, set_peer_behavior, wait, write_file,
 }
 import ./catalog { Texts }
 import ./fake_service { FakeService, Group }
+import ./samples {
+  aika, biya, karbi, nemi, request, send, send_now, send_stop, transfer, tura, zipu,
+}
+import ./scenes/helpers {
+  app_and_version, changing_nothing, drafts_for, drafts_of, edited, english_on_service, failure_of,
+  line, links, question_of, reverted, run_expecting, set_english, set_hausa, status_of, support,
+  support_only, sync, take_service_down, unclear_edits, with_app, with_bad_hausa, with_k_renamed,
+  with_shipped_app, with_shipped_igbo, with_translated_app, without_service, write_texts,
+}
 
 with scenarios
 with Peers = FakeService.new()
 
-const send = `Send {amount}`
-const aika = `Aika {amount}`
-const zipu = `Zipu {amount}`
-
-// Runs a story on a machine whose app has one phrase, which hasn't been synced.
-pub fn with_app(story: fn()) {
-  settings: [Str] = ["TRANSLATION_URL={peer_address("service")}", "TRANSLATION_TOKEN=test-token"]
-  files: [(Str, [u8])] = [("phrases/en.json", `{"send": "Send {amount}"}`)]
+// Runs a story on a machine that has these environment variables, and this en.json.
+pub fn with_machine(settings: [Str], english: Str, story: fn()) {
+  files: [(Str, [u8])] = [("phrases/en.json", english)]
   scenarios.run(main, autostart: false, settings: settings, files: files, story)
 }
-
-fn write_texts(path: Str, pairs: [(Str, Str)]) {
-  var texts = Texts()
-  for (key, text) in pairs { texts[key] = text }
-  write_file(path, json.encode(texts))
-}
-
-pub fn set_english(pairs: [(Str, Str)]) { write_texts("phrases/en.json", pairs) }
-
-// Returns a key's line in a file such as "ha", which has to exist.
-pub fn line(file: Str, key: Str) -> Text? {
-  text = read_file("phrases/{file}.json") else panic("{file}.json wasn't written")
-  json.decode<Texts>(text).get(key)
-}
-
-// Runs a command, checks its exit code, and returns what it printed, apart from the totals.
-pub fn run_expecting(exit_code: Int, arguments: Str) -> List<Text> {
-  ran = run_command(arguments)
-  expect ran.exit_code == exit_code and ran.stderr == ""
-  ran.stdout.lines()
-    .filter(text => not text.ends_with(" translated") or text.starts_with("stale"))
-    .map(text => "{text}")
-}
-
-fn sync(options: Str = "") -> List<Text> { run_expecting(0, "sync {options}") }
-
-// Runs a command that has to stop early, and returns its message.
-fn failure_of(exit_code: Int, arguments: Str) -> Text {
-  ran = run_command(arguments)
-  expect ran.exit_code == exit_code and ran.stdout == ""
-  ran.stderr
-}
-
-fn pull_first_hausa(key: Str) {
-  set_english([(key, send)])
-  _ = sync()
-  Peers.translate(key, "ha", aika)
-  _ = sync()
-}
-
-// Like with_app, but the phrase has been synced, and its Hausa has been approved and pulled.
-fn with_translated_app(story: fn()) {
-  with_app(() => {
-    pull_first_hausa("send")
-    story()
-  })
-}
-
-// Like with_translated_app, but the phrase is under this key, and version 1.0 has it.
-fn with_shipped_app(key: Str, story: fn()) {
-  with_app(() => {
-    pull_first_hausa(key)
-    _ = support("1.0")
-    _ = sync()
-    story()
-  })
-}
-
-// Version 1.0 has `send`, whose Igbo has been approved and pulled as well as its Hausa.
-fn with_shipped_igbo(story: fn()) {
-  with_shipped_app("send", () => {
-    Peers.translate("send", "ig", zipu)
-    _ = sync()
-    story()
-  })
-}
-
-// Takes a step that has to leave the service and the files as they were, and returns its result.
-fn changing_nothing<T>(step: fn() -> T) -> T {
-  before = (copy Peers.stored, saved_files())
-  outcome = step()
-  expect (Peers.stored, saved_files()) == before
-  outcome
-}
-
-// Runs a sync that has to stop with 2 and change nothing, and returns its message.
-pub fn question_of(options: Str = "") -> Text {
-  changing_nothing(() => failure_of(2, "sync {options}"))
-}
-
-fn saved_files() -> List<Text?> {
-  ["ha", "ig", "yo", "synced", "versions/1.0/ha", "versions/1.0/ig", "versions/1.0/yo"].map(
-    name => read_file("phrases/{name}.json")
-  )
-}
-
-// From here on, a command that calls the service exits with 3.
-fn take_service_down() {
-  set_peer_behavior("service", Behavior { response: :status(503) }, optional: true)
-}
-
-pub fn english_on_service(key: Str) -> Text { Peers.stored.phrases[key].english }
-
-fn status_of(key: Str) -> Text { Peers.stored.phrases[key].status }
-
-fn support(version: Str) -> List<Text> { run_expecting(0, "support {version} phrases/en.json") }
 
 // ## Pulling translations
 
@@ -128,7 +35,7 @@ test "approved translations are written in order of key, and drafts aren't" {
     Peers.translate("send", "yo", `Fi {amount} ránṣẹ́`)
     Peers.translate("done", "yo", "Ó ti parí")
     Peers.translate("send", "ha", aika)
-    Peers.translate("send", "ig", `Zipu {amount}`, approved: false)
+    Peers.translate("send", "ig", zipu, approved: false)
     Peers.translate("send", "fr", `Envoyer {amount}`)
 
     added = "added     send\nadded     done\n"
@@ -215,14 +122,14 @@ test "a new phrase is pushed once" {
 
 test "rewording a phrase makes its translation stale until there's a new one" {
   with_translated_app(() => {
-    set_english([("send", `Request {amount}`)])
+    set_english([("send", request)])
     stale = "stale     send (ha): only other wording has been translated"
     expect sync() == ["reworded  send", stale]
-    expect english_on_service("send") == `Request {amount}` and line("ha", "send") is none
+    expect english_on_service("send") == request and line("ha", "send") is none
     expect sync() == [stale]
 
-    Peers.translate("send", "ha", `Nemi {amount}`)
-    expect sync().is_empty() and line("ha", "send") == `Nemi {amount}`
+    Peers.translate("send", "ha", nemi)
+    expect sync().is_empty() and line("ha", "send") == nemi
   })
 }
 
@@ -463,11 +370,11 @@ test "a version's files follow the translators, and go when it's dropped" {
     _ = support("1.0")
     set_english([])
     _ = sync()
-    Peers.translate("send", "ha", `Tura {amount}`)
+    Peers.translate("send", "ha", tura)
     Peers.translate("send", "ig", "Zipu")
     expect run_expecting(1, "sync") is [refusal]
       and refusal.starts_with("refused   send (ig, version 1.0)")
-    expect line("versions/1.0/ha", "send") == `Tura {amount}`
+    expect line("versions/1.0/ha", "send") == tura
 
     write_file("phrases/versions/1.0/notes.txt", "mine")
     write_file("phrases/versions/.DS_Store", "")
@@ -483,7 +390,7 @@ test "a version's files follow the translators, and go when it's dropped" {
 test "a renamed key keeps its translations, and so does a version that has the old key" {
   with_translated_app(() => {
     _ = support("1.0")
-    Peers.translate("send", "ig", `Zipu {amount}`, approved: false)
+    Peers.translate("send", "ig", zipu, approved: false)
     set_english([("transfer", send)])
     expect sync() == ["renamed   send -> transfer"]
     expect line("ha", "transfer") == aika and line("ha", "send") is none
@@ -507,12 +414,12 @@ test "a key is renamed without a question though another key has its English" {
 
 test "keys that swap take their translations with them" {
   with_translated_app(() => {
-    set_english([("send", send), ("ask", `Request {amount}`)])
+    set_english([("send", send), ("ask", request)])
     _ = sync()
-    Peers.translate("ask", "ha", `Nemi {amount}`)
-    set_english([("ask", send), ("send", `Request {amount}`)])
+    Peers.translate("ask", "ha", nemi)
+    set_english([("ask", send), ("send", request)])
     expect sync() == ["renamed   send -> ask", "renamed   ask -> send"]
-    expect line("ha", "ask") == aika and line("ha", "send") == `Nemi {amount}`
+    expect line("ha", "ask") == aika and line("ha", "send") == nemi
   })
 }
 
@@ -520,16 +427,16 @@ test "a key that's renamed back keeps the corrections that were made meanwhile" 
   with_translated_app(() => {
     set_english([("transfer", send)])
     _ = sync()
-    Peers.translate("transfer", "ha", `Tura {amount}`)
+    Peers.translate("transfer", "ha", tura)
     set_english([("send", send)])
     expect sync() == ["renamed   transfer -> send", "retired   transfer"]
-    expect line("ha", "send") == `Tura {amount}`
+    expect line("ha", "send") == tura
   })
 }
 
 test "a key that may have been renamed and reworded at once is asked about" {
   with_translated_app(() => {
-    set_english([("transfer", `Send {amount} now`)])
+    set_english([("transfer", send_now)])
     expect question_of().contains("was any of [send] renamed to any of [transfer]?")
     expect line("ha", "send") == aika
 
@@ -697,9 +604,9 @@ test "a key can be renamed to one whose removal is in conflict" {
     Peers.reword("send", "Theirs")
     set_english([("transfer", send)])
     _ = run_expecting(1, "sync")
-    Peers.translate("transfer", "ha", `Tura {amount}`)
+    Peers.translate("transfer", "ha", tura)
     set_english([("send", send)])
-    expect sync().has("renamed   transfer -> send") and line("ha", "send") == `Tura {amount}`
+    expect sync().has("renamed   transfer -> send") and line("ha", "send") == tura
   })
 }
 
@@ -711,12 +618,6 @@ test "a --rename that makes no sense is refused" {
 }
 
 // ## Translations that engineers edit
-
-pub fn set_hausa(pairs: [(Str, Str)]) { write_texts("phrases/ha.json", pairs) }
-
-pub fn drafts_of(key: Str) -> List<Text> {
-  Peers.stored.phrases[key].translations.filter(each => not each.approved).map(each => each.text)
-}
 
 test "an engineer's edit stays in the file, and goes to the translators once" {
   with_translated_app(() => {
@@ -732,14 +633,14 @@ test "an engineer's edit stays in the file, and goes to the translators once" {
 
     Peers.translate("send", "ha", tura)
     expect sync().is_empty()
-    Peers.translate("send", "ha", `Biya {amount}`)
-    expect sync().is_empty() and line("ha", "send") == `Biya {amount}`
+    Peers.translate("send", "ha", biya)
+    expect sync().is_empty() and line("ha", "send") == biya
   })
 }
 
 test "an edit that puts back an earlier text goes to the translators" {
   with_translated_app(() => {
-    Peers.translate("send", "ha", `Nemi {amount}`)
+    Peers.translate("send", "ha", nemi)
     _ = sync()
     set_hausa([("send", aika)])
     for _ in 0..2 {
@@ -752,7 +653,7 @@ test "a translation that both sides changed is a conflict until one of them is c
   with_translated_app(() => {
     set_hausa([("send", tura)])
     if each(true, false) { _ = sync() }
-    Peers.translate("send", "ha", `Biya {amount}`)
+    Peers.translate("send", "ha", biya)
     for _ in 0..2 {
       expect run_expecting(1, "sync")
         == [`conflict  send (ha): ours is "Tura {amount}", theirs is "Biya {amount}"`]
@@ -765,7 +666,7 @@ test "a translation that both sides changed is a conflict until one of them is c
         and line("ha", "send") == tura
     } else {
       set_hausa([])
-      expect sync().is_empty() and line("ha", "send") == `Biya {amount}`
+      expect sync().is_empty() and line("ha", "send") == biya
     }
   })
 }
@@ -793,9 +694,9 @@ test "a line that was only renamed isn't an edit" {
   with_translated_app(() => {
     set_english([("transfer", send)])
     set_hausa([("transfer", aika)])
-    Peers.translate("send", "ha", `Biya {amount}`)
+    Peers.translate("send", "ha", biya)
     expect sync() == ["renamed   send -> transfer", "retired   send"]
-    expect line("ha", "transfer") == `Biya {amount}`
+    expect line("ha", "transfer") == biya
   })
 }
 
@@ -816,7 +717,7 @@ test "an edit goes stale when its English is reworded" {
   with_app(() => {
     set_hausa([("send", tura)])
     expect sync() == ["added     send", edited("send")]
-    set_english([("send", `Request {amount}`)])
+    set_english([("send", request)])
     expect sync()
       == ["reworded  send", `stale     send (ha): "Tura {amount}" was for other wording`]
     expect line("ha", "send") is none and drafts_of("send") == [tura]
@@ -827,7 +728,7 @@ test "an edit is listed as stale when its key is renamed and reworded at once" {
   with_app(() => {
     set_hausa([("send", tura)])
     _ = sync()
-    set_english([("transfer", `Send {amount} now`)])
+    set_english([("transfer", send_now)])
     expect sync("--rename send=transfer") == [
       "renamed   send -> transfer",
       `stale     transfer (ha): "Tura {amount}" was for other wording`,
@@ -840,11 +741,11 @@ test "a stale edit is listed though its new key has an edit too" {
   with_app(() => {
     set_hausa([("send", tura)])
     _ = sync()
-    set_english([("ask", `Request {amount}`)])
-    set_hausa([("send", tura), ("ask", `Nemi {amount}`)])
+    set_english([("ask", request)])
+    set_hausa([("send", tura), ("ask", nemi)])
     expect sync("--rename send=ask --keep ha:ask")
       .has(`stale     ask (ha): "Tura {amount}" was for other wording`)
-    expect line("ha", "ask") == `Nemi {amount}`
+    expect line("ha", "ask") == nemi
   })
 }
 
@@ -864,24 +765,6 @@ test "an edit that's saved while the service is being asked isn't overwritten" {
 }
 
 // ## Lines whose English has changed
-
-const request = `Request {amount}`
-const nemi = `Nemi {amount}`
-const send_stop = `Send {amount}.`
-
-// Returns the drafts that the service has for this English.
-fn drafts_for(key: Str, english: Str) -> List<Text> {
-  Peers.stored.phrases[key].translations
-    .filter(each => not each.approved and each.english == english)
-    .map(each => each.text)
-}
-
-// Returns the edits that a sync stops to ask about.
-fn unclear_edits(options: Str = "") -> Text {
-  message = question_of(options)
-  (_, some(rest)) = message.cut_text("which English are the edits of [") else panic("{message}")
-  rest.cut(']').0
-}
 
 test "a new edit under a key whose English has changed is asked about" {
   with_shipped_igbo(() => {
@@ -1099,10 +982,6 @@ test "whatever fails during a sync that keeps lines, running it again finishes t
 
 // ## Links
 
-const biya = `Biya {amount}`
-
-fn links() -> List<Text> { run_expecting(0, "links") }
-
 test "links are listed in order, and a catalog needn't have any" {
   with_app(() => {
     write_file("phrases/en.json", "not needed")
@@ -1136,21 +1015,6 @@ test "a key is taken out of all its links, and the other keys stay linked" {
     _ = run_expecting(0, "unlink k")
     expect links().is_empty()
   })
-}
-
-// Version 1.0 has `k`, which has since been renamed to `n`.
-fn with_k_renamed(story: fn()) {
-  with_shipped_app("k", () => {
-    set_english([("n", send)])
-    expect sync() == ["renamed   k -> n"] and links() == [`k, n: "Send {amount}"`]
-    story()
-  })
-}
-
-// Records a version whose only phrase is this one.
-fn support_only(version: Str, key: Str, english: Str) {
-  write_texts("shipped.json", [(key, english)])
-  _ = run_expecting(0, "support {version} shipped.json")
 }
 
 test "a link grows with each rename, and lasts through rewording, removal and retirement" {
@@ -1332,7 +1196,7 @@ test "a key that has been reworded still shares the link's English" {
     _ = support("2.0")
     set_english([("p", send)])
     expect sync() == ["renamed   n -> p"] and links() == [`k, n, p: "Send {amount}"`]
-    set_english([("p", `Send {amount} now`)])
+    set_english([("p", send_now)])
     _ = sync()
     Peers.translate("p", "ha", `Aika {amount} yanzu`)
     Peers.translate("k", "ha", tura)
@@ -1428,28 +1292,6 @@ test "an older version's key gets the translations once it's linked" {
 }
 
 // ## Taking a translation back
-
-const karbi = `Karɓi {amount}`
-const tura = `Tura {amount}`
-
-// Translators have approved a good Hausa line for `k` and then a bad one, which has been pulled.
-fn with_bad_hausa(story: fn()) {
-  with_shipped_app("k", () => {
-    Peers.translate("k", "ha", karbi)
-    _ = sync()
-    story()
-  })
-}
-
-pub fn edited(key: Str) -> Text { "edited    {key} (ha): waiting for a translator's approval" }
-
-// Returns what a sync prints for a Hausa line that it reverts.
-fn reverted(key: Str, text: Str) -> List<Text> { ["reverted  {key} (ha): \"{text}\"", edited(key)] }
-
-// Returns the key's Hausa line in the app, and that of `k` in version 1.0.
-fn app_and_version(key: Str = "k") -> (Text?, Text?) {
-  (line("ha", key), line("versions/1.0/ha", "k"))
-}
 
 test "a reverted line is an edit, until translators accept it or conflict with it" {
   with_bad_hausa(() => {
@@ -1629,8 +1471,7 @@ test "a copy still gets the edit that its old key had before the sync" {
 }
 
 test "a line can't be both kept and reverted, which is said before any call" {
-  files: [(Str, [u8])] = [("phrases/en.json", `{"send.title": "Send {amount}"}`)]
-  scenarios.run(main, autostart: false, files: files, () => {
+  without_service(`{"send.title": "Send {amount}"}`, () => {
     expect failure_of(2, "sync --revert ha,yo:send.title --keep yo:send.title")
       .contains("both name send.title (yo)")
     expect failure_of(2, "sync --revert ha:send.title --revert yo:send.title --keep ig:send.title")
@@ -1639,8 +1480,6 @@ test "a line can't be both kept and reverted, which is said before any call" {
 }
 
 // ## Stated renames, and those that en.json shows
-
-const send_now = `Send {amount} now`
 
 test "a --rename to a key that en.json has renamed stops the sync, and can come later" {
   with_shipped_app("k", () => {
@@ -1692,8 +1531,7 @@ test "a rename that's overruled at both ends is in the same question as any othe
 
 test "a key can't be given two old keys, but can be given two new ones" {
   english = `{"transfer.title": "Send {amount}", "transfer.now": "Send {amount} now"}`
-  files: [(Str, [u8])] = [("phrases/en.json", english)]
-  scenarios.run(main, autostart: false, files: files, () => {
+  without_service(english, () => {
     renaming = "sync --rename send.title=transfer.title"
     expect failure_of(2, "{renaming} --rename old.title=transfer.title {each("", "--unrelated")}")
       .contains("transfer.title already has an old key")
@@ -1738,8 +1576,6 @@ test "nothing is asked if a stated rename leaves no new key over" {
 }
 
 // ## Edits that meet a rename
-
-const transfer = `Transfer {amount}`
 
 // `n` is a copy of `k`. Translators have since approved a bad line for `n`, which has been pulled.
 fn with_bad_copy(story: fn()) {
@@ -1913,18 +1749,17 @@ fn make_busy_day() {
   set_english([("send", send), ("fee", "Fee")])
   _ = sync()
   _ = support("1.0")
-  Peers.translate("send", "ig", `Zipu {amount}`)
+  Peers.translate("send", "ig", zipu)
   set_english([("transfer", send), ("fee", "Our fee")])
   set_hausa([("send", tura)])
 }
 
 fn expect_busy_day_is_synced() {
   expect sync() == [edited("transfer")]
-  expect line("ha", "transfer") == tura and line("ig", "transfer") == `Zipu {amount}`
+  expect line("ha", "transfer") == tura and line("ig", "transfer") == zipu
   expect line("versions/1.0/ha", "send") == aika
   expect english_on_service("fee") == "Our fee" and status_of("send") == "legacy"
-  expect Peers.stored.phrases["transfer"].translations.map(each => each.text)
-    == [aika, `Zipu {amount}`, tura]
+  expect Peers.stored.phrases["transfer"].translations.map(each => each.text) == [aika, zipu, tura]
 }
 
 test "whatever fails during a sync, running it again finishes the job" {

@@ -3,7 +3,7 @@ import json
 import server/scenarios { Peers, read_file, run_command, write_file }
 import ./catalog { Texts }
 import ./fake_service { Entry, FakeService, Group, Stored }
-import ./main { drafts_of, english_on_service, run_expecting, set_english, with_app }
+import ./scenes/helpers { drafts_of, english_on_service, run_expecting, set_english, with_app }
 
 with scenarios
 with Peers = FakeService.new()

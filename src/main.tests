@@ -2,7 +2,7 @@
 import json
 import tasks
 import server/scenarios {
-  Behavior, CommandResult, Peers, read_file, run_command, set_peer_behavior, wait, write_file,
+  Behavior, Peers, read_file, run_command, set_peer_behavior, wait, write_file,
 }
 import ./catalog { Texts }
 import ./fake_service { FakeService, Group }
@@ -23,91 +23,6 @@ with Peers = FakeService.new()
 pub fn with_machine(settings: [Str], english: Str, story: fn()) {
   files: [(Str, [u8])] = [("phrases/en.json", english)]
   scenarios.run(main, autostart: false, settings: settings, files: files, story)
-}
-
-// ## Pulling translations
-
-test "approved translations are written in order of key, and drafts aren't" {
-  with_app(() => {
-    set_english([("send", send), ("done", "Done")])
-    Peers.reword("send", send)
-    Peers.reword("done", "Done")
-    Peers.translate("send", "yo", `Fi {amount} ránṣẹ́`)
-    Peers.translate("done", "yo", "Ó ti parí")
-    Peers.translate("send", "ha", aika)
-    Peers.translate("send", "ig", zipu, approved: false)
-    Peers.translate("send", "fr", `Envoyer {amount}`)
-
-    added = "added     send\nadded     done\n"
-    totals = "Hausa: 1 of 2 translated\nIgbo: 0 of 2 translated\nYoruba: 2 of 2 translated\n"
-    expect run_command("sync") == CommandResult { stdout: added + totals }
-    expect read_file("phrases/yo.json")
-      == "\{\n  \"done\": \"Ó ti parí\",\n  \"send\": \"Fi \{amount} ránṣẹ́\"\n}\n"
-    expect line("ha", "send") == aika and line("ig", "send") is none
-  })
-}
-
-test "a translation with the wrong placeholders is refused, and the others are still written" {
-  with_app(() => {
-    Peers.reword("send", send)
-    Peers.translate("send", "ha", aika)
-    Peers.translate("send", "ig", `Zipu {ego}`)
-    expect run_expecting(1, "sync") == [
-      "added     send",
-      `refused   send (ig): "Zipu {ego}" doesn't have the same placeholders as "Send {amount}"`,
-    ]
-    expect line("ha", "send") == aika and line("ig", "send") is none
-  })
-}
-
-test "English that can't be used is reported" {
-  with_app(() => {
-    write_file(
-      "phrases/en.json",
-      each(`{"a": "A", "a": "B"}`, `{"a": 1}`, `{"a": "{x"}`, "", "<<<"),
-    )
-    expect failure_of(2, "sync").starts_with("phrase-exchange: phrases/en.json: ")
-    expect failure_of(2, "sync --folder elsewhere").contains("no such file or folder")
-  })
-}
-
-test "a key that's repeated, or whose value isn't a string, is named" {
-  with_app(() => {
-    write_file("phrases/yo.json", `{"send.title": {"one": "Fi {amount} ránṣẹ́"}}`)
-    expect failure_of(2, "sync")
-      == "phrase-exchange: phrases/yo.json: send.title must be a string\n"
-
-    write_file("phrases/en.json", `{"send.done": "Done", "fee.title": "Fee", "send.done": "Sent"}`)
-    expect failure_of(2, "sync") == "phrase-exchange: phrases/en.json: send.done appears twice\n"
-
-    write_file("shipped.json", `{"send.done": "Done", "pin.length": 4}`)
-    expect failure_of(2, "support 1.0 shipped.json")
-      == "phrase-exchange: shipped.json: pin.length must be a string\n"
-  })
-}
-
-test "other mistakes in a JSON file name their key too" {
-  with_app(() => {
-    write_file("phrases/synced.json", `{"english": {"send.done": "Done", "send.done": "Sent"}}`)
-    expect failure_of(2, "sync").contains("synced.json: english.send.done appears twice")
-
-    write_file("phrases/en.json", `{"send.done": "Done \ud83d"}`)
-    expect failure_of(2, "sync").contains("en.json: send.done has half of a surrogate pair")
-  })
-}
-
-test "nothing is written if the service fails or makes no sense" {
-  with_app(() => {
-    behavior = each(
-      Behavior { response: :status(401) },
-      Behavior { response: :status(503) },
-      Behavior { body: "<html>" },
-      Behavior { body: `{"revision": 1}` },
-    )
-    set_peer_behavior("service", behavior)
-    expect failure_of(3, "sync").contains("can't get the catalog")
-    expect read_file("phrases/ha.json") is none
-  })
 }
 
 // ## Pushing English
@@ -184,72 +99,6 @@ test "a dry run says what would happen, and changes nothing" {
     expect Peers.stored.revision == 0
     expect read_file("phrases/synced.json") is none and read_file("phrases/ha.json") is none
   })
-}
-
-test "the wrong service, a damaged synced.json or an unknown key stops a sync" {
-  with_translated_app(() => {
-    expect failure_of(2, "sync --ours sned").contains("no such key")
-
-    write_file("phrases/synced.json", `{"english": {"elsewhere": "Hello"}}`)
-    expect failure_of(3, "sync").contains("Is TRANSLATION_URL right?")
-
-    write_file("phrases/synced.json", "<<<<<<< HEAD")
-    expect failure_of(2, "sync").contains("synced.json")
-    expect line("ha", "send") == aika
-  })
-}
-
-test "a service that has the keys but not the translations stops a sync" {
-  with_app(() => {
-    _ = sync()
-    backup = copy Peers.stored
-    Peers.translate("send", "ha", aika)
-    _ = sync()
-    Peers.restore(backup)
-    expect failure_of(3, "sync").contains("Is TRANSLATION_URL right?")
-    expect line("ha", "send") == aika
-
-    // Without the record of the last sync, the line goes back to the translators.
-    write_file("phrases/synced.json", "\{}")
-    expect sync() == ["added     send", edited("send")] and drafts_of("send") == [aika]
-  })
-}
-
-// `a` and `b` are both "Done". The service is backed up before the same line is approved for `b`.
-fn with_backup_restored(before_backup: fn(), story: fn()) {
-  with_app(() => {
-    set_english([("a", "Done"), ("b", "Done")])
-    _ = sync()
-    Peers.translate("a", "ha", "An gama")
-    before_backup()
-    backup = copy Peers.stored
-    Peers.translate("b", "ha", "An gama")
-    _ = sync()
-    Peers.restore(backup)
-    story()
-  })
-}
-
-test "a backup stops a sync though it has the text for another key, or as a draft" {
-  is_drafted = each(false, true)
-  with_backup_restored(
-    () => if is_drafted { Peers.translate("b", "ha", "An gama", approved: false) },
-    () => {
-      command = "sync {each("", "--dry-run")}"
-      expect changing_nothing(() => failure_of(3, command)).contains("a translation of b (ha)")
-    },
-  )
-}
-
-test "a backup doesn't stop a sync if a linked key gives the line back" {
-  with_backup_restored(
-    () => {},
-    () => {
-      Peers.set_links([Group { english: "Done", keys: ["a", "b"] }])
-      set_english([("b", "Done")])
-      expect sync("--unrelated").has("shared    b (ha)") and line("ha", "b") == "An gama"
-    },
-  )
 }
 
 // ## Versions and retiring

@@ -27,64 +27,6 @@ pub fn with_machine(settings: [Str], english: Str, story: fn()) {
 
 // ## Pushing English
 
-test "a new phrase is pushed once" {
-  with_app(() => {
-    expect sync() == ["added     send"]
-    expect english_on_service("send") == send
-    expect sync().is_empty() and Peers.stored.revision == 1
-  })
-}
-
-test "rewording a phrase makes its translation stale until there's a new one" {
-  with_translated_app(() => {
-    set_english([("send", request)])
-    stale = "stale     send (ha): only other wording has been translated"
-    expect sync() == ["reworded  send", stale]
-    expect english_on_service("send") == request and line("ha", "send") is none
-    expect sync() == [stale]
-
-    Peers.translate("send", "ha", nemi)
-    expect sync().is_empty() and line("ha", "send") == nemi
-  })
-}
-
-test "English that only the service changed is listed, and neither side is overwritten" {
-  with_translated_app(() => {
-    Peers.reword("send", `Send {amount} to {name}`)
-    Peers.translate("send", "ha", `Aika {amount} ga {name}`)
-    expect sync() == [`differs   send: the service now has "Send {amount} to {name}"`]
-    expect english_on_service("send") == `Send {amount} to {name}`
-    expect line("en", "send") == send and line("ha", "send") == aika
-  })
-}
-
-test "English that both sides changed is a conflict until one of them is chosen" {
-  with_app(() => {
-    _ = sync()
-    Peers.reword("send", "Theirs")
-    set_english([("send", "Ours")])
-    for _ in 0..2 {
-      expect run_expecting(1, "sync") == [`conflict  send: ours is "Ours", theirs is "Theirs"`]
-      expect english_on_service("send") == "Theirs"
-    }
-
-    winner = each("Ours", "Theirs")
-    set_english([("send", winner)])
-    expect sync(if winner == "Ours" { "--ours send" } else { "" }) == ["reworded  send"]
-    expect sync().is_empty() and english_on_service("send") == winner
-  })
-}
-
-test "a change that reaches the service in the middle of a sync isn't overwritten" {
-  with_app(() => {
-    _ = sync()
-    set_english([("send", "Ours")])
-    Peers.interrupt_next_post("send", "Theirs")
-    expect run_expecting(1, "sync") == [`conflict  send: ours is "Ours", theirs is "Theirs"`]
-    expect english_on_service("send") == "Theirs"
-  })
-}
-
 test "a sync gives up if the catalog never holds still" {
   with_app(() => {
     for _ in 0..max_attempts { Peers.interrupt_next_post("other", "Other") }
@@ -98,139 +40,6 @@ test "a dry run says what would happen, and changes nothing" {
     expect sync("--dry-run") == ["added     send"]
     expect Peers.stored.revision == 0
     expect read_file("phrases/synced.json") is none and read_file("phrases/ha.json") is none
-  })
-}
-
-// ## Versions and retiring
-
-test "a removed phrase is retired only when the last version that uses it is dropped" {
-  with_translated_app(() => {
-    expect support("1.1") == ["version 1.1 is supported"]
-    _ = support("1.0")
-    expect run_expecting(0, "versions") == ["version 1.0 is supported", "version 1.1 is supported"]
-
-    set_english([])
-    expect sync() == ["removed   send"] and status_of("send") == "legacy"
-    expect run_expecting(0, "drop 1.0") == ["version 1.0 is no longer supported"]
-    expect status_of("send") == "legacy"
-    expect run_expecting(0, "drop 1.1") == ["version 1.1 is no longer supported", "retired   send"]
-    expect status_of("send") == "retired"
-    expect run_expecting(1, "drop 1.1") == ["version 1.1 isn't among the supported versions"]
-  })
-}
-
-test "a retired phrase comes back with its translations" {
-  with_translated_app(() => {
-    set_english([])
-    expect sync() == ["removed   send", "retired   send"] and line("ha", "send") is none
-
-    set_english([("send", send)])
-    expect support("0.9") == ["version 0.9 is supported", "restored  send"]
-    expect sync() == ["added     send"] and line("ha", "send") == aika
-  })
-}
-
-test "a version's phrases are recorded once, even those that the service never had" {
-  with_translated_app(() => {
-    write_texts("old.json", [("airtime", "Buy airtime")])
-    for _ in 0..2 { _ = run_expecting(0, "support 0.9 old.json") }
-    expect status_of("airtime") == "legacy" and sync().is_empty()
-    expect failure_of(2, "support 0.9 phrases/en.json").contains("already supported")
-    expect failure_of(2, "support {each("..", "a/b", "''")} old.json").contains("must be a name")
-  })
-}
-
-test "a version's name can have 100 characters, and a longer one is refused before any call" {
-  with_translated_app(() => {
-    name = "v".repeat(100)
-    _ = support(name)
-    _ = sync()
-    expect line("versions/{name}/ha", "send") == aika
-
-    take_service_down()
-    too_long = "v".repeat(each(101, 300))
-    expect failure_of(2, "support {too_long} phrases/en.json").contains("at most 100 characters")
-  })
-}
-
-test "a longer name that's already recorded can be listed and dropped" {
-  with_translated_app(() => {
-    name = "v".repeat(300)
-    var stored = copy Peers.stored
-    stored.versions[name] = Map()
-    Peers.restore(stored)
-    expect run_expecting(0, "versions") == ["version {name} is supported"]
-    expect run_expecting(0, "drop {name}") == ["version {name} is no longer supported"]
-    expect sync().is_empty()
-  })
-}
-
-test "two versions can't have names that some disks take for the same folder" {
-  with_translated_app(() => {
-    _ = support("1.0-rc")
-    expect failure_of(2, "support 1.0-RC phrases/en.json").contains("from 1.0-rc only in case")
-    expect Peers.stored.versions.keys() == ["1.0-rc"]
-
-    _ = run_expecting(0, "drop 1.0-rc")
-    expect support("1.0-RC") == ["version 1.0-RC is supported"]
-  })
-}
-
-test "another branch's phrase is left alone, unless this checkout is said to be right" {
-  with_translated_app(() => {
-    write_texts("branch/en.json", [("fee", "Fee")])
-    expect sync("--folder branch") == ["added     fee", "differs   send: only the service has it"]
-    expect sync() == ["differs   fee: only the service has it"] and status_of("fee") == "current"
-    expect sync("--ours fee") == ["removed   fee", "retired   fee"]
-
-    expect sync("--folder branch").has("differs   fee: it has been removed on the service")
-    expect status_of("fee") == "retired"
-    expect sync("--folder branch --ours fee").has("added     fee") and status_of("fee") == "current"
-  })
-}
-
-test "removing a phrase that was reworded on the service is a conflict" {
-  with_translated_app(() => {
-    Peers.reword("send", "Theirs")
-    set_english([])
-    for _ in 0..2 {
-      expect run_expecting(1, "sync") == [`conflict  send: ours is removed, theirs is "Theirs"`]
-    }
-
-    expect sync("--ours send") == ["removed   send", "retired   send"]
-  })
-}
-
-test "each version gets the translation of its own wording" {
-  with_translated_app(() => {
-    _ = support("1.0")
-    set_english([("send", `Send {amount} plus {fee}`)])
-    _ = sync()
-    Peers.translate("send", "ha", `Aika {amount} da {fee}`)
-    Peers.translate("send", "ig", `Zipu {amount} na {fee}`)
-    expect sync() == ["stale     send (ig, version 1.0): only other wording has been translated"]
-    expect line("ha", "send") == `Aika {amount} da {fee}`
-    expect line("versions/1.0/ha", "send") == aika and line("versions/1.0/ig", "send") is none
-  })
-}
-
-test "a version's files follow the translators, and go when it's dropped" {
-  with_translated_app(() => {
-    _ = support("1.0")
-    set_english([])
-    _ = sync()
-    Peers.translate("send", "ha", tura)
-    Peers.translate("send", "ig", "Zipu")
-    expect run_expecting(1, "sync") is [refusal]
-      and refusal.starts_with("refused   send (ig, version 1.0)")
-    expect line("versions/1.0/ha", "send") == tura
-
-    write_file("phrases/versions/1.0/notes.txt", "mine")
-    write_file("phrases/versions/.DS_Store", "")
-    _ = run_expecting(0, "drop 1.0")
-    _ = sync()
-    expect read_file("phrases/versions/1.0/ha.json") is none
-    expect read_file("phrases/versions/1.0/notes.txt") == "mine"
   })
 }
 

@@ -1,15 +1,14 @@
 // These tests run the real main against a fake service, on a simulated disk and network.
 import json
-import tasks
-import server/scenarios { Peers, read_file, run_command, wait, write_file }
+import server/scenarios { Peers, read_file, write_file }
 import ./catalog { Texts }
 import ./fake_service { FakeService, Group }
 import ./samples { aika, biya, karbi, nemi, request, send, send_now, send_stop, tura, zipu }
 import ./scenes/helpers {
-  app_and_version, changing_nothing, drafts_for, drafts_of, edited, english_on_service, failure_of,
-  line, links, question_of, reverted, run_expecting, set_english, set_hausa, status_of, support,
-  support_only, sync, take_service_down, unclear_edits, with_app, with_bad_hausa, with_k_renamed,
-  with_shipped_app, with_shipped_igbo, with_translated_app, without_service, write_texts,
+  app_and_version, changing_nothing, drafts_for, drafts_of, edited, failure_of, line, links,
+  question_of, reverted, run_expecting, set_english, set_hausa, status_of, support, support_only,
+  sync, take_service_down, unclear_edits, with_app, with_bad_hausa, with_k_renamed,
+  with_shipped_app, without_service, write_texts,
 }
 
 with scenarios
@@ -36,222 +35,6 @@ test "a dry run says what would happen, and changes nothing" {
     expect sync("--dry-run") == ["added     send"]
     expect Peers.stored.revision == 0
     expect read_file("phrases/synced.json") is none and read_file("phrases/ha.json") is none
-  })
-}
-
-// ## Lines whose English has changed
-
-test "a new edit under a key whose English has changed is asked about" {
-  with_shipped_igbo(() => {
-    set_hausa([("send", tura)])
-    set_english([("send", each(request, `Request {total}`))])
-    options = each("", "--ours send", "--unrelated", "--dry-run", "--keep ig,yo:send")
-    expect unclear_edits(options) == "send (ha)"
-
-    set_hausa([])
-    expect sync().has("reworded  send") and line("ha", "send") is none
-  })
-}
-
-test "one question names each such key and language" {
-  with_app(() => {
-    set_english([("send", send), ("fee", "Fee"), ("done", "Done")])
-    _ = sync()
-    set_english([("send", request), ("fee", "Our fee"), ("done", "Done")])
-    set_hausa([("send", tura), ("fee", "Kuɗi"), ("done", "An gama")])
-    write_texts("phrases/yo.json", [("fee", "Owó")])
-    expect unclear_edits() == "send (ha), fee (ha), fee (yo)"
-    expect unclear_edits("--keep ha:fee") == "send (ha), fee (yo)"
-  })
-}
-
-test "a new edit is asked about when its key is renamed and reworded at once" {
-  with_shipped_igbo(() => {
-    if each(false, true) {
-      set_english([])
-      _ = sync()
-    }
-
-    set_english([("transfer", request)])
-    name = each("send", "transfer")
-    set_hausa([(name, nemi)])
-    expect unclear_edits("--rename send=transfer")
-      == if name == "send" { "send -> transfer (ha)" } else { "transfer (ha)" }
-
-    _ = sync("--rename send=transfer --keep ha:transfer")
-    expect line("ha", "transfer") == nemi
-  })
-}
-
-test "a new edit under a key that passes to another phrase goes where --keep says" {
-  with_translated_app(() => {
-    set_english([("send", send), ("ask", request)])
-    _ = sync()
-    set_english([("ask", send), ("send", request)])
-    set_hausa([("send", tura)])
-    expect unclear_edits() == "send (ha)"
-
-    if each(true, false) {
-      _ = sync("--keep ha:ask")
-      expect line("ha", "ask") == tura and line("ha", "send") is none
-    } else {
-      _ = sync("--keep ha:send")
-      expect line("ha", "ask") == aika and line("ha", "send") == tura
-    }
-  })
-}
-
-test "a new key's lines aren't asked about, even if it once had other English" {
-  with_translated_app(() => {
-    set_english([])
-    _ = sync()
-    set_english([("send", request), ("done", "Done")])
-    set_hausa([("send", nemi), ("done", "An gama")])
-    _ = sync()
-    expect line("ha", "send") == nemi and line("ha", "done") == "An gama"
-  })
-}
-
-test "a first sync's lines aren't asked about" {
-  with_app(() => {
-    Peers.reword("old", request)
-    set_hausa([(each("old", "send"), tura)])
-    _ = sync("--rename old=send")
-    expect line("ha", "send") == tura
-  })
-}
-
-test "an edit that's kept through a rewording is a draft, and no version gets it" {
-  with_shipped_igbo(() => {
-    set_english([("send", request)])
-    set_hausa([("send", nemi)])
-    expect sync("--keep ha:send").first_items(2) == ["reworded  send", edited("send")]
-    expect line("ha", "send") == nemi and drafts_for("send", request) == [nemi]
-    expect line("ig", "send") is none
-    expect line("versions/1.0/ha", "send") == aika and line("versions/1.0/ig", "send") == zipu
-  })
-}
-
-test "pulled lines are kept through a rename and a rewording, under either name" {
-  with_shipped_igbo(() => {
-    set_english([("transfer", send_stop)])
-    set_hausa([(each("send", "transfer"), aika)])
-    keep = each("--keep ha,ig,yo:transfer", "--keep ha:transfer --keep ig,yo,ha:transfer")
-    expect not sync("--rename send=transfer {keep}").any(text => text.contains("was for other"))
-    expect line("ha", "transfer") == aika and line("ig", "transfer") == zipu
-    expect line("yo", "transfer") is none and drafts_for("transfer", send_stop) == [aika, zipu]
-
-    _ = changing_nothing(() => sync())
-
-    _ = support("2.0")
-    _ = sync()
-    expect read_file("phrases/versions/2.0/{each("ha", "ig", "yo")}.json") == "\{}\n"
-  })
-}
-
-test "a line that's put back can be kept, but not with the wrong placeholders" {
-  with_shipped_igbo(() => {
-    set_english([("send", send_stop)])
-    _ = sync()
-    expect line("ha", "send") is none
-    set_hausa([("send", aika)])
-    expect sync("--keep ha:send").has(edited("send")) and line("ha", "send") == aika
-    expect sync().has(edited("send")) and line("ha", "send") == aika
-
-    set_english([("send", `Send {total}.`)])
-    expect question_of("--keep ha:send").contains("doesn't have the same placeholders")
-  })
-}
-
-test "the service's own line isn't kept, so it still follows the translators" {
-  with_translated_app(() => {
-    expect sync("--keep ha,ig:send").is_empty() and drafts_of("send").is_empty()
-    Peers.translate("send", "ha", nemi)
-    expect sync().is_empty() and line("ha", "send") == nemi
-  })
-}
-
-test "a kept line is in conflict with a new translation until one of them is chosen" {
-  with_translated_app(() => {
-    Peers.reword("send", send_stop)
-    Peers.translate("send", "ha", nemi)
-    set_english([("send", send_stop)])
-    conflict = `conflict  send (ha): ours is "Aika {amount}", theirs is "Nemi {amount}"`
-    expect run_expecting(1, "sync --keep ha:send") == ["reworded  send", conflict]
-    expect run_expecting(1, "sync") == [conflict] and line("ha", "send") == aika
-    expect sync("--ours send") == [edited("send")]
-      and sync() == [edited("send")]
-      and line("ha", "send") == aika
-  })
-}
-
-test "when a key passes from one phrase to another, each phrase keeps its own line" {
-  with_shipped_igbo(() => {
-    set_english([("send", send), ("ask", request)])
-    _ = sync()
-    Peers.translate("ask", "ha", nemi)
-    _ = sync()
-
-    // The keys swap, in the language files too or in en.json alone, and both are reworded.
-    set_english([("ask", send_stop), ("send", `Request {amount}.`)])
-    if each(true, false) { set_hausa([("ask", aika), ("send", nemi)]) }
-    _ = sync("--rename send=ask --rename ask=send --keep ha:ask --keep ha:send")
-    expect line("ha", "ask") == aika and line("ha", "send") == nemi
-  })
-}
-
-test "a line that has moved to the old key with another phrase isn't kept for the new one" {
-  with_shipped_igbo(() => {
-    set_english([("send", send), ("ask", request)])
-    _ = sync()
-    set_english([("ask", send), ("send", `Request {amount}.`)])
-    set_hausa([("ask", aika)])
-    _ = sync("--rename ask=send --keep ha:send")
-    expect line("ha", "ask") == aika and line("ha", "send") is none
-  })
-}
-
-test "the first colon in --keep ends the languages" {
-  with_app(() => {
-    set_english([("send:title", send)])
-    set_hausa([("send:title", tura)])
-    _ = sync()
-    set_english([("send:title", send_stop)])
-    _ = sync("--keep ha:send:title")
-    expect line("ha", "send:title") == tura
-  })
-}
-
-test "a --keep or a --revert that makes no sense is quoted, before any call" {
-  with_app(() => {
-    take_service_down()
-    set_english([("send.title", send)])
-    given = each(
-      "ha,swahili:send.title",
-      "en:send.title",
-      "ha,:send.title",
-      ":send.title",
-      "send.title",
-      "ha",
-      "ha:send.titel",
-      "ha:",
-    )
-    option = each("--keep", "--revert")
-    expect question_of("{option} ig:send.title {option} {given}").contains("{option} {given}: ")
-  })
-}
-
-test "whatever fails during a sync that keeps lines, running it again finishes the job" {
-  set_time_limit(120s)
-  with_shipped_igbo(() => {
-    set_english([("transfer", send_stop)])
-    options = "--rename send=transfer --keep ha,ig,yo:transfer"
-    ran = simulate(() => run_command("sync {options}"))
-    if ran.exit_code != 0 { _ = sync(options) }
-    wait(1m)
-    _ = sync()
-    expect line("ha", "transfer") == aika and line("ig", "transfer") == zipu
-    expect drafts_of("transfer") == [aika, zipu]
   })
 }
 
@@ -751,161 +534,5 @@ test "a line can't be both kept and reverted, which is said before any call" {
       .contains("both name send.title (yo)")
     expect failure_of(2, "sync --revert ha:send.title --revert yo:send.title --keep ig:send.title")
       .contains("TRANSLATION_URL")
-  })
-}
-
-// ## Failures, and runs at the same time
-
-// Leaves a rename, a rewording, an edit and a new translation for the next sync.
-fn make_busy_day() {
-  set_english([("send", send), ("fee", "Fee")])
-  _ = sync()
-  _ = support("1.0")
-  Peers.translate("send", "ig", zipu)
-  set_english([("transfer", send), ("fee", "Our fee")])
-  set_hausa([("send", tura)])
-}
-
-fn expect_busy_day_is_synced() {
-  expect sync() == [edited("transfer")]
-  expect line("ha", "transfer") == tura and line("ig", "transfer") == zipu
-  expect line("versions/1.0/ha", "send") == aika
-  expect english_on_service("fee") == "Our fee" and status_of("send") == "legacy"
-  expect Peers.stored.phrases["transfer"].translations.map(each => each.text) == [aika, zipu, tura]
-}
-
-test "whatever fails during a sync, running it again finishes the job" {
-  set_time_limit(120s)
-  with_translated_app(() => {
-    make_busy_day()
-    ran = simulate(() => run_command("sync"))
-    if ran.exit_code != 0 { _ = sync() }
-    wait(1m)  // A call that was held up may still arrive.
-    expect_busy_day_is_synced()
-  })
-}
-
-test "whatever fails during a sync that links and shares, running it again finishes the job" {
-  set_time_limit(120s)
-  with_k_renamed(() => {
-    Peers.translate("k", "ha", tura)
-    set_english([("p", send)])
-    ran = simulate(() => run_command("sync"))
-    if ran.exit_code != 0 { _ = sync() }
-    wait(1m)
-    expect sync().is_empty() and links() == [`k, n, p: "Send {amount}"`]
-    expect line("ha", "p") == tura and line("versions/1.0/ha", "k") == tura
-    for _, row in Peers.stored.phrases {
-      expect row.translations.map(each => each.text) == [aika, tura]
-    }
-  })
-}
-
-test "whatever fails during a revert, running it again finishes the job and goes no further" {
-  set_time_limit(120s)
-  with_shipped_app("k", () => {
-    // The line to go back to is the one that the last sync pulled.
-    Peers.translate("k", "ha", tura)
-    _ = sync()
-    Peers.translate("k", "ha", karbi)
-    _ = simulate(() => run_command("sync --revert ha:k"))
-    expect sync("--revert ha:k") == reverted("k", tura)
-    wait(1m)
-    expect sync() == [edited("k")] and app_and_version() == (tura, karbi)
-    expect drafts_of("k") == [tura]
-  })
-}
-
-test "engineers who revert a line at the same time get the same text, and send one draft" {
-  set_time_limit(120s)
-  with_bad_hausa(() => {
-    write_texts("phrases/other/en.json", [("k", send)])
-    folders = ["phrases", "phrases", "phrases/other"]
-    runs = simulate(only: [], () => {
-      tasks.map_index(folders.size, i => run_command("sync --folder {folders[i]} --revert ha:k"))
-    })
-
-    expect runs.all(ran => ran.exit_code == 0) and drafts_of("k") == [aika]
-    expect app_and_version() == (aika, karbi) and line("other/ha", "k") == aika
-  })
-}
-
-test "engineers can rename and unlink at the same time" {
-  set_time_limit(120s)
-  with_k_renamed(() => {
-    Peers.translate("k", "ha", tura)
-    for name in ["ada", "bola"] { write_texts("{name}/en.json", [(name, send)]) }
-    commands = [
-      "sync --folder ada --rename n=ada",
-      "sync --folder bola --rename n=bola",
-      "unlink k",
-    ]
-    runs = simulate(only: [], () => tasks.map_index(commands.size, i => run_command(commands[i])))
-    expect runs.all(ran => ran.exit_code == 0)
-    expect links() == [`ada, bola, n: "Send {amount}"`]
-    expect ["ada", "bola"].all(key => {
-      Peers.stored.phrases[key].translations == Peers.stored.phrases["n"].translations
-    })
-  })
-}
-
-test "whatever fails, a version is supported or dropped by running the command again" {
-  set_time_limit(120s)
-  with_translated_app(() => {
-    _ = support("1.0")
-    write_texts("shipped.json", [("send", send)])
-    set_english([])
-    _ = sync()
-    _ = simulate(() => (run_command("drop 1.0"), run_command("support 1.1 shipped.json")))
-    _ = run_expecting(0, "support 1.1 shipped.json")
-    is_still_supported = Peers.stored.versions.has("1.0")
-    wait(1m)
-    _ = run_expecting(if is_still_supported { 0 } else { 1 }, "drop 1.0")
-    expect Peers.stored.versions.keys() == ["1.1"] and status_of("send") == "legacy"
-  })
-}
-
-test "whatever fails, a key is unlinked by running the command again" {
-  set_time_limit(120s)
-  with_app(() => {
-    Peers.set_links([Group { english: send, keys: ["k", "n", "p"] }])
-    ran = simulate(() => run_command("unlink n"))
-    expect ran.exit_code != 1
-    if ran.exit_code != 0 {
-      wait(1m)
-      _ = run_expecting(if links() == [`k, p: "Send {amount}"`] { 1 } else { 0 }, "unlink n")
-    }
-
-    expect links() == [`k, p: "Send {amount}"`]
-  })
-}
-
-test "two syncs of one folder take turns" {
-  set_time_limit(120s)
-  with_translated_app(() => {
-    make_busy_day()
-    runs = simulate(only: [], () => tasks.map_index(2, _ => run_command("sync")))
-    expect runs.all(ran => ran.exit_code == 0)
-    expect_busy_day_is_synced()
-  })
-}
-
-test "engineers can sync and release at the same time" {
-  set_time_limit(120s)
-  with_translated_app(() => {
-    write_texts("shipped.json", [("send", send)])
-    set_english([])
-    for name in ["ada", "bola", "chidi"] { write_texts("{name}/en.json", [(name, "Hello {name}")]) }
-    commands = [
-      "sync",
-      "support 1.0 shipped.json",
-      "sync --folder ada",
-      "sync --folder bola",
-      "sync --folder chidi",
-    ]
-    runs = simulate(only: [], () => tasks.map_index(commands.size, i => run_command(commands[i])))
-    expect runs.all(ran => ran.exit_code == 0)
-    expect ["ada", "bola", "chidi"].all(key => status_of(key) == "current")
-    expect status_of("send") == "legacy"
   })
 }

@@ -1,7 +1,7 @@
 // Files that can't be used.
 import server/scenarios { Peers, write_file }
 import ../fake_service { FakeService }
-import ./helpers { failure_of, with_app }
+import ./helpers { failure_of, set_english, with_app, without_service }
 
 with scenarios
 with Peers = FakeService.new()
@@ -39,5 +39,21 @@ test "other mistakes in a JSON file name their key too" {
 
     write_file("phrases/en.json", `{"send.done": "Done \ud83d"}`)
     expect failure_of(2, "sync").contains("en.json: send.done has half of a surrogate pair")
+  })
+}
+
+test "bad input is named before the service's address is needed" {
+  without_service(`{"send.title": "Send {amount}"}`, () => {
+    write_file("strings/en.json", `{"send.title": "Send {amount}"}`)
+    write_file("strings/ig.json", `{"send.title": null}`)
+    expect failure_of(2, "sync --folder strings").contains("strings/ig.json")
+    expect failure_of(2, "support 1.0 shipped.json").contains("shipped.json")
+    expect failure_of(2, "drop ../1.0").contains("2.4.1")
+
+    write_file("phrases/synced.json", "<<<<<<< HEAD\n\{}\n=======\n\{}\n>>>>>>> fees\n")
+    expect failure_of(2, "sync --dry-run").contains("synced.json")
+
+    set_english([("cart.count", `{count, plural, one {# item} other {# items}}`)])
+    expect failure_of(2, "sync").contains("cart.count")
   })
 }

@@ -2,10 +2,10 @@
 import tasks
 import server/scenarios { Behavior, Peers, set_peer_behavior, wait }
 import ../fake_service { FakeService }
-import ../samples { aika, biya, nemi, request, tura }
+import ../samples { aika, biya, karbi, nemi, request, tura }
 import ./helpers {
   drafts_of, edited, failure_of, line, run_expecting, set_english, set_hausa, support, sync,
-  with_app, with_translated_app,
+  with_app, with_shipped_app, with_translated_app,
 }
 
 with scenarios
@@ -59,6 +59,23 @@ test "a translation that both sides changed is a conflict until one of them is c
     } else {
       set_hausa([])
       expect sync().is_empty() and line("ha", "send") == biya
+    }
+  })
+}
+
+test "putting back the pulled line gives up an edit that's in conflict, unless --keep names it" {
+  with_shipped_app("k", () => {
+    set_hausa([("k", tura)])
+    Peers.translate("k", "ha", karbi)
+    expect run_expecting(1, "sync")
+      == [`conflict  k (ha): ours is "Tura {amount}", theirs is "Karɓi {amount}"`]
+    set_hausa([("k", aika)])
+
+    if each(false, true) {
+      expect sync("--ours k --keep ha:k") == [edited("k")] and line("ha", "k") == aika
+      expect sync() == [edited("k")] and line("ha", "k") == aika
+    } else {
+      expect sync("--ours k").is_empty() and line("ha", "k") == karbi
     }
   })
 }

@@ -1,6 +1,6 @@
 // Telling a rename from other changes, and taking its translations along. Engineers' edits that
 // meet a rename are in renames_with_edits.tests.
-import server/scenarios { Peers }
+import server/scenarios { Peers, read_file }
 import ../fake_service { FakeService }
 import ../samples { aika, nemi, request, send, send_now, tura, zipu }
 import ./helpers {
@@ -301,6 +301,23 @@ test "a rename that's overruled at both ends is in the same question as any othe
     _ = sync("--rename k=m --rename k=n --unrelated")
     _ = sync("--rename old=n")
     expect line("ha", "n") == aika and line("versions/0.9/ha", "old") == aika
+  })
+}
+
+test "a key that's reworded isn't renamed to a new key with its English, if that's overruled" {
+  with_app(() => {
+    set_english([("k", "Transfer")])
+    _ = sync()
+    Peers.translate("k", "ha", "Canji")
+    _ = sync()
+    set_english([("k", "Transfers"), ("n", "Transfer")])
+    expect question_of("--rename k=k").contains("was k renamed to n?")
+    expect sync("--rename k=k --unrelated") == [
+      "added     n",
+      "renamed   k -> k",
+      "stale     k (ha): only other wording has been translated",
+    ]
+    expect read_file("phrases/ha.json") == "\{}\n" and links().is_empty()
   })
 }
 

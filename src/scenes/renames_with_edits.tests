@@ -63,6 +63,24 @@ test "a line that was only renamed isn't an edit" {
   })
 }
 
+// The stale line is needless (README.md, Limits).
+test "a sent edit follows a swap, and is also listed as stale under its old key" {
+  with_app(() => {
+    set_english([("k", send), ("n", request)])
+    set_hausa([("k", tura)])
+    _ = sync()
+    set_english([("n", send), ("k", request)])
+    expect sync() == [
+      "renamed   k -> n",
+      "renamed   n -> k",
+      edited("n"),
+      `stale     k (ha): "Tura {amount}" was for other wording`,
+    ]
+    expect line("ha", "n") == tura and line("ha", "k") is none
+    expect sync() == [edited("n")]
+  })
+}
+
 // ## Renames that reword
 
 test "an edit is listed as stale when its key is renamed and reworded at once" {

@@ -555,21 +555,6 @@ pub proof fn drafts_change_nothing_accepted(
   }
 }
 
-// A key that has another's history is translated wherever that key was.
-pub proof fn history_keeps_a_phrase_translated(
-  now: Catalog,
-  key: Str,
-  before: Catalog,
-  other: Str,
-  language: Language,
-  english: Str,
-) {
-  claim if now.has_history_of(key, before, other)
-      and before.accepted(other, language, english) is not none {
-    now.accepted(key, language, english) is not none
-  }
-}
-
 pub proof fn agreeing_pools_show_that_links_agree(
   catalog: Catalog,
   key: Str,

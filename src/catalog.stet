@@ -1,4 +1,6 @@
 // What the translation service holds, and which of its translations may be shown to a customer.
+part catalog/history, catalog/pooling
+
 import json { Json }
 import ./links { Links }
 import ./placeholders
@@ -55,97 +57,16 @@ pub data Translation {
 
 pub Translation is Json
 
-fn Translation.is_approved_for(self, language: Language, english: Str) -> Bool {
-  @approved and @language == language.name and @english == english
-}
-
-fn Translation.is_draft_for(self, language: Language, english: Str) -> Bool {
-  not @approved and @language == language.name and @english == english
-}
-
 pub spec fn Translation.may_be_shared(self) -> Bool {
   @approved
     and (@language == "ha" or @language == "ig" or @language == "yo")
     and fits(@english, @text)
 }
 
-// Whether the text is fit to stand in for the English, whoever wrote it.
-pub fn fits(english: Str, text: Str) -> Bool {
-  claim if result { placeholders.are_the_same(english, text) }
-
-  placeholders.agree(english, text) and text.is_blank() == english.is_blank()
-}
-
-// Returns the latest approved translation of this wording that fits it. The text breaks a tie,
-// since linked keys may list the same translations in different orders.
-pub fn Phrase.accepted(self, language: Language, english: Str) -> Text? {
-  claim if result is some(text) { placeholders.are_the_same(english, text) }
-  claim if result is some(text) { @has_approved(language, english, text) }
-  claim (result is not none) == @translations.any(
-    each => each.is_approved_for(language, english) and fits(english, each.text)
-  )
-
-  // No translation that could have been used is later, and a tie doesn't depend on their order.
-  claim if result is some(text) {
-    any chosen in @translations {
-      chosen.text == text
-        and chosen.is_approved_for(language, english)
-        and every each in @translations {
-          if each.is_approved_for(language, english) and fits(english, each.text) {
-            each.revision < chosen.revision
-              or (each.revision == chosen.revision and each.text <= chosen.text)
-          }
-        }
-    }
-  }
-
-  (try @usable(language, english).max_by(each => (each.revision, each.text[..]))).text
-}
-
-// Returns what --revert goes back to: the translation that would be accepted, if the accepted text
-// had never been approved.
-pub fn Phrase.superseded(self, language: Language, english: Str) -> Text? {
-  claim if result is some(text) {
-    placeholders.are_the_same(english, text)
-      and @has_approved(language, english, text)
-      and @accepted(language, english) != text
-  }
-
-  claim (result is not none) == any each in @translations { @is_way_back(each, language, english) }
-
-  // It goes no further back than it has to.
-  claim if result is some(text) {
-    any chosen in @translations {
-      chosen.text == text
-        and @is_way_back(chosen, language, english)
-        and every each in @translations {
-          if @is_way_back(each, language, english) {
-            each.revision < chosen.revision
-              or (each.revision == chosen.revision and each.text <= chosen.text)
-          }
-        }
-    }
-  }
-
-  current = try @accepted(language, english)
-  others = @usable(language, english).filter(each => each.text != current)
-  latest = try others.max_by(each => (each.revision, each.text[..]))
-  prove @translations.has(latest) and @is_way_back(latest, language, english)
-  prove every each in @translations {
-    if @is_way_back(each, language, english) { others.has(each) }
-  }
-
-  latest.text
-}
-
 spec fn Phrase.is_way_back(self, entry: Translation, language: Language, english: Str) -> Bool {
   entry.is_approved_for(language, english)
     and fits(english, entry.text)
     and @accepted(language, english) != entry.text
-}
-
-fn Phrase.usable(self, language: Language, english: Str) -> List<Translation> {
-  @translations.filter(each => each.is_approved_for(language, english) and fits(english, each.text))
 }
 
 // Whether this text was approved as a translation of just this wording, into this language.
@@ -158,45 +79,8 @@ pub spec fn Phrase.has_approved(self, language: Language, english: Str, text: St
   }
 }
 
-// Returns the latest approved translation of this wording if it doesn't fit.
-pub fn Phrase.refused(self, language: Language, english: Str) -> Text? {
-  approved = @translations.filter(each => each.is_approved_for(language, english))
-  latest = try approved.max_by(each => each.revision)
-  if fits(english, latest.text) { none } else { latest.text }
-}
-
-// Whether the phrase has an approved translation, but only of some other wording.
-pub fn Phrase.is_stale(self, language: Language, english: Str) -> Bool {
-  approved = @translations.filter(each => each.approved and each.language == language.name)
-  not approved.is_empty() and approved.all(each => each.english != english)
-}
-
-// Whether the history has this text, approved or not, for any wording.
-pub fn Phrase.has_text(self, language: Language, text: Str) -> Bool {
-  @translations.any(each => each.language == language.name and each.text == text)
-}
-
-pub fn Phrase.has_text_for(self, language: Language, english: Str, text: Str) -> Bool {
-  @translations.any(
-    each => each.language == language.name and each.english == english and each.text == text
-  )
-}
-
 pub spec fn Phrase.has_draft(self, language: Language, english: Str, text: Str) -> Bool {
   any each in @translations { each.is_draft_for(language, english) and each.text == text }
-}
-
-// Whether the text has been sent as a draft, and translators haven't approved that text since.
-pub fn Phrase.has_open_draft(self, language: Language, english: Str, text: Str) -> Bool {
-  claim if result { @has_draft(language, english, text) }
-
-  entries = @translations.filter(each => each.text == text)
-  entries.any(draft => {
-    draft.is_draft_for(language, english)
-      and not entries.any(
-        each => each.is_approved_for(language, english) and each.revision > draft.revision
-      )
-  })
 }
 
 // Whether the text is a draft that the translators haven't answered: it's from the catalog's
@@ -217,34 +101,6 @@ pub spec fn Phrase.awaits_review(
         if each.is_approved_for(language, english) { each.revision <= draft.revision }
       })
   }
-}
-
-// Adds a draft for the translators to review, unless this text is waiting for them already.
-pub fn Phrase.propose(edit self, language: Language, english: Str, text: Str, revision: Int) {
-  claim @only_adds_drafts_to(old self)
-  claim @awaits_review(language, english, text, revision)
-  claim every each in @translations {
-    each.language == language.name or (old @translations).has(each)
-  }
-
-  is_waiting = @translations.any(draft => {
-    draft.is_draft_for(language, english)
-      and draft.text == text
-      and not @is_approved_after(language, english, draft.revision)
-  })
-
-  if is_waiting { return }
-  @translations.push(Translation {
-    language: language.name,
-    english,
-    text,
-    approved: false,
-    revision,
-  })
-}
-
-fn Phrase.is_approved_after(self, language: Language, english: Str, revision: Int) -> Bool {
-  @translations.any(each => each.is_approved_for(language, english) and each.revision > revision)
 }
 
 pub fn Catalog.accepted(self, key: Str, language: Language, english: Str) -> Text? {
@@ -279,78 +135,6 @@ pub spec fn Catalog.link_has_entry(self, key: Str, entry: Translation) -> Bool {
   }
 }
 
-// Returns the translations that the key lacks, and that a key in one of its links has for that
-// link's English.
-fn Catalog.linked_translations(self, key: Str) -> List<Translation> {
-  claim every each: Translation {
-    result.has(each) == (@link_has_entry(key, each) and not @has_entry(key, each))
-  }
-
-  var found = Set<Translation>()
-  wordings = @links.wordings_of(key)
-  for at, english in wordings {
-    invariant every each: Translation {
-      found.has(each)
-        == (wordings[..at].has(each.english)
-          and @link_has_entry(key, each)
-          and not @has_entry(key, each))
-    }
-
-    spec earlier = found
-    keys = @links.keys_with(key, english)
-    for other in keys {
-      invariant every each: Translation {
-        found.has(each)
-          == (earlier.has(each)
-            or (each.english == english
-              and not @has_entry(key, each)
-              and any done in keys { not _rest.has(done) and @has_entry(done, each) }))
-      }
-
-      if other == key { continue }
-      found.extend(@only_under(other, key, english))
-    }
-  }
-
-  found.into_list()
-}
-
-// Returns the translations of this English that one key has and the other lacks.
-fn Catalog.only_under(self, key: Str, other: Str, english: Str) -> List<Translation> {
-  claim every each: Translation {
-    result.has(each)
-      == (each.english == english and @has_entry(key, each) and not @has_entry(other, each))
-  }
-
-  known = @history(other)
-  @history(key).filter(each => each.english == english and not known.has(each))
-}
-
-fn Catalog.history(self, key: Str) -> [Translation] {
-  (@phrases.get(key) else return []).translations
-}
-
-// Returns those of them that a sync gives to the key.
-pub fn Catalog.unshared(self, key: Str) -> List<Translation> {
-  claim every each: Translation {
-    result.has(each)
-      == (each.may_be_shared() and @link_has_entry(key, each) and not @has_entry(key, each))
-  }
-
-  @linked_translations(key).filter(each => {
-    each.approved
-      and Language.from_name(each.language) is not none
-      and fits(each.english, each.text)
-  })
-}
-
-// Returns the key's own translations, and those of its links.
-pub fn Catalog.pooled(self, key: Str) -> List<Translation> {
-  claim every each: Translation { result.has(each) == @link_has_entry(key, each) }
-
-  @history(key) + @linked_translations(key)
-}
-
 pub spec fn Catalog.link_has_approval(self, key: Str, language: Str, text: Str) -> Bool {
   opaque
   any entry: Translation {
@@ -359,40 +143,6 @@ pub spec fn Catalog.link_has_approval(self, key: Str, language: Str, text: Str) 
       and entry.language == language
       and entry.text == text
   }
-}
-
-// Whether the text has been approved for any English of the key, or in one of its links.
-pub fn Catalog.has_approval(self, key: Str, language: Str, text: Str) -> Bool {
-  claim result == @link_has_approval(key, language, text)
-
-  // The key's own history nearly always has it, and is quicker to search.
-  is_approval_in(@history(key), language, text) or is_approval_in(@pooled(key), language, text)
-}
-
-fn is_approval_in(history: [Translation], language: Str, text: Str) -> Bool {
-  history.any(each => each.approved and each.language == language and each.text == text)
-}
-
-// Whether there's some English that each history has an approved translation of, in the same
-// language, which the other lacks. Then neither is a revision of the other's.
-pub fn disagree(own: [Translation], other: [Translation]) -> Bool {
-  own.any(mine => {
-    lacks_approval(other, mine) and other.any(theirs => {
-      theirs.language == mine.language
-        and theirs.english == mine.english
-        and lacks_approval(own, theirs)
-    })
-  })
-}
-
-// Whether this is an approved translation, and the history has no such approval.
-fn lacks_approval(history: [Translation], wanted: Translation) -> Bool {
-  wanted.approved and not history.any(each => {
-    each.approved
-      and each.language == wanted.language
-      and each.english == wanted.english
-      and each.text == wanted.text
-  })
 }
 
 // Returns each wording that the key has a translation or a draft of, in one of the app's languages.

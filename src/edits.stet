@@ -157,7 +157,7 @@ pub spec fn Local.reverts_to(
   @reverted.has(key)
     and file.english.get(key) is some(wording)
     and catalog.goes_back_to(key, file.language, wording, text)
-    and catalog.has_approved(key, file.language, wording, text)
+    and catalog.has_approved_for_english(key, file.language, wording, text)
 }
 
 // Whether the file has the earlier text for each key that --revert names.

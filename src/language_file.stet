@@ -40,7 +40,7 @@ pub fn from_service(catalog: Catalog, language: Language, english: Texts) -> Lan
   claim every key, text in result.lines {
     catalog.phrases.get(key) is some(phrase)
       and english.get(key) is some(wording)
-      and phrase.has_approved(language, wording, text)
+      and phrase.has_approved_for_english(language, wording, text)
   }
 
   var lines = Texts()

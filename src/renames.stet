@@ -366,17 +366,17 @@ pub proof fn unmixed_keys_only_revise(
 
   if before.links_agree(key, old_key) {
     prove every language: Language, english: Text, was: Text, text: Text {
-      if (before.link_has_approved(key, language, english, was)
-            or before.link_has_approved(old_key, language, english, was))
-          and now.has_approved(key, language, english, text)
+      if (before.link_has_approved_for_english(key, language, english, was)
+            or before.link_has_approved_for_english(old_key, language, english, was))
+          and now.has_approved_for_english(key, language, english, text)
           and not is_linked_to_another_rename(now.links, renames, key, english) {
         one_has_both(before, key, old_key, language, english, was, text)
       }
     } by {
-      prove if now.has_approved(key, language, english, text)
+      prove if now.has_approved_for_english(key, language, english, text)
           and not is_linked_to_another_rename(now.links, renames, key, english) {
-        before.link_has_approved(key, language, english, text)
-          or before.link_has_approved(old_key, language, english, text)
+        before.link_has_approved_for_english(key, language, english, text)
+          or before.link_has_approved_for_english(old_key, language, english, text)
       }
     }
   }
@@ -395,8 +395,8 @@ pub spec fn only_revises(
   opaque
   every language: Language, english: Text, was: Text {
     if now.accepted(key, language, english) is some(text)
-        and (before.link_has_approved(key, language, english, was)
-          or before.link_has_approved(old_key, language, english, was)) {
+        and (before.link_has_approved_for_english(key, language, english, was)
+          or before.link_has_approved_for_english(old_key, language, english, was)) {
       one_has_both(before, key, old_key, language, english, was, text)
         or is_linked_to_another_rename(now.links, renames, key, english)
     }
@@ -422,10 +422,10 @@ spec fn one_has_both(
   first: Str,
   second: Str,
 ) -> Bool {
-  (catalog.link_has_approved(key, language, english, first)
-      and catalog.link_has_approved(key, language, english, second))
-    or (catalog.link_has_approved(old_key, language, english, first)
-      and catalog.link_has_approved(old_key, language, english, second))
+  (catalog.link_has_approved_for_english(key, language, english, first)
+      and catalog.link_has_approved_for_english(key, language, english, second))
+    or (catalog.link_has_approved_for_english(old_key, language, english, first)
+      and catalog.link_has_approved_for_english(old_key, language, english, second))
 }
 
 // Whether every link has lasted, and a key has only joined one by a rename of it or of its own

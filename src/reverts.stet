@@ -17,7 +17,7 @@ spec fn has_only_ways_back(
     keys.has(key)
       and english.get(key) is some(wording)
       and catalog.goes_back_to(key, language, wording, text)
-      and catalog.has_approved(key, language, wording, text)
+      and catalog.has_approved_for_english(key, language, wording, text)
   }
 }
 

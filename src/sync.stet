@@ -565,7 +565,7 @@ fn check_service(catalog: Catalog, synced: Synced) {
   // Any English will do, since merging two branches may have put a line beside a rewording.
   for language, lines in synced.translations {
     for key, text in lines {
-      if not catalog.has_approval(key, language, text) {
+      if not catalog.is_approved_for_any_english(key, language, text) {
         fail wrong_service("a translation of {key} ({language})")
       }
     }

@@ -34,9 +34,9 @@ spec fn was_approved(
 ) -> Bool {
   file.english.get(key) is some(wording) and any source: Text {
     links.are_linked(key, source, wording)
-      and (catalog.has_approved(source, file.language, wording, text)
+      and (catalog.has_approved_for_english(source, file.language, wording, text)
         or (renamed.get(source) is some(old_key)
-          and catalog.has_approved(old_key, file.language, wording, text)))
+          and catalog.has_approved_for_english(old_key, file.language, wording, text)))
   }
 }
 
@@ -82,7 +82,7 @@ proof fn accepted_lines_were_approved(
 
   prove every key, text in file.lines {
     file.english.get(key) is some(wording)
-      and (not now.has_approved(key, file.language, wording, text)
+      and (not now.has_approved_for_english(key, file.language, wording, text)
         or was_approved(before, now.links, renamed, file, key, text))
   }
 }
@@ -155,7 +155,9 @@ spec fn Synced.agreed(self, key: Str) -> Text? {
 spec fn Synced.has_only_lines_from(self, catalog: Catalog) -> Bool {
   opaque
   every language, lines in @translations {
-    every key, text in lines { catalog.link_has_approval(key, language, text) }
+    every key, text in lines {
+      catalog.link_has_approved_for_any_english(key, language, text)
+    }
   }
 }
 

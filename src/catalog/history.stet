@@ -20,7 +20,7 @@ pub fn fits(english: Str, text: Str) -> Bool {
 // since linked keys may list the same translations in different orders.
 pub fn Phrase.accepted(self, language: Language, english: Str) -> Text? {
   claim if result is some(text) { placeholders.are_the_same(english, text) }
-  claim if result is some(text) { @has_approved(language, english, text) }
+  claim if result is some(text) { @has_approved_for_english(language, english, text) }
   claim (result is not none) == @translations.any(
     each => each.is_approved_for(language, english) and fits(english, each.text)
   )
@@ -47,7 +47,7 @@ pub fn Phrase.accepted(self, language: Language, english: Str) -> Text? {
 pub fn Phrase.superseded(self, language: Language, english: Str) -> Text? {
   claim if result is some(text) {
     placeholders.are_the_same(english, text)
-      and @has_approved(language, english, text)
+      and @has_approved_for_english(language, english, text)
       and @accepted(language, english) != text
   }
 

@@ -40,10 +40,10 @@ pub proof fn agreeing_pools_show_that_links_agree(
 
   if not disagree(own, others) {
     prove every language: Language, english: Text, mine: Text, theirs: Text {
-      if catalog.link_has_approved(key, language, english, mine)
-          and catalog.link_has_approved(other, language, english, theirs) {
-        catalog.link_has_approved(other, language, english, mine)
-          or catalog.link_has_approved(key, language, english, theirs)
+      if catalog.link_has_approved_for_english(key, language, english, mine)
+          and catalog.link_has_approved_for_english(other, language, english, theirs) {
+        catalog.link_has_approved_for_english(other, language, english, mine)
+          or catalog.link_has_approved_for_english(key, language, english, theirs)
       }
     } by {
       pool_has_the_links_approvals(catalog, key, own, language, english, mine)
@@ -63,7 +63,7 @@ proof fn pool_has_the_links_approvals(
   text: Str,
 ) {
   require every each: Translation { pool.has(each) == catalog.link_has_entry(key, each) }
-  claim catalog.link_has_approved(key, language, english, text) == any each in pool {
+  claim catalog.link_has_approved_for_english(key, language, english, text) == any each in pool {
     each.is_approved_for(language, english) and each.text == text
   }
 

@@ -23,8 +23,8 @@ pub fn Catalog.unshared(self, key: Str) -> List<Translation> {
 }
 
 // Whether the text has been approved for any English of the key, or in one of its links.
-pub fn Catalog.has_approval(self, key: Str, language: Str, text: Str) -> Bool {
-  claim result == @link_has_approval(key, language, text)
+pub fn Catalog.is_approved_for_any_english(self, key: Str, language: Str, text: Str) -> Bool {
+  claim result == @link_has_approved_for_any_english(key, language, text)
 
   // The key's own history nearly always has it, and is quicker to search.
   is_approval_in(@history(key), language, text) or is_approval_in(@pooled(key), language, text)

@@ -16,7 +16,12 @@ spec fn Phrase.is_way_back(self, entry: Translation, language: Language, english
 }
 
 // Whether this text was approved as a translation of just this wording, into this language.
-pub spec fn Phrase.has_approved(self, language: Language, english: Str, text: Str) -> Bool {
+pub spec fn Phrase.has_approved_for_english(
+  self,
+  language: Language,
+  english: Str,
+  text: Str,
+) -> Bool {
   any each in @translations {
     each.approved
       and each.language == language.name
@@ -59,14 +64,14 @@ pub spec fn Catalog.has_entry(self, key: Str, entry: Translation) -> Bool {
   @phrases.get(key) is some(phrase) and phrase.translations.has(entry)
 }
 
-pub spec fn Catalog.has_approved(
+pub spec fn Catalog.has_approved_for_english(
   self,
   key: Str,
   language: Language,
   english: Str,
   text: Str,
 ) -> Bool {
-  @phrases.get(key) is some(phrase) and phrase.has_approved(language, english, text)
+  @phrases.get(key) is some(phrase) and phrase.has_approved_for_english(language, english, text)
 }
 
 pub spec fn Catalog.has_draft(self, key: Str, language: Language, english: Str, text: Str) -> Bool {
@@ -123,8 +128,8 @@ pub spec fn Catalog.link_has_entry(self, key: Str, entry: Translation) -> Bool {
   }
 }
 
-// The same for the key, or any that's linked to it for this English.
-pub spec fn Catalog.link_has_approved(
+// Whether the key, or any that's linked to it for this English, has had this text approved for it.
+pub spec fn Catalog.link_has_approved_for_english(
   self,
   key: Str,
   language: Language,
@@ -132,11 +137,18 @@ pub spec fn Catalog.link_has_approved(
   text: Str,
 ) -> Bool {
   any other: Text {
-    @links.are_linked(key, other, english) and @has_approved(other, language, english, text)
+    @links.are_linked(key, other, english)
+      and @has_approved_for_english(other, language, english, text)
   }
 }
 
-pub spec fn Catalog.link_has_approval(self, key: Str, language: Str, text: Str) -> Bool {
+// The same, whichever English the text was approved for.
+pub spec fn Catalog.link_has_approved_for_any_english(
+  self,
+  key: Str,
+  language: Str,
+  text: Str,
+) -> Bool {
   opaque
   any entry: Translation {
     @link_has_entry(key, entry)
@@ -150,10 +162,10 @@ pub spec fn Catalog.link_has_approval(self, key: Str, language: Str, text: Str) 
 pub spec fn Catalog.links_agree(self, key: Str, other: Str) -> Bool {
   opaque
   every language: Language, english: Text, mine: Text, theirs: Text {
-    if @link_has_approved(key, language, english, mine)
-        and @link_has_approved(other, language, english, theirs) {
-      @link_has_approved(other, language, english, mine)
-        or @link_has_approved(key, language, english, theirs)
+    if @link_has_approved_for_english(key, language, english, mine)
+        and @link_has_approved_for_english(other, language, english, theirs) {
+      @link_has_approved_for_english(other, language, english, mine)
+        or @link_has_approved_for_english(key, language, english, theirs)
     }
   }
 }

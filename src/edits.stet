@@ -9,7 +9,7 @@ import ./report { Finding, Spot }
 // A language file as the engineers left it.
 pub data Local {
   lines: Texts,
-  base: Texts,  // the service's lines at the last sync, which show which side has changed one
+  pulled: Texts,  // the service's lines at the last sync, which show which side has changed one
   base_english: Texts,  // what en.json had then
   kept: Set<Text>,  // the keys that --keep names
   reverted: Set<Text>,  // the keys that --revert names
@@ -63,10 +63,10 @@ pub spec fn Local.wrote(self, english: Texts, key: Str, renamed: Renames, text: 
 // Whether one of the phrase's keys has this text, and didn't pull it. The old key's pulled line may
 // have been moved to the new key, so it only counts there if that key's English is unchanged.
 spec fn Local.has_changed(self, english: Texts, key: Str, old_key: Str, text: Str) -> Bool {
-  (@lines.get(old_key) == text and @base.get(old_key) != text)
+  (@lines.get(old_key) == text and @pulled.get(old_key) != text)
     or (@lines.get(key) == text
-      and @base.get(key) != text
-      and (@base.get(old_key) != text or @base_english.get(key) == english.get(key)))
+      and @pulled.get(key) != text
+      and (@pulled.get(old_key) != text or @base_english.get(key) == english.get(key)))
 }
 
 // Whether this is a sent edit that may have been moved from the old key to the new one.
@@ -80,7 +80,7 @@ pub spec fn Local.moved(
 ) -> Bool {
   renamed.get(key) is some(old_key)
     and @lines.get(key) == text
-    and @base.get(old_key) != text
+    and @pulled.get(old_key) != text
     and file.english.get(key) is some(wording)
     and fetched.has_draft(old_key, file.language, wording, text)
 }
@@ -184,10 +184,10 @@ pub spec fn Local.is_clear(
       or @wrote_for(file.english, previous, key, renamed.get(key) else key, text))
 }
 
-// Puts the engineers' edits into a file of the service's translations, and returns the base for the
-// next sync. `previous` is the English of the last one, and `fetched` is the catalog from before
-// renames mixed their keys' histories. For the keys in `forced`, an edit isn't in conflict with
-// what the service has now. Nor is a reverted line, which is the answer to that.
+// Puts the engineers' edits into a file of the service's translations, and returns the lines to
+// record as pulled. `previous` is the English of the last one, and `fetched` is the catalog from
+// before renames mixed their keys' histories. For the keys in `forced`, an edit isn't in conflict
+// with what the service has now. Nor is a reverted line, which is the answer to that.
 pub fn merge(
   edit catalog: Catalog,
   edit file: LanguageFile,
@@ -267,7 +267,7 @@ pub fn merge(
 
   kept_lines = local.kept_lines(catalog, file, previous, renamed)
   accepted = copy file.lines
-  var next_base = copy accepted
+  var next_pulled = copy accepted
   wordings = copy file.english
   for key, wording in wordings {
     invariant file.language == (old file).language and identical(file.english, (old file).english)
@@ -329,11 +329,11 @@ pub fn merge(
     }
 
     invariant every done, text in file.lines {
-      accepted.get(done) == text or next_base.get(done) != text
+      accepted.get(done) == text or next_pulled.get(done) != text
     }
 
     invariant every other, _ in file.english {
-      if _rest.has(other) { next_base.get(other) == accepted.get(other) }
+      if _rest.has(other) { next_pulled.get(other) == accepted.get(other) }
     }
 
     spot = Spot { language: file.language, key }
@@ -363,23 +363,23 @@ pub fn merge(
     if theirs is some(text) and not local.had(key, old_key, text) and not is_settled {
       findings.push(:translation_conflict(spot, ours, text))
 
-      // The old base is kept, so that the conflict is listed until somebody settles it. But if
-      // that's our line, by --keep, the next sync would take it for one that was pulled.
-      next_base.swap_remove(key)
-      if (local.base.get(old_key) else local.base.get(key)) is some(was) and was != ours {
-        next_base[key] = was
+      // What was pulled before is kept, so that the conflict is listed until somebody settles it.
+      // But if that's our line, by --keep, the next sync would take it for one that was pulled.
+      next_pulled.swap_remove(key)
+      if (local.pulled.get(old_key) else local.pulled.get(key)) is some(was) and was != ours {
+        next_pulled[key] = was
       }
     } else {
       findings.push(:awaits_approval(spot))
     }
   }
 
-  next_base
+  next_pulled
 }
 
 // Whether the last sync got this text from the service, under either of the phrase's keys.
 fn Local.had(self, key: Str, old_key: Str, text: Str) -> Bool {
-  @base.get(key) == text or @base.get(old_key) == text
+  @pulled.get(key) == text or @pulled.get(old_key) == text
 }
 
 // Whether a line under one of the phrase's keys is the service's from the last sync, and so isn't
@@ -393,12 +393,12 @@ fn Local.is_pulled(
   old_key: Str,
   text: Str,
 ) -> Bool {
-  if @base.get(old_key) == text {
-    is_changed = @lines.get(key) == text and @base.get(key) != text
+  if @pulled.get(old_key) == text {
+    is_changed = @lines.get(key) == text and @pulled.get(key) != text
     return not (is_changed and @base_english.get(key) == file.english[key])
   }
 
-  if @base.get(key) != text { return false }
+  if @pulled.get(key) != text { return false }
 
   // Only the new key had pulled this text. It can't have been moved to the old key, unless another
   // phrase has taken that key.
@@ -428,7 +428,7 @@ fn Local.is_edit_of_old_key(
   // If the lines had been swapped along with the keys, the old key would have one.
   other_key = if is_unmoved { key } else { old_key }
   other = @lines.get(other_key) else return is_sent and (is_unmoved or not is_swap)
-  may_be_its_line = @base.get(old_key) == other
+  may_be_its_line = @pulled.get(old_key) == other
     or phrase.has_text_for(file.language, wording, other)
     or is_new_edit(phrase, file, key, other_key, other)
   if other == text or not may_be_its_line { return is_sent or is_unmoved }
@@ -560,7 +560,7 @@ fn Local.stale_lines(
   // An edit of the phrase that had the new key is listed, though this phrase may have its text too.
   if old_key != key
       and @lines.get(key) is some(text)
-      and @base.get(key) != text
+      and @pulled.get(key) != text
       and @is_left_over(fetched, phrase, file, key, text) {
     stale.push_unique(text)
   }
@@ -599,7 +599,7 @@ fn Local.edited_line(
     @is_edit(phrase, file, previous, key, old_key, text)
       or (file.english.get(key) is some(wording)
         and @lines.get(key) == text
-        and @base.get(old_key) != text
+        and @pulled.get(old_key) != text
         and old_key != key
         and phrase.has_text_for(file.language, wording, text)
         and fetched.has_draft(old_key, file.language, wording, text))
@@ -742,7 +742,7 @@ pub fn Local.check_no_edit_is_lost(
   new_keys = renamed.keys().group_by(key => renamed[key])
   var lost = List<Text>()
   for key, text in @lines {
-    if @base.get(key) == text or file.lines.get(key) == text { continue }
+    if @pulled.get(key) == text or file.lines.get(key) == text { continue }
     heirs = new_keys.get(key) else []
     if heirs.any(heir => @reverted.has(heir) or file.lines.get(heir) == text) { continue }
 

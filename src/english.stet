@@ -1,44 +1,49 @@
-// Merges the engineers' English into the catalog. The English of the last sync, the base, shows
-// which side has changed a phrase.
+// Merges the engineers' English into the catalog. The English that this checkout and the service
+// last agreed on shows which side has changed a phrase.
 import ./catalog { Catalog, Phrase, Texts }
 import ./report { Finding }
 
 // What to do about one key of en.json.
 type Step = push | behind | conflict
 
-fn step_for(base: Text?, ours: Str, theirs: Phrase, is_forced: Bool) -> Step {
+fn step_for(agreed: Text?, ours: Str, theirs: Phrase, is_forced: Bool) -> Step {
   is_current = theirs.status == :current
   if is_forced { return :push }
-  if base == ours {
+  if agreed == ours {
     return if is_current and theirs.english == ours { :push } else { :behind }
   }
 
-  if base == theirs.english or ours == theirs.english { return :push }
+  if agreed == theirs.english or ours == theirs.english { return :push }
 
   // A key that has left the app is free to be used again.
-  if base is none and not is_current { :push } else { :conflict }
+  if agreed is none and not is_current { :push } else { :conflict }
 }
 
 // Whether English that somebody else has written on the service is only replaced on request.
-spec fn keeps_their_changes(now: Catalog, before: Catalog, base: Texts, forced: Set<Text>) -> Bool {
+spec fn keeps_their_changes(
+  now: Catalog,
+  before: Catalog,
+  agreed: Texts,
+  forced: Set<Text>,
+) -> Bool {
   every key, was in before.phrases {
-    if was.status == :current and base.get(key) != was.english and not forced.has(key) {
+    if was.status == :current and agreed.get(key) != was.english and not forced.has(key) {
       now.has_current(key, was.english)
     }
   }
 }
 
 // Whether the service has each phrase that we've added or reworded, and that nobody else has.
-spec fn takes_our_changes(now: Catalog, before: Catalog, base: Texts, english: Texts) -> Bool {
+spec fn takes_our_changes(now: Catalog, before: Catalog, agreed: Texts, english: Texts) -> Bool {
   every key, ours in english {
-    if is_only_our_change(before, base, key, ours) { now.has_current(key, ours) }
+    if is_only_our_change(before, agreed, key, ours) { now.has_current(key, ours) }
   }
 }
 
-spec fn is_only_our_change(catalog: Catalog, base: Texts, key: Str, ours: Str) -> Bool {
-  base.get(key) != ours
+spec fn is_only_our_change(catalog: Catalog, agreed: Texts, key: Str, ours: Str) -> Bool {
+  agreed.get(key) != ours
     and if catalog.phrases.get(key) is some(theirs) {
-      base.get(key) == theirs.english
+      agreed.get(key) == theirs.english
     } else {
       true
     }
@@ -47,30 +52,31 @@ spec fn is_only_our_change(catalog: Catalog, base: Texts, key: Str, ours: Str) -
 pub spec fn has_merged(
   now: Catalog,
   before: Catalog,
-  base: Texts,
+  agreed: Texts,
   english: Texts,
   forced: Set<Text>,
 ) -> Bool {
-  keeps_their_changes(now, before, base, forced) and takes_our_changes(now, before, base, english)
+  keeps_their_changes(now, before, agreed, forced)
+    and takes_our_changes(now, before, agreed, english)
 }
 
-// Whether each new wording in the base is one that en.json and the service both have.
+// Whether each newly agreed wording is one that en.json and the service both have.
 spec fn only_moves_to_agreement(
-  next_base: Texts,
-  base: Texts,
+  next_agreed: Texts,
+  agreed: Texts,
   english: Texts,
   now: Catalog,
 ) -> Bool {
-  every key, wording in next_base {
-    base.get(key) == wording or (english.get(key) == wording and now.has_current(key, wording))
+  every key, wording in next_agreed {
+    agreed.get(key) == wording or (english.get(key) == wording and now.has_current(key, wording))
   }
 }
 
-// Returns the base for the next sync. A key in conflict keeps its old base, so that the conflict is
-// listed until somebody settles it. For the keys in `forced`, our wording wins.
+// Returns the English that's agreed now. A key in conflict keeps what was agreed before, so that
+// the conflict is listed until somebody settles it. For the keys in `forced`, our wording wins.
 pub fn merge(
   edit catalog: Catalog,
-  base: Texts,
+  agreed: Texts,
   english: Texts,
   forced: Set<Text>,
   edit findings: List<Finding>,
@@ -81,11 +87,11 @@ pub fn merge(
     every each in phrase.translations { (old catalog).has_entry(key, each) }
   }
 
-  claim keeps_their_changes(catalog, old catalog, base, forced)
-  claim takes_our_changes(catalog, old catalog, base, english)
-  claim only_moves_to_agreement(result, base, english, catalog)
+  claim keeps_their_changes(catalog, old catalog, agreed, forced)
+  claim takes_our_changes(catalog, old catalog, agreed, english)
+  claim only_moves_to_agreement(result, agreed, english, catalog)
 
-  var next_base = copy base
+  var next_agreed = copy agreed
   for key, ours in english {
     invariant every other, _ in english {
       if _rest.has(other) {
@@ -94,36 +100,36 @@ pub fn merge(
     }
 
     invariant every done, wording in english {
-      if not _rest.has(done) and is_only_our_change(old catalog, base, done, wording) {
+      if not _rest.has(done) and is_only_our_change(old catalog, agreed, done, wording) {
         catalog.has_current(done, wording)
       }
     }
 
-    invariant only_moves_to_agreement(next_base, base, english, catalog)
+    invariant only_moves_to_agreement(next_agreed, agreed, english, catalog)
 
-    if merge_phrase(edit catalog, key, base.get(key), ours, forced.has(key), edit findings) {
-      next_base[key] = ours
+    if merge_phrase(edit catalog, key, agreed.get(key), ours, forced.has(key), edit findings) {
+      next_agreed[key] = ours
     }
   }
 
   for key, edit theirs in catalog.phrases {
-    invariant takes_our_changes(catalog, old catalog, base, english)
-    invariant only_moves_to_agreement(next_base, base, english, catalog)
+    invariant takes_our_changes(catalog, old catalog, agreed, english)
+    invariant only_moves_to_agreement(next_agreed, agreed, english, catalog)
 
     if english.has(key) { continue }
-    if merge_absence(edit theirs, key, base.get(key), forced.has(key), edit findings) {
-      next_base.swap_remove(key)
+    if merge_absence(edit theirs, key, agreed.get(key), forced.has(key), edit findings) {
+      next_agreed.swap_remove(key)
     }
   }
 
-  next_base
+  next_agreed
 }
 
 // Returns false if the phrase is in conflict.
 fn merge_phrase(
   edit catalog: Catalog,
   key: Str,
-  base: Text?,
+  agreed: Text?,
   ours: Str,
   is_forced: Bool,
   edit findings: List<Finding>,
@@ -132,11 +138,11 @@ fn merge_phrase(
     Phrase { english: ours, status: :current, translations: [] }
   })
 
-  match step_for(base, ours, theirs, is_forced) {
+  match step_for(agreed, ours, theirs, is_forced) {
     :push => {
-      if base is none or theirs.status != :current {
+      if agreed is none or theirs.status != :current {
         findings.push(:added(key))
-      } else if base != ours or theirs.english != ours {
+      } else if agreed != ours or theirs.english != ours {
         findings.push(:reworded(key))
       }
 
@@ -159,16 +165,16 @@ fn merge_phrase(
 fn merge_absence(
   edit theirs: Phrase,
   key: Str,
-  base: Text?,
+  agreed: Text?,
   is_forced: Bool,
   edit findings: List<Finding>,
 ) -> Bool {
   if theirs.status != :current {
-    if base is not none { findings.push(:removed(key)) }
-  } else if is_forced or base == theirs.english {
+    if agreed is not none { findings.push(:removed(key)) }
+  } else if is_forced or agreed == theirs.english {
     theirs.status = :legacy
     findings.push(:removed(key))
-  } else if base is none {
+  } else if agreed is none {
     findings.push(:added_elsewhere(key))  // It probably belongs to another engineer's branch.
   } else {
     findings.push(:removal_conflict(key, theirs.english))

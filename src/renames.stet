@@ -167,11 +167,11 @@ pub spec fn may_miss_a_rename(previous: Texts, english: Texts, renames: Renames)
 }
 
 // Stops a sync that may have a rename that `renames` lacks. It's all one question, since the
-// --unrelated that answered one part would hide the rest. `base` is the English last agreed on.
+// --unrelated that answered one part would hide the rest. `agreed` is the English last agreed on.
 pub fn check_for_doubts(
   catalog: Catalog,
   previous: Texts,
-  base: Texts,
+  agreed: Texts,
   english: Texts,
   renames: Renames,
 ) {
@@ -180,7 +180,7 @@ pub fn check_for_doubts(
 
   overruled = shown_renames(previous, english).filter((key, old_key) => renames.get(key) != old_key)
   recent = find_doubt(catalog, previous, english, renames)
-  late = find_late_doubt(catalog, previous, base, english, renames)
+  late = find_late_doubt(catalog, previous, agreed, english, renames)
   if overruled.is_empty() and recent is none and late is none { return }
 
   var questions = ask_about_overruled(overruled, renames)
@@ -280,7 +280,7 @@ fn has_more(catalog: Catalog, key: Str, other: Str, wording: Str) -> Bool {
 fn find_late_doubt(
   catalog: Catalog,
   previous: Texts,
-  base: Texts,
+  agreed: Texts,
   english: Texts,
   renames: Renames,
 ) -> Doubt? {
@@ -297,8 +297,8 @@ fn find_late_doubt(
   wanted = Set.of(untranslated.values())
   var old_keys = Set<Text>(), offered = Set<Text>()
   for key, phrase in catalog.phrases {
-    // A key whose removal is in conflict is still current, and still in the base.
-    has_left = not previous.has(key) and (phrase.status != :current or base.has(key))
+    // A key whose removal is in conflict is still current, and still has agreed English.
+    has_left = not previous.has(key) and (phrase.status != :current or agreed.has(key))
     if not has_left or moved.has(key) { continue }
     for wording in catalog.translated_wordings(key) {
       if wanted.has(wording) and english.get(key) != wording {

@@ -17,39 +17,39 @@ import ./sharing
 pub data Synced {
   english: Texts = Map(),                  // what en.json had
   conflicts: Map<Text, Text?> = Map(),     // for each key in conflict, the English last agreed on
-  translations: Map<Text, Texts> = Map(),  // the base of each language file
+  translations: Map<Text, Texts> = Map(),  // the lines that were pulled, in each language
 }
 
 pub Synced is Json { is_saved = true }
 
-fn Synced.of(english: Texts, base: Texts) -> Synced {
+fn Synced.of(english: Texts, agreed: Texts) -> Synced {
   claim identical(result.english, english)
-  claim every key: Text { result.agreed(key) == base.get(key) }
+  claim every key: Text { result.agreed(key) == agreed.get(key) }
 
   var conflicts = Map<Text, Text?>()
-  keys = english.keys() + base.keys()
+  keys = english.keys() + agreed.keys()
   for at, key in keys {
-    invariant every done, agreed in conflicts { agreed == base.get(done) }
+    invariant every done, wording in conflicts { wording == agreed.get(done) }
     invariant every done in keys[..at] {
-      conflicts.has(done) or base.get(done) == english.get(done)
+      conflicts.has(done) or agreed.get(done) == english.get(done)
     }
 
-    if base.get(key) != english.get(key) { conflicts[key] = base.get(key) }
+    if agreed.get(key) != english.get(key) { conflicts[key] = agreed.get(key) }
   }
 
   Synced { english, conflicts }
 }
 
 // Returns the English that this checkout and the service last agreed on.
-fn Synced.base(self) -> Texts {
+fn Synced.agreed_english(self) -> Texts {
   claim every key: Text { result.get(key) == @agreed(key) }
 
-  var base = copy @english
-  for key, agreed in @conflicts {
-    if agreed is some(wording) { base[key] = wording } else { base.swap_remove(key) }
+  var agreed = copy @english
+  for key, last_agreed in @conflicts {
+    if last_agreed is some(wording) { agreed[key] = wording } else { agreed.swap_remove(key) }
   }
 
-  base
+  agreed
 }
 
 // What the engineers' folder holds.
@@ -58,7 +58,7 @@ pub data Checkout { english: Texts, lines: Map<Language, Texts>, synced: Synced 
 fn Checkout.local(self, language: Language, choices: Choices) -> edits.Local {
   edits.Local {
     lines: @lines.get(language) else Texts(),
-    base: @synced.translations.get(language.name) else Texts(),
+    pulled: @synced.translations.get(language.name) else Texts(),
     base_english: @synced.english,
     kept: choices.kept.get(language) else Set(),
     reverted: choices.reverted.get(language) else Set(),
@@ -257,11 +257,17 @@ pub fn plan(
 
   // Our English reaches the service, but never over somebody else's change, now or next time.
   claim if succeeds {
-    english.has_merged(catalog, old catalog, checkout.synced.base(), checkout.english, choices.ours)
+    english.has_merged(
+      catalog,
+      old catalog,
+      checkout.synced.agreed_english(),
+      checkout.english,
+      choices.ours,
+    )
   }
 
   claim if succeeds {
-    result.synced.follows(checkout.synced.base(), checkout.english, catalog)
+    result.synced.follows(checkout.synced.agreed_english(), checkout.english, catalog)
   }
 
   check_service(catalog, checkout.synced)
@@ -270,7 +276,13 @@ pub fn plan(
   previous = checkout.synced.english
   renamed = checkout.renames(choices)
   if not choices.unrelated {
-    renames.check_for_doubts(catalog, previous, checkout.synced.base(), checkout.english, renamed)
+    renames.check_for_doubts(
+      catalog,
+      previous,
+      checkout.synced.agreed_english(),
+      checkout.english,
+      renamed,
+    )
   }
 
   renames.check_for_mixups(catalog, renamed, choices.merged)
@@ -375,16 +387,22 @@ fn merge_english(
     sharing.has_no_twins(catalog.links, checkout.english)
   }
 
-  claim english.has_merged(catalog, old catalog, checkout.synced.base(), checkout.english, forced)
-  claim result.follows(checkout.synced.base(), checkout.english, catalog)
+  claim english.has_merged(
+    catalog,
+    old catalog,
+    checkout.synced.agreed_english(),
+    checkout.english,
+    forced,
+  )
+  claim result.follows(checkout.synced.agreed_english(), checkout.english, catalog)
   claim every key, old_key in renamed {
     if checkout.english.has(key) { catalog.has_history_of(key, old catalog, old_key) }
   }
 
   // Linking comes first, since it goes by the English that the service had for each old key.
   sharing.link_renames(edit catalog, checkout.synced.english, checkout.english, renamed)
-  base = checkout.synced.base()
-  next_base = english.merge(edit catalog, base, checkout.english, forced, edit findings)
+  agreed = checkout.synced.agreed_english()
+  next_agreed = english.merge(edit catalog, agreed, checkout.english, forced, edit findings)
   renames.carry_translations(edit catalog, renamed)
   report_renames(renamed, edit findings)
   spec copied = catalog
@@ -392,7 +410,7 @@ fn merge_english(
   prove renames.only_copies(copied, old catalog, renamed)
   sharing.share(edit catalog, edit findings)
   proof copies_may_be_shared(catalog, copied, old catalog, renamed)
-  Synced.of(checkout.english, next_base)
+  Synced.of(checkout.english, next_agreed)
 }
 
 fn check_edits_are_clear(
@@ -415,7 +433,7 @@ fn check_edits_are_clear(
   )
 }
 
-// Returns each language's base for the next sync.
+// Returns the lines to record as pulled, in each language.
 fn merge_edits(
   edit catalog: Catalog,
   edit files: List<LanguageFile>,
@@ -453,7 +471,7 @@ fn merge_edits(
     if finding is :removed(key) { removed.add(key) }
   }
 
-  var bases = Map<Text, Texts>()
+  var pulled = Map<Text, Texts>()
   for at, edit file in files {
     invariant every later in at..Language.all.size {
       catalog.adds_nothing_in(old catalog, Language.all[later])
@@ -467,7 +485,7 @@ fn merge_edits(
         and local.is_clear(old catalog, file, previous, renamed, key, text)
     }
 
-    base = edits.merge(
+    pulled[file.language.name] = edits.merge(
       edit catalog,
       edit file,
       fetched,
@@ -478,7 +496,6 @@ fn merge_edits(
       choices.ours,
       edit findings,
     )
-    bases[file.language.name] = base
     prove local.has_reverted(old catalog, file)
     prove every key, text in file.lines {
       local.is_clear(old catalog, file, previous, renamed, key, text)
@@ -487,7 +504,7 @@ fn merge_edits(
     local.check_no_edit_is_lost(fetched, catalog, file, renamed, removed)
   }
 
-  bases
+  pulled
 }
 
 // A rename is listed as one change, and not as an addition and a removal.

@@ -163,10 +163,10 @@ spec fn Synced.has_only_lines_from(self, catalog: Catalog) -> Bool {
 
 // Whether this records en.json, and only newly agrees on English that the service has too. If it
 // took up their side of a conflict, the next sync would overwrite that.
-spec fn Synced.follows(self, base: Texts, ours: Texts, now: Catalog) -> Bool {
+spec fn Synced.follows(self, agreed: Texts, ours: Texts, now: Catalog) -> Bool {
   identical(@english, ours) and every key: Text {
     if @agreed(key) is some(wording) {
-      base.get(key) == wording or (ours.get(key) == wording and now.has_current(key, wording))
+      agreed.get(key) == wording or (ours.get(key) == wording and now.has_current(key, wording))
     }
   }
 }

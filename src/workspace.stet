@@ -82,7 +82,7 @@ pub fn Workspace.write(self, folder: Path, plan: Plan) {
 
   write_versions("{folder}/versions", plan.version_files)
 
-  // This comes last, so that a run that's cut short is planned again from the same base.
+  // This comes last, so that a run that's cut short is planned again from the same record.
   var synced = Synced {
     english: sorted(plan.synced.english),
     conflicts: sorted(plan.synced.conflicts),

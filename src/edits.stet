@@ -10,7 +10,7 @@ import ./report { Finding, Spot }
 pub data Local {
   lines: Texts,
   pulled: Texts,  // the service's lines at the last sync, which show which side has changed one
-  base_english: Texts,  // what en.json had then
+  synced_english: Texts,  // what en.json had then
   kept: Set<Text>,  // the keys that --keep names
   reverted: Set<Text>,  // the keys that --revert names
 }
@@ -66,7 +66,7 @@ spec fn Local.has_changed(self, english: Texts, key: Str, old_key: Str, text: St
   (@lines.get(old_key) == text and @pulled.get(old_key) != text)
     or (@lines.get(key) == text
       and @pulled.get(key) != text
-      and (@pulled.get(old_key) != text or @base_english.get(key) == english.get(key)))
+      and (@pulled.get(old_key) != text or @synced_english.get(key) == english.get(key)))
 }
 
 // Whether this is a sent edit that may have been moved from the old key to the new one.
@@ -104,14 +104,14 @@ spec fn Local.is_unsent(
 pub spec fn Local.wrote_for(
   self,
   english: Texts,
-  previous: Texts,
+  earlier: Texts,
   key: Str,
   old_key: Str,
   text: Str,
 ) -> Bool {
   wording = english.get(key)
-  old_key_agrees = not previous.has(old_key) or previous.get(old_key) == wording
-  key_agrees = if previous.has(key) { previous.get(key) == wording } else { old_key_agrees }
+  old_key_agrees = not earlier.has(old_key) or earlier.get(old_key) == wording
+  key_agrees = if earlier.has(key) { earlier.get(key) == wording } else { old_key_agrees }
   (@lines.get(key) == text and key_agrees)
     or (@lines.get(old_key) == text and old_key_agrees and not english.has(old_key))
 }
@@ -141,7 +141,7 @@ spec fn Local.was_sent_for_other(
   text: Str,
 ) -> Bool {
   renamed.has(key)
-    and @base_english.get(key) is some(was)
+    and @synced_english.get(key) is some(was)
     and file.english.get(key) != was
     and fetched.has_draft(key, file.language, was, text)
 }
@@ -173,7 +173,7 @@ pub spec fn Local.is_clear(
   self,
   catalog: Catalog,
   file: LanguageFile,
-  previous: Texts,
+  earlier: Texts,
   renamed: Renames,
   key: Str,
   text: Str,
@@ -181,11 +181,11 @@ pub spec fn Local.is_clear(
   file.english.get(key) is some(wording)
     and (catalog.records(key, file.language, wording, text)
       or @kept.has(key)
-      or @wrote_for(file.english, previous, key, renamed.get(key) else key, text))
+      or @wrote_for(file.english, earlier, key, renamed.get(key) else key, text))
 }
 
 // Puts the engineers' edits into a file of the service's translations, and returns the lines to
-// record as pulled. `previous` is the English of the last one, and `fetched` is the catalog from
+// record as pulled. `earlier` is from Checkout.earlier_english, and `fetched` is the catalog from
 // before renames mixed their keys' histories. For the keys in `forced`, an edit isn't in conflict
 // with what the service has now. Nor is a reverted line, which is the answer to that.
 pub fn merge(
@@ -194,7 +194,7 @@ pub fn merge(
   fetched: Catalog,
   local: Local,
   reverted_lines: Texts,
-  previous: Texts,
+  earlier: Texts,
   renamed: Renames,
   forced: Set<Text>,
   edit findings: List<Finding>,
@@ -228,7 +228,7 @@ pub fn merge(
 
   claim every key, text in file.lines {
     (old file).lines.get(key) == text
-      or local.is_clear(old catalog, old file, previous, renamed, key, text)
+      or local.is_clear(old catalog, old file, earlier, renamed, key, text)
       or reverted_lines.get(key) == text
   }
 
@@ -240,7 +240,7 @@ pub fn merge(
   claim if succeeds {
     every key, text in local.lines {
       if local.has_edit(old catalog, old file, renamed, key, text)
-          and local.is_clear(old catalog, old file, previous, renamed, key, text)
+          and local.is_clear(old catalog, old file, earlier, renamed, key, text)
           and not local.was_sent_for_other(fetched, old file, renamed, key, text)
           and not reverted_lines.has(key) {
         file.lines.get(key) == text
@@ -265,7 +265,7 @@ pub fn merge(
     every key, text in file.lines { (old file).lines.get(key) == text or result.get(key) != text }
   }
 
-  kept_lines = local.kept_lines(catalog, file, previous, renamed)
+  kept_lines = local.kept_lines(catalog, file, earlier, renamed)
   accepted = copy file.lines
   var next_pulled = copy accepted
   wordings = copy file.english
@@ -300,7 +300,7 @@ pub fn merge(
 
     invariant every done, text in file.lines {
       accepted.get(done) == text
-        or local.is_clear(old catalog, old file, previous, renamed, done, text)
+        or local.is_clear(old catalog, old file, earlier, renamed, done, text)
         or reverted_lines.get(done) == text
     }
 
@@ -311,7 +311,7 @@ pub fn merge(
     invariant every done, text in local.lines {
       if not _rest.has(done)
           and local.has_edit(old catalog, old file, renamed, done, text)
-          and local.is_clear(old catalog, old file, previous, renamed, done, text)
+          and local.is_clear(old catalog, old file, earlier, renamed, done, text)
           and not local.was_sent_for_other(fetched, old file, renamed, done, text)
           and not reverted_lines.has(done) {
         file.lines.get(done) == text
@@ -340,7 +340,7 @@ pub fn merge(
     old_key = renamed.get(key) else key
     edit phrase = catalog.phrases[key]
     named_line = reverted_lines.get(key) else kept_lines.get(key)
-    chosen = named_line else local.edited_line(fetched, phrase, file, previous, key, old_key)
+    chosen = named_line else local.edited_line(fetched, phrase, file, earlier, key, old_key)
     for text in local.stale_lines(fetched, phrase, file, key, old_key) {
       if (chosen else accepted.get(key)) != text { findings.push(:stale_edit(spot, text)) }
     }
@@ -395,14 +395,14 @@ fn Local.is_pulled(
 ) -> Bool {
   if @pulled.get(old_key) == text {
     is_changed = @lines.get(key) == text and @pulled.get(key) != text
-    return not (is_changed and @base_english.get(key) == file.english[key])
+    return not (is_changed and @synced_english.get(key) == file.english[key])
   }
 
   if @pulled.get(key) != text { return false }
 
   // Only the new key had pulled this text. It can't have been moved to the old key, unless another
   // phrase has taken that key.
-  is_taken = file.english.get(old_key) is some(now) and @base_english.get(old_key) != now
+  is_taken = file.english.get(old_key) is some(now) and @synced_english.get(old_key) != now
   if @lines.get(old_key) == text and not is_taken { return false }
   not @is_edit_of_old_key(fetched, phrase, file, key, old_key, text)
 }
@@ -419,11 +419,11 @@ fn Local.is_edit_of_old_key(
   text: Str,
 ) -> Bool {
   wording = file.english[key]
-  is_sent = @base_english.get(old_key) == wording
+  is_sent = @synced_english.get(old_key) == wording
     and fetched.phrases[old_key].has_open_draft(file.language, wording, text)
     and phrase.has_open_draft(file.language, wording, text)
   is_unmoved = @lines.get(old_key) == text
-  is_swap = file.english.has(old_key) and file.english.get(old_key) == @base_english.get(key)
+  is_swap = file.english.has(old_key) and file.english.get(old_key) == @synced_english.get(key)
 
   // If the lines had been swapped along with the keys, the old key would have one.
   other_key = if is_unmoved { key } else { old_key }
@@ -447,7 +447,7 @@ fn Local.is_left_over(
   key: Str,
   text: Str,
 ) -> Bool {
-  @base_english.get(key) is some(was)
+  @synced_english.get(key) is some(was)
     and was != file.english[key]
     and fetched.phrases[key].has_open_draft(file.language, was, text)
     and not phrase.has_open_draft(file.language, file.english[key], text)
@@ -459,7 +459,7 @@ fn Local.kept_lines(
   self,
   catalog: Catalog,
   file: LanguageFile,
-  previous: Texts,
+  earlier: Texts,
   renamed: Renames,
 ) -> Texts {
   claim every key, text in result {
@@ -489,7 +489,7 @@ fn Local.kept_lines(
     invariant every done, _ in kept { not _rest.has(done) }
 
     old_key = renamed.get(key) else key
-    text = @line_to_keep(catalog, file, previous, key, old_key) else continue
+    text = @line_to_keep(catalog, file, earlier, key, old_key) else continue
     if file.lines.get(key) != text { kept[key] = text }
   }
 
@@ -502,7 +502,7 @@ fn Local.line_to_keep(
   self,
   catalog: Catalog,
   file: LanguageFile,
-  previous: Texts,
+  earlier: Texts,
   key: Str,
   old_key: Str,
 ) -> Text? {
@@ -513,9 +513,9 @@ fn Local.line_to_keep(
 
   own = @lines.get(key)
   inherited = @lines.get(old_key) else return own
-  if is_only_for(catalog, file.language, old_key, inherited, file.english, previous) { return own }
+  if is_only_for(catalog, file.language, old_key, inherited, file.english, earlier) { return own }
   if own is some(text)
-      and not is_only_for(catalog, file.language, key, text, previous, file.english) {
+      and not is_only_for(catalog, file.language, key, text, earlier, file.english) {
     return text
   }
 
@@ -572,7 +572,7 @@ spec fn Local.is_edit(
   self,
   phrase: Phrase,
   file: LanguageFile,
-  previous: Texts,
+  earlier: Texts,
   key: Str,
   old_key: Str,
   text: Str,
@@ -582,7 +582,7 @@ spec fn Local.is_edit(
     and file.lines.get(key) != text
     and (phrase.has_text_for(file.language, wording, text)
       or (not phrase.has_text(file.language, text)
-        and (@kept.has(key) or @wrote_for(file.english, previous, key, old_key, text))))
+        and (@kept.has(key) or @wrote_for(file.english, earlier, key, old_key, text))))
 }
 
 // Returns the engineers' own translation of a phrase, if it isn't the service's.
@@ -591,12 +591,12 @@ fn Local.edited_line(
   fetched: Catalog,
   phrase: Phrase,
   file: LanguageFile,
-  previous: Texts,
+  earlier: Texts,
   key: Str,
   old_key: Str,
 ) -> Text? {
   claim if result is some(text) {
-    @is_edit(phrase, file, previous, key, old_key, text)
+    @is_edit(phrase, file, earlier, key, old_key, text)
       or (file.english.get(key) is some(wording)
         and @lines.get(key) == text
         and @pulled.get(old_key) != text
@@ -605,10 +605,10 @@ fn Local.edited_line(
         and fetched.has_draft(old_key, file.language, wording, text))
       or (@is_unsent(fetched, file, key, old_key, text)
         and @has_changed(file.english, key, old_key, text)
-        and @wrote_for(file.english, previous, key, old_key, text))
+        and @wrote_for(file.english, earlier, key, old_key, text))
   }
 
-  claim if @lines.get(key) is some(text) and @is_edit(phrase, file, previous, key, old_key, text) {
+  claim if @lines.get(key) is some(text) and @is_edit(phrase, file, earlier, key, old_key, text) {
     result == text or (old_key != key and @is_left_over(fetched, phrase, file, key, text))
   }
 
@@ -622,17 +622,17 @@ fn Local.edited_line(
       // The key's own edit doesn't give way to the old key's, though it's now the service's line.
       // Nor does a copy's line, which a sync that was cut short may have saved.
       is_copy = file.english.get(old_key) == wording
-      if line_key == key and (is_copy or previous.get(key) == wording) { return none }
+      if line_key == key and (is_copy or earlier.get(key) == wording) { return none }
       continue
     }
 
     if phrase.has_text_for(file.language, wording, text) { return text }
 
-    is_clear = @kept.has(key) or not is_reworded(previous, line_key, old_key, wording)
+    is_clear = @kept.has(key) or not is_reworded(earlier, line_key, old_key, wording)
     if is_clear and is_new_edit(phrase, file, key, line_key, text) { return text }
 
     // What the other key had for other English doesn't make a new line stale.
-    is_plain = previous.get(line_key) == wording and previous.get(old_key) == wording
+    is_plain = earlier.get(line_key) == wording and earlier.get(old_key) == wording
     is_unsent = not is_recorded(fetched, line_key, file.language, text)
     if is_plain and is_unsent and belongs_to(file, key, line_key) { return text }
   }
@@ -652,8 +652,8 @@ fn is_new_edit(phrase: Phrase, file: LanguageFile, key: Str, line_key: Str, text
 
 // Whether the line under `line_key` stood for other wording at the last sync. If that key is new,
 // the line may have been moved there from the old key.
-fn is_reworded(previous: Texts, line_key: Str, old_key: Str, wording: Str) -> Bool {
-  (previous.get(line_key) else previous.get(old_key)) is some(was) and was != wording
+fn is_reworded(earlier: Texts, line_key: Str, old_key: Str, wording: Str) -> Bool {
+  (earlier.get(line_key) else earlier.get(old_key)) is some(was) and was != wording
 }
 
 spec fn Local.is_kept_elsewhere(self, renamed: Renames, key: Str) -> Bool {
@@ -673,7 +673,7 @@ pub fn Local.unclear_edits(
   fetched: Catalog,
   catalog: Catalog,
   file: LanguageFile,
-  previous: Texts,
+  earlier: Texts,
   renamed: Renames,
 ) -> List<Text> {
   // There's a question if `merge` wouldn't keep an edit, unless --keep has its phrase's new key,
@@ -681,7 +681,7 @@ pub fn Local.unclear_edits(
   claim if result.is_empty() {
     every key, text in @lines {
       if @has_edit(catalog, file, renamed, key, text) {
-        @is_clear(catalog, file, previous, renamed, key, text)
+        @is_clear(catalog, file, earlier, renamed, key, text)
           or @is_kept_elsewhere(renamed, key)
           or @is_replaced(renamed, key)
       }
@@ -690,7 +690,7 @@ pub fn Local.unclear_edits(
 
   // If a kept line is under an old key, it isn't for the phrase that has that key now.
   var taken = Set<Text>()
-  for key, text in @kept_lines(catalog, file, previous, renamed) {
+  for key, text in @kept_lines(catalog, file, earlier, renamed) {
     invariant every old_key in taken { @is_kept_elsewhere(renamed, old_key) }
 
     if renamed.get(key) is some(old_key) and @lines.get(old_key) == text { taken.add(old_key) }
@@ -703,7 +703,7 @@ pub fn Local.unclear_edits(
     invariant if unclear.is_empty() {
       every done, text in @lines {
         if not _rest.has(done) and @has_edit(catalog, file, renamed, done, text) {
-          @is_clear(catalog, file, previous, renamed, done, text)
+          @is_clear(catalog, file, earlier, renamed, done, text)
             or taken.has(done)
             or @is_replaced(renamed, done)
         }
@@ -713,7 +713,7 @@ pub fn Local.unclear_edits(
     if @kept.has(key) { continue }
     old_key = renamed.get(key) else key
     for line_key in [key, old_key] {
-      if taken.has(line_key) or not is_reworded(previous, line_key, old_key, wording) { continue }
+      if taken.has(line_key) or not is_reworded(earlier, line_key, old_key, wording) { continue }
       if @reverted.has(key) and (line_key != key or not passed_on.has(key)) { continue }
       text = @lines.get(line_key) else continue
       phrase = catalog.phrases[key]
@@ -748,7 +748,7 @@ pub fn Local.check_no_edit_is_lost(
 
     // If its key leaves the app in this sync, that's listed. After a merge, it may have left
     // before.
-    is_leaving = not heirs.is_empty() or @base_english.has(key) or removed.has(key)
+    is_leaving = not heirs.is_empty() or @synced_english.has(key) or removed.has(key)
     may_go = file.english.has(key)
       or (is_leaving
         and ([key] + heirs).any(each => is_recorded(catalog, each, file.language, text)))

@@ -1,4 +1,5 @@
-// Tells a renamed key from a new or reworded one, and takes its translations along.
+// Tells a renamed key from a new or reworded one, and takes its translations along. Throughout,
+// `english` is what en.json has now, and `synced_english` is what it had at the last sync.
 import ./catalog {
   Catalog, Language, Texts, Translation, agreeing_pools_show_that_links_agree, disagree,
 }
@@ -28,23 +29,23 @@ pub fn parse(pairs: [Text]) -> Renames {
 }
 
 // Adds the renames that en.json shows to the stated ones, unless those name either key.
-pub fn detect(previous: Texts, english: Texts, stated: Renames) -> Renames {
+pub fn detect(synced_english: Texts, english: Texts, stated: Renames) -> Renames {
   claim every key, old_key in stated { result.get(key) == old_key }
   claim every key, _ in result { stated.has(key) or english.has(key) }
   claim every key: Text, old_key: Text {
     is_free = not stated.has(key) and not stated.values().has(old_key)
-    if is_free and is_shown(previous, english, old_key, key) { result.get(key) == old_key }
+    if is_free and is_shown(synced_english, english, old_key, key) { result.get(key) == old_key }
   }
 
   // Nothing else is taken for a rename, so a rewording never is, and there's no guessing.
   claim every key, old_key in result {
     stated.has(key)
-      or (is_shown(previous, english, old_key, key) and not stated.values().has(old_key))
+      or (is_shown(synced_english, english, old_key, key) and not stated.values().has(old_key))
   }
 
   old_keys = Set.of(stated.values())
   var renames = copy stated
-  for key, old_key in shown_renames(previous, english) {
+  for key, old_key in shown_renames(synced_english, english) {
     if not stated.has(key) and not old_keys.has(old_key) { renames[key] = old_key }
   }
 
@@ -53,14 +54,14 @@ pub fn detect(previous: Texts, english: Texts, stated: Renames) -> Renames {
 
 // en.json shows a rename when a key has taken on the exact wording that just one other key has
 // given up. So keys may swap or shift along, and others may have the same English and keep it.
-fn shown_renames(previous: Texts, english: Texts) -> Renames {
-  claim has_all_that_are_shown(previous, english, result)
-  claim every key, old_key in result { is_shown(previous, english, old_key, key) }
+fn shown_renames(synced_english: Texts, english: Texts) -> Renames {
+  claim has_all_that_are_shown(synced_english, english, result)
+  claim every key, old_key in result { is_shown(synced_english, english, old_key, key) }
 
-  given_up = given_up_wordings(previous, english, Renames())
+  given_up = given_up_wordings(synced_english, english, Renames())
   var shown = Renames()
   for key, wording in english {
-    if previous.get(key) == wording { continue }
+    if synced_english.get(key) == wording { continue }
     if given_up.get(wording) is some([only]) { shown[key] = only }
   }
 
@@ -68,62 +69,78 @@ fn shown_renames(previous: Texts, english: Texts) -> Renames {
 }
 
 // Whether this key had the wording and no longer does, and none of `renames` accounts for that.
-spec fn gave_up(previous: Texts, english: Texts, renames: Renames, key: Str, wording: Str) -> Bool {
-  previous.get(key) == wording and english.get(key) != wording and not renames.values().has(key)
-}
-
-// Whether this key gave up the wording, and no other did.
-spec fn is_sole_source(
-  previous: Texts,
+spec fn gave_up(
+  synced_english: Texts,
   english: Texts,
   renames: Renames,
   key: Str,
   wording: Str,
 ) -> Bool {
-  gave_up(previous, english, renames, key, wording) and every other, _ in previous {
-    other == key or not gave_up(previous, english, renames, other, wording)
+  synced_english.get(key) == wording
+    and english.get(key) != wording
+    and not renames.values().has(key)
+}
+
+// Whether this key gave up the wording, and no other did.
+spec fn is_sole_source(
+  synced_english: Texts,
+  english: Texts,
+  renames: Renames,
+  key: Str,
+  wording: Str,
+) -> Bool {
+  gave_up(synced_english, english, renames, key, wording) and every other, _ in synced_english {
+    other == key or not gave_up(synced_english, english, renames, other, wording)
   }
 }
 
 // Whether en.json shows this rename by itself, whatever has been stated.
-pub spec fn is_shown(previous: Texts, english: Texts, old_key: Str, key: Str) -> Bool {
+pub spec fn is_shown(synced_english: Texts, english: Texts, old_key: Str, key: Str) -> Bool {
   opaque
   english.get(key) is some(wording)
-    and previous.get(key) != wording
-    and is_sole_source(previous, english, Renames(), old_key, wording)
+    and synced_english.get(key) != wording
+    and is_sole_source(synced_english, english, Renames(), old_key, wording)
 }
 
-pub spec fn has_all_that_are_shown(previous: Texts, english: Texts, renames: Renames) -> Bool {
+pub spec fn has_all_that_are_shown(
+  synced_english: Texts,
+  english: Texts,
+  renames: Renames,
+) -> Bool {
   every key, _ in english {
-    every old_key, _ in previous {
-      if is_shown(previous, english, old_key, key) { renames.get(key) == old_key }
+    every old_key, _ in synced_english {
+      if is_shown(synced_english, english, old_key, key) { renames.get(key) == old_key }
     }
   }
 }
 
 // Returns the keys that no longer have each wording, apart from those that `renames` accounts for.
-fn given_up_wordings(previous: Texts, english: Texts, renames: Renames) -> Map<Text, List<Text>> {
-  claim every key, wording in previous {
-    if is_sole_source(previous, english, renames, key, wording) {
+fn given_up_wordings(
+  synced_english: Texts,
+  english: Texts,
+  renames: Renames,
+) -> Map<Text, List<Text>> {
+  claim every key, wording in synced_english {
+    if is_sole_source(synced_english, english, renames, key, wording) {
       result.get(wording) is some([only]) and only == key
     }
   }
 
   claim every wording, keys in result {
-    every key in keys { gave_up(previous, english, renames, key, wording) }
+    every key in keys { gave_up(synced_english, english, renames, key, wording) }
   }
 
-  claim every key, wording in previous {
-    if gave_up(previous, english, renames, key, wording) {
+  claim every key, wording in synced_english {
+    if gave_up(synced_english, english, renames, key, wording) {
       result.get(wording) is some(keys) and keys.has(key)
     }
   }
 
   old_keys = Set.of(renames.values())
   var given_up = Map<Text, List<Text>>()
-  for key, wording in previous {
-    invariant every source, text in previous {
-      if is_sole_source(previous, english, renames, source, text) {
+  for key, wording in synced_english {
+    invariant every source, text in synced_english {
+      if is_sole_source(synced_english, english, renames, source, text) {
         if _rest.has(source) {
           not given_up.has(text)
         } else {
@@ -132,8 +149,8 @@ fn given_up_wordings(previous: Texts, english: Texts, renames: Renames) -> Map<T
       }
     }
 
-    invariant every source, text in previous {
-      if not _rest.has(source) and gave_up(previous, english, renames, source, text) {
+    invariant every source, text in synced_english {
+      if not _rest.has(source) and gave_up(synced_english, english, renames, source, text) {
         given_up.get(text) is some(keys) and keys.has(source)
       }
     }
@@ -149,38 +166,41 @@ fn given_up_wordings(previous: Texts, english: Texts, renames: Renames) -> Map<T
 // Whether this key may be an old one that `renames` doesn't account for: it has taken over that
 // key's English, or it's new and that key has left en.json.
 spec fn may_be_renamed(
-  previous: Texts,
+  synced_english: Texts,
   english: Texts,
   renames: Renames,
   key: Str,
   wording: Str,
 ) -> Bool {
-  not renames.has(key) and any old_key, was in previous {
-    gave_up(previous, english, renames, old_key, was)
-      and ((was == wording and previous.get(key) != wording)
-        or (not english.has(old_key) and not previous.has(key)))
+  not renames.has(key) and any old_key, was in synced_english {
+    gave_up(synced_english, english, renames, old_key, was)
+      and ((was == wording and synced_english.get(key) != wording)
+        or (not english.has(old_key) and not synced_english.has(key)))
   }
 }
 
-pub spec fn may_miss_a_rename(previous: Texts, english: Texts, renames: Renames) -> Bool {
-  any key, wording in english { may_be_renamed(previous, english, renames, key, wording) }
+pub spec fn may_miss_a_rename(synced_english: Texts, english: Texts, renames: Renames) -> Bool {
+  any key, wording in english {
+    may_be_renamed(synced_english, english, renames, key, wording)
+  }
 }
 
 // Stops a sync that may have a rename that `renames` lacks. It's all one question, since the
 // --unrelated that answered one part would hide the rest. `agreed` is the English last agreed on.
 pub fn check_for_doubts(
   catalog: Catalog,
-  previous: Texts,
+  synced_english: Texts,
   agreed: Texts,
   english: Texts,
   renames: Renames,
 ) {
-  claim if succeeds { not may_miss_a_rename(previous, english, renames) }
-  claim if succeeds { has_all_that_are_shown(previous, english, renames) }
+  claim if succeeds { not may_miss_a_rename(synced_english, english, renames) }
+  claim if succeeds { has_all_that_are_shown(synced_english, english, renames) }
 
-  overruled = shown_renames(previous, english).filter((key, old_key) => renames.get(key) != old_key)
-  recent = find_doubt(catalog, previous, english, renames)
-  late = find_late_doubt(catalog, previous, agreed, english, renames)
+  overruled =
+    shown_renames(synced_english, english).filter((key, old_key) => renames.get(key) != old_key)
+  recent = find_doubt(catalog, synced_english, english, renames)
+  late = find_late_doubt(catalog, synced_english, agreed, english, renames)
   if overruled.is_empty() and recent is none and late is none { return }
 
   var questions = ask_about_overruled(overruled, renames)
@@ -215,23 +235,23 @@ fn ask_about_doubts(doubts: [Doubt]) -> Text {
 // Looks for what could be a rename that `renames` lacks: a key that was renamed and reworded at
 // once, one of several with the same wording, or one whose new key was added in an earlier sync.
 // A wrong guess would lose a translation or misplace one, so the engineers have to say.
-fn find_doubt(catalog: Catalog, previous: Texts, english: Texts, renames: Renames) -> Doubt? {
-  claim if may_miss_a_rename(previous, english, renames) { result is not none }
+fn find_doubt(catalog: Catalog, synced_english: Texts, english: Texts, renames: Renames) -> Doubt? {
+  claim if may_miss_a_rename(synced_english, english, renames) { result is not none }
 
   // There's no question if `renames` accounts for every key that has lost its English.
   claim if result is not none {
-    any key, wording in previous { gave_up(previous, english, renames, key, wording) }
+    any key, wording in synced_english { gave_up(synced_english, english, renames, key, wording) }
   }
 
-  given_up = given_up_wordings(previous, english, renames)
+  given_up = given_up_wordings(synced_english, english, renames)
   moved = Set.of(renames.values())
-  gone = previous.keys().filter(key => not english.has(key) and not moved.has(key))
+  gone = synced_english.keys().filter(key => not english.has(key) and not moved.has(key))
   prove if gone.first() is some(key) {
-    previous.get(key) is some(was) and gave_up(previous, english, renames, key, was)
+    synced_english.get(key) is some(was) and gave_up(synced_english, english, renames, key, was)
   }
 
-  prove every key, was in previous {
-    if gave_up(previous, english, renames, key, was) and not english.has(key) {
+  prove every key, was in synced_english {
+    if gave_up(synced_english, english, renames, key, was) and not english.has(key) {
       not gone.is_empty()
     }
   }
@@ -239,23 +259,23 @@ fn find_doubt(catalog: Catalog, previous: Texts, english: Texts, renames: Rename
   var old_keys = Set.of(gone), new_keys = List<Text>()
   for key, wording in english {
     invariant new_keys.is_empty()
-      or any from, was in previous { gave_up(previous, english, renames, from, was) }
+      or any from, was in synced_english { gave_up(synced_english, english, renames, from, was) }
 
     invariant every done, text in english {
-      if not _rest.has(done) and may_be_renamed(previous, english, renames, done, text) {
+      if not _rest.has(done) and may_be_renamed(synced_english, english, renames, done, text) {
         not new_keys.is_empty()
       }
     }
 
     if renames.has(key) { continue }
     sources = given_up.get(wording) else []
-    has_arrived = previous.get(key) != wording
+    has_arrived = synced_english.get(key) != wording
     if sources.any(
       from => has_arrived or (not english.has(from) and has_more(catalog, from, key, wording))
     ) {
       old_keys.extend(sources)
       new_keys.push(key)
-    } else if not gone.is_empty() and (not previous.has(key) or moved.has(key)) {
+    } else if not gone.is_empty() and (not synced_english.has(key) or moved.has(key)) {
       new_keys.push(key)
     }
   }
@@ -279,15 +299,15 @@ fn has_more(catalog: Catalog, key: Str, other: Str, wording: Str) -> Bool {
 // count, or every new "Done" would be asked about.
 fn find_late_doubt(
   catalog: Catalog,
-  previous: Texts,
+  synced_english: Texts,
   agreed: Texts,
   english: Texts,
   renames: Renames,
 ) -> Doubt? {
-  familiar = Set.of(previous.values())
+  familiar = Set.of(synced_english.values())
   moved = Set.of(renames.values())
   untranslated = english.filter((key, wording) => {
-    is_new = not renames.has(key) and (not previous.has(key) or moved.has(key))
+    is_new = not renames.has(key) and (not synced_english.has(key) or moved.has(key))
     is_new
       and not familiar.has(wording)
       and not catalog.translated_wordings(key).has(wording)
@@ -298,7 +318,7 @@ fn find_late_doubt(
   var old_keys = Set<Text>(), offered = Set<Text>()
   for key, phrase in catalog.phrases {
     // A key whose removal is in conflict is still current, and still has agreed English.
-    has_left = not previous.has(key) and (phrase.status != :current or agreed.has(key))
+    has_left = not synced_english.has(key) and (phrase.status != :current or agreed.has(key))
     if not has_left or moved.has(key) { continue }
     for wording in catalog.translated_wordings(key) {
       if wanted.has(wording) and english.get(key) != wording {

@@ -38,12 +38,17 @@ pub fn check_for_twins(links: Links, english: Texts) {
 }
 
 // Links the two keys of each rename that keeps its English, unless that would make twins.
-// `previous` is the English of the last sync.
-pub fn link_renames(edit catalog: Catalog, previous: Texts, english: Texts, renamed: Renames) {
+pub fn link_renames(
+  edit catalog: Catalog,
+  synced_english: Texts,
+  english: Texts,
+  renamed: Renames,
+) {
   claim renames.only_renames_link(catalog.links, (old catalog).links, renamed)
   claim if has_no_twins((old catalog).links, english) { has_no_twins(catalog.links, english) }
 
-  plain = renamed.filter((key, old_key) => keeps_english(catalog, previous, english, key, old_key))
+  plain =
+    renamed.filter((key, old_key) => keeps_english(catalog, synced_english, english, key, old_key))
   contested = contested_keys(catalog.links, english, plain)
   for key, old_key in plain {
     // The new key is in en.json, so no key of the old key's link may be.
@@ -85,15 +90,15 @@ fn contested_keys(links: Links, english: Texts, renamed: Renames) -> Set<(Text, 
 // it was made, when only the service or a version still has the old key with that English.
 fn keeps_english(
   catalog: Catalog,
-  previous: Texts,
+  synced_english: Texts,
   english: Texts,
   key: Str,
   old_key: Str,
 ) -> Bool {
   wording = english[key]
-  if previous.get(old_key) is some(was) {
+  if synced_english.get(old_key) is some(was) {
     if was == wording { return true }
-    if english.get(old_key) != was and previous.get(key) != wording { return false }
+    if english.get(old_key) != was and synced_english.get(key) != wording { return false }
   }
 
   catalog.phrases[old_key].english == wording

@@ -59,7 +59,7 @@ fn Checkout.local(self, language: Language, choices: Choices) -> edits.Local {
   edits.Local {
     lines: @lines.get(language) else Texts(),
     pulled: @synced.translations.get(language.name) else Texts(),
-    base_english: @synced.english,
+    synced_english: @synced.english,
     kept: choices.kept.get(language) else Set(),
     reverted: choices.reverted.get(language) else Set(),
   }
@@ -273,12 +273,11 @@ pub fn plan(
   check_service(catalog, checkout.synced)
   check_keys(catalog, checkout, choices)
   sharing.check_for_twins(catalog.links, checkout.english)
-  previous = checkout.synced.english
   renamed = checkout.renames(choices)
   if not choices.unrelated {
     renames.check_for_doubts(
       catalog,
-      previous,
+      checkout.synced.english,
       checkout.synced.agreed_english(),
       checkout.english,
       renamed,
@@ -419,11 +418,11 @@ fn check_edits_are_clear(
   files: [LanguageFile],
   checkout: Checkout,
   choices: Choices,
-  previous: Texts,
+  earlier: Texts,
   renamed: Renames,
 ) {
   unclear = files.flat_map(file => {
-    checkout.local(file.language, choices).unclear_edits(fetched, catalog, file, previous, renamed)
+    checkout.local(file.language, choices).unclear_edits(fetched, catalog, file, earlier, renamed)
   })
 
   if unclear.is_empty() { return }
@@ -440,7 +439,7 @@ fn merge_edits(
   fetched: Catalog,
   checkout: Checkout,
   choices: Choices,
-  previous: Texts,
+  earlier: Texts,
   renamed: Renames,
   reverted: Reverts,
   edit findings: List<Finding>,
@@ -456,7 +455,7 @@ fn merge_edits(
 
   claim if succeeds {
     every file in files {
-      has_only_clear_lines(file, old catalog, checkout, choices, previous, renamed)
+      has_only_clear_lines(file, old catalog, checkout, choices, earlier, renamed)
     }
   }
 
@@ -482,7 +481,7 @@ fn merge_edits(
     prove every key in local.reverted { reverted_lines.has(key) }
     prove every key, text in reverted_lines {
       local.reverts_to(old catalog, file, key, text)
-        and local.is_clear(old catalog, file, previous, renamed, key, text)
+        and local.is_clear(old catalog, file, earlier, renamed, key, text)
     }
 
     pulled[file.language.name] = edits.merge(
@@ -491,14 +490,14 @@ fn merge_edits(
       fetched,
       local,
       reverted_lines,
-      previous,
+      earlier,
       renamed,
       choices.ours,
       edit findings,
     )
     prove local.has_reverted(old catalog, file)
     prove every key, text in file.lines {
-      local.is_clear(old catalog, file, previous, renamed, key, text)
+      local.is_clear(old catalog, file, earlier, renamed, key, text)
     }
 
     local.check_no_edit_is_lost(fetched, catalog, file, renamed, removed)

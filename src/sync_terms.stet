@@ -115,12 +115,12 @@ spec fn has_only_clear_lines(
   catalog: Catalog,
   checkout: Checkout,
   choices: Choices,
-  previous: Texts,
+  earlier: Texts,
   renamed: Renames,
 ) -> Bool {
   opaque
   every key, text in file.lines {
-    checkout.local(file.language, choices).is_clear(catalog, file, previous, renamed, key, text)
+    checkout.local(file.language, choices).is_clear(catalog, file, earlier, renamed, key, text)
   }
 }
 

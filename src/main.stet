@@ -13,6 +13,7 @@ import ./service
 import ./sync { Choices }
 import ./versions
 import ./workspace
+import ./named_lines
 
 // Whatever the command, the only way to write to the service is the one that checks what's retired.
 claim never uses network except [service.Service.fetch, service.Service.submit]
@@ -99,11 +100,11 @@ fn run_sync(options: SyncOptions) -> List<Finding> {
     renames: renames.parse(options.rename),
     unrelated: options.unrelated,
     merged: Set.of(options.merge),
-    kept: edits.parse_named_lines("--keep", options.keep, local.checkout.english),
-    reverted: edits.parse_named_lines("--revert", options.revert, local.checkout.english),
+    kept: named_lines.parse("--keep", options.keep, local.checkout.english),
+    reverted: named_lines.parse("--revert", options.revert, local.checkout.english),
   }
 
-  edits.check_for_overlap(choices.kept, choices.reverted)
+  named_lines.check_for_overlap(choices.kept, choices.reverted)
   (plan, findings) = change_catalog(options.dry_run, (edit catalog, edit found) => {
     sync.plan(edit catalog, local.checkout, choices, edit found)
   })

@@ -1,7 +1,8 @@
 // Works out the earlier translation that --revert takes each of its lines back to.
 import ./catalog { Catalog, Language, Texts }
-import ./edits { NamedLines }
+import ./edits
 import ./failure { Failure }
+import ./named_lines
 
 // The text for each line that --revert names.
 pub type Reverts = Map<Language, Texts>
@@ -26,7 +27,7 @@ pub spec fn are_found(
   reverts: Reverts,
   catalog: Catalog,
   english: Texts,
-  named: NamedLines,
+  named: named_lines.NamedLines,
 ) -> Bool {
   (every language, _ in reverts { named.has(language) }) and every language, keys in named {
     reverts.get(language) is some(lines)
@@ -36,7 +37,7 @@ pub spec fn are_found(
 }
 
 // Stops the sync if any line has nothing to go back to. Each key has to be in `english`.
-pub fn find(catalog: Catalog, english: Texts, named: NamedLines) -> Reverts {
+pub fn find(catalog: Catalog, english: Texts, named: named_lines.NamedLines) -> Reverts {
   claim if succeeds { are_found(result, catalog, english, named) }
 
   var reverts = Reverts(), stuck = List<Text>()

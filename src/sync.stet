@@ -12,6 +12,7 @@ import ./renames { Renames }
 import ./report { Finding, Spot }
 import ./reverts { Reverts }
 import ./sharing
+import ./named_lines
 
 // How things stood at this checkout's last sync. It's saved as synced.json.
 pub data Synced {
@@ -69,10 +70,11 @@ fn Checkout.local(self, language: Language, choices: Choices) -> edits.Local {
 pub data Choices {
   ours: Set<Text> = Set(),
   renames: Renames = Map(),
-  unrelated: Bool = false,  // There are no renames but those that are stated or shown.
+  unrelated: Bool = false,    // There are no renames but those that are stated or shown.
   merged: Set<Text> = Set(),  // New keys whose own translations may mix with their old key's.
-  kept: edits.NamedLines = Map(),  // Lines that are right for the English that en.json has now.
-  reverted: edits.NamedLines = Map(),  // Lines that go back to an earlier approval.
+  // Lines that are right for the English that en.json has now.
+  kept: named_lines.NamedLines = Map(),
+  reverted: named_lines.NamedLines = Map(),  // Lines that go back to an earlier approval.
 }
 
 // Returns the renames since the last sync that are stated, or that en.json shows.

@@ -693,7 +693,7 @@ pub fn Local.unclear_edits(
 }
 
 // Stops the sync if an edit would leave the file without a word. `file` is as the sync leaves it,
-// and `removed` has the keys that the sync lists as removed.
+// and `removed` has the keys that it removes.
 pub fn Local.check_no_edit_is_lost(
   self,
   fetched: Catalog,

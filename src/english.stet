@@ -3,8 +3,18 @@
 import ./catalog { Catalog, Phrase, Texts }
 import ./report { Finding }
 
+pub data Merged {
+  // A key in conflict keeps the English that was agreed before, so that the conflict is listed
+  // until somebody settles it.
+  agreed: Texts,
+  removed: Set<Text>,  // the keys whose removal has gone through in this sync
+}
+
 // What to do about one key of en.json.
 type Step = push | behind | conflict
+
+// What has become of a phrase that en.json doesn't have.
+type Absence = removed | not_ours | conflict
 
 fn step_for(agreed: Text?, ours: Str, theirs: Phrase, is_forced: Bool) -> Step {
   is_current = theirs.status == :current
@@ -61,7 +71,7 @@ pub spec fn has_merged(
 }
 
 // Whether each newly agreed wording is one that en.json and the service both have.
-spec fn only_moves_to_agreement(
+pub spec fn only_moves_to_agreement(
   next_agreed: Texts,
   agreed: Texts,
   english: Texts,
@@ -72,15 +82,14 @@ spec fn only_moves_to_agreement(
   }
 }
 
-// Returns the English that's agreed now. A key in conflict keeps what was agreed before, so that
-// the conflict is listed until somebody settles it. For the keys in `forced`, our wording wins.
+// For the keys in `forced`, our wording wins.
 pub fn merge(
   edit catalog: Catalog,
   agreed: Texts,
   english: Texts,
   forced: Set<Text>,
   edit findings: List<Finding>,
-) -> Texts {
+) -> Merged {
   claim catalog.keeps_translations_of(old catalog)
   claim every key, _ in english { catalog.phrases.has(key) }
   claim every key, phrase in catalog.phrases {
@@ -89,7 +98,7 @@ pub fn merge(
 
   claim keeps_their_changes(catalog, old catalog, agreed, forced)
   claim takes_our_changes(catalog, old catalog, agreed, english)
-  claim only_moves_to_agreement(result, agreed, english, catalog)
+  claim only_moves_to_agreement(result.agreed, agreed, english, catalog)
 
   var next_agreed = copy agreed
   for key, ours in english {
@@ -112,17 +121,18 @@ pub fn merge(
     }
   }
 
+  var removed = Set<Text>()
   for key, edit theirs in catalog.phrases {
     invariant takes_our_changes(catalog, old catalog, agreed, english)
     invariant only_moves_to_agreement(next_agreed, agreed, english, catalog)
 
     if english.has(key) { continue }
-    if merge_absence(edit theirs, key, agreed.get(key), forced.has(key), edit findings) {
-      next_agreed.swap_remove(key)
-    }
+    absence = merge_absence(edit theirs, key, agreed.get(key), forced.has(key), edit findings)
+    if absence != :conflict { next_agreed.swap_remove(key) }
+    if absence == :removed { removed.add(key) }
   }
 
-  next_agreed
+  Merged { agreed: next_agreed, removed }
 }
 
 // Returns false if the phrase is in conflict.
@@ -160,26 +170,27 @@ fn merge_phrase(
   true
 }
 
-// Handles a phrase that en.json doesn't have, and returns false if it's in conflict. Whether it's
-// then retired is up to the supported versions.
+// Handles a phrase that en.json doesn't have. Whether it's then retired is up to the supported
+// versions.
 fn merge_absence(
   edit theirs: Phrase,
   key: Str,
   agreed: Text?,
   is_forced: Bool,
   edit findings: List<Finding>,
-) -> Bool {
+) -> Absence {
   if theirs.status != :current {
-    if agreed is not none { findings.push(:removed(key)) }
+    if agreed is none { return :not_ours }
   } else if is_forced or agreed == theirs.english {
     theirs.status = :legacy
-    findings.push(:removed(key))
   } else if agreed is none {
     findings.push(:added_elsewhere(key))  // It probably belongs to another engineer's branch.
+    return :not_ours
   } else {
     findings.push(:removal_conflict(key, theirs.english))
-    return false
+    return :conflict
   }
 
-  true
+  findings.push(:removed(key))
+  :removed
 }

@@ -23,7 +23,7 @@ pub data Synced {
 
 pub Synced is Json { is_saved = true }
 
-fn Synced.of(english: Texts, agreed: Texts) -> Synced {
+fn Synced.of(english: Texts, agreed: Texts, pulled: Map<Text, Texts>) -> Synced {
   claim identical(result.english, english)
   claim every key: Text { result.agreed(key) == agreed.get(key) }
 
@@ -38,7 +38,7 @@ fn Synced.of(english: Texts, agreed: Texts) -> Synced {
     if agreed.get(key) != english.get(key) { conflicts[key] = agreed.get(key) }
   }
 
-  Synced { english, conflicts }
+  Synced { english, conflicts, translations: pulled }
 }
 
 // Returns the English that this checkout and the service last agreed on.
@@ -288,14 +288,14 @@ pub fn plan(
 
   renames.check_for_mixups(catalog, renamed, choices.merged)
   fetched = copy catalog
-  var synced = merge_english(edit catalog, checkout, renamed, choices.ours, edit findings)
+  merged = merge_english(edit catalog, checkout, renamed, choices.ours, edit findings)
   reverted = reverts.find(catalog, checkout.english, choices.reverted)
   var files = language_files(catalog, checkout.english)
   earlier = checkout.earlier_english(catalog, renamed)
   check_edits_are_clear(fetched, catalog, files, checkout, choices, earlier, renamed)
   spec carried = catalog
   prove every key, old_key in renamed { carried.has_history_of(key, old catalog, old_key) }
-  synced.translations = merge_edits(
+  pulled = merge_edits(
     edit catalog,
     edit files,
     fetched,
@@ -304,6 +304,7 @@ pub fn plan(
     earlier,
     renamed,
     reverted,
+    merged.removed,
     edit findings,
   )
 
@@ -369,7 +370,7 @@ pub fn plan(
     findings.push(:coverage(file.language, file.lines.size, file.english.size))
   }
 
-  Plan { files, version_files, synced }
+  Plan { files, version_files, synced: Synced.of(checkout.english, merged.agreed, pulled) }
 }
 
 fn merge_english(
@@ -378,7 +379,7 @@ fn merge_english(
   renamed: Renames,
   forced: Set<Text>,
   edit findings: List<Finding>,
-) -> Synced {
+) -> english.Merged {
   claim catalog.keeps_translations_of(old catalog)
   claim renames.approves_nothing_new(catalog, old catalog, renamed)
   claim renames.only_copies_or_shares(catalog, old catalog, renamed)
@@ -395,7 +396,13 @@ fn merge_english(
     checkout.english,
     forced,
   )
-  claim result.follows(checkout.synced.agreed_english(), checkout.english, catalog)
+  claim english.only_moves_to_agreement(
+    result.agreed,
+    checkout.synced.agreed_english(),
+    checkout.english,
+    catalog,
+  )
+
   claim every key, old_key in renamed {
     if checkout.english.has(key) { catalog.has_history_of(key, old catalog, old_key) }
   }
@@ -403,7 +410,7 @@ fn merge_english(
   // Linking comes first, since it goes by the English that the service had for each old key.
   sharing.link_renames(edit catalog, checkout.synced.english, checkout.english, renamed)
   agreed = checkout.synced.agreed_english()
-  next_agreed = english.merge(edit catalog, agreed, checkout.english, forced, edit findings)
+  merged = english.merge(edit catalog, agreed, checkout.english, forced, edit findings)
   renames.carry_translations(edit catalog, renamed)
   report_renames(renamed, edit findings)
   spec copied = catalog
@@ -411,7 +418,7 @@ fn merge_english(
   prove renames.only_copies(copied, old catalog, renamed)
   sharing.share(edit catalog, edit findings)
   proof copies_may_be_shared(catalog, copied, old catalog, renamed)
-  Synced.of(checkout.english, next_agreed)
+  merged
 }
 
 fn check_edits_are_clear(
@@ -444,6 +451,7 @@ fn merge_edits(
   earlier: Texts,
   renamed: Renames,
   reverted: Reverts,
+  removed: Set<Text>,
   edit findings: List<Finding>,
 ) -> Map<Text, Texts> {
   proved require are_from_service(files, catalog, checkout.english)
@@ -465,11 +473,6 @@ fn merge_edits(
     every file in files {
       checkout.local(file.language, choices).has_reverted(old catalog, file)
     }
-  }
-
-  var removed = Set<Text>()
-  for finding in findings {
-    if finding is :removed(key) { removed.add(key) }
   }
 
   var pulled = Map<Text, Texts>()

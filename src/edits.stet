@@ -1,5 +1,7 @@
 // Lines that engineers have changed by hand in a language file. Such an edit stays in the file, and
 // goes to the translators as a draft.
+part edits/merge, edits/checks
+
 import ./catalog { Catalog, Language, Phrase, Texts }
 import ./failure { Failure }
 import ./language_file { LanguageFile }
@@ -145,199 +147,6 @@ pub spec fn Local.is_clear(
     and (catalog.records(key, file.language, wording, text)
       or @kept.has(key)
       or @wrote_for(file.english, earlier, key, renamed.get(key) else key, text))
-}
-
-// Puts the engineers' edits into a file of the service's translations, and returns the lines to
-// record as pulled. `earlier` is from Checkout.earlier_english, and `fetched` is the catalog from
-// before renames mixed their keys' histories. For the keys in `forced`, an edit isn't in conflict
-// with what the service has now. Nor is a reverted line, which is the answer to that.
-pub fn merge(
-  edit catalog: Catalog,
-  edit file: LanguageFile,
-  fetched: Catalog,
-  local: Local,
-  reverted_lines: Texts,
-  earlier: Texts,
-  renamed: Renames,
-  forced: Set<Text>,
-  edit findings: List<Finding>,
-) -> Texts {
-  claim catalog.only_adds_drafts_to(old catalog)
-  claim file.language == (old file).language and identical(file.english, (old file).english)
-  claim every key, _ in (old file).lines { file.lines.has(key) }
-
-  // Only an edit replaces the service's line, and the translators get it too.
-  claim every key, text in file.lines {
-    (old file).lines.get(key) == text
-      or local.has_edit(old catalog, old file, renamed, key, text)
-      or local.moved(fetched, old file, renamed, key, text)
-      or (local.wrote(file.english, key, renamed, text)
-        and (local.kept.has(key)
-          or local.is_unsent(fetched, old file, key, renamed.get(key) else key, text)))
-      or reverted_lines.get(key) == text
-  }
-
-  claim if succeeds {
-    every key, text in reverted_lines { not file.english.has(key) or file.lines.get(key) == text }
-  }
-
-  claim if succeeds {
-    every key, text in file.lines {
-      (old file).lines.get(key) == text
-        or (file.english.get(key) is some(wording)
-          and catalog.awaits_review(key, file.language, wording, text))
-    }
-  }
-
-  claim every key, text in file.lines {
-    (old file).lines.get(key) == text
-      or local.is_clear(old catalog, old file, earlier, renamed, key, text)
-      or reverted_lines.get(key) == text
-  }
-
-  claim every other: Language {
-    other == file.language or catalog.adds_nothing_in(old catalog, other)
-  }
-
-  // Only --revert overwrites an edit that's known to be for this phrase and this English.
-  claim if succeeds {
-    every key, text in local.lines {
-      if local.has_edit(old catalog, old file, renamed, key, text)
-          and local.is_clear(old catalog, old file, earlier, renamed, key, text)
-          and not local.was_sent_for_other(fetched, old file, renamed, key, text)
-          and not reverted_lines.has(key) {
-        file.lines.get(key) == text
-      }
-    }
-  }
-
-  // The same goes for a line that they've said to keep, whatever the service has it for.
-  claim if succeeds {
-    every key, text in local.lines {
-      if local.kept.has(key)
-          and file.english.has(key)
-          and not renamed.has(key)
-          and not reverted_lines.has(key) {
-        file.lines.get(key) == text
-      }
-    }
-  }
-
-  // The next sync won't take an edit for a line that was pulled, and so replace it.
-  claim if succeeds {
-    every key, text in file.lines { (old file).lines.get(key) == text or result.get(key) != text }
-  }
-
-  kept_lines = local.kept_lines(catalog, file, earlier, renamed)
-  accepted = copy file.lines
-  var next_pulled = copy accepted
-  wordings = copy file.english
-  for key, wording in wordings {
-    invariant file.language == (old file).language and identical(file.english, (old file).english)
-    invariant every other, _ in file.english {
-      if _rest.has(other) {
-        file.lines.get(other) == accepted.get(other)
-          and identical(catalog.phrases.get(other), (old catalog).phrases.get(other))
-      }
-    }
-
-    invariant every done, text in file.lines {
-      accepted.get(done) == text
-        or local.has_edit(old catalog, old file, renamed, done, text)
-        or local.moved(fetched, old file, renamed, done, text)
-        or (local.wrote(file.english, done, renamed, text)
-          and (local.kept.has(done)
-            or local.is_unsent(fetched, old file, done, renamed.get(done) else done, text)))
-        or reverted_lines.get(done) == text
-    }
-
-    invariant every done, text in reverted_lines {
-      _rest.has(done) or not file.english.has(done) or file.lines.get(done) == text
-    }
-
-    invariant every done, text in file.lines {
-      accepted.get(done) == text
-        or (file.english.get(done) is some(english)
-          and catalog.awaits_review(done, file.language, english, text))
-    }
-
-    invariant every done, text in file.lines {
-      accepted.get(done) == text
-        or local.is_clear(old catalog, old file, earlier, renamed, done, text)
-        or reverted_lines.get(done) == text
-    }
-
-    invariant every other: Language {
-      other == file.language or catalog.adds_nothing_in(old catalog, other)
-    }
-
-    invariant every done, text in local.lines {
-      if not _rest.has(done)
-          and local.has_edit(old catalog, old file, renamed, done, text)
-          and local.is_clear(old catalog, old file, earlier, renamed, done, text)
-          and not local.was_sent_for_other(fetched, old file, renamed, done, text)
-          and not reverted_lines.has(done) {
-        file.lines.get(done) == text
-      }
-    }
-
-    invariant every done, text in local.lines {
-      if not _rest.has(done)
-          and local.kept.has(done)
-          and file.english.has(done)
-          and not renamed.has(done)
-          and not reverted_lines.has(done) {
-        file.lines.get(done) == text
-      }
-    }
-
-    invariant every done, text in file.lines {
-      accepted.get(done) == text or next_pulled.get(done) != text
-    }
-
-    invariant every other, _ in file.english {
-      if _rest.has(other) { next_pulled.get(other) == accepted.get(other) }
-    }
-
-    spot = Spot { language: file.language, key }
-    old_key = renamed.get(key) else key
-    edit phrase = catalog.phrases[key]
-    named_line = reverted_lines.get(key) else kept_lines.get(key)
-    chosen = named_line else local.edited_line(fetched, phrase, file, earlier, key, old_key)
-    for text in local.stale_lines(fetched, phrase, file, key, old_key) {
-      if (chosen else accepted.get(key)) != text { findings.push(:stale_edit(spot, text)) }
-    }
-
-    ours = chosen else continue
-
-    // A sync that's run again finds what it reverted under the old key, and mustn't pass that on.
-    has_other_line = local.lines.get(key) is some(own) and own != ours
-    if named_line is none and has_other_line and reverted_lines.get(old_key) == ours { continue }
-
-    if not file.put(key, ours) {
-      fail Failure.bad_input("{spot.language.name}.json: {key}: {report.misfit(wording, ours)}")
-    }
-
-    phrase.propose(spot.language, wording, ours, catalog.revision)
-    is_reverted = reverted_lines.has(key)
-    if is_reverted { findings.push(:reverted(spot, ours)) }
-    theirs = accepted.get(key)
-    is_settled = is_reverted or forced.has(key)
-    if theirs is some(text) and not local.had(key, old_key, text) and not is_settled {
-      findings.push(:translation_conflict(spot, ours, text))
-
-      // What was pulled before is kept, so that the conflict is listed until somebody settles it.
-      // But if that's our line, by --keep, the next sync would take it for one that was pulled.
-      next_pulled.swap_remove(key)
-      if (local.pulled.get(old_key) else local.pulled.get(key)) is some(was) and was != ours {
-        next_pulled[key] = was
-      }
-    } else {
-      findings.push(:awaits_approval(spot))
-    }
-  }
-
-  next_pulled
 }
 
 // Whether the last sync got this text from the service, under either of the phrase's keys.
@@ -626,134 +435,6 @@ spec fn Local.is_kept_elsewhere(self, renamed: Renames, key: Str) -> Bool {
 spec fn Local.is_replaced(self, renamed: Renames, key: Str) -> Bool {
   @reverted.has(key)
     and every new_key, old_key in renamed { old_key != key or @reverted.has(new_key) }
-}
-
-// Names each new edit whose English has changed since the last sync, apart from those that --keep
-// answers for or --revert replaces. The files can't say whether it was written before that change
-// or after it.
-pub fn Local.unclear_edits(
-  self,
-  fetched: Catalog,
-  catalog: Catalog,
-  file: LanguageFile,
-  earlier: Texts,
-  renamed: Renames,
-) -> List<Text> {
-  // There's a question if `merge` wouldn't keep an edit, unless --keep has its phrase's new key,
-  // or --revert replaces it and it can't be for any phrase that isn't reverted.
-  claim if result.is_empty() {
-    every key, text in @lines {
-      if @has_edit(catalog, file, renamed, key, text) {
-        @is_clear(catalog, file, earlier, renamed, key, text)
-          or @is_kept_elsewhere(renamed, key)
-          or @is_replaced(renamed, key)
-      }
-    }
-  }
-
-  // If a kept line is under an old key, it isn't for the phrase that has that key now.
-  var taken = Set<Text>()
-  for key, text in @kept_lines(catalog, file, earlier, renamed) {
-    invariant every old_key in taken { @is_kept_elsewhere(renamed, old_key) }
-
-    if renamed.get(key) is some(old_key) and @lines.get(old_key) == text { taken.add(old_key) }
-  }
-
-  // The line under such a key may be for a phrase that --revert doesn't name.
-  passed_on = Set.of(renamed.filter((key, _) => not @reverted.has(key)).values())
-  var unclear = List<Text>()
-  for key, wording in file.english {
-    invariant if unclear.is_empty() {
-      every done, text in @lines {
-        if not _rest.has(done) and @has_edit(catalog, file, renamed, done, text) {
-          @is_clear(catalog, file, earlier, renamed, done, text)
-            or taken.has(done)
-            or @is_replaced(renamed, done)
-        }
-      }
-    }
-
-    if @kept.has(key) { continue }
-    old_key = renamed.get(key) else key
-    for line_key in [key, old_key] {
-      if taken.has(line_key) or not is_reworded(earlier, line_key, old_key, wording) { continue }
-      if @reverted.has(key) and (line_key != key or not passed_on.has(key)) { continue }
-      text = @lines.get(line_key) else continue
-      phrase = catalog.phrases[key]
-      if not @is_pulled(fetched, phrase, file, key, old_key, text)
-          and is_new_edit(phrase, file, key, line_key, text) {
-        name = if line_key == key { "{key}" } else { "{old_key} -> {key}" }
-        unclear.push("{name} ({file.language.name})")
-        break
-      }
-    }
-  }
-
-  unclear
-}
-
-// Stops the sync if an edit would leave the file without a word. `file` is as the sync leaves it,
-// and `removed` has the keys that it removes.
-pub fn Local.check_no_edit_is_lost(
-  self,
-  fetched: Catalog,
-  catalog: Catalog,
-  file: LanguageFile,
-  renamed: Renames,
-  removed: Set<Text>,
-) {
-  new_keys = renamed.keys().group_by(key => renamed[key])
-  var lost = List<Text>()
-  for key, text in @lines {
-    if @pulled.get(key) == text or file.lines.get(key) == text { continue }
-    heirs = new_keys.get(key) else []
-    if heirs.any(heir => @reverted.has(heir) or file.lines.get(heir) == text) { continue }
-
-    // If its key leaves the app in this sync, that's listed. After a merge, it may have left
-    // before.
-    is_leaving = not heirs.is_empty() or @synced_english.has(key) or removed.has(key)
-    may_go = file.english.has(key)
-      or (is_leaving
-        and ([key] + heirs).any(each => is_recorded(catalog, each, file.language, text)))
-      or has_served_its_purpose(catalog, file, key, text)
-    if not may_go or heirs.any(heir => @is_displaced(fetched, catalog, file, heir, key, text)) {
-      lost.push(key)
-    }
-  }
-
-  if lost.is_empty() { return }
-  fail Failure.bad_input(
-    "{file.language.name}.json has edits for [{lost.join(", ")}], which en.json doesn't have, "
-      + "or has for another phrase. Move each line to its phrase's key, or delete it"
-  )
-}
-
-// Whether translators have accepted an edit that was sent, or a linked key has it in the file.
-fn has_served_its_purpose(catalog: Catalog, file: LanguageFile, key: Str, text: Str) -> Bool {
-  phrase = catalog.phrases.get(key) else return false
-  phrase.has_text(file.language, text)
-    and (phrase.accepted(file.language, phrase.english) == text
-      or catalog.links.keys_with(key, phrase.english).any(other => file.lines.get(other) == text))
-}
-
-// Whether the old key's line is an edit that would have followed the rename, but for the new key's.
-// --keep chooses between the two. If translators have just approved it, the conflict is listed.
-fn Local.is_displaced(
-  self,
-  fetched: Catalog,
-  catalog: Catalog,
-  file: LanguageFile,
-  key: Str,
-  old_key: Str,
-  text: Str,
-) -> Bool {
-  phrase = catalog.phrases[key]
-  wording = file.english[key]
-  is_copy = file.english.get(old_key) == wording
-  is_theirs = phrase.accepted(file.language, wording) == text and not @had(key, old_key, text)
-  not (is_copy or is_theirs or @kept.has(key))
-    and phrase.has_text_for(file.language, wording, text)
-    and not @is_pulled(fetched, phrase, file, key, old_key, text)
 }
 
 fn is_recorded(catalog: Catalog, key: Str, language: Language, text: Str) -> Bool {

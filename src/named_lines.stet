@@ -1,24 +1,23 @@
 // The lines that --keep and --revert name.
-import ./catalog
-import ./failure
+import ./catalog { Language, Texts }
+import ./failure { Failure }
 
 // The keys that an option names in each language.
-pub type NamedLines = Map<catalog.Language, Set<Text>>
+pub type NamedLines = Map<Language, Set<Text>>
 
 // Reads the values of --keep or --revert, which are each LANGUAGES:KEY.
-pub fn parse(option: Str, values: [Text], english: catalog.Texts) -> NamedLines {
+pub fn parse(option: Str, values: [Text], english: Texts) -> NamedLines {
   var named = NamedLines()
   for value in values {
     (names, some(key)) =
-      value.cut(':') else fail failure.Failure.bad_input("{option} {value}: expected LANGUAGES:KEY")
+      value.cut(':') else fail Failure.bad_input("{option} {value}: expected LANGUAGES:KEY")
     if not english.has(key) {
-      fail failure.Failure.bad_input("{option} {value}: en.json doesn't have that key")
+      fail Failure.bad_input("{option} {value}: en.json doesn't have that key")
     }
 
     for name in names.split(',') {
-      language = catalog.Language.from_name(name) else fail failure.Failure.bad_input(
-        "{option} {value}: each language has to be ha, ig or yo"
-      )
+      language = Language.from_name(name)
+        else fail Failure.bad_input("{option} {value}: each language has to be ha, ig or yo")
       named.get_or_insert(language, Set()).add(key)
     }
   }
@@ -34,7 +33,7 @@ pub fn check_for_overlap(kept: NamedLines, reverted: NamedLines) {
   for language, keys in reverted {
     for key in keys {
       if kept.get(language) is some(others) and others.has(key) {
-        fail failure.Failure.bad_input("--keep and --revert both name {key} ({language.name})")
+        fail Failure.bad_input("--keep and --revert both name {key} ({language.name})")
       }
     }
   }

@@ -1,8 +1,7 @@
 // Works out the earlier translation that --revert takes each of its lines back to.
 import ./catalog { Catalog, Language, Texts }
-import ./edits
 import ./failure { Failure }
-import ./named_lines
+import ./named_lines { NamedLines }
 
 // The text for each line that --revert names.
 pub type Reverts = Map<Language, Texts>
@@ -27,7 +26,7 @@ pub spec fn are_found(
   reverts: Reverts,
   catalog: Catalog,
   english: Texts,
-  named: named_lines.NamedLines,
+  named: NamedLines,
 ) -> Bool {
   (every language, _ in reverts { named.has(language) }) and every language, keys in named {
     reverts.get(language) is some(lines)
@@ -37,7 +36,7 @@ pub spec fn are_found(
 }
 
 // Stops the sync if any line has nothing to go back to. Each key has to be in `english`.
-pub fn find(catalog: Catalog, english: Texts, named: named_lines.NamedLines) -> Reverts {
+pub fn find(catalog: Catalog, english: Texts, named: NamedLines) -> Reverts {
   claim if succeeds { are_found(result, catalog, english, named) }
 
   var reverts = Reverts(), stuck = List<Text>()

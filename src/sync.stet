@@ -12,7 +12,7 @@ import ./renames { Renames }
 import ./report { Finding, Spot }
 import ./reverts { Reverts }
 import ./sharing
-import ./named_lines
+import ./named_lines { NamedLines }
 
 // How things stood at this checkout's last sync. It's saved as synced.json.
 pub data Synced {
@@ -73,8 +73,8 @@ pub data Choices {
   unrelated: Bool = false,    // There are no renames but those that are stated or shown.
   merged: Set<Text> = Set(),  // New keys whose own translations may mix with their old key's.
   // Lines that are right for the English that en.json has now.
-  kept: named_lines.NamedLines = Map(),
-  reverted: named_lines.NamedLines = Map(),  // Lines that go back to an earlier approval.
+  kept: NamedLines = Map(),
+  reverted: NamedLines = Map(),  // Lines that go back to an earlier approval.
 }
 
 // Returns the renames since the last sync that are stated, or that en.json shows.

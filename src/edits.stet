@@ -6,6 +6,7 @@ import ./catalog { Catalog, Language, Phrase, Texts }
 import ./failure { Failure }
 import ./language_file { LanguageFile }
 import ./renames { Renames }
+import ./reverts { Reverts }
 import ./report { Finding, Spot }
 
 // A language file as the engineers left it.
@@ -14,7 +15,20 @@ pub data Local {
   pulled: Texts,  // the service's lines at the last sync, which show which side has changed one
   synced_english: Texts,  // what en.json had then
   kept: Set<Text>,  // the keys that --keep names
-  reverted: Set<Text>,  // the keys that --revert names
+}
+
+// What the sync has worked out before it comes to the edits. It's the same for every language.
+pub data Context {
+  fetched: Catalog,  // the catalog from before renames mixed their keys' histories
+  renamed: Renames,
+  departed_english: Texts,  // the service's English for each old key that left in an earlier sync
+  removed: Set<Text>,       // the keys that this sync removes
+  forced: Set<Text>,        // the keys that --ours names
+  reverted: Reverts,
+}
+
+pub fn Context.reverted_line(self, language: Language, key: Str) -> Str? {
+  (try @reverted.get(language)).get(key)
 }
 
 // Whether the last sync got this text from the service, under either of the phrase's keys.
@@ -95,22 +109,19 @@ fn Local.is_left_over(
 
 // Returns the line that --keep means for each of its keys, unless there's none or it's the
 // service's.
-fn Local.kept_lines(
-  self,
-  catalog: Catalog,
-  file: LanguageFile,
-  earlier: Texts,
-  renamed: Renames,
-) -> Texts {
+fn Local.kept_lines(self, context: Context, catalog: Catalog, file: LanguageFile) -> Texts {
   claim every key, text in result {
-    @kept.has(key) and @wrote(file.english, key, renamed, text) and file.lines.get(key) != text
+    @kept.has(key)
+      and @wrote(file.english, key, context.renamed, text)
+      and file.lines.get(key) != text
   }
 
   // The key's own line is only passed over for being another phrase's.
   claim every key, text in @lines {
     if @kept.has(key)
         and file.english.get(key) is some(wording)
-        and not (renamed.has(key) and catalog.is_outdated(key, file.language, wording, text)) {
+        and not (context.renamed.has(key)
+          and catalog.is_outdated(key, file.language, wording, text)) {
       result.get(key) == if file.lines.get(key) == text { none } else { text }
     }
   }
@@ -121,15 +132,16 @@ fn Local.kept_lines(
       if @kept.has(done)
           and not _rest.has(done)
           and file.english.get(done) is some(wording)
-          and not (renamed.has(done) and catalog.is_outdated(done, file.language, wording, text)) {
+          and not (context.renamed.has(done)
+            and catalog.is_outdated(done, file.language, wording, text)) {
         kept.get(done) == if file.lines.get(done) == text { none } else { text }
       }
     }
 
     invariant every done, _ in kept { not _rest.has(done) }
 
-    old_key = renamed.get(key) else key
-    text = @line_to_keep(catalog, file, earlier, key, old_key) else continue
+    old_key = context.renamed.get(key) else key
+    text = @line_to_keep(context, catalog, file, key, old_key) else continue
     if file.lines.get(key) != text { kept[key] = text }
   }
 
@@ -140,9 +152,9 @@ fn Local.kept_lines(
 // old key may be another's now, so the line under either may belong to that phrase.
 fn Local.line_to_keep(
   self,
+  context: Context,
   catalog: Catalog,
   file: LanguageFile,
-  earlier: Texts,
   key: Str,
   old_key: Str,
 ) -> Text? {
@@ -153,29 +165,45 @@ fn Local.line_to_keep(
 
   own = @lines.get(key)
   inherited = @lines.get(old_key) else return own
-  if is_only_for(catalog, file.language, old_key, inherited, file.english, earlier) { return own }
+  if is_only_for(
+    catalog,
+    file.language,
+    old_key,
+    inherited,
+    file.english.get(old_key),
+    @old_wording(context, old_key),
+  ) {
+    return own
+  }
+
   if own is some(text)
-      and not is_only_for(catalog, file.language, key, text, earlier, file.english) {
+      and not is_only_for(
+        catalog,
+        file.language,
+        key,
+        text,
+        @synced_english.get(key),
+        file.english.get(key),
+      ) {
     return text
   }
 
   inherited
 }
 
-// Whether the service has this text for the key's wording in `english`, and not for that in
-// `other`.
+// Whether the service has this text for one English of the key, and not for the other.
 fn is_only_for(
   catalog: Catalog,
   language: Language,
   key: Str,
   text: Str,
-  english: Texts,
-  other: Texts,
+  english: Str?,
+  other: Str?,
 ) -> Bool {
   phrase = catalog.phrases.get(key) else return false
-  english.get(key) is some(wording)
+  english is some(wording)
     and phrase.has_text_for(language, wording, text)
-    and not (other.get(key) is some(rival) and phrase.has_text_for(language, rival, text))
+    and not (other is some(rival) and phrase.has_text_for(language, rival, text))
 }
 
 // Returns the engineers' lines, under either of the phrase's keys, that were for other wording.
@@ -211,52 +239,54 @@ fn Local.stale_lines(
 // Returns the engineers' own translation of a phrase, if it isn't the service's.
 fn Local.edited_line(
   self,
-  fetched: Catalog,
+  context: Context,
   phrase: Phrase,
   file: LanguageFile,
-  earlier: Texts,
   key: Str,
   old_key: Str,
 ) -> Text? {
+  proved require old_key == (context.renamed.get(key) else key)
   claim if result is some(text) {
-    @is_edit(phrase, file, earlier, key, old_key, text)
+    @is_edit(context, phrase, file, key, text)
       or (file.english.get(key) is some(wording)
         and @lines.get(key) == text
         and @pulled.get(old_key) != text
         and old_key != key
         and phrase.has_text_for(file.language, wording, text)
-        and fetched.has_draft(old_key, file.language, wording, text))
-      or (@is_unsent(fetched, file, key, old_key, text)
+        and context.fetched.has_draft(old_key, file.language, wording, text))
+      or (@is_unsent(context.fetched, file, key, old_key, text)
         and @has_changed(file.english, key, old_key, text)
-        and @wrote_for(file.english, earlier, key, old_key, text))
+        and @wrote_for_phrase(context, file, key, text))
   }
 
-  claim if @lines.get(key) is some(text) and @is_edit(phrase, file, earlier, key, old_key, text) {
-    result == text or (old_key != key and @is_left_over(fetched, phrase, file, key, text))
+  claim if @lines.get(key) is some(text) and @is_edit(context, phrase, file, key, text) {
+    result == text or (old_key != key and @is_left_over(context.fetched, phrase, file, key, text))
   }
 
   // The line under the new key comes first, unless it's left from another phrase that had the key.
   wording = file.english[key]
-  is_left_over = @lines.get(key) is some(own) and @is_left_over(fetched, phrase, file, key, own)
+  is_left_over =
+    @lines.get(key) is some(own) and @is_left_over(context.fetched, phrase, file, key, own)
   for line_key in if is_left_over { [old_key, key] } else { [key, old_key] } {
     text = @lines.get(line_key) else continue
-    if @is_pulled(fetched, phrase, file, key, old_key, text) { continue }
+    if @is_pulled(context.fetched, phrase, file, key, old_key, text) { continue }
     if file.lines.get(key) == text {
       // The key's own edit doesn't give way to the old key's, though it's now the service's line.
       // Nor does a copy's line, which a sync that was cut short may have saved.
       is_copy = file.english.get(old_key) == wording
-      if line_key == key and (is_copy or earlier.get(key) == wording) { return none }
+      if line_key == key and (is_copy or @synced_english.get(key) == wording) { return none }
       continue
     }
 
     if phrase.has_text_for(file.language, wording, text) { return text }
 
-    is_clear = @kept.has(key) or not is_reworded(earlier, line_key, old_key, wording)
+    is_clear = @kept.has(key) or not @is_reworded(context, line_key, old_key, wording)
     if is_clear and is_new_edit(phrase, file, key, line_key, text) { return text }
 
     // What the other key had for other English doesn't make a new line stale.
-    is_plain = earlier.get(line_key) == wording and earlier.get(old_key) == wording
-    is_unsent = not is_recorded(fetched, line_key, file.language, text)
+    is_plain = @old_wording(context, old_key) == wording
+      and (line_key == old_key or @synced_english.get(key) == wording)
+    is_unsent = not is_recorded(context.fetched, line_key, file.language, text)
     if is_plain and is_unsent and belongs_to(file, key, line_key) { return text }
   }
 
@@ -275,8 +305,14 @@ fn is_new_edit(phrase: Phrase, file: LanguageFile, key: Str, line_key: Str, text
 
 // Whether the line under `line_key` stood for other wording at the last sync. If that key is new,
 // the line may have been moved there from the old key.
-fn is_reworded(earlier: Texts, line_key: Str, old_key: Str, wording: Str) -> Bool {
-  (earlier.get(line_key) else earlier.get(old_key)) is some(was) and was != wording
+fn Local.is_reworded(self, context: Context, line_key: Str, old_key: Str, wording: Str) -> Bool {
+  (@synced_english.get(line_key) else @old_wording(context, old_key)) is some(was)
+    and was != wording
+}
+
+// Returns the English that a phrase had under its old key.
+fn Local.old_wording(self, context: Context, old_key: Str) -> Str? {
+  @synced_english.get(old_key) else context.departed_english.get(old_key)
 }
 
 fn is_recorded(catalog: Catalog, key: Str, language: Language, text: Str) -> Bool {

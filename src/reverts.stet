@@ -1,6 +1,7 @@
 // Works out the earlier translation that --revert takes each of its lines back to.
 import ./catalog { Catalog, Language, Texts }
 import ./failure { Failure }
+import ./language_file { LanguageFile }
 import ./named_lines { NamedLines }
 
 // The text for each line that --revert names.
@@ -32,6 +33,32 @@ pub spec fn are_found(
     reverts.get(language) is some(lines)
       and has_only_ways_back(lines, catalog, language, english, keys)
       and every key in keys { lines.has(key) }
+  }
+}
+
+// Whether --revert names the key in this file, and this is the text that it goes back to.
+pub spec fn is_way_back(
+  named: NamedLines,
+  catalog: Catalog,
+  file: LanguageFile,
+  key: Str,
+  text: Str,
+) -> Bool {
+  named.get(file.language) is some(keys)
+    and keys.has(key)
+    and file.english.get(key) is some(wording)
+    and catalog.goes_back_to(key, file.language, wording, text)
+    and catalog.has_approved_for_english(key, file.language, wording, text)
+}
+
+// Whether the file has the earlier text for each key that --revert names.
+pub spec fn are_made(named: NamedLines, catalog: Catalog, file: LanguageFile) -> Bool {
+  if named.get(file.language) is some(keys) {
+    every key in keys {
+      file.lines.get(key) is some(text) and is_way_back(named, catalog, file, key, text)
+    }
+  } else {
+    true
   }
 }
 

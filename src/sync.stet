@@ -10,7 +10,7 @@ import ./language_file { LanguageFile }
 import ./links { Links }
 import ./renames { Renames }
 import ./report { Finding, Spot }
-import ./reverts { Reverts }
+import ./reverts
 import ./sharing
 import ./named_lines { NamedLines }
 
@@ -62,7 +62,6 @@ fn Checkout.local(self, language: Language, choices: Choices) -> edits.Local {
     pulled: @synced.translations.get(language.name) else Texts(),
     synced_english: @synced.english,
     kept: choices.kept.get(language) else Set(),
-    reverted: choices.reverted.get(language) else Set(),
   }
 }
 
@@ -82,22 +81,21 @@ pub fn Checkout.renames(self, choices: Choices) -> Renames {
   renames.detect(@synced.english, @english, choices.renames)
 }
 
-// Returns the English of the last sync. An old key that had left the app by then has the service's.
-fn Checkout.earlier_english(self, catalog: Catalog, renamed: Renames) -> Texts {
-  claim every key, wording in @synced.english { result.get(key) == wording }
-  claim every key, _ in @english { result.get(key) == @synced.english.get(key) }
+// Returns the service's English for each old key that had left the app by the last sync.
+fn Checkout.departed_english(self, catalog: Catalog, renamed: Renames) -> Texts {
+  claim every key, _ in result { not @synced.english.has(key) and not @english.has(key) }
 
-  var earlier = copy @synced.english
+  var departed = Texts()
   is_first_sync = @synced == Synced {}
-  if is_first_sync { return earlier }
+  if is_first_sync { return departed }
 
   for _, old_key in renamed {
-    if not earlier.has(old_key) and not @english.has(old_key) {
-      earlier[old_key] = catalog.phrases[old_key].english
+    if not @synced.english.has(old_key) and not @english.has(old_key) {
+      departed[old_key] = catalog.phrases[old_key].english
     }
   }
 
-  earlier
+  departed
 }
 
 // What to write to the folder, once the service has taken the changes to the catalog.
@@ -203,9 +201,7 @@ pub fn plan(
 
   // A reverted line is the approval before the accepted one, in the catalog as the sync leaves it.
   claim if succeeds {
-    every file in result.files {
-      checkout.local(file.language, choices).has_reverted(catalog, file)
-    }
+    every file in result.files { reverts.are_made(choices.reverted, catalog, file) }
   }
 
   // Each supported version has its files too, with just what's accepted for the English it shipped.
@@ -289,28 +285,24 @@ pub fn plan(
   renames.check_for_mixups(catalog, renamed, choices.merged)
   fetched = copy catalog
   merged = merge_english(edit catalog, checkout, renamed, choices.ours, edit findings)
-  reverted = reverts.find(catalog, checkout.english, choices.reverted)
-  var files = language_files(catalog, checkout.english)
-  earlier = checkout.earlier_english(catalog, renamed)
-  check_edits_are_clear(fetched, catalog, files, checkout, choices, earlier, renamed)
-  spec carried = catalog
-  prove every key, old_key in renamed { carried.has_history_of(key, old catalog, old_key) }
-  pulled = merge_edits(
-    edit catalog,
-    edit files,
+  context = edits.Context {
     fetched,
-    checkout,
-    choices,
-    earlier,
     renamed,
-    reverted,
-    merged.removed,
-    edit findings,
-  )
+    departed_english: checkout.departed_english(catalog, renamed),
+    removed: merged.removed,
+    forced: choices.ours,
+    reverted: reverts.find(catalog, checkout.english, choices.reverted),
+  }
+
+  var files = language_files(catalog, checkout.english)
+  check_edits_are_clear(catalog, files, checkout, choices, context)
+  spec carried = catalog
+  prove every key, old_key in context.renamed { carried.has_history_of(key, old catalog, old_key) }
+  pulled = merge_edits(edit catalog, edit files, checkout, choices, context, edit findings)
 
   proof sharing.drafts_leave_keys_in_step(catalog, carried)
-  prove renames.approves_nothing_new(catalog, old catalog, renamed)
-  prove every key, old_key in renamed {
+  prove renames.approves_nothing_new(catalog, old catalog, context.renamed)
+  prove every key, old_key in context.renamed {
     checkout.english.get(key) is some(wording) and every file in files {
       if (old catalog).accepted(old_key, file.language, wording) is not none { file.lines.has(key) }
     }
@@ -318,8 +310,15 @@ pub fn plan(
 
   prove every file in files {
     file.covers(catalog)
-      and has_only_accepted_or_edited(file, catalog, old catalog, checkout, choices, renamed)
-      and checkout.local(file.language, choices).has_reverted(catalog, file)
+      and has_only_accepted_or_edited(
+        file,
+        catalog,
+        old catalog,
+        checkout,
+        choices,
+        context.renamed,
+      )
+      and reverts.are_made(choices.reverted, catalog, file)
   } by {
     prove every key, wording in file.english {
       catalog.accepted(key, file.language, wording) == carried.accepted(key, file.language, wording)
@@ -332,37 +331,39 @@ pub fn plan(
     }
   }
 
-  prove every key, old_key in renamed {
-    choices.merged.has(key) or renames.only_revises(catalog, old catalog, renamed, key, old_key)
+  prove every key, old_key in context.renamed {
+    choices.merged.has(key)
+      or renames.only_revises(catalog, old catalog, context.renamed, key, old_key)
   } by {
-    renames.unmixed_keys_only_revise(catalog, old catalog, renamed, key, old_key)
+    renames.unmixed_keys_only_revise(catalog, old catalog, context.renamed, key, old_key)
   }
 
   prove every file in files {
-    carries_nothing_over(file, old catalog, catalog.links, checkout, choices, renamed)
+    carries_nothing_over(file, old catalog, catalog.links, checkout, choices, context.renamed)
   } by {
-    clear_lines_are_not_carried_over(
-      file,
-      carried,
-      old catalog,
-      checkout,
-      choices,
-      earlier,
-      renamed,
-    )
+    clear_lines_are_not_carried_over(file, carried, old catalog, checkout, choices, context)
   }
 
   version_files = files_of_versions(catalog)
   prove every file in files {
-    has_only_approved_or_edited(file, old catalog, catalog.links, checkout, choices, renamed)
+    has_only_approved_or_edited(
+      file,
+      old catalog,
+      catalog.links,
+      checkout,
+      choices,
+      context.renamed,
+    )
   } by {
-    accepted_lines_were_approved(file, catalog, old catalog, checkout, choices, renamed)
+    accepted_lines_were_approved(file, catalog, old catalog, checkout, choices, context.renamed)
   }
 
   prove every _, written in version_files {
-    every file in written { has_only_approved(file, old catalog, catalog.links, renamed) }
+    every file in written {
+      has_only_approved(file, old catalog, catalog.links, context.renamed)
+    }
   } by {
-    accepted_lines_were_approved(file, catalog, old catalog, checkout, choices, renamed)
+    accepted_lines_were_approved(file, catalog, old catalog, checkout, choices, context.renamed)
   }
 
   findings.append(translation_problems(catalog, checkout.english))
@@ -422,16 +423,14 @@ fn merge_english(
 }
 
 fn check_edits_are_clear(
-  fetched: Catalog,
   catalog: Catalog,
   files: [LanguageFile],
   checkout: Checkout,
   choices: Choices,
-  earlier: Texts,
-  renamed: Renames,
+  context: edits.Context,
 ) {
   unclear = files.flat_map(file => {
-    checkout.local(file.language, choices).unclear_edits(fetched, catalog, file, earlier, renamed)
+    checkout.local(file.language, choices).unclear_edits(context, catalog, file)
   })
 
   if unclear.is_empty() { return }
@@ -445,34 +444,35 @@ fn check_edits_are_clear(
 fn merge_edits(
   edit catalog: Catalog,
   edit files: List<LanguageFile>,
-  fetched: Catalog,
   checkout: Checkout,
   choices: Choices,
-  earlier: Texts,
-  renamed: Renames,
-  reverted: Reverts,
-  removed: Set<Text>,
+  context: edits.Context,
   edit findings: List<Finding>,
 ) -> Map<Text, Texts> {
   proved require are_from_service(files, catalog, checkout.english)
-  proved require reverts.are_found(reverted, catalog, checkout.english, choices.reverted)
+  proved require reverts.are_found(context.reverted, catalog, checkout.english, choices.reverted)
   claim catalog.only_adds_drafts_to(old catalog)
   claim language_file.are_files_for(files, checkout.english)
   claim every file in files { file.covers(old catalog) }
   claim every file in files {
-    has_only_accepted_or_edited(file, old catalog, fetched, checkout, choices, renamed)
+    has_only_accepted_or_edited(
+      file,
+      old catalog,
+      context.fetched,
+      checkout,
+      choices,
+      context.renamed,
+    )
   }
 
   claim if succeeds {
     every file in files {
-      has_only_clear_lines(file, old catalog, checkout, choices, earlier, renamed)
+      has_only_clear_lines(file, old catalog, checkout, choices, context)
     }
   }
 
   claim if succeeds {
-    every file in files {
-      checkout.local(file.language, choices).has_reverted(old catalog, file)
-    }
+    every file in files { reverts.are_made(choices.reverted, old catalog, file) }
   }
 
   var pulled = Map<Text, Texts>()
@@ -482,30 +482,18 @@ fn merge_edits(
     }
 
     local = checkout.local(file.language, choices)
-    reverted_lines = reverted.get(file.language) else Texts()
-    prove every key in local.reverted { reverted_lines.has(key) }
-    prove every key, text in reverted_lines {
-      local.reverts_to(old catalog, file, key, text)
-        and local.is_clear(old catalog, file, earlier, renamed, key, text)
+    prove every key, _ in file.english {
+      if context.reverted_line(file.language, key) is some(text) {
+        reverts.is_way_back(choices.reverted, old catalog, file, key, text)
+          and local.is_clear(context, old catalog, file, key, text)
+      }
     }
 
-    pulled[file.language.name] = edits.merge(
-      edit catalog,
-      edit file,
-      fetched,
-      local,
-      reverted_lines,
-      earlier,
-      renamed,
-      choices.ours,
-      edit findings,
-    )
-    prove local.has_reverted(old catalog, file)
-    prove every key, text in file.lines {
-      local.is_clear(old catalog, file, earlier, renamed, key, text)
-    }
+    pulled[file.language.name] = edits.merge(edit catalog, edit file, local, context, edit findings)
+    prove reverts.are_made(choices.reverted, old catalog, file)
+    prove every key, text in file.lines { local.is_clear(context, old catalog, file, key, text) }
 
-    local.check_no_edit_is_lost(fetched, catalog, file, renamed, removed)
+    local.check_no_edit_is_lost(context, catalog, file)
   }
 
   pulled

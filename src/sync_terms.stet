@@ -18,7 +18,7 @@ spec fn has_only_accepted_or_edited(
       and (catalog.accepted(key, file.language, wording) == text
         or checkout.local(file.language, choices).wrote(file.english, key, renamed, text)
         or checkout.local(file.language, choices).moved(fetched, file, renamed, key, text)
-        or checkout.local(file.language, choices).reverts_to(catalog, file, key, text))
+        or reverts.is_way_back(choices.reverted, catalog, file, key, text))
   }
 }
 
@@ -106,7 +106,7 @@ spec fn carries_nothing_over(
         or catalog.records(old_key, file.language, wording, text)
         or was_approved(catalog, links, renamed, file, key, text)
         or local.kept.has(key)
-        or local.wrote_for(file.english, checkout.synced.english, key, old_key, text))
+        or local.wrote_for(file.english, key, old_key, checkout.synced.english.get(old_key), text))
   }
 }
 
@@ -115,12 +115,11 @@ spec fn has_only_clear_lines(
   catalog: Catalog,
   checkout: Checkout,
   choices: Choices,
-  earlier: Texts,
-  renamed: Renames,
+  context: edits.Context,
 ) -> Bool {
   opaque
   every key, text in file.lines {
-    checkout.local(file.language, choices).is_clear(catalog, file, earlier, renamed, key, text)
+    checkout.local(file.language, choices).is_clear(context, catalog, file, key, text)
   }
 }
 
@@ -130,14 +129,11 @@ proof fn clear_lines_are_not_carried_over(
   before: Catalog,
   checkout: Checkout,
   choices: Choices,
-  earlier: Texts,
-  renamed: Renames,
+  context: edits.Context,
 ) {
-  require renames.only_copies_or_shares(now, before, renamed)
-  require has_only_clear_lines(file, now, checkout, choices, earlier, renamed)
-  require every key, wording in checkout.synced.english { earlier.get(key) == wording }
-  require every key, _ in file.english { earlier.get(key) == checkout.synced.english.get(key) }
-  claim carries_nothing_over(file, before, now.links, checkout, choices, renamed)
+  require renames.only_copies_or_shares(now, before, context.renamed)
+  require has_only_clear_lines(file, now, checkout, choices, context)
+  claim carries_nothing_over(file, before, now.links, checkout, choices, context.renamed)
 }
 
 proof fn copies_may_be_shared(now: Catalog, copied: Catalog, before: Catalog, renamed: Renames) {

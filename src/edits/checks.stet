@@ -6,54 +6,60 @@ part of edits
 // or after it.
 pub fn Local.unclear_edits(
   self,
-  fetched: Catalog,
+  context: Context,
   catalog: Catalog,
   file: LanguageFile,
-  earlier: Texts,
-  renamed: Renames,
 ) -> List<Text> {
   // There's a question if `merge` wouldn't keep an edit, unless --keep has its phrase's new key,
   // or --revert replaces it and it can't be for any phrase that isn't reverted.
   claim if result.is_empty() {
     every key, text in @lines {
-      if @has_edit(catalog, file, renamed, key, text) {
-        @is_clear(catalog, file, earlier, renamed, key, text)
-          or @is_kept_elsewhere(renamed, key)
-          or @is_replaced(renamed, key)
+      if @has_edit(catalog, file, context.renamed, key, text) {
+        @is_clear(context, catalog, file, key, text)
+          or @is_kept_elsewhere(context.renamed, key)
+          or context.replaces(file.language, key)
       }
     }
   }
 
   // If a kept line is under an old key, it isn't for the phrase that has that key now.
   var taken = Set<Text>()
-  for key, text in @kept_lines(catalog, file, earlier, renamed) {
-    invariant every old_key in taken { @is_kept_elsewhere(renamed, old_key) }
+  for key, text in @kept_lines(context, catalog, file) {
+    invariant every old_key in taken { @is_kept_elsewhere(context.renamed, old_key) }
 
-    if renamed.get(key) is some(old_key) and @lines.get(old_key) == text { taken.add(old_key) }
+    if context.renamed.get(key) is some(old_key) and @lines.get(old_key) == text {
+      taken.add(old_key)
+    }
   }
 
   // The line under such a key may be for a phrase that --revert doesn't name.
-  passed_on = Set.of(renamed.filter((key, _) => not @reverted.has(key)).values())
+  passed_on = Set.of(
+    context.renamed.filter((key, _) => context.reverted_line(file.language, key) is none).values()
+  )
   var unclear = List<Text>()
   for key, wording in file.english {
     invariant if unclear.is_empty() {
       every done, text in @lines {
-        if not _rest.has(done) and @has_edit(catalog, file, renamed, done, text) {
-          @is_clear(catalog, file, earlier, renamed, done, text)
+        if not _rest.has(done) and @has_edit(catalog, file, context.renamed, done, text) {
+          @is_clear(context, catalog, file, done, text)
             or taken.has(done)
-            or @is_replaced(renamed, done)
+            or context.replaces(file.language, done)
         }
       }
     }
 
     if @kept.has(key) { continue }
-    old_key = renamed.get(key) else key
+    old_key = context.renamed.get(key) else key
     for line_key in [key, old_key] {
-      if taken.has(line_key) or not is_reworded(earlier, line_key, old_key, wording) { continue }
-      if @reverted.has(key) and (line_key != key or not passed_on.has(key)) { continue }
+      if taken.has(line_key) or not @is_reworded(context, line_key, old_key, wording) { continue }
+      if context.reverted_line(file.language, key) is not none
+          and (line_key != key or not passed_on.has(key)) {
+        continue
+      }
+
       text = @lines.get(line_key) else continue
       phrase = catalog.phrases[key]
-      if not @is_pulled(fetched, phrase, file, key, old_key, text)
+      if not @is_pulled(context.fetched, phrase, file, key, old_key, text)
           and is_new_edit(phrase, file, key, line_key, text) {
         name = if line_key == key { "{key}" } else { "{old_key} -> {key}" }
         unclear.push("{name} ({file.language.name})")
@@ -65,31 +71,28 @@ pub fn Local.unclear_edits(
   unclear
 }
 
-// Stops the sync if an edit would leave the file without a word. `file` is as the sync leaves it,
-// and `removed` has the keys that it removes.
-pub fn Local.check_no_edit_is_lost(
-  self,
-  fetched: Catalog,
-  catalog: Catalog,
-  file: LanguageFile,
-  renamed: Renames,
-  removed: Set<Text>,
-) {
-  new_keys = renamed.keys().group_by(key => renamed[key])
+// Stops the sync if an edit would leave the file without a word. `file` is as the sync leaves it.
+pub fn Local.check_no_edit_is_lost(self, context: Context, catalog: Catalog, file: LanguageFile) {
+  new_keys = context.renamed.keys().group_by(key => context.renamed[key])
   var lost = List<Text>()
   for key, text in @lines {
     if @pulled.get(key) == text or file.lines.get(key) == text { continue }
     heirs = new_keys.get(key) else []
-    if heirs.any(heir => @reverted.has(heir) or file.lines.get(heir) == text) { continue }
+    if heirs.any(
+      heir => context.reverted_line(file.language, heir) is not none or file.lines.get(heir) == text
+    ) {
+      continue
+    }
 
     // If its key leaves the app in this sync, that's listed. After a merge, it may have left
     // before.
-    is_leaving = not heirs.is_empty() or @synced_english.has(key) or removed.has(key)
+    is_leaving = not heirs.is_empty() or @synced_english.has(key) or context.removed.has(key)
     may_go = file.english.has(key)
       or (is_leaving
         and ([key] + heirs).any(each => is_recorded(catalog, each, file.language, text)))
       or has_served_its_purpose(catalog, file, key, text)
-    if not may_go or heirs.any(heir => @is_displaced(fetched, catalog, file, heir, key, text)) {
+    if not may_go
+        or heirs.any(heir => @is_displaced(context.fetched, catalog, file, heir, key, text)) {
       lost.push(key)
     }
   }

@@ -2,18 +2,12 @@
 part of edits
 
 // Puts the engineers' edits into a file of the service's translations, and returns the lines to
-// record as pulled. `earlier` is from Checkout.earlier_english, and `fetched` is the catalog from
-// before renames mixed their keys' histories. For the keys in `forced`, an edit isn't in conflict
-// with what the service has now. Nor is a reverted line, which is the answer to that.
+// record as pulled.
 pub fn merge(
   edit catalog: Catalog,
   edit file: LanguageFile,
-  fetched: Catalog,
   local: Local,
-  reverted_lines: Texts,
-  earlier: Texts,
-  renamed: Renames,
-  forced: Set<Text>,
+  context: Context,
   edit findings: List<Finding>,
 ) -> Texts {
   claim catalog.only_adds_drafts_to(old catalog)
@@ -23,16 +17,24 @@ pub fn merge(
   // Only an edit replaces the service's line, and the translators get it too.
   claim every key, text in file.lines {
     (old file).lines.get(key) == text
-      or local.has_edit(old catalog, old file, renamed, key, text)
-      or local.moved(fetched, old file, renamed, key, text)
-      or (local.wrote(file.english, key, renamed, text)
+      or local.has_edit(old catalog, old file, context.renamed, key, text)
+      or local.moved(context.fetched, old file, context.renamed, key, text)
+      or (local.wrote(file.english, key, context.renamed, text)
         and (local.kept.has(key)
-          or local.is_unsent(fetched, old file, key, renamed.get(key) else key, text)))
-      or reverted_lines.get(key) == text
+          or local.is_unsent(
+            context.fetched,
+            old file,
+            key,
+            context.renamed.get(key) else key,
+            text,
+          )))
+      or context.reverted_line(file.language, key) == text
   }
 
   claim if succeeds {
-    every key, text in reverted_lines { not file.english.has(key) or file.lines.get(key) == text }
+    every key, _ in file.english {
+      if context.reverted_line(file.language, key) is some(text) { file.lines.get(key) == text }
+    }
   }
 
   claim if succeeds {
@@ -45,8 +47,8 @@ pub fn merge(
 
   claim every key, text in file.lines {
     (old file).lines.get(key) == text
-      or local.is_clear(old catalog, old file, earlier, renamed, key, text)
-      or reverted_lines.get(key) == text
+      or local.is_clear(context, old catalog, old file, key, text)
+      or context.reverted_line(file.language, key) == text
   }
 
   claim every other: Language {
@@ -56,10 +58,10 @@ pub fn merge(
   // Only --revert overwrites an edit that's known to be for this phrase and this English.
   claim if succeeds {
     every key, text in local.lines {
-      if local.has_edit(old catalog, old file, renamed, key, text)
-          and local.is_clear(old catalog, old file, earlier, renamed, key, text)
-          and not local.was_sent_for_other(fetched, old file, renamed, key, text)
-          and not reverted_lines.has(key) {
+      if local.has_edit(old catalog, old file, context.renamed, key, text)
+          and local.is_clear(context, old catalog, old file, key, text)
+          and not local.was_sent_for_other(context.fetched, old file, context.renamed, key, text)
+          and context.reverted_line(file.language, key) is none {
         file.lines.get(key) == text
       }
     }
@@ -70,8 +72,8 @@ pub fn merge(
     every key, text in local.lines {
       if local.kept.has(key)
           and file.english.has(key)
-          and not renamed.has(key)
-          and not reverted_lines.has(key) {
+          and not context.renamed.has(key)
+          and context.reverted_line(file.language, key) is none {
         file.lines.get(key) == text
       }
     }
@@ -82,7 +84,7 @@ pub fn merge(
     every key, text in file.lines { (old file).lines.get(key) == text or result.get(key) != text }
   }
 
-  kept_lines = local.kept_lines(catalog, file, earlier, renamed)
+  kept_lines = local.kept_lines(context, catalog, file)
   accepted = copy file.lines
   var next_pulled = copy accepted
   wordings = copy file.english
@@ -97,16 +99,24 @@ pub fn merge(
 
     invariant every done, text in file.lines {
       accepted.get(done) == text
-        or local.has_edit(old catalog, old file, renamed, done, text)
-        or local.moved(fetched, old file, renamed, done, text)
-        or (local.wrote(file.english, done, renamed, text)
+        or local.has_edit(old catalog, old file, context.renamed, done, text)
+        or local.moved(context.fetched, old file, context.renamed, done, text)
+        or (local.wrote(file.english, done, context.renamed, text)
           and (local.kept.has(done)
-            or local.is_unsent(fetched, old file, done, renamed.get(done) else done, text)))
-        or reverted_lines.get(done) == text
+            or local.is_unsent(
+              context.fetched,
+              old file,
+              done,
+              context.renamed.get(done) else done,
+              text,
+            )))
+        or context.reverted_line(file.language, done) == text
     }
 
-    invariant every done, text in reverted_lines {
-      _rest.has(done) or not file.english.has(done) or file.lines.get(done) == text
+    invariant every done, _ in file.english {
+      if not _rest.has(done) and context.reverted_line(file.language, done) is some(text) {
+        file.lines.get(done) == text
+      }
     }
 
     invariant every done, text in file.lines {
@@ -117,8 +127,8 @@ pub fn merge(
 
     invariant every done, text in file.lines {
       accepted.get(done) == text
-        or local.is_clear(old catalog, old file, earlier, renamed, done, text)
-        or reverted_lines.get(done) == text
+        or local.is_clear(context, old catalog, old file, done, text)
+        or context.reverted_line(file.language, done) == text
     }
 
     invariant every other: Language {
@@ -127,10 +137,10 @@ pub fn merge(
 
     invariant every done, text in local.lines {
       if not _rest.has(done)
-          and local.has_edit(old catalog, old file, renamed, done, text)
-          and local.is_clear(old catalog, old file, earlier, renamed, done, text)
-          and not local.was_sent_for_other(fetched, old file, renamed, done, text)
-          and not reverted_lines.has(done) {
+          and local.has_edit(old catalog, old file, context.renamed, done, text)
+          and local.is_clear(context, old catalog, old file, done, text)
+          and not local.was_sent_for_other(context.fetched, old file, context.renamed, done, text)
+          and context.reverted_line(file.language, done) is none {
         file.lines.get(done) == text
       }
     }
@@ -139,8 +149,8 @@ pub fn merge(
       if not _rest.has(done)
           and local.kept.has(done)
           and file.english.has(done)
-          and not renamed.has(done)
-          and not reverted_lines.has(done) {
+          and not context.renamed.has(done)
+          and context.reverted_line(file.language, done) is none {
         file.lines.get(done) == text
       }
     }
@@ -154,11 +164,11 @@ pub fn merge(
     }
 
     spot = Spot { language: file.language, key }
-    old_key = renamed.get(key) else key
+    old_key = context.renamed.get(key) else key
     edit phrase = catalog.phrases[key]
-    named_line = reverted_lines.get(key) else kept_lines.get(key)
-    chosen = named_line else local.edited_line(fetched, phrase, file, earlier, key, old_key)
-    for text in local.stale_lines(fetched, phrase, file, key, old_key) {
+    named_line: Text? = context.reverted_line(file.language, key) else kept_lines.get(key)
+    chosen = named_line else local.edited_line(context, phrase, file, key, old_key)
+    for text in local.stale_lines(context.fetched, phrase, file, key, old_key) {
       if (chosen else accepted.get(key)) != text { findings.push(:stale_edit(spot, text)) }
     }
 
@@ -166,17 +176,21 @@ pub fn merge(
 
     // A sync that's run again finds what it reverted under the old key, and mustn't pass that on.
     has_other_line = local.lines.get(key) is some(own) and own != ours
-    if named_line is none and has_other_line and reverted_lines.get(old_key) == ours { continue }
+    if named_line is none
+        and has_other_line
+        and context.reverted_line(file.language, old_key) == ours {
+      continue
+    }
 
     if not file.put(key, ours) {
       fail Failure.bad_input("{spot.language.name}.json: {key}: {report.misfit(wording, ours)}")
     }
 
     phrase.propose(spot.language, wording, ours, catalog.revision)
-    is_reverted = reverted_lines.has(key)
+    is_reverted = context.reverted_line(file.language, key) is not none
     if is_reverted { findings.push(:reverted(spot, ours)) }
     theirs = accepted.get(key)
-    is_settled = is_reverted or forced.has(key)
+    is_settled = is_reverted or context.forced.has(key)
     if theirs is some(text) and not local.had(key, old_key, text) and not is_settled {
       findings.push(:translation_conflict(spot, ours, text))
 

@@ -49,20 +49,38 @@ spec fn Local.is_unsent(
 }
 
 // Whether the engineers have this text under one of the phrase's keys, which had no other English
-// at the last sync. If the phrase's key is new, it stands for the old one.
+// before the sync. If the phrase's key is new, it stands for the old one, which had `old_wording`.
 pub spec fn Local.wrote_for(
   self,
   english: Texts,
-  earlier: Texts,
   key: Str,
   old_key: Str,
+  old_wording: Text?,
   text: Str,
 ) -> Bool {
   wording = english.get(key)
-  old_key_agrees = not earlier.has(old_key) or earlier.get(old_key) == wording
-  key_agrees = if earlier.has(key) { earlier.get(key) == wording } else { old_key_agrees }
+  old_key_agrees = old_wording is none or old_wording == wording
+  key_agrees = if @synced_english.has(key) {
+    @synced_english.get(key) == wording
+  } else {
+    old_key_agrees
+  }
+
   (@lines.get(key) == text and key_agrees)
     or (@lines.get(old_key) == text and old_key_agrees and not english.has(old_key))
+}
+
+// The same, where an old key that left in an earlier sync had the service's English.
+spec fn Local.wrote_for_phrase(
+  self,
+  context: Context,
+  file: LanguageFile,
+  key: Str,
+  text: Str,
+) -> Bool {
+  old_key = context.renamed.get(key) else key
+  old_wording = @synced_english.get(old_key) else context.departed_english.get(old_key)
+  @wrote_for(file.english, key, old_key, old_wording, text)
 }
 
 // Whether the key's line is the engineers' own, and isn't left over from other wording.
@@ -80,21 +98,22 @@ spec fn Local.has_edit(
     and not catalog.is_outdated(key, file.language, wording, text)
 }
 
+// Whether the text is a change that the engineers made for the phrase's present English.
 spec fn Local.is_edit(
   self,
+  context: Context,
   phrase: Phrase,
   file: LanguageFile,
-  earlier: Texts,
   key: Str,
-  old_key: Str,
   text: Str,
 ) -> Bool {
+  old_key = context.renamed.get(key) else key
   file.english.get(key) is some(wording)
     and @has_changed(file.english, key, old_key, text)
     and file.lines.get(key) != text
     and (phrase.has_text_for(file.language, wording, text)
       or (not phrase.has_text(file.language, text)
-        and (@kept.has(key) or @wrote_for(file.english, earlier, key, old_key, text))))
+        and (@kept.has(key) or @wrote_for_phrase(context, file, key, text))))
 }
 
 // Whether the key has passed to this phrase from another, for which the text is a draft.
@@ -112,49 +131,30 @@ spec fn Local.was_sent_for_other(
     and fetched.has_draft(key, file.language, was, text)
 }
 
-// Whether --revert names the key, and this is the text that it goes back to.
-pub spec fn Local.reverts_to(
-  self,
-  catalog: Catalog,
-  file: LanguageFile,
-  key: Str,
-  text: Str,
-) -> Bool {
-  @reverted.has(key)
-    and file.english.get(key) is some(wording)
-    and catalog.goes_back_to(key, file.language, wording, text)
-    and catalog.has_approved_for_english(key, file.language, wording, text)
-}
-
-// Whether the file has the earlier text for each key that --revert names.
-pub spec fn Local.has_reverted(self, catalog: Catalog, file: LanguageFile) -> Bool {
-  every key in @reverted {
-    file.lines.get(key) is some(text) and @reverts_to(catalog, file, key, text)
-  }
-}
-
 // Whether the text is known to be for the key's present English: the service has it for that, or
 // the engineers have said so, or they can't have written it for any other.
 pub spec fn Local.is_clear(
   self,
+  context: Context,
   catalog: Catalog,
   file: LanguageFile,
-  earlier: Texts,
-  renamed: Renames,
   key: Str,
   text: Str,
 ) -> Bool {
   file.english.get(key) is some(wording)
     and (catalog.records(key, file.language, wording, text)
       or @kept.has(key)
-      or @wrote_for(file.english, earlier, key, renamed.get(key) else key, text))
+      or @wrote_for_phrase(context, file, key, text))
 }
 
+// Whether --keep names a phrase whose old key this is.
 spec fn Local.is_kept_elsewhere(self, renamed: Renames, key: Str) -> Bool {
   any new_key, old_key in renamed { old_key == key and @kept.has(new_key) }
 }
 
-spec fn Local.is_replaced(self, renamed: Renames, key: Str) -> Bool {
-  @reverted.has(key)
-    and every new_key, old_key in renamed { old_key != key or @reverted.has(new_key) }
+// Whether --revert names each phrase that the line under this key may be for.
+spec fn Context.replaces(self, language: Language, key: Str) -> Bool {
+  @reverted_line(language, key) is not none and every new_key, old_key in @renamed {
+    old_key != key or @reverted_line(language, new_key) is not none
+  }
 }

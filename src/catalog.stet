@@ -65,6 +65,10 @@ pub fn Catalog.superseded(self, key: Str, language: Language, english: Str) -> T
   (try @phrases.get(key)).superseded(language, english)
 }
 
+pub fn Catalog.has_open_draft(self, key: Str, language: Language, english: Str, text: Str) -> Bool {
+  @phrases.get(key) is some(phrase) and phrase.has_open_draft(language, english, text)
+}
+
 pub fn Catalog.drafts(self, key: Str, language: Language, english: Str) -> Set<Text> {
   phrase = @phrases.get(key) else return Set()
   drafts = phrase.translations.filter(each => each.is_draft_for(language, english))

@@ -1,6 +1,9 @@
-// Lines that engineers have changed by hand in a language file. Such an edit stays in the file, and
-// goes to the translators as a draft.
-part edits/merge, edits/checks, edits/terms
+// Decides which line of a language file is a phrase's edit. An edit stays in the file, and goes to
+// the translators as a draft.
+//
+// When engineers rename a key, they may or may not move its line, so a phrase can have a line under
+// each of two keys. `kind_of` says what one line is, and `our_line` says which of them counts.
+part edits/merge, edits/checks, edits/terms, edits/lemmas
 
 import ./catalog { Catalog, Language, Phrase, Texts }
 import ./failure { Failure }
@@ -31,290 +34,265 @@ pub fn Context.reverted_line(self, language: Language, key: Str) -> Str? {
   (try @reverted.get(language)).get(key)
 }
 
-// Whether the last sync got this text from the service, under either of the phrase's keys.
-fn Local.had(self, key: Str, old_key: Str, text: Str) -> Bool {
-  @pulled.get(key) == text or @pulled.get(old_key) == text
-}
-
-// Whether a line under one of the phrase's keys is the service's from the last sync, and so isn't
-// an edit. When engineers rename a key in en.json, they may or may not move its line in this file.
-fn Local.is_pulled(
-  self,
-  fetched: Catalog,
-  phrase: Phrase,
-  file: LanguageFile,
-  key: Str,
-  old_key: Str,
-  text: Str,
-) -> Bool {
-  if @pulled.get(old_key) == text {
-    is_changed = @lines.get(key) == text and @pulled.get(key) != text
-    return not (is_changed and @synced_english.get(key) == file.english[key])
-  }
-
-  if @pulled.get(key) != text { return false }
-
-  // Only the new key had pulled this text. It can't have been moved to the old key, unless another
-  // phrase has taken that key.
-  is_taken = file.english.get(old_key) is some(now) and @synced_english.get(old_key) != now
-  if @lines.get(old_key) == text and not is_taken { return false }
-  not @is_edit_of_old_key(fetched, phrase, file, key, old_key, text)
-}
-
-// A line with the text that the new key had pulled may still be that, or be the old key's edit.
-// It's the edit if the phrase has no other line, and the service or the file bears that out.
-fn Local.is_edit_of_old_key(
-  self,
-  fetched: Catalog,
-  phrase: Phrase,
-  file: LanguageFile,
-  key: Str,
-  old_key: Str,
-  text: Str,
-) -> Bool {
-  wording = file.english[key]
-  is_sent = @synced_english.get(old_key) == wording
-    and fetched.phrases[old_key].has_open_draft(file.language, wording, text)
-    and phrase.has_open_draft(file.language, wording, text)
-  is_unmoved = @lines.get(old_key) == text
-  is_swap = file.english.has(old_key) and file.english.get(old_key) == @synced_english.get(key)
-
-  // If the lines had been swapped along with the keys, the old key would have one.
-  other_key = if is_unmoved { key } else { old_key }
-  other = @lines.get(other_key) else return is_sent and (is_unmoved or not is_swap)
-  may_be_its_line = @pulled.get(old_key) == other
-    or phrase.has_text_for(file.language, wording, other)
-    or is_new_edit(phrase, file, key, other_key, other)
-  if other == text or not may_be_its_line { return is_sent or is_unmoved }
-
-  // The line under the new key may yet be an edit of the phrase that had that key.
-  is_sent and is_unmoved and @is_left_over(fetched, phrase, file, key, other)
-}
-
-// Whether the text is an edit that was sent for other English which the key had at the last sync,
-// and not for the English that it has now.
-fn Local.is_left_over(
-  self,
-  fetched: Catalog,
-  phrase: Phrase,
-  file: LanguageFile,
-  key: Str,
-  text: Str,
-) -> Bool {
-  @synced_english.get(key) is some(was)
-    and was != file.english[key]
-    and fetched.phrases[key].has_open_draft(file.language, was, text)
-    and not phrase.has_open_draft(file.language, file.english[key], text)
-}
-
-// Returns the line that --keep means for each of its keys, unless there's none or it's the
-// service's.
-fn Local.kept_lines(self, context: Context, catalog: Catalog, file: LanguageFile) -> Texts {
-  claim every key, text in result {
-    @kept.has(key)
-      and @wrote(file.english, key, context.renamed, text)
-      and file.lines.get(key) != text
-  }
-
-  // The key's own line is only passed over for being another phrase's.
-  claim every key, text in @lines {
-    if @kept.has(key)
-        and file.english.get(key) is some(wording)
-        and not (context.renamed.has(key)
-          and catalog.is_outdated(key, file.language, wording, text)) {
-      result.get(key) == if file.lines.get(key) == text { none } else { text }
-    }
-  }
-
-  var kept = Texts()
-  for key in @kept {
-    invariant every done, text in @lines {
-      if @kept.has(done)
-          and not _rest.has(done)
-          and file.english.get(done) is some(wording)
-          and not (context.renamed.has(done)
-            and catalog.is_outdated(done, file.language, wording, text)) {
-        kept.get(done) == if file.lines.get(done) == text { none } else { text }
-      }
-    }
-
-    invariant every done, _ in kept { not _rest.has(done) }
-
-    old_key = context.renamed.get(key) else key
-    text = @line_to_keep(context, catalog, file, key, old_key) else continue
-    if file.lines.get(key) != text { kept[key] = text }
-  }
-
-  kept
-}
-
-// The line under the new key comes first. But the new key may have been another phrase's, and the
-// old key may be another's now, so the line under either may belong to that phrase.
-fn Local.line_to_keep(
-  self,
-  context: Context,
-  catalog: Catalog,
-  file: LanguageFile,
-  key: Str,
-  old_key: Str,
-) -> Text? {
-  claim if result is some(text) { @lines.get(key) == text or @lines.get(old_key) == text }
-  claim if @lines.get(key) is some(text) and file.english.get(key) is some(wording) {
-    result == text or (old_key != key and catalog.is_outdated(key, file.language, wording, text))
-  }
-
-  own = @lines.get(key)
-  inherited = @lines.get(old_key) else return own
-  if is_only_for(
-    catalog,
-    file.language,
-    old_key,
-    inherited,
-    file.english.get(old_key),
-    @old_wording(context, old_key),
-  ) {
-    return own
-  }
-
-  if own is some(text)
-      and not is_only_for(
-        catalog,
-        file.language,
-        key,
-        text,
-        @synced_english.get(key),
-        file.english.get(key),
-      ) {
-    return text
-  }
-
-  inherited
-}
-
-// Whether the service has this text for one English of the key, and not for the other.
-fn is_only_for(
-  catalog: Catalog,
-  language: Language,
-  key: Str,
-  text: Str,
+// One of a phrase's keys, as en.json, the language file and synced.json have it.
+type KeyState {
+  name: Str,
   english: Str?,
-  other: Str?,
-) -> Bool {
-  phrase = catalog.phrases.get(key) else return false
-  english is some(wording)
-    and phrase.has_text_for(language, wording, text)
-    and not (other is some(rival) and phrase.has_text_for(language, rival, text))
+  synced_english: Str?,
+  line: Str?,
+  pulled: Str?,
+  phrase: read Phrase,  // what the service is to have, once renames have copied translations
 }
 
-// Returns the engineers' lines, under either of the phrase's keys, that were for other wording.
-fn Local.stale_lines(
-  self,
-  fetched: Catalog,
-  phrase: Phrase,
-  file: LanguageFile,
-  key: Str,
-  old_key: Str,
-) -> List<Text> {
+// All that decides a phrase's line in one language. If it hasn't been renamed, its old key is the
+// same as its new one.
+type PhraseLines {
+  language: Language,
+  wording: Str,  // the phrase's English
+  new_key: KeyState,
+  old_key: KeyState,
+  old_wording: Str?,  // its English under the old key, even if that left in an earlier sync
+  theirs: Str?,       // the service's line
+  is_kept: Bool,
+  reverted: Str?,          // the text that --revert takes it back to
+  old_key_reverted: Str?,  // the same, for whichever phrase has the old key now
+  fetched: read Catalog,
+}
+
+type LineKind =
+  | absent
+  | pulled    // The last sync got it from the service.
+  | accepted  // It's the service's line now.
+  | edited    // The engineers have chosen it for this phrase's English.
+  | unclear   // It's new, but the English has changed too, so the sync has to ask.
+  | outdated  // The service only has it for other wording.
+  | foreign   // It's under the old key, and is for the phrase that has that key now.
+
+// ## The rule
+
+// Returns the line that the engineers want in place of the service's.
+fn PhraseLines.our_line(self) -> Str? {
+  if @named_line() is some(text) { return text }
+  text = try @edited_line()
+  if @is_revert_of_old_key(text) { none } else { text }
+}
+
+// Returns the line that --revert or --keep asks for, unless it's the service's.
+fn PhraseLines.named_line(self) -> Str? {
+  if @reverted is some(text) { return text }
+  if @is_kept and @kept_line() != @theirs { @kept_line() } else { none }
+}
+
+// The edit under the new key comes first, unless it's left from another phrase that had the key.
+fn PhraseLines.edited_line(self) -> Str? {
+  inherited = if @kind_of(@old_key) == :edited { @old_key.line } else { none }
+  if inherited is not none and @is_left_over() { return inherited }
+  match @kind_of(@new_key) {
+    :edited => @new_key.line
+
+    // The key's own edit doesn't give way to the old key's, though it's now the service's line.
+    // Nor does a copy's line, which a sync that was cut short may have saved.
+    :accepted if @new_key.synced_english == @wording or @is_copy() => none
+    else => inherited
+  }
+}
+
+// Says what the line under one of the phrase's keys is. The first test that applies decides.
+fn PhraseLines.kind_of(self, key: KeyState) -> LineKind {
+  text = key.line else return :absent
+  if @is_pulled(text) { return :pulled }
+  if @theirs == text { return :accepted }
+  if @is_known_for_wording(text) { return :edited }
+  if not @owns(key) { return :foreign }
+  if not @is_known(text) {
+    return if @is_reworded(key) and not @is_kept { :unclear } else { :edited }
+  }
+
+  // What the other key had for other English doesn't make a new line outdated.
+  is_new_for_key = not is_recorded(@fetched, key.name, @language, text)
+  if is_new_for_key and @keeps_english(key) { :edited } else { :outdated }
+}
+
+// Returns the engineers' lines that leave the file because they were for other wording.
+fn PhraseLines.stale_lines(self) -> List<Text> {
   var stale = List<Text>()
-  for line_key in [key, old_key] {
-    text = @lines.get(line_key) else continue
-    is_for_other_wording = phrase.has_text(file.language, text)
-      and not phrase.has_text_for(file.language, file.english[key], text)
-    if is_for_other_wording and not @is_pulled(fetched, phrase, file, key, old_key, text) {
+  for line in [@new_key.line, @old_key.line] {
+    text = line else continue
+    if not @is_pulled(text) and @is_known(text) and not @is_known_for_wording(text) {
       stale.push_unique(text)
     }
   }
 
   // An edit of the phrase that had the new key is listed, though this phrase may have its text too.
-  if old_key != key
-      and @lines.get(key) is some(text)
-      and @pulled.get(key) != text
-      and @is_left_over(fetched, phrase, file, key, text) {
+  if @is_renamed() and @new_key.line is some(text) and @new_key.pulled != text and @is_left_over() {
     stale.push_unique(text)
   }
 
-  stale
+  stale.filter(text => (@named_line() else @edited_line() else @theirs) != text)
 }
 
-// Returns the engineers' own translation of a phrase, if it isn't the service's.
-fn Local.edited_line(
-  self,
-  context: Context,
-  phrase: Phrase,
-  file: LanguageFile,
-  key: Str,
-  old_key: Str,
-) -> Text? {
-  proved require old_key == (context.renamed.get(key) else key)
-  claim if result is some(text) {
-    @is_edit(context, phrase, file, key, text)
-      or (file.english.get(key) is some(wording)
-        and @lines.get(key) == text
-        and @pulled.get(old_key) != text
-        and old_key != key
-        and phrase.has_text_for(file.language, wording, text)
-        and context.fetched.has_draft(old_key, file.language, wording, text))
-      or (@is_unsent(context.fetched, file, key, old_key, text)
-        and @has_changed(file.english, key, old_key, text)
-        and @wrote_for_phrase(context, file, key, text))
+// ## What has become of the keys
+
+fn PhraseLines.is_renamed(self) -> Bool { @old_key.name != @new_key.name }
+
+// Whether en.json has this phrase's English under the old key too.
+fn PhraseLines.is_copy(self) -> Bool { @old_key.english == @wording }
+
+// Whether en.json gives the old key English that it didn't have at the last sync.
+fn PhraseLines.is_takeover(self) -> Bool {
+  @old_key.english is not none and @old_key.english != @old_key.synced_english
+}
+
+// Whether en.json gives the old key the English that the new key had at the last sync.
+fn PhraseLines.is_swap(self) -> Bool {
+  @old_key.english is not none and @old_key.english == @new_key.synced_english
+}
+
+// Whether no other phrase has this key.
+fn PhraseLines.owns(self, key: KeyState) -> Bool {
+  key.name == @new_key.name or key.english is none
+}
+
+// Whether a line under this key stood for other wording at the last sync. If the key is new, the
+// line may have been moved there from the old key.
+fn PhraseLines.is_reworded(self, key: KeyState) -> Bool {
+  (key.synced_english else @old_wording) is some(was) and was != @wording
+}
+
+// Whether both this key and the old key had the phrase's English before the sync.
+fn PhraseLines.keeps_english(self, key: KeyState) -> Bool {
+  @old_wording == @wording and (key.name == @old_key.name or key.synced_english == @wording)
+}
+
+// ## Where a line came from
+
+// Whether the phrase's history has the text, approved or not.
+fn PhraseLines.is_known(self, text: Str) -> Bool { @new_key.phrase.has_text(@language, text) }
+
+fn PhraseLines.is_known_for_wording(self, text: Str) -> Bool {
+  @new_key.phrase.has_text_for(@language, @wording, text)
+}
+
+// Whether a line with this text is the service's from the last sync, and so isn't an edit.
+fn PhraseLines.is_pulled(self, text: Str) -> Bool {
+  // The old key's line may have been moved. But under a key whose English is unchanged, any change
+  // of line is an edit.
+  if @old_key.pulled == text {
+    is_changed = @new_key.line == text and @new_key.pulled != text
+    return not (is_changed and @new_key.synced_english == @wording)
   }
 
-  claim if @lines.get(key) is some(text) and @is_edit(context, phrase, file, key, text) {
-    result == text or (old_key != key and @is_left_over(context.fetched, phrase, file, key, text))
+  if @new_key.pulled != text { return false }
+
+  // Only the new key had pulled this text. It can't have been moved to the old key, unless another
+  // phrase has taken that key.
+  if @old_key.line == text and not @is_takeover() { return false }
+  not @is_edit_of_old_key(text)
+}
+
+// A line with the text that the new key had pulled may still be that, or be the old key's edit.
+// It's the edit if the phrase has no other line, and the service or the file bears that out.
+fn PhraseLines.is_edit_of_old_key(self, text: Str) -> Bool {
+  is_sent = @old_key.synced_english == @wording
+    and @fetched.has_open_draft(@old_key.name, @language, @wording, text)
+    and @new_key.phrase.has_open_draft(@language, @wording, text)
+  is_unmoved = @old_key.line == text
+
+  // If the lines had been swapped along with the keys, the old key would have one.
+  other_key = if is_unmoved { @new_key } else { @old_key }
+  other = other_key.line else return is_sent and (is_unmoved or not @is_swap())
+  may_be_its_line = @old_key.pulled == other
+    or @is_known_for_wording(other)
+    or (@owns(other_key) and not @is_known(other))
+  if other == text or not may_be_its_line { return is_sent or is_unmoved }
+
+  // The line under the new key may yet be an edit of the phrase that had that key.
+  is_sent and is_unmoved and @is_left_over()
+}
+
+// Whether the new key's line is an edit that was sent for other English which the key had at the
+// last sync, and not for the English that it has now.
+fn PhraseLines.is_left_over(self) -> Bool {
+  @new_key.line is some(text)
+    and @new_key.synced_english is some(was)
+    and was != @wording
+    and @fetched.has_open_draft(@new_key.name, @language, was, text)
+    and not @new_key.phrase.has_open_draft(@language, @wording, text)
+}
+
+// A sync that's run again finds what it reverted under the old key. That mustn't replace a line
+// under the new key, since it didn't the first time.
+fn PhraseLines.is_revert_of_old_key(self, text: Str) -> Bool {
+  @old_key_reverted == text and @new_key.line is some(own) and own != text
+}
+
+// Returns the line that --keep means. The one under the new key comes first. But the new key may
+// have been another phrase's, and the old key may be another's now, so either may be that phrase's.
+fn PhraseLines.kept_line(self) -> Str? {
+  if @old_key.line is none or @old_key.is_only_for(@language, @old_key.english, @old_wording) {
+    return @new_key.line
   }
 
-  // The line under the new key comes first, unless it's left from another phrase that had the key.
-  wording = file.english[key]
-  is_left_over =
-    @lines.get(key) is some(own) and @is_left_over(context.fetched, phrase, file, key, own)
-  for line_key in if is_left_over { [old_key, key] } else { [key, old_key] } {
-    text = @lines.get(line_key) else continue
-    if @is_pulled(context.fetched, phrase, file, key, old_key, text) { continue }
-    if file.lines.get(key) == text {
-      // The key's own edit doesn't give way to the old key's, though it's now the service's line.
-      // Nor does a copy's line, which a sync that was cut short may have saved.
-      is_copy = file.english.get(old_key) == wording
-      if line_key == key and (is_copy or @synced_english.get(key) == wording) { return none }
-      continue
-    }
-
-    if phrase.has_text_for(file.language, wording, text) { return text }
-
-    is_clear = @kept.has(key) or not @is_reworded(context, line_key, old_key, wording)
-    if is_clear and is_new_edit(phrase, file, key, line_key, text) { return text }
-
-    // What the other key had for other English doesn't make a new line stale.
-    is_plain = @old_wording(context, old_key) == wording
-      and (line_key == old_key or @synced_english.get(key) == wording)
-    is_unsent = not is_recorded(context.fetched, line_key, file.language, text)
-    if is_plain and is_unsent and belongs_to(file, key, line_key) { return text }
+  if @new_key.line is none or @new_key.is_only_for(@language, @new_key.synced_english, @wording) {
+    return @old_key.line
   }
 
-  none
+  @new_key.line
 }
 
-// Whether the line under `line_key` is this key's, since no other phrase has it.
-fn belongs_to(file: LanguageFile, key: Str, line_key: Str) -> Bool {
-  line_key == key or not file.english.has(line_key)
+// Whether the service has the key's line for one English, and not for the other.
+fn KeyState.is_only_for(self, language: Language, english: Str?, other: Str?) -> Bool {
+  @has_line_for(language, english) and not @has_line_for(language, other)
 }
 
-// Whether the line under `line_key` belongs to this key, and the service hasn't seen it.
-fn is_new_edit(phrase: Phrase, file: LanguageFile, key: Str, line_key: Str, text: Str) -> Bool {
-  belongs_to(file, key, line_key) and not phrase.has_text(file.language, text)
+fn KeyState.has_line_for(self, language: Language, english: Str?) -> Bool {
+  @line is some(text) and english is some(wording) and @phrase.has_text_for(language, wording, text)
 }
 
-// Whether the line under `line_key` stood for other wording at the last sync. If that key is new,
-// the line may have been moved there from the old key.
-fn Local.is_reworded(self, context: Context, line_key: Str, old_key: Str, wording: Str) -> Bool {
-  (@synced_english.get(line_key) else @old_wording(context, old_key)) is some(was)
-    and was != wording
-}
-
-// Returns the English that a phrase had under its old key.
-fn Local.old_wording(self, context: Context, old_key: Str) -> Str? {
-  @synced_english.get(old_key) else context.departed_english.get(old_key)
+// Returns the service's line, unless the last sync pulled it under either key.
+fn PhraseLines.new_approval(self) -> Str? {
+  if @theirs == @new_key.pulled or @theirs == @old_key.pulled { none } else { @theirs }
 }
 
 fn is_recorded(catalog: Catalog, key: Str, language: Language, text: Str) -> Bool {
   catalog.phrases.get(key) is some(phrase) and phrase.has_text(language, text)
+}
+
+// ## Gathering the facts
+
+// `theirs` is the service's line for the key.
+fn Local.phrase_lines(
+  self,
+  context: Context,
+  catalog: Catalog,
+  file: LanguageFile,
+  key: Str,
+  theirs: Str?,
+) -> PhraseLines {
+  old_key = context.renamed.get(key) else key
+  new_state = @key_state(catalog, file, key)
+  old_state = if old_key == key { new_state } else { @key_state(catalog, file, old_key) }
+  PhraseLines {
+    language: file.language,
+    wording: file.english[key],
+    new_key: new_state,
+    old_key: old_state,
+    old_wording: old_state.synced_english else context.departed_english.get(old_key),
+    theirs,
+    is_kept: @kept.has(key),
+    reverted: context.reverted_line(file.language, key),
+    old_key_reverted: context.reverted_line(file.language, old_key),
+    fetched: context.fetched,
+  }
+}
+
+fn Local.key_state(self, catalog: Catalog, file: LanguageFile, key: Str) -> KeyState {
+  KeyState {
+    name: key,
+    english: file.english.get(key),
+    synced_english: @synced_english.get(key),
+    line: @lines.get(key),
+    pulled: @pulled.get(key),
+    phrase: catalog.phrases[key],
+  }
 }

@@ -22,22 +22,11 @@ pub fn Local.unclear_edits(
     }
   }
 
-  // If a kept line is under an old key, it isn't for the phrase that has that key now.
-  var taken = Set<Text>()
-  for key, text in @kept_lines(context, catalog, file) {
-    invariant every old_key in taken { @is_kept_elsewhere(context.renamed, old_key) }
-
-    if context.renamed.get(key) is some(old_key) and @lines.get(old_key) == text {
-      taken.add(old_key)
-    }
-  }
-
-  // The line under such a key may be for a phrase that --revert doesn't name.
-  passed_on = Set.of(
-    context.renamed.filter((key, _) => context.reverted_line(file.language, key) is none).values()
-  )
+  taken = @keys_of_kept_lines(context, catalog, file)
+  unreverted = context.renamed.filter((key, _) => context.reverted_line(file.language, key) is none)
+  passed_on = Set.of(unreverted.values())
   var unclear = List<Text>()
-  for key, wording in file.english {
+  for key, _ in file.english {
     invariant if unclear.is_empty() {
       every done, text in @lines {
         if not _rest.has(done) and @has_edit(catalog, file, context.renamed, done, text) {
@@ -48,27 +37,46 @@ pub fn Local.unclear_edits(
       }
     }
 
-    if @kept.has(key) { continue }
-    old_key = context.renamed.get(key) else key
-    for line_key in [key, old_key] {
-      if taken.has(line_key) or not @is_reworded(context, line_key, old_key, wording) { continue }
-      if context.reverted_line(file.language, key) is not none
-          and (line_key != key or not passed_on.has(key)) {
-        continue
-      }
-
-      text = @lines.get(line_key) else continue
-      phrase = catalog.phrases[key]
-      if not @is_pulled(context.fetched, phrase, file, key, old_key, text)
-          and is_new_edit(phrase, file, key, line_key, text) {
-        name = if line_key == key { "{key}" } else { "{old_key} -> {key}" }
-        unclear.push("{name} ({file.language.name})")
-        break
-      }
+    phrase = @phrase_lines(context, catalog, file, key, file.lines.get(key))
+    if phrase.name_if_unclear(taken, passed_on) is some(name) {
+      unclear.push("{name} ({file.language.name})")
     }
   }
 
   unclear
+}
+
+// Returns each old key whose line --keep has chosen for a renamed phrase.
+fn Local.keys_of_kept_lines(
+  self,
+  context: Context,
+  catalog: Catalog,
+  file: LanguageFile,
+) -> Set<Text> {
+  claim every old_key in result { @is_kept_elsewhere(context.renamed, old_key) }
+
+  var old_keys = Set<Text>()
+  for key in @kept {
+    old_key = context.renamed.get(key) else continue
+    phrase = @phrase_lines(context, catalog, file, key, file.lines.get(key))
+    if phrase.named_line() is some(text) and phrase.old_key.line == text { old_keys.add(old_key) }
+  }
+
+  old_keys
+}
+
+// The line under a key in `taken` is known to be another phrase's. One under a key in `passed_on`
+// may be for a phrase that isn't reverted, so this phrase's --revert doesn't answer for it.
+fn PhraseLines.name_if_unclear(self, taken: Set<Text>, passed_on: Set<Text>) -> Text? {
+  for key in [@new_key, @old_key] {
+    if @kind_of(key) != :unclear or taken.has(key.name) { continue }
+    is_new_key = key.name == @new_key.name
+    if @reverted is none or (is_new_key and passed_on.has(key.name)) {
+      return if is_new_key { "{key.name}" } else { "{key.name} -> {@new_key.name}" }
+    }
+  }
+
+  none
 }
 
 // Stops the sync if an edit would leave the file without a word. `file` is as the sync leaves it.
@@ -78,11 +86,8 @@ pub fn Local.check_no_edit_is_lost(self, context: Context, catalog: Catalog, fil
   for key, text in @lines {
     if @pulled.get(key) == text or file.lines.get(key) == text { continue }
     heirs = new_keys.get(key) else []
-    if heirs.any(
-      heir => context.reverted_line(file.language, heir) is not none or file.lines.get(heir) == text
-    ) {
-      continue
-    }
+    is_reverted = heirs.any(heir => context.reverted_line(file.language, heir) is not none)
+    if is_reverted or heirs.any(heir => file.lines.get(heir) == text) { continue }
 
     // If its key leaves the app in this sync, that's listed. After a merge, it may have left
     // before.
@@ -91,10 +96,12 @@ pub fn Local.check_no_edit_is_lost(self, context: Context, catalog: Catalog, fil
       or (is_leaving
         and ([key] + heirs).any(each => is_recorded(catalog, each, file.language, text)))
       or has_served_its_purpose(catalog, file, key, text)
-    if not may_go
-        or heirs.any(heir => @is_displaced(context.fetched, catalog, file, heir, key, text)) {
-      lost.push(key)
-    }
+    is_displaced = heirs.any(heir => {
+      theirs = catalog.accepted(heir, file.language, file.english[heir])
+      @phrase_lines(context, catalog, file, heir, theirs).is_displaced(text)
+    })
+
+    if not may_go or is_displaced { lost.push(key) }
   }
 
   if lost.is_empty() { return }
@@ -114,20 +121,8 @@ fn has_served_its_purpose(catalog: Catalog, file: LanguageFile, key: Str, text: 
 
 // Whether the old key's line is an edit that would have followed the rename, but for the new key's.
 // --keep chooses between the two. If translators have just approved it, the conflict is listed.
-fn Local.is_displaced(
-  self,
-  fetched: Catalog,
-  catalog: Catalog,
-  file: LanguageFile,
-  key: Str,
-  old_key: Str,
-  text: Str,
-) -> Bool {
-  phrase = catalog.phrases[key]
-  wording = file.english[key]
-  is_copy = file.english.get(old_key) == wording
-  is_theirs = phrase.accepted(file.language, wording) == text and not @had(key, old_key, text)
-  not (is_copy or is_theirs or @kept.has(key))
-    and phrase.has_text_for(file.language, wording, text)
-    and not @is_pulled(fetched, phrase, file, key, old_key, text)
+fn PhraseLines.is_displaced(self, text: Str) -> Bool {
+  not (@is_copy() or @is_kept or @new_approval() == text)
+    and @is_known_for_wording(text)
+    and not @is_pulled(text)
 }

@@ -84,120 +84,44 @@ pub fn merge(
     every key, text in file.lines { (old file).lines.get(key) == text or result.get(key) != text }
   }
 
-  kept_lines = local.kept_lines(context, catalog, file)
-  accepted = copy file.lines
-  var next_pulled = copy accepted
-  wordings = copy file.english
-  for key, wording in wordings {
-    invariant file.language == (old file).language and identical(file.english, (old file).english)
+  var ours = Texts(), next_pulled = copy file.lines
+  for key, _ in file.english {
+    invariant every done, text in ours { local.may_choose(context, catalog, file, done, text) }
+    invariant every done, _ in file.english {
+      if not _rest.has(done) and local.required_line(context, catalog, file, done) is some(text) {
+        (ours.get(done) else file.lines.get(done)) == text
+      }
+    }
+
+    invariant every done, text in ours {
+      file.lines.get(done) == text or next_pulled.get(done) != text
+    }
+
     invariant every other, _ in file.english {
       if _rest.has(other) {
-        file.lines.get(other) == accepted.get(other)
-          and identical(catalog.phrases.get(other), (old catalog).phrases.get(other))
+        not ours.has(other) and next_pulled.get(other) == file.lines.get(other)
       }
     }
 
-    invariant every done, text in file.lines {
-      accepted.get(done) == text
-        or local.has_edit(old catalog, old file, context.renamed, done, text)
-        or local.moved(context.fetched, old file, context.renamed, done, text)
-        or (local.wrote(file.english, done, context.renamed, text)
-          and (local.kept.has(done)
-            or local.is_unsent(
-              context.fetched,
-              old file,
-              done,
-              context.renamed.get(done) else done,
-              text,
-            )))
-        or context.reverted_line(file.language, done) == text
-    }
-
-    invariant every done, _ in file.english {
-      if not _rest.has(done) and context.reverted_line(file.language, done) is some(text) {
-        file.lines.get(done) == text
-      }
-    }
-
-    invariant every done, text in file.lines {
-      accepted.get(done) == text
-        or (file.english.get(done) is some(english)
-          and catalog.awaits_review(done, file.language, english, text))
-    }
-
-    invariant every done, text in file.lines {
-      accepted.get(done) == text
-        or local.is_clear(context, old catalog, old file, done, text)
-        or context.reverted_line(file.language, done) == text
-    }
-
-    invariant every other: Language {
-      other == file.language or catalog.adds_nothing_in(old catalog, other)
-    }
-
-    invariant every done, text in local.lines {
-      if not _rest.has(done)
-          and local.has_edit(old catalog, old file, context.renamed, done, text)
-          and local.is_clear(context, old catalog, old file, done, text)
-          and not local.was_sent_for_other(context.fetched, old file, context.renamed, done, text)
-          and context.reverted_line(file.language, done) is none {
-        file.lines.get(done) == text
-      }
-    }
-
-    invariant every done, text in local.lines {
-      if not _rest.has(done)
-          and local.kept.has(done)
-          and file.english.has(done)
-          and not context.renamed.has(done)
-          and context.reverted_line(file.language, done) is none {
-        file.lines.get(done) == text
-      }
-    }
-
-    invariant every done, text in file.lines {
-      accepted.get(done) == text or next_pulled.get(done) != text
-    }
-
-    invariant every other, _ in file.english {
-      if _rest.has(other) { next_pulled.get(other) == accepted.get(other) }
-    }
+    phrase = local.phrase_lines(context, catalog, file, key, file.lines.get(key))
+    proof edited_line_is_an_edit(local, context, catalog, file, key)
+    proof kept_line_is_the_phrases_own(local, context, catalog, file, key)
 
     spot = Spot { language: file.language, key }
-    old_key = context.renamed.get(key) else key
-    edit phrase = catalog.phrases[key]
-    named_line: Text? = context.reverted_line(file.language, key) else kept_lines.get(key)
-    chosen = named_line else local.edited_line(context, phrase, file, key, old_key)
-    for text in local.stale_lines(context.fetched, phrase, file, key, old_key) {
-      if (chosen else accepted.get(key)) != text { findings.push(:stale_edit(spot, text)) }
-    }
+    for text in phrase.stale_lines() { findings.push(:stale_edit(spot, text)) }
+    text = phrase.our_line() else continue
+    ours[key] = text
 
-    ours = chosen else continue
-
-    // A sync that's run again finds what it reverted under the old key, and mustn't pass that on.
-    has_other_line = local.lines.get(key) is some(own) and own != ours
-    if named_line is none
-        and has_other_line
-        and context.reverted_line(file.language, old_key) == ours {
-      continue
-    }
-
-    if not file.put(key, ours) {
-      fail Failure.bad_input("{spot.language.name}.json: {key}: {report.misfit(wording, ours)}")
-    }
-
-    phrase.propose(spot.language, wording, ours, catalog.revision)
-    is_reverted = context.reverted_line(file.language, key) is not none
-    if is_reverted { findings.push(:reverted(spot, ours)) }
-    theirs = accepted.get(key)
+    is_reverted = phrase.reverted is not none
+    if is_reverted { findings.push(:reverted(spot, text)) }
     is_settled = is_reverted or context.forced.has(key)
-    if theirs is some(text) and not local.had(key, old_key, text) and not is_settled {
-      findings.push(:translation_conflict(spot, ours, text))
+    if phrase.new_approval() is some(theirs) and not is_settled {
+      findings.push(:translation_conflict(spot, text, theirs))
 
       // What was pulled before is kept, so that the conflict is listed until somebody settles it.
       // But if that's our line, by --keep, the next sync would take it for one that was pulled.
       next_pulled.swap_remove(key)
-      if (local.pulled.get(old_key) else local.pulled.get(key)) is some(was) and was != ours {
+      if (phrase.old_key.pulled else phrase.new_key.pulled) is some(was) and was != text {
         next_pulled[key] = was
       }
     } else {
@@ -205,5 +129,49 @@ pub fn merge(
     }
   }
 
+  put_lines(edit file, ours)
+  send_drafts(edit catalog, file, ours)
   next_pulled
+}
+
+fn put_lines(edit file: LanguageFile, ours: Texts) {
+  claim file.language == (old file).language and identical(file.english, (old file).english)
+  claim every key, _ in (old file).lines { file.lines.has(key) }
+  claim every key, text in file.lines { (old file).lines.get(key) == text or ours.get(key) == text }
+  claim if succeeds {
+    every key, text in ours { file.lines.get(key) == text }
+  }
+
+  for key, text in ours {
+    if not file.put(key, text) {
+      problem = report.misfit(file.english[key], text)
+      fail Failure.bad_input("{file.language.name}.json: {key}: {problem}")
+    }
+  }
+}
+
+fn send_drafts(edit catalog: Catalog, file: LanguageFile, ours: Texts) {
+  claim catalog.only_adds_drafts_to(old catalog)
+  claim every other: Language {
+    other == file.language or catalog.adds_nothing_in(old catalog, other)
+  }
+
+  claim every key, text in ours {
+    file.english.get(key) is some(wording)
+      and catalog.awaits_review(key, file.language, wording, text)
+  }
+
+  for key, text in ours {
+    invariant every other: Language {
+      other == file.language or catalog.adds_nothing_in(old catalog, other)
+    }
+
+    invariant every done, sent in ours {
+      _rest.has(done)
+        or (file.english.get(done) is some(wording)
+          and catalog.awaits_review(done, file.language, wording, sent))
+    }
+
+    catalog.phrases[key].propose(file.language, file.english[key], text, catalog.revision)
+  }
 }

@@ -102,7 +102,7 @@ spec fn Local.has_edit(
 spec fn Local.is_edit(
   self,
   context: Context,
-  phrase: Phrase,
+  catalog: Catalog,
   file: LanguageFile,
   key: Str,
   text: Str,
@@ -111,8 +111,8 @@ spec fn Local.is_edit(
   file.english.get(key) is some(wording)
     and @has_changed(file.english, key, old_key, text)
     and file.lines.get(key) != text
-    and (phrase.has_text_for(file.language, wording, text)
-      or (not phrase.has_text(file.language, text)
+    and (catalog.records(key, file.language, wording, text)
+      or (not is_recorded(catalog, key, file.language, text)
         and (@kept.has(key) or @wrote_for_phrase(context, file, key, text))))
 }
 

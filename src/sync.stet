@@ -1,5 +1,5 @@
 // Works out all that a sync does, without touching the disk or the network.
-part sync_terms
+part sync/terms, sync/lemmas
 
 import json { Json }
 import ./catalog { Catalog, Language, Texts, VersionName, drafts_change_nothing_accepted }
@@ -268,23 +268,19 @@ pub fn plan(
     result.synced.follows(checkout.synced.agreed_english(), checkout.english, catalog)
   }
 
+  // Stop if the service, the options or the renames are in doubt.
   check_service(catalog, checkout.synced)
   check_keys(catalog, checkout, choices)
   sharing.check_for_twins(catalog.links, checkout.english)
   renamed = checkout.renames(choices)
-  if not choices.unrelated {
-    renames.check_for_doubts(
-      catalog,
-      checkout.synced.english,
-      checkout.synced.agreed_english(),
-      checkout.english,
-      renamed,
-    )
-  }
+  check_renames(catalog, checkout, choices, renamed)
 
-  renames.check_for_mixups(catalog, renamed, choices.merged)
+  // Push the English, and take translations along renames and links.
   fetched = copy catalog
   merged = merge_english(edit catalog, checkout, renamed, choices.ours, edit findings)
+  spec carried = catalog
+
+  // Pull the service's lines, and put the engineers' own in among them.
   context = edits.Context {
     fetched,
     renamed,
@@ -296,76 +292,11 @@ pub fn plan(
 
   var files = language_files(catalog, checkout.english)
   check_edits_are_clear(catalog, files, checkout, choices, context)
-  spec carried = catalog
-  prove every key, old_key in context.renamed { carried.has_history_of(key, old catalog, old_key) }
   pulled = merge_edits(edit catalog, edit files, checkout, choices, context, edit findings)
-
-  proof sharing.drafts_leave_keys_in_step(catalog, carried)
-  prove renames.approves_nothing_new(catalog, old catalog, context.renamed)
-  prove every key, old_key in context.renamed {
-    checkout.english.get(key) is some(wording) and every file in files {
-      if (old catalog).accepted(old_key, file.language, wording) is not none { file.lines.has(key) }
-    }
-  }
-
-  prove every file in files {
-    file.covers(catalog)
-      and has_only_accepted_or_edited(
-        file,
-        catalog,
-        old catalog,
-        checkout,
-        choices,
-        context.renamed,
-      )
-      and reverts.are_made(choices.reverted, catalog, file)
-  } by {
-    prove every key, wording in file.english {
-      catalog.accepted(key, file.language, wording) == carried.accepted(key, file.language, wording)
-        and every text: Text {
-          catalog.goes_back_to(key, file.language, wording, text)
-            == carried.goes_back_to(key, file.language, wording, text)
-        }
-    } by {
-      drafts_change_nothing_accepted(catalog, carried, key, file.language, wording)
-    }
-  }
-
-  prove every key, old_key in context.renamed {
-    choices.merged.has(key)
-      or renames.only_revises(catalog, old catalog, context.renamed, key, old_key)
-  } by {
-    renames.unmixed_keys_only_revise(catalog, old catalog, context.renamed, key, old_key)
-  }
-
-  prove every file in files {
-    carries_nothing_over(file, old catalog, catalog.links, checkout, choices, context.renamed)
-  } by {
-    clear_lines_are_not_carried_over(file, carried, old catalog, checkout, choices, context)
-  }
-
   version_files = files_of_versions(catalog)
-  prove every file in files {
-    has_only_approved_or_edited(
-      file,
-      old catalog,
-      catalog.links,
-      checkout,
-      choices,
-      context.renamed,
-    )
-  } by {
-    accepted_lines_were_approved(file, catalog, old catalog, checkout, choices, context.renamed)
-  }
+  proof steps_add_up(files, version_files, catalog, carried, checkout, choices, context)
 
-  prove every _, written in version_files {
-    every file in written {
-      has_only_approved(file, old catalog, catalog.links, context.renamed)
-    }
-  } by {
-    accepted_lines_were_approved(file, catalog, old catalog, checkout, choices, context.renamed)
-  }
-
+  // Say what's still untranslated.
   findings.append(translation_problems(catalog, checkout.english))
   for file in files {
     findings.push(:coverage(file.language, file.lines.size, file.english.size))
@@ -605,4 +536,13 @@ fn check_keys(catalog: Catalog, checkout: Checkout, choices: Choices) {
       fail Failure.bad_input("--ours {key}: there's no such key")
     }
   }
+}
+
+fn check_renames(catalog: Catalog, checkout: Checkout, choices: Choices, renamed: Renames) {
+  if not choices.unrelated {
+    agreed = checkout.synced.agreed_english()
+    renames.check_for_doubts(catalog, checkout.synced.english, agreed, checkout.english, renamed)
+  }
+
+  renames.check_for_mixups(catalog, renamed, choices.merged)
 }

@@ -66,27 +66,6 @@ spec fn has_only_approved_or_edited(
   }
 }
 
-proof fn accepted_lines_were_approved(
-  file: LanguageFile,
-  now: Catalog,
-  before: Catalog,
-  checkout: Checkout,
-  choices: Choices,
-  renamed: Renames,
-) {
-  require renames.approves_nothing_new(now, before, renamed)
-  claim if file.is_from(now) { has_only_approved(file, before, now.links, renamed) }
-  claim if has_only_accepted_or_edited(file, now, before, checkout, choices, renamed) {
-    has_only_approved_or_edited(file, before, now.links, checkout, choices, renamed)
-  }
-
-  prove every key, text in file.lines {
-    file.english.get(key) is some(wording)
-      and (not now.has_approved_for_english(key, file.language, wording, text)
-        or was_approved(before, now.links, renamed, file, key, text))
-  }
-}
-
 // Whether each line is known to be for the English that it's shown for. The service had it for that
 // English, or the engineers have said so, or it's under a key that had no other at the last sync.
 spec fn carries_nothing_over(
@@ -121,26 +100,6 @@ spec fn has_only_clear_lines(
   every key, text in file.lines {
     checkout.local(file.language, choices).is_clear(context, catalog, file, key, text)
   }
-}
-
-proof fn clear_lines_are_not_carried_over(
-  file: LanguageFile,
-  now: Catalog,
-  before: Catalog,
-  checkout: Checkout,
-  choices: Choices,
-  context: edits.Context,
-) {
-  require renames.only_copies_or_shares(now, before, context.renamed)
-  require has_only_clear_lines(file, now, checkout, choices, context)
-  claim carries_nothing_over(file, before, now.links, checkout, choices, context.renamed)
-}
-
-proof fn copies_may_be_shared(now: Catalog, copied: Catalog, before: Catalog, renamed: Renames) {
-  require renames.only_copies(copied, before, renamed)
-  require sharing.only_shares(now, copied), identical(now.links, copied.links)
-  claim renames.only_copies_or_shares(now, before, renamed)
-  claim renames.approves_nothing_new(now, before, renamed)
 }
 
 spec fn Synced.agreed(self, key: Str) -> Text? {

@@ -1,9 +1,11 @@
 // Generated stories of two engineers and the translators, which run the real main.
 import json
-import server/scenarios { Peers, read_file, run_command, write_file }
+import server/scenarios { CommandResult, Peers, read_file, run_command, write_file }
 import ./catalog { Texts }
 import ./fake_service { Entry, FakeService, Group, Stored }
-import ./scenes/helpers { drafts_of, english_on_service, run_expecting, set_english, with_app }
+import ./scenes/helpers {
+  drafts_of, english_on_service, question_of, run_expecting, set_english, with_app,
+}
 
 with scenarios
 with Peers = FakeService.new()
@@ -63,16 +65,30 @@ type Event =
 // An engineer's own translation of some English. `key` is the one that it was written under.
 data Edit { key: Text, english: Text, text: Text, is_synced: Bool = false }
 
-// A line that --revert names, and what its file had before the sync.
-data Revert { language: Language, key: Text, lines: Texts }
+// One key in one language's file.
+data Spot { language: Language, key: Text }
+
+fn Spot.new(language: Language, key: Str) -> Spot { Spot { language, key } }
+fn Spot.label(self) -> Text { "{@key} ({@language.name})" }
+fn Spot.option(self) -> Text { "{@language.name}:{@key}" }
+
+// The options of a sync.
+data Options {
+  insisted: Text? = none,
+  renames: Map<Text, Text> = Map(),
+  unrelated: Bool = false,
+  merged: List<Text> = [],
+  kept: List<Spot> = [],
+  reverted: Spot? = none,
+}
 
 // What an engineer knows about their checkout.
 data Memory {
-  synced: Texts = Map(),  // what en.json had at the last sync
+  synced: Texts = Map(),             // what en.json had at the last sync
   origins: Map<Text, Text> = Map(),  // the key that each phrase had then, unless it's new
-  agreed: Texts = Map(),  // the English from before any conflict
-  pulled: Map<(Language, Text), Text> = Map(),  // the translators' lines from before any conflict
-  edits: Map<(Language, Text), Edit> = Map(),  // those that are waiting for approval
+  agreed: Texts = Map(),             // the English from before any conflict
+  pulled: Map<Spot, Text> = Map(),   // the translators' lines from before any conflict
+  edits: Map<Spot, Edit> = Map(),    // those that are waiting for approval
 }
 
 type Story {
@@ -105,8 +121,8 @@ fn latest_good(key: Str, language: Language, english: Str) -> Text? {
 }
 
 // Goes back through the approvals, latest first, to the first that isn't the service's line.
-fn Revert.text(self, english: Texts) -> Text? {
-  texts = good_texts(@key, @language, english[@key])
+fn way_back(spot: Spot, english: Texts) -> Text? {
+  texts = good_texts(spot.key, spot.language, english[spot.key])
   texts.first_where(text => text != texts[0])
 }
 
@@ -175,10 +191,8 @@ fn separate_twins(who: Engineer) {
       .filter(keys => keys.size > 1)
     if twins.is_empty() { return }
 
-    before = copy Peers.stored
-    ran = run_command("sync --folder {who.folder}")
-    expect ran.exit_code == 2 and Peers.stored == before
-    expect twins.all(keys => ran.stderr.contains("[{keys.join(", ")}]"))
+    message = question_of("--folder {who.folder}")
+    expect twins.all(keys => message.contains("[{keys.join(", ")}]"))
     unlink(twins[0][0])
   }
 }
@@ -210,164 +224,248 @@ fn Memory.english_of(self, english: Texts, stored: Stored, origin: Str, key: Str
 
 // ## Syncing
 
-// Syncs as an honest engineer would, and checks all that the sync did.
-fn Story.sync(
-  edit self,
+// One sync, from the engineer's first try to the one that gets through.
+type Sync {
   who: Engineer,
-  insisted: Text? = none,
-  keep_option: Str = "",
-  stated: Map<Text, Text> = Map(),
-  to_revert: (Language, Text)? = none,
-) {
+  english: Texts,
+  before: Stored,                         // what the service had before the first try
+  lines: Map<Language, Texts>,            // what the language files had then
+  renames: Map<Text, Text>,               // those that the engineer has made since the last sync
+  wanted: Options,                        // what the engineer set out to do
+  options: Options,                       // the same, with the answers so far
+  ran: CommandResult = CommandResult {},  // the latest try
+  unsynced_edits: Map<Spot, Edit>,        // the new edits that --keep doesn't already answer for
+  was_asked_about_english: Bool = false,
+  displaced: Map<Spot, Text> = Map(),  // the edits that had to be deleted for another's sake
+  listed: Map<Text, Text> = Map(),     // the renames that the last try printed
+}
+
+// Syncs as an honest engineer would, and checks all that the sync did.
+fn Story.sync(edit self, who: Engineer, wanted: Options = Options {}) {
   separate_twins(who)
   edit memory = @memories[who]
-  before = copy Peers.stored
+  var sync = Sync.start(who, memory, wanted)
+
+  // The command asks its questions in this order.
+  sync.answer_about_renames(memory)
+  sync.answer_about_merges()
+  sync.answer_about_revert()
+  sync.answer_about_english(edit memory)
+  sync.answer_about_lost_edits(edit memory)
+  sync.finish()
+
+  sync.check_questions(memory)
+  sync.check_renames(memory)
+  sync.check_revert_is_listed()
+  sync.check_service(memory)
+  sync.check_files_and_conflicts(edit memory)
+
+  @last_renames = sync.listed
+  memory.synced = sync.english
+  memory.origins = Map.of(sync.english.keys(), key => (key, key))
+}
+
+fn Options.text(self, who: Engineer) -> Text {
+  var words: List<Text> = ["--folder {who.folder}"]
+  if @insisted is some(key) { words.push("--ours {key}") }
+  for key, origin in @renames { words.push("--rename {origin}={key}") }
+  if @unrelated { words.push("--unrelated") }
+  for key in @merged { words.push("--merge {key}") }
+  for spot in @kept { words.push("--keep {spot.option()}") }
+  if @reverted is some(spot) { words.push("--revert {spot.option()}") }
+  words.join(" ")
+}
+
+// A rename that the files show any sign of is left for the command to notice, or to ask about.
+fn Sync.start(who: Engineer, memory: Memory, wanted: Options) -> Sync {
   english = who.english()
   renames = memory.origins.filter((key, origin) => key != origin)
+  var sync = Sync {
+    who,
+    english,
+    before: Peers.stored,
+    lines: Map.of(Language.all, language => (language, who.lines(language))),
+    renames,
+    wanted,
+    options: wanted,
+    unsynced_edits: memory.edits.filter((_, each) => not each.is_synced and wanted.kept.is_empty()),
+  }
 
-  // A rename that the files show any sign of is left for the command to notice, or to ask about.
-  hidden = renames.filter((key, origin) => not memory.shows_rename(english, origin, key))
-  plain_command = "sync --folder {who.folder}{keep_option}{rename_options(stated)}"
-    + if insisted is some(key) { " --ours {key}" } else { "" }
-  revert = to_revert.map(((language, key)) => Revert { language, key, lines: who.lines(language) })
-  var command = plain_command
-    + if revert is some(named) { " --revert {named.language.name}:{named.key}" } else { "" }
-  lines = Map.of(Language.all, language => (language, who.lines(language)))
-  var options = rename_options(hidden)
-  var ran = run_command("{command}{options}")
-  was_asked = ran.stderr.contains(" renamed to ")
-  overruled = memory.shown_renames(english).filter((key, origin) => {
+  sync.state(memory.hidden_renames(english))
+  sync.run()
+  sync
+}
+
+// Passes --rename for these, in place of any that the engineer didn't set out to state.
+fn Sync.state(edit self, renames: Map<Text, Text>) {
+  @options.renames = @wanted.renames
+  for key, origin in renames { @options.renames[key] = origin }
+}
+
+fn Sync.run(edit self) { @ran = run_command("sync {@options.text(@who)}") }
+
+// A question has to stop the sync before it changes the service.
+fn Sync.run_again(edit self) {
+  expect @ran.exit_code == 2 and Peers.stored == @before
+  @run()
+}
+
+// Returns the keys that the question lists after these words, which end with a bracket.
+fn Sync.keys_after(self, words: Str) -> List<Text> {
+  (_, some(rest)) = @ran.stderr.cut_text(words) else return []
+  rest.cut(']').0.split(',').map(key => "{key.trim()}")
+}
+
+// ## Answering a sync's questions
+
+// The engineer states every rename, and says that there are no others.
+fn Sync.answer_about_renames(edit self, memory: Memory) {
+  hidden = memory.hidden_renames(@english)
+  overruled = memory.shown_renames(@english).filter((key, origin) => {
     (hidden.has(key) or hidden.values().has(origin)) and hidden.get(key) != origin
   })
 
-  expect overruled.all((key, origin) => ran.stderr.contains("was {origin} renamed to {key}?"))
-  if was_asked {
-    expect ran.exit_code == 2 and Peers.stored == before
-    expect not overruled.is_empty()
-      or not memory.has_only_plain_renames(english)
-      or memory.strands_translations(english, before, renames)
-    options = "{rename_options(renames)} --unrelated"
-    ran = run_command("{command}{options}")
-  }
+  expect overruled.all((key, origin) => @ran.stderr.contains("was {origin} renamed to {key}?"))
+  if not @ran.stderr.contains(" renamed to ") { return }
 
-  mixed = keys_to_merge(ran.stderr)
-  if not mixed.is_empty() {
-    expect ran.exit_code == 2 and Peers.stored == before
-    options += mixed.map(key => " --merge {key}").join("")
-    ran = run_command("{command}{options}")
-  }
-
-  was_stuck = ran.stderr.contains("to go back to")
-  if was_stuck and revert is some(named) {
-    expect ran.exit_code == 2 and Peers.stored == before
-    expect ran.stderr.contains("[{named.key} ({named.language.name})]")
-    expect who.lines(named.language) == named.lines
-    command = plain_command
-    ran = run_command("{command}{options}")
-  }
-
-  // The engineer keeps a new edit if they wrote it for this English, and otherwise deletes it.
-  new_edits = memory.edits.filter((_, each) => not each.is_synced and keep_option.is_empty())
-  was_unclear = ran.stderr.contains("which English")
-  if was_unclear {
-    expect ran.exit_code == 2 and Peers.stored == before
-    for (language, key), each in new_edits {
-      expect ran.stderr.contains("[{key} ({language.name})]")
-      if each.english == english[key] {
-        options += " --keep {language.name}:{key}"
-      } else {
-        memory.delete_line(who, key, language)
-      }
-    }
-
-    ran = run_command("{command}{options}")
-  }
-
-  // If a phrase has an edit under each of its keys, the engineer deletes the old key's.
-  var displaced = List<(Language, Text, Text)>()
-  for _ in Language.all {
-    (start, some(rest)) = ran.stderr.cut_text(".json has edits for [") else break
-    expect ran.exit_code == 2 and Peers.stored == before
-    language = Language.from_name(start.last_bytes(2)) else panic("{ran.stderr}")
-    for origin in rest.cut(']').0.split(',').map(key => "{key.trim()}") {
-      ours = memory.edits[(language, origin)]
-      displaced.push((language, origin, ours.text))
-      memory.delete_line(who, origin, language)
-    }
-
-    ran = run_command("{command}{options}")
-  }
-
-  has_problem = ran.stdout.contains("conflict ") or ran.stdout.contains("refused ")
-  expect ran.stderr == "" and ran.exit_code == if has_problem { 1 } else { 0 }
-
-  expect who.english() == english
-
-  listed = listed_renames(ran.stdout)
-  expect renames.all((key, origin) => listed.get(key) == origin)
-  expect listed.all((key, origin) => {
-    [renames, stated, memory.shown_renames(english)].any(known => known.get(key) == origin)
-  })
-
-  expect Set.of(mixed)
-    == Set.of(listed.filter((key, origin) => disagree(before, key, origin)).keys())
-  expect was_unclear == new_edits.any((_, each) => {
-    earlier = memory.synced.get(each.key) else memory.synced.get(listed.get(each.key) else each.key)
-    earlier is some(wording) and wording != english[each.key]
-  })
-
-  expect was_stuck == (revert is some(named) and named.text(english) is none)
-  check_revert_is_listed(english, revert, ran.stdout)
-  expect displaced.all(((language, origin, text)) => listed.any((key, old_key) => {
-    old_key == origin and memory.edits.get((language, key)) is some(own) and own.text != text
-  }))
-
-  check_histories(before, listed)
-  memory.check_links(english, before, listed)
-  check_sharing(who, before, listed, ran.stdout)
-  expect was_asked or not memory.strands_translations(english, before, listed)
-  var conflicts = memory.check_english(english, before, insisted)
-  for language in Language.all {
-    check_outdated_edits_are_listed(who, language, memory, listed, ran.stdout)
-    memory.restore_moved_edits(english, before, language, lines[language], listed)
-    conflicts += memory.check_lines(who, language, listed, insisted, revert)
-    check_version_files(who, language)
-    if not was_asked {
-      check_no_wording_is_untranslated(who, language, before, memory.synced, listed)
-    }
-  }
-
-  expect listed_conflicts(ran.stdout).sorted() == conflicts.sorted()
-  for key, row in Peers.stored.phrases {
-    if row.status == "legacy" {
-      expect Peers.stored.versions.any((_, shipped) => shipped.has(key))
-    }
-  }
-
-  @last_renames = listed
-  memory.synced = english
-  memory.origins = Map.of(english.keys(), key => (key, key))
+  expect not overruled.is_empty()
+    or not memory.has_only_plain_renames(@english)
+    or memory.strands_translations(@english, @before, @renames)
+  @state(@renames)
+  @options.unrelated = true
+  @run_again()
 }
 
-fn check_revert_is_listed(english: Texts, revert: Revert?, output: Str) {
-  printed = output.lines().filter(line => line.starts_with("reverted"))
-  if revert is some(named) and named.text(english) is some(text) {
-    label = "{named.key} ({named.language.name})"
-    expect printed is [line] and line == "reverted  {label}: \"{text}\""
-    expect output.contains("edited    {label}")
+// The engineer lets the translations mix.
+fn Sync.answer_about_merges(edit self) {
+  @options.merged = @keys_after("each of [")
+  if not @options.merged.is_empty() { @run_again() }
+}
+
+// The engineer gives up a revert that has nothing to go back to.
+fn Sync.answer_about_revert(edit self) {
+  if not @ran.stderr.contains("to go back to") { return }
+  spot = @wanted.reverted else panic("{@ran.stderr}")
+  expect @ran.stderr.contains("[{spot.label()}]")
+  expect @who.lines(spot.language) == @lines[spot.language]
+  @options.reverted = none
+  @run_again()
+}
+
+// The engineer keeps a new edit if they wrote it for this English, and otherwise deletes it.
+fn Sync.answer_about_english(edit self, edit memory: Memory) {
+  @was_asked_about_english = @ran.stderr.contains("which English")
+  if not @was_asked_about_english { return }
+  for spot, each in @unsynced_edits {
+    expect @ran.stderr.contains("[{spot.label()}]")
+    if each.english == @english[spot.key] {
+      @options.kept.push(spot)
+    } else {
+      memory.delete_line(@who, spot)
+    }
+  }
+
+  @run_again()
+}
+
+// If a phrase has an edit under each of its keys, the engineer deletes the old key's.
+fn Sync.answer_about_lost_edits(edit self, edit memory: Memory) {
+  for language in Language.all {
+    origins = @keys_after("{language.name}.json has edits for [")
+    if origins.is_empty() { continue }
+    for origin in origins {
+      spot = Spot(language, origin)
+      @displaced[spot] = memory.edits[spot].text
+      memory.delete_line(@who, spot)
+    }
+
+    @run_again()
+  }
+}
+
+// With every question answered, the sync has to have got through.
+fn Sync.finish(edit self) {
+  has_problem = @ran.stdout.contains("conflict ") or @ran.stdout.contains("refused ")
+  expect @ran.stderr == "" and @ran.exit_code == if has_problem { 1 } else { 0 }
+  expect @who.english() == @english
+  @listed = listed_renames(@ran.stdout)
+}
+
+// ## Checking a sync
+
+// Returns a key's old key in this sync, which is the key itself unless it was renamed.
+fn Sync.origin_of(self, key: Str) -> Text { @listed.get(key) else key }
+
+// Returns the text that --revert should have put in this spot.
+fn Sync.reverted_text(self, spot: Spot) -> Text? {
+  if @wanted.reverted == spot { way_back(spot, @english) } else { none }
+}
+
+// Each question was asked if it had to be, and not otherwise.
+fn Sync.check_questions(self, memory: Memory) {
+  expect @options.unrelated or not memory.strands_translations(@english, @before, @listed)
+  expect Set.of(@options.merged)
+    == Set.of(@listed.filter((key, origin) => disagree(@before, key, origin)).keys())
+
+  was_stuck = @options.reverted != @wanted.reverted
+  expect was_stuck == (@wanted.reverted is some(spot) and @reverted_text(spot) is none)
+  expect @was_asked_about_english == @unsynced_edits.any((_, each) => {
+    earlier = memory.synced.get(each.key) else memory.synced.get(@origin_of(each.key))
+    earlier is some(wording) and wording != @english[each.key]
+  })
+
+  expect @displaced.all((spot, text) => @listed.any((key, origin) => {
+    origin == spot.key
+      and memory.edits.get(Spot(spot.language, key)) is some(own)
+      and own.text != text
+  }))
+}
+
+// Each of the engineer's renames is listed, and so is no other unless en.json shows it.
+fn Sync.check_renames(self, memory: Memory) {
+  expect @renames.all((key, origin) => @listed.get(key) == origin)
+  expect @listed.all((key, origin) => {
+    [@renames, @wanted.renames, memory.shown_renames(@english)].any(
+      known => known.get(key) == origin
+    )
+  })
+}
+
+fn Sync.check_revert_is_listed(self) {
+  printed = @ran.stdout.lines().filter(line => line.starts_with("reverted"))
+  if @wanted.reverted is some(spot) and @reverted_text(spot) is some(text) {
+    expect printed is [line] and line == "reverted  {spot.label()}: \"{text}\""
+    expect @ran.stdout.contains("edited    {spot.label()}")
   } else {
     expect printed.is_empty()
   }
 }
 
-fn rename_options(renames: Map<Text, Text>) -> Text {
-  renames.map((key, origin) => " --rename {origin}={key}").join("")
+fn Sync.check_service(self, memory: Memory) {
+  check_histories(@before, @listed)
+  memory.check_links(@english, @before, @listed)
+  check_sharing(@who, @before, @listed, @ran.stdout)
+  for key, row in Peers.stored.phrases {
+    if row.status == "legacy" {
+      expect Peers.stored.versions.any((_, shipped) => shipped.has(key))
+    }
+  }
 }
 
-// Returns the keys that a sync has stopped to ask for --merge about.
-fn keys_to_merge(message: Str) -> List<Text> {
-  (_, some(rest)) = message.cut_text("each of [") else return []
-  rest.cut(']').0.split(',').map(key => "{key.trim()}")
+// This also brings the engineer's memory up to date.
+fn Sync.check_files_and_conflicts(self, edit memory: Memory) {
+  var conflicts = memory.check_english(@english, @before, @wanted.insisted)
+  for language in Language.all {
+    check_outdated_edits_are_listed(@who, language, memory, @listed, @ran.stdout)
+    memory.restore_moved_edits(@english, @before, language, @lines[language], @listed)
+    conflicts += memory.check_lines(self, language)
+    check_version_files(@who, language)
+    if not @options.unrelated {
+      check_no_wording_is_untranslated(@who, language, @before, memory.synced, @listed)
+    }
+  }
+
+  expect listed_conflicts(@ran.stdout).sorted() == conflicts.sorted()
 }
 
 // Whether, for some English and language, neither key's link has all that's approved for the
@@ -401,6 +499,11 @@ fn listed_renames(output: Str) -> Map<Text, Text> {
 // Returns what each printed conflict is about, such as "a" or "a (ha)".
 fn listed_conflicts(output: Str) -> List<Text> {
   output.lines().filter_map(line => "{(try line.strip_prefix("conflict  ")).cut(':').0}")
+}
+
+// Returns the engineer's renames that the files show no sign of.
+fn Memory.hidden_renames(self, english: Texts) -> Map<Text, Text> {
+  @origins.filter((key, origin) => key != origin and not @shows_rename(english, origin, key))
 }
 
 // Whether somebody who compared the two versions of en.json would suspect this rename.
@@ -555,7 +658,7 @@ fn check_outdated_edits_are_listed(
   output: Str,
 ) {
   for key, wording in who.english() {
-    ours = memory.edits.get((language, renames.get(key) else key)) else continue
+    ours = memory.edits.get(Spot(language, renames.get(key) else key)) else continue
     is_kept = who.lines(language).values().has(ours.text)
     is_outdated = ours.english != wording and not is_recorded(key, language, wording, ours.text)
     if is_outdated and not is_kept and not memory.pulled.values().has(ours.text) {
@@ -609,50 +712,40 @@ fn Memory.restore_moved_edits(
       entries.max_by(each => (each.revision, not each.approved)) is some(last) and not last.approved
     })
 
-    if is_open and @pulled.get((language, key)) == text {
-      @edits[(language, key)] = Edit { key: origin, english: wording, text, is_synced: true }
+    if is_open and @pulled.get(Spot(language, key)) == text {
+      @edits[Spot(language, key)] = Edit { key: origin, english: wording, text, is_synced: true }
     }
   }
 }
 
 // A file has our edits until they're approved or their English goes, and the translators' latest
 // for the rest. Returns the lines that should be in conflict.
-fn Memory.check_lines(
-  edit self,
-  who: Engineer,
-  language: Language,
-  renames: Map<Text, Text>,
-  insisted: Text?,
-  revert: Revert?,
-) -> List<Text> {
+fn Memory.check_lines(edit self, sync: Sync, language: Language) -> List<Text> {
   was = copy self
-  @edits.retain((spot, _) => spot.0 != language)
-  @pulled.retain((spot, _) => spot.0 != language)
+  @edits.retain((spot, _) => spot.language != language)
+  @pulled.retain((spot, _) => spot.language != language)
 
   var expected = Texts(), conflicts = List<Text>()
-  for key, wording in who.english() {
-    spots = [(language, key), (language, renames.get(key) else key)]
+  for key, wording in sync.english {
+    spots = [Spot(language, key), Spot(language, sync.origin_of(key))]
     theirs = latest_good(key, language, wording)
     if theirs is some(text) {
       expected[key] = text
-      @pulled[(language, key)] = text
+      @pulled[Spot(language, key)] = text
     }
 
-    var withheld: Text? = none
-    if revert is some(named)
-        and named.language == language
-        and named.text(who.english()) is some(text) {
-      if named.key == key {
-        expect is_waiting(key, language, wording, text)
-        expected[key] = text
-        @edits[(language, key)] = Edit { key, english: wording, text, is_synced: true }
-        continue
-      }
+    if sync.reverted_text(spots[0]) is some(text) {
+      expect is_waiting(key, language, wording, text)
+      expected[key] = text
+      @edits[Spot(language, key)] = Edit { key, english: wording, text, is_synced: true }
+      continue
+    }
 
-      // The reverted text doesn't replace a line under a key that it's copied to.
-      if renames.get(key) == named.key and (named.lines.get(key) else text) != text {
-        withheld = text
-      }
+    // The reverted text doesn't replace a line under a key that it's copied to.
+    var withheld: Text? = none
+    if sync.reverted_text(spots[1]) is some(text)
+        and (sync.lines[language].get(key) else text) != text {
+      withheld = text
     }
 
     // A new edit was made after any renames, so it stays with its key. One that has been approved
@@ -661,7 +754,7 @@ fn Memory.check_lines(
     known = spots.filter_map(spot => was.pulled.get(spot))
     is_accepted = was.edits.get(spots[0]) is some(own) and own.text == theirs
     is_changed = was.synced.get(key) == wording and was.pulled.get(spots[0]) != theirs
-    is_copy = who.english().get(spots[1].1) == wording and not known.any(text => text == theirs)
+    is_copy = sync.english.get(spots[1].key) == wording and not known.any(text => text == theirs)
     if is_accepted and (is_changed or is_copy) { continue }
 
     ours = spots.filter_map(spot => was.edits.get(spot)).first_where(each => {
@@ -670,7 +763,7 @@ fn Memory.check_lines(
         and each.text != theirs
         and each.text != withheld
         and if was.synced.get(each.key) == wording and each.english == wording {
-          was.pulled.get((language, each.key)) != each.text
+          was.pulled.get(Spot(language, each.key)) != each.text
         } else {
           not known.has(each.text)
         }
@@ -678,18 +771,18 @@ fn Memory.check_lines(
 
     expect is_waiting(key, language, wording, ours.text)
     expected[key] = ours.text
-    @edits[(language, key)] = Edit { ..ours, key, english: wording, is_synced: true }
+    @edits[Spot(language, key)] = Edit { ..ours, key, english: wording, is_synced: true }
 
-    if theirs is some(text) and not known.has(text) and insisted != key {
+    if theirs is some(text) and not known.has(text) and sync.wanted.insisted != key {
       conflicts.push("{key} ({language.name})")
-      @pulled.swap_remove((language, key))
+      @pulled.swap_remove(Spot(language, key))
       if known.last() is some(earlier) and earlier != ours.text {
-        @pulled[(language, key)] = earlier
+        @pulled[Spot(language, key)] = earlier
       }
     }
   }
 
-  expect who.lines(language) == expected
+  expect sync.who.lines(language) == expected
   conflicts
 }
 
@@ -772,7 +865,7 @@ fn Story.state_earlier_rename(edit self, who: Engineer, from: Key, to: Key) {
   @sync(who)
   english = who.english()
   if english.has(from.text) or not english.has(to.text) { return }
-  @sync(who, stated: Map.of_pairs([("{to.text}", "{from.text}")]))
+  @sync(who, Options { renames: Map.of_pairs([("{to.text}", "{from.text}")]) })
 }
 
 // The service takes a sync's changes, but only some of the language files are saved, and
@@ -781,13 +874,13 @@ fn Story.sync_cut_short(
   edit self,
   who: Engineer,
   files_saved: FilesSaved,
-  to_revert: (Language, Text)? = none,
+  wanted: Options = Options {},
 ) {
   unsaved = Language.all.last_items(3 - files_saved)
   paths = (unsaved.map(each => "{each.name}") + ["synced"]).map(name => "{who.folder}/{name}.json")
   originals = paths.map(path => read_file(path) else "\{}")
   was = copy @memories[who]
-  @sync(who, to_revert: to_revert)
+  @sync(who, wanted)
   renames = copy @last_renames
   finished = Language.all.map(language => who.lines(language))
   stored = copy Peers.stored
@@ -795,17 +888,17 @@ fn Story.sync_cut_short(
   for at, path in paths { write_file(path, originals[at]) }
 
   // With the old synced.json, nothing tells a line that was just saved from an edit.
-  var edits = was.edits.filter((spot, _) => unsaved.has(spot.0))
+  var edits = was.edits.filter((spot, _) => unsaved.has(spot.language))
   for language in Language.all.first_items(files_saved) {
     for key, text in who.lines(language) {
       english = who.english()[key]
       origin = if was.synced.get(key) == english { key } else { renames.get(key) else key }
-      edits[(language, key)] = Edit { key: origin, english, text, is_synced: true }
+      edits[Spot(language, key)] = Edit { key: origin, english, text, is_synced: true }
     }
   }
 
   @memories[who] = Memory { ..was, edits }
-  @sync(who, to_revert: to_revert)
+  @sync(who, wanted)
 
   // If a key's old name has gone to another phrase, the second run also gives it that phrase's
   // translations (README.md, Limits). Any other renamed key only gets the drafts that the first
@@ -869,7 +962,7 @@ fn Story.write_edit(edit self, who: Engineer, key: Key, language: Language, numb
   wording = try who.english().get(key.text)
   text = "{wording} {language.name} edit {number}"
   change_texts("{who.folder}/{language.name}.json", (edit texts) => texts[key.text] = text)
-  @memories[who].edits[(language, key.text)] = Edit { key: key.text, english: wording, text }
+  @memories[who].edits[Spot(language, key.text)] = Edit { key: key.text, english: wording, text }
   text
 }
 
@@ -897,18 +990,16 @@ fn Story.reword_and_keep(
     change_texts("{who.folder}/{language.name}.json", (edit texts) => texts[key.text] = text)
   }
 
-  keep_option = " --keep {language.name}:{key.text}"
+  spot = Spot(language, key.text)
+  wanted = Options { kept: [spot] }
   if text.contains(`{fee}`) != (wording == :fee) {
-    before = copy Peers.stored
-    expect run_command("sync --folder {who.folder}{keep_option}").exit_code == 2
-    expect Peers.stored == before
-    return @memories[who].delete_line(who, key.text, language)
+    _ = question_of(wanted.text(who))
+    return @memories[who].delete_line(who, spot)
   }
 
-  spot = (language, key.text)
   @memories[who].edits[spot] = Edit { key: key.text, english: wording.text, text }
   @memories[who].pulled.retain((other, pulled) => other != spot or pulled != text)
-  @sync(who, keep_option: keep_option)
+  @sync(who, wanted)
   @sync(who)
   expect who.lines(language).get(key.text) == text
 }
@@ -916,17 +1007,16 @@ fn Story.reword_and_keep(
 // The engineer takes a line back, in a sync that also has whatever else they've changed.
 fn Story.revert(edit self, who: Engineer, key: Key, language: Language, files_saved: FilesSaved?) {
   if not who.english().has(key.text) { return }
-  to_revert = (language, "{key.text}")
-  if files_saved is some(count) {
-    @sync_cut_short(who, count, to_revert)
-  } else {
-    @sync(who, to_revert: to_revert)
-  }
+  wanted = Options { reverted: Spot(language, key.text) }
+  if files_saved is some(count) { @sync_cut_short(who, count, wanted) } else { @sync(who, wanted) }
 }
 
-fn Memory.delete_line(edit self, who: Engineer, key: Str, language: Language) {
-  change_texts("{who.folder}/{language.name}.json", (edit texts) => { texts.swap_remove(key) })
-  @edits.swap_remove((language, key))
+fn Memory.delete_line(edit self, who: Engineer, spot: Spot) {
+  change_texts("{who.folder}/{spot.language.name}.json", (edit texts) => {
+    texts.swap_remove(spot.key)
+  })
+
+  @edits.swap_remove(spot)
 }
 
 fn Story.copy_other_checkout(edit self, who: Engineer) {
@@ -979,11 +1069,11 @@ fn Story.happen(edit self, event: Event, number: Int) {
       if is_just_translated { translate(key, language, :good, number) }
       @revert(who, key, language, files_saved)
     }
-    :delete_line(who, key, language) => @memories[who].delete_line(who, key.text, language)
+    :delete_line(who, key, language) => @memories[who].delete_line(who, Spot(language, key.text))
     :push(who) => @sync(who)
     :push_cut_short(who, files_saved) => @sync_cut_short(who, files_saved)
     :push_to_backup(who, age) => @sync_with_backup(who, age)
-    :insist(who, key) => @sync(who, key.text)
+    :insist(who, key) => @sync(who, Options { insisted: key.text })
     :copy_other_checkout(who) => @copy_other_checkout(who)
     :ship(who, release) => if not Peers.stored.versions.has(release.name) {
       _ = run_expecting(0, "support {release.name} {who.folder}/en.json")

@@ -727,63 +727,90 @@ fn Memory.check_lines(edit self, sync: Sync, language: Language) -> List<Text> {
 
   var expected = Texts(), conflicts = List<Text>()
   for key, wording in sync.english {
-    spots = [Spot(language, key), Spot(language, sync.origin_of(key))]
-    theirs = latest_good(key, language, wording)
-    if theirs is some(text) {
+    spot = Spot(language, key)
+    line = Line {
+      spot,
+      origin: Spot(language, sync.origin_of(key)),
+      wording,
+      theirs: latest_good(key, language, wording),
+    }
+
+    if line.theirs is some(text) {
       expected[key] = text
-      @pulled[Spot(language, key)] = text
+      @pulled[spot] = text
     }
 
-    if sync.reverted_text(spots[0]) is some(text) {
-      expect is_waiting(key, language, wording, text)
-      expected[key] = text
-      @edits[Spot(language, key)] = Edit { key, english: wording, text, is_synced: true }
-      continue
-    }
+    reverted = sync.reverted_text(spot)
+    ours = reverted else was.lasting_edit(sync, line) else continue
+    expect is_waiting(key, language, wording, ours)
+    expected[key] = ours
+    @edits[spot] = Edit { key, english: wording, text: ours, is_synced: true }
 
-    // The reverted text doesn't replace a line under a key that it's copied to.
-    var withheld: Text? = none
-    if sync.reverted_text(spots[1]) is some(text)
-        and (sync.lines[language].get(key) else text) != text {
-      withheld = text
-    }
-
-    // A new edit was made after any renames, so it stays with its key. One that has been approved
-    // and pulled is the translators' from then on. But if it's for the English that its key had at
-    // the last sync, what the phrase's other key has pulled makes no difference.
-    known = spots.filter_map(spot => was.pulled.get(spot))
-    is_accepted = was.edits.get(spots[0]) is some(own) and own.text == theirs
-    is_changed = was.synced.get(key) == wording and was.pulled.get(spots[0]) != theirs
-    is_copy = sync.english.get(spots[1].key) == wording and not known.any(text => text == theirs)
-    if is_accepted and (is_changed or is_copy) { continue }
-
-    ours = spots.filter_map(spot => was.edits.get(spot)).first_where(each => {
-      (each.is_synced or each.key == key)
-        and (each.english == wording or is_recorded(key, language, wording, each.text))
-        and each.text != theirs
-        and each.text != withheld
-        and if was.synced.get(each.key) == wording and each.english == wording {
-          was.pulled.get(Spot(language, each.key)) != each.text
-        } else {
-          not known.has(each.text)
-        }
-    }) else continue
-
-    expect is_waiting(key, language, wording, ours.text)
-    expected[key] = ours.text
-    @edits[Spot(language, key)] = Edit { ..ours, key, english: wording, is_synced: true }
-
-    if theirs is some(text) and not known.has(text) and sync.wanted.insisted != key {
-      conflicts.push("{key} ({language.name})")
-      @pulled.swap_remove(Spot(language, key))
-      if known.last() is some(earlier) and earlier != ours.text {
-        @pulled[Spot(language, key)] = earlier
-      }
+    known = was.pulled_texts(line)
+    is_settled = reverted is not none or sync.wanted.insisted == key
+    if line.theirs is some(text) and not known.has(text) and not is_settled {
+      conflicts.push(spot.label())
+      @pulled.swap_remove(spot)
+      if known.last() is some(earlier) and earlier != ours { @pulled[spot] = earlier }
     }
   }
 
   expect sync.who.lines(language) == expected
   conflicts
+}
+
+// A phrase's line after a sync. `origin` is where it was before, and `theirs` is the translators'.
+data Line { spot: Spot, origin: Spot, wording: Text, theirs: Text? }
+
+fn Memory.pulled_texts(self, line: Line) -> List<Text> {
+  [line.spot, line.origin].filter_map(spot => @pulled.get(spot))
+}
+
+// Returns the phrase's edit that's still waiting. The one under its new key comes first.
+fn Memory.lasting_edit(self, sync: Sync, line: Line) -> Text? {
+  if @has_own_edit_accepted(sync, line) { return none }
+  made = [line.spot, line.origin].filter_map(spot => @edits.get(spot))
+  made.first_where(each => {
+    each.is_for(line)
+      and each.text != line.theirs
+      and not @has_pulled(each, line)
+      and not sync.withholds(each.text, line)
+  })?.text
+}
+
+// A new edit was made after any renames, so it stays with its key.
+fn Edit.is_for(self, line: Line) -> Bool {
+  (@is_synced or @key == line.spot.key)
+    and (@english == line.wording
+      or is_recorded(line.spot.key, line.spot.language, line.wording, @text))
+}
+
+// An edit that has been approved and pulled is the translators' from then on. But if it's for the
+// English that its key had at the last sync, what the other key has pulled makes no difference.
+fn Memory.has_pulled(self, made: Edit, line: Line) -> Bool {
+  if @synced.get(made.key) == line.wording and made.english == line.wording {
+    return @pulled.get(Spot(line.spot.language, made.key)) == made.text
+  }
+
+  @pulled_texts(line).has(made.text)
+}
+
+// Whether the new key's edit has become the translators' line in this sync. The old key's edit
+// doesn't then take its place, if the new key has kept its English or is a copy.
+fn Memory.has_own_edit_accepted(self, sync: Sync, line: Line) -> Bool {
+  own = @edits.get(line.spot) else return false
+  has_kept_english = @synced.get(line.spot.key) == line.wording
+  is_copy = sync.english.get(line.origin.key) == line.wording
+  own.text == line.theirs
+    and ((has_kept_english and @pulled.get(line.spot) != own.text)
+      or (is_copy and not @pulled_texts(line).has(own.text)))
+}
+
+// A reverted text doesn't replace a line under a key that it's copied to.
+fn Sync.withholds(self, text: Str, line: Line) -> Bool {
+  @reverted_text(line.origin) == text
+    and @lines[line.spot.language].get(line.spot.key) is some(own)
+    and own != text
 }
 
 fn check_version_files(who: Engineer, language: Language) {
@@ -868,6 +895,15 @@ fn Story.state_earlier_rename(edit self, who: Engineer, from: Key, to: Key) {
   @sync(who, Options { renames: Map.of_pairs([("{to.text}", "{from.text}")]) })
 }
 
+// What a sync had done, and had meant to write, when it was cut short.
+data FirstRun {
+  english: Texts,
+  renames: Map<Text, Text>,
+  stored: Stored,
+  lines: Map<Language, Texts>,
+  saved: List<Language>,  // the files that it did write
+}
+
 // The service takes a sync's changes, but only some of the language files are saved, and
 // synced.json isn't. Then the sync is run again.
 fn Story.sync_cut_short(
@@ -881,59 +917,76 @@ fn Story.sync_cut_short(
   originals = paths.map(path => read_file(path) else "\{}")
   was = copy @memories[who]
   @sync(who, wanted)
-  renames = copy @last_renames
-  finished = Language.all.map(language => who.lines(language))
-  stored = copy Peers.stored
+  first = FirstRun {
+    english: who.english(),
+    renames: @last_renames,
+    stored: Peers.stored,
+    lines: Map.of(Language.all, language => (language, who.lines(language))),
+    saved: Language.all.first_items(files_saved),
+  }
 
   for at, path in paths { write_file(path, originals[at]) }
+  @memories[who] = was.after(first)
+  @sync(who, wanted)
+  for key, _ in first.english { first.check_rerun(who, key) }
+}
 
-  // With the old synced.json, nothing tells a line that was just saved from an edit.
-  var edits = was.edits.filter((spot, _) => unsaved.has(spot.language))
-  for language in Language.all.first_items(files_saved) {
-    for key, text in who.lines(language) {
-      english = who.english()[key]
-      origin = if was.synced.get(key) == english { key } else { renames.get(key) else key }
+// With the old synced.json, nothing tells a line that was just saved from an edit.
+fn Memory.after(self, first: FirstRun) -> Memory {
+  var edits = @edits.filter((spot, _) => not first.saved.has(spot.language))
+  for language in first.saved {
+    for key, text in first.lines[language] {
+      english = first.english[key]
+      origin = if @synced.get(key) == english { key } else { first.renames.get(key) else key }
       edits[Spot(language, key)] = Edit { key: origin, english, text, is_synced: true }
     }
   }
 
-  @memories[who] = Memory { ..was, edits }
-  @sync(who, wanted)
+  Memory { ..self, edits }
+}
 
-  // If a key's old name has gone to another phrase, the second run also gives it that phrase's
-  // translations (README.md, Limits). Any other renamed key only gets the drafts that the first
-  // run sent for its old key, and any approvals that were shared with that key. For the rest it
-  // makes no difference.
-  for key, _ in who.english() {
-    has_moved_along = renames.get(key) is some(origin) and renames.has(origin)
-
-    // A line that was saved for the old name's new phrase looks like an edit of the renamed one, if
-    // the service has its text for both (README.md, Limits).
-    has_rival = renames.get(key) is some(origin)
-      and who.english().get(origin) != who.english()[key]
-      and Language.all.first_items(files_saved).any(language => {
-        finished[Int(language)].get(origin) is some(text)
-          and is_recorded(key, language, who.english()[key], text)
-      })
-
-    may_gain = has_moved_along or has_rival or is_passed_an_approval(stored, renames, key)
-    var row = copy stored.phrases[key]
-    source = stored.phrases[renames.get(key) else key].translations
-    row.translations += source.filter(each => not each.approved and not row.translations.has(each))
-    expect may_gain or Peers.stored.phrases[key] == row
-    for at, language in Language.all {
-      line = who.lines(language).get(key)
-      expect line == finished[at].get(key) or (may_gain and line is not none)
-    }
+// The second run gives the same lines as the first. It changes nothing on the service, except that
+// a renamed key gets the drafts that the first sent for its old key.
+fn FirstRun.check_rerun(self, who: Engineer, key: Str) {
+  lines = Language.all.map(language => (@lines[language].get(key), who.lines(language).get(key)))
+  if @may_gain(key) {
+    expect lines.all(((first, second)) => first is none or second is not none)
+    return
   }
+
+  var row = copy @stored.phrases[key]
+  source = @stored.phrases[@renames.get(key) else key].translations
+  row.translations += source.filter(each => not each.approved and not row.translations.has(each))
+  expect Peers.stored.phrases[key] == row
+  expect lines.all(((first, second)) => second == first)
+}
+
+// Whether the second run may give the key more than the first did (README.md, Limits). It still
+// mustn't lose a line.
+fn FirstRun.may_gain(self, key: Str) -> Bool {
+  @has_moved_along(key) or @has_lookalike_under_old_key(key) or @is_passed_an_approval(key)
+}
+
+// If a key's old name has gone to another renamed phrase, it also gets that phrase's translations.
+fn FirstRun.has_moved_along(self, key: Str) -> Bool {
+  @renames.get(key) is some(origin) and @renames.has(origin)
+}
+
+// A line that was saved for the old name's new phrase looks like an edit of the renamed one, if the
+// service has its text for both.
+fn FirstRun.has_lookalike_under_old_key(self, key: Str) -> Bool {
+  origin = @renames.get(key) else return false
+  @english.get(origin) != @english[key] and @saved.any(language => {
+    @lines[language].get(origin) is some(text) and is_recorded(key, language, @english[key], text)
+  })
 }
 
 // Whether an old key has an approval that its new key lacks, which copying would bring to this key.
-fn is_passed_an_approval(stored: Stored, renames: Map<Text, Text>, key: Str) -> Bool {
-  renames.any((heir, origin) => stored.phrases[origin].translations.any(each => {
+fn FirstRun.is_passed_an_approval(self, key: Str) -> Bool {
+  @renames.any((heir, origin) => @stored.phrases[origin].translations.any(each => {
     each.approved
-      and not stored.phrases[heir].translations.has(each)
-      and reach(links_in(stored), heir, each.english).has(key)
+      and not @stored.phrases[heir].translations.has(each)
+      and reach(links_in(@stored), heir, each.english).has(key)
   }))
 }
 

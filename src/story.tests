@@ -235,6 +235,7 @@ type Sync {
   options: Options,                       // the same, with the answers so far
   ran: CommandResult = CommandResult {},  // the latest try
   unsynced_edits: Map<Spot, Edit>,        // the new edits that --keep doesn't already answer for
+  was_asked_about_renames: Bool = false,
   was_asked_about_english: Bool = false,
   displaced: Map<Spot, Text> = Map(),  // the edits that had to be deleted for another's sake
   listed: Map<Text, Text> = Map(),     // the renames that the last try printed
@@ -326,7 +327,8 @@ fn Sync.answer_about_renames(edit self, memory: Memory) {
   })
 
   expect overruled.all((key, origin) => @ran.stderr.contains("was {origin} renamed to {key}?"))
-  if not @ran.stderr.contains(" renamed to ") { return }
+  @was_asked_about_renames = @ran.stderr.contains(" renamed to ")
+  if not @was_asked_about_renames { return }
 
   expect not overruled.is_empty()
     or not memory.has_only_plain_renames(@english)
@@ -403,7 +405,7 @@ fn Sync.reverted_text(self, spot: Spot) -> Text? {
 
 // Each question was asked if it had to be, and not otherwise.
 fn Sync.check_questions(self, memory: Memory) {
-  expect @options.unrelated or not memory.strands_translations(@english, @before, @listed)
+  expect @was_asked_about_renames or not memory.strands_translations(@english, @before, @listed)
   expect Set.of(@options.merged)
     == Set.of(@listed.filter((key, origin) => disagree(@before, key, origin)).keys())
 
@@ -460,7 +462,7 @@ fn Sync.check_files_and_conflicts(self, edit memory: Memory) {
     memory.restore_moved_edits(@english, @before, language, @lines[language], @listed)
     conflicts += memory.check_lines(self, language)
     check_version_files(@who, language)
-    if not @options.unrelated {
+    if not @was_asked_about_renames {
       check_no_wording_is_untranslated(@who, language, @before, memory.synced, @listed)
     }
   }

@@ -16,7 +16,7 @@ import ./report { Finding, Spot }
 pub data Local {
   lines: Texts,
   pulled: Texts,  // the service's lines at the last sync, which show which side has changed one
-  synced_english: Texts,  // what en.json had then
+  synced_english: read Texts,  // what en.json had then
   kept: Set<Text>,  // the keys that --keep names
 }
 
@@ -259,6 +259,15 @@ fn is_recorded(catalog: Catalog, key: Str, language: Language, text: Str) -> Boo
 }
 
 // ## Gathering the facts
+
+// Most phrases have just the line that was pulled, and then there's no need to gather the rest.
+fn Local.is_untouched(self, context: Context, language: Language, key: Str) -> Bool {
+  old_key = context.renamed.get(key) else key
+  @lines.get(old_key) == @pulled.get(old_key)
+    and (old_key == key or not @lines.has(key))
+    and not @kept.has(key)
+    and context.reverted_line(language, key) is none
+}
 
 // `theirs` is the service's line for the key.
 fn Local.phrase_lines(

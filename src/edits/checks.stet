@@ -26,7 +26,7 @@ pub fn Local.unclear_edits(
   unreverted = context.renamed.filter((key, _) => context.reverted_line(file.language, key) is none)
   passed_on = Set.of(unreverted.values())
   var unclear = List<Text>()
-  for key, _ in file.english {
+  for key, wording in file.english {
     invariant if unclear.is_empty() {
       every done, text in @lines {
         if not _rest.has(done) and @has_edit(catalog, file, context.renamed, done, text) {
@@ -37,6 +37,7 @@ pub fn Local.unclear_edits(
       }
     }
 
+    if @kept.has(key) or not @had_other_english(context, key, wording) { continue }
     phrase = @phrase_lines(context, catalog, file, key, file.lines.get(key))
     if phrase.name_if_unclear(taken, passed_on) is some(name) {
       unclear.push("{name} ({file.language.name})")
@@ -44,6 +45,15 @@ pub fn Local.unclear_edits(
   }
 
   unclear
+}
+
+// Whether either of the phrase's keys had other English before the sync. Few do, and only their
+// lines can be unclear.
+fn Local.had_other_english(self, context: Context, key: Str, wording: Str) -> Bool {
+  if @synced_english.get(key) is some(was) and was != wording { return true }
+  old_key = context.renamed.get(key) else key
+  (@synced_english.get(old_key) else context.departed_english.get(old_key)) is some(was)
+    and was != wording
 }
 
 // Returns each old key whose line --keep has chosen for a renamed phrase.

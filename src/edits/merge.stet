@@ -103,6 +103,7 @@ pub fn merge(
       }
     }
 
+    if local.is_untouched(context, file.language, key) { continue }
     phrase = local.phrase_lines(context, catalog, file, key, file.lines.get(key))
     proof edited_line_is_an_edit(local, context, catalog, file, key)
     proof kept_line_is_the_phrases_own(local, context, catalog, file, key)

@@ -9,8 +9,8 @@ import ./catalog { Catalog, Language, Phrase, Texts }
 import ./failure { Failure }
 import ./language_file { LanguageFile }
 import ./renames { Renames }
-import ./reverts { Reverts }
 import ./report { Finding, Spot }
+import ./reverts { Reverts }
 
 // A language file as the engineers left it.
 pub data Local {
@@ -113,7 +113,7 @@ fn PhraseLines.kind_of(self, key: KeyState) -> LineKind {
   if is_new_for_key and @keeps_english(key) { :edited } else { :outdated }
 }
 
-// Returns the engineers' lines that leave the file because they were for other wording.
+// Returns the engineers' lines that were for other wording, to be listed as stale.
 fn PhraseLines.stale_lines(self) -> List<Text> {
   var stale = List<Text>()
   for line in [@new_key.line, @old_key.line] {
@@ -128,6 +128,7 @@ fn PhraseLines.stale_lines(self) -> List<Text> {
     stale.push_unique(text)
   }
 
+  // The line that's chosen isn't listed, even if `our_line` holds it back as the old key's revert.
   stale.filter(text => (@named_line() else @edited_line() else @theirs) != text)
 }
 

@@ -709,15 +709,20 @@ fn Memory.restore_moved_edits(
     text = lines.get(key) else continue
     is_swap = english.has(origin) and english.get(origin) == @synced.get(key)
     if lines.has(origin) or @synced.get(origin) != wording or is_swap { continue }
-    is_open = [before.phrases[origin], Peers.stored.phrases[key]].all(row => {
-      entries = row.translations.filter(each => each.english == wording and each.text == text)
-      entries.max_by(each => (each.revision, not each.approved)) is some(last) and not last.approved
-    })
-
+    is_open = is_open_draft(before, origin, key, wording, text)
     if is_open and @pulled.get(Spot(language, key)) == text {
       @edits[Spot(language, key)] = Edit { key: origin, english: wording, text, is_synced: true }
     }
   }
+}
+
+// Whether the text's latest entry is a draft, for the old key before the sync and the new key
+// after.
+fn is_open_draft(before: Stored, origin: Str, key: Str, english: Str, text: Str) -> Bool {
+  [before.phrases[origin], Peers.stored.phrases[key]].all(row => {
+    entries = row.translations.filter(each => each.english == english and each.text == text)
+    entries.max_by(each => (each.revision, not each.approved)) is some(last) and not last.approved
+  })
 }
 
 // A file has our edits until they're approved or their English goes, and the translators' latest
@@ -775,7 +780,7 @@ fn Memory.lasting_edit(self, sync: Sync, line: Line) -> Text? {
   made.first_where(each => {
     each.is_for(line)
       and each.text != line.theirs
-      and not @has_pulled(each, line)
+      and (not @has_pulled(each, line) or @looks_sent(sync, each.text, line))
       and not sync.withholds(each.text, line)
   })?.text
 }
@@ -795,6 +800,17 @@ fn Memory.has_pulled(self, made: Edit, line: Line) -> Bool {
   }
 
   @pulled_texts(line).has(made.text)
+}
+
+// A phrase's only line counts as its edit if it's under the old key, which didn't pull it and has
+// an open draft of it. That's so even if a sync that was cut short saved it (README.md, Limits).
+fn Memory.looks_sent(self, sync: Sync, text: Str, line: Line) -> Bool {
+  lines = sync.lines[line.spot.language]
+  lines.get(line.origin.key) == text
+    and not lines.has(line.spot.key)
+    and @pulled.get(line.origin) != text
+    and @synced.get(line.origin.key) == line.wording
+    and is_open_draft(sync.before, line.origin.key, line.spot.key, line.wording, text)
 }
 
 // Whether the new key's edit has become the translators' line in this sync. The old key's edit
@@ -1314,6 +1330,24 @@ test "a rerun loses nothing if an old key's new phrase pulls a text that the ren
     :rename(:ada, :a, :d),
     :write(:ada, :a, :pay),
     :push_cut_short(:ada, 2),
+  ])
+}
+
+test "a rerun takes an old key's saved line for an edit if another checkout has sent it as one" {
+  tell([
+    :swap(:bola, :a, :b),
+    :rename_and_reword(:bola, :c, :d, :pay),
+    :copy_other_checkout(:ada),
+    :insist(:ada, :a),
+    :swap(:ada, :c, :d),
+    :write(:ada, :d, :ask),
+    :copy_other_checkout(:bola),
+    :insist(:bola, :d),
+    :swap(:ada, :b, :c),
+    :swap(:bola, :b, :d),
+    :swap(:bola, :c, :d),
+    :reword_and_keep(:ada, :c, :ask, :ig, false),
+    :push_cut_short(:bola, 2),
   ])
 }
 

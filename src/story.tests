@@ -708,7 +708,11 @@ fn Memory.restore_moved_edits(
     wording = english[key]
     text = lines.get(key) else continue
     is_swap = english.has(origin) and english.get(origin) == @synced.get(key)
-    if lines.has(origin) or @synced.get(origin) != wording or is_swap { continue }
+
+    // A new edit under the old key is no line of this phrase, if another phrase has that key now.
+    is_typed_over = english.has(origin) and @edits.get(Spot(language, origin))?.is_synced == false
+    may_have_moved = is_typed_over or not (lines.has(origin) or is_swap)
+    if not may_have_moved or @synced.get(origin) != wording { continue }
     is_open = is_open_draft(before, origin, key, wording, text)
     if is_open and @pulled.get(Spot(language, key)) == text {
       @edits[Spot(language, key)] = Edit { key: origin, english: wording, text, is_synced: true }
@@ -716,13 +720,17 @@ fn Memory.restore_moved_edits(
   }
 }
 
-// Whether the text's latest entry is a draft, for the old key before the sync and the new key
-// after.
+// Whether the text is an open draft, for the old key before the sync and for the new key after it.
 fn is_open_draft(before: Stored, origin: Str, key: Str, english: Str, text: Str) -> Bool {
-  [before.phrases[origin], Peers.stored.phrases[key]].all(row => {
-    entries = row.translations.filter(each => each.english == english and each.text == text)
-    entries.max_by(each => (each.revision, not each.approved)) is some(last) and not last.approved
-  })
+  [before.phrases[origin], Peers.stored.phrases[key]].all(
+    row => ends_in_draft(row.translations, english, text)
+  )
+}
+
+// Whether the text's latest entry for this English is a draft.
+fn ends_in_draft(history: [Entry], english: Str, text: Str) -> Bool {
+  entries = history.filter(each => each.english == english and each.text == text)
+  entries.max_by(each => (each.revision, not each.approved)) is some(last) and not last.approved
 }
 
 // A file has our edits until they're approved or their English goes, and the translators' latest
@@ -773,16 +781,35 @@ fn Memory.pulled_texts(self, line: Line) -> List<Text> {
   [line.spot, line.origin].filter_map(spot => @pulled.get(spot))
 }
 
-// Returns the phrase's edit that's still waiting. The one under its new key comes first.
+// Returns the phrase's edit that's still waiting. The one under its new key comes first, unless
+// it's left from another phrase.
 fn Memory.lasting_edit(self, sync: Sync, line: Line) -> Text? {
   if @has_own_edit_accepted(sync, line) { return none }
-  made = [line.spot, line.origin].filter_map(spot => @edits.get(spot))
+  var made = [@edits.get(line.spot), @inherited_edit(line)].filter_map(each => each)
+  if @has_left_over_edit(sync, line) { made.reverse() }
   made.first_where(each => {
     each.is_for(line)
       and each.text != line.theirs
       and (not @has_pulled(each, line) or @looks_sent(sync, each.text, line))
       and not sync.withholds(each.text, line)
   })?.text
+}
+
+// Whether the new key's edit had only been sent for other English, which the key had until now.
+fn Memory.has_left_over_edit(self, sync: Sync, line: Line) -> Bool {
+  own = @edits.get(line.spot) else return false
+  was = @synced.get(line.spot.key) else return false
+  history = sync.before.phrases[line.spot.key].translations
+  inherited = sync.before.phrases[line.origin.key].translations
+  ends_in_draft(history, was, own.text)
+    and not ends_in_draft(history + inherited, line.wording, own.text)
+}
+
+// The line that the old key pulled isn't an edit of the phrase that has left it, even if it counts
+// as one for the phrase that has that key now.
+fn Memory.inherited_edit(self, line: Line) -> Edit? {
+  made = try @edits.get(line.origin)
+  if @pulled.get(line.origin) == made.text { none } else { made }
 }
 
 // A new edit was made after any renames, so it stays with its key.
@@ -1348,6 +1375,43 @@ test "a rerun takes an old key's saved line for an edit if another checkout has 
     :swap(:bola, :c, :d),
     :reword_and_keep(:ada, :c, :ask, :ig, false),
     :push_cut_short(:bola, 2),
+  ])
+}
+
+test "a pulled line that's taken for a moved edit isn't also the edit of the phrase that had it" {
+  tell([
+    :reword_and_keep(:ada, :a, :ask, :ig, false),
+    :write(:ada, :a, :pay),
+    :translate(:b, :ig, :broken),
+    :swap(:bola, :b, :a),
+    :state_earlier_rename(:bola, :a, :d),
+    :rename_over_two_syncs(:ada, :b, :a),
+    :rename_and_reword(:ada, :b, :b, :ask),
+    :reword_and_keep(:ada, :b, :pay, :yo, false),
+    :rename_and_reword(:ada, :b, :b, :ask),
+    :swap(:ada, :b, :a),
+  ])
+}
+
+test "a renamed phrase's edit comes before one that's left from the phrase that had its key" {
+  tell([
+    :rename(:bola, :c, :d),
+    :reword_and_keep(:bola, :d, :ask, :ha, false),
+    :revert(:bola, :c, :ha, true, none),
+    :swap(:bola, :c, :d),
+    :reword_and_keep(:bola, :b, :pay, :ha, false),
+    :write(:bola, :b, :fee),
+    :rename_and_reword(:bola, :c, :c, :pay),
+  ])
+}
+
+test "a pulled line is taken for a moved edit though the old key has another phrase's new edit" {
+  tell([
+    :reword_and_keep(:bola, :b, :pay, :yo, false),
+    :rename(:bola, :b, :a),
+    :push(:bola),
+    :swap(:ada, :b, :a),
+    :edit_line(:ada, :a, :yo),
   ])
 }
 
